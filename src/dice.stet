@@ -1,0 +1,227 @@
+// Dice expressions, such as 2d6+1, 4d6kh3 and d20+5>=15: reading, writing and throwing them.
+import json { Json }
+
+const max_dice = 50
+const max_sides = 100
+const max_number = 9999
+
+// The odds count every way that the dice can fall, in an i128. This leaves room in one to turn a
+// count into a percentage.
+const max_outcomes: i128 = 1_000_000_000_000_000_000_000_000_000_000_000
+
+pub type Count = Int where 1 <= it <= max_dice
+pub type Sides = Int where 2 <= it <= max_sides
+pub type Face = Int where 1 <= it <= max_sides
+pub type Number = Int where -max_number <= it <= max_number
+
+// Dice of one kind. Only the `kept` highest or lowest of them count.
+pub data Pool {
+  count: Count,
+  sides: Sides,
+  kept: Count,
+  keeps_lowest: Bool = false,
+  is_subtracted: Bool = false,
+} where kept <= count
+
+// A symbol comes before any that it starts with, since the parser takes the first that matches.
+pub table Comparison | symbol: Str {
+  at_least           | ">="
+  at_most            | "<="
+  above              | ">"
+  below              | "<"
+  exactly            | "="
+}
+
+pub data Target { comparison: Comparison, number: Number }
+
+pub data Dice { pools: List<Pool>, bonus: Number = 0, target: Target? = none }
+
+// Dice that have fallen. `faces` has a list for each pool.
+pub data Throw { dice: Dice, faces: List<List<Face>> } where can_show(dice.pools, faces)
+pub Throw is Json
+
+pub table Problem   | message: Str {
+  malformed         | "Dice look like 2d6, d20+5, 4d6kh3 or d20+5>=15."
+  bad_count         | "Roll from 1 to 50 dice at a time."
+  bad_sides         | "A die has from 2 to 100 sides."
+  bad_keep          | "Keep at least one die, and no more than you roll."
+  bad_number        | "A bonus or a target goes from -9999 to 9999."
+  too_many_outcomes | "That's too many large dice to give exact odds for. Roll them in two goes."
+}
+
+// Returns whether these pools can fall with these faces up.
+pub fn can_show(pools: [Pool], faces: [List<Face>]) -> Bool {
+  faces.size == pools.size and every i in 0..pools.size {
+    faces[i].size == pools[i].count and faces[i].all(face => face <= pools[i].sides)
+  }
+}
+
+// Returns whether the text begins as dice do, whether or not the rest makes sense.
+pub fn starts_like_dice(text: Str) -> Bool {
+  text.bytes[text.skip(0, digits)..] is ['d' | 'D', '0'..='9' | '%', ..]
+}
+
+pub fn parse(text: Str) -> Dice {
+  lower = text.lower_ascii()
+  var reader = Reader { rest: lower }, pools = List<Pool>(), bonus = 0, is_subtracted = false
+  loop {
+    if starts_like_dice(reader.rest) {
+      pools.push(reader.pool(is_subtracted))
+    } else {
+      bonus += reader.number(is_subtracted)
+    }
+
+    is_subtracted = reader.accept("-")
+    if not is_subtracted and not reader.accept("+") { break }
+  }
+
+  target = reader.target()
+  if pools.is_empty() or not reader.rest.is_empty() { fail Problem.malformed }
+  check_size(pools)
+  Dice { pools, bonus: Number.of(bonus) else fail Problem.bad_number, target }
+}
+
+fn check_size(pools: [Pool]) {
+  if pools.sum(pool => pool.count) > max_dice { fail Problem.bad_count }
+  var outcomes: i128 = 1
+  for pool in pools {
+    for _ in 0..pool.count {
+      outcomes *= pool.sides
+      if outcomes > max_outcomes { fail Problem.too_many_outcomes }
+    }
+  }
+}
+
+const digits = ascii_set("0123456789")
+
+type Reader { rest: Str }
+
+fn Reader.accept(edit self, prefix: Str) -> Bool {
+  @rest = @rest.strip_prefix(prefix) else return false
+  true
+}
+
+// Returns none if no digit comes next, and fails with `too_large` if the digits don't fit an Int.
+fn Reader.unsigned(edit self, too_large: Problem) -> Int? {
+  end = @rest.skip(0, digits)
+  if end == 0 { return none }
+  value = @rest[..end].to_int() else fail too_large
+  @rest = @rest[end..]
+  value
+}
+
+fn Reader.number(edit self, is_negative: Bool) -> Number {
+  value = @unsigned(:bad_number) else fail Problem.malformed
+  Number.of(if is_negative { -value } else { value }) else fail Problem.bad_number
+}
+
+fn Reader.pool(edit self, is_subtracted: Bool) -> Pool {
+  count = Count.of(@unsigned(:bad_count) else 1) else fail Problem.bad_count
+  if not @accept("d") { fail Problem.malformed }
+  written = if @accept("%") { 100 } else { @unsigned(:bad_sides) else fail Problem.malformed }
+  sides = Sides.of(written) else fail Problem.bad_sides
+
+  is_lowest = @accept("kl")
+  has_keep = is_lowest or @accept("kh") or @accept("k")
+  kept = if has_keep { @unsigned(:bad_keep) else 1 } else { count }
+  if not 1 <= kept <= count { fail Problem.bad_keep }
+  Pool { count, sides, kept, keeps_lowest: is_lowest and kept < count, is_subtracted }
+}
+
+fn Reader.target(edit self) -> Target? {
+  for comparison in Comparison.all {
+    if @accept(comparison.symbol) {
+      is_negative = @accept("-")
+      return Target { comparison, number: @number(is_negative) }
+    }
+  }
+
+  none
+}
+
+fn Pool.text(self) -> Text {
+  var text = if @count == 1 { "d{@sides}" } else { "{@count}d{@sides}" }
+  if @kept < @count {
+    text.add(if @keeps_lowest { "kl{@kept}" } else { "kh{@kept}" })
+  }
+
+  text
+}
+
+pub fn Dice.text(self) -> Text {
+  var text = ""
+  for index, pool in @pools {
+    if pool.is_subtracted { text.add("-") } else if index > 0 { text.add("+") }
+    text.add(pool.text())
+  }
+
+  if @bonus != 0 {
+    text.add(if @bonus > 0 { "+{@bonus}" } else { "{@bonus}" })
+  }
+
+  if @target is some(target) { text.add("{target.comparison.symbol}{target.number}") }
+  text
+}
+
+pub fn Target.is_met_by(self, total: Int) -> Bool {
+  match @comparison {
+    :at_least => total >= @number
+    :at_most => total <= @number
+    :above => total > @number
+    :below => total < @number
+    :exactly => total == @number
+  }
+}
+
+pub fn Dice.throw(self) -> Throw {
+  faces = @pools.map(pool => List<Face>.filled_by(pool.count, _ => 1 + Random.below(pool.sides)))
+  Throw { dice: self, faces }
+}
+
+fn Pool.kept_faces(self, faces: [Face]) -> List<Face> {
+  rising = faces.sorted()
+  copy if @keeps_lowest { rising.first_items(@kept) } else { rising.last_items(@kept) }
+}
+
+pub fn Throw.total(self) -> Int {
+  var total: Int = @dice.bonus
+  for index, pool in @dice.pools {
+    sum = pool.kept_faces(@faces[index]).sum()
+    total += if pool.is_subtracted { -sum } else { sum }
+  }
+
+  total
+}
+
+// The words that go into the sentence.
+pub fn Throw.result(self) -> Text {
+  total = @total()
+  target = @dice.target else return "{total}"
+  if target.is_met_by(total) { "{total} (success)" } else { "{total} (failure)" }
+}
+
+// Shows each die, with those that don't count in parentheses, as in "[5 (1) 3 6] + 2".
+pub fn Throw.working(self) -> Text {
+  var text = ""
+  for index, pool in @dice.pools {
+    if pool.is_subtracted { text.add(" - ") } else if index > 0 { text.add(" + ") }
+    var kept = pool.kept_faces(@faces[index]), shown = List<Text>()
+    for face in @faces[index] {
+      if kept.find(face) is some(at) {
+        kept.remove(at)
+        shown.push("{face}")
+      } else {
+        shown.push("({face})")
+      }
+    }
+
+    text.add("[{shown.join(" ")}]")
+  }
+
+  bonus = @dice.bonus
+  if bonus != 0 {
+    text.add(if bonus > 0 { " + {bonus}" } else { " - {-bonus}" })
+  }
+
+  text.trim_start()
+}
