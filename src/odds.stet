@@ -1,0 +1,229 @@
+// Exact odds. Every way that the dice can fall is counted in whole numbers, with no floats.
+import ./dice { Dice, Pool, Target }
+
+// `ways[i]` is how many ways there are to get a total of `low + i`.
+pub data Odds { low: Int, ways: List<i128> }
+
+pub data Chance { ways: i128, out_of: i128 } where 0 <= ways <= out_of and out_of > 0
+
+// A die whose faces run from `low` to `high`. One that's subtracted has negative faces.
+data Die { low: Int, high: Int } where low <= high
+
+// What the odds mean: try each face of the last die, and let the others make up the rest.
+spec fn ways_to_make(hand: [Die], total: Int) -> Int {
+  claim result == 0 or lowest(hand) <= total <= highest(hand)
+  decreases (hand.size, 0)
+
+  die = hand.last() else return if total == 0 { 1 } else { 0 }
+  ways_by_face(hand[..hand.size - 1], die.low, die.high + 1, total)
+}
+
+spec fn ways_by_face(others: [Die], low: Int, end: Int, total: Int) -> Int {
+  claim result == 0 or lowest(others) + low <= total < highest(others) + end
+  decreases (others.size, max(end - low, 0))
+
+  if end <= low { return 0 }
+  ways_by_face(others, low, end - 1, total) + ways_to_make(others, total - (end - 1))
+}
+
+spec fn lowest(hand: [Die]) -> Int { hand.sum(die => die.low) }
+spec fn highest(hand: [Die]) -> Int { hand.sum(die => die.high) }
+
+spec fn single_dice(pools: [Pool]) -> [Die] {
+  pool = pools.last() else return []
+  with_copies(single_dice(pools[..pools.size - 1]), die_of(pool), pool.count)
+}
+
+spec fn with_copies(hand: [Die], die: Die, count: Int) -> [Die] {
+  if count <= 0 { hand } else { with_copies(hand, die, count - 1) + [die] }
+}
+
+spec fn ways_at(odds: Odds, total: Int) -> Int {
+  if 0 <= total - odds.low < odds.ways.size { odds.ways[total - odds.low] } else { 0 }
+}
+
+spec fn counts(odds: Odds, hand: [Die], bonus: Int) -> Bool {
+  odds.low == lowest(hand) + bonus
+    and odds.ways.size == highest(hand) - lowest(hand) + 1
+    and every i in 0..odds.ways.size { odds.ways[i] == ways_to_make(hand, lowest(hand) + i) }
+}
+
+pub fn of(rolled: Dice) -> Odds {
+  // **Exact odds.** Where no die is dropped, each total has just the ways that there are to make
+  // it.
+  claim if rolled.pools.all(pool => pool.kept == pool.count) {
+    counts(result, single_dice(rolled.pools), rolled.bonus)
+  }
+
+  var odds = Odds { low: rolled.bonus, ways: [1] }
+  for index, pool in rolled.pools {
+    invariant if rolled.pools.all(each => each.kept == each.count) {
+      counts(odds, single_dice(rolled.pools[..index]), rolled.bonus)
+    }
+
+    if pool.kept < pool.count {
+      odds = odds.plus(of_kept_dice(pool))
+      continue
+    }
+
+    die = die_of(pool)
+    spec earlier = single_dice(rolled.pools[..index])
+    for added in 0..pool.count {
+      invariant if rolled.pools.all(each => each.kept == each.count) {
+        counts(odds, with_copies(earlier, die, added), rolled.bonus)
+      }
+
+      next = odds.plus_die(die)
+      proof one_more_die(odds, next, with_copies(earlier, die, added), die, rolled.bonus)
+      odds = next
+    }
+  }
+
+  odds
+}
+
+fn die_of(pool: Pool) -> Die {
+  if pool.is_subtracted {
+    Die { low: -pool.sides, high: -1 }
+  } else {
+    Die { low: 1, high: pool.sides }
+  }
+}
+
+spec fn ways_with(odds: Odds, die: Die, total: Int) -> Int {
+  range_list(die.low, die.high + 1).sum(face => ways_at(odds, total - face))
+}
+
+spec fn adds_die(before: Odds, die: Die, after: Odds) -> Bool {
+  after.low == before.low + die.low
+    and after.ways.size == before.ways.size + die.high - die.low
+    and every i in 0..after.ways.size { after.ways[i] == ways_with(before, die, after.low + i) }
+}
+
+fn Odds.plus_die(self, die: Die) -> Odds {
+  claim adds_die(self, die, result)
+
+  low = @low + die.low
+  var ways = List<i128>()
+  for index in 0..@ways.size + die.high - die.low {
+    invariant ways.size == index
+    invariant every i in 0..index { ways[i] == ways_with(self, die, low + i) }
+
+    var sum: i128 = 0
+    for face in die.low..die.high + 1 {
+      invariant sum == range_list(die.low, face).sum(each => ways_at(self, low + index - each))
+
+      sum += @ways_to_total(low + index - face)
+    }
+
+    ways.push(sum)
+  }
+
+  Odds { low, ways }
+}
+
+proof fn one_more_die(before: Odds, after: Odds, hand: [Die], die: Die, bonus: Int) {
+  require adds_die(before, die, after)
+  claim if counts(before, hand, bonus) { counts(after, hand + [die], bonus) }
+
+  if counts(before, hand, bonus) {
+    prove every i in 0..after.ways.size {
+      after.ways[i] == ways_to_make(hand + [die], lowest(hand + [die]) + i)
+    } by {
+      same_by_face(before, hand, bonus, die.low, die.high + 1, after.low + i)
+    }
+  }
+}
+
+proof fn same_by_face(odds: Odds, hand: [Die], bonus: Int, low: Int, end: Int, total: Int) {
+  require counts(odds, hand, bonus)
+  claim range_list(low, end).sum(face => ways_at(odds, total - face))
+    == ways_by_face(hand, low, end, total - bonus)
+  decreases max(end - low, 0)
+
+  if end > low {
+    same_by_face(odds, hand, bonus, low, end - 1, total)
+    prove ways_at(odds, total - (end - 1)) == ways_to_make(hand, total - (end - 1) - bonus)
+  }
+}
+
+fn Odds.plus(self, other: Odds) -> Odds {
+  var ways = List.filled(@ways.size + other.ways.size - 1, i128(0))
+  for i, ours in @ways {
+    for j, theirs in other.ways { ways[i + j] += ours * theirs }
+  }
+
+  Odds { low: @low + other.low, ways }
+}
+
+fn of_kept_dice(pool: Pool) -> Odds {
+  var ways = ways_keeping_highest(pool)
+
+  // Keeping the lowest dice mirrors the totals, and so does subtracting them.
+  if pool.keeps_lowest != pool.is_subtracted { ways.reverse() }
+  Odds { low: die_of(pool).low * pool.kept, ways }
+}
+
+// Goes through the faces from the highest down, and chooses which of the remaining dice show each.
+// The dice that are chosen first are the ones that are kept. The result starts at the lowest total.
+fn ways_keeping_highest(pool: Pool) -> List<i128> {
+  // `ways[placed][sum]` counts the ways to give `placed` dice faces whose kept ones add up to
+  // `sum`.
+  var ways = List.filled(pool.count + 1, List.filled(pool.kept * pool.sides + 1, i128(0)))
+  ways[0][0] = 1
+  for face in reverse 1..pool.sides + 1 {
+    // In this order, a row is read before any dice with this face are added to it.
+    for placed in reverse 0..pool.count {
+      remaining = pool.count - placed
+      var choices: i128 = 1
+      for showing in 1..=remaining {
+        choices = choices * (remaining - showing + 1) / showing
+        gain = face * min(showing, max(pool.kept - placed, 0))
+        for sum in 0..=min(placed, pool.kept) * pool.sides {
+          ways[placed + showing][sum + gain] += ways[placed][sum] * choices
+        }
+      }
+    }
+  }
+
+  copy ways[pool.count][pool.kept..]
+}
+
+pub fn Odds.high(self) -> Int { @low + @ways.size - 1 }
+
+fn Odds.ways_to_total(self, total: Int) -> i128 {
+  if @low <= total <= @high() { @ways[total - @low] } else { 0 }
+}
+
+pub fn Odds.outcomes(self) -> i128 { @ways.sum() }
+
+pub fn Odds.chance_to_meet(self, target: Target) -> Chance {
+  var ways: i128 = 0
+  for index, count in @ways {
+    if target.is_met_by(@low + index) { ways += count }
+  }
+
+  Chance { ways, out_of: @outcomes() }
+}
+
+// The fraction in its lowest terms, and then a percentage, as in "9/20 = 45%" or "1/6 ≈ 16.7%".
+// What's merely unlikely never reads as 0%, and what's merely likely never as 100%.
+pub fn Chance.text(self) -> Text {
+  if @ways == 0 { return "impossible" }
+  if @ways == @out_of { return "certain" }
+
+  divisor = common_divisor(@ways, @out_of)
+  fraction = "{@ways / divisor}/{@out_of / divisor}"
+  tenths = (@ways * 2000 + @out_of) / (@out_of * 2)
+  if tenths == 0 { return "{fraction} < 0.1%" }
+  if tenths == 1000 { return "{fraction} > 99.9%" }
+
+  sign = if @ways * 1000 % @out_of == 0 { "=" } else { "≈" }
+  "{fraction} {sign} {"{tenths / 10}.{tenths % 10}".trim_suffix(".0")}%"
+}
+
+fn common_divisor(first: i128, second: i128) -> i128 {
+  var a = first, b = second
+  while b != 0 { (a, b) = (b, a % b) }
+  a
+}
