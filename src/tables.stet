@@ -1,0 +1,138 @@
+// The players' random tables, and how they're written:
+//
+//     # weather
+//     3* drizzle
+//     a storm that lasts {d4+1} hours
+//
+//     # stranger (deck)
+//     a tinker who complains about the @weather
+import unicode
+import ./dice { Dice }
+
+pub type Weight = Int where 1 <= it <= 1_000_000
+
+pub type Part = words(Text) | dice(Dice) | call(Text)
+
+// `text` is the line as it was written, without its weight.
+pub data Entry { text: Text, weight: Weight, parts: List<Part>, line: Size }
+
+pub data Table { is_deck: Bool, entries: List<Entry> = [], line: Size }
+
+// Every table here has an entry, and every table that an entry calls is here.
+pub type Tables { pub readonly by_name: Map<Text, Table> }
+
+pub data Mistake { line: Size, message: Text }
+
+pub fn Mistake.text(self) -> Text { "Line {@line} of the tables: {@message}" }
+
+pub fn is_name_char(char: Char) -> Bool {
+  unicode.is_letter(char)
+    or unicode.is_digit(char)
+    or unicode.category(char).label.starts_with("M")
+    or char == '_'
+}
+
+// Names are the same in capitals or not.
+pub fn plain_name(name: Str) -> Text { unicode.nfc(unicode.lower(name)) }
+
+pub fn parse(source: Str) -> Tables {
+  var by_name = Map<Text, Table>(), current = ""
+  for index, untrimmed in source.trim_prefix("\u{feff}").lines() {
+    (line, text) = (index + 1, unicode.trim(untrimmed))
+    if text.is_empty() or text.starts_with("//") { continue }
+    if text.strip_prefix("#") is some(heading) {
+      (name, table) = parse_heading(heading, line)
+      if by_name.has(name) {
+        fail Mistake { line, message: "There's already a table called {name}." }
+      }
+
+      by_name[name] = table
+      current = name
+    } else {
+      edit table = by_name.get(current)
+        else fail Mistake { line, message: "Start a table first, as in # weather" }
+      table.entries.push(parse_entry(text, line))
+    }
+  }
+
+  for name, table in by_name { check_table(name, table, by_name) }
+  Tables { by_name }
+}
+
+fn parse_heading(heading: Str, line: Size) -> (Text, Table) {
+  (name, rest) = unicode.split_prefix_where(heading.trim(), is_name_char)
+  is_deck = rest.trim().equals_no_case_ascii("(deck)")
+  if name.is_empty() or not (is_deck or rest.is_empty()) {
+    fail Mistake { line, message: "Name a table in one word, as in # weather or # npc_name (deck)" }
+  }
+
+  (plain_name(name), Table { is_deck, line })
+}
+
+fn parse_entry(written: Str, line: Size) -> Entry {
+  (digits, rest) = unicode.split_prefix_where(written, char => char.is_digit())
+  if digits.is_empty() or not rest.starts_with("* ") {
+    return Entry { text: written, weight: 1, parts: parse_parts(written, line), line }
+  }
+
+  if digits.to_int() is some(number) and Weight.of(number) is some(weight) {
+    text = rest[1..].trim()
+    return Entry { text, weight, parts: parse_parts(text, line), line }
+  }
+
+  fail Mistake { line, message: "A weight goes from 1 to a million." }
+}
+
+const part_starts = ascii_set("@\{")
+
+fn parse_parts(text: Str, line: Size) -> List<Part> {
+  var parts = List<Part>(), rest = text
+  while rest.find_in(part_starts) is some(at) {
+    parts.push(:words(rest[..at]))
+    if rest[at] == '@' {
+      (name, after) = unicode.split_prefix_where(rest[at + 1..], is_name_char)
+      parts.push(if name.is_empty() { :words("@") } else { :call(plain_name(name)) })
+      rest = after
+    } else {
+      (inside, some(after)) = rest[at + 1..].cut('}')
+        else fail Mistake { line, message: "A \{ has no } after it." }
+      parts.push(parse_braces(inside.trim(), line))
+      rest = after
+    }
+  }
+
+  parts.push(:words(rest))
+  parts
+}
+
+fn parse_braces(inside: Str, line: Size) -> Part {
+  if inside.strip_prefix("@") is some(name) { return :call(plain_name(name)) }
+  :dice(dice.parse(inside) catch problem { fail Mistake { line, message: problem.message } })
+}
+
+fn check_table(name: Str, table: Table, by_name: Map<Text, Table>) {
+  if table.entries.is_empty() {
+    fail Mistake { line: table.line, message: "The table {name} has no lines yet." }
+  }
+
+  var seen = Set<Text>()
+  for entry in table.entries {
+    if table.is_deck and (entry.weight > 1 or seen.has(entry.text)) {
+      fail Mistake {
+        line: entry.line,
+        message: "A deck repeats nothing, so it has each line once.",
+      }
+    }
+
+    seen.add(entry.text)
+    for part in entry.parts {
+      if part is :call(called) and not by_name.has(called) {
+        fail Mistake { line: entry.line, message: "There's no table called {called}." }
+      }
+    }
+  }
+}
+
+pub fn Table.lines(self) -> List<Text> { @entries.map(entry => copy entry.text) }
+
+pub fn Table.total_weight(self) -> Int { @entries.sum(entry => entry.weight) }
