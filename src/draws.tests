@@ -1,0 +1,37 @@
+test "a line's dice and calls are rolled, and each is recorded" {
+  from = tables.parse("# loot\n\{d6+1} @metal rings\n# metal\ntin\ngold")
+  for answer in [0, 3, 1] { Random.below.answer_next(answer) }
+  var piles = Decks.new()
+  loot = draw(from, "loot", edit piles)
+  expect loot.text == "5 gold rings"
+  expect loot.working() == "loot: \{d6+1} @metal rings; d6+1: [4] + 1; metal: gold"
+}
+
+test "a line comes up in proportion to its weight" {
+  from = tables.parse("# sky\n2* rain\nfog\n3* sun")
+  var piles = Decks.new()
+  results = List.filled_by(6, ticket => {
+    Random.below.answer_next(ticket)
+    draw(from, "sky", edit piles).text
+  })
+
+  expect results == ["rain", "rain", "fog", "sun", "sun", "sun"]
+  expect Random.below.calls.all(call => call.args.n == 6)
+}
+
+test "a deck repeats nothing, whether it's called or rolled directly" {
+  from = tables.parse("# pair\n@card@card\n# card (deck)\na\nb\nc")
+  var piles = Decks.new()
+  for round in 0..20 {
+    pair = draw(from, "pair", edit piles)
+    expect (pair.text + draw(from, "card", edit piles).text).bytes.sorted() == "abc".bytes
+    expect pair.working().contains("reshuffled") == (round > 0)
+  }
+}
+
+test "tables that call each other for ever are given up, and use no cards" {
+  from = tables.parse("# ping\n@card @pong\n# pong\n@ping @ping\n# card (deck)\na\nb\nc")
+  var piles = Decks.new()
+  expect draw(from, "ping", edit piles) fails Endless {}
+  expect piles == Decks.new()
+}
