@@ -178,6 +178,26 @@ pub fn Dice.throw(self) -> Throw {
   Throw { dice: self, faces }
 }
 
+// The dice that a player would pick up, as their sides from the fewest to the most.
+pub fn Dice.handful(self) -> List<Sides> {
+  @pools.flat_map(pool => List.filled(pool.count, pool.sides)).sorted()
+}
+
+// Leaves the dice as they lie, and reads them for another expression with the same handful.
+pub fn Throw.read_as(self, other: Dice) -> Throw {
+  var lying = List<(Sides, Face)>()
+  for index, pool in @dice.pools {
+    for face in @faces[index] { lying.push((pool.sides, face)) }
+  }
+
+  faces = other.pools.map(pool => List<Face>.filled_by(pool.count, _ => {
+    at = lying.find_where(die => die.0 == pool.sides) else panic("the handfuls are the same")
+    lying.remove(at).1
+  }))
+
+  Throw { dice: other, faces }
+}
+
 fn Pool.kept_faces(self, faces: [Face]) -> List<Face> {
   rising = faces.sorted()
   copy if @keeps_lowest { rising.first_items(@kept) } else { rising.last_items(@kept) }

@@ -50,3 +50,10 @@ test "a die lands on each of its faces about as often" {
   for _ in 0..6000 { seen[die.throw().total() - 1] += 1 }
   expect seen.all(count => 800 < count < 1200)
 }
+
+test "the same handful can be read another way" {
+  thrown = Throw { dice: parse("d6+d8+d6"), faces: [[2], [7], [5]] }
+  other = parse("d8-2d6kh1+1")
+  expect other.handful() == thrown.dice.handful()
+  expect thrown.read_as(other).working() == "[7] - [(2) 5] + 1"
+}

@@ -1,0 +1,147 @@
+// The journal: a story, the list of every roll, and the state of the decks.
+//
+// A roll that has left the story is *waiting*. Asking for the same dice or table brings it back,
+// and chance is only consulted when nothing is waiting.
+import ./decks { Decks }
+import ./draws
+import ./editor { Command, Editor }
+import ./rolls { Outcome, Roll, Source }
+import ./story { RollId, Story }
+import ./tables { Tables }
+
+const lead_in_words = 8
+
+pub type Journal {
+  pub readonly editor: Editor,
+  pub readonly rolls: List<Roll>,
+  pub readonly decks: Decks,
+}
+  // **Every roll stays.** Nothing changes a roll or takes it off the list.
+  claim every method {
+    @rolls.size >= (old @rolls).size
+      and every id in 0..(old @rolls).size { @rolls[id] == (old @rolls)[id] }
+  }
+
+// What's written in the story from `from` up to `to`, and is to be rolled.
+pub data Request { source: Source, from: Size, to: Size }
+
+pub fn Journal.new() -> Journal {
+  Journal { editor: Editor.new(Story.new()), rolls: [], decks: Decks.new() }
+}
+
+pub fn Journal.write(edit self, command: Command) uses nothing {
+  // Typing, deleting and undoing roll nothing, and put no card back.
+  claim @rolls == old @rolls and identical(@decks, old @decks)
+
+  @editor.run(command)
+}
+
+// The roll that consulted chance for this one's result.
+fn Journal.origin(self, id: RollId) -> RollId { @rolls[id].same_dice_as else id }
+
+spec fn Journal.is_waiting(self, id: RollId) -> Bool {
+  id < @rolls.size and every place in @editor.story.places {
+    not place.is_present or (place.roll < @rolls.size and @origin(place.roll) != @origin(id))
+  }
+}
+
+// The roll that this request would bring back. One that was written the same way comes first, then
+// the one that was deleted nearest to here, and then the one that came first in the sentence.
+pub fn Journal.waiting_roll(self, request: Request) -> RollId? {
+  claim if result is some(id) { id < @rolls.size }
+  claim if result is none {
+    every id in 0..@rolls.size {
+      not (@is_waiting(id) and @rolls[id].source() == request.source)
+    }
+  }
+
+  places = @editor.story.places
+  var in_story = Set<RollId>(), waiting = List<RollId>()
+  for index, place in places {
+    invariant every first in in_story {
+      any earlier in places[..index] {
+        earlier.is_present and earlier.roll < @rolls.size and @origin(earlier.roll) == first
+      }
+    }
+
+    if place.is_present { in_story.add(@origin(place.roll)) }
+  }
+
+  for id, roll in @rolls {
+    invariant if waiting.is_empty() {
+      every earlier in 0..id {
+        not (@is_waiting(earlier) and @rolls[earlier].source() == request.source)
+      }
+    }
+
+    if not in_story.has(@origin(id)) and roll.source().is_repeated_by(request.source) {
+      waiting.push(id)
+    }
+  }
+
+  waiting.min_by(id => {
+    order = places.find_where(place => place.roll == id) else panic("every roll has a place")
+    (@rolls[id].source() != request.source, (places[order].at - request.to).abs(), order)
+  })
+}
+
+// Puts a result in place of the request, and returns its roll. A table has to be in `known`, unless
+// a roll on it is waiting.
+pub fn Journal.roll(edit self, request: Request, known: Tables) -> RollId {
+  // **No rerolls.** While a roll of the same thing is waiting, chance isn't consulted and no card
+  // is dealt.
+  claim if any id in 0..(old @rolls).size {
+    (old self).is_waiting(id) and (old @rolls)[id].source() == request.source
+  } {
+    Random.below never called and identical(@decks, old @decks)
+  }
+
+  claim if fails { identical(self, old self) }
+
+  lead_in = @words_before(request.from)
+  var id = @rolls.size
+  match @waiting_roll(request) {
+    none =>
+      @rolls.push(Roll { outcome: consult_chance(request.source, known, edit @decks), lead_in })
+    some(waiting) if @rolls[waiting].source() == request.source => id = waiting
+    some(waiting) => {
+      first = @origin(waiting)
+      outcome = read_again(@rolls[first].outcome, request.source)
+      @rolls.push(Roll { outcome, lead_in, same_dice_as: first })
+    }
+  }
+
+  @editor.place_roll(request.from, request.to, id)
+  id
+}
+
+fn consult_chance(source: Source, known: Tables, edit piles: Decks) -> Outcome {
+  match source {
+    :dice(rolled) => :throw(rolled.throw())
+    :table(name) => :draw(draws.draw(known, name, edit piles))
+  }
+}
+
+fn read_again(outcome: Outcome, source: Source) -> Outcome {
+  if outcome is :throw(throw) and source is :dice(rolled) { return :throw(throw.read_as(rolled)) }
+  panic("only dice can be written in more than one way")
+}
+
+// The story from `from` up to `to`, with each roll's result in its place.
+pub fn Journal.spelled_out(self, from: Size, to: Size) -> Text {
+  var text = ""
+  for piece in @editor.story.pieces(from, to) {
+    match piece {
+      :words(words) => text.add(words)
+      :roll(id) => text.add(@rolls[id].result())
+    }
+  }
+
+  text
+}
+
+fn Journal.words_before(self, at: Size) -> Text {
+  (start, _) = @editor.story.paragraph_around(at)
+  before = @spelled_out(start, at)
+  before.words().list().last_items(lead_in_words).join(" ")
+}

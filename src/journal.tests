@@ -1,0 +1,103 @@
+import ./dice
+import ./editor { Motion }
+
+const cards = "# card (deck)\na\nb\nc\nd"
+
+fn Journal.text(self) -> Text { @spelled_out(0, @editor.story.text.size) }
+
+// Rolls the expression, which has just been typed.
+fn Journal.roll_typed(edit self, typed: Str) -> RollId {
+  source: Source = if typed == "@card" { :table("card") } else { :dice(dice.parse(typed)) }
+  @roll(
+    Request { source, from: @editor.cursor - typed.size, to: @editor.cursor },
+    tables.parse(cards),
+  )
+}
+
+fn Journal.type_and_roll(edit self, typed: Str) -> RollId {
+  @write(:write(" {typed}"))
+  @roll_typed(typed)
+}
+
+test "rolling again after an undo brings back the same roll" {
+  typed = each("3d100", "@card")
+  var journal = Journal.new()
+  _ = journal.type_and_roll(typed)
+  rolled = journal.text()
+  journal.write(:undo)
+  expect journal.text() == " {typed}" and journal.rolls.size == 1
+  expect journal.roll_typed(typed) == 0
+  expect journal.text() == rolled and journal.rolls.size == 1
+
+  // Now that it's back in the story, the next one is new.
+  expect journal.type_and_roll(typed) == 1
+}
+
+test "a sentence that's deleted and retyped gets each result back in its place" {
+  var journal = Journal.new()
+  for _ in 0..3 { _ = journal.type_and_roll("d100") }
+  is_forward = each(false, true)
+  if is_forward { journal.write(:move(:story_start)) }
+  while journal.text() != "" {
+    journal.write(:delete(if is_forward { :right } else { :left }))
+  }
+
+  expect List.filled_by(3, _ => journal.type_and_roll("1D%")) == [0, 1, 2]
+}
+
+test "a roll that was deleted elsewhere doesn't take the place of the one being retyped" {
+  var journal = Journal.new()
+  for _ in 0..2 { _ = journal.type_and_roll("d100") }
+  for command in [Command.move_to(2), :delete(:left), :move(:story_end), :delete(:left)] {
+    journal.write(command)
+  }
+
+  expect journal.type_and_roll("d100") == 1
+}
+
+test "correcting a bonus keeps the die, and lists both readings" {
+  var journal = Journal.new()
+  journal.write(:write("Mira swings:"))
+  Random.below.answer_next(10)
+  _ = journal.type_and_roll("d20+3")
+  journal.write(:delete(:left))
+  _ = journal.type_and_roll("d20+4>=15")
+  expect journal.rolls.map(roll => roll.result()) == ["14", "15 (success)"]
+  expect journal.rolls[1].working() == "[11] + 4, with the dice of roll 1"
+  expect journal.rolls[0].lead_in == "Mira swings:"
+
+  // That die is in the story, so it isn't used a second time.
+  expect journal.type_and_roll("d20+3") == 2 and Random.below.calls.size == 2
+}
+
+test "other dice are a new roll" {
+  var journal = Journal.new()
+  _ = journal.type_and_roll("d6")
+  journal.write(:delete(:left))
+  expect journal.type_and_roll(each("2d6", "d8", "@card")) == 1
+  expect journal.rolls[1].same_dice_as is none
+}
+
+type Step = die | die_with_bonus | card | move(Motion) | delete(Motion) | undo | redo
+
+test "chance is only consulted for more results than the story has ever held" (steps: List<Step>) {
+  var journal = Journal.new(), most_dice = 0, most_cards = 0
+  for step in steps {
+    match step {
+      :die => _ = journal.type_and_roll("d20")
+      :die_with_bonus => _ = journal.type_and_roll("d20+1")
+      :card => _ = journal.type_and_roll("@card")
+      :move(motion) => journal.write(:move(motion))
+      :delete(motion) => journal.write(:delete(motion))
+      :undo => journal.write(:undo)
+      :redo => journal.write(:redo)
+    }
+
+    present = journal.editor.story.present_rolls()
+    card_count = present.count(id => journal.rolls[id].outcome is :draw(_))
+    most_cards = max(most_cards, card_count)
+    most_dice = max(most_dice, present.size - card_count)
+    expect Random.below.calls.size == most_dice + most_cards
+    expect journal.editor.story.is_sound(journal.rolls.size)
+  }
+}

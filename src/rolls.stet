@@ -1,0 +1,69 @@
+// A roll, of dice or on a table, as the list records it.
+import json { Json }
+import ./dice { Dice, Throw }
+import ./draws { Draw }
+import ./story { RollId }
+
+// What a player asks to roll.
+pub type Source = dice(Dice) | table(Text)
+
+pub type Outcome = throw(Throw) | draw(Draw)
+
+pub data Roll {
+  outcome: Outcome,
+  // The words before it when it was rolled, which say what a deleted roll was for.
+  lead_in: Text,
+  // If this only reads an earlier throw another way, as with a corrected bonus, the roll that threw
+  // the dice.
+  same_dice_as: RollId? = none,
+}
+
+pub Roll is Json
+
+pub fn Source.text(self) -> Text {
+  match self {
+    :dice(rolled) => rolled.text()
+    :table(name) => "@{name}"
+  }
+}
+
+// Returns whether rolling `other` would be a second try at this. A new bonus, target or choice of
+// dice to keep doesn't earn one.
+pub fn Source.is_repeated_by(self, other: Source) -> Bool {
+  claim if self == other { result }
+
+  if self is :dice(ours) and other is :dice(theirs) and ours != theirs {
+    return ours.handful() == theirs.handful()
+  }
+
+  self == other
+}
+
+pub fn Roll.source(self) -> Source {
+  match @outcome {
+    :throw(throw) => :dice(throw.dice)
+    :draw(draw) => :table(draw.table)
+  }
+}
+
+// The words that go into the sentence.
+pub fn Roll.result(self) -> Text {
+  match @outcome {
+    :throw(throw) => throw.result()
+    :draw(draw) => draw.text
+  }
+}
+
+// How the result came about. It's empty if there's nothing to add to the result.
+pub fn Roll.working(self) -> Text {
+  working = match @outcome {
+    :throw(throw) => throw.working()
+    :draw(draw) => draw.working()
+  }
+
+  if @same_dice_as is some(first) {
+    "{working}, with the dice of roll {first + 1}"
+  } else {
+    working
+  }
+}
