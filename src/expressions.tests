@@ -1,0 +1,44 @@
+import ./story { Snippet }
+
+// The cursor is at the |, or else at the end.
+fn find(typed: Str) -> Expression? {
+  var written = Story.new()
+  _ = written.splice(0, 0, Snippet { text: typed.replace("|", "") })
+  at_cursor(written, typed.find_or_end('|'))
+}
+
+fn found(typed: Str) -> Text {
+  expression = find(typed) else return ""
+  text = typed.replace("|", "")
+  text[expression.from..expression.to]
+}
+
+test "dice are found in the middle of a sentence" {
+  expect found("Mira swings: d20+3>=15") == "d20+3>=15"
+  expect found("for 2d6 + 3 damage.") == "2d6 + 3"
+  expect found("we take [+2d6 coins]") == "2d6"
+  expect found("d4, then 2d|6+1, then d8") == "2d6+1"
+  expect found("3+d6") == "3+d6"
+  expect found("攻撃2d6") == "2d6"
+}
+
+test "the words around dice aren't taken with them" {
+  expect found(each("Day 3 - d6", "a d6-sided coin", "d6+", "d6 >= ", "d6 3")) == "d6"
+}
+
+test "other words aren't dice" {
+  expect found(each("", "we had 6", "R2D2", "and6", "3d", "2d6\nnext", "a |2d6")) == ""
+}
+
+test "dice that aren't allowed are found whole, so that no part of them is rolled" {
+  expect find("4d6dl1")?.meaning == :bad_dice(:malformed)
+  expect find("d1000")?.meaning == :bad_dice(:bad_sides)
+}
+
+test "a table is found by its name" {
+  expect find("We meet @Stranger's dog")?.meaning == :table("stranger")
+  expect find("@d6")?.meaning == :table("d6")
+  expect find("@")?.meaning == :table("")
+}
+
+test "any text can be searched" (before: Text, after: Text) { _ = found("{before}d6|{after}") }
