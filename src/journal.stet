@@ -2,6 +2,7 @@
 //
 // A roll that has left the story is *waiting*. Asking for the same dice or table brings it back,
 // and chance is only consulted when nothing is waiting.
+import json { Json }
 import ./decks { Decks }
 import ./draws
 import ./editor { Command, Editor }
@@ -144,4 +145,37 @@ fn Journal.words_before(self, at: Size) -> Text {
   (start, _) = @editor.story.paragraph_around(at)
   before = @spelled_out(start, at)
   before.words().list().last_items(lead_in_words).join(" ")
+}
+
+// The cursor and the undo history aren't saved.
+data Saved { story: Story, rolls: List<Roll>, decks: Decks }
+Saved is Json { is_saved = true }
+
+// The file is well formed, but its story and its rolls don't agree.
+pub data Inconsistent {}
+
+pub fn Journal.to_json(self) -> Text {
+  json.encode(Saved { story: @editor.story, rolls: @rolls, decks: @decks })
+}
+
+pub fn Journal.from_json(source: [u8]) -> Journal uses nothing {
+  saved = json.decode_saved<Saved>(source)
+  if not saved.story.is_sound(saved.rolls.size) { fail Inconsistent {} }
+  for roll in saved.rolls {
+    first = saved.rolls.get(roll.same_dice_as else continue) else fail Inconsistent {}
+    if first.same_dice_as is not none or not first.source().is_repeated_by(roll.source()) {
+      fail Inconsistent {}
+    }
+  }
+
+  Journal { editor: Editor.new(saved.story), rolls: saved.rolls, decks: saved.decks }
+}
+
+// **Reopening.** A journal that opens has the story, the rolls and the decks that were saved.
+pub proof fn reopens_as_saved(journal: Journal) {
+  claim if (some(Journal.from_json(journal.to_json())) catch _ { none }) is some(reopened) {
+    reopened.rolls == journal.rolls
+      and reopened.editor.story == journal.editor.story
+      and reopened.decks == journal.decks
+  }
 }

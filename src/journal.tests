@@ -78,7 +78,7 @@ test "other dice are a new roll" {
   expect journal.rolls[1].same_dice_as is none
 }
 
-type Step = die | die_with_bonus | card | move(Motion) | delete(Motion) | undo | redo
+type Step = die | die_with_bonus | card | move(Motion) | delete(Motion) | undo | redo | reopen
 
 test "chance is only consulted for more results than the story has ever held" (steps: List<Step>) {
   var journal = Journal.new(), most_dice = 0, most_cards = 0
@@ -91,6 +91,7 @@ test "chance is only consulted for more results than the story has ever held" (s
       :delete(motion) => journal.write(:delete(motion))
       :undo => journal.write(:undo)
       :redo => journal.write(:redo)
+      :reopen => journal = Journal.from_json(journal.to_json())
     }
 
     present = journal.editor.story.present_rolls()
@@ -100,4 +101,25 @@ test "chance is only consulted for more results than the story has ever held" (s
     expect Random.below.calls.size == most_dice + most_cards
     expect journal.editor.story.is_sound(journal.rolls.size)
   }
+}
+
+test "a deck carries on where it was after reopening" {
+  var journal = Journal.new()
+  for _ in 0..4 {
+    _ = journal.type_and_roll("@card")
+    journal = Journal.from_json(journal.to_json())
+  }
+
+  expect journal.rolls.map(roll => roll.result()).sorted() == ["a", "b", "c", "d"]
+}
+
+test "a file whose parts don't agree is refused" {
+  var journal = Journal.new()
+  _ = journal.type_and_roll("d6")
+  (sound, damaged) = each(
+    (`"roll":0`, `"roll":1`),
+    (`"at":1`, `"at":0`),
+    (`"lead_in"`, `"same_dice_as":0,"lead_in"`),
+  )
+  expect Journal.from_json(journal.to_json().replace(sound, damaged)) fails Inconsistent {}
 }

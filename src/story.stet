@@ -94,5 +94,6 @@ pub fn Story.paragraph_around(self, at: Size) -> (Size, Size) {
 pub fn Story.is_sound(self, roll_count: Size) -> Bool {
   @places.map(place => place.roll).sorted() == List<RollId>.filled_by(roll_count, id => id)
     and @places.map(place => place.at).is_sorted()
+    and @places.all(place => place.at <= @text.size)
     and @places.filter(place => place.is_present).map(place => place.at) == mark_offsets(@text)
 }
