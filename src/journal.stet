@@ -3,6 +3,7 @@
 // A roll that has left the story is *waiting*. Asking for the same dice or table brings it back,
 // and chance is only consulted when nothing is waiting.
 import json { Json }
+import ./counters { Counter }
 import ./decks { Decks }
 import ./draws
 import ./editor { Command, Editor }
@@ -139,6 +140,10 @@ pub fn Journal.spelled_out(self, from: Size, to: Size) -> Text {
   }
 
   text
+}
+
+pub fn Journal.counters(self) -> List<Counter> {
+  counters.tally(@spelled_out(0, @editor.story.text.size))
 }
 
 fn Journal.words_before(self, at: Size) -> Text {

@@ -67,3 +67,8 @@ pub fn Roll.working(self) -> Text {
     working
   }
 }
+
+// What the list says about this roll while it isn't in the story.
+pub fn Roll.deletion_note(self) -> Text {
+  if @lead_in.is_empty() { "deleted" } else { "deleted, after “{@lead_in}”" }
+}

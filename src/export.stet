@@ -1,0 +1,64 @@
+// Writes a journal as Markdown: the story, the counters and the list of every roll.
+import ./journal { Journal }
+import ./rolls { Roll }
+import ./story { RollId }
+
+pub fn markdown(tale: Journal) -> Text {
+  var blocks = List<Text>(), start = 0
+  for line in tale.editor.story.text.split('\n') {
+    if not line.is_blank() { blocks.push(paragraph(tale, start, start + line.size)) }
+    start += line.size + 1
+  }
+
+  totals = tale.counters().map(counter => "- {escaped(counter.name)}: {counter.value}")
+  if not totals.is_empty() { blocks.push("## Counters\n\n{totals.join("\n")}") }
+
+  list = if tale.rolls.is_empty() { "Nothing was rolled." } else { roll_lines(tale).join("\n") }
+  blocks.push("## Rolls\n\n{list}\n")
+  blocks.join("\n\n")
+}
+
+// The rolls' numbers go at the end, so that they don't break up the sentences.
+fn paragraph(tale: Journal, start: Size, end: Size) -> Text {
+  var text = "", numbers = List<Text>()
+  for piece in tale.editor.story.pieces(start, end) {
+    match piece {
+      :words(words) => text.add(escaped(words))
+      :roll(id) => {
+        text.add("**{escaped(tale.rolls[id].result())}**")
+        numbers.push("{id + 1}")
+      }
+    }
+  }
+
+  if numbers.is_empty() { return text.trim() }
+  "{text.trim()} *({if numbers.size == 1 { "roll" } else { "rolls" }} {numbers.join(", ")})*"
+}
+
+fn roll_lines(tale: Journal) -> List<Text> {
+  // Every roll has its line, whether or not it's in the story.
+  claim result.size == tale.rolls.size
+
+  present = tale.editor.story.present_rolls()
+  List.filled_by(tale.rolls.size, id => roll_line(id, tale.rolls[id], present.has(id)))
+}
+
+fn roll_line(id: RollId, roll: Roll, is_present: Bool) -> Text {
+  var line = "{id + 1}. {escaped(roll.source().text())} → **{escaped(roll.result())}**"
+  working = roll.working()
+  if not working.is_empty() { line.add(" — {escaped(working)}") }
+  if not is_present { line.add(" — *{escaped(roll.deletion_note())}*") }
+  line
+}
+
+// What's typed is read as it was typed, and can't hide the rest. A leading # still makes a heading.
+fn escaped(typed: Str) -> Text {
+  var text = ""
+  for char in typed.chars {
+    starts_link = char is '(' | ':' and text.ends_with("]")
+    if starts_link or char is '\\' | '`' | '*' | '_' | '<' | '&' | '~' { text.push('\\') }
+    text.push_char(char)
+  }
+
+  text
+}
