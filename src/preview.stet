@@ -1,0 +1,60 @@
+// What the roll key would do where the cursor is. The screen shows this and the key acts on it, so
+// the two can't disagree.
+import ./dice { Dice }
+import ./expressions { Expression }
+import ./journal { Journal, Request }
+import ./odds { Odds }
+import ./rolls { Source }
+import ./story { RollId }
+import ./tables { Mistake, Tables }
+
+pub type Prospect =
+  | throw(Dice, Odds)
+  | draw(Text)
+  // There are no odds to show for a result that's already known.
+  | bring_back(Source, RollId)
+  // What's been typed of a table's name, and the names that start with it.
+  | complete(Text, List<Text>)
+  | refuse(Text)
+
+// The expression is the story's text from `from` up to `to`.
+pub data Preview { from: Size, to: Size, prospect: Prospect }
+
+// `last` is the previous preview, whose odds are used again if the dice haven't changed.
+pub fn at_cursor(tale: Journal, known: Tables, mistake: Mistake?, last: Preview?) -> Preview? {
+  Expression { from, to, meaning } =
+    try expressions.at_cursor(tale.editor.story, tale.editor.cursor)
+  source: Source = match meaning {
+    :dice(rolled) => :dice(rolled)
+    :table(name) => :table(name)
+    :bad_dice(problem) => return Preview { from, to, prospect: :refuse(problem.message) }
+  }
+
+  if tale.waiting_roll(Request { source, from, to }) is some(id) {
+    return Preview { from, to, prospect: :bring_back(source, id) }
+  }
+
+  prospect = match source {
+    :dice(rolled) => dice_prospect(rolled, last)
+    :table(name) => table_prospect(name, known, mistake)
+  }
+
+  Preview { from, to, prospect }
+}
+
+fn dice_prospect(rolled: Dice, last: Preview?) -> Prospect {
+  if last?.prospect is some(:throw(earlier, counted)) and earlier == rolled {
+    return :throw(rolled, counted)
+  }
+
+  :throw(rolled, odds.of(rolled))
+}
+
+fn table_prospect(name: Text, known: Tables, mistake: Mistake?) -> Prospect {
+  if mistake is some(found) { return :refuse(found.text()) }
+  if known.by_name.has(name) { return :draw(name) }
+  if known.by_name.is_empty() { return :refuse("There are no tables yet.") }
+
+  names = known.by_name.keys().filter(other => other.starts_with(name))
+  if names.is_empty() { :refuse("There's no table called {name}.") } else { :complete(name, names) }
+}
