@@ -44,7 +44,7 @@ pub fn at_cursor(tale: Journal, known: Tables, mistake: Mistake?, last: Preview?
 
 fn dice_prospect(rolled: Dice, last: Preview?) -> Prospect {
   if last?.prospect is some(:throw(earlier, counted)) and earlier == rolled {
-    return :throw(rolled, counted)
+    return :throw(rolled, copy counted)
   }
 
   :throw(rolled, odds.of(rolled))

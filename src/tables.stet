@@ -21,6 +21,8 @@ pub data Table { is_deck: Bool, entries: List<Entry> = [], line: Size }
 // Every table here has an entry, and every table that an entry calls is here.
 pub type Tables { pub readonly by_name: Map<Text, Table> }
 
+pub fn Tables.empty() -> Tables { Tables { by_name: Map() } }
+
 pub data Mistake { line: Size, message: Text }
 
 pub fn Mistake.text(self) -> Text { "Line {@line} of the tables: {@message}" }
