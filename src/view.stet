@@ -1,6 +1,7 @@
 // What the screen shows, and what each key does.
 import extra/term_ui as ui
 import ./app { App }
+import ./odds_view
 import ./story_view
 import ./styles
 
@@ -13,9 +14,17 @@ pub fn show(edit state: App) {
     false
   })
 
-  story_view.show(edit state)
-  if ui.is_pressed(:tab) { state.press_roll_key() }
   if ui.is_pressed(:char('q'), mods: :ctrl) { ui.quit() }
+  story_page(edit state)
+}
+
+fn story_page(edit state: App) {
+  if ui.is_pressed(:tab) { state.press_roll_key() }
+  ui.with_size((_, rows) => {
+    story_view.show(edit state)
+    odds_view.show(state, (rows * 2 / 5).clamp(3, 8))
+  })
+
   status_line(state, "Tab roll  ^Z undo  ^Q quit")
 }
 

@@ -78,3 +78,38 @@ test "a result that can't be saved is never shown" {
   expect not players.pause().contains("Not saved")
   expect Players.new().story() == "d20"
 }
+
+test "typing dice shows their odds" {
+  var players = Players.new()
+  screen = players.press("2d6")
+  expect screen.contains("total  2  3  4  5  6  7  8  9 10 11 12")
+  expect screen.contains("ways   1  2  3  4  5  6  5  4  3  2  1 of 36")
+  expect screen.contains("Likeliest is 7: 1/6 ≈ 16.7%")
+  expect players.press("+1>=10").contains("10 or more: 5/18 ≈ 27.8%")
+  expect players.press(" d%").contains("Each total: 1/100 = 1%")
+  expect players.press(" 3d6").contains("Each of the 2 likeliest totals: 1/8 = 12.5%")
+  expect players.press("00").contains("A die has from 2 to 100 sides.")
+}
+
+test "a roll that's waiting is shown in place of odds" {
+  var players = Players.new()
+  screen = players.press("2d6\t{undo}")
+  expect screen.contains("Tab brings back roll 1") and not screen.contains("%")
+  expect players.press("+1").contains("Tab brings back the dice of roll 1")
+}
+
+test "a table shows each line's chance, and a deck only those that are left" {
+  var players = Players.new()
+  expect players.press("@weather").contains("3/7 ≈ 42.9%  a thin drizzle")
+  load_dice([1])
+  screen = players.press(" @stranger\t @stranger")
+  expect screen.contains("5 of 6 left") and screen.contains("1/5 = 20%  @name, a knight")
+  expect not screen.contains("@name, a tinker")
+  expect players.press("\t @stranger".repeat(5)).contains("the deck is empty")
+}
+
+test "the screen can be any size" {
+  var players = Players.new((each(0, 5, 30, 250), each(0, 4, 12, 70)))
+  for keys in ["2d6", " 16d100kh15>900", "\t @loot", "\t{up}{home}"] { _ = players.press(keys) }
+  expect players.state.journal.rolls.size == 2
+}

@@ -1,0 +1,176 @@
+// The panel that says what the roll key would do, and with what odds.
+import extra/term_ui as ui
+import extra/tui { Frame, Run, Style }
+import ./app { App }
+import ./decks { Decks }
+import ./dice { Dice, Target }
+import ./odds { Chance, Odds }
+import ./styles
+import ./tables { Table }
+
+pub fn show(state: App, height: Size) {
+  prospect = state.preview?.prospect else return panel("Odds", height, () => hints())
+  match prospect {
+    :throw(rolled, counted) => panel(
+      "{rolled.text()}: {counted.low} to {counted.high()}",
+      height,
+      () => {
+        ui.canvas((edit frame) => draw_chart(edit frame, counted, rolled.target))
+        ui.text(summary(counted, rolled.target), style: Style { bold: true })
+      },
+    )
+    :draw(name) => {
+      table = state.table_file.tables.by_name.get(name) else panic("a previewed table exists")
+      table_odds(name, table, state.journal.decks, height)
+    }
+    :bring_back(source, id) => panel("{source.text()}: already rolled", height, () => {
+      roll = state.journal.rolls[id]
+      ui.text(
+        "Tab brings back {if roll.source() == source { "" } else { "the dice of " }}roll {id + 1}, which was deleted:"
+      )
+      ui.text("{roll.source().text()} → {roll.result()}", style: styles.result)
+    })
+    :complete(_, names) => panel("Tables", height, () => {
+      ui.text(names.map(name => "@{name}").join("  "), style: styles.accent)
+      if names.size == 1 { ui.text("Tab finishes the name.") }
+    })
+    :refuse(reason) => panel("Can't roll this", height, () => ui.text(reason))
+  }
+}
+
+fn panel(title: Str, height: Size, children: fn()) {
+  ui.panel(title, height: :fixed(height), padding: (1, 0), children)
+}
+
+const examples: List<(Text, Text)> = [
+  ("2d6+1", "Type dice to see their odds, and press Tab to roll them."),
+  ("d20+3>=15", "Add a target to see the chance of meeting it."),
+  ("4d6kh3", "Keep the highest dice with kh, or the lowest with kl."),
+  ("@weather", "Roll on one of your tables. @ alone lists them."),
+  ("[+5 coins]", "Add to a counter. Subtract with -, and set it with =."),
+]
+
+fn hints() {
+  for (example, meaning) in examples { labeled(example, 10, meaning) }
+}
+
+fn labeled(label: Str, width: Size, text: Str) {
+  ui.styled_text(
+    [Run { text: "{label.pad_end(width)}  ", style: styles.accent }, Run { text }],
+    wraps: false,
+  )
+}
+
+fn summary(counted: Odds, target: Target?) -> Text {
+  if target is some(wanted) {
+    return "{target_words(wanted)}: {counted.chance_to_meet(wanted).text()}"
+  }
+
+  most = most_ways(counted.ways)
+  chance = Chance { ways: most, out_of: counted.outcomes() }.text()
+  match counted.ways.count(ways => ways == most) {
+    1 => "Likeliest is {counted.low + (counted.ways.find(most) else panic("it was counted"))}: {chance}"
+    ties if ties == counted.ways.size => "Each total: {chance}"
+    ties => "Each of the {ties} likeliest totals: {chance}"
+  }
+}
+
+fn target_words(target: Target) -> Text {
+  match target.comparison {
+    :at_least => "{target.number} or more"
+    :at_most => "{target.number} or less"
+    :above => "More than {target.number}"
+    :below => "Less than {target.number}"
+    :exactly => "Exactly {target.number}"
+  }
+}
+
+fn most_ways(ways: [i128]) -> i128 { ways.max() else panic("dice have a total") }
+
+// The room for the words in front of the chart's numbers.
+const legend_width = 6
+
+// A bar for each total, with the total and its number of ways underneath if those fit.
+fn draw_chart(edit frame: Frame, counted: Odds, target: Target?) {
+  out_of = " of {counted.outcomes()}"
+  widest = max(max("{counted.low}".size, "{counted.high()}".size), "{most_ways(counted.ways)}".size)
+  end = legend_width + counted.ways.size * (widest + 1) - 1
+  if frame.rows < 2 { return }
+  if end + out_of.size > frame.columns { return draw_outline(edit frame, counted, target) }
+
+  base = frame.rows - 2
+  frame.put(0, base, "total", styles.muted)
+  frame.put(0, base + 1, "ways", styles.muted)
+  frame.put(end, base + 1, out_of, styles.muted)
+  for index, ways in counted.ways {
+    (column, total) = (legend_width + index * (widest + 1), counted.low + index)
+    bar = Bar { column, width: widest, ways, style: bar_style(total, target) }
+    bar.draw(edit frame, base, most_ways(counted.ways))
+    frame.put(column, base, "{total}".pad_start(widest), Style {})
+    frame.put(column, base + 1, "{ways}".pad_start(widest), styles.muted)
+  }
+}
+
+// Just the shape of the odds. Where totals have to share a bar, it's the likeliest one's.
+fn draw_outline(edit frame: Frame, counted: Odds, target: Target?) {
+  if frame.columns == 0 { return }
+  totals_per_bar = counted.ways.size.ceil_div(frame.columns)
+  bar_count = counted.ways.size.ceil_div(totals_per_bar)
+  (width, base, most) = (frame.columns / bar_count, frame.rows - 1, most_ways(counted.ways))
+  for index in 0..bar_count {
+    first = index * totals_per_bar
+    ways = most_ways(counted.ways[first..].first_items(totals_per_bar))
+    bar = Bar { column: index * width, width, ways, style: bar_style(counted.low + first, target) }
+    bar.draw(edit frame, base, most)
+  }
+
+  high = "{counted.high()}"
+  frame.put(0, base, "{counted.low}", Style {})
+  frame.put(bar_count * width - high.size, base, high, Style {})
+}
+
+fn bar_style(total: Int, target: Target?) -> Style {
+  if target is some(wanted) and not wanted.is_met_by(total) { styles.muted } else { styles.accent }
+}
+
+data Bar { column: Size, width: Size, ways: i128, style: Style }
+
+const eighths: List<Text> = [" ", "▁", "▂", "▃", "▄", "▅", "▆", "▇", "█"]
+
+// A bar of `most` ways is `height` rows tall. Heights round up, so that all that can happen shows.
+fn Bar.draw(self, edit frame: Frame, height: Size, most: i128) {
+  tall = Int((@ways * height * 8 + most - 1) / most)
+  for level in 0..height {
+    frame.put(
+      @column,
+      height - 1 - level,
+      eighths[(tall - level * 8).clamp(0, 8)].repeat(@width),
+      @style,
+    )
+  }
+}
+
+// Lists the lines that can come up, and only those.
+fn table_odds(name: Str, table: Table, piles: Decks, height: Size) {
+  var title = "@{name}", possible = List<Size>.filled_by(table.entries.size, index => index)
+  if table.is_deck {
+    remaining = piles.remaining(name, table.lines())
+    if remaining.is_empty() {
+      title.add(": the deck is empty, so this reshuffles it")
+    } else {
+      title.add(": {remaining.size} of {table.entries.size} left in the deck")
+      possible = remaining
+    }
+  }
+
+  out_of = possible.sum(index => table.entries[index].weight)
+  panel(title, height, () => ui.with_size((_, rows) => {
+    shown = possible.first_items(if possible.size > rows { max(rows - 1, 1) } else { rows })
+    chances = shown.map(index => Chance { ways: table.entries[index].weight, out_of }.text())
+    width = chances.map(chance => chance.char_count()).max() else panic("a table has a line")
+    for row, index in shown { labeled(chances[row], width, table.entries[index].text) }
+    if shown.size < min(possible.size, rows) {
+      ui.label("and {possible.size - shown.size} more", style: styles.muted)
+    }
+  }))
+}
