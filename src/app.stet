@@ -1,16 +1,22 @@
 // An open journal, and what the players can do to it. This module knows nothing about the screen.
+import ./counters { Counter }
 import ./draws
 import ./editor { Command }
+import ./export
 import ./folder { Folder }
 import ./journal { Journal, Request }
 import ./preview { Preview }
 import ./table_file { TableFile }
+
+pub type Page = story | rolls
 
 pub type App {
   folder: Folder,
   pub readonly journal: Journal,
   pub readonly table_file: TableFile,
   pub readonly preview: Preview? = none,
+  pub readonly counters: List<Counter> = [],
+  pub page: Page = :story,
   // The answer to the last key, if it needs one.
   pub notice: Text = "",
   // Why the folder is behind the screen. It stays until that's put right.
@@ -28,6 +34,7 @@ pub fn App.open(take place: Folder) -> App {
 
 fn App.refresh(edit self) {
   @preview = preview.at_cursor(@journal, @table_file.tables, @table_file.mistake, @preview)
+  @counters = @journal.counters()
 }
 
 pub fn App.write(edit self, command: Command) {
@@ -78,6 +85,13 @@ fn App.roll(edit self, request: Request) {
   made = @journal.rolls[id]
   @notice = "Roll {id + 1}: {made.source().text()} → {made.result()}"
   if made.outcome is :throw(_) { @notice.add("   {made.working()}") }
+}
+
+pub fn App.export(edit self) {
+  @notice = "The story and its rolls are in story.md, in the journal's folder."
+  @folder.save_export(export.markdown(@journal)) catch e {
+    @notice = "Can't write story.md: {e.reason}"
+  }
 }
 
 pub fn App.save(edit self) {

@@ -49,3 +49,5 @@ pub fn Folder.read_or_start_tables(self) -> Text {
 }
 
 pub fn Folder.save_tables(self, source: Str) { io.save("{@path}/tables.txt", source) }
+
+pub fn Folder.save_export(self, markdown: Str) { io.save("{@path}/story.md", markdown) }

@@ -80,6 +80,10 @@ pub fn Story.pieces(self, from: Size, to: Size) -> List<Piece> {
   pieces
 }
 
+pub fn Story.has_roll(self, roll: RollId) -> Bool {
+  @places.any(place => place.roll == roll and place.is_present)
+}
+
 pub fn Story.present_rolls(self) -> Set<RollId> {
   Set.of(@places.filter(place => place.is_present).map(place => place.roll))
 }

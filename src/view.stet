@@ -1,7 +1,8 @@
 // What the screen shows, and what each key does.
 import extra/term_ui as ui
-import ./app { App }
+import ./app { App, Page }
 import ./odds_view
+import ./record_view
 import ./story_view
 import ./styles
 
@@ -14,25 +15,46 @@ pub fn show(edit state: App) {
     false
   })
 
+  if ui.is_pressed(:char('r'), mods: :ctrl) { toggle_page(edit state, :rolls) }
+  if ui.is_pressed(:escape) { state.page = :story }
+  if ui.is_pressed(:char('e'), mods: :ctrl) { state.export() }
   if ui.is_pressed(:char('q'), mods: :ctrl) { ui.quit() }
-  story_page(edit state)
+  ui.component(state.page.name, () => match state.page {
+    :story => story_page(edit state)
+    :rolls => record_view.page(state.journal, state.counters)
+  })
+
+  status_line(state)
+}
+
+fn toggle_page(edit state: App, page: Page) {
+  state.page = if state.page == page { :story } else { page }
 }
 
 fn story_page(edit state: App) {
   if ui.is_pressed(:tab) { state.press_roll_key() }
-  ui.with_size((_, rows) => {
-    story_view.show(edit state)
+  ui.with_size((columns, rows) => {
+    ui.row(height: :fill, () => {
+      story_view.show(edit state)
+      if columns >= 3 * record_view.sidebar_width {
+        record_view.sidebar(state.journal, state.counters, rows)
+      }
+    })
+
     odds_view.show(state, (rows * 2 / 5).clamp(3, 8))
   })
-
-  status_line(state, "Tab roll  ^Z undo  ^Q quit")
 }
 
-fn status_line(state: App, keys: Str) {
+table key_help(page: Page) -> Str {
+  :story => " Tab roll   ^Z undo   ^Y redo   ^R rolls   ^E export   ^Q quit"
+  :rolls => " Esc story   ↑↓ scroll   Tab other list   ^E export   ^Q quit"
+}
+
+fn status_line(state: App) {
   if not state.save_problem.is_empty() { ui.text(state.save_problem, style: styles.problem) }
   if state.notice.is_empty() {
-    ui.label(keys, style: styles.muted)
+    ui.label(key_help(state.page), style: styles.muted)
   } else {
-    ui.label(state.notice, style: styles.accent)
+    ui.label(" {state.notice}", style: styles.accent)
   }
 }

@@ -6,6 +6,9 @@ import ./folder { Folder }
 with Fs, Disk, FileInfo, FileControl = FakeDisk.new()
 
 const undo = "\x1a"
+const redo = "\x19"
+const rolls_key = "\x12"
+const export_key = "\x05"
 const backspace = "\x7f"
 const up = "\x1b[A"
 const home = "\x1b[H"
@@ -112,4 +115,36 @@ test "the screen can be any size" {
   var players = Players.new((each(0, 5, 30, 250), each(0, 4, 12, 70)))
   for keys in ["2d6", " 16d100kh15>900", "\t @loot", "\t{up}{home}"] { _ = players.press(keys) }
   expect players.state.journal.rolls.size == 2
+}
+
+// Returns whether a row has these words, however they're spaced.
+fn has_words(screen: Str, words: Str) -> Bool {
+  screen.lines().any(line => line.words().list().join(" ").contains(words))
+}
+
+test "counters follow the story through rolls, deleting, undoing and reopening" {
+  var players = Players.new()
+  load_dice([1, 4, 5])
+  expect has_words(players.press("[=10 coins] We find @loot\t"), "│ coins 19 │")
+  expect has_words(players.press(backspace), "│ coins 10 │")
+  expect has_words(players.press(undo), "│ coins 19 │")
+  expect has_words(players.press("{redo}@loot\t [-20 coins]"), "│ coins -1 │")
+  _ = players.pause()
+
+  var later = Players.new()
+  expect has_words(later.press(""), "│ coins -1 │")
+}
+
+test "a deleted roll is still in the list, and in the export" {
+  var players = Players.new()
+  load_dice([2])
+  screen = players.press("Bram leaps: d20\t{backspace}{rolls_key}ignored")
+  expect screen.contains("1. d20 → 2") and screen.contains("deleted, after “Bram leaps:”")
+  expect players.press("{export_key}").contains("story.md")
+  expect io.read_text("tale/story.md")
+    == "Bram leaps:\n\n## Rolls\n\n1. d20 → **2** — [2] — *deleted, after “Bram leaps:”*\n"
+  expect players.press("\x1b").contains("Story")
+
+  Fs.free_bytes = 0
+  expect players.press(export_key).contains("Can't write story.md")
 }

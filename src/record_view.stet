@@ -1,0 +1,76 @@
+// The counters and the list of rolls: in brief beside the story, and in full on a page of their
+// own.
+import extra/term_ui as ui
+import extra/tui { Run, Style }
+import ./counters { Counter }
+import ./journal { Journal }
+import ./rolls { Roll }
+import ./story { RollId }
+import ./styles
+
+pub const sidebar_width = 24
+
+pub fn sidebar(tale: Journal, totals: [Counter], rows: Size) {
+  ui.column(width: :fixed(sidebar_width), height: :fill, () => {
+    if not totals.is_empty() {
+      ui.panel(
+        "Counters",
+        padding: (1, 0),
+        () => for counter in totals.first_items(rows) { counter_line(counter) },
+      )
+    }
+
+    ui.panel("Latest rolls", height: :fill, padding: (1, 0), () => ui.with_size((_, room) => {
+      for id in reverse max(tale.rolls.size - room, 0)..tale.rolls.size {
+        ui.styled_text(headline(id, tale.rolls[id], tale.editor.story.has_roll(id)), wraps: false)
+      }
+    }))
+  })
+}
+
+pub fn page(tale: Journal, totals: [Counter]) {
+  ui.row(height: :fill, () => {
+    ui.panel("Every roll", width: :weighted(2), padding: (1, 0), () => {
+      if tale.rolls.is_empty() { ui.text("Nothing has been rolled yet.") }
+      ui.scroll_list("rolls", tale.rolls.size, follows_end: true, id => {
+        full_entry(id, tale.rolls[id], tale.editor.story.has_roll(id))
+      })
+    })
+
+    if not totals.is_empty() {
+      ui.panel("Counters", width: :fill, padding: (1, 0), () => {
+        ui.scroll_list("counters", totals.size, index => counter_line(totals[index]))
+      })
+    }
+  })
+}
+
+fn counter_line(counter: Counter) {
+  ui.row(gap: 1, () => {
+    ui.label(counter.name, width: :fill)
+    ui.label(
+      "{counter.value}",
+      style: if counter.value < 0 { styles.problem } else { styles.counter },
+    )
+  })
+}
+
+fn headline(id: RollId, roll: Roll, is_present: Bool) -> List<Run> {
+  [
+    Run { text: "{id + 1}. ", style: styles.muted },
+    Run { text: "{roll.source().text()} → " },
+    Run {
+      text: roll.result(),
+      style: if is_present { styles.result } else { Style { strike: true, dim: true } },
+    },
+  ]
+}
+
+fn full_entry(id: RollId, roll: Roll, is_present: Bool) {
+  ui.styled_text(headline(id, roll, is_present))
+  ui.column(padding: (3, 0), () => {
+    working = roll.working()
+    if not working.is_empty() { ui.text(working, style: styles.muted) }
+    if not is_present { ui.text(roll.deletion_note(), style: Style { italic: true }) }
+  })
+}
