@@ -1,4 +1,5 @@
 // An open journal, and what the players can do to it. This module knows nothing about the screen.
+import extra/tui
 import ./counters { Counter }
 import ./draws
 import ./editor { Command }
@@ -8,7 +9,7 @@ import ./journal { Journal, Request }
 import ./preview { Preview }
 import ./table_file { TableFile }
 
-pub type Page = story | rolls
+pub type Page = story | rolls | tables
 
 pub type App {
   folder: Folder,
@@ -19,8 +20,8 @@ pub type App {
   pub page: Page = :story,
   // The answer to the last key, if it needs one.
   pub notice: Text = "",
-  // Why the folder is behind the screen. It stays until that's put right.
-  pub readonly save_problem: Text = "",
+  // Why the folder and the screen differ. It stays until that's put right.
+  pub readonly folder_problem: Text = "",
   has_unsaved_story: Bool = false,
 }
 
@@ -40,6 +41,11 @@ fn App.refresh(edit self) {
 pub fn App.write(edit self, command: Command) {
   @journal.write(command)
   if command is not :move(_) | :move_to(_) { @has_unsaved_story = true }
+  @refresh()
+}
+
+pub fn App.change_tables(edit self, apply: fn(edit tui.Editor)) {
+  @table_file.change(apply)
   @refresh()
 }
 
@@ -94,13 +100,26 @@ pub fn App.export(edit self) {
   }
 }
 
-pub fn App.save(edit self) {
+pub fn App.save_story(edit self) {
   if @has_unsaved_story { @folder.save_journal(@journal) }
   @has_unsaved_story = false
 }
 
+pub fn App.save_tables(edit self) { @table_file.save(@folder) }
+
 // The players can go on writing after a failure, and the next call tries again.
-pub fn App.autosave(edit self) {
-  @save_problem = ""
-  @save() catch e { @save_problem = "Not saved: {e}" }
+pub fn App.sync_with_folder(edit self) {
+  @folder_problem = ""
+  @save_story() catch e { @folder_problem = "Not saved: {e}" }
+  @save_tables() catch e {
+    @folder_problem = "Not saved: {e}"
+    return
+  }
+
+  has_changed = @table_file.reload(@folder) catch e {
+    if @folder_problem.is_empty() { @folder_problem = "Can't read the tables: {e}" }
+    return
+  }
+
+  if has_changed { @refresh() }
 }

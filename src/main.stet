@@ -37,15 +37,29 @@ fn run_on_screen(edit state: App) -> ui.Ending {
   ending
 }
 
+// This is the last chance to save, so whatever can't be saved is printed.
+fn save_or_print(edit state: App) {
+  var problem: io.Error? = none
+  state.save_story() catch e {
+    Console.print(export.markdown(state.journal))
+    problem = e
+  }
+
+  state.save_tables() catch e {
+    Console.print(state.table_file.editor.text())
+    problem = e
+  }
+
+  if problem is some(e) {
+    fail Unusable { reason: "can't save what's printed above: {e}" }
+  }
+}
+
 fn play(place: Folder) -> u8 {
   _lock = place.create_and_lock()
   var state = App.open(place)
   ending = run_on_screen(edit state)
-  state.save() catch e {
-    Console.print(export.markdown(state.journal))
-    fail Unusable { reason: "can't save, so the story is printed above: {e}" }
-  }
-
+  save_or_print(edit state)
   match ending {
     :quit => 0
     :interrupted => 130  // as a shell reports Ctrl-C

@@ -1,15 +1,52 @@
-// The tables as they're written in the journal's folder.
+// The tables as they're written, which the players can edit here or in an editor of their own.
+import extra/tui
+import ./folder { Folder }
 import ./tables { Mistake, Tables }
 
-// While there's a mistake, there are no tables, so that none is rolled as it used to be.
-pub type TableFile { pub readonly tables: Frozen<Tables>, pub readonly mistake: Mistake? }
+pub type TableFile {
+  pub readonly editor: tui.Editor,
+  // While there's a mistake, there are no tables, so that none is rolled as it used to be.
+  pub readonly tables: Frozen<Tables>,
+  pub readonly mistake: Mistake?,
+  // What the file held when it was last read or written.
+  on_disk: Text,
+}
 
 pub fn TableFile.new(source: Str) -> TableFile {
   (known, mistake) = interpret(source)
-  TableFile { tables: known, mistake }
+  TableFile {
+    editor: tui.Editor.with_text(editable(source), []),
+    tables: known,
+    mistake,
+    on_disk: source,
+  }
 }
+
+fn editable(source: Str) -> Text { source.replace("\r\n", "\n") }
 
 fn interpret(source: Str) -> (Frozen<Tables>, Mistake?) {
   known = tables.parse(source) catch mistake { return (Frozen.of(Tables.empty()), mistake) }
   (Frozen.of(known), none)
+}
+
+pub fn TableFile.change(edit self, apply: fn(edit tui.Editor)) {
+  apply(edit @editor)
+  (@tables, @mistake) = interpret(@editor.text())
+}
+
+pub fn TableFile.save(edit self, place: Folder) {
+  source = @editor.text()
+  if source != editable(@on_disk) {
+    place.save_tables(source)
+    @on_disk = source
+  }
+}
+
+// Takes up any edit that was made outside, and returns whether there was one. Save first.
+pub fn TableFile.reload(edit self, place: Folder) -> Bool {
+  // Some editors remove a file for a moment while they save it.
+  source = place.read_tables() else return false
+  if source == @on_disk { return false }
+  self = TableFile.new(source)
+  true
 }

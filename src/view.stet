@@ -5,22 +5,25 @@ import ./odds_view
 import ./record_view
 import ./story_view
 import ./styles
+import ./tables_view
 
 const save_interval = 500ms
 
 pub fn show(edit state: App) {
-  if ui.every("save", save_interval) { state.autosave() }
+  if ui.every("save", save_interval) { state.sync_with_folder() }
   ui.intercept_keys(_ => {
     state.notice.clear()
     false
   })
 
   if ui.is_pressed(:char('r'), mods: :ctrl) { toggle_page(edit state, :rolls) }
+  if ui.is_pressed(:char('t'), mods: :ctrl) { toggle_page(edit state, :tables) }
   if ui.is_pressed(:escape) { state.page = :story }
   if ui.is_pressed(:char('e'), mods: :ctrl) { state.export() }
   if ui.is_pressed(:char('q'), mods: :ctrl) { ui.quit() }
   ui.component(state.page.name, () => match state.page {
     :story => story_page(edit state)
+    :tables => tables_view.page(edit state)
     :rolls => record_view.page(state.journal, state.counters)
   })
 
@@ -46,12 +49,13 @@ fn story_page(edit state: App) {
 }
 
 table key_help(page: Page) -> Str {
-  :story => " Tab roll   ^Z undo   ^Y redo   ^R rolls   ^E export   ^Q quit"
-  :rolls => " Esc story   ↑↓ scroll   Tab other list   ^E export   ^Q quit"
+  :story  => " Tab roll   ^Z undo   ^Y redo   ^T tables   ^R rolls   ^E export   ^Q quit"
+  :tables => " Esc story   ^Z undo   ^Y redo   ^Q quit"
+  :rolls  => " Esc story   ↑↓ scroll   Tab other list   ^E export   ^Q quit"
 }
 
 fn status_line(state: App) {
-  if not state.save_problem.is_empty() { ui.text(state.save_problem, style: styles.problem) }
+  if not state.folder_problem.is_empty() { ui.text(state.folder_problem, style: styles.problem) }
   if state.notice.is_empty() {
     ui.label(key_help(state.page), style: styles.muted)
   } else {

@@ -8,6 +8,7 @@ with Fs, Disk, FileInfo, FileControl = FakeDisk.new()
 const undo = "\x1a"
 const redo = "\x19"
 const rolls_key = "\x12"
+const tables_key = "\x14"
 const export_key = "\x05"
 const backspace = "\x7f"
 const up = "\x1b[A"
@@ -147,4 +148,89 @@ test "a deleted roll is still in the list, and in the export" {
 
   Fs.free_bytes = 0
   expect players.press(export_key).contains("Can't write story.md")
+}
+
+test "a table can be written in the middle of a sentence, and is saved" {
+  var players = Players.new()
+  expect players.press("We eat @meal").contains("There's no table called meal.")
+  expect players.press("{tables_key}# meal").contains("The table meal has no lines yet.")
+  expect players.press("{tables_key}\t").contains("The table meal has no lines yet.")
+  expect players.press("{tables_key}\reel pie{tables_key}\t").contains("We eat eel pie")
+  _ = players.pause()
+  expect io.read_text("tale/tables.txt").ends_with("\n# meal\neel pie")
+}
+
+test "tables that are edited outside are taken up, and not rewritten" {
+  var players = Players.new()
+  _ = players.press("@meal")
+  io.save("tale/tables.txt", "# meal\r\nturnips\r\n")
+  expect players.pause().contains("certain  turnips")
+  _ = players.pause()
+  expect io.read_text("tale/tables.txt") == "# meal\r\nturnips\r\n"
+
+  io.save("tale/tables.txt", [0xff])
+  expect players.pause().contains("Can't read the tables")
+}
+
+test "a result outlives its table" {
+  var players = Players.new()
+  load_dice([1])
+  _ = players.press("@weather\t{undo}")
+  io.save("tale/tables.txt", each("", "# weather\nfrogs", "a mistake"))
+  _ = players.pause()
+  _ = players.press("\t")
+  expect players.story() == "a thin drizzle"
+}
+
+test "tables that never finish roll nothing" {
+  var players = Players.new()
+  screen = players.press("{tables_key}# echo\r@echo{tables_key}@echo\t")
+  expect screen.contains("the tables keep calling each other") and players.story() == "@echo"
+}
+
+test "every page can be quit from" {
+  var players = Players.new()
+  _ = players.press(each("", rolls_key, tables_key) + each("\x11", "\x03"))
+  expect players.session.has_quit()
+}
+
+const some_keys: List<Text> = [
+  " d6\t",
+  " d6+1\t",
+  " @name\t",
+  " @loot",
+  "\t",
+  "2d",
+  "é\u{301}",
+  "🇳",
+  " [+",
+  " coins]",
+  "\r",
+  undo,
+  redo,
+  backspace,
+  "\x17",
+  "\x1b[3~",
+  "\x1b[D",
+  "\x1b[C",
+  "\x1b[B",
+  "\x1b[F",
+  up,
+  home,
+  rolls_key,
+  tables_key,
+]
+
+test "whatever is pressed, no roll changes, and each is already in the folder" (choices: List<u8>) {
+  var players = Players.new((30, 12))
+  for choice in choices {
+    earlier = copy players.state.journal.rolls
+    _ = players.press(some_keys[choice % some_keys.size])
+    tale = players.state.journal
+    expect tale.rolls[..earlier.size] == earlier
+    expect players.state.counters == tale.counters()
+    if tale.rolls.size > earlier.size {
+      expect Folder { path: "tale" }.read_journal()?.rolls == tale.rolls
+    }
+  }
 }
