@@ -11,23 +11,15 @@ import ./tables { Table }
 pub fn show(state: App, height: Size) {
   prospect = state.preview?.prospect else return panel("Odds", height, () => hints())
   match prospect {
-    :throw(rolled, counted) => panel(
-      "{rolled.text()}: {counted.low} to {counted.high()}",
-      height,
-      () => {
-        ui.canvas((edit frame) => draw_chart(edit frame, counted, rolled.target))
-        ui.text(summary(counted, rolled.target), style: Style { bold: true })
-      },
-    )
+    :throw(rolled, counted) => dice_odds(rolled, counted, height)
     :draw(name) => {
       table = state.table_file.tables.by_name.get(name) else panic("a previewed table exists")
       table_odds(name, table, state.journal.decks, height)
     }
     :bring_back(source, id) => panel("{source.text()}: already rolled", height, () => {
       roll = state.journal.rolls[id]
-      ui.text(
-        "Tab brings back {if roll.source() == source { "" } else { "the dice of " }}roll {id + 1}, which was deleted:"
-      )
+      what = if roll.source() == source { "roll" } else { "the dice of roll" }
+      ui.text("Tab brings back {what} {id + 1}, which was deleted:")
       ui.text("{roll.source().text()} → {roll.result()}", style: styles.result)
     })
     :complete(_, names) => panel("Tables", height, () => {
@@ -61,6 +53,14 @@ fn labeled(label: Str, width: Size, text: Str) {
   )
 }
 
+fn dice_odds(rolled: Dice, counted: Odds, height: Size) {
+  title = "{rolled.text()}: {counted.low} to {counted.high()}, in {counted.outcomes()} ways"
+  panel(title, height, () => {
+    ui.canvas((edit frame) => draw_chart(edit frame, counted, rolled.target))
+    ui.text(summary(counted, rolled.target), style: Style { bold: true })
+  })
+}
+
 fn summary(counted: Odds, target: Target?) -> Text {
   if target is some(wanted) {
     return "{target_words(wanted)}: {counted.chance_to_meet(wanted).text()}"
@@ -87,46 +87,53 @@ fn target_words(target: Target) -> Text {
 
 fn most_ways(ways: [i128]) -> i128 { ways.max() else panic("dice have a total") }
 
+// How many ways fill the chart's height. Even odds are drawn low, or they'd be a solid wall.
+fn full_scale(counted: Odds) -> i128 {
+  most = most_ways(counted.ways)
+  if counted.ways.all(ways => ways == most) { most * 3 } else { most }
+}
+
 // The room for the words in front of the chart's numbers.
 const legend_width = 6
 
 // A bar for each total, with the total and its number of ways underneath if those fit.
 fn draw_chart(edit frame: Frame, counted: Odds, target: Target?) {
-  out_of = " of {counted.outcomes()}"
   widest = max(max("{counted.low}".size, "{counted.high()}".size), "{most_ways(counted.ways)}".size)
   end = legend_width + counted.ways.size * (widest + 1) - 1
   if frame.rows < 2 { return }
-  if end + out_of.size > frame.columns { return draw_outline(edit frame, counted, target) }
+  if end > frame.columns { return draw_outline(edit frame, counted, target) }
 
   base = frame.rows - 2
   frame.put(0, base, "total", styles.muted)
   frame.put(0, base + 1, "ways", styles.muted)
-  frame.put(end, base + 1, out_of, styles.muted)
   for index, ways in counted.ways {
     (column, total) = (legend_width + index * (widest + 1), counted.low + index)
     bar = Bar { column, width: widest, ways, style: bar_style(total, target) }
-    bar.draw(edit frame, base, most_ways(counted.ways))
+    bar.draw(edit frame, base, full_scale(counted))
     frame.put(column, base, "{total}".pad_start(widest), Style {})
     frame.put(column, base + 1, "{ways}".pad_start(widest), styles.muted)
   }
 }
+
+const label_spacing = 8
 
 // Just the shape of the odds. Where totals have to share a bar, it's the likeliest one's.
 fn draw_outline(edit frame: Frame, counted: Odds, target: Target?) {
   if frame.columns == 0 { return }
   totals_per_bar = counted.ways.size.ceil_div(frame.columns)
   bar_count = counted.ways.size.ceil_div(totals_per_bar)
-  (width, base, most) = (frame.columns / bar_count, frame.rows - 1, most_ways(counted.ways))
+  (width, base, most) = (frame.columns / bar_count, frame.rows - 1, full_scale(counted))
   for index in 0..bar_count {
     first = index * totals_per_bar
     ways = most_ways(counted.ways[first..].first_items(totals_per_bar))
     bar = Bar { column: index * width, width, ways, style: bar_style(counted.low + first, target) }
     bar.draw(edit frame, base, most)
-  }
 
-  high = "{counted.high()}"
-  frame.put(0, base, "{counted.low}", Style {})
-  frame.put(bar_count * width - high.size, base, high, Style {})
+    label = "{counted.low + first}"
+    if index % label_spacing.ceil_div(width) == 0 and bar.column + label.size <= frame.columns {
+      frame.put(bar.column, base, label, Style {})
+    }
+  }
 }
 
 fn bar_style(total: Int, target: Target?) -> Style {

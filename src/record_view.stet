@@ -22,7 +22,7 @@ pub fn sidebar(tale: Journal, totals: [Counter], rows: Size) {
 
     ui.panel("Latest rolls", height: :fill, padding: (1, 0), () => ui.with_size((_, room) => {
       for id in reverse max(tale.rolls.size - room, 0)..tale.rolls.size {
-        ui.styled_text(headline(id, tale.rolls[id], tale.editor.story.has_roll(id)), wraps: false)
+        brief_entry(id, tale.rolls[id], tale.editor.story.has_roll(id))
       }
     }))
   })
@@ -55,19 +55,21 @@ fn counter_line(counter: Counter) {
   })
 }
 
-fn headline(id: RollId, roll: Roll, is_present: Bool) -> List<Run> {
-  [
-    Run { text: "{id + 1}. ", style: styles.muted },
-    Run { text: "{roll.source().text()} → " },
-    Run {
-      text: roll.result(),
-      style: if is_present { styles.result } else { Style { strike: true, dim: true } },
-    },
-  ]
+fn number_run(id: RollId) -> Run { Run { text: "{id + 1}. ", style: styles.muted } }
+
+fn result_run(roll: Roll, is_present: Bool) -> Run {
+  Run { text: roll.result(), style: if is_present { styles.result } else { styles.deleted } }
+}
+
+// The result comes first, since the end of the line may be cut off.
+fn brief_entry(id: RollId, roll: Roll, is_present: Bool) {
+  source = Run { text: " on {roll.source().text()}", style: styles.muted }
+  ui.styled_text([number_run(id), result_run(roll, is_present), source], wraps: false)
 }
 
 fn full_entry(id: RollId, roll: Roll, is_present: Bool) {
-  ui.styled_text(headline(id, roll, is_present))
+  source = Run { text: "{roll.source().text()} → " }
+  ui.styled_text([number_run(id), source, result_run(roll, is_present)])
   ui.column(padding: (3, 0), () => {
     working = roll.working()
     if not working.is_empty() { ui.text(working, style: styles.muted) }

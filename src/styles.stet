@@ -2,6 +2,7 @@
 import extra/tui { Style }
 
 pub const result = Style { color: :yellow, bold: true }
+pub const deleted = Style { strike: true, dim: true }
 pub const expression = Style { color: :cyan, underline: true }
 pub const counter = Style { color: :green }
 pub const accent = Style { color: :cyan }

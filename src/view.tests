@@ -87,7 +87,8 @@ test "typing dice shows their odds" {
   var players = Players.new()
   screen = players.press("2d6")
   expect screen.contains("total  2  3  4  5  6  7  8  9 10 11 12")
-  expect screen.contains("ways   1  2  3  4  5  6  5  4  3  2  1 of 36")
+  expect screen.contains("ways   1  2  3  4  5  6  5  4  3  2  1")
+  expect screen.contains("2d6: 2 to 12, in 36 ways")
   expect screen.contains("Likeliest is 7: 1/6 ≈ 16.7%")
   expect players.press("+1>=10").contains("10 or more: 5/18 ≈ 27.8%")
   expect players.press(" d%").contains("Each total: 1/100 = 1%")
