@@ -3,6 +3,7 @@ import extra/tui
 import server/scenarios {
   HostProcess, becomes_true, read_file, run_command, start_command, write_file,
 }
+import ./journal { Journal }
 
 const quit = "\x11"
 
@@ -65,5 +66,50 @@ test "it says so if there's no terminal" with scenarios {
   on_machine(() => {
     outcome = run_command("tale")
     expect outcome.exit_code == 1 and outcome.stderr.contains("can't use the terminal")
+  })
+}
+
+fn saved_results() -> List<Text> {
+  saved = read_file("tale/journal.json") else return []
+  Journal.from_json(saved).rolls.map(roll => roll.result())
+}
+
+// The first row of the story, as words.
+fn words_on_screen(program: HostProcess) -> List<Text> {
+  shown = screen(program)
+  row = shown.lines()[1].split_text("│").get(1) else panic("the story has a border")
+  row.words().map(word => Text(word))
+}
+
+test "what was seen survives a kill or a power cut in the middle of the next roll" with scenarios {
+  (is_power_cut, delay) = (each(false, true), each(0..12))
+  on_machine(() => {
+    program = open_journal()
+    press(program, "@name\t @name\t", "Roll 2")
+    press(program, " @name", "6 of 8")
+    scenarios.set_disk_fault(:slow(20ms), optional: true)
+    program.type_text("\t")
+    scenarios.wait(15ms * delay)
+    seen = words_on_screen(program).filter(word => word != "@name").join(" ")
+    if is_power_cut { scenarios.power_loss() } else { program.signal(:kill) }
+    scenarios.set_disk_fault(:ok)
+    expect saved_results().join(" ").starts_with(seen)
+
+    // The rest of the deck has none of the names that were dealt.
+    reopened = open_journal()
+    press(reopened, " @name\t".repeat(8 - saved_results().size), "Roll 8")
+    expect words_on_screen(reopened).join(" ").starts_with(seen)
+    expect Set.of(saved_results()).size == 8
+  })
+}
+
+test "words that can't be saved at the end are printed" with scenarios {
+  on_machine(() => {
+    program = open_journal()
+    scenarios.set_disk_fault(:full)
+    press(program, "Our last words", "Not saved")
+    program.type_text(quit)
+    expect program.wait_for_exit(10s) == 1
+    expect screen(program).contains("Our last words") and screen(program).contains("## Rolls")
   })
 }
