@@ -1,7 +1,7 @@
-// Types into the built program, PROGRAM, on a terminal of its own, and checks what it draws.
-//
-// Keep this to starting, a key or two and quitting. Test whole screens with a ui.Session.
+// Plays a long evening in the built program, PROGRAM, on a terminal of its own: a story of a
+// megabyte, the slowest dice that are allowed, and a reopening.
 import exec
+import io
 import net
 import settings
 import tasks
@@ -15,7 +15,8 @@ fn wait_for(terminal: net.Conn, edit screen: tui.Pane, text: Str) {
   }
 }
 
-fn main() {
+// Opens the journal, types each step's keys and waits for its text, and then quits.
+fn play(steps: [(Text, Text)]) {
   program = settings.program("PROGRAM") else panic("PROGRAM isn't set")
   options = exec.Start {
     input: :terminal,
@@ -29,11 +30,33 @@ fn main() {
   terminal = Exec.stream(child, :input) else panic("it has no terminal")
   var screen = tui.Pane.new(80, 24, 0)
   wait_for(terminal, edit screen, "Story")
-  terminal.add("Hit for 2d6>=2\t".bytes)
-  wait_for(terminal, edit screen, "(success)")
+  for (keys, expected) in steps {
+    terminal.add(keys.bytes)
+    wait_for(terminal, edit screen, expected)
+  }
+
   terminal.add("\x11".bytes)
 
   // Read to the end, since it can't end while the terminal's buffer is full.
   while tasks.limit_waits(10s, () => terminal.next()) is not none {}
   if not exec.wait_for_end(child) is :exited(0) { panic("it didn't end cleanly") }
+}
+
+fn main() {
+  journey = ("The road goes on past yet another mill [+1 miles]. ".repeat(5) + "\r").repeat(4000)
+  play([
+    ("\x1b[200~{journey}\x1b[201~", "20000"),
+    ("The dragon breathes: 16d100kh15>=15", "15 or more: certain"),
+    ("\t", "(success)"),
+    ("\x05", "story.md"),
+    ("\x1a", "Tab brings back roll 1"),
+  ])
+  exported = io.read_text("tale/story.md")
+  if not exported.contains("- miles: 20000\n\n## Rolls\n\n1. 16d100kh15>=15 → ") {
+    panic("the export lacks its counter or its roll")
+  }
+
+  io.remove("tale/story.md")
+  play([("\t", "(success)"), ("\x05", "story.md")])
+  if io.read_text("tale/story.md") != exported { panic("reopening changed the evening") }
 }
