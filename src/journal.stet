@@ -41,24 +41,29 @@ pub fn Journal.write(edit self, command: Command) uses nothing {
 // The roll that consulted chance for this one's result.
 fn Journal.origin(self, id: RollId) -> RollId { @rolls[id].same_dice_as else id }
 
+// Neither this roll nor another reading of its dice is in the story.
 spec fn Journal.is_waiting(self, id: RollId) -> Bool {
   id < @rolls.size and every place in @editor.story.places {
-    not place.is_present or (place.roll < @rolls.size and @origin(place.roll) != @origin(id))
+    not place.is_present
+      or (place.roll < @rolls.size
+        and (@rolls[place.roll].same_dice_as else place.roll) != (@rolls[id].same_dice_as else id))
   }
+}
+
+spec fn Journal.has_waiting(self, source: Source) -> Bool {
+  any id in 0..@rolls.size { @is_waiting(id) and @rolls[id].source() == source }
 }
 
 // The roll that this request would bring back. One that was written the same way comes first, then
 // the one that was deleted nearest to here, and then the one that came first in the sentence.
 pub fn Journal.waiting_roll(self, request: Request) -> RollId? {
   claim if result is some(id) { id < @rolls.size }
-  claim if result is none {
-    every id in 0..@rolls.size {
-      not (@is_waiting(id) and @rolls[id].source() == request.source)
-    }
+  claim if @has_waiting(request.source) {
+    result is some(id) and @rolls[id].source() == request.source
   }
 
   places = @editor.story.places
-  var in_story = Set<RollId>(), waiting = List<RollId>()
+  var in_story = Set<RollId>()
   for index, place in places {
     invariant every first in in_story {
       any earlier in places[..index] {
@@ -69,33 +74,44 @@ pub fn Journal.waiting_roll(self, request: Request) -> RollId? {
     if place.is_present { in_story.add(@origin(place.roll)) }
   }
 
+  var alike = List<RollId>(), reworded = List<RollId>()
   for id, roll in @rolls {
-    invariant if waiting.is_empty() {
+    invariant every found in alike {
+      found < @rolls.size and @rolls[found].source() == request.source
+    }
+
+    invariant if alike.is_empty() {
       every earlier in 0..id {
         not (@is_waiting(earlier) and @rolls[earlier].source() == request.source)
       }
     }
 
-    if not in_story.has(@origin(id)) and roll.source().is_repeated_by(request.source) {
-      waiting.push(id)
+    if in_story.has(@origin(id)) { continue }
+    if roll.source() == request.source {
+      alike.push(id)
+    } else if roll.source().is_repeated_by(request.source) {
+      reworded.push(id)
     }
   }
 
-  waiting.min_by(id => {
+  candidates = if alike.is_empty() { reworded } else { alike }
+  candidates.min_by(id => {
     order = places.find_where(place => place.roll == id) else panic("every roll has a place")
-    (@rolls[id].source() != request.source, (places[order].at - request.to).abs(), order)
+    ((places[order].at - request.to).abs(), order)
   })
 }
 
 // Puts a result in place of the request, and returns its roll. A table has to be in `known`, unless
 // a roll on it is waiting.
 pub fn Journal.roll(edit self, request: Request, known: Tables) -> RollId {
-  // **No rerolls.** While a roll of the same thing is waiting, chance isn't consulted and no card
-  // is dealt.
-  claim if any id in 0..(old @rolls).size {
-    (old self).is_waiting(id) and (old @rolls)[id].source() == request.source
-  } {
-    Random.below never called and identical(@decks, old @decks)
+  // **No rerolls.** While a roll of the same thing is waiting, the result is an earlier one. Chance
+  // isn't consulted, and no card is dealt.
+  claim if (old self).has_waiting(request.source) {
+    Random.below never called and identical(@decks, old @decks) and @rolls == old @rolls
+  }
+
+  claim if (old self).has_waiting(request.source) {
+    succeeds and result < @rolls.size and @rolls[result].source() == request.source
   }
 
   claim if fails { identical(self, old self) }

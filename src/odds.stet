@@ -31,7 +31,9 @@ spec fn highest(hand: [Die]) -> Int { hand.sum(die => die.high) }
 
 spec fn single_dice(pools: [Pool]) -> [Die] {
   pool = pools.last() else return []
-  with_copies(single_dice(pools[..pools.size - 1]), die_of(pool), pool.count)
+  low = if pool.is_subtracted { -pool.sides } else { 1 }
+  die = Die { low, high: low + pool.sides - 1 }
+  with_copies(single_dice(pools[..pools.size - 1]), die, pool.count)
 }
 
 spec fn with_copies(hand: [Die], die: Die, count: Int) -> [Die] {
