@@ -15,3 +15,26 @@
 4. The odds that I'm shown are exact, and a rounded figure says that it's rounded.
 5. A deck deals nothing twice until it's empty.
 6. The counters always agree with the marked phrases that are in the story now.
+
+## Other rules
+- Tab rolls the last expression in the paragraph that starts before the cursor.
+- "The same dice" means the same number of each kind, whatever the bonus, target, order or `kh`.
+  Reading them a new way adds a line to the list, which names the roll that threw them.
+- Of several deleted rolls, one that was written the same way comes back first, and then the one
+  that was deleted nearest to the cursor.
+- A result is deleted whole, and can't be edited. The list keeps the eight words before it.
+- If a roll can't be saved, it isn't made. Writing goes on with a warning, and whatever is still
+  unsaved at the end is printed.
+- Words are saved within half a second. The cursor and the undo history aren't saved.
+- Only one copy of the program can open a folder. A damaged journal is refused and left as it is.
+- Each export replaces story.md.
+- While the tables have a mistake, none can be rolled. Dice still can, and deleted results come back.
+- A table's name is letters, digits and underscores, in capitals or not. In a table, `{@name}s` puts
+  letters straight after a call. A weight is at most a million.
+- A table may call itself. A roll that needs over 500 lines is given up, and uses no cards.
+- A deck can't have weights or the same line twice. It knows its lines by their text and itself by its
+  name, so a reworded line is a new card and a renamed deck is full. A deleted card stays dealt.
+- If tables.txt is edited outside while the tables page has unsaved changes, the page's version wins.
+- A counter starts at 0 and may go below it. Its name starts with a letter, and capitals and regular
+  English plurals don't matter. A typed phrase turns green when it counts.
+- Under 72 columns, the counters are only on the Ctrl-R page.

@@ -235,3 +235,11 @@ test "whatever is pressed, no roll changes, and each is already in the folder" (
     }
   }
 }
+
+test "the README's dice can all be rolled" {
+  var players = Players.new()
+  typed =
+    each("2d6+1", "d%", "d8 - d4", "4d6kh3", "2d20kl1", "d20+3>=15", "42d6", "25d20", "16d100")
+  _ = players.press("{typed}\t")
+  expect players.story() == players.state.journal.rolls[0].result()
+}
