@@ -59,6 +59,7 @@ pub fn of(rolled: Dice) -> Odds {
 
   var odds = Odds { low: rolled.bonus, ways: [1] }
   for index, pool in rolled.pools {
+    // The odds so far are those of the pools before this one.
     invariant if rolled.pools.all(each => each.kept == each.count) {
       counts(odds, single_dice(rolled.pools[..index]), rolled.bonus)
     }
@@ -108,9 +109,6 @@ fn Odds.plus_die(self, die: Die) -> Odds {
   low = @low + die.low
   var ways = List<i128>()
   for index in 0..@ways.size + die.high - die.low {
-    invariant ways.size == index
-    invariant every i in 0..index { ways[i] == ways_with(self, die, low + i) }
-
     var sum: i128 = 0
     for face in die.low..die.high + 1 {
       invariant sum == range_list(die.low, face).sum(each => ways_at(self, low + index - each))
@@ -143,10 +141,7 @@ proof fn same_by_face(odds: Odds, hand: [Die], bonus: Int, low: Int, end: Int, t
     == ways_by_face(hand, low, end, total - bonus)
   decreases max(end - low, 0)
 
-  if end > low {
-    same_by_face(odds, hand, bonus, low, end - 1, total)
-    prove ways_at(odds, total - (end - 1)) == ways_to_make(hand, total - (end - 1) - bonus)
-  }
+  if end > low { same_by_face(odds, hand, bonus, low, end - 1, total) }
 }
 
 fn Odds.plus(self, other: Odds) -> Odds {
