@@ -222,7 +222,10 @@ const some_keys: List<Text> = [
   tables_key,
 ]
 
-test "whatever is pressed, no roll changes, and each is already in the folder" (choices: List<u8>) {
+// The test reads the whole journal back after each roll, so thousands of keys would take minutes.
+type Choices = List<u8> where it.size <= 150
+
+test "whatever is pressed, no roll changes, and each is already in the folder" (choices: Choices) {
   var players = Players.new((30, 12))
   for choice in choices {
     earlier = copy players.state.journal.rolls
