@@ -20,8 +20,11 @@
 - Tab rolls the last expression in the paragraph that starts before the cursor.
 - "The same dice" means the same number of each kind, whatever the bonus, target, order or `kh`.
   Reading them a new way adds a line to the list, which names the roll that threw them.
-- Of several deleted rolls, one that was written the same way comes back first, and then the one
-  that was deleted nearest to the cursor.
+- Of several deleted rolls, the one that stood where the expression is comes back, or else the nearest
+  in its paragraph. From other paragraphs, one that was written the same way comes first. The rolls
+  of a deleted sentence come back in their order.
+- If that roll was written another way, or an earlier expression in the paragraph is unrolled, one
+  that's as close and was rolled after the same words takes its turn.
 - A result is deleted whole, and can't be edited. The list keeps the eight words before it.
 - If a roll can't be saved, it isn't made. Writing goes on with a warning, and whatever is still
   unsaved at the end is printed.

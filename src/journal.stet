@@ -7,11 +7,10 @@ import ./counters { Counter }
 import ./decks { Decks }
 import ./draws
 import ./editor { Command, Editor }
-import ./rolls { Outcome, Roll, Source }
-import ./story { RollId, Story }
+import ./retyping { Candidate, Spot }
+import ./rolls { Outcome, Roll, Source, lead_in_words }
+import ./story { Place, RollId, Story }
 import ./tables { Tables }
-
-const lead_in_words = 8
 
 pub type Journal {
   pub readonly editor: Editor,
@@ -54,51 +53,47 @@ spec fn Journal.has_waiting(self, source: Source) -> Bool {
   any id in 0..@rolls.size { @is_waiting(id) and @rolls[id].source() == source }
 }
 
-// The roll that this request would bring back. One that was written the same way comes first, then
-// the one that was deleted nearest to here, and then the one that came first in the sentence.
-pub fn Journal.waiting_roll(self, request: Request) -> RollId? {
-  claim if result is some(id) { id < @rolls.size }
-  claim if @has_waiting(request.source) {
-    result is some(id) and @rolls[id].source() == request.source
-  }
-
+// The gaps of the waiting rolls that this source would be a second try at.
+fn Journal.gaps_for(self, source: Source) -> List<Place> {
   places = @editor.story.places
   var in_story = Set<RollId>()
-  for index, place in places {
-    invariant every first in in_story {
-      any earlier in places[..index] {
-        earlier.is_present and earlier.roll < @rolls.size and @origin(earlier.roll) == first
-      }
-    }
-
+  for place in places {
     if place.is_present { in_story.add(@origin(place.roll)) }
   }
 
-  var alike = List<RollId>(), reworded = List<RollId>()
-  for id, roll in @rolls {
-    invariant every found in alike {
-      found < @rolls.size and @rolls[found].source() == request.source
-    }
+  places.filter(place => {
+    not in_story.has(@origin(place.roll)) and @rolls[place.roll].source().is_repeated_by(source)
+  })
+}
 
-    invariant if alike.is_empty() {
-      every earlier in 0..id {
-        not (@is_waiting(earlier) and @rolls[earlier].source() == request.source)
-      }
-    }
+// The roll that this request would bring back.
+pub fn Journal.waiting_roll(self, request: Request) -> RollId? {
+  claim if result is some(id) { id < @rolls.size }
+  claim if @has_waiting(request.source) { result is not none }
 
-    if in_story.has(@origin(id)) { continue }
-    if roll.source() == request.source {
-      alike.push(id)
-    } else if roll.source().is_repeated_by(request.source) {
-      reworded.push(id)
-    }
+  gaps = @gaps_for(request.source)
+  if gaps.size <= 1 { return gaps.first()?.roll }
+
+  spot = Spot.new(@editor.story, request.from, request.to, @words_before(request.from))
+  candidates = gaps.map(gap => Candidate {
+    roll: gap.roll,
+    closeness: spot.closeness(gap.at),
+    distance: (gap.at - request.to).abs(),
+    is_written_alike: @rolls[gap.roll].source() == request.source,
+    missed_cues: spot.missed_cues(@rolls[gap.roll].lead_in),
+  })
+
+  retyping.choose(candidates, spot.is_out_of_turn)
+}
+
+// The roll that reads this one's dice as `source` asks, if the list has one.
+fn Journal.reading(self, id: RollId, source: Source) -> RollId? {
+  if @rolls[id].source() == source { return id }
+  for other, roll in @rolls {
+    if @origin(other) == @origin(id) and roll.source() == source { return other }
   }
 
-  candidates = if alike.is_empty() { reworded } else { alike }
-  candidates.min_by(id => {
-    order = places.find_where(place => place.roll == id) else panic("every roll has a place")
-    ((places[order].at - request.to).abs(), order)
-  })
+  none
 }
 
 // Puts a result in place of the request, and returns its roll. A table has to be in `known`, unless
@@ -107,7 +102,7 @@ pub fn Journal.roll(edit self, request: Request, known: Tables) -> RollId {
   // **No rerolls.** While a roll of the same thing is waiting, the result is an earlier one. Chance
   // isn't consulted, and no card is dealt.
   claim if (old self).has_waiting(request.source) {
-    Random.below never called and identical(@decks, old @decks) and @rolls == old @rolls
+    Random.below never called and identical(@decks, old @decks)
   }
 
   claim if (old self).has_waiting(request.source) {
@@ -121,7 +116,7 @@ pub fn Journal.roll(edit self, request: Request, known: Tables) -> RollId {
   match @waiting_roll(request) {
     none =>
       @rolls.push(Roll { outcome: consult_chance(request.source, known, edit @decks), lead_in })
-    some(waiting) if @rolls[waiting].source() == request.source => id = waiting
+    some(waiting) if @reading(waiting, request.source) is some(listed) => id = listed
     some(waiting) => {
       first = @origin(waiting)
       outcome = read_again(@rolls[first].outcome, request.source)
