@@ -19,7 +19,8 @@
 ## Other rules
 - Tab rolls the last expression in the paragraph that starts before the cursor.
 - "The same dice" means the same number of each kind, whatever the bonus, target, order or `kh`.
-  Reading them a new way adds a line to the list, which names the roll that threw them.
+  Reading them a new way adds a line to the list, which names the roll that threw them. Deleted dice
+  wait where they last stood.
 - Of several deleted rolls, the one that stood where the expression is comes back, or else the nearest
   in its paragraph. From other paragraphs, one that was written the same way comes first. The rolls
   of a deleted sentence come back in their order.

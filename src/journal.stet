@@ -53,16 +53,22 @@ spec fn Journal.has_waiting(self, source: Source) -> Bool {
   any id in 0..@rolls.size { @is_waiting(id) and @rolls[id].source() == source }
 }
 
-// The gaps of the waiting rolls that this source would be a second try at.
+// The gaps of the waiting rolls that this source would be a second try at. Dice that have been read
+// in several ways have a gap for each, and wait only at the newest.
 fn Journal.gaps_for(self, source: Source) -> List<Place> {
   places = @editor.story.places
-  var in_story = Set<RollId>()
+  var in_story = List.filled(@rolls.size, false), newest = List<Size>.filled(@rolls.size, 0)
   for place in places {
-    if place.is_present { in_story.add(@origin(place.roll)) }
+    first = @origin(place.roll)
+    if place.is_present { in_story[first] = true }
+    newest[first] = max(newest[first], place.deletion)
   }
 
   places.filter(place => {
-    not in_story.has(@origin(place.roll)) and @rolls[place.roll].source().is_repeated_by(source)
+    first = @origin(place.roll)
+    not in_story[first]
+      and place.deletion == newest[first]
+      and @rolls[place.roll].source().is_repeated_by(source)
   })
 }
 

@@ -123,3 +123,16 @@ test "a file whose parts don't agree is refused" {
   )
   expect Journal.from_json(journal.to_json().replace(sound, damaged)) fails Inconsistent {}
 }
+
+test "a journal from before gaps were numbered still brings its rolls back" {
+  var journal = Journal.new()
+  for typed in ["d20", "d20+1"] {
+    _ = journal.type_and_roll(typed)
+    journal.write(:delete(:left))
+  }
+
+  saved = journal.to_json().replace(`,"deletion":1`, "").replace(`,"deletion":2`, "")
+  expect not saved.contains("deletion")
+  journal = Journal.from_json(saved)
+  expect journal.type_and_roll("d20") == 0 and Random.below.calls.size == 1
+}

@@ -77,3 +77,14 @@ test "in another paragraph, the roll that was written the same way comes back" {
   tale.write(:move(:story_start))
   expect press(edit tale, "d100+4\t d100+3\t") == "24 13\n"
 }
+
+test "a die waits where it last stood, and not where it stood before it was corrected" {
+  var tale = Journal.new()
+  _ = press(edit tale, "\nd100\t d100\t<<<")
+  tale.write(:move(:story_start))
+  expect press(edit tale, "d100+1\t") == "11\n"
+  _ = press(edit tale, "<")
+  if each(false, true) { tale = Journal.from_json(tale.to_json()) }
+  tale.write(:move(:story_end))
+  expect press(edit tale, "d100\t") == "\n20"
+}

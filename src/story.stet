@@ -12,7 +12,13 @@ pub const roll_mark: u8 = 0x1a
 pub type RollId = Size
 
 // Where a roll's mark is in the text, or where its gap is if it isn't present.
-pub data Place { roll: RollId, at: Size, is_present: Bool }
+pub data Place {
+  roll: RollId,
+  at: Size,
+  is_present: Bool,
+  // Of two gaps, the newer has the higher number.
+  deletion: Size = 0,
+}
 
 // `places` is in the order of the text.
 pub type Story { pub readonly text: Text = "", pub readonly places: List<Place> = [] }
@@ -32,11 +38,13 @@ pub fn Story.new() -> Story { Story {} }
 // Replaces the text from `from` up to `to`, and returns what was there.
 pub fn Story.splice(edit self, from: Size, to: Size, snippet: Snippet) -> Snippet {
   var removed = Snippet { text: @text[from..to] }
+  deletion = 1 + (@places.max_by(place => place.deletion)?.deletion else 0)
   for edit place in @places {
     if place.at < from { continue }
     if place.is_present and place.at < to {
       removed.rolls.push(place.roll)
       place.is_present = false
+      place.deletion = deletion
     }
 
     place.at = max(place.at, to) - (to - from) + snippet.text.size
