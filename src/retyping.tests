@@ -88,3 +88,21 @@ test "a die waits where it last stood, and not where it stood before it was corr
   tale.write(:move(:story_end))
   expect press(edit tale, "d100\t") == "\n20"
 }
+
+test "undoing and redoing part of a deletion keeps its rolls in order" {
+  var tale = Journal.new()
+  _ = press(edit tale, "d100\t d100\t")
+  tale.write(:move(:story_start))
+  for _ in 0..3 { tale.write(:delete(:right)) }
+  tale.write(:undo)
+  tale.write(:redo)
+  expect press(edit tale, "d100\t d100\t") == "10 20"
+}
+
+test "a roll that's undone comes back, though another was undone just in front of it" {
+  var tale = Journal.new()
+  _ = press(edit tale, "d100\t")
+  tale.write(:move(:story_start))
+  expect press(edit tale, "d100 \t") == "20 10"
+  expect press(edit tale, "^^^\t") == "10"
+}

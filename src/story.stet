@@ -24,11 +24,11 @@ pub data Place {
 pub type Story { pub readonly text: Text = "", pub readonly places: List<Place> = [] }
 pub Story is Json
 
-// A piece of a story. `rolls` has an item for each mark in `text`.
-pub data Snippet { text: Text = "", rolls: List<RollId> = [] }
+// A piece of a story. It has its gaps as well as its rolls, so that an undo puts both back.
+pub data Snippet { text: Text = "", places: List<Place> = [] }
 
 pub fn Snippet.of_roll(roll: RollId) -> Snippet {
-  Snippet { text: "{Char(roll_mark)}", rolls: [roll] }
+  Snippet { text: "{Char(roll_mark)}", places: [Place { roll, at: 0, is_present: true }] }
 }
 
 pub type Piece = words(Str) | roll(RollId)
@@ -37,31 +37,43 @@ pub fn Story.new() -> Story { Story {} }
 
 // Replaces the text from `from` up to `to`, and returns what was there.
 pub fn Story.splice(edit self, from: Size, to: Size, snippet: Snippet) -> Snippet {
-  var removed = Snippet { text: @text[from..to] }
-  deletion = 1 + (@places.max_by(place => place.deletion)?.deletion else 0)
-  for edit place in @places {
-    if place.at < from { continue }
-    if place.is_present and place.at < to {
-      removed.rolls.push(place.roll)
-      place.is_present = false
-      place.deletion = deletion
-    }
-
-    place.at = max(place.at, to) - (to - from) + snippet.text.size
+  // No roll ends up in the story twice.
+  require every place in @places {
+    not place.is_present or from <= place.at < to or not snippet.has_place(place.roll)
   }
 
+  inside = @places.filter(place => from <= place.at < to)
+  removed = Snippet { text: @text[from..to], places: shifted(inside, -from) }
+  deletion = 1 + (@places.max_by(place => place.deletion)?.deletion else 0)
+
+  others = @places.filter(place => not snippet.has_place(place.roll))
+  before = others.filter(place => place.is_before(from, to))
+  after = others.filter(place => not place.is_before(from, to))
   @text = "{@text[..from]}{snippet.text}{@text[to..]}"
-  for index, offset in mark_offsets(snippet.text) { @put(snippet.rolls[index], from + offset) }
+  @places = before
+    + shifted(snippet.places, from)
+    + after.map(place => place.carried(to, from + snippet.text.size, deletion))
   removed
 }
 
-fn Story.put(edit self, roll: RollId, at: Size) {
-  @places.retain(place => place.roll != roll)
-  @places.insert(@places.partition_point(place => place.at <= at), Place {
-    roll,
-    at,
-    is_present: true,
-  })
+fn Snippet.has_place(self, roll: RollId) -> Bool { @places.any(place => place.roll == roll) }
+
+fn shifted(places: [Place], distance: Int) -> List<Place> {
+  places.map(place => Place { ..place, at: place.at + distance })
+}
+
+// A gap stays in front of text that's replaced, but what's typed at a gap pushes it along.
+fn Place.is_before(self, from: Size, to: Size) -> Bool {
+  @at < from or (@at == from and from < to and not @is_present)
+}
+
+// This place, once the text up to `to` has been replaced by text that ends at `end`.
+fn Place.carried(self, to: Size, end: Size, deletion: Size) -> Place {
+  if @is_present and @at < to {
+    return Place { roll: @roll, at: end, is_present: false, deletion }
+  }
+
+  Place { ..self, at: end + max(@at - to, 0) }
 }
 
 fn mark_offsets(text: Str) -> List<Size> {
