@@ -21,11 +21,10 @@
 - "The same dice" means the same number of each kind, whatever the bonus, target, order or `kh`.
   Reading them a new way adds a line to the list, which names the roll that threw them. Deleted dice
   wait where they last stood.
-- Of several deleted rolls, the one that stood where the expression is comes back, or else the nearest
-  in its paragraph. From other paragraphs, one that was written the same way comes first. The rolls
-  of a deleted sentence come back in their order.
-- If that roll was written another way, or an earlier expression in the paragraph is unrolled, one
-  that's as close and was rolled after the same words takes its turn.
+- Of several deleted rolls, those that stood where the expression is come back first, and then those
+  of its paragraph. Among them, it's one that came after the same words, when it was rolled or when
+  it was deleted. The words count from the last roll or clause. Then it's the nearest, and then the
+  first in the story. From other paragraphs, one that was written the same way beats a nearer one.
 - A result is deleted whole, and can't be edited. The list keeps the eight words before it.
 - If a roll can't be saved, it isn't made. Writing goes on with a warning, and whatever is still
   unsaved at the end is printed.

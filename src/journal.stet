@@ -8,7 +8,7 @@ import ./decks { Decks }
 import ./draws
 import ./editor { Command, Editor }
 import ./retyping { Candidate, Spot }
-import ./rolls { Outcome, Roll, Source, lead_in_words }
+import ./rolls { Outcome, Roll, Source }
 import ./story { Place, RollId, Story }
 import ./tables { Tables }
 
@@ -86,10 +86,10 @@ pub fn Journal.waiting_roll(self, request: Request) -> RollId? {
     closeness: spot.closeness(gap.at),
     distance: (gap.at - request.to).abs(),
     is_written_alike: @rolls[gap.roll].source() == request.source,
-    missed_cues: spot.missed_cues(@rolls[gap.roll].lead_in),
+    missed_cues: spot.missed_cues(@rolls[gap.roll].lead_in, gap.clause),
   })
 
-  retyping.choose(candidates, spot.is_out_of_turn)
+  retyping.choose(candidates)
 }
 
 // The roll that reads this one's dice as `source` asks, if the list has one.
@@ -166,7 +166,7 @@ pub fn Journal.counters(self) -> List<Counter> {
 fn Journal.words_before(self, at: Size) -> Text {
   (start, _) = @editor.story.paragraph_around(at)
   before = @spelled_out(start, at)
-  before.words().list().last_items(lead_in_words).join(" ")
+  before.words().list().last_items(story.remembered_words).join(" ")
 }
 
 // The cursor and the undo history aren't saved.

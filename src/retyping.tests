@@ -106,3 +106,19 @@ test "a roll that's undone comes back, though another was undone just in front o
   expect press(edit tale, "d100 \t") == "20 10"
   expect press(edit tale, "^^^\t") == "10"
 }
+
+test "a roll that's left out of the retyped sentence doesn't take the next one's place" {
+  expect retyped("Mira d100\t Pell d100\t Bram d100\t", "Mira d100\t Bram d100\t")
+    == "Mira 10 Bram 30"
+}
+
+test "a roll goes with the words that it had when it was deleted" {
+  var tale = Journal.new()
+  _ = press(edit tale, "A d100\t B d100\t")
+  tale.write(:move_to(5))
+  _ = press(edit tale, "<A")
+  tale.write(:move_to(1))
+  expect press(edit tale, "<B") == "B 10 A 20"
+  tale.write(:move(:story_end))
+  expect press(edit tale, "<<<<<<<B d100\t A d100\t") == "B 10 A 20"
+}

@@ -4,8 +4,6 @@ import ./dice { Dice, Throw }
 import ./draws { Draw }
 import ./story { RollId }
 
-pub const lead_in_words = 8
-
 // What a player asks to roll.
 pub type Source = dice(Dice) | table(Text)
 

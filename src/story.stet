@@ -8,6 +8,9 @@ import json { Json }
 // This is a control character, so it can't be typed or pasted.
 pub const roll_mark: u8 = 0x1a
 
+// How many of the words in front of a roll are kept.
+pub const remembered_words = 8
+
 // A position in the journal's list of rolls.
 pub type RollId = Size
 
@@ -18,6 +21,8 @@ pub data Place {
   is_present: Bool,
   // Of two gaps, the newer has the higher number.
   deletion: Size = 0,
+  // The words that were in front of the roll when it was deleted.
+  clause: Text = "",
 }
 
 // `places` is in the order of the text.
@@ -49,10 +54,9 @@ pub fn Story.splice(edit self, from: Size, to: Size, snippet: Snippet) -> Snippe
   others = @places.filter(place => not snippet.has_place(place.roll))
   before = others.filter(place => place.is_before(from, to))
   after = others.filter(place => not place.is_before(from, to))
+  carried = after.map(place => @carried(place, to, from + snippet.text.size, deletion))
   @text = "{@text[..from]}{snippet.text}{@text[to..]}"
-  @places = before
-    + shifted(snippet.places, from)
-    + after.map(place => place.carried(to, from + snippet.text.size, deletion))
+  @places = before + shifted(snippet.places, from) + carried
   removed
 }
 
@@ -67,13 +71,28 @@ fn Place.is_before(self, from: Size, to: Size) -> Bool {
   @at < from or (@at == from and from < to and not @is_present)
 }
 
-// This place, once the text up to `to` has been replaced by text that ends at `end`.
-fn Place.carried(self, to: Size, end: Size, deletion: Size) -> Place {
-  if @is_present and @at < to {
-    return Place { roll: @roll, at: end, is_present: false, deletion }
+// The place, once the text up to `to` has been replaced by text that ends at `end`.
+fn Story.carried(self, place: Place, to: Size, end: Size, deletion: Size) -> Place {
+  if place.is_present and place.at < to {
+    clause = last_clause(@text[@paragraph_around(place.at).0..place.at])
+    return Place { roll: place.roll, at: end, is_present: false, deletion, clause }
   }
 
-  Place { ..self, at: end + max(@at - to, 0) }
+  Place { ..place, at: end + max(place.at - to, 0) }
+}
+
+const clause_ends = ascii_set(".,;!?")
+
+// The words since the last roll, or since the end of the previous clause.
+pub fn last_clause(text: Str) -> Text {
+  var clause = List<Str>()
+  for word in text.words() {
+    if clause.last() is some(last) and clause_ends.has(last[last.size - 1]) { clause.clear() }
+    clause.push(word)
+    if word.has(roll_mark) { clause.clear() }
+  }
+
+  clause.last_items(remembered_words).join(" ")
 }
 
 fn mark_offsets(text: Str) -> List<Size> {
