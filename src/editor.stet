@@ -16,6 +16,7 @@ pub type Editor {
   redo_changes: List<Change> = [],
   // The letters of one word are undone together.
   is_mid_word: Bool = false,
+  is_deleting: Bool = false,
 }
 
 pub fn Editor.new(take written: Story) -> Editor {
@@ -23,6 +24,10 @@ pub fn Editor.new(take written: Story) -> Editor {
 }
 
 pub fn Editor.run(edit self, command: Command) {
+  // The Delete key takes the words in front of a roll before it gets to the roll.
+  was_deleting = replace(edit @is_deleting, command is :delete(_))
+  if (@is_deleting and not was_deleting) or command is :undo | :redo { @story.note_words() }
+
   was_mid_word = replace(edit @is_mid_word, false)
   match command {
     :write(text) => @write(printable(text), was_mid_word)
@@ -42,7 +47,7 @@ pub fn Editor.run(edit self, command: Command) {
 
 // Puts a roll in place of the text from `from` up to `to`. The cursor ends up after it.
 pub fn Editor.place_roll(edit self, from: Size, to: Size, roll: RollId) {
-  @is_mid_word = false
+  (@is_mid_word, @is_deleting) = (false, false)
   cursor = max(@cursor, to) - (to - from) + 1
   @change(Change { from, to, snippet: Snippet.of_roll(roll), cursor })
 }

@@ -80,13 +80,13 @@ pub fn Journal.waiting_roll(self, request: Request) -> RollId? {
   gaps = @gaps_for(request.source)
   if gaps.size <= 1 { return gaps.first()?.roll }
 
-  spot = Spot.new(@editor.story, request.from, request.to, @words_before(request.from))
+  spot = Spot.new(@editor.story, request.from, request.to)
   candidates = gaps.map(gap => Candidate {
     roll: gap.roll,
     closeness: spot.closeness(gap.at),
     distance: (gap.at - request.to).abs(),
     is_written_alike: @rolls[gap.roll].source() == request.source,
-    missed_cues: spot.missed_cues(@rolls[gap.roll].lead_in, gap.clause),
+    missed_cues: spot.missed_cues(@rolls[gap.roll].lead_in, gap.words),
   })
 
   retyping.choose(candidates)

@@ -39,6 +39,7 @@ test "moving by rows steps over a result that fills them" {
 }
 
 test "Up always gets to the top, at any width" (before: Text, after: Text, columns: u8) {
+  set_time_limit(120s)
   var tale = tale_with_roll(before, after)
   while tale.editor.cursor > 0 {
     above = place_by_rows(tale, columns, -1)

@@ -4,7 +4,7 @@
 // point, so there it's the one that came after the same words, or else the next in order.
 import unicode
 import ./expressions
-import ./story { RollId, Story }
+import ./story { RollId, Story, roll_mark }
 
 // Where a deleted roll's gap is, as seen from the expression.
 pub type Closeness = here | same_paragraph | elsewhere
@@ -37,16 +37,19 @@ pub type Spot {
   cues: List<Text>,
 }
 
-pub fn Spot.new(written: Story, from: Size, to: Size, lead_in: Str) -> Spot {
-  paragraph = written.paragraph_around(from)
-  unrolled = expressions.at_cursor(written, from)
-  clause = story.last_clause(written.text[min(unrolled?.to else paragraph.0, from)..from])
+pub fn Spot.new(written: Story, from: Size, to: Size) -> Spot {
+  words = written.words_before(from)
+  var cues: List<Text> = [last_clause(words)]
 
-  // Expressions that are typed together are rolled from the last, so their order is no guide.
-  var cues = List<Text>()
-  if unrolled is not none { cues.push(comparable(lead_in)) }
-  if not clause.is_empty() { cues.push(comparable(clause)) }
-  Spot { from, to, paragraph, cues }
+  // Expressions that are typed together are rolled from the last, so their order is no guide. The
+  // ones that are still unrolled tell which this is.
+  if expressions.at_cursor(written, from) is some(unrolled) and unrolled.to <= from {
+    since = written.text[unrolled.to..from]
+    if not since.has(roll_mark) { cues = [words, last_clause(since)] }
+  }
+
+  cues = cues.filter(cue => not cue.is_empty()).map(cue => comparable(cue))
+  Spot { from, to, paragraph: written.paragraph_around(from), cues }
 }
 
 pub fn Spot.closeness(self, gap: Size) -> Closeness {
@@ -61,3 +64,15 @@ pub fn Spot.missed_cues(self, when_rolled: Str, when_deleted: Str) -> Size {
 
 // The space keeps a cue from matching the end of a longer word.
 fn comparable(words: Str) -> Text { " {unicode.lower(words)}" }
+
+const clause_ends = ascii_set(".,;!?")
+
+fn last_clause(words: Str) -> Text {
+  var clause = List<Str>()
+  for word in words.words() {
+    if clause.last() is some(last) and clause_ends.has(last[last.size - 1]) { clause.clear() }
+    clause.push(word)
+  }
+
+  clause.last_items(story.remembered_words).join(" ")
+}

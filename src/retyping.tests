@@ -1,3 +1,5 @@
+import ./dice
+import ./editor { Motion }
 import ./journal { Journal, Request }
 import ./tables { Tables }
 
@@ -18,7 +20,10 @@ fn press(edit tale: Journal, keys: Str) -> Text {
 fn roll_at_cursor(edit tale: Journal) {
   typed = expressions.at_cursor(tale.editor.story, tale.editor.cursor) else panic("nothing to roll")
   :dice(rolled) = typed.meaning else panic("these tests roll dice")
-  request = Request { source: :dice(rolled), from: typed.from, to: typed.to }
+  roll(edit tale, Request { source: :dice(rolled), from: typed.from, to: typed.to })
+}
+
+fn roll(edit tale: Journal, request: Request) {
   if tale.waiting_roll(request) is none {
     Random.below.answer_next(10 * Random.below.calls.size + 9)
   }
@@ -121,4 +126,122 @@ test "a roll goes with the words that it had when it was deleted" {
   expect press(edit tale, "<B") == "B 10 A 20"
   tale.write(:move(:story_end))
   expect press(edit tale, "<<<<<<<B d100\t A d100\t") == "B 10 A 20"
+}
+
+test "dice that are mentioned before another roll don't change the order" {
+  var tale = Journal.new()
+  _ = press(edit tale, "d100 d100\t d100\t B d100\t<<<<<")
+  expect press(edit tale, "B d100\t d100\t") == "d100 10 B 30 20"
+  expect press(edit tale, "<<<<<d100\t d100\t") == "d100 10 30 20"
+}
+
+// The first die of each roll in the story, in order.
+fn faces(tale: Journal) -> List<Int> {
+  tale.editor.story.places.filter(place => place.is_present).map(place => {
+    :throw(throw) = tale.rolls[place.roll].outcome else panic("these tests roll dice")
+    Int(throw.faces[0][0])
+  })
+}
+
+type Bonus = Int where 0 <= it <= 2
+type Hero = mira | bram | pell | odile
+type Cast = List<(Hero, Bonus)> where it.size <= 6
+data Rewrite { cast: Cast, is_forward: Bool, undo_count: u8, reopens: Bool, rolls_last: Bool }
+type Rewrites = List<Rewrite> where it.size <= 6
+
+test "each hero keeps their die, however the sentence is rewritten" (rewrites: Rewrites) {
+  var tale = Journal.new()
+  for hero in Hero.all { _ = press(edit tale, "{hero.name} d100\t, ") }
+  for rewrite in rewrites {
+    motion: Motion = if rewrite.is_forward { :right } else { :left }
+    if rewrite.is_forward { tale.write(:move(:story_start)) }
+    size = tale.editor.story.text.size
+    for _ in 0..size { tale.write(:delete(motion)) }
+    for _ in 0..min(rewrite.undo_count, size) { tale.write(:undo) }
+    for _ in 0..size { tale.write(:delete(motion)) }
+    if rewrite.reopens { tale = Journal.from_json(tale.to_json()) }
+
+    var cast = List<Hero>()
+    for (hero, bonus) in rewrite.cast {
+      if cast.has(hero) { continue }
+      cast.push(hero)
+      _ = press(edit tale, "{hero.name} d100+{bonus}{if rewrite.rolls_last { "" } else { "\t" }}, ")
+    }
+
+    if rewrite.rolls_last { _ = press(edit tale, "\t".repeat(cast.size)) }
+    expect faces(tale) == cast.map(hero => 10 * Int(hero) + 10)
+  }
+}
+
+// Rolls just this die, even if what's left of an undone expression would join up with it.
+fn type_and_roll(edit tale: Journal, bonus: Bonus) -> Request {
+  from = tale.editor.cursor
+  tale.write(:write("d100+{bonus}"))
+  request = Request { source: :dice(dice.parse("d100+{bonus}")), from, to: from + 6 }
+  roll(edit tale, request)
+  request
+}
+
+type Step = roll(Bonus) | name(Hero) | move(Motion) | delete(Motion) | undo | redo | reopen
+type Steps = List<Step> where it.size <= 60
+
+// `check` is called after each roll.
+fn played(steps: [Step], check: fn(Journal, Request)) -> Journal {
+  var tale = Journal.new()
+  _ = press(edit tale, " d100\t".repeat(3))
+  for step in steps {
+    match step {
+      :roll(bonus) => if Random.below.calls.size < 10 {
+        request = type_and_roll(edit tale, bonus)
+        check(tale, request)
+      }
+      :name(hero) => tale.write(:write(" {hero.name} "))
+      :move(motion) => tale.write(:move(motion))
+      :delete(motion) => tale.write(:delete(motion))
+      :undo => tale.write(:undo)
+      :redo => tale.write(:redo)
+      :reopen => tale = Journal.from_json(tale.to_json())
+    }
+
+    expect Set.of(faces(tale)).size == faces(tale).size
+  }
+
+  tale
+}
+
+test "after any edits, undoing a roll and rolling again changes nothing" (steps: Steps) {
+  _ = played(steps, (tale, request) => {
+    var again = copy tale
+    again.write(:undo)
+    roll(edit again, request)
+    expect faces(again) == faces(tale) and again.rolls == tale.rolls
+  })
+}
+
+test "after any edits, a stretch that's retyped has the dice that stood there" (
+  steps: Steps,
+  is_forward: Bool,
+  start: u8,
+  size: u8,
+  bonus: Bonus,
+) {
+  var tale = played(steps, (_, _) => {})
+
+  // An older gap that came after the same words couldn't be told from one of the stretch's own.
+  while faces(tale).size < Random.below.calls.size { _ = type_and_roll(edit tale, 0) }
+  tale.write(:move_to(start % (tale.editor.story.text.size + 1)))
+  before = copy tale
+  for _ in 0..size {
+    tale.write(:delete(if is_forward { :right } else { :left }))
+  }
+
+  deleted = before.editor.story.text.size - tale.editor.story.text.size
+  for index, piece in before.editor.story.pieces(tale.editor.cursor, tale.editor.cursor + deleted) {
+    match piece {
+      :words(words) => tale.write(:write(words))
+      :roll(_) => _ = type_and_roll(edit tale, (bonus + index) % 3)
+    }
+  }
+
+  expect faces(tale) == faces(before)
 }

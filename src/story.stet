@@ -21,8 +21,8 @@ pub data Place {
   is_present: Bool,
   // Of two gaps, the newer has the higher number.
   deletion: Size = 0,
-  // The words that were in front of the roll when it was deleted.
-  clause: Text = "",
+  // What was in front of the roll when the deleting began.
+  words: Text = "",
 }
 
 // `places` is in the order of the text.
@@ -54,7 +54,7 @@ pub fn Story.splice(edit self, from: Size, to: Size, snippet: Snippet) -> Snippe
   others = @places.filter(place => not snippet.has_place(place.roll))
   before = others.filter(place => place.is_before(from, to))
   after = others.filter(place => not place.is_before(from, to))
-  carried = after.map(place => @carried(place, to, from + snippet.text.size, deletion))
+  carried = after.map(place => place.carried(to, from + snippet.text.size, deletion))
   @text = "{@text[..from]}{snippet.text}{@text[to..]}"
   @places = before + shifted(snippet.places, from) + carried
   removed
@@ -71,28 +71,26 @@ fn Place.is_before(self, from: Size, to: Size) -> Bool {
   @at < from or (@at == from and from < to and not @is_present)
 }
 
-// The place, once the text up to `to` has been replaced by text that ends at `end`.
-fn Story.carried(self, place: Place, to: Size, end: Size, deletion: Size) -> Place {
-  if place.is_present and place.at < to {
-    clause = last_clause(@text[@paragraph_around(place.at).0..place.at])
-    return Place { roll: place.roll, at: end, is_present: false, deletion, clause }
+// This place, once the text up to `to` has been replaced by text that ends at `end`.
+fn Place.carried(self, to: Size, end: Size, deletion: Size) -> Place {
+  if @is_present and @at < to {
+    return Place { ..self, at: end, is_present: false, deletion }
   }
 
-  Place { ..place, at: end + max(place.at - to, 0) }
+  Place { ..self, at: end + max(@at - to, 0) }
 }
 
-const clause_ends = ascii_set(".,;!?")
+// The last words that were typed in front of `at`, since the previous roll in its paragraph.
+pub fn Story.words_before(self, at: Size) -> Text {
+  start = @text.bytes[..at].find_last_where(byte => byte == '\n' or byte == roll_mark) else 0
+  words = @text[start..at].words().filter(word => not word.has(roll_mark))
+  words.last_items(remembered_words).join(" ")
+}
 
-// The words since the last roll, or since the end of the previous clause.
-pub fn last_clause(text: Str) -> Text {
-  var clause = List<Str>()
-  for word in text.words() {
-    if clause.last() is some(last) and clause_ends.has(last[last.size - 1]) { clause.clear() }
-    clause.push(word)
-    if word.has(roll_mark) { clause.clear() }
-  }
-
-  clause.last_items(remembered_words).join(" ")
+pub fn Story.note_words(edit self) {
+  @places = @places.map(place => {
+    Place { ..place, words: if place.is_present { @words_before(place.at) } else { place.words } }
+  })
 }
 
 fn mark_offsets(text: Str) -> List<Size> {
