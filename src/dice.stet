@@ -178,9 +178,28 @@ pub fn Dice.throw(self) -> Throw {
   Throw { dice: self, faces }
 }
 
-// The dice that a player would pick up, as their sides from the fewest to the most.
-pub fn Dice.handful(self) -> List<Sides> {
-  @pools.flat_map(pool => List.filled(pool.count, pool.sides)).sorted()
+spec fn number_with(pools: [Pool], sides: Int) -> Int {
+  pools.sum(pool => if pool.sides == sides { pool.count } else { 0 })
+}
+
+pub spec fn Dice.has_same_dice(self, other: Dice) -> Bool {
+  every sides: Sides {
+    number_with(@pools, sides) == number_with(other.pools, sides)
+  }
+}
+
+// Returns whether a player would pick up the same dice for both.
+pub fn Dice.is_same_handful(self, other: Dice) -> Bool {
+  claim result == @has_same_dice(other)
+
+  @pools.all(pool => @count(pool.sides) == other.count(pool.sides))
+    and other.pools.all(pool => @count(pool.sides) == other.count(pool.sides))
+}
+
+fn Dice.count(self, sides: Sides) -> Int {
+  claim result == number_with(@pools, sides)
+
+  @pools.filter(pool => pool.sides == sides).sum(pool => pool.count)
 }
 
 // Leaves the dice as they lie, and reads them for another expression with the same handful.

@@ -54,6 +54,6 @@ test "a die lands on each of its faces about as often" {
 test "the same handful can be read another way" {
   thrown = Throw { dice: parse("d6+d8+d6"), faces: [[2], [7], [5]] }
   other = parse("d8-2d6kh1+1")
-  expect other.handful() == thrown.dice.handful()
+  expect other.is_same_handful(thrown.dice)
   expect thrown.read_as(other).working() == "[7] - [(2) 5] + 1"
 }

@@ -1,6 +1,6 @@
 // Writing in a story: the cursor, typing, deleting and undo.
 import unicode
-import ./story { RollId, Snippet, Story, roll_mark }
+import ./story { RollId, Snippet, Story, agree, has_place, roll_mark }
 
 pub type Motion = left | right | word_left | word_right | story_start | story_end
 
@@ -18,19 +18,42 @@ pub type Editor {
   is_mid_word: Bool = false,
   is_deleting: Bool = false,
 }
+  // **Places agree with the text,** in the story and in all that an undo or a redo can put back.
+  claim agree(@story.text, @story.places)
+  claim every change in @undo_changes { agree(change.snippet.text, change.snippet.places) }
+  claim every change in @redo_changes { agree(change.snippet.text, change.snippet.places) }
+  // No edit makes the story forget a roll.
+  claim every method {
+    every place in (old @story).places { has_place(@story.places, place.roll) }
+  }
 
 pub fn Editor.new(take written: Story) -> Editor {
+  proved require agree(written.text, written.places)
+
   Editor { cursor: written.text.size, story: written }
 }
 
 pub fn Editor.run(edit self, command: Command) {
+  // Typing, deleting and moving keep each roll and gap where it was in the text, and in its order.
+  claim if command is :write(_) | :move(_) | :move_to(_) {
+    @story.follows(old @story, old @cursor, old @cursor)
+  }
+
+  claim if command is :write(_) {
+    @cursor - old @cursor == @story.text.size - (old @story).text.size
+  }
+
+  claim if command is :delete(_) {
+    @story.follows(old @story, @cursor, @cursor + (old @story).text.size - @story.text.size)
+  }
+
   // The Delete key takes the words in front of a roll before it gets to the roll.
   was_deleting = replace(edit @is_deleting, command is :delete(_))
   if (@is_deleting and not was_deleting) or command is :undo | :redo { @story.note_words() }
 
   was_mid_word = replace(edit @is_mid_word, false)
   match command {
-    :write(text) => @write(printable(text), was_mid_word)
+    :write(text) => @write(text, was_mid_word)
     :move(motion) => @cursor = @destination(motion)
     :move_to(at) => @cursor = at
     :delete(motion) => {
@@ -47,12 +70,15 @@ pub fn Editor.run(edit self, command: Command) {
 
 // Puts a roll in place of the text from `from` up to `to`. The cursor ends up after it.
 pub fn Editor.place_roll(edit self, from: Size, to: Size, roll: RollId) {
+  claim any place in @story.places { place.roll == roll and place.at == from and place.is_present }
+
   (@is_mid_word, @is_deleting) = (false, false)
   cursor = max(@cursor, to) - (to - from) + 1
   @change(Change { from, to, snippet: Snippet.of_roll(roll), cursor })
 }
 
-fn Editor.write(edit self, text: Str, continues_word: Bool) {
+fn Editor.write(edit self, typed: Str, continues_word: Bool) {
+  text = printable(typed)
   last = text.bytes.last() else return
   typing = Change {
     from: @cursor,
@@ -72,12 +98,16 @@ fn Editor.write(edit self, text: Str, continues_word: Bool) {
 }
 
 fn Editor.change(edit self, change: Change) {
+  proved require agree(change.snippet.text, change.snippet.places)
+
   @undo_changes.push(@apply(change))
   @redo_changes.clear()
 }
 
 // Returns the change that takes this one back.
 fn Editor.apply(edit self, change: Change) -> Change {
+  proved require agree(change.snippet.text, change.snippet.places)
+
   removed = @story.splice(change.from, change.to, change.snippet)
   cursor = replace(edit @cursor, change.cursor)
   Change { from: change.from, to: change.from + change.snippet.text.size, snippet: removed, cursor }
@@ -111,6 +141,8 @@ fn ends_word(byte: u8) -> Bool { blanks.has(byte) or byte == roll_mark }
 
 // Keeps line breaks, turns tabs into spaces and drops other control characters.
 fn printable(typed: Str) -> Text {
+  claim every byte in result.bytes { byte != roll_mark }
+
   var text = ""
   for char in typed.replace("\r\n", "\n").chars {
     match char {

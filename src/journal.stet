@@ -22,6 +22,16 @@ pub type Journal {
     @rolls.size >= (old @rolls).size
       and every id in 0..(old @rolls).size { @rolls[id] == (old @rolls)[id] }
   }
+  // Each roll is in the story, or has a gap there to come back from.
+  claim every id in 0..@rolls.size { story.has_place(@editor.story.places, id) }
+  // A new reading names the roll that threw its dice.
+  claim every roll in @rolls {
+    if roll.same_dice_as is some(id) {
+      @rolls.get(id) is some(first)
+        and first.same_dice_as is none
+        and first.source().is_like(roll.source())
+    }
+  }
 
 // What's written in the story from `from` up to `to`, and is to be rolled.
 pub data Request { source: Source, from: Size, to: Size }
@@ -40,28 +50,80 @@ pub fn Journal.write(edit self, command: Command) uses nothing {
 // The roll that consulted chance for this one's result.
 fn Journal.origin(self, id: RollId) -> RollId { @rolls[id].same_dice_as else id }
 
-// Neither this roll nor another reading of its dice is in the story.
-spec fn Journal.is_waiting(self, id: RollId) -> Bool {
-  id < @rolls.size and every place in @editor.story.places {
-    not place.is_present
-      or (place.roll < @rolls.size
-        and (@rolls[place.roll].same_dice_as else place.roll) != (@rolls[id].same_dice_as else id))
+spec fn Journal.thrown_by(self, id: RollId) -> RollId { @rolls.get(id)?.same_dice_as else id }
+
+// Rolling `source` would be a second try at this roll, and no reading of its dice is in the story.
+spec fn Journal.is_waiting(self, id: RollId, source: Source) -> Bool {
+  id < @rolls.size and @rolls[id].source().is_like(source) and every place in @editor.story.places {
+    not place.is_present or @thrown_by(place.roll) != @thrown_by(id)
   }
 }
 
 spec fn Journal.has_waiting(self, source: Source) -> Bool {
-  any id in 0..@rolls.size { @is_waiting(id) and @rolls[id].source() == source }
+  any id in 0..@rolls.size { @is_waiting(id, source) }
+}
+
+// This gap is where its roll's dice last stood.
+spec fn Journal.is_newest(self, gap: Place) -> Bool {
+  every place in @editor.story.places {
+    place.deletion <= gap.deletion or @thrown_by(place.roll) != @thrown_by(gap.roll)
+  }
+}
+
+spec fn Journal.waits_at(self, gap: Place, source: Source) -> Bool {
+  @is_waiting(gap.roll, source) and @is_newest(gap)
 }
 
 // The gaps of the waiting rolls that this source would be a second try at. Dice that have been read
 // in several ways have a gap for each, and wait only at the newest.
 fn Journal.gaps_for(self, source: Source) -> List<Place> {
+  claim result == @editor.story.places.filter(place => @waits_at(place, source))
+  claim if @has_waiting(source) { not result.is_empty() }
+
   places = @editor.story.places
   var in_story = List.filled(@rolls.size, false), newest = List<Size>.filled(@rolls.size, 0)
-  for place in places {
+  for index, place in places {
+    invariant in_story.size == @rolls.size and newest.size == @rolls.size
+    invariant every seen in places[..index] {
+      seen.roll < @rolls.size
+        and @thrown_by(seen.roll) < @rolls.size
+        and seen.deletion <= newest[@thrown_by(seen.roll)]
+        and (in_story[@thrown_by(seen.roll)] or not seen.is_present)
+    }
+
+    invariant every id in 0..@rolls.size {
+      not in_story[id]
+        or any seen in places[..index] { @thrown_by(seen.roll) == id and seen.is_present }
+    }
+
+    invariant every id in 0..@rolls.size {
+      newest[id] == 0 or any seen in places[..index] {
+        @thrown_by(seen.roll) == id and seen.deletion == newest[id]
+      }
+    }
+
     first = @origin(place.roll)
     if place.is_present { in_story[first] = true }
     newest[first] = max(newest[first], place.deletion)
+  }
+
+  prove every id in 0..@rolls.size {
+    if @is_waiting(id, source) {
+      any gap in places { @waits_at(gap, source) }
+    }
+  } by {
+    prove @thrown_by(id) < @rolls.size
+    prove any gap in places {
+      @thrown_by(gap.roll) == @thrown_by(id) and gap.deletion == newest[@thrown_by(id)]
+    }
+
+    if places.first_where(
+      gap => @thrown_by(gap.roll) == @thrown_by(id) and gap.deletion == newest[@thrown_by(id)]
+    ) is some(gap) {
+      prove @rolls[@thrown_by(id)].source().is_like(@rolls[id].source())
+      prove @rolls[@thrown_by(id)].source().is_like(@rolls[gap.roll].source())
+      prove @waits_at(gap, source)
+    }
   }
 
   places.filter(place => {
@@ -74,7 +136,7 @@ fn Journal.gaps_for(self, source: Source) -> List<Place> {
 
 // The roll that this request would bring back.
 pub fn Journal.waiting_roll(self, request: Request) -> RollId? {
-  claim if result is some(id) { id < @rolls.size }
+  claim if result is some(id) { @is_waiting(id, request.source) }
   claim if @has_waiting(request.source) { result is not none }
 
   gaps = @gaps_for(request.source)

@@ -27,13 +27,22 @@ pub fn Source.text(self) -> Text {
   }
 }
 
+// It's the same table, or the same number of each kind of die.
+pub spec fn Source.is_like(self, other: Source) -> Bool {
+  if self is :dice(ours) and other is :dice(theirs) {
+    ours.has_same_dice(theirs)
+  } else {
+    self == other
+  }
+}
+
 // Returns whether rolling `other` would be a second try at this. A new bonus, target or choice of
 // dice to keep doesn't earn one.
 pub fn Source.is_repeated_by(self, other: Source) -> Bool {
-  claim if self == other { result }
+  claim result == @is_like(other)
 
   if self is :dice(ours) and other is :dice(theirs) and ours != theirs {
-    return ours.handful() == theirs.handful()
+    return ours.is_same_handful(theirs)
   }
 
   self == other

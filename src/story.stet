@@ -36,15 +36,91 @@ pub fn Snippet.of_roll(roll: RollId) -> Snippet {
   Snippet { text: "{Char(roll_mark)}", places: [Place { roll, at: 0, is_present: true }] }
 }
 
+// Each mark in the text is the place of just one roll, and each roll that's present has a mark. No
+// roll has two places.
+pub spec fn agree(text: [u8], places: [Place]) -> Bool {
+  are_in_order(places)
+    and are_distinct(places)
+    and are_marked(text, places)
+    and covers_marks(text, places)
+}
+
+spec fn are_in_order(places: [Place]) -> Bool {
+  every j in 0..places.size {
+    every i in 0..j {
+      places[i].at < places[j].at or (places[i].at == places[j].at and not places[i].is_present)
+    }
+  }
+}
+
+spec fn are_distinct(places: [Place]) -> Bool {
+  every j in 0..places.size {
+    every i in 0..j { places[i].roll != places[j].roll }
+  }
+}
+
+spec fn are_marked(text: [u8], places: [Place]) -> Bool {
+  every place in places {
+    place.at <= text.size and (not place.is_present or text.get(place.at) == roll_mark)
+  }
+}
+
+spec fn covers_marks(text: [u8], places: [Place]) -> Bool {
+  every at, byte in text {
+    byte != roll_mark or any place in places { place.is_present and place.at == at }
+  }
+}
+
+pub spec fn has_place(places: [Place], roll: Int) -> Bool {
+  any place in places { place.roll == roll }
+}
+
+// What replacing the text from `from` up to `to` does to the places. They keep their order, and a
+// roll leaves the story just if its mark does.
+pub spec fn Story.follows(self, before: Story, from: Int, to: Int) -> Bool {
+  @places.size == before.places.size and every i, was in before.places {
+    @places[i].roll == was.roll
+      and @places[i].is_present == (was.is_present and not from <= was.at < to)
+      and @places[i].at
+        == if was.at < from or (was.at == from and from < to and not was.is_present) {
+          was.at
+        } else {
+          max(was.at, to) + @text.size - before.text.size
+        }
+  }
+}
+
 pub type Piece = words(Str) | roll(RollId)
 
 pub fn Story.new() -> Story { Story {} }
 
 // Replaces the text from `from` up to `to`, and returns what was there.
 pub fn Story.splice(edit self, from: Size, to: Size, snippet: Snippet) -> Snippet {
-  // No roll ends up in the story twice.
-  require every place in @places {
-    not place.is_present or from <= place.at < to or not snippet.has_place(place.roll)
+  claim @text == (old @text)[..from] + snippet.text + (old @text)[to..]
+  claim if agree(old @text, old @places) and agree(snippet.text, snippet.places) {
+    agree(@text, @places)
+  }
+
+  claim if agree(old @text, old @places) { agree(result.text, result.places) }
+
+  // No roll loses its place, and the snippet's rolls are where it has them.
+  claim every place in old @places { has_place(@places, place.roll) }
+  claim every added in snippet.places {
+    any place in @places {
+      place.roll == added.roll
+        and place.at == from + added.at
+        and place.is_present == added.is_present
+    }
+  }
+
+  claim if agree(old @text, old @places) and snippet.places.is_empty() {
+    @follows(old self, from, to)
+  }
+
+  for place in @places {
+    if place.is_present and not from <= place.at < to and snippet.has_place(place.roll) {
+      panic("a roll is only put back while it's out of the story")
+    }
   }
 
   inside = @places.filter(place => from <= place.at < to)
@@ -52,11 +128,25 @@ pub fn Story.splice(edit self, from: Size, to: Size, snippet: Snippet) -> Snippe
   deletion = 1 + (@places.max_by(place => place.deletion)?.deletion else 0)
 
   others = @places.filter(place => not snippet.has_place(place.roll))
-  before = others.filter(place => place.is_before(from, to))
-  after = others.filter(place => not place.is_before(from, to))
-  carried = after.map(place => place.carried(to, from + snippet.text.size, deletion))
+  split = others.partition_point(place => place.is_before(from, to))
+  added = shifted(snippet.places, from)
+  carried = others[split..].map(place => place.carried(to, from + snippet.text.size, deletion))
+  prove if are_distinct(@places) { are_distinct(others) }
+  prove if are_in_order(@places) { are_in_order(others) }
+  prove if are_in_order(@places) {
+    every i, place in others { place.is_before(from, to) == (i < split) }
+  }
+
+  prove every place in others {
+    every new in added { new.roll != place.roll }
+  }
+
+  prove if are_distinct(@places) and are_distinct(snippet.places) {
+    are_distinct(others[..split] + added + carried)
+  }
+
   @text = "{@text[..from]}{snippet.text}{@text[to..]}"
-  @places = before + shifted(snippet.places, from) + carried
+  @places = others[..split] + added + carried
   removed
 }
 
@@ -88,12 +178,18 @@ pub fn Story.words_before(self, at: Size) -> Text {
 }
 
 pub fn Story.note_words(edit self) {
+  claim if agree(old @text, old @places) { agree(@text, @places) }
+  claim @text == old @text and @follows(old self, 0, 0)
+
   @places = @places.map(place => {
     Place { ..place, words: if place.is_present { @words_before(place.at) } else { place.words } }
   })
 }
 
 fn mark_offsets(text: Str) -> List<Size> {
+  claim every offset in result { text.get(offset) == roll_mark }
+  claim every offset, byte in text.bytes { byte != roll_mark or result.has(offset) }
+
   var offsets = List<Size>()
   for offset, byte in text.bytes {
     if byte == roll_mark { offsets.push(offset) }
@@ -133,8 +229,17 @@ pub fn Story.paragraph_around(self, at: Size) -> (Size, Size) {
 
 // Returns whether each of so many rolls has one place, and the places agree with the text.
 pub fn Story.is_sound(self, roll_count: Size) -> Bool {
+  claim if result { agree(@text, @places) }
+  claim if result {
+    every id in 0..roll_count { has_place(@places, id) }
+  }
+
   @places.map(place => place.roll).sorted() == List<RollId>.filled_by(roll_count, id => id)
-    and @places.map(place => place.at).is_sorted()
     and @places.all(place => place.at <= @text.size)
     and @places.filter(place => place.is_present).map(place => place.at) == mark_offsets(@text)
+    and every i in 1..@places.size { @places[i - 1].end() <= @places[i].at }
+}
+
+fn Place.end(self) -> Int {
+  if @is_present { @at + 1 } else { @at }
 }
