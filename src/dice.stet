@@ -192,29 +192,122 @@ pub spec fn Dice.has_same_dice(self, other: Dice) -> Bool {
 pub fn Dice.is_same_handful(self, other: Dice) -> Bool {
   claim result == @has_same_dice(other)
 
-  @pools.all(pool => @count(pool.sides) == other.count(pool.sides))
-    and other.pools.all(pool => @count(pool.sides) == other.count(pool.sides))
+  (@pools + other.pools).all(
+    pool => count_with(@pools, pool.sides) == count_with(other.pools, pool.sides)
+  )
 }
 
-fn Dice.count(self, sides: Sides) -> Int {
-  claim result == number_with(@pools, sides)
+fn count_with(pools: [Pool], sides: Sides) -> Int {
+  claim result == number_with(pools, sides)
 
-  @pools.filter(pool => pool.sides == sides).sum(pool => pool.count)
+  pools.filter(pool => pool.sides == sides).sum(pool => pool.count)
+}
+
+// The faces of the dice with so many sides in the first `end` pools, in the order that they fell.
+spec fn showing(pools: [Pool], faces: [List<Face>], sides: Int, end: Int) -> [Face] {
+  if not 0 < end <= min(pools.size, faces.size) { return [] }
+  earlier = showing(pools, faces, sides, end - 1)
+  if pools[end - 1].sides == sides { earlier + faces[end - 1] } else { earlier }
+}
+
+pub spec fn Throw.has_same_faces(self, other: Throw) -> Bool {
+  every sides: Sides {
+    showing(@dice.pools, @faces, sides, @faces.size)
+      == showing(other.dice.pools, other.faces, sides, other.faces.size)
+  }
+}
+
+fn Throw.faces_with(self, sides: Sides) -> List<Face> {
+  claim result == showing(@dice.pools, @faces, sides, @faces.size)
+
+  var found = List<Face>()
+  for index, pool in @dice.pools {
+    invariant found == showing(@dice.pools, @faces, sides, index)
+
+    if pool.sides == sides { found.extend(@faces[index]) }
+  }
+
+  found
 }
 
 // Leaves the dice as they lie, and reads them for another expression with the same handful.
-pub fn Throw.read_as(self, other: Dice) -> Throw {
-  var lying = List<(Sides, Face)>()
-  for index, pool in @dice.pools {
-    for face in @faces[index] { lying.push((pool.sides, face)) }
+pub fn Throw.read_as(self, other: Dice) -> Throw uses nothing {
+  proved require @dice.has_same_dice(other)
+  claim result.dice == other and result.has_same_faces(self)
+
+  var faces = List<List<Face>>()
+  for index, pool in other.pools {
+    invariant faces.size == index
+    invariant every sides: Sides {
+      showing(other.pools, faces, sides, index)
+          .is_prefix_of(showing(@dice.pools, @faces, sides, @faces.size))
+        and showing(other.pools, faces, sides, index).size
+          == number_with(other.pools[..index], sides)
+    }
+
+    used = count_with(other.pools[..index], pool.sides)
+    lying = @faces_with(pool.sides)
+    spec before = faces
+    faces.push(lying[used..used + pool.count])
+    prove every sides: Sides {
+      showing(other.pools, faces, sides, index) == showing(other.pools, before, sides, index)
+    } by {
+      later_pools_ignored(other.pools, before, faces, sides, index)
+    }
   }
 
-  faces = other.pools.map(pool => List<Face>.filled_by(pool.count, _ => {
-    at = lying.find_where(die => die.0 == pool.sides) else panic("the handfuls are the same")
-    lying.remove(at).1
-  }))
+  prove every sides: Sides {
+    showing(@dice.pools, @faces, sides, @faces.size).size == number_with(@dice.pools, sides)
+  } by {
+    one_face_each(self, sides, @faces.size)
+  }
 
   Throw { dice: other, faces }
+}
+
+proof fn later_pools_ignored(
+  pools: [Pool],
+  fewer: [List<Face>],
+  more: [List<Face>],
+  sides: Int,
+  end: Size,
+) {
+  require fewer.is_prefix_of(more), end <= fewer.size
+  claim showing(pools, fewer, sides, end) == showing(pools, more, sides, end)
+
+  if end > 0 { later_pools_ignored(pools, fewer, more, sides, end - 1) }
+}
+
+proof fn one_face_each(throw: Throw, sides: Int, end: Size) {
+  require end <= throw.dice.pools.size
+  claim showing(throw.dice.pools, throw.faces, sides, end).size
+    == number_with(throw.dice.pools[..end], sides)
+
+  if end > 0 { one_face_each(throw, sides, end - 1) }
+}
+
+// If only the bonus or the target differs, then the same faces are in the same pools too.
+pub proof fn faces_stay_in_their_pools(a: Throw, b: Throw) {
+  require a.dice.pools == b.dice.pools, a.has_same_faces(b)
+  claim a.faces == b.faces
+
+  prove every index in 0..a.faces.size { a.faces[index] == b.faces[index] } by {
+    same_pool(a, b, index, a.faces.size)
+  }
+}
+
+proof fn same_pool(a: Throw, b: Throw, index: Size, end: Size) {
+  spec pools = a.dice.pools
+
+  require pools == b.dice.pools, index < end <= pools.size
+  require showing(pools, a.faces, pools[index].sides, end)
+    == showing(pools, b.faces, pools[index].sides, end)
+
+  claim a.faces[index] == b.faces[index]
+
+  one_face_each(a, pools[index].sides, end - 1)
+  one_face_each(b, pools[index].sides, end - 1)
+  if index < end - 1 { same_pool(a, b, index, end - 1) }
 }
 
 fn Pool.kept_faces(self, faces: [Face]) -> List<Face> {

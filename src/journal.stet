@@ -24,12 +24,13 @@ pub type Journal {
   }
   // Each roll is in the story, or has a gap there to come back from.
   claim every id in 0..@rolls.size { story.has_place(@editor.story.places, id) }
-  // A new reading names the roll that threw its dice.
+  // A new reading names the roll that threw its dice, and has their faces.
   claim every roll in @rolls {
     if roll.same_dice_as is some(id) {
       @rolls.get(id) is some(first)
         and first.same_dice_as is none
         and first.source().is_like(roll.source())
+        and roll.outcome.fell_like(first.outcome)
     }
   }
 
@@ -177,6 +178,21 @@ pub fn Journal.roll(edit self, request: Request, known: Tables) -> RollId {
     succeeds and result < @rolls.size and @rolls[result].source() == request.source
   }
 
+  // **Correcting keeps the dice.** The result has the faces of the roll that it brings back, and is
+  // that very roll if it's written the same way.
+  claim if (old self).waiting_roll(request) is some(waiting) {
+    succeeds
+      and @rolls[result].outcome.fell_like(@rolls[waiting].outcome)
+      and @thrown_by(result) == @thrown_by(waiting)
+      and (result == waiting or @rolls[waiting].source() != request.source)
+  }
+
+  claim if succeeds {
+    any place in @editor.story.places {
+      place.roll == result and place.at == request.from and place.is_present
+    }
+  }
+
   claim if fails { identical(self, old self) }
 
   lead_in = @words_before(request.from)
@@ -187,7 +203,7 @@ pub fn Journal.roll(edit self, request: Request, known: Tables) -> RollId {
     some(waiting) if @reading(waiting, request.source) is some(listed) => id = listed
     some(waiting) => {
       first = @origin(waiting)
-      outcome = read_again(@rolls[first].outcome, request.source)
+      outcome = read_again(@rolls[first], request.source)
       @rolls.push(Roll { outcome, lead_in, same_dice_as: first })
     }
   }
@@ -203,9 +219,14 @@ fn consult_chance(source: Source, known: Tables, edit piles: Decks) -> Outcome {
   }
 }
 
-fn read_again(outcome: Outcome, source: Source) -> Outcome {
-  if outcome is :throw(throw) and source is :dice(rolled) { return :throw(throw.read_as(rolled)) }
-  panic("only dice can be written in more than one way")
+fn read_again(roll: Roll, source: Source) -> Outcome {
+  proved require roll.source().is_like(source)
+
+  if roll.outcome is :throw(throw) and source is :dice(rolled) {
+    :throw(throw.read_as(rolled))
+  } else {
+    roll.outcome
+  }
 }
 
 // The story from `from` up to `to`, with each roll's result in its place.
@@ -250,6 +271,8 @@ pub fn Journal.from_json(source: [u8]) -> Journal uses nothing {
     if first.same_dice_as is not none or not first.source().is_repeated_by(roll.source()) {
       fail Inconsistent {}
     }
+
+    if roll.outcome != read_again(first, roll.source()) { fail Inconsistent {} }
   }
 
   Journal { editor: Editor.new(saved.story), rolls: saved.rolls, decks: saved.decks }

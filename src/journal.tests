@@ -136,3 +136,14 @@ test "a journal from before gaps were numbered still brings its rolls back" {
   journal = Journal.from_json(saved)
   expect journal.type_and_roll("d20") == 0 and Random.below.calls.size == 1
 }
+
+test "a file in which a corrected roll has other faces is refused" {
+  var journal = Journal.new()
+  Random.below.answer_next(2)
+  _ = journal.type_and_roll("d6")
+  journal.write(:delete(:left))
+  _ = journal.type_and_roll("d6+1")
+  saved = journal.to_json()
+  (front, some(back)) = saved.cut_text("[[3]]") else panic("it has the faces")
+  expect Journal.from_json("{front}[[6]]{back}") fails Inconsistent {}
+}

@@ -48,6 +48,15 @@ pub fn Source.is_repeated_by(self, other: Source) -> Bool {
   self == other
 }
 
+// It's the same phrase from a table, or the same faces, however they're read.
+pub spec fn Outcome.fell_like(self, other: Outcome) -> Bool {
+  if self is :throw(ours) and other is :throw(theirs) {
+    ours.has_same_faces(theirs)
+  } else {
+    self == other
+  }
+}
+
 pub fn Roll.source(self) -> Source {
   match @outcome {
     :throw(throw) => :dice(throw.dice)
