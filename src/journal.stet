@@ -75,6 +75,10 @@ spec fn Journal.waits_at(self, gap: Place, source: Source) -> Bool {
   @is_waiting(gap.roll, source) and @is_newest(gap)
 }
 
+spec fn Journal.waits_here(self, gap: Place, request: Request) -> Bool {
+  @waits_at(gap, request.source) and request.from <= gap.at <= request.to
+}
+
 // The gaps of the waiting rolls that this source would be a second try at. Dice that have been read
 // in several ways have a gap for each, and wait only at the newest.
 fn Journal.gaps_for(self, source: Source) -> List<Place> {
@@ -139,6 +143,23 @@ fn Journal.gaps_for(self, source: Source) -> List<Place> {
 pub fn Journal.waiting_roll(self, request: Request) -> RollId? {
   claim if result is some(id) { @is_waiting(id, request.source) }
   claim if @has_waiting(request.source) { result is not none }
+
+  // **The one that stood there.** A roll from somewhere else never takes its place.
+  spec places = @editor.story.places
+  claim if any gap in places { @waits_here(gap, request) } {
+    any gap in places { @waits_here(gap, request) and result == gap.roll }
+  }
+
+  // Of several that wait at one point, the first comes back if it came after the same words,
+  // however the expression is written.
+  claim every index, gap in places {
+    if @waits_here(gap, request)
+        and gap.at == request.to
+        and gap.words == @editor.story.words_before(request.from)
+        and every earlier in places[..index] { not @waits_here(earlier, request) } {
+      result == gap.roll
+    }
+  }
 
   gaps = @gaps_for(request.source)
   if gaps.size <= 1 { return gaps.first()?.roll }

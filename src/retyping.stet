@@ -33,11 +33,14 @@ pub type Spot {
   from: Size,
   to: Size,
   paragraph: (Size, Size),
+  words: Text,
   // Words that this expression's own roll would have come after, with the surest first.
   cues: List<Text>,
 }
 
 pub fn Spot.new(written: Story, from: Size, to: Size) -> Spot {
+  claim result.from == from and result.to == to and result.words == written.words_before(from)
+
   words = written.words_before(from)
   var cues: List<Text> = [last_clause(words)]
 
@@ -49,7 +52,7 @@ pub fn Spot.new(written: Story, from: Size, to: Size) -> Spot {
   }
 
   cues = cues.filter(cue => not cue.is_empty()).map(cue => comparable(cue))
-  Spot { from, to, paragraph: written.paragraph_around(from), cues }
+  Spot { from, to, paragraph: written.paragraph_around(from), words, cues }
 }
 
 pub fn Spot.closeness(self, gap: Size) -> Closeness {
@@ -58,6 +61,7 @@ pub fn Spot.closeness(self, gap: Size) -> Closeness {
 }
 
 pub fn Spot.missed_cues(self, when_rolled: Str, when_deleted: Str) -> Size {
+  if when_deleted == @words { return 0 }
   (first, last) = (comparable(when_rolled), comparable(when_deleted))
   @cues.find_where(cue => first.ends_with(cue) or last.ends_with(cue)) else @cues.size
 }

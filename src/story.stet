@@ -76,10 +76,15 @@ pub spec fn has_place(places: [Place], roll: Int) -> Bool {
 }
 
 // What replacing the text from `from` up to `to` does to the places. They keep their order, and a
-// roll leaves the story just if its mark does.
+// roll leaves the story just if its mark does. Its gap is then the newest.
 pub spec fn Story.follows(self, before: Story, from: Int, to: Int) -> Bool {
   @places.size == before.places.size and every i, was in before.places {
     @places[i].roll == was.roll
+      and (if was.is_present and from <= was.at < to {
+        every other in before.places { other.deletion < @places[i].deletion }
+      } else {
+        @places[i].deletion == was.deletion
+      })
       and @places[i].is_present == (was.is_present and not from <= was.at < to)
       and @places[i].at
         == if was.at < from or (was.at == from and from < to and not was.is_present) {
