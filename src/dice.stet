@@ -163,7 +163,15 @@ pub fn Dice.text(self) -> Text {
   text
 }
 
+pub spec fn Target.allows(self, total: Int) -> Bool {
+  if total < @number { return @comparison is :below | :at_most }
+  if total > @number { return @comparison is :above | :at_least }
+  @comparison is :exactly | :at_most | :at_least
+}
+
 pub fn Target.is_met_by(self, total: Int) -> Bool {
+  claim result == @allows(total)
+
   match @comparison {
     :at_least => total >= @number
     :at_most => total <= @number

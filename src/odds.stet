@@ -195,6 +195,10 @@ fn Odds.ways_to_total(self, total: Int) -> i128 {
 pub fn Odds.outcomes(self) -> i128 { @ways.sum() }
 
 pub fn Odds.chance_to_meet(self, target: Target) -> Chance {
+  claim result.out_of == @ways.sum()
+  claim result.ways
+    == range_list(0, @ways.size).sum(i => if target.allows(@low + i) { @ways[i] } else { 0 })
+
   var ways: i128 = 0
   for index, count in @ways {
     if target.is_met_by(@low + index) { ways += count }
@@ -203,24 +207,77 @@ pub fn Odds.chance_to_meet(self, target: Target) -> Chance {
   Chance { ways, out_of: @outcomes() }
 }
 
+// **The chance of a target.** Where no die is dropped, it's the ways to make the totals that meet
+// it, out of the ways to make any total.
+pub proof fn chance_is_exact(rolled: Dice, target: Target) {
+  require rolled.pools.all(pool => pool.kept == pool.count)
+
+  spec hand = single_dice(rolled.pools)
+  spec totals = range_list(lowest(hand), highest(hand) + 1)
+  claim if of(rolled) returns odds and odds.chance_to_meet(target) returns chance {
+    chance.out_of == totals.sum(total => ways_to_make(hand, total))
+      and chance.ways == totals.sum(total => if target.allows(total + rolled.bonus) {
+        ways_to_make(hand, total)
+      } else {
+        0
+      })
+  }
+}
+
+// The numbers that a chance is shown with. `tenths` counts tenths of a percent.
+data Figures { top: i128, bottom: i128, tenths: i128 }
+
+fn Chance.figures(self) -> Figures {
+  // The fraction is the chance itself, and the percentage is the nearest one.
+  claim result.bottom > 0 and result.top * @out_of == @ways * result.bottom
+  claim -@out_of < 2 * (result.tenths * @out_of - @ways * 1000) <= @out_of
+
+  divisor = common_divisor(@ways, @out_of)
+  Figures {
+    top: @ways / divisor,
+    bottom: @out_of / divisor,
+    tenths: (@ways * 2000 + @out_of) / (@out_of * 2),
+  }
+}
+
+// Each way of wording a chance, and when it would be true.
+spec fn Chance.is_told_by(self, text: Str, shown: Figures) -> Bool {
+  fraction = "{shown.top}/{shown.bottom}"
+  (whole, tenth) = (shown.tenths / 10, shown.tenths % 10)
+  percentage = if tenth == 0 { "{whole}%" } else { "{whole}.{tenth}%" }
+  is_exact = shown.tenths * @out_of == @ways * 1000
+  (text == "impossible" and @ways == 0)
+    or (text == "certain" and @ways == @out_of)
+    or (text == fraction + " < 0.1%" and 0 < @ways * 1000 < @out_of)
+    or (text == fraction + " > 99.9%" and @out_of * 999 < @ways * 1000 < @out_of * 1000)
+    or (text == fraction + " = " + percentage and 0 < shown.tenths < 1000 and is_exact)
+    or (text == fraction + " ≈ " + percentage and 0 < shown.tenths < 1000 and not is_exact)
+}
+
 // The fraction in its lowest terms, and then a percentage, as in "9/20 = 45%" or "1/6 ≈ 16.7%".
-// What's merely unlikely never reads as 0%, and what's merely likely never as 100%.
 pub fn Chance.text(self) -> Text {
+  // **A rounded figure says so.** What's merely unlikely never reads as 0%, and what's merely
+  // likely never as 100%.
+  claim @is_told_by(result, @figures())
+
+  Figures { top, bottom, tenths } = @figures()
   if @ways == 0 { return "impossible" }
   if @ways == @out_of { return "certain" }
 
-  divisor = common_divisor(@ways, @out_of)
-  fraction = "{@ways / divisor}/{@out_of / divisor}"
-  tenths = (@ways * 2000 + @out_of) / (@out_of * 2)
+  fraction = "{top}/{bottom}"
   if tenths == 0 { return "{fraction} < 0.1%" }
   if tenths == 1000 { return "{fraction} > 99.9%" }
 
-  sign = if @ways * 1000 % @out_of == 0 { "=" } else { "≈" }
-  "{fraction} {sign} {"{tenths / 10}.{tenths % 10}".trim_suffix(".0")}%"
+  sign = if tenths * @out_of == @ways * 1000 { "=" } else { "≈" }
+  percentage = if tenths % 10 == 0 { "{tenths / 10}%" } else { "{tenths / 10}.{tenths % 10}%" }
+  "{fraction} {sign} {percentage}"
 }
 
 fn common_divisor(first: i128, second: i128) -> i128 {
-  var a = first, b = second
-  while b != 0 { (a, b) = (b, a % b) }
-  a
+  require first >= 0, second > 0
+  claim result > 0 and first % result == 0 and second % result == 0
+
+  rest = first % second
+  if rest == 0 { return second }
+  common_divisor(second, rest)
 }

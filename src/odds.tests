@@ -61,3 +61,73 @@ test "the largest dice are still counted exactly" {
   expect chance("41d6>143") == "1/2 = 50%"
   expect of(dice.parse("50d4kl25")).outcomes() == 1_267_650_600_228_229_401_496_703_205_376
 }
+
+data SmallPool { count: u8, sides: u8, kept: u8, keeps_lowest: Bool }
+
+fn SmallPool.text(self) -> Text {
+  count = 1 + @count % 3
+  "{count}d{2 + @sides % 4}{if @keeps_lowest { "kl" } else { "kh" }}{1 + @kept % count}"
+}
+
+// Reads the words back as numbers, and checks them against the true chance.
+fn check_wording(text: Str, ways: Int, out_of: Int) {
+  if ways == 0 or ways == out_of {
+    expect text == if ways == 0 { "impossible" } else { "certain" }
+    return
+  }
+
+  [fraction, sign, percentage] = text.words().list() else panic("a chance has three parts")
+  expect fraction == "{ways / ways.gcd(out_of)}/{out_of / ways.gcd(out_of)}"
+  (whole, tenth) = percentage.trim_suffix("%").cut('.')
+  tenths = "{whole}{tenth else "0"}".to_int() else panic("a percentage is a number")
+  excess = tenths * out_of - ways * 1000
+  expect 0 < tenths < 1000 and match sign {
+    "=" => excess == 0
+    "≈" => 0 < 2 * excess.abs() <= out_of
+    "<" => tenths == 1 and excess > 0
+    ">" => tenths == 999 and excess < 0
+    else => false
+  }
+}
+
+test "any chance is worded truly, in its lowest terms" (hits: u32, misses: u32) {
+  out_of = max(Int(hits) + misses, 1)
+  check_wording(Chance { ways: hits, out_of }.text(), hits, out_of)
+}
+
+test "the chance that's shown is the share of throws that say success" (
+  first: SmallPool,
+  second: SmallPool,
+  is_subtracted: Bool,
+  bonus: i8,
+  comparison: dice.Comparison,
+  margin: u8,
+) {
+  pools = "{first.text()}{if is_subtracted { "-" } else { "+" }}{second.text()}"
+  target = "{comparison.symbol}{Int(bonus) + margin % 16 - 4}"
+  rolled = dice.parse("{pools}{if bonus < 0 { "" } else { "+" }}{bonus}{target}")
+  results = every_fall(rolled.pools).map(faces => Throw { dice: rolled, faces }.result())
+  check_wording(
+    chance(rolled.text()),
+    results.count(text => text.ends_with("(success)")),
+    results.size,
+  )
+}
+
+fn power(base: Int, exponent: Int) -> i128 {
+  var product: i128 = 1
+  for _ in 0..exponent { product *= base }
+  product
+}
+
+test "pools that are too large to list match the formula for their best or worst die" {
+  (count, sides) = each((50, 4), (42, 6), (25, 20), (16, 100))
+  best = List.filled_by(sides, below => power(below + 1, count) - power(below, count))
+  expect of(dice.parse("{count}d{sides}kh1")).ways == best
+  expect of(dice.parse("{count}d{sides}kl1")).ways == best.reversed()
+}
+
+test "counting kept dice agrees with the proved count, when all of a large pool are kept" {
+  rolled = dice.parse(each("50d4", "42d6", "25d20"))
+  expect of_kept_dice(rolled.pools[0]) == of(rolled)
+}
