@@ -4,6 +4,7 @@ import ./counters { Counter }
 import ./draws
 import ./editor { Command }
 import ./export
+import ./expressions
 import ./folder { Folder }
 import ./journal { Journal, Request }
 import ./preview { Preview }
@@ -24,29 +25,33 @@ pub type App {
   pub readonly folder_problem: Text = "",
   has_unsaved_story: Bool = false,
 }
+  // **Nothing on screen is stale.** The counters are those of the story as it is now, and the odds
+  // are for the dice at the cursor.
+  claim @counters == @journal.counters()
+  claim if @preview?.prospect is some(:throw(rolled, _)) {
+    expressions.at_cursor(@journal.editor.story, @journal.editor.cursor)?.meaning == :dice(rolled)
+  }
 
 pub fn App.open(take place: Folder) -> App {
   tale = place.read_journal() else Journal.new()
   written = TableFile.new(place.read_or_start_tables())
-  var app = App { folder: place, journal: tale, table_file: written }
-  app.refresh()
-  app
+  (pending, totals) = work_out(tale, written, none)
+  App { folder: place, journal: tale, table_file: written, preview: pending, counters: totals }
 }
 
-fn App.refresh(edit self) {
-  @preview = preview.at_cursor(@journal, @table_file.tables, @table_file.mistake, @preview)
-  @counters = @journal.counters()
+fn work_out(tale: Journal, written: TableFile, last: Preview?) -> (Preview?, List<Counter>) {
+  (preview.at_cursor(tale, written.tables, written.mistake, last), tale.counters())
 }
 
 pub fn App.write(edit self, command: Command) {
   @journal.write(command)
   if command is not :move(_) | :move_to(_) { @has_unsaved_story = true }
-  @refresh()
+  (@preview, @counters) = work_out(@journal, @table_file, @preview)
 }
 
 pub fn App.change_tables(edit self, apply: fn(edit tui.Editor)) {
   @table_file.change(apply)
-  @refresh()
+  (@preview, @counters) = work_out(@journal, @table_file, @preview)
 }
 
 pub fn App.press_roll_key(edit self) {
@@ -67,8 +72,6 @@ pub fn App.press_roll_key(edit self) {
     :complete(_, _) => @notice = "Type more of the table's name."
     :refuse(_) => @notice = "Nothing was rolled."
   }
-
-  @refresh()
 }
 
 fn App.roll(edit self, request: Request) {
@@ -87,6 +90,7 @@ fn App.roll(edit self, request: Request) {
   }
 
   @journal = draft
+  (@preview, @counters) = work_out(@journal, @table_file, @preview)
   @has_unsaved_story = false
   made = @journal.rolls[id]
   @notice = "Roll {id + 1}: {made.source().text()} → {made.result()}"
@@ -121,5 +125,7 @@ pub fn App.sync_with_folder(edit self) {
     return
   }
 
-  if has_changed { @refresh() }
+  if has_changed {
+    (@preview, @counters) = work_out(@journal, @table_file, @preview)
+  }
 }

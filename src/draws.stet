@@ -59,7 +59,12 @@ fn Drawing.roll_on(edit self, from: Tables, name: Text) {
 }
 
 // Each entry holds as many tickets as its weight.
-fn entry_at(table: Table, ticket: Int) -> Size {
+fn entry_at(table: Table, ticket: Size) -> Size {
+  claim result < table.entries.size
+    and 0
+      <= ticket - table.entries[..result].sum(entry => entry.weight)
+      < table.entries[result].weight
+
   var passed = 0
   for index, entry in table.entries {
     passed += entry.weight

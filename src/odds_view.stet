@@ -62,6 +62,10 @@ fn dice_odds(rolled: Dice, counted: Odds, height: Size) {
 }
 
 fn summary(counted: Odds, target: Target?) -> Text {
+  claim if target is some(wanted) {
+    result.ends_with(": " + counted.chance_to_meet(wanted).text())
+  }
+
   if target is some(wanted) {
     return "{target_words(wanted)}: {counted.chance_to_meet(wanted).text()}"
   }

@@ -18,7 +18,9 @@ pub type Prospect =
   | refuse(Text)
 
 // The expression is the story's text from `from` up to `to`.
-pub data Preview { from: Size, to: Size, prospect: Prospect }
+pub type Preview { pub readonly from: Size, pub readonly to: Size, pub readonly prospect: Prospect }
+  // The odds are those of these dice, even if they were kept from an earlier key.
+  claim if @prospect is :throw(rolled, counted) { counted == odds.of(rolled) }
 
 // `last` is the previous preview, whose odds are used again if the dice haven't changed.
 pub fn at_cursor(tale: Journal, known: Tables, mistake: Mistake?, last: Preview?) -> Preview? {

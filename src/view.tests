@@ -96,6 +96,18 @@ test "typing dice shows their odds" {
   expect players.press("00").contains("A die has from 2 to 100 sides.")
 }
 
+test "each kind of target is named beside its own chance" {
+  (typed, shown) = each(
+    ("d8>=3", "3 or more: 3/4 = 75%"),
+    ("d8<=3", "3 or less: 3/8 = 37.5%"),
+    ("d8>3", "More than 3: 5/8 = 62.5%"),
+    ("d8<3", "Less than 3: 1/4 = 25%"),
+    ("d8=3", "Exactly 3: 1/8 = 12.5%"),
+  )
+  var players = Players.new()
+  expect players.press(typed).contains(shown)
+}
+
 test "a roll that's waiting is shown in place of odds" {
   var players = Players.new()
   screen = players.press("2d6\t{undo}")
