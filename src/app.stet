@@ -1,4 +1,5 @@
 // An open journal, and what the players can do to it. This module knows nothing about the screen.
+import io
 import extra/tui
 import ./counters { Counter }
 import ./draws
@@ -98,6 +99,13 @@ fn App.roll(edit self, request: Request) {
 }
 
 pub fn App.export(edit self) {
+  // The file gets the whole export, or else the players are told.
+  claim before io.save(path, contents, _) {
+    path == (old @folder).export_path() and contents == export.markdown(old @journal)
+  }
+
+  claim io.save returned _ or @notice.starts_with("Can't write story.md")
+
   @notice = "The story and its rolls are in story.md, in the journal's folder."
   @folder.save_export(export.markdown(@journal)) catch e {
     @notice = "Can't write story.md: {e.reason}"

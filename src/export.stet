@@ -4,6 +4,9 @@ import ./rolls { Roll }
 import ./story { RollId }
 
 pub fn markdown(tale: Journal) -> Text {
+  claim tale.rolls.is_empty()
+    or result.ends_with("## Rolls\n\n" + roll_lines(tale).join("\n") + "\n")
+
   var blocks = List<Text>(), start = 0
   for line in tale.editor.story.text.split('\n') {
     if not line.is_blank() { blocks.push(paragraph(tale, start, start + line.size)) }
@@ -36,14 +39,22 @@ fn paragraph(tale: Journal, start: Size, end: Size) -> Text {
 }
 
 fn roll_lines(tale: Journal) -> List<Text> {
-  // Every roll has its line, whether or not it's in the story.
+  // **The whole list.** Every roll has its own line, in order, which says if it's been deleted.
   claim result.size == tale.rolls.size
+  claim every id, roll in tale.rolls {
+    result[id] == roll_line(id, roll, tale.editor.story.has_roll(id))
+  }
 
   present = tale.editor.story.present_rolls()
   List.filled_by(tale.rolls.size, id => roll_line(id, tale.rolls[id], present.has(id)))
 }
 
 fn roll_line(id: RollId, roll: Roll, is_present: Bool) -> Text {
+  claim result.starts_with(
+    "{id + 1}. {escaped(roll.source().text())} → **{escaped(roll.result())}**"
+  )
+  claim is_present or result.ends_with("*{escaped(roll.deletion_note())}*")
+
   var line = "{id + 1}. {escaped(roll.source().text())} → **{escaped(roll.result())}**"
   working = roll.working()
   if not working.is_empty() { line.add(" — {escaped(working)}") }
@@ -53,8 +64,12 @@ fn roll_line(id: RollId, roll: Roll, is_present: Bool) -> Text {
 
 // What's typed is read as it was typed, and can't hide the rest. A leading # still makes a heading.
 fn escaped(typed: Str) -> Text {
+  claim without_backslashes(result) == without_backslashes(typed)
+
   var text = ""
   for char in typed.chars {
+    invariant without_backslashes(text) + without_backslashes(_rest) == without_backslashes(typed)
+
     starts_link = char is '(' | ':' and text.ends_with("]")
     if starts_link or char is '\\' | '`' | '*' | '_' | '<' | '&' | '~' { text.push('\\') }
     text.push_char(char)
@@ -62,3 +77,5 @@ fn escaped(typed: Str) -> Text {
 
   text
 }
+
+spec fn without_backslashes(text: [u8]) -> [u8] { text.filter(byte => byte != '\\') }

@@ -45,3 +45,32 @@ test "nothing that's typed can hide the list" {
 }
 
 expect markdown(Journal.new()) == "## Rolls\n\nNothing was rolled.\n"
+
+type Step = write(Text) | roll(face: u8) | delete | undo | redo
+type Steps = List<Step> where it.size <= 60
+
+test "after any edits, the list has each roll's own line" (steps: Steps) {
+  var tale = Journal.new(), expected = List<Text>()
+  for step in steps {
+    match step {
+      :write(text) => tale.write(:write(text))
+      :delete => tale.write(:delete(:word_left))
+      :undo => tale.write(:undo)
+      :redo => tale.write(:redo)
+      :roll(face) => {
+        // No two rolls have the same die, so each is new.
+        sides = expected.size + 2
+        write_and_roll(edit tale, "", :dice(dice.parse("d{sides}")), [face % sides])
+        expected.push(
+          "{expected.size + 1}. d{sides} → **{face % sides + 1}** — [{face % sides + 1}]"
+        )
+      }
+    }
+  }
+
+  exported = markdown(tale)
+  for id, line in exported.lines().last_items(expected.size) {
+    (entry, note) = line.cut_text(" — *deleted")
+    expect entry == expected[id] and (note is none) == tale.editor.story.has_roll(id)
+  }
+}

@@ -33,6 +33,7 @@ pub fn Folder.read_journal(self) -> Journal? {
 
 pub fn Folder.save_journal(self, current: Journal) {
   claim if succeeds { io.save returned _ }
+  claim before io.save(_, contents, _) { contents == current.to_json() }
 
   io.save("{@path}/journal.json", current.to_json())
 }
@@ -50,4 +51,6 @@ pub fn Folder.read_or_start_tables(self) -> Text {
 
 pub fn Folder.save_tables(self, source: Str) { io.save("{@path}/tables.txt", source) }
 
-pub fn Folder.save_export(self, markdown: Str) { io.save("{@path}/story.md", markdown) }
+pub fn Folder.export_path(self) -> Path { "{@path}/story.md" }
+
+pub fn Folder.save_export(self, markdown: Str) { io.save(@export_path(), markdown) }
