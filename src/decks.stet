@@ -11,7 +11,7 @@ pub data Deal { index: Size, was_shuffled: Bool }
 
 pub fn Decks.new() -> Decks { Decks {} }
 
-spec fn Decks.is_out(self, deck: Text, card: Text) -> Bool {
+pub spec fn Decks.is_out(self, deck: Text, card: Text) -> Bool {
   @dealt.get(deck) is some(cards) and cards.has(card)
 }
 

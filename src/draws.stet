@@ -17,21 +17,114 @@ pub Draw is Json
 
 pub data Endless {}
 
+// Whether a card is out of its deck, going by the record of what was picked since `start`.
+spec fn is_out_after(start: Decks, from: Tables, steps: [Step], deck: Text, card: Text) -> Bool {
+  step = steps.last() else return start.is_out(deck, card)
+  was_out = is_out_after(start, from, steps[..steps.size - 1], deck, card)
+  if step is :pick(pick) and pick.table == deck and from.by_name.get(deck)?.is_deck == true {
+    pick.line == card or (was_out and not pick.was_shuffled)
+  } else {
+    was_out
+  }
+}
+
+// Each pick is a line of its own table. A deck is shuffled just when all of it is out, and
+// otherwise gives a card that isn't out.
+spec fn are_fair(start: Decks, from: Tables, steps: [Step]) -> Bool {
+  step = steps.last() else return true
+  earlier = steps[..steps.size - 1]
+  if not are_fair(start, from, earlier) { return false }
+  :pick(pick) = step else return true
+  table = from.by_name.get(pick.table) else return false
+  is_empty = every entry in table.entries {
+    is_out_after(start, from, earlier, pick.table, entry.text)
+  }
+
+  (any entry in table.entries { entry.text == pick.line })
+    and pick.was_shuffled == (table.is_deck and is_empty)
+    and (not table.is_deck
+      or is_empty
+      or not is_out_after(start, from, earlier, pick.table, pick.line))
+}
+
+// The steps are fair, and the decks have changed by just what they record.
+pub spec fn deals(start: Decks, from: Tables, steps: [Step], end: Decks) -> Bool {
+  are_fair(start, from, steps) and every deck: Text {
+    every card: Text {
+      end.is_out(deck, card) == is_out_after(start, from, steps, deck, card)
+    }
+  }
+}
+
+// **No repeats.** If a deck gives a line twice, then it was shuffled in between.
+pub proof fn repeats_need_a_shuffle(
+  start: Decks,
+  from: Tables,
+  steps: [Step],
+  first: Size,
+  second: Size,
+) {
+  require are_fair(start, from, steps), first < second < steps.size
+  claim if steps[first] is :pick(a)
+      and steps[second] is :pick(b)
+      and a.table == b.table
+      and a.line == b.line
+      and from.by_name.get(a.table)?.is_deck == true {
+    has_shuffle(steps[first + 1..second + 1], a.table)
+  }
+
+  if second < steps.size - 1 {
+    repeats_need_a_shuffle(start, from, steps[..steps.size - 1], first, second)
+  } else {
+    stays_out(start, from, steps[..second], first)
+  }
+}
+
+spec fn has_shuffle(steps: [Step], deck: Text) -> Bool {
+  any step in steps {
+    step is :pick(pick) and pick.table == deck and pick.was_shuffled
+  }
+}
+
+proof fn stays_out(start: Decks, from: Tables, steps: [Step], index: Size) {
+  require index < steps.size
+  claim if steps[index] is :pick(pick) and from.by_name.get(pick.table)?.is_deck == true {
+    is_out_after(start, from, steps, pick.table, pick.line)
+      or has_shuffle(steps[index + 1..], pick.table)
+  }
+
+  if index < steps.size - 1 { stays_out(start, from, steps[..steps.size - 1], index) }
+}
+
 pub fn draw(from: Tables, name: Text, edit piles: Decks) -> Draw {
   require from.by_name.has(name)
 
   // A roll that's given up uses no cards.
   claim if fails { identical(piles, old piles) }
 
+  // **The right deck.** That goes for the tables that it calls too.
+  claim if succeeds { deals(old piles, from, result.steps, piles) }
+  claim if succeeds {
+    result.table == name and result.steps.first() is some(:pick(pick)) and pick.table == name
+  }
+
   var drawing = Drawing { piles }
-  drawing.roll_on(from, name)
+  drawing.roll_on(from, name, proof_only(piles))
   piles = drawing.piles
   Draw { table: name, text: drawing.text, steps: drawing.steps }
 }
 
 type Drawing { piles: Decks, text: Text = "", steps: List<Step> = [], pick_count: Int = 0 }
 
-fn Drawing.roll_on(edit self, from: Tables, name: Text) {
+spec fn goes_on_with(before: [Step], after: [Step], table: Text) -> Bool {
+  before.is_prefix_of(after) and after.get(before.size) is some(:pick(pick)) and pick.table == table
+}
+
+fn Drawing.roll_on(edit self, from: Tables, name: Text, start: ProofOnly<Decks>) {
+  proved require deals(start, from, @steps, @piles)
+  claim if succeeds { deals(start, from, @steps, @piles) }
+  claim if succeeds { goes_on_with(old @steps, @steps, name) }
+
   if @pick_count >= max_picks { fail Endless {} }
   @pick_count += 1
 
@@ -46,9 +139,12 @@ fn Drawing.roll_on(edit self, from: Tables, name: Text) {
   entry = table.entries[index]
   @steps.push(:pick(Pick { table: name, line: entry.text, was_shuffled }))
   for part in entry.parts {
+    invariant deals(start, from, @steps, @piles)
+    invariant goes_on_with(old @steps, @steps, name)
+
     match part {
       :words(words) => @text.add(words)
-      :call(called) => @roll_on(from, called)
+      :call(called) => @roll_on(from, called, start)
       :dice(rolled) => {
         throw = rolled.throw()
         @text.add(throw.result())

@@ -35,3 +35,32 @@ test "tables that call each other for ever are given up, and use no cards" {
   expect draw(from, "ping", edit piles) fails Endless {}
   expect piles == Decks.new()
 }
+
+type Name = inn | ship | both | twice
+type Names = List<Name> where it.size <= 100
+
+test "decks with the same cards each keep their own count, however they're called" (names: Names) {
+  from = tables.parse("""
+    # inn (deck)
+    a
+    b
+    c
+    # ship (deck)
+    a
+    b
+    # both
+    @inn@ship
+    # twice (deck)
+    @both@both
+    """)
+  var piles = Decks.new(), inn = List<u8>(), ship = List<u8>()
+  for name in names {
+    dealt = draw(from, name.name, edit piles)
+    for index, card in dealt.text.bytes {
+      if name == :ship or index % 2 == 1 { ship.push(card) } else { inn.push(card) }
+    }
+  }
+
+  expect inn.chunks(3).all(pass => Set.of(pass).size == pass.size)
+  expect ship.chunks(2).all(pass => Set.of(pass).size == pass.size) and not ship.has('c')
+}

@@ -214,6 +214,16 @@ pub fn Journal.roll(edit self, request: Request, known: Tables) -> RollId {
     }
   }
 
+  // The journal's decks keep what a new roll on a table has dealt. Dice leave them alone.
+  claim if succeeds and not (old self).has_waiting(request.source) {
+    result == (old @rolls).size
+      and @rolls[result].source() == request.source
+      and match @rolls[result].outcome {
+        :draw(drawn) => draws.deals(old @decks, known, drawn.steps, @decks)
+        :throw(_) => identical(@decks, old @decks)
+      }
+  }
+
   claim if fails { identical(self, old self) }
 
   lead_in = @words_before(request.from)
