@@ -6,20 +6,54 @@ import ./tables
 
 pub type Adjustment = add(i128) | set(i128)
 
-// The phrase is the text from `from` up to `to`, with its brackets.
-pub data Mark { from: Size, to: Size, name: Text, adjustment: Adjustment }
+// The phrase is the text from `from` up to `to`, with its brackets. Phrases with the same key share
+// a counter.
+pub data Mark { from: Size, to: Size, name: Text, key: Text, adjustment: Adjustment }
 
 pub data Counter { name: Text, value: i128 = 0 }
 
 const mark_ends = ascii_set("[]\n")
 
+spec fn is_bracketed(text: [u8], from: Int, to: Int) -> Bool {
+  0 <= from < to - 1 < text.size
+    and text[from] == '['
+    and text[to - 1] == ']'
+    and every at in from + 1..to - 1 { text[at] is not '[' | ']' | '\n' }
+}
+
 pub fn marks(text: Str) -> List<Mark> {
+  // These are all the phrases in the text, and nothing else, each once and in order.
+  claim every mark in result {
+    is_bracketed(text, mark.from, mark.to)
+      and parse_phrase(text[mark.from + 1..mark.to - 1]) == (mark.name, mark.adjustment)
+      and mark.key == stem(mark.name)
+  }
+
+  claim every from in 0..text.size {
+    every to in 0..=text.size {
+      if is_bracketed(text, from, to) and parse_phrase(text[from + 1..to - 1]) is not none {
+        any mark in result { mark.from == from }
+      }
+    }
+  }
+
+  claim every i in 1..result.size { result[i - 1].to <= result[i].from }
+
   var found = List<Mark>(), at = 0
   while text[at..].find('[') is some(offset) {
+    invariant every mark in found { mark.to <= at + 1 and text.get(mark.to - 1) == ']' }
+    invariant every start in 0..at {
+      every to in 0..=text.size {
+        if is_bracketed(text, start, to) and parse_phrase(text[start + 1..to - 1]) is not none {
+          any mark in found { mark.from == start }
+        }
+      }
+    }
+
     from = at + offset
     at = from + 1 + (text[from + 1..].find_in(mark_ends) else break)
     if text[at] == ']' and parse_phrase(text[from + 1..at]) is some((name, adjustment)) {
-      found.push(Mark { from, to: at + 1, name, adjustment })
+      found.push(Mark { from, to: at + 1, name, key: stem(name), adjustment })
     }
   }
 
@@ -44,11 +78,47 @@ fn parse_phrase(phrase: Str) -> (Text, Adjustment)? {
   )
 }
 
+spec fn value_after(phrases: [Mark], key: Text) -> Int {
+  last = phrases.last() else return 0
+  earlier = value_after(phrases[..phrases.size - 1], key)
+  if last.key != key { return earlier }
+  match last.adjustment {
+    :add(amount) => earlier + amount
+    :set(amount) => amount
+  }
+}
+
 // The counters in the order that they first appear, each named as it was then.
 pub fn tally(text: Str) -> List<Counter> {
+  // **Counters agree with the phrases.** Each phrase has one counter, and each counter is what its
+  // phrases come to.
+  claim every mark in marks(text) {
+    any counter in result { stem(counter.name) == mark.key }
+  }
+
+  claim every j in 0..result.size {
+    every i in 0..j { stem(result[i].name) != stem(result[j].name) }
+  }
+
+  claim every counter in result {
+    any mark in marks(text) {
+      mark.name == counter.name and counter.value == value_after(marks(text), mark.key)
+    }
+  }
+
+  phrases = marks(text)
   var counters = Map<Text, Counter>()
-  for mark in marks(text) {
-    edit counter = counters.get_or_insert(stem(mark.name), Counter { name: mark.name })
+  for index, mark in phrases {
+    invariant every seen in phrases[..index] { counters.has(seen.key) }
+    invariant every key, each in counters {
+      any seen in phrases { seen.key == key and seen.name == each.name }
+    }
+
+    invariant every key: Text {
+      (counters.get(key)?.value else 0) == value_after(phrases[..index], key)
+    }
+
+    edit counter = counters.get_or_insert(mark.key, Counter { name: mark.name })
     match mark.adjustment {
       :add(amount) => counter.value += amount
       :set(amount) => counter.value = amount
