@@ -230,8 +230,6 @@ fn Throw.faces_with(self, sides: Sides) -> List<Face> {
 
   var found = List<Face>()
   for index, pool in @dice.pools {
-    invariant found == showing(@dice.pools, @faces, sides, index)
-
     if pool.sides == sides { found.extend(@faces[index]) }
   }
 
@@ -255,13 +253,7 @@ pub fn Throw.read_as(self, other: Dice) -> Throw uses nothing {
 
     used = count_with(other.pools[..index], pool.sides)
     lying = @faces_with(pool.sides)
-    spec before = faces
     faces.push(lying[used..used + pool.count])
-    prove every sides: Sides {
-      showing(other.pools, faces, sides, index) == showing(other.pools, before, sides, index)
-    } by {
-      later_pools_ignored(other.pools, before, faces, sides, index)
-    }
   }
 
   prove every sides: Sides {
@@ -271,19 +263,6 @@ pub fn Throw.read_as(self, other: Dice) -> Throw uses nothing {
   }
 
   Throw { dice: other, faces }
-}
-
-proof fn later_pools_ignored(
-  pools: [Pool],
-  fewer: [List<Face>],
-  more: [List<Face>],
-  sides: Int,
-  end: Size,
-) {
-  require fewer.is_prefix_of(more), end <= fewer.size
-  claim showing(pools, fewer, sides, end) == showing(pools, more, sides, end)
-
-  if end > 0 { later_pools_ignored(pools, fewer, more, sides, end - 1) }
 }
 
 proof fn one_face_each(throw: Throw, sides: Int, end: Size) {
@@ -313,8 +292,6 @@ proof fn same_pool(a: Throw, b: Throw, index: Size, end: Size) {
 
   claim a.faces[index] == b.faces[index]
 
-  one_face_each(a, pools[index].sides, end - 1)
-  one_face_each(b, pools[index].sides, end - 1)
   if index < end - 1 { same_pool(a, b, index, end - 1) }
 }
 

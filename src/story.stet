@@ -142,10 +142,6 @@ pub fn Story.splice(edit self, from: Size, to: Size, snippet: Snippet) -> Snippe
     every i, place in others { place.is_before(from, to) == (i < split) }
   }
 
-  prove every place in others {
-    every new in added { new.roll != place.roll }
-  }
-
   prove if are_distinct(@places) and are_distinct(snippet.places) {
     are_distinct(others[..split] + added + carried)
   }
