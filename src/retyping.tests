@@ -24,23 +24,27 @@ fn roll_at_cursor(edit tale: Journal) {
 }
 
 fn roll(edit tale: Journal, request: Request) {
-  if tale.waiting_roll(request) is none {
+  if request.source.text().starts_with("d100") and tale.waiting_roll(request) is none {
     Random.below.answer_next(10 * Random.below.calls.size + 9)
   }
 
   _ = tale.roll(request, Tables.empty())
 }
 
-// The story after typing `first`, deleting it all from either end, and typing `second`.
-fn retyped(first: Str, second: Str) -> Text {
-  var tale = Journal.new()
-  _ = press(edit tale, first)
+// Deletes from either end.
+fn delete_all(edit tale: Journal) {
   is_forward = each(false, true)
-  if is_forward { tale.write(:move(:story_start)) }
+  tale.write(:move(if is_forward { :story_start } else { :story_end }))
   while not tale.editor.story.text.is_empty() {
     tale.write(:delete(if is_forward { :right } else { :left }))
   }
+}
 
+// The story after typing `first`, deleting it all, and typing `second`.
+fn retyped(first: Str, second: Str) -> Text {
+  var tale = Journal.new()
+  _ = press(edit tale, first)
+  delete_all(edit tale)
   if each(false, true) { tale = Journal.from_json(tale.to_json()) }
   press(edit tale, second)
 }
@@ -124,8 +128,8 @@ test "a roll goes with the words that it had when it was deleted" {
   _ = press(edit tale, "<A")
   tale.write(:move_to(1))
   expect press(edit tale, "<B") == "B 10 A 20"
-  tale.write(:move(:story_end))
-  expect press(edit tale, "<<<<<<<B d100\t A d100\t") == "B 10 A 20"
+  delete_all(edit tale)
+  expect press(edit tale, "B d100\t A d100\t") == "B 10 A 20"
 }
 
 test "dice that are mentioned before another roll don't change the order" {
@@ -133,6 +137,14 @@ test "dice that are mentioned before another roll don't change the order" {
   _ = press(edit tale, "d100 d100\t d100\t B d100\t<<<<<")
   expect press(edit tale, "B d100\t d100\t") == "d100 10 B 30 20"
   expect press(edit tale, "<<<<<d100\t d100\t") == "d100 10 30 20"
+}
+
+test "a roll that came back after new words keeps them when it's undone" {
+  expect retyped("A d100\t<<<B d100\t B d100\t", "B d100\t^\t") == "B 10"
+}
+
+test "a word isn't taken for the end of a longer one" {
+  expect retyped("she d100\t he d100\t", "He d100\t") == "He 20"
 }
 
 // The first die of each roll in the story, in order.

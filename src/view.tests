@@ -64,6 +64,14 @@ test "undoing, retyping and reopening all give the same result" {
   expect later.press(" and d20\t").contains("Sneak: 1 and 20")
 }
 
+test "correcting one bonus in a retyped sentence leaves both dice with their owners" {
+  var players = Players.new()
+  load_dice([89, 54])
+  expect players.press("Mira d100+3\t Bram d100+4\t").contains("Mira 92 Bram 58")
+  expect players.press("{backspace.repeat(13)}Mira d100+4").contains("the dice of roll 1")
+  expect players.press("\t Bram d100+4\t").contains("Mira 93 Bram 58")
+}
+
 test "Tab finishes a table's name, and then rolls it" {
   var players = Players.new()
   expect players.press("Outside is @wea\t").contains("Outside is @weather")
