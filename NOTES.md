@@ -4,6 +4,10 @@
 - **What counts as retyping a roll?** Taken strictly: a roll that's deleted or undone waits, with no
   time limit, and the next roll of the same dice or table anywhere in the story brings it back. So
   nobody can fish for a better result, but a roll made by mistake is also the next one's result.
+- **Which roll is being retyped, if several were deleted together?** The place and the words decide,
+  and not the bonus, which may be a correction. If the words are new too, the rolls come back in
+  order, as Tab is pressed. So a sentence that's reworded and also reordered, shortened or rolled from
+  its end can trade dice between its rolls, though it never gets new ones.
 - **Where does an evening end?** The program doesn't decide. A journal goes on until the players
   start another folder, and the export has all of it.
 
