@@ -1,6 +1,7 @@
 import ./dice
 import ./editor { Motion }
 import ./journal { Journal, Request }
+import ./preview { Preview }
 import ./tables { Tables }
 
 // Types the keys, in which a tab rolls, < is Backspace and ^ is undo. The dice fall as 10, 20, 30…
@@ -18,9 +19,13 @@ fn press(edit tale: Journal, keys: Str) -> Text {
 }
 
 fn roll_at_cursor(edit tale: Journal) {
-  typed = expressions.at_cursor(tale.editor.story, tale.editor.cursor) else panic("nothing to roll")
-  :dice(rolled) = typed.meaning else panic("these tests roll dice")
-  roll(edit tale, Request { source: :dice(rolled), from: typed.from, to: typed.to })
+  pending = preview.at_cursor(tale, Tables.empty(), none, none) else panic("nothing to roll")
+  Preview { from, to, prospect } = pending
+  match prospect {
+    :throw(rolled, _) => roll(edit tale, Request { source: :dice(rolled), from, to })
+    :bring_back(source, _) => roll(edit tale, Request { source, from, to })
+    else => panic("these tests roll dice")
+  }
 }
 
 fn roll(edit tale: Journal, request: Request) {
@@ -73,6 +78,19 @@ test "a sentence can be retyped whole, and then rolled from its end" {
     ("d100 or d100 or d100\t\t\t", "d100 or d100 or d100\t\t\t", "30 or 20 or 10"),
   )
   expect retyped(first, second) == story
+}
+
+test "a sentence that's retyped whole keeps its order where the words can't tell" {
+  (first, second, story) = each(
+    ("Stats: d100\t, d100\t, d100\t", "Stats: d100, d100, d100\t\t\t", "Stats: 10, 20, 30"),
+    ("Mira d100\t Bram d100\t", "She d100 he d100\t\t", "She 10 he 20"),
+  )
+  expect retyped(first, second) == story
+}
+
+test "a roll that's undone keeps its die, though another is typed before Tab is pressed" {
+  var tale = Journal.new()
+  expect press(edit tale, "Mira d100\t^ and Bram d100\t\t") == "Mira 10 and Bram 20"
 }
 
 test "dice that are only mentioned take no roll's place" {
