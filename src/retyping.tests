@@ -203,6 +203,59 @@ test "each hero keeps their die, however the sentence is rewritten" (rewrites: R
   }
 }
 
+table Lead  | words: Str {
+  nothing   | " "
+  comma     | ", "
+  slash     | "/"
+  mira      | " Mira "
+  then_mira | ". Then Mira "
+  long      | " and the goblin by the door swings his rusty axe for "
+}
+
+// Tab is pressed at the end of the sentence, and after each clause that pauses.
+data Clause { lead: Lead, bonus: Bonus, pauses: Bool }
+type Clauses = List<Clause> where it.size <= 5
+
+fn write_sentence(edit tale: Journal, clauses: [Clause], new_words: Str? = none) {
+  var unrolled = 0
+  for clause in clauses {
+    _ = press(edit tale, "{new_words else clause.lead.words}d100+{clause.bonus}")
+    unrolled += 1
+    if clause.pauses { _ = press(edit tale, "\t".repeat(replace(edit unrolled, 0))) }
+  }
+
+  _ = press(edit tale, "\t".repeat(unrolled))
+}
+
+type Retelling = reworded | extended(Clauses)
+
+test "a retold sentence keeps its dice in order, whenever Tab is pressed" (
+  clauses: Clauses,
+  pauses: [Bool; 5],
+  retelling: Retelling,
+  is_forward: Bool,
+  reopens: Bool,
+) {
+  var tale = Journal.new()
+  start = press(edit tale, "We settle it with a d100 each:").size
+  write_sentence(edit tale, clauses)
+  before = faces(tale)
+  if is_forward { tale.write(:move_to(start)) }
+  while tale.editor.story.text.size > start {
+    tale.write(:delete(if is_forward { :right } else { :left }))
+  }
+
+  if reopens { tale = Journal.from_json(tale.to_json()) }
+  again = List.filled_by(clauses.size, i => Clause { ..clauses[i], pauses: pauses[i] })
+  match retelling {
+    :reworded => write_sentence(edit tale, again, " anew ")
+    :extended(more) => write_sentence(edit tale, again + more)
+  }
+
+  expect faces(tale).first_items(before.size) == before
+  expect tale.editor.story.text.count("d100") == 1 and tale.editor.story.text.contains("d100 each")
+}
+
 // Rolls just this die, even if what's left of an undone expression would join up with it.
 fn type_and_roll(edit tale: Journal, bonus: Bonus) -> Request {
   from = tale.editor.cursor
