@@ -21,7 +21,10 @@
 6. The counters always agree with the marked phrases that are in the story now.
 
 ## Other rules
-- Tab rolls the last expression in the paragraph that starts before the cursor.
+- Tab rolls the last expression in the paragraph that starts before the cursor. But the same dice or
+  table go first if they were typed earlier in the paragraph where a deleted roll stood, unless the
+  cursor is inside the last one. It starts with the first whose words fit a deleted roll. If none
+  does, it goes back by one expression for each roll that waits there.
 - "The same dice" means the same number of each kind, whatever the bonus, target, order or `kh`.
   Reading them a new way adds a line to the list, which names the roll that threw them. Deleted dice
   wait where they last stood.

@@ -73,11 +73,16 @@ fn take_step(edit app: App, edit model: History, step: Step) {
     :phrase(sign, none, name) => {
       at = model.now.cursor + 2
       write(edit app, edit model, "[{sign.symbol}d20 {name.name}] ")
+
+      // From inside it, Tab rolls this die and not one that was undone earlier.
+      end = replace(edit model.now.cursor, at + 1)
+      app.write(:move_to(at + 1))
       app.press_roll_key()
       model.begin_change()
       model.now.cells.remove_range(at, at + 2)
       model.now.cells[at] = app.notice.words().get(4) else panic("the notice has the result")
-      model.now.cursor -= 2
+      model.now.cursor = end - 2
+      app.write(:move_to(end - 2))
     }
     :new_line => write(edit app, edit model, "\n")
     :move(direction, count) => {

@@ -1,6 +1,7 @@
 // Finds the dice or the table that's being typed in a sentence.
 import unicode
 import ./dice { Dice, Problem }
+import ./rolls { Source }
 import ./story { Story }
 import ./tables
 
@@ -9,22 +10,36 @@ pub type Meaning = dice(Dice) | bad_dice(Problem) | table(Text)
 
 pub data Expression { from: Size, to: Size, meaning: Meaning }
 
-// The last expression in the cursor's paragraph that starts before the cursor.
-pub fn at_cursor(written: Story, cursor: Size) -> Expression? {
+// The expressions in the cursor's paragraph that start before the cursor.
+pub fn before_cursor(written: Story, cursor: Size) -> List<Expression> {
   (start, end) = written.paragraph_around(cursor)
-  var last: (Size, Size)? = none, is_mid_word = false
+  var found = List<Expression>(), is_mid_word = false
   for (offset, char) in unicode.char_indices(written.text[start..cursor]) {
-    at = start + offset
-    is_taken = last is some((_, to)) and at < to
+    from = start + offset
+    is_taken = found.last() is some(last) and from < last.to
     if not is_taken and (char == '@' or not is_mid_word) {
-      if expression_size(written.text[at..end]) is some(size) { last = (at, at + size) }
+      if expression_size(written.text[from..end]) is some(size) {
+        to = from + size
+        found.push(Expression { from, to, meaning: meaning_of(written.text[from..to]) })
+      }
     }
 
     is_mid_word = char is 'a'..='z' | 'A'..='Z' | '0'..='9' | '_'
   }
 
-  (from, to) = try last
-  Expression { from, to, meaning: meaning_of(written.text[from..to]) }
+  found
+}
+
+pub fn at_cursor(written: Story, cursor: Size) -> Expression? {
+  before_cursor(written, cursor).last()
+}
+
+pub fn Meaning.source(self) -> Source? {
+  match self {
+    :dice(rolled) => :dice(rolled)
+    :table(name) => :table(name)
+    :bad_dice(_) => none
+  }
 }
 
 fn meaning_of(text: Str) -> Meaning {

@@ -7,6 +7,7 @@ import ./counters { Counter }
 import ./decks { Decks }
 import ./draws
 import ./editor { Command, Editor }
+import ./expressions
 import ./retyping { Candidate, Spot }
 import ./rolls { Outcome, Roll, Source }
 import ./story { Place, RollId, Story }
@@ -167,13 +168,38 @@ pub fn Journal.waiting_roll(self, request: Request) -> RollId? {
   spot = Spot.new(@editor.story, request.from, request.to)
   candidates = gaps.map(gap => Candidate {
     roll: gap.roll,
-    closeness: spot.closeness(gap.at),
+    closeness: spot.closeness(gap),
     distance: (gap.at - request.to).abs(),
     is_written_alike: @rolls[gap.roll].source() == request.source,
     missed_cues: spot.missed_cues(@rolls[gap.roll].lead_in, gap.words),
   })
 
   retyping.choose(candidates)
+}
+
+// What to roll when `last` is at the cursor. If the same dice or table have been typed several
+// times where deleted rolls stood, then starting from the last would give it the first one's
+// result.
+pub fn Journal.first_to_roll(self, last: Request) -> Request {
+  gaps = @gaps_for(last.source)
+  if gaps.is_empty() or @editor.cursor < last.to { return last }
+
+  retyped = expressions.before_cursor(@editor.story, last.to).filter_map(typed => {
+    request = Request { source: try typed.meaning.source(), from: typed.from, to: typed.to }
+    is_retyped = gaps.any(gap => gap.is_retyped_by(typed.from, typed.to))
+    if is_retyped and request.source.is_repeated_by(last.source) { some(request) } else { none }
+  })
+
+  waiting = gaps.filter(gap => retyped.any(request => gap.is_retyped_by(request.from, request.to)))
+  if waiting.is_empty() { return last }
+
+  fits = retyped.map(request => {
+    spot = Spot.new(@editor.story, request.from, request.to)
+    waiting.map(gap => spot.fit(@rolls[gap.roll].lead_in, gap.words)).min_by(fit => Int(fit))
+      else panic("a roll is waiting")
+  })
+
+  retyped[retyping.first_to_roll(fits, waiting.size)]
 }
 
 // The roll that reads this one's dice as `source` asks, if the list has one.

@@ -32,8 +32,9 @@ pub fn at_cursor(tale: Journal, known: Tables, mistake: Mistake?, last: Preview?
     :bad_dice(problem) => return Preview { from, to, prospect: :refuse(problem.message) }
   }
 
-  if tale.waiting_roll(Request { source, from, to }) is some(id) {
-    return Preview { from, to, prospect: :bring_back(source, id) }
+  first = tale.first_to_roll(Request { source, from, to })
+  if tale.waiting_roll(first) is some(id) {
+    return Preview { from: first.from, to: first.to, prospect: :bring_back(first.source, id) }
   }
 
   prospect = match source {

@@ -4,10 +4,11 @@
 // point, so there it's the one that came after the same words, or else the next in order.
 import unicode
 import ./expressions
-import ./story { RollId, Story, roll_mark }
+import ./story { Place, RollId, Story, roll_mark }
 
-// Where a deleted roll's gap is, as seen from the expression.
-pub type Closeness = here | same_paragraph | elsewhere
+// Where a deleted roll's gap is, as seen from the expression. Typing pushes a gap along, so one
+// that was here is further on if more was typed after the expression.
+pub type Closeness = here | pushed_along | same_paragraph | elsewhere
 
 pub data Candidate {
   roll: RollId,
@@ -44,8 +45,8 @@ pub fn Spot.new(written: Story, from: Size, to: Size) -> Spot {
   words = written.words_before(from)
   var cues: List<Text> = [last_clause(words)]
 
-  // Expressions that are typed together are rolled from the last, so their order is no guide. The
-  // ones that are still unrolled tell which this is.
+  // An unrolled expression in front of this one is part of its words if it's only mentioned.
+  // Otherwise it stands for a roll, and the words count from there.
   if expressions.at_cursor(written, from) is some(unrolled) and unrolled.to <= from {
     since = written.text[unrolled.to..from]
     if not since.has(roll_mark) { cues = [words, last_clause(since)] }
@@ -55,15 +56,31 @@ pub fn Spot.new(written: Story, from: Size, to: Size) -> Spot {
   Spot { from, to, paragraph: written.paragraph_around(from), words, cues }
 }
 
-pub fn Spot.closeness(self, gap: Size) -> Closeness {
-  if @from <= gap <= @to { return :here }
-  if @paragraph.0 <= gap <= @paragraph.1 { :same_paragraph } else { :elsewhere }
+pub fn Spot.closeness(self, gap: Place) -> Closeness {
+  if @from <= gap.at <= @to { return :here }
+  if gap.is_retyped_by(@from, @to) { return :pushed_along }
+  if @paragraph.0 <= gap.at <= @paragraph.1 { :same_paragraph } else { :elsewhere }
 }
 
 pub fn Spot.missed_cues(self, when_rolled: Str, when_deleted: Str) -> Size {
   if when_deleted == @words { return 0 }
   (first, last) = (comparable(when_rolled), comparable(when_deleted))
   @cues.find_where(cue => first.ends_with(cue) or last.ends_with(cue)) else @cues.size
+}
+
+// How the words in front of an expression compare with those that a roll came after.
+pub type Fit = same_words | same_clause | other_words
+
+pub fn Spot.fit(self, when_rolled: Str, when_deleted: Str) -> Fit {
+  if when_deleted == @words { return :same_words }
+  if @missed_cues(when_rolled, when_deleted) < @cues.size { :same_clause } else { :other_words }
+}
+
+// Which of several retyped expressions to roll first, given each one's best fit with a waiting
+// roll. Where the words are all new, any spare expressions at the front are taken to be only
+// mentioned.
+pub fn first_to_roll(fits: [Fit], waiting_count: Size) -> Size {
+  fits.find(:same_words) else fits.find(:same_clause) else max(fits.size - waiting_count, 0)
 }
 
 // The space keeps a cue from matching the end of a longer word.

@@ -71,7 +71,7 @@ test "a roll that's retyped with its words keeps its die, though it now comes fi
     == "Go! The ox 24, Mira 13"
 }
 
-test "a sentence can be retyped whole, and then rolled from its end" {
+test "a sentence can be retyped whole, and then rolled" {
   (first, second, story) = each(
     ("Mira d100\t Bram d100\t", "Mira d100 Bram d100\t\t", "Mira 10 Bram 20"),
     ("Mira d100+3\t Bram d100+4\t", "Mira d100+4 Bram d100+5.\t\t", "Mira 14 Bram 25."),
@@ -90,12 +90,28 @@ test "a sentence that's retyped whole keeps its order where the words can't tell
 
 test "a roll that's undone keeps its die, though another is typed before Tab is pressed" {
   var tale = Journal.new()
-  expect press(edit tale, "Mira d100\t^ and Bram d100\t\t") == "Mira 10 and Bram 20"
+  keys = each("Mira d100\t^ and Bram d100\t\t", "Mira d100 and\t^ Bram d100\t\t")
+  expect press(edit tale, keys) == "Mira 10 and Bram 20"
 }
 
 test "dice that are only mentioned take no roll's place" {
   sentence = "We roll d100 each: d100\t, d100\t"
   expect retyped(sentence, sentence) == "We roll d100 each: 10, 20"
+}
+
+test "nor do dice that the new wording mentions, if no roll is left for them" {
+  expect retyped("Mira d100\t", "A d100 gives d100\t") == "A d100 gives 10"
+}
+
+test "a roll that's added in front of a retyped one is the new one, if both are typed first" {
+  expect retyped("Mira d100\t", "Pell d100 mira d100\t\t") == "Pell 20 mira 10"
+}
+
+test "with the cursor inside an expression, Tab rolls that one" {
+  var tale = Journal.new()
+  _ = press(edit tale, "We use a d100\t^ so Mira d100")
+  tale.write(:move(:left))
+  expect press(edit tale, "\t") == "We use a d100 so Mira 10"
 }
 
 test "in another paragraph, the roll that was written the same way comes back" {

@@ -23,6 +23,8 @@ pub data Place {
   deletion: Size = 0,
   // What was in front of the roll when the deleting began.
   words: Text = "",
+  // How many bytes in front of a gap have been written since its roll left the story.
+  retyped: Size = 0,
 }
 
 // `places` is in the order of the text.
@@ -135,7 +137,8 @@ pub fn Story.splice(edit self, from: Size, to: Size, snippet: Snippet) -> Snippe
   others = @places.filter(place => not snippet.has_place(place.roll))
   split = others.partition_point(place => place.is_before(from, to))
   added = shifted(snippet.places, from)
-  carried = others[split..].map(place => place.carried(to, from + snippet.text.size, deletion))
+  carried =
+    others[split..].map(place => place.carried(from, to, from + snippet.text.size, deletion))
   prove if are_distinct(@places) { are_distinct(others) }
   prove if are_in_order(@places) { are_in_order(others) }
   prove if are_in_order(@places) {
@@ -162,13 +165,24 @@ fn Place.is_before(self, from: Size, to: Size) -> Bool {
   @at < from or (@at == from and from < to and not @is_present)
 }
 
-// This place, once the text up to `to` has been replaced by text that ends at `end`.
-fn Place.carried(self, to: Size, end: Size, deletion: Size) -> Place {
+// This place, once the text from `from` up to `to` has been replaced by text that ends at `end`.
+fn Place.carried(self, from: Size, to: Size, end: Size, deletion: Size) -> Place {
   if @is_present and @at < to {
-    return Place { ..self, at: end, is_present: false, deletion }
+    return Place { ..self, at: end, is_present: false, deletion, retyped: end - from }
   }
 
-  Place { ..self, at: end + max(@at - to, 0) }
+  at = end + max(@at - to, 0)
+  start = @at - @retyped
+  Place {
+    ..self,
+    at,
+    retyped: if @is_present or to < start { @retyped } else { at - min(start, from) },
+  }
+}
+
+// Returns whether any of the text from `from` up to `to` was written where this gap's roll stood.
+pub fn Place.is_retyped_by(self, from: Size, to: Size) -> Bool {
+  from < @at and @at - @retyped < to
 }
 
 // The last words that were typed in front of `at`, since the previous roll in its paragraph.

@@ -72,6 +72,16 @@ test "correcting one bonus in a retyped sentence leaves both dice with their own
   expect players.press("\t Bram d100+4\t").contains("Mira 93 Bram 58")
 }
 
+test "a sentence of tables and dice that's retyped whole reads as it did" {
+  var players = Players.new()
+  _ = players.press("@name\t, d6\t, @name\t, d6\t, @name\t.")
+  first = players.story()
+  screen = players.press("{backspace.repeat(14)}@name, d6, @name, d6, @name.")
+  expect screen.contains("Tab brings back roll 1")
+  _ = players.press("\t".repeat(5))
+  expect players.story() == first
+}
+
 test "Tab finishes a table's name, and then rolls it" {
   var players = Players.new()
   expect players.press("Outside is @wea\t").contains("Outside is @weather")
