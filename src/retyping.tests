@@ -177,6 +177,16 @@ test "a roll that came back after new words keeps them when it's undone" {
   expect retyped("A d100\t<<<B d100\t B d100\t", "B d100\t^\t") == "B 10"
 }
 
+test "a roll that was cut earlier doesn't take the place of the one that's retyped" {
+  var tale = Journal.new()
+  _ = press(edit tale, "Mira d100\t. Mira d100\t")
+  tale.write(:move_to(8))
+  expect press(edit tale, "<".repeat(8)) == "Mira 20"
+  delete_all(edit tale)
+  if each(false, true) { tale = Journal.from_json(tale.to_json()) }
+  expect press(edit tale, "Mira d100\t") == "Mira 20"
+}
+
 test "a word isn't taken for the end of a longer one" {
   expect retyped("she d100\t he d100\t", "He d100\t") == "He 20"
 }
