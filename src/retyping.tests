@@ -335,9 +335,6 @@ test "after any edits, a stretch that's retyped has the dice that stood there" (
   bonus: Bonus,
 ) {
   var tale = played(steps, (_, _) => {})
-
-  // An older gap that came after the same words couldn't be told from one of the stretch's own.
-  while faces(tale).size < Random.below.calls.size { _ = type_and_roll(edit tale, 0) }
   tale.write(:move_to(start % (tale.editor.story.text.size + 1)))
   before = copy tale
   for _ in 0..size {
