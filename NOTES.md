@@ -30,8 +30,9 @@
   wait where they last stood.
 - Of several deleted rolls, those that stood where the expression is come back first, and then those
   of its paragraph. Among them, it's one that came after the same words, when it was rolled or when
-  it was deleted. The words count from the last roll or clause. Then it's the nearest, and then the
-  first in the story. From other paragraphs, one that was written the same way beats a nearer one.
+  it was deleted. The words count from the last roll or clause. Then it's the nearest, then one from
+  the latest deletion that the words fit, and then the first in the story. Writing or moving the
+  cursor ends a deletion. From other paragraphs, one that was written the same way beats a nearer one.
 - A result is deleted whole, and can't be edited. The list keeps the eight words before it.
 - If a roll can't be saved, it isn't made. Writing goes on with a warning, and whatever is still
   unsaved at the end is printed.

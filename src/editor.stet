@@ -17,6 +17,8 @@ pub type Editor {
   // The letters of one word are undone together.
   is_mid_word: Bool = false,
   is_deleting: Bool = false,
+  // A round of deleting and undoing ends when the players write, roll or move the cursor.
+  round: Size,
 }
   // **Places agree with the text,** in the story and in all that an undo or a redo can put back.
   claim agree(@story.text, @story.places)
@@ -30,7 +32,8 @@ pub type Editor {
 pub fn Editor.new(take written: Story) -> Editor {
   proved require agree(written.text, written.places)
 
-  Editor { cursor: written.text.size, story: written }
+  round = 1 + (written.places.max_by(place => place.round)?.round else 0)
+  Editor { cursor: written.text.size, story: written, round }
 }
 
 pub fn Editor.run(edit self, command: Command) {
@@ -49,7 +52,11 @@ pub fn Editor.run(edit self, command: Command) {
 
   // The Delete key takes the words in front of a roll before it gets to the roll.
   was_deleting = replace(edit @is_deleting, command is :delete(_))
-  if (@is_deleting and not was_deleting) or command is :undo | :redo { @story.note_words() }
+  if (@is_deleting and not was_deleting) or command is :undo | :redo {
+    @story.prepare_to_delete(@round)
+  }
+
+  if command is :write(_) | :move(_) | :move_to(_) { @round += 1 }
 
   was_mid_word = replace(edit @is_mid_word, false)
   match command {
@@ -73,6 +80,7 @@ pub fn Editor.place_roll(edit self, from: Size, to: Size, roll: RollId) {
   claim any place in @story.places { place.roll == roll and place.at == from and place.is_present }
 
   (@is_mid_word, @is_deleting) = (false, false)
+  @round += 1
   cursor = max(@cursor, to) - (to - from) + 1
   @change(Change { from, to, snippet: Snippet.of_roll(roll), cursor })
 }

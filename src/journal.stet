@@ -151,13 +151,17 @@ pub fn Journal.waiting_roll(self, request: Request) -> RollId? {
     any gap in places { @waits_here(gap, request) and result == gap.roll }
   }
 
-  // Of several that wait at one point, the first comes back if it came after the same words,
+  // Of those that were last deleted there, the first comes back if it came after the same words,
   // however the expression is written.
   claim every index, gap in places {
     if @waits_here(gap, request)
         and gap.at == request.to
         and gap.words == @editor.story.words_before(request.from)
-        and every earlier in places[..index] { not @waits_here(earlier, request) } {
+        and every position, other in places {
+          not @waits_here(other, request)
+            or other.round < gap.round
+            or (other.round == gap.round and position >= index)
+        } {
       result == gap.roll
     }
   }
@@ -166,12 +170,14 @@ pub fn Journal.waiting_roll(self, request: Request) -> RollId? {
   if gaps.size <= 1 { return gaps.first()?.roll }
 
   spot = Spot.new(@editor.story, request.from, request.to)
+  fitting = gaps.filter(gap => spot.fit(@rolls[gap.roll].lead_in, gap.words) != :other_words)
   candidates = gaps.map(gap => Candidate {
     roll: gap.roll,
     closeness: spot.closeness(gap),
     distance: (gap.at - request.to).abs(),
     is_written_alike: @rolls[gap.roll].source() == request.source,
     missed_cues: spot.missed_cues(@rolls[gap.roll].lead_in, gap.words),
+    round: if fitting.any(other => other.round == gap.round) { gap.round } else { 0 },
   })
 
   retyping.choose(candidates)

@@ -17,6 +17,8 @@ pub data Candidate {
   is_written_alike: Bool,
   // How many of the expression's cues fail before one fits the words that this roll came after.
   missed_cues: Size,
+  // When it was deleted, if the words fit anything that went with it. Otherwise it's 0.
+  round: Size,
 }
 
 // A gap in another paragraph says little, so there the way that a roll was written comes first.
@@ -25,7 +27,7 @@ fn Candidate.is_stray(self) -> Bool { @closeness == :elsewhere and not @is_writt
 // The candidates are in the order of the story.
 pub fn choose(candidates: [Candidate]) -> RollId? {
   candidates.min_by(
-    each => (Int(each.closeness), each.missed_cues, each.is_stray(), each.distance)
+    each => (Int(each.closeness), each.missed_cues, each.is_stray(), each.distance, -each.round)
   )?.roll
 }
 

@@ -187,6 +187,16 @@ test "a roll that was cut earlier doesn't take the place of the one that's retyp
   expect press(edit tale, "Mira d100\t") == "Mira 20"
 }
 
+test "a sentence that's deleted in two goes still comes back in order" {
+  var tale = Journal.new()
+  _ = press(edit tale, "d100\t and d100\t")
+  tale.write(:move_to(1))
+  _ = press(edit tale, "<")
+  delete_all(edit tale)
+  (keys, story) = each(("d100\t and d100\t", "10 and 20"), ("She d100\t he d100\t", "She 10 he 20"))
+  expect press(edit tale, keys) == story
+}
+
 test "a word isn't taken for the end of a longer one" {
   expect retyped("she d100\t he d100\t", "He d100\t") == "He 20"
 }

@@ -23,6 +23,8 @@ pub data Place {
   deletion: Size = 0,
   // What was in front of the roll when the deleting began.
   words: Text = "",
+  // Rolls that were deleted in one go share a round, and a later round has a higher number.
+  round: Size = 0,
   // How many bytes in front of a gap have been written since its roll left the story.
   retyped: Size = 0,
 }
@@ -192,12 +194,12 @@ pub fn Story.words_before(self, at: Size) -> Text {
   words.last_items(remembered_words).join(" ")
 }
 
-pub fn Story.note_words(edit self) {
+pub fn Story.prepare_to_delete(edit self, round: Size) {
   claim if agree(old @text, old @places) { agree(@text, @places) }
   claim @text == old @text and @follows(old self, 0, 0)
 
   @places = @places.map(place => {
-    Place { ..place, words: if place.is_present { @words_before(place.at) } else { place.words } }
+    if place.is_present { Place { ..place, words: @words_before(place.at), round } } else { place }
   })
 }
 
