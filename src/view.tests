@@ -203,6 +203,34 @@ test "tables that are edited outside are taken up, and not rewritten" {
   expect players.pause().contains("Can't read the tables")
 }
 
+test "tables that can't be read are neither rolled as they were nor saved over" {
+  var players = Players.new()
+  latin_1 = concat(["# weather\nbrume ", [0xe9], "paisse"])
+  io.save("tale/tables.txt", latin_1)
+  _ = players.pause()
+  _ = players.press("{tables_key}x{tables_key}")
+  _ = players.pause()
+  expect io.read("tale/tables.txt") == latin_1
+  expect players.press("@weather\t").contains("until tables.txt can be read")
+  expect players.story() == "@weather"
+
+  io.save("tale/tables.txt", "# weather\nbrume épaisse")
+  _ = players.pause()
+  _ = players.press("\t")
+  expect players.story() == "brume épaisse"
+}
+
+test "an outside edit is kept after the page has saved a file with doubled carriage returns" {
+  var players = Players.new()
+  io.save("tale/tables.txt", "# meal\r\r\neels\r\r\n")
+  _ = players.pause()
+  _ = players.press("{tables_key}pie")
+  _ = players.pause()
+  io.save("tale/tables.txt", "# meal\nturnips")
+  _ = players.pause()
+  expect io.read_text("tale/tables.txt") == "# meal\nturnips"
+}
+
 test "a result outlives its table" {
   var players = Players.new()
   load_dice([1])
