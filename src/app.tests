@@ -124,3 +124,36 @@ test "after each edit, the story and its counters match a plain model's" (steps:
     expect app.counters == model.now.counters()
   }
 }
+
+table Symbol      | byte: u8 {
+  hash            | '#'
+  letter          | 'a'
+  line_feed       | '\n'
+  carriage_return | '\r'
+  latin_1         | 0xe9
+}
+
+type Contents = List<Symbol> where it.size <= 8
+type TableEdit = outside(Contents) | on_the_page
+type TableEdits = List<TableEdit> where it.size <= 20
+
+test "tables.txt keeps what was written outside, and gains only what's typed" (edits: TableEdits) {
+  io.make_folders("tale")
+  var app = App.open(Folder { path: "tale" }), expected = io.read("tale/tables.txt")
+  for change in edits {
+    match change {
+      :outside(symbols) => {
+        expected = symbols.map(symbol => symbol.byte)
+        io.save("tale/tables.txt", expected)
+      }
+      :on_the_page => {
+        app.change_tables((edit page) => _ = page.handle_event(:paste("x")))
+        if expected.utf8() is some(text) { expected = concat([text.replace("\r\n", "\n"), "x"]) }
+      }
+    }
+
+    app.sync_with_folder()
+    expect io.read("tale/tables.txt") == expected
+    expect expected.utf8() is not none or app.table_file.tables.by_name.is_empty()
+  }
+}
