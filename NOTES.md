@@ -46,6 +46,8 @@
 - A deck can't have weights or the same line twice. It knows its lines by their text and itself by its
   name, so a reworded line is a new card and a renamed deck is full. A deleted card stays dealt.
 - If tables.txt is edited outside while the tables page has unsaved changes, the page's version wins.
+- While tables.txt can't be read, as when it isn't UTF-8, no table can be rolled, the tables page takes
+  no edits, and the journal can't be reopened.
 - A counter starts at 0 and may go below it. Its name starts with a letter, and capitals and regular
   English plurals don't matter. A typed phrase turns green when it counts.
 - Under 72 columns, the counters are only on the Ctrl-R page.

@@ -41,7 +41,7 @@ pub fn App.open(take place: Folder) -> App {
 }
 
 fn work_out(tale: Journal, written: TableFile, last: Preview?) -> (Preview?, List<Counter>) {
-  (preview.at_cursor(tale, written.tables, written.mistake, last), tale.counters())
+  (preview.at_cursor(tale, written.tables, written.problem(), last), tale.counters())
 }
 
 pub fn App.write(edit self, command: Command) {
@@ -130,7 +130,7 @@ pub fn App.sync_with_folder(edit self) {
 
   has_changed = @table_file.reload(@folder) catch e {
     if @folder_problem.is_empty() { @folder_problem = "Can't read the tables: {e}" }
-    return
+    true
   }
 
   if has_changed {

@@ -140,15 +140,20 @@ type TableEdits = List<TableEdit> where it.size <= 20
 test "tables.txt keeps what was written outside, and gains only what's typed" (edits: TableEdits) {
   io.make_folders("tale")
   var app = App.open(Folder { path: "tale" }), expected = io.read("tale/tables.txt")
+  var shown: Text? = io.read_text("tale/tables.txt")
   for change in edits {
     match change {
       :outside(symbols) => {
         expected = symbols.map(symbol => symbol.byte)
+        shown = expected.utf8().map(text => text.replace("\r\n", "\n"))
         io.save("tale/tables.txt", expected)
       }
       :on_the_page => {
         app.change_tables((edit page) => _ = page.handle_event(:paste("x")))
-        if expected.utf8() is some(text) { expected = concat([text.replace("\r\n", "\n"), "x"]) }
+        if edit shown is some(text) {
+          text.add("x")
+          expected = text.bytes
+        }
       }
     }
 

@@ -6,7 +6,7 @@ import ./journal { Journal, Request }
 import ./odds { Odds }
 import ./rolls { Source }
 import ./story { RollId }
-import ./tables { Mistake, Tables }
+import ./tables { Tables }
 
 pub type Prospect =
   | throw(Dice, Odds)
@@ -23,7 +23,7 @@ pub type Preview { pub readonly from: Size, pub readonly to: Size, pub readonly 
   claim if @prospect is :throw(rolled, counted) { counted == odds.of(rolled) }
 
 // `last` is the previous preview, whose odds are used again if the dice haven't changed.
-pub fn at_cursor(tale: Journal, known: Tables, mistake: Mistake?, last: Preview?) -> Preview? {
+pub fn at_cursor(tale: Journal, known: Tables, table_problem: Text?, last: Preview?) -> Preview? {
   Expression { from, to, meaning } =
     try expressions.at_cursor(tale.editor.story, tale.editor.cursor)
   source: Source = match meaning {
@@ -39,7 +39,7 @@ pub fn at_cursor(tale: Journal, known: Tables, mistake: Mistake?, last: Preview?
 
   prospect = match source {
     :dice(rolled) => dice_prospect(rolled, last)
-    :table(name) => table_prospect(name, known, mistake)
+    :table(name) => table_prospect(name, known, table_problem)
   }
 
   Preview { from, to, prospect }
@@ -53,8 +53,8 @@ fn dice_prospect(rolled: Dice, last: Preview?) -> Prospect {
   :throw(rolled, odds.of(rolled))
 }
 
-fn table_prospect(name: Text, known: Tables, mistake: Mistake?) -> Prospect {
-  if mistake is some(found) { return :refuse(found.text()) }
+fn table_prospect(name: Text, known: Tables, table_problem: Text?) -> Prospect {
+  if table_problem is some(reason) { return :refuse(reason) }
   if known.by_name.has(name) { return :draw(name) }
   if known.by_name.is_empty() { return :refuse("There are no tables yet.") }
 

@@ -1,11 +1,12 @@
 import ./dice
+import ./tables { Mistake }
 
 const source = "# war\nx\n# warden\nx\n# loot\nx"
 
 fn prospect_of(typed: Str, mistake: Mistake? = none) -> Prospect? {
   var tale = Journal.new()
   tale.write(:write(typed))
-  at_cursor(tale, tables.parse(source), mistake, none)?.prospect
+  at_cursor(tale, tables.parse(source), mistake.map(found => found.text()), none)?.prospect
 }
 
 test "dice have odds, unless they aren't allowed" {

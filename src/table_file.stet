@@ -5,11 +5,13 @@ import ./tables { Mistake, Tables }
 
 pub type TableFile {
   pub readonly editor: tui.Editor,
-  // While there's a mistake, there are no tables, so that none is rolled as it used to be.
+  // While there's a problem, there are no tables, so that none is rolled as it used to be.
   pub readonly tables: Frozen<Tables>,
   pub readonly mistake: Mistake?,
   // What the file held when it was last read or written.
   on_disk: Text,
+  // A file that can't be read may hold newer work than the page does, so the page takes no edits.
+  is_readable: Bool = true,
 }
 
 pub fn TableFile.new(source: Str) -> TableFile {
@@ -29,24 +31,40 @@ fn interpret(source: Str) -> (Frozen<Tables>, Mistake?) {
   (Frozen.of(known), none)
 }
 
+// Why no table can be rolled.
+pub fn TableFile.problem(self) -> Text? {
+  if not @is_readable {
+    return "No table can be rolled or edited here until tables.txt can be read."
+  }
+
+  @mistake.map(found => found.text())
+}
+
 pub fn TableFile.change(edit self, apply: fn(edit tui.Editor)) {
+  if not @is_readable { return }
   apply(edit @editor)
   (@tables, @mistake) = interpret(@editor.text())
 }
 
 pub fn TableFile.save(edit self, place: Folder) {
   source = @editor.text()
-  if source != editable(@on_disk) {
+  if source != @on_disk and source != editable(@on_disk) {
     place.save_tables(source)
     @on_disk = source
   }
 }
 
-// Takes up any edit that was made outside, and returns whether there was one. Save first.
+// Takes up any edit that was made outside, and returns whether the tables changed. If it fails,
+// there are no tables until it succeeds. Save first.
 pub fn TableFile.reload(edit self, place: Folder) -> Bool {
+  found = place.read_tables() catch e {
+    (@tables, @mistake, @is_readable) = (Frozen.of(Tables.empty()), none, false)
+    fail e
+  }
+
   // Some editors remove a file for a moment while they save it.
-  source = place.read_tables() else return false
-  if source == @on_disk { return false }
+  source = found else @on_disk
+  if @is_readable and source == @on_disk { return false }
   self = TableFile.new(source)
   true
 }
