@@ -19,8 +19,16 @@ test "a word and its plural are one counter" {
     ("pie", "pies"),
     ("axe", "axes"),
     ("glass", "glasses"),
+    ("topaz", "topazes"),
+    ("bonus", "bonuses"),
+    ("potato", "potatoes"),
+    ("potion of healing", "potions of healing"),
   )
   expect totals("[+3 {many}] [-1 {one}]") == "{many}=2"
+}
+
+test "names that only look alike are two counters" {
+  expect totals("[=10 Marie] [=12 Mary]") == "Marie=10 Mary=12"
 }
 
 test "other brackets are just prose" {
