@@ -31,6 +31,56 @@ test "names that only look alike are two counters" {
   expect totals("[=10 Marie] [=12 Mary]") == "Marie=10 Mary=12"
 }
 
+// Each regular way to make a plural, and things whose names are nearly the same.
+const nouns: List<(Text, Text)> = [
+  ("coin", "coins"),
+  ("key", "keys"),
+  ("ruby", "rubies"),
+  ("zombie", "zombies"),
+  ("torch", "torches"),
+  ("cache", "caches"),
+  ("wish", "wishes"),
+  ("box", "boxes"),
+  ("axe", "axes"),
+  ("topaz", "topazes"),
+  ("quiz", "quizzes"),
+  ("prize", "prizes"),
+  ("lens", "lenses"),
+  ("bonus", "bonuses"),
+  ("hero", "heroes"),
+  ("halo", "halos"),
+  ("shoe", "shoes"),
+  ("prince", "princes"),
+  ("princess", "princesses"),
+  ("tea", "teas"),
+  ("tease", "teases"),
+  ("Joe", "Joe"),
+  ("Jo", "Jo"),
+  ("Louis", "Louis"),
+  ("Louise", "Louise"),
+  ("Julie", "Julie"),
+  ("July", "July"),
+  ("gold coin", "gold coins"),
+  ("bag of coins", "bags of coins"),
+  ("red box of tea", "red boxes of tea"),
+]
+
+data Mention { noun: u8, is_plural: Bool, is_shouted: Bool, amount: u8 }
+type Mentions = List<Mention> where it.size <= 100
+
+test "each thing has one counter of its own, however it's written" (mentions: Mentions) {
+  var text = "", expected = Map<Int, Counter>()
+  for mention in mentions {
+    thing = mention.noun % nouns.size
+    word = if mention.is_plural { nouns[thing].1 } else { nouns[thing].0 }
+    name = if mention.is_shouted { word.upper_ascii() } else { word }
+    text.add("[+{mention.amount} {name}] ")
+    expected.get_or_insert(thing, Counter { name }).value += mention.amount
+  }
+
+  expect tally(text) == expected.values()
+}
+
 test "other brackets are just prose" {
   expect totals(
     each(
