@@ -49,5 +49,6 @@
 - While tables.txt can't be read, as when it isn't UTF-8, no table can be rolled, the tables page takes
   no edits, and the journal can't be reopened.
 - A counter starts at 0 and may go below it. Its name starts with a letter, and capitals and regular
-  English plurals don't matter. A typed phrase turns green when it counts.
+  English plurals don't matter, in its last word or the one before "of". So Andrea and Andreas share a
+  counter, and knife and knives don't. A typed phrase turns green when it counts.
 - Under 72 columns, the counters are only on the Ctrl-R page.

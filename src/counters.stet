@@ -6,9 +6,8 @@ import ./tables
 
 pub type Adjustment = add(i128) | set(i128)
 
-// The phrase is the text from `from` up to `to`, with its brackets. Phrases with the same key share
-// a counter.
-pub data Mark { from: Size, to: Size, name: Text, key: Text, adjustment: Adjustment }
+// The phrase is the text from `from` up to `to`, with its brackets.
+pub data Mark { from: Size, to: Size, name: Text, adjustment: Adjustment }
 
 pub data Counter { name: Text, value: i128 = 0 }
 
@@ -26,7 +25,6 @@ pub fn marks(text: Str) -> List<Mark> {
   claim every mark in result {
     is_bracketed(text, mark.from, mark.to)
       and parse_phrase(text[mark.from + 1..mark.to - 1]) == (mark.name, mark.adjustment)
-      and mark.key == stem(mark.name)
   }
 
   claim every from in 0..text.size {
@@ -53,7 +51,7 @@ pub fn marks(text: Str) -> List<Mark> {
     from = at + offset
     at = from + 1 + (text[from + 1..].find_in(mark_ends) else break)
     if text[at] == ']' and parse_phrase(text[from + 1..at]) is some((name, adjustment)) {
-      found.push(Mark { from, to: at + 1, name, key: stem(name), adjustment })
+      found.push(Mark { from, to: at + 1, name, adjustment })
     }
   }
 
@@ -78,10 +76,10 @@ fn parse_phrase(phrase: Str) -> (Text, Adjustment)? {
   )
 }
 
-spec fn value_after(phrases: [Mark], key: Text) -> Int {
+spec fn value_after(phrases: [Mark], names: Names, key: Text) -> Int {
   last = phrases.last() else return 0
-  earlier = value_after(phrases[..phrases.size - 1], key)
-  if last.key != key { return earlier }
+  earlier = value_after(phrases[..phrases.size - 1], names, key)
+  if names.key(last.name) != key { return earlier }
   match last.adjustment {
     :add(amount) => earlier + amount
     :set(amount) => amount
@@ -90,35 +88,39 @@ spec fn value_after(phrases: [Mark], key: Text) -> Int {
 
 // The counters in the order that they first appear, each named as it was then.
 pub fn tally(text: Str) -> List<Counter> {
+  spec written = Names.of(marks(text))
+
   // **Counters agree with the phrases.** Each phrase has one counter, and each counter is what its
   // phrases come to.
   claim every mark in marks(text) {
-    any counter in result { stem(counter.name) == mark.key }
+    any counter in result { written.key(counter.name) == written.key(mark.name) }
   }
 
   claim every j in 0..result.size {
-    every i in 0..j { stem(result[i].name) != stem(result[j].name) }
+    every i in 0..j { written.key(result[i].name) != written.key(result[j].name) }
   }
 
   claim every counter in result {
     any mark in marks(text) {
-      mark.name == counter.name and counter.value == value_after(marks(text), mark.key)
+      mark.name == counter.name
+        and counter.value == value_after(marks(text), written, written.key(mark.name))
     }
   }
 
   phrases = marks(text)
+  names = Names.of(phrases)
   var counters = Map<Text, Counter>()
   for index, mark in phrases {
-    invariant every seen in phrases[..index] { counters.has(seen.key) }
+    invariant every seen in phrases[..index] { counters.has(names.key(seen.name)) }
     invariant every key, each in counters {
-      any seen in phrases { seen.key == key and seen.name == each.name }
+      any seen in phrases { names.key(seen.name) == key and seen.name == each.name }
     }
 
     invariant every key: Text {
-      (counters.get(key)?.value else 0) == value_after(phrases[..index], key)
+      (counters.get(key)?.value else 0) == value_after(phrases[..index], names, key)
     }
 
-    edit counter = counters.get_or_insert(mark.key, Counter { name: mark.name })
+    edit counter = counters.get_or_insert(names.key(mark.name), Counter { name: mark.name })
     match mark.adjustment {
       :add(amount) => counter.value += amount
       :set(amount) => counter.value = amount
@@ -128,27 +130,40 @@ pub fn tally(text: Str) -> List<Counter> {
   counters.values()
 }
 
-// An ending, and what it's cut back to. The first that matches is used. Singulars are here when
-// their plurals look like another's, as "axes" looks like "boxes".
+// The names that a story's phrases use. Spelling alone can't say which singular a plural has, as
+// "rubies" and "zombies" show, so it's the one that the story uses too.
+type Names { plain: Set<Text> }
+
+fn Names.of(phrases: [Mark]) -> Names {
+  Names { plain: Set.of(phrases.map(mark => tables.plain_name(mark.name))) }
+}
+
+// Names with the same key share a counter.
+fn Names.key(self, name: Str) -> Text {
+  var key = tables.plain_name(name)
+  while singulars(key).first_where(each => @plain.has(each)) is some(singular) { key = singular }
+  key
+}
+
+// What a name may be the plural of, as in "gold coins" and "potions of healing".
+fn singulars(name: Str) -> List<Text> {
+  (head, some(rest)) = name.cut_text(" of ") else return with_singular_ending(name)
+  with_singular_ending(name) + with_singular_ending(head).map(one => "{one} of {rest}")
+}
+
 const endings: List<(Text, Text)> = [
-  ("ies", "y"),
-  ("ie", "y"),
-  ("ches", "ch"),
-  ("che", "ch"),
-  ("shes", "sh"),
-  ("xes", "x"),
-  ("xe", "x"),
-  ("sses", "ss"),
-  ("ss", "ss"),
   ("s", ""),
+  ("ies", "y"),
+  ("ches", "ch"),
+  ("shes", "sh"),
+  ("ses", "s"),
+  ("xes", "x"),
+  ("zes", "z"),
+  ("zzes", "z"),
+  ("oes", "o"),
 ]
 
-// Gives a name and its regular plural the same key, in capitals or not.
-fn stem(name: Str) -> Text {
-  plain = tables.plain_name(name)
-  for (ending, shorter) in endings {
-    if plain.strip_suffix(ending) is some(front) { return front + shorter }
-  }
-
-  plain
+fn with_singular_ending(name: Str) -> List<Text> {
+  if name.ends_with("ss") { return [] }
+  endings.filter_map(((many, one)) => name.strip_suffix(many).map(front => front + one))
 }

@@ -31,6 +31,11 @@ test "names that only look alike are two counters" {
   expect totals("[=10 Marie] [=12 Mary]") == "Marie=10 Mary=12"
 }
 
+test "a name that's spelled like another's plural is taken for it, until its own singular is used" {
+  expect totals("[+1 teas] [+2 teases]") == "teas=3"
+  expect totals("[+1 teas] [+2 teases] [+4 tease]") == "teas=1 teases=6"
+}
+
 // Each regular way to make a plural, and things whose names are nearly the same.
 const nouns: List<(Text, Text)> = [
   ("coin", "coins"),
@@ -52,7 +57,7 @@ const nouns: List<(Text, Text)> = [
   ("shoe", "shoes"),
   ("prince", "princes"),
   ("princess", "princesses"),
-  ("tea", "teas"),
+  ("tea", "tea"),
   ("tease", "teases"),
   ("Joe", "Joe"),
   ("Jo", "Jo"),
