@@ -126,6 +126,14 @@ test "each kind of target is named beside its own chance" {
   expect players.press(typed).contains(shown)
 }
 
+test "a bonus in front of the dice counts toward the target" {
+  var players = Players.new()
+  load_dice([12])
+  expect players.press(each("5 + d20 >= 15", "3+2+d20>=15")).contains("15 or more: 11/20 = 55%")
+  _ = players.press("\t")
+  expect players.story() == "17 (success)"
+}
+
 test "a roll that's waiting is shown in place of odds" {
   var players = Players.new()
   screen = players.press("2d6\t{undo}")
