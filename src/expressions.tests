@@ -42,3 +42,19 @@ test "a table is found by its name" {
 }
 
 test "any text can be searched" (before: Text, after: Text) { _ = found("{before}d6|{after}") }
+
+data Term { is_die: Bool, number: u8, has_space_before: Bool, has_space_after: Bool }
+type Terms = List<Term> where it.size <= 4
+
+fn Term.text(self) -> Text { "{if @is_die { "d" } else { "" }}{2 + @number % 99}" }
+
+fn Term.plus(self) -> Text {
+  "{if @has_space_before { " " } else { "" }}+{if @has_space_after { " " } else { "" }}"
+}
+
+test "all that's added up for a target counts, however it's spaced" (front: Terms, back: Terms) {
+  before = front.map(term => term.text() + term.plus()).join("")
+  after = back.map(term => term.plus() + term.text()).join("")
+  sum = "{before}d20{after}{each(">=15", " < 15")}"
+  expect found("Day 3 - {sum} to leap") == sum
+}
