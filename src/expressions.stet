@@ -49,6 +49,7 @@ fn meaning_of(text: Str) -> Meaning {
 
 const digits = ascii_set("0123456789")
 const operators = ascii_set("+-<>=")
+const comparisons = ascii_set("<>=")
 const term_bytes = ascii_set_where(byte => byte.is_letter() or byte.is_digit() or byte == '%')
 
 // The size of the expression that the text starts with.
@@ -57,19 +58,28 @@ fn expression_size(text: Str) -> Size? {
     return 1 + unicode.split_prefix_where(rest, tables.is_name_char).0.size
   }
 
-  // A number in front counts only without spaces, as in 3+d6. "Day 3 - d6" is just a d6.
-  number_end = text.skip(0, digits)
-  first_die = if number_end > 0 and text.get(number_end) is some('+' | '-') {
-    number_end + 1
-  } else {
-    0
-  }
-
-  if not dice.starts_like_dice(text[first_die..]) { return none }
-
+  first_die = try first_die_in(text)
   var end = text.skip(first_die, term_bytes)
   while next_term(text, end) is some(term) { end = text.skip(term, term_bytes) }
-  end
+
+  // With spaces, numbers in front can stay in the sentence, unless a target needs them to be added.
+  // A dash there is punctuation, so "Day 3 - d6" is just a d6.
+  front = text[..first_die]
+  has_target = text[..end].find_in(comparisons) is not none
+  if front.has(' ') and (front.has('-') or not has_target) { none } else { end }
+}
+
+// Where the dice start, if there's nothing in front of them but numbers to add or subtract.
+fn first_die_in(text: Str) -> Size? {
+  var at = 0
+  while not dice.starts_like_dice(text[at..]) {
+    number_end = text.skip(at, digits)
+    if number_end == at { return none }
+    at = try next_term(text, number_end)
+    if text[number_end..at].trim() is not "+" | "-" { return none }
+  }
+
+  at
 }
 
 // If an operator comes next, and then a number or dice, returns where those start.
