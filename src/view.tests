@@ -255,6 +255,12 @@ test "tables that never finish roll nothing" {
   expect screen.contains("the tables keep calling each other") and players.story() == "@echo"
 }
 
+test "Ctrl-Z on the list of rolls is answered there, and isn't left to suspend the program" {
+  var players = Players.new()
+  expect players.press("Hello{rolls_key}{undo}").contains("nothing to undo here")
+  expect players.story() == "Hello"
+}
+
 test "every page can be quit from" {
   var players = Players.new()
   _ = players.press(each("", rolls_key, tables_key) + each("\x11", "\x03"))
