@@ -27,6 +27,8 @@ pub fn show(edit state: App) {
     :rolls => record_view.page(state.journal, state.counters)
   })
 
+  // Left alone, the undo key would suspend the program, with the journal still locked.
+  if ui.is_pressed(:char('z'), mods: :ctrl) { state.notice = "There's nothing to undo here." }
   status_line(state)
 }
 

@@ -259,6 +259,8 @@ test "Ctrl-Z on the list of rolls is answered there, and isn't left to suspend t
   var players = Players.new()
   expect players.press("Hello{rolls_key}{undo}").contains("nothing to undo here")
   expect players.story() == "Hello"
+  expect players.press("{tables_key}mango").contains("mango")
+  expect not players.press(undo).contains("mango")
 }
 
 test "every page can be quit from" {
