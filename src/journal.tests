@@ -147,3 +147,13 @@ test "a file in which a corrected roll has other faces is refused" {
   (front, some(back)) = saved.cut_text("[[3]]") else panic("it has the faces")
   expect Journal.from_json("{front}[[6]]{back}") fails Inconsistent {}
 }
+
+const earlier_journal: [u8] = embed "earlier_journal.json"
+
+test "a journal that an earlier version saved opens, with its deleted roll and its deck" {
+  var journal = Journal.from_json(earlier_journal)
+  at = journal.editor.cursor
+  _ = journal.roll(Request { source: :table("weather"), from: at, to: at }, Tables.empty())
+  expect journal.text() == "Zoë: 8 (failure)\nCorvin pays [-2 coins] fog as thick as porridge"
+  expect journal.decks.remaining("name", ["Corvin", "Odile"]) == [1]
+}
