@@ -32,6 +32,13 @@ pub type App {
   claim if @preview?.prospect is some(:throw(rolled, _)) {
     expressions.at_cursor(@journal.editor.story, @journal.editor.cursor)?.meaning == :dice(rolled)
   }
+  // **No way back.** Nothing swaps the journal for one that lacks a roll, or that has an unsaved
+  // one.
+  claim every method { (old @journal).rolls.is_prefix_of(@journal.rolls) }
+  claim every method {
+    (@journal.rolls == (old @journal).rolls and @journal.decks == (old @journal).decks)
+      or Folder.save_journal(current: @journal) returned _
+  }
 
 pub fn App.open(take place: Folder) -> App {
   tale = place.read_journal() else Journal.new()

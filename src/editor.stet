@@ -78,6 +78,8 @@ pub fn Editor.run(edit self, command: Command) {
 // Puts a roll in place of the text from `from` up to `to`. The cursor ends up after it.
 pub fn Editor.place_roll(edit self, from: Size, to: Size, roll: RollId) {
   claim any place in @story.places { place.roll == roll and place.at == from and place.is_present }
+  claim @story.text
+    == (old @story).text[..from] + Snippet.of_roll(roll).text + (old @story).text[to..]
 
   (@is_mid_word, @is_deleting) = (false, false)
   @round += 1

@@ -246,6 +246,12 @@ pub fn Journal.roll(edit self, request: Request, known: Tables) -> RollId {
     }
   }
 
+  // The words around it stay as they were.
+  claim if succeeds {
+    @editor.story.text[..request.from] == (old @editor).story.text[..request.from]
+      and @editor.story.text[request.from + 1..] == (old @editor).story.text[request.to..]
+  }
+
   // The journal's decks keep what a new roll on a table has dealt. Dice leave them alone.
   claim if succeeds and not (old self).has_waiting(request.source) {
     result == (old @rolls).size
