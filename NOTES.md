@@ -2,17 +2,26 @@
 
 ## Open questions about the spec
 - **What counts as retyping a roll?** Taken strictly: a roll that's deleted or undone waits, with no
-  time limit, and the next roll of the same dice or table anywhere in the story brings it back. So
-  nobody can fish for a better result, but a roll made by mistake is also the next one's result.
+  time limit, and the next roll of the same dice or table anywhere in the story brings it back. So if
+  Mira's d20 is deleted and Bram rolls one before hers is retyped, he gets her die and she gets a new
+  one. Keeping it for her would instead let anyone roll again by changing the words.
+- **Is the list enough to keep players honest?** They can roll a second d20 and then delete the first,
+  or ask for other dice, such as `2d20kh1`, or another table. The list shows both rolls. Stopping that
+  would mean forbidding them to delete a roll.
 - **Which roll is being retyped, if several were deleted together?** The place and the words decide,
-  and not the bonus, which may be a correction. If the words are new too, the rolls come back in
-  order, as Tab is pressed. So a sentence that's reworded and also reordered, shortened or rolled from
-  its end can trade dice between its rolls, though it never gets new ones.
+  then the order, and not the bonus, which may be a correction. That's a guess, so rolls can trade dice
+  if a sentence is reworded and also reordered, shortened, lengthened or moved, if one takes another's
+  words (even just "and"), or if a roll that was cut earlier waits at a reworded one's place. The
+  panel shows the guess before Tab is pressed. A key to choose another would settle it, but would let
+  players swap results at will.
+- **Is the story Markdown?** In the export, a paragraph that starts with `#`, `-`, `+`, `>` or `7.` is
+  left for a viewer to show as a heading, a list or a quotation, and it may renumber a list. Escaping
+  those would keep the text exact, but put backslashes in the file.
 - **Where does an evening end?** The program doesn't decide. A journal goes on until the players
   start another folder, and the export has all of it.
 
 ## Rules that must always hold
-1. Undoing or retyping never gets me a different result.
+1. Undoing or retyping never gets me a different result, within the limits of the questions above.
 2. A result that I've seen is still there when I reopen the journal, even after a crash.
 3. Every roll stays in the list as it fell, even if I delete it from the story, and the export has
    the whole list.
@@ -45,7 +54,9 @@
 - While the tables have a mistake, none can be rolled. Dice still can, and deleted results come back.
 - A table's name is letters, digits and underscores, in capitals or not. In a table, `{@name}s` puts
   letters straight after a call. A weight is at most a million.
-- A table may call itself. A roll that needs over 500 lines is given up, and uses no cards.
+- A table may call itself. A roll that needs over 500 lines is given up, and uses no cards. A line's
+  odds are those of picking it, even if it's then given up.
+- Dice in a table's braces have no spaces between their terms.
 - A deck can't have weights or the same line twice. It knows its lines by their text and itself by its
   name, so a reworded line is a new card and a renamed deck is full. A deleted card stays dealt.
 - If tables.txt is edited outside while the tables page has unsaved changes, the page's version wins.

@@ -62,7 +62,7 @@ fn roll_line(id: RollId, roll: Roll, is_present: Bool) -> Text {
   line
 }
 
-// What's typed is read as it was typed, and can't hide the rest. A leading # still makes a heading.
+// What's typed can't hide the rest. A paragraph can still start a heading, a list or a quotation.
 fn escaped(typed: Str) -> Text {
   claim without_backslashes(result) == without_backslashes(typed)
 
