@@ -95,8 +95,9 @@ test "a roll that's undone keeps its die, though another is typed before Tab is 
 }
 
 test "dice that are only mentioned take no roll's place" {
-  sentence = "We roll d100 each: d100\t, d100\t"
-  expect retyped(sentence, sentence) == "We roll d100 each: 10, 20"
+  mention = each("We roll d100 each:", "d100 each:")
+  sentence = "{mention} d100\t, d100\t"
+  expect retyped(sentence, sentence) == "{mention} 10, 20"
 }
 
 test "nor do dice that the new wording mentions, if no roll is left for them" {
