@@ -293,6 +293,17 @@ test "a retold sentence keeps its dice in order, whenever Tab is pressed" (
   expect tale.editor.story.text.count("d100") == 1 and tale.editor.story.text.contains("d100 each")
 }
 
+test "the same keys write the same sentence again, whichever dice it only mentions" (
+  clauses: Clauses,
+) {
+  keys =
+    clauses.map(clause => "{clause.lead.words}d100{if clause.pauses { "\t" } else { "" }}").join("")
+  var tale = Journal.new()
+  first = press(edit tale, keys)
+  delete_all(edit tale)
+  expect press(edit tale, keys) == first
+}
+
 // Rolls just this die, even if what's left of an undone expression would join up with it.
 fn type_and_roll(edit tale: Journal, bonus: Bonus) -> Request {
   from = tale.editor.cursor
