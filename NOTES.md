@@ -32,8 +32,8 @@
 ## Other rules
 - Tab rolls the last expression in the paragraph that starts before the cursor. But the same dice or
   table go first if they were typed earlier in the paragraph where a deleted roll stood, unless the
-  cursor is inside the last one. It starts with the first whose words fit a deleted roll. If none
-  does, it goes back by one expression for each roll that waits there.
+  cursor is inside the last one. It starts with the one since the last such roll whose words best fit a
+  deleted roll. If none fits, it goes back by one expression for each roll that waits there.
 - Numbers in front of the dice count if there are no spaces, as in `10-d6`, or if they're added for a
   target, as in `5 + d20 >= 15`. A dash with spaces there is punctuation, as in `Day 3 - d20>=15`.
   A number is only digits, so it ends at a comma or a point.

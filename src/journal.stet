@@ -8,7 +8,7 @@ import ./decks { Decks }
 import ./draws
 import ./editor { Command, Editor }
 import ./expressions
-import ./retyping { Candidate, Spot }
+import ./retyping { Candidate, Fit, Spot }
 import ./rolls { Outcome, Roll, Source }
 import ./story { Place, RollId, Story }
 import ./tables { Tables }
@@ -197,10 +197,19 @@ pub fn Journal.first_to_roll(self, last: Request) -> Request {
   })
 
   waiting = gaps.filter(gap => retyped.any(request => gap.is_retyped_by(request.from, request.to)))
-  if waiting.is_empty() { return last }
+  next = waiting.first() else return last
+
+  // Tab has already passed over what's in front of a result of this kind, whatever its words.
+  passed = @editor.story.places.last_where(place => {
+    place.is_present
+      and place.at < last.from
+      and @rolls[place.roll].source().is_repeated_by(last.source)
+  })?.at else 0
 
   fits = retyped.map(request => {
+    if request.from < passed { return Fit.other_words }
     spot = Spot.new(@editor.story, request.from, request.to)
+    if spot.fit(@rolls[next.roll].lead_in, next.words) == :same_words { return Fit.same_as_next }
     waiting.map(gap => spot.fit(@rolls[gap.roll].lead_in, gap.words)).min_by(fit => Int(fit))
       else panic("a roll is waiting")
   })

@@ -37,6 +37,8 @@ pub type Spot {
   to: Size,
   paragraph: (Size, Size),
   words: Text,
+  // What `words` will be if the expression in front of this one is rolled.
+  own_words: Text,
   // Words that this expression's own roll would have come after, with the surest first.
   cues: List<Text>,
 }
@@ -45,17 +47,20 @@ pub fn Spot.new(written: Story, from: Size, to: Size) -> Spot {
   claim result.from == from and result.to == to and result.words == written.words_before(from)
 
   words = written.words_before(from)
-  var cues: List<Text> = [last_clause(words)]
+  var cues: List<Text> = [last_clause(words)], own_words = words
 
   // An unrolled expression in front of this one is part of its words if it's only mentioned.
   // Otherwise it stands for a roll, and the words count from there.
   if expressions.at_cursor(written, from) is some(unrolled) and unrolled.to <= from {
     since = written.text[unrolled.to..from]
-    if not since.has(roll_mark) { cues = [words, last_clause(since)] }
+    if not since.has(roll_mark) {
+      cues = [words, last_clause(since)]
+      own_words = story.words_after_roll(since)
+    }
   }
 
   cues = cues.filter(cue => not cue.is_empty()).map(cue => comparable(cue))
-  Spot { from, to, paragraph: written.paragraph_around(from), words, cues }
+  Spot { from, to, paragraph: written.paragraph_around(from), words, own_words, cues }
 }
 
 pub fn Spot.closeness(self, gap: Place) -> Closeness {
@@ -64,17 +69,20 @@ pub fn Spot.closeness(self, gap: Place) -> Closeness {
   if @paragraph.0 <= gap.at <= @paragraph.1 { :same_paragraph } else { :elsewhere }
 }
 
+fn Spot.has_words(self, words: Str) -> Bool { words == @words or words == @own_words }
+
 pub fn Spot.missed_cues(self, when_rolled: Str, when_deleted: Str) -> Size {
-  if when_deleted == @words { return 0 }
+  if @has_words(when_deleted) { return 0 }
   (first, last) = (comparable(when_rolled), comparable(when_deleted))
   @cues.find_where(cue => first.ends_with(cue) or last.ends_with(cue)) else @cues.size
 }
 
-// How the words in front of an expression compare with those that a roll came after.
-pub type Fit = same_words | same_clause | other_words
+// How the words in front of an expression compare with those that a roll came after, from best to
+// worst. The best is to have the words of the roll that's next in order.
+pub type Fit = same_as_next | same_words | same_clause | other_words
 
 pub fn Spot.fit(self, when_rolled: Str, when_deleted: Str) -> Fit {
-  if when_deleted == @words { return :same_words }
+  if @has_words(when_deleted) { return :same_words }
   if @missed_cues(when_rolled, when_deleted) < @cues.size { :same_clause } else { :other_words }
 }
 
@@ -82,7 +90,8 @@ pub fn Spot.fit(self, when_rolled: Str, when_deleted: Str) -> Fit {
 // roll. Where the words are all new, any spare expressions at the front are taken to be only
 // mentioned.
 pub fn first_to_roll(fits: [Fit], waiting_count: Size) -> Size {
-  fits.find(:same_words) else fits.find(:same_clause) else max(fits.size - waiting_count, 0)
+  best = fits.find_min_by(fit => Int(fit)) else panic("something was retyped")
+  if fits[best] == :other_words { max(fits.size - waiting_count, 0) } else { best }
 }
 
 // The space keeps a cue from matching the end of a longer word.

@@ -30,7 +30,7 @@ fn roll_at_cursor(edit tale: Journal) {
 
 fn roll(edit tale: Journal, request: Request) {
   if request.source.text().starts_with("d100") and tale.waiting_roll(request) is none {
-    Random.below.answer_next(10 * Random.below.calls.size + 9)
+    Random.below.answer_next(10 * Random.below.calls.count(call => call.args.n == 100) + 9)
   }
 
   _ = tale.roll(request, Tables.empty())
@@ -88,6 +88,14 @@ test "a sentence that's retyped whole keeps its order where the words can't tell
   expect retyped(first, second) == story
 }
 
+test "so does one that mixes two kinds of dice" {
+  keys = "A d100+d4 A d100 A d100+d4 A d100\t\t\t\t"
+  var tale = Journal.new()
+  first = press(edit tale, keys)
+  delete_all(edit tale)
+  expect press(edit tale, keys) == first
+}
+
 test "a roll that's undone keeps its die, though another is typed before Tab is pressed" {
   var tale = Journal.new()
   keys = each("Mira d100\t^ and Bram d100\t\t", "Mira d100 and\t^ Bram d100\t\t")
@@ -98,6 +106,12 @@ test "dice that are only mentioned take no roll's place" {
   mention = each("We roll d100 each:", "d100 each:")
   sentence = "{mention} d100\t, d100\t"
   expect retyped(sentence, sentence) == "{mention} 10, 20"
+}
+
+test "nor do dice that are mentioned after the same long clause" {
+  clause = "and the goblin by the door swings his rusty axe for"
+  sentence = "{clause} d100 {clause} d100\t"
+  expect retyped(sentence, sentence) == "{clause} d100 {clause} 10"
 }
 
 test "nor do dice that the new wording mentions, if no roll is left for them" {
@@ -250,13 +264,14 @@ table Lead  | words: Str {
 }
 
 // Tab is pressed at the end of the sentence, and after each clause that pauses.
-data Clause { lead: Lead, bonus: Bonus, pauses: Bool }
+data Clause { lead: Lead, bonus: Bonus, has_second_die: Bool, pauses: Bool }
 type Clauses = List<Clause> where it.size <= 5
 
 fn write_sentence(edit tale: Journal, clauses: [Clause], new_words: Str? = none) {
   var unrolled = 0
   for clause in clauses {
     _ = press(edit tale, "{new_words else clause.lead.words}d100+{clause.bonus}")
+    if clause.has_second_die { _ = press(edit tale, "+d4") }
     unrolled += 1
     if clause.pauses { _ = press(edit tale, "\t".repeat(replace(edit unrolled, 0))) }
   }

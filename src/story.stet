@@ -8,7 +8,7 @@ import json { Json }
 // This is a control character, so it can't be typed or pasted.
 pub const roll_mark: u8 = 0x1a
 
-// How many of the words in front of a roll are kept.
+// How many of the words in front of a roll are kept in the list.
 pub const remembered_words = 8
 
 // A position in the journal's list of rolls.
@@ -187,11 +187,23 @@ pub fn Place.is_retyped_by(self, from: Size, to: Size) -> Bool {
   from < @at and @at - @retyped < to
 }
 
-// The last words that were typed in front of `at`, since the previous roll in its paragraph.
+const punctuation =
+  ascii_set_where(byte => not (byte.is_letter() or byte.is_digit() or byte == ' '))
+
+// The words of a text that comes straight after a roll, without any punctuation on that roll.
+pub fn words_after_roll(text: Str) -> Text {
+  text[text.skip(0, punctuation)..].words().list().join(" ")
+}
+
+// The words in front of `at`, since the previous roll in its paragraph.
 pub fn Story.words_before(self, at: Size) -> Text {
   start = @text.bytes[..at].find_last_where(byte => byte == '\n' or byte == roll_mark) else 0
-  words = @text[start..at].words().filter(word => not word.has(roll_mark))
-  words.last_items(remembered_words).join(" ")
+  since = @text[start..at]
+  if since.get(0) == roll_mark {
+    words_after_roll(since[1..])
+  } else {
+    since.words().list().join(" ")
+  }
 }
 
 pub fn Story.prepare_to_delete(edit self, round: Size) {
