@@ -82,6 +82,58 @@ test "a sentence of tables and dice that's retyped whole reads as it did" {
   expect players.story() == first
 }
 
+// Quits, and opens the journal again.
+fn Players.reopen(edit self) {
+  _ = @pause()
+  self = Players.new()
+}
+
+// The lines of the exported list of rolls.
+fn Players.list(edit self) -> List<Text> {
+  _ = @press(export_key)
+  exported = io.read_text("tale/story.md")
+  (_, some(list)) = exported.cut_text("## Rolls\n\n") else panic("the export has a list")
+  list.lines().map(line => Text(line))
+}
+
+test "adding a forgotten die keeps the one that has fallen" {
+  var players = Players.new()
+  load_dice([14, 2, 4])
+  _ = players.press("Mira attacks d20+3\t{undo}{backspace.repeat(2)}+d4+3\t")
+  expect players.story() == "Mira attacks 19"
+  expect players.list()[1] == "2. d20+d4+3 → **19** — [14] + [2] + 3, correcting roll 1"
+  expect players.press("\rBram sneaks d20").contains("Each total: 1/20 = 5%")
+  expect players.press("\t").contains("Bram sneaks 4 ")
+}
+
+test "a die that's added for advantage stays with the roll, even while it's left off" {
+  var players = Players.new()
+  load_dice([8, 15])
+  expect players.press("Mira attacks d20+3\t{backspace}2d20kh1+3\t").contains("Mira attacks 18 ")
+  expect players.press("{backspace}d20+3\t").contains("Mira attacks 11 ")
+  _ = players.press(backspace)
+  players.reopen()
+  expect players.press("2d20kl1+3\t").contains("2d20kl1+3 → 11   [8 (15)] + 3")
+  expect Random.below.calls.size == 2
+}
+
+test "dice that are left off go to nobody else, and return in order" {
+  var players = Players.new()
+  load_dice([1, 2, 6, 4, 5])
+  expect players.press("Damage 3d6\t{backspace}2d6\t").contains("Damage 3 ")
+  expect players.press("\rBram falls d6\t").contains("Bram falls 4 ")
+  expect players.press("{up}{backspace}4d6\t").contains("[1 2 6 5]")
+  expect players.story() == "Damage 14\nBram falls 4" and Random.below.calls.size == 5
+}
+
+test "dice of another kind correct nothing" {
+  var players = Players.new()
+  load_dice([2, 7])
+  expect players.press("Damage d6\t{backspace}d8\t").contains("Damage 7 ")
+  expect players.list()[1] == "2. d8 → **7** — [7]"
+  expect players.press("\rBram falls d6").contains("Tab brings back roll 1")
+}
+
 test "Tab finishes a table's name, and then rolls it" {
   var players = Players.new()
   expect players.press("Outside is @wea\t").contains("Outside is @weather")
