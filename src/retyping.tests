@@ -388,3 +388,84 @@ test "after any edits, a stretch that's retyped has the dice that stood there" (
 
   expect faces(tale) == faces(before)
 }
+
+table Kind | sides: Int {
+  four     | 4
+  six      | 6
+  twenty   | 20
+}
+
+type Few = Int where 1 <= it <= 3
+data Term { count: Few, kind: Kind, keeps_one: Bool }
+type Handful = List<Term> where 1 <= it.size <= 3
+
+fn written(handful: [Term]) -> Text {
+  handful
+    .map(term => "{term.count}d{term.kind.sides}{if term.keeps_one { "kh1" } else { "" }}")
+    .join("+")
+}
+
+// The faces of one kind in the roll that's at this point of the story.
+fn faces_at(tale: Journal, at: Size, kind: Kind) -> List<Int> {
+  [_, :roll(id), _] = tale.editor.story.pieces(at, at + 1) else panic("no roll is there")
+  :throw(throw) = tale.rolls[id].outcome else panic("these tests roll dice")
+  var found = List<Int>()
+  for index, pool in throw.dice.pools {
+    if pool.sides == kind.sides { found.append(throw.faces[index].map(face => Int(face))) }
+  }
+
+  found
+}
+
+// All the dice that have fallen for one hero, in order.
+type Tray { faces: Map<Kind, List<Int>> = Map() }
+
+// Types the handful and rolls it. It has to use what's in the tray, and throw just what that lacks.
+fn Tray.roll(edit self, edit tale: Journal, handful: [Term]) {
+  thrown_before = Random.below.calls.size
+  _ = press(edit tale, "{written(handful)}\t")
+  for kind in Kind.all {
+    edit fallen = @faces.get_or_insert(kind, [])
+    wanted = handful.filter(term => term.kind == kind).sum(term => Int(term.count))
+    thrown = Random.below.calls[thrown_before..].count(call => call.args.n == kind.sides)
+    expect thrown == max(wanted - fallen.size, 0)
+
+    shown = faces_at(tale, tale.editor.cursor - 1, kind)
+    fallen.extend(shown.last_items(thrown))
+    expect shown == fallen[..wanted]
+  }
+}
+
+data Correction { hero: Hero, handful: Handful, retypes_name: Bool, reopens: Bool }
+type Corrections = List<Correction> where it.size <= 12
+
+test "whatever dice are added or taken away, none that has fallen is thrown again" (
+  first: [Handful; 4],
+  corrections: Corrections,
+) {
+  var tale = Journal.new(), trays = Hero.all.map(_ => Tray {})
+  for index, hero in Hero.all {
+    _ = press(edit tale, "\n{hero.name} ")
+    trays[index].roll(edit tale, first[index])
+  }
+
+  for Correction { hero, handful, retypes_name, reopens } in corrections {
+    edit tray = trays[Int(hero)]
+
+    // Dice that share no kind with the roll don't correct it.
+    if handful.all(term => tray.faces.get(term.kind)?.size == 0) { continue }
+    place = tale.editor.story.places.filter(each => each.is_present)[Int(hero)]
+    tale.write(:move_to(place.at + 1))
+    _ = press(edit tale, "<")
+    if retypes_name {
+      _ = press(edit tale, "{"<".repeat(hero.name.size + 1)}{hero.name} ")
+    }
+
+    if reopens {
+      tale = Journal.from_json(tale.to_json())
+      tale.write(:move_to(place.at))
+    }
+
+    tray.roll(edit tale, handful)
+  }
+}
