@@ -28,18 +28,25 @@
 4. The odds that I'm shown are exact, and a rounded figure says that it's rounded.
 5. A deck deals nothing twice until it's empty.
 6. The counters always agree with the marked phrases that are in the story now.
+7. If I retype a roll in its place after the same words, no die that has fallen is thrown again,
+   whatever dice I add to it or take from it.
 
 ## Other rules
 - Tab rolls the last expression in the paragraph that starts before the cursor. But the same dice or
   table go first if they were typed earlier in the paragraph where a deleted roll stood, unless the
   cursor is inside the last one. It starts with the one since the last such roll whose words best fit a
   deleted roll. If none fits, it goes back by one expression for each roll that waits there.
+  If a deleted roll is on offer for the last one, earlier corrections count among them.
 - Numbers in front of the dice count if there are no spaces, as in `10-d6`, or if they're added for a
   target, as in `5 + d20 >= 15`. A dash with spaces there is punctuation, as in `Day 3 - d20>=15`.
   A number is only digits, so it ends at a comma or a point.
 - "The same dice" means the same number of each kind, whatever the bonus, target, order or `kh`.
-  Reading them a new way adds a line to the list, which names the roll that threw them. Deleted dice
-  wait where they last stood.
+  Reading or correcting them in a new way adds a line to the list, which names the first roll. Going
+  back to an earlier way brings back that way's line. Deleted dice wait where they last stood, and all
+  that's typed on from there counts as that place, even in a new paragraph.
+- An expression has a roll's words if its last clause is the end of them, in capitals or not, so
+  "attacks" fits "Mira attacks", and "Then Mira attacks" doesn't. The words and the kinds of die in any
+  of the roll's lines count.
 - Of several deleted rolls, those that stood where the expression is come back first, and then those
   of its paragraph. Among them, it's one that came after the same words, when it was rolled or when
   it was deleted. The words count from the last roll or clause. Then it's the nearest, then one from

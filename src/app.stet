@@ -72,6 +72,7 @@ pub fn App.press_roll_key(edit self) {
     :throw(rolled, _) => @roll(Request { source: :dice(rolled), from, to })
     :draw(name) => @roll(Request { source: :table(name), from, to })
     :bring_back(source, _) => @roll(Request { source, from, to })
+    :correct(correction) => @roll(Request { source: :dice(correction.dice), from, to })
     :complete(typed, [only]) => {
       rest: Text = only[typed.size..]
       @write(:move_to(to))
@@ -102,7 +103,7 @@ fn App.roll(edit self, request: Request) {
   @has_unsaved_story = false
   made = @journal.rolls[id]
   @notice = "Roll {id + 1}: {made.source().text()} → {made.result()}"
-  if made.outcome is :throw(_) { @notice.add("   {made.working()}") }
+  if made.outcome is :throw(_) { @notice.add("   {made.working(@journal.rolls)}") }
 }
 
 pub fn App.export(edit self) {

@@ -139,8 +139,12 @@ fn Reader.target(edit self) -> Target? {
   none
 }
 
+pub fn name(count: Count, sides: Sides) -> Text {
+  if count == 1 { "d{sides}" } else { "{count}d{sides}" }
+}
+
 fn Pool.text(self) -> Text {
-  var text = if @count == 1 { "d{@sides}" } else { "{@count}d{@sides}" }
+  var text = name(@count, @sides)
   if @kept < @count {
     text.add(if @keeps_lowest { "kl{@kept}" } else { "kh{@kept}" })
   }
@@ -181,8 +185,10 @@ pub fn Target.is_met_by(self, total: Int) -> Bool {
   }
 }
 
+fn Pool.throw_one(self) -> Face { 1 + Random.below(@sides) }
+
 pub fn Dice.throw(self) -> Throw {
-  faces = @pools.map(pool => List<Face>.filled_by(pool.count, _ => 1 + Random.below(pool.sides)))
+  faces = @pools.map(pool => List<Face>.filled_by(pool.count, _ => pool.throw_one()))
   Throw { dice: self, faces }
 }
 
@@ -205,6 +211,14 @@ pub fn Dice.is_same_handful(self, other: Dice) -> Bool {
   )
 }
 
+pub fn Dice.shares_a_kind(self, other: Dice) -> Bool {
+  claim result == any sides: Sides {
+    number_with(@pools, sides) > 0 and number_with(other.pools, sides) > 0
+  }
+
+  @pools.any(pool => count_with(other.pools, pool.sides) > 0)
+}
+
 fn count_with(pools: [Pool], sides: Sides) -> Int {
   claim result == number_with(pools, sides)
 
@@ -218,15 +232,28 @@ spec fn showing(pools: [Pool], faces: [List<Face>], sides: Int, end: Int) -> [Fa
   if pools[end - 1].sides == sides { earlier + faces[end - 1] } else { earlier }
 }
 
+spec fn Throw.shows(self, sides: Int) -> [Face] { showing(@dice.pools, @faces, sides, @faces.size) }
+
+spec fn start_alike(ours: [Face], theirs: [Face]) -> Bool {
+  every i in 0..min(ours.size, theirs.size) { ours[i] == theirs[i] }
+}
+
+// For each kind of die, both have the same faces in the same order, until one of them runs out.
 pub spec fn Throw.has_same_faces(self, other: Throw) -> Bool {
-  every sides: Sides {
-    showing(@dice.pools, @faces, sides, @faces.size)
-      == showing(other.dice.pools, other.faces, sides, other.faces.size)
-  }
+  every sides: Sides { start_alike(@shows(sides), other.shows(sides)) }
+}
+
+pub fn Throw.agrees_with(self, other: Throw) -> Bool {
+  claim if result { @has_same_faces(other) }
+
+  @dice.pools.all(pool => {
+    (ours, theirs) = (@faces_with(pool.sides), other.faces_with(pool.sides))
+    ours.first_items(theirs.size) == theirs.first_items(ours.size)
+  })
 }
 
 fn Throw.faces_with(self, sides: Sides) -> List<Face> {
-  claim result == showing(@dice.pools, @faces, sides, @faces.size)
+  claim result == @shows(sides)
 
   var found = List<Face>()
   for index, pool in @dice.pools {
@@ -236,33 +263,32 @@ fn Throw.faces_with(self, sides: Sides) -> List<Face> {
   found
 }
 
-// Leaves the dice as they lie, and reads them for another expression with the same handful.
-pub fn Throw.read_as(self, other: Dice) -> Throw uses nothing {
-  proved require @dice.has_same_dice(other)
-  claim result.dice == other and result.has_same_faces(self)
+// The faces that one pool takes over from the earlier throws of its roll.
+pub fn Dice.staying(self, index: Size, earlier: [Throw]) -> List<Face> {
+  pool = @pools[index]
+  fallen =
+    earlier.map(throw => throw.faces_with(pool.sides)).max_by(faces => faces.size) else return []
+  used = count_with(@pools[..index], pool.sides)
+  if used >= fallen.size { [] } else { copy fallen[used..].first_items(pool.count) }
+}
+
+// Leaves the dice of a roll's earlier throws as they lie, and throws any more that are needed.
+pub fn Dice.throw_keeping(self, earlier: [Throw]) -> Throw {
+  proved require every one in earlier {
+    every other in earlier { one.has_same_faces(other) }
+  }
+
+  claim result.dice == self and every throw in earlier { result.has_same_faces(throw) }
+  claim if any throw in earlier { throw.dice.has_same_dice(self) } { Random.below never called }
 
   var faces = List<List<Face>>()
-  for index, pool in other.pools {
-    invariant faces.size == index
-    invariant every sides: Sides {
-      showing(other.pools, faces, sides, index)
-          .is_prefix_of(showing(@dice.pools, @faces, sides, @faces.size))
-        and showing(other.pools, faces, sides, index).size
-          == number_with(other.pools[..index], sides)
-    }
-
-    used = count_with(other.pools[..index], pool.sides)
-    lying = @faces_with(pool.sides)
-    faces.push(lying[used..used + pool.count])
+  for index, pool in @pools {
+    var shown = @staying(index, earlier)
+    while shown.size < pool.count { shown.push(pool.throw_one()) }
+    faces.push(shown)
   }
 
-  prove every sides: Sides {
-    showing(@dice.pools, @faces, sides, @faces.size).size == number_with(@dice.pools, sides)
-  } by {
-    one_face_each(self, sides, @faces.size)
-  }
-
-  Throw { dice: other, faces }
+  Throw { dice: self, faces }
 }
 
 proof fn one_face_each(throw: Throw, sides: Int, end: Size) {

@@ -55,5 +55,5 @@ test "the same handful can be read another way" {
   thrown = Throw { dice: parse("d6+d8+d6"), faces: [[2], [7], [5]] }
   other = parse("d8-2d6kh1+1")
   expect other.is_same_handful(thrown.dice)
-  expect thrown.read_as(other).working() == "[7] - [(2) 5] + 1"
+  expect other.throw_keeping([thrown]).working() == "[7] - [(2) 5] + 1"
 }

@@ -1,6 +1,5 @@
 // Writes a journal as Markdown: the story, the counters and the list of every roll.
 import ./journal { Journal }
-import ./rolls { Roll }
 import ./story { RollId }
 
 pub fn markdown(tale: Journal) -> Text {
@@ -41,22 +40,24 @@ fn paragraph(tale: Journal, start: Size, end: Size) -> Text {
 fn roll_lines(tale: Journal) -> List<Text> {
   // **The whole list.** Every roll has its own line, in order, which says if it's been deleted.
   claim result.size == tale.rolls.size
-  claim every id, roll in tale.rolls {
-    result[id] == roll_line(id, roll, tale.editor.story.has_roll(id))
+  claim every id in 0..tale.rolls.size {
+    result[id] == roll_line(tale, id, tale.editor.story.has_roll(id))
   }
 
   present = tale.editor.story.present_rolls()
-  List.filled_by(tale.rolls.size, id => roll_line(id, tale.rolls[id], present.has(id)))
+  List.filled_by(tale.rolls.size, id => roll_line(tale, id, present.has(id)))
 }
 
-fn roll_line(id: RollId, roll: Roll, is_present: Bool) -> Text {
+fn roll_line(tale: Journal, id: RollId, is_present: Bool) -> Text {
+  spec listed = tale.rolls[id]
   claim result.starts_with(
-    "{id + 1}. {escaped(roll.source().text())} → **{escaped(roll.result())}**"
+    "{id + 1}. {escaped(listed.source().text())} → **{escaped(listed.result())}**"
   )
-  claim is_present or result.ends_with("*{escaped(roll.deletion_note())}*")
+  claim is_present or result.ends_with("*{escaped(listed.deletion_note())}*")
 
+  roll = tale.rolls[id]
   var line = "{id + 1}. {escaped(roll.source().text())} → **{escaped(roll.result())}**"
-  working = roll.working()
+  working = roll.working(tale.rolls)
   if not working.is_empty() { line.add(" — {escaped(working)}") }
   if not is_present { line.add(" — *{escaped(roll.deletion_note())}*") }
   line

@@ -1,14 +1,16 @@
 // The journal: a story, the list of every roll, and the state of the decks.
 //
 // A roll that has left the story is *waiting*. Asking for the same dice or table brings it back,
-// and chance is only consulted when nothing is waiting.
+// and other dice in its place, after its words, correct it. A roll and its corrections are
+// *readings* of one set of dice, and wait as one. Chance is only consulted for what hasn't fallen.
 import json { Json }
 import ./counters { Counter }
 import ./decks { Decks }
+import ./dice { Throw }
 import ./draws
 import ./editor { Command, Editor }
 import ./expressions
-import ./retyping { Candidate, Fit, Spot }
+import ./retyping { Candidate, Fit, Offer, Spot }
 import ./rolls { Outcome, Roll, Source }
 import ./story { Place, RollId, Story }
 import ./tables { Tables }
@@ -25,13 +27,18 @@ pub type Journal {
   }
   // Each roll is in the story, or has a gap there to come back from.
   claim every id in 0..@rolls.size { story.has_place(@editor.story.places, id) }
-  // A new reading names the roll that threw its dice, and has their faces.
+  // A new reading names the roll that threw its first dice.
   claim every roll in @rolls {
     if roll.same_dice_as is some(id) {
-      @rolls.get(id) is some(first)
-        and first.same_dice_as is none
-        and first.source().is_like(roll.source())
-        and roll.outcome.fell_like(first.outcome)
+      @rolls.get(id) is some(first) and first.same_dice_as is none
+    }
+  }
+  // **A die falls once.** It shows the same face in every reading of its roll that has it.
+  claim every id, roll in @rolls {
+    every other_id, other in @rolls {
+      if (roll.same_dice_as else id) == (other.same_dice_as else other_id) {
+        roll.outcome.fell_like(other.outcome)
+      }
     }
   }
 
@@ -49,16 +56,21 @@ pub fn Journal.write(edit self, command: Command) uses nothing {
   @editor.run(command)
 }
 
-// The roll that consulted chance for this one's result.
-fn Journal.origin(self, id: RollId) -> RollId { @rolls[id].same_dice_as else id }
+// The first reading of this roll.
+pub fn Journal.origin(self, id: RollId) -> RollId { @rolls[id].same_dice_as else id }
 
 spec fn Journal.thrown_by(self, id: RollId) -> RollId { @rolls.get(id)?.same_dice_as else id }
 
-// Rolling `source` would be a second try at this roll, and no reading of its dice is in the story.
-spec fn Journal.is_waiting(self, id: RollId, source: Source) -> Bool {
-  id < @rolls.size and @rolls[id].source().is_like(source) and every place in @editor.story.places {
+// No reading of this roll is in the story.
+spec fn Journal.is_deleted(self, id: RollId) -> Bool {
+  id < @rolls.size and every place in @editor.story.places {
     not place.is_present or @thrown_by(place.roll) != @thrown_by(id)
   }
+}
+
+// Rolling `source` would be a second try at this roll.
+spec fn Journal.is_waiting(self, id: RollId, source: Source) -> Bool {
+  @is_deleted(id) and @rolls[id].source().is_like(source)
 }
 
 spec fn Journal.has_waiting(self, source: Source) -> Bool {
@@ -80,67 +92,51 @@ spec fn Journal.waits_here(self, gap: Place, request: Request) -> Bool {
   @waits_at(gap, request.source) and request.from <= gap.at <= request.to
 }
 
-// The gaps of the waiting rolls that this source would be a second try at. Dice that have been read
-// in several ways have a gap for each, and wait only at the newest.
-fn Journal.gaps_for(self, source: Source) -> List<Place> {
-  claim result == @editor.story.places.filter(place => @waits_at(place, source))
-  claim if @has_waiting(source) { not result.is_empty() }
+// A deleted roll has a gap for each of its readings, and waits only at the newest.
+data Waiting { gap: Place, readings: List<Place> }
 
+// These are in the order of the story.
+fn Journal.all_waiting(self) -> List<Waiting> {
   places = @editor.story.places
-  var in_story = List.filled(@rolls.size, false), newest = List<Size>.filled(@rolls.size, 0)
-  for index, place in places {
-    invariant in_story.size == @rolls.size and newest.size == @rolls.size
-    invariant every seen in places[..index] {
-      seen.roll < @rolls.size
-        and @thrown_by(seen.roll) < @rolls.size
-        and seen.deletion <= newest[@thrown_by(seen.roll)]
-        and (in_story[@thrown_by(seen.roll)] or not seen.is_present)
-    }
+  var by_origin = List.filled(@rolls.size, List<Place>())
+  for place in places { by_origin[@origin(place.roll)].push(place) }
 
-    invariant every id in 0..@rolls.size {
-      not in_story[id]
-        or any seen in places[..index] { @thrown_by(seen.roll) == id and seen.is_present }
-    }
-
-    invariant every id in 0..@rolls.size {
-      newest[id] == 0 or any seen in places[..index] {
-        @thrown_by(seen.roll) == id and seen.deletion == newest[id]
-      }
-    }
-
-    first = @origin(place.roll)
-    if place.is_present { in_story[first] = true }
-    newest[first] = max(newest[first], place.deletion)
-  }
-
-  prove every id in 0..@rolls.size {
-    if @is_waiting(id, source) {
-      any gap in places { @waits_at(gap, source) }
-    }
-  } by {
-    prove @thrown_by(id) < @rolls.size
-    prove any gap in places {
-      @thrown_by(gap.roll) == @thrown_by(id) and gap.deletion == newest[@thrown_by(id)]
-    }
-
-    if places.first_where(
-      gap => @thrown_by(gap.roll) == @thrown_by(id) and gap.deletion == newest[@thrown_by(id)]
-    ) is some(gap) {
-      prove @rolls[@thrown_by(id)].source().is_like(@rolls[id].source())
-      prove @rolls[@thrown_by(id)].source().is_like(@rolls[gap.roll].source())
-      prove @waits_at(gap, source)
-    }
-  }
-
-  places.filter(place => {
-    first = @origin(place.roll)
-    not in_story[first]
-      and place.deletion == newest[first]
-      and @rolls[place.roll].source().is_repeated_by(source)
-  })
+  places
+    .filter(gap => {
+      by_origin[@origin(gap.roll)].all(
+        other => not other.is_present and other.deletion <= gap.deletion
+      )
+    })
+    .map(gap => Waiting { gap, readings: by_origin[@origin(gap.roll)] })
 }
 
-// The roll that this request would bring back.
+fn Journal.spot(self, request: Request) -> Spot {
+  Spot.new(@editor.story, request.from, request.to)
+}
+
+// The waiting rolls that this request could bring back or correct.
+fn Journal.offers(self, request: Request, waiting: [Waiting]) -> List<Offer> {
+  if waiting.is_empty() { return [] }
+
+  spot = @spot(request)
+  waiting.map(each => @offer(each, request.source, spot)).filter(offer => offer.is_open())
+}
+
+fn Journal.offer(self, waiting: Waiting, source: Source, spot: Spot) -> Offer {
+  Waiting { gap, readings } = waiting
+  has_own_words = readings.any(each => spot.follows_words(@rolls[each.roll].lead_in, each.words))
+  Offer {
+    gap,
+    is_repeated: readings.any(each => @rolls[each.roll].source().is_repeated_by(source)),
+    has_own_words,
+    is_corrected: has_own_words
+      and spot.is_at(gap)
+      and readings.any(each => @rolls[each.roll].source().shares_a_die(source)),
+    changes_dice: not @rolls[gap.roll].source().is_repeated_by(source),
+  }
+}
+
+// The roll that this request would bring back or correct, as it last stood in the story.
 pub fn Journal.waiting_roll(self, request: Request) -> RollId? {
   claim if result is some(id) { @is_waiting(id, request.source) }
   claim if @has_waiting(request.source) { result is not none }
@@ -166,10 +162,10 @@ pub fn Journal.waiting_roll(self, request: Request) -> RollId? {
     }
   }
 
-  gaps = @gaps_for(request.source)
+  gaps = retyping.shortlist(@offers(request, @all_waiting())).map(offer => offer.gap)
   if gaps.size <= 1 { return gaps.first()?.roll }
 
-  spot = Spot.new(@editor.story, request.from, request.to)
+  spot = @spot(request)
   fitting = gaps.filter(gap => spot.fit(@rolls[gap.roll].lead_in, gap.words) != :other_words)
   candidates = gaps.map(gap => Candidate {
     roll: gap.roll,
@@ -183,20 +179,50 @@ pub fn Journal.waiting_roll(self, request: Request) -> RollId? {
   retyping.choose(candidates)
 }
 
-// What to roll when `last` is at the cursor. If the same dice or table have been typed several
-// times where deleted rolls stood, then starting from the last would give it the first one's
-// result.
+// The expressions that may have to be rolled before `last`, and the gaps that they were typed at.
+// Each corrects a roll's dice, or could take a roll from `last` or from a later rival.
+fn Journal.rivals(self, last: Request) -> (List<Request>, List<Place>) {
+  waiting = @all_waiting()
+  offers = @offers(last, waiting)
+  if offers.is_empty() { return ([], []) }
+
+  offered = Set.of(offers.map(offer => offer.gap.roll))
+  var retyped = List<Request>(), contested = Set<RollId>()
+  for typed in reverse expressions.before_cursor(@editor.story, last.to) {
+    request = Request {
+      source: typed.meaning.source() else continue,
+      from: typed.from,
+      to: typed.to,
+    }
+
+    there = waiting.filter(each => each.gap.is_retyped_by(typed.from, typed.to))
+    choices = @offers(request, there)
+    wanted = choices.map(offer => offer.gap.roll)
+    corrects = retyping.shortlist(choices).any(offer => offer.is_corrected and offer.changes_dice)
+    if corrects or wanted.any(id => offered.has(id) or contested.has(id)) {
+      retyped.push(request)
+      contested.extend(wanted)
+    }
+  }
+
+  (retyped.reversed(), waiting.map(each => each.gap).filter(gap => contested.has(gap.roll)))
+}
+
+// Other dice that were left in front of a result are only mentioned, if `last` alone has the exact
+// lead-in of the roll that's next.
+fn Journal.is_mention(self, earlier: Request, last: Request, next: RollId) -> Bool {
+  not earlier.source.is_repeated_by(last.source)
+    and @editor.story.text[earlier.to..last.to].has(story.roll_mark)
+    and @words_before(last.from) == @rolls[next].lead_in
+    and @words_before(earlier.from) != @rolls[next].lead_in
+}
+
+// What to roll when `last` is at the cursor. If several expressions have been typed where deleted
+// rolls stood, then starting from the last could give it the first one's result.
 pub fn Journal.first_to_roll(self, last: Request) -> Request {
-  gaps = @gaps_for(last.source)
-  if gaps.is_empty() or @editor.cursor < last.to { return last }
+  if @editor.cursor < last.to { return last }
 
-  retyped = expressions.before_cursor(@editor.story, last.to).filter_map(typed => {
-    request = Request { source: try typed.meaning.source(), from: typed.from, to: typed.to }
-    is_retyped = gaps.any(gap => gap.is_retyped_by(typed.from, typed.to))
-    if is_retyped and request.source.is_repeated_by(last.source) { some(request) } else { none }
-  })
-
-  waiting = gaps.filter(gap => retyped.any(request => gap.is_retyped_by(request.from, request.to)))
+  (retyped, waiting) = @rivals(last)
   next = waiting.first() else return last
 
   // Tab has already passed over what's in front of a result of this kind, whatever its words.
@@ -207,8 +233,8 @@ pub fn Journal.first_to_roll(self, last: Request) -> Request {
   })?.at else 0
 
   fits = retyped.map(request => {
-    if request.from < passed { return Fit.other_words }
-    spot = Spot.new(@editor.story, request.from, request.to)
+    if request.from < passed or @is_mention(request, last, next.roll) { return Fit.other_words }
+    spot = @spot(request)
     if spot.fit(@rolls[next.roll].lead_in, next.words) == :same_words { return Fit.same_as_next }
     waiting.map(gap => spot.fit(@rolls[gap.roll].lead_in, gap.words)).min_by(fit => Int(fit))
       else panic("a roll is waiting")
@@ -280,9 +306,8 @@ pub fn Journal.roll(edit self, request: Request, known: Tables) -> RollId {
       @rolls.push(Roll { outcome: consult_chance(request.source, known, edit @decks), lead_in })
     some(waiting) if @reading(waiting, request.source) is some(listed) => id = listed
     some(waiting) => {
-      first = @origin(waiting)
-      outcome = read_again(@rolls[first], request.source)
-      @rolls.push(Roll { outcome, lead_in, same_dice_as: first })
+      outcome = @read_again(waiting, request.source)
+      @rolls.push(Roll { outcome, lead_in, same_dice_as: @origin(waiting) })
     }
   }
 
@@ -297,13 +322,20 @@ fn consult_chance(source: Source, known: Tables, edit piles: Decks) -> Outcome {
   }
 }
 
-fn read_again(roll: Roll, source: Source) -> Outcome {
-  proved require roll.source().is_like(source)
+// How the dice lay in each reading of this roll.
+pub fn Journal.throws_of(self, id: RollId) -> List<Throw> {
+  var throws = List<Throw>()
+  for other, roll in @rolls {
+    if @origin(other) == @origin(id) and roll.outcome is :throw(throw) { throws.push(throw) }
+  }
 
-  if roll.outcome is :throw(throw) and source is :dice(rolled) {
-    :throw(throw.read_as(rolled))
-  } else {
-    roll.outcome
+  throws
+}
+
+fn Journal.read_again(self, id: RollId, source: Source) -> Outcome {
+  match source {
+    :dice(rolled) => :throw(rolled.throw_keeping(@throws_of(id)))
+    :table(_) => @rolls[id].outcome
   }
 }
 
@@ -345,12 +377,14 @@ pub fn Journal.from_json(source: [u8]) -> Journal uses nothing {
   saved = json.decode_saved<Saved>(source)
   if not saved.story.is_sound(saved.rolls.size) { fail Inconsistent {} }
   for roll in saved.rolls {
-    first = saved.rolls.get(roll.same_dice_as else continue) else fail Inconsistent {}
-    if first.same_dice_as is not none or not first.source().is_repeated_by(roll.source()) {
-      fail Inconsistent {}
+    origin = roll.same_dice_as else continue
+    first = saved.rolls.get(origin) else fail Inconsistent {}
+    if first.same_dice_as is not none { fail Inconsistent {} }
+    for id, other in saved.rolls {
+      if (other.same_dice_as else id) == origin and not roll.outcome.agrees_with(other.outcome) {
+        fail Inconsistent {}
+      }
     }
-
-    if roll.outcome != read_again(first, roll.source()) { fail Inconsistent {} }
   }
 
   Journal { editor: Editor.new(saved.story), rolls: saved.rolls, decks: saved.decks }

@@ -63,18 +63,18 @@ test "correcting a bonus keeps the die, and lists both readings" {
   journal.write(:delete(:left))
   _ = journal.type_and_roll("d20+4>=15")
   expect journal.rolls.map(roll => roll.result()) == ["14", "15 (success)"]
-  expect journal.rolls[1].working() == "[11] + 4, with the dice of roll 1"
+  expect journal.rolls[1].working(journal.rolls) == "[11] + 4, with the dice of roll 1"
   expect journal.rolls[0].lead_in == "Mira swings:"
 
   // That die is in the story, so it isn't used a second time.
   expect journal.type_and_roll("d20+3") == 2 and Random.below.calls.size == 2
 }
 
-test "other dice are a new roll" {
+test "dice of another kind are a new roll" {
   var journal = Journal.new()
   _ = journal.type_and_roll("d6")
   journal.write(:delete(:left))
-  expect journal.type_and_roll(each("2d6", "d8", "@card")) == 1
+  expect journal.type_and_roll(each("d8", "@card")) == 1
   expect journal.rolls[1].same_dice_as is none
 }
 
@@ -142,10 +142,21 @@ test "a file in which a corrected roll has other faces is refused" {
   Random.below.answer_next(2)
   _ = journal.type_and_roll("d6")
   journal.write(:delete(:left))
-  _ = journal.type_and_roll("d6+1")
+  _ = journal.type_and_roll(each("d6+1", "2d6", "d4+d6"))
   saved = journal.to_json()
   (front, some(back)) = saved.cut_text("[[3]]") else panic("it has the faces")
   expect Journal.from_json("{front}[[6]]{back}") fails Inconsistent {}
+}
+
+test "so is one in which two corrections differ on a die that was added" {
+  var journal = Journal.new()
+  for answer in [0, 2] { Random.below.answer_next(answer) }
+  for typed in ["d6", "d6+d4", "d4"] {
+    _ = journal.type_and_roll(typed)
+    journal.write(:delete(:left))
+  }
+
+  expect Journal.from_json(journal.to_json().replace("[[3]]", "[[4]]")) fails Inconsistent {}
 }
 
 const earlier_journal: [u8] = embed "earlier_journal.json"

@@ -5,6 +5,7 @@ import ./app { App }
 import ./decks { Decks }
 import ./dice { Dice, Target }
 import ./odds { Chance, Odds }
+import ./preview { Correction }
 import ./styles
 import ./tables { Table }
 
@@ -21,6 +22,9 @@ pub fn show(state: App, height: Size) {
       what = if roll.source() == source { "roll" } else { "the dice of roll" }
       ui.text("Tab brings back {what} {id + 1}, which was deleted:")
       ui.text("{roll.source().text()} → {roll.result()}", style: styles.result)
+    })
+    :correct(correction) => panel("{correction.dice.text()}: a correction", height, () => {
+      ui.text(correction_words(correction))
     })
     :complete(_, names) => panel("Tables", height, () => {
       ui.text(names.map(name => "@{name}").join("  "), style: styles.accent)
@@ -51,6 +55,21 @@ fn labeled(label: Str, width: Size, text: Str) {
     [Run { text: "{label.pad_end(width)}  ", style: styles.accent }, Run { text }],
     wraps: false,
   )
+}
+
+fn correction_words(correction: Correction) -> Text {
+  var kept = List<Text>(), thrown = List<Text>()
+  for index, pool in correction.dice.pools {
+    faces = correction.staying[index].map(face => "{face}")
+    if faces.size > 0 {
+      kept.push("{dice.name(faces.size, pool.sides)} [{faces.join(" ")}]")
+    }
+
+    if faces.size < pool.count { thrown.push(dice.name(pool.count - faces.size, pool.sides)) }
+  }
+
+  further = if thrown.is_empty() { "nothing" } else { thrown.join(", ") }
+  "Tab keeps {kept.join(", ")} from roll {correction.roll + 1}, and throws {further}."
 }
 
 fn dice_odds(rolled: Dice, counted: Odds, height: Size) {

@@ -1,6 +1,6 @@
 // What the roll key would do where the cursor is. The screen shows this and the key acts on it, so
 // the two can't disagree.
-import ./dice { Dice }
+import ./dice { Dice, Face }
 import ./expressions { Expression }
 import ./journal { Journal, Request }
 import ./odds { Odds }
@@ -8,11 +8,15 @@ import ./rolls { Source }
 import ./story { RollId }
 import ./tables { Tables }
 
+// A deleted roll that gets other dice. `staying` has the faces that each of their pools takes over.
+pub data Correction { roll: RollId, dice: Dice, staying: List<List<Face>> }
+
 pub type Prospect =
   | throw(Dice, Odds)
   | draw(Text)
   // There are no odds to show for a result that's already known.
   | bring_back(Source, RollId)
+  | correct(Correction)
   // What's been typed of a table's name, and the names that start with it.
   | complete(Text, List<Text>)
   | refuse(Text)
@@ -34,7 +38,11 @@ pub fn at_cursor(tale: Journal, known: Tables, table_problem: Text?, last: Previ
 
   first = tale.first_to_roll(Request { source, from, to })
   if tale.waiting_roll(first) is some(id) {
-    return Preview { from: first.from, to: first.to, prospect: :bring_back(first.source, id) }
+    return Preview {
+      from: first.from,
+      to: first.to,
+      prospect: waiting_prospect(tale, id, first.source),
+    }
   }
 
   prospect = match source {
@@ -43,6 +51,16 @@ pub fn at_cursor(tale: Journal, known: Tables, table_problem: Text?, last: Previ
   }
 
   Preview { from, to, prospect }
+}
+
+fn waiting_prospect(tale: Journal, id: RollId, source: Source) -> Prospect {
+  if source is :dice(rolled) and not tale.rolls[id].source().is_repeated_by(source) {
+    earlier = tale.throws_of(id)
+    staying = List.filled_by(rolled.pools.size, index => rolled.staying(index, earlier))
+    return :correct(Correction { roll: tale.origin(id), dice: rolled, staying })
+  }
+
+  :bring_back(source, id)
 }
 
 fn dice_prospect(rolled: Dice, last: Preview?) -> Prospect {

@@ -32,9 +32,7 @@ pub fn page(tale: Journal, totals: [Counter]) {
   ui.row(height: :fill, () => {
     ui.panel("Every roll", width: :weighted(2), padding: (1, 0), () => {
       if tale.rolls.is_empty() { ui.text("Nothing has been rolled yet.") }
-      ui.scroll_list("rolls", tale.rolls.size, follows_end: true, id => {
-        full_entry(id, tale.rolls[id], tale.editor.story.has_roll(id))
-      })
+      ui.scroll_list("rolls", tale.rolls.size, follows_end: true, id => full_entry(tale, id))
     })
 
     if not totals.is_empty() {
@@ -67,11 +65,13 @@ fn brief_entry(id: RollId, roll: Roll, is_present: Bool) {
   ui.styled_text([number_run(id), result_run(roll, is_present), source], wraps: false)
 }
 
-fn full_entry(id: RollId, roll: Roll, is_present: Bool) {
+fn full_entry(tale: Journal, id: RollId) {
+  roll = tale.rolls[id]
+  is_present = tale.editor.story.has_roll(id)
   source = Run { text: "{roll.source().text()} → " }
   ui.styled_text([number_run(id), source, result_run(roll, is_present)])
   ui.column(padding: (3, 0), () => {
-    working = roll.working()
+    working = roll.working(tale.rolls)
     if not working.is_empty() { ui.text(working, style: styles.muted) }
     if not is_present { ui.text(roll.deletion_note(), style: Style { italic: true }) }
   })

@@ -6,6 +6,33 @@ import unicode
 import ./expressions
 import ./story { Place, RollId, Story, roll_mark }
 
+// How an expression compares with a waiting roll.
+pub data Offer {
+  gap: Place,
+  // The expression has the same dice or table as one of the roll's readings.
+  is_repeated: Bool,
+  // It comes after the same words as one of them.
+  has_own_words: Bool,
+  // It has those words, is where the roll last stood, and shares a kind of die with it.
+  is_corrected: Bool,
+  // Its dice aren't those that the roll last had.
+  changes_dice: Bool,
+}
+
+// Returns whether the expression may bring the roll back or correct it.
+pub fn Offer.is_open(self) -> Bool { @is_repeated or @is_corrected }
+
+// The offers that come before the rest. A roll whose dice are being corrected gives way only to one
+// of the very same dice that also stood there after those words.
+pub fn shortlist(take offers: List<Offer>) -> List<Offer> {
+  if offers.any(offer => offer.is_corrected and offer.changes_dice) {
+    same_dice = offers.filter(offer => offer.is_corrected and offer.is_repeated)
+    return if same_dice.is_empty() { offers.filter(offer => offer.is_corrected) } else { same_dice }
+  }
+
+  offers
+}
+
 // Where a deleted roll's gap is, as seen from the expression. Typing pushes a gap along, so one
 // that was here is further on if more was typed after the expression.
 pub type Closeness = here | pushed_along | same_paragraph | elsewhere
@@ -69,6 +96,8 @@ pub fn Spot.closeness(self, gap: Place) -> Closeness {
   if @paragraph.0 <= gap.at <= @paragraph.1 { :same_paragraph } else { :elsewhere }
 }
 
+pub fn Spot.is_at(self, gap: Place) -> Bool { @closeness(gap) is :here | :pushed_along }
+
 fn Spot.has_words(self, words: Str) -> Bool { words == @words or words == @own_words }
 
 pub fn Spot.missed_cues(self, when_rolled: Str, when_deleted: Str) -> Size {
@@ -84,6 +113,11 @@ pub type Fit = same_as_next | same_words | same_clause | other_words
 pub fn Spot.fit(self, when_rolled: Str, when_deleted: Str) -> Fit {
   if @has_words(when_deleted) { return :same_words }
   if @missed_cues(when_rolled, when_deleted) < @cues.size { :same_clause } else { :other_words }
+}
+
+// Returns whether the expression comes after the same words as a roll did, even if that's none.
+pub fn Spot.follows_words(self, when_rolled: Str, when_deleted: Str) -> Bool {
+  @has_words(when_rolled) or @fit(when_rolled, when_deleted) != :other_words
 }
 
 // Which of several retyped expressions to roll first, given each one's best fit with a waiting

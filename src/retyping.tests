@@ -24,6 +24,7 @@ fn roll_at_cursor(edit tale: Journal) {
   match prospect {
     :throw(rolled, _) => roll(edit tale, Request { source: :dice(rolled), from, to })
     :bring_back(source, _) => roll(edit tale, Request { source, from, to })
+    :correct(correction) => roll(edit tale, Request { source: :dice(correction.dice), from, to })
     else => panic("these tests roll dice")
   }
 }
@@ -214,6 +215,80 @@ test "a sentence that's deleted in two goes still comes back in order" {
 
 test "a word isn't taken for the end of a longer one" {
   expect retyped("she d100\t he d100\t", "He d100\t") == "He 20"
+}
+
+test "other dice correct a roll only in its place, after its words" {
+  (keys, face) = each(
+    ("Mira d100\t<d100+d4\t", 10),
+    ("Mira d100\t<<<<<<Now, MIRA d100+d4 hits\t", 10),
+    ("d100\t<d100+d4\t", 10),
+    ("Mira d100\t<Bram d100+d4\t", 20),
+    ("Mira d100\t<\nd100+d4\t", 20),
+    ("d100\t<Mira d100+d4\t", 20),
+  )
+  var tale = Journal.new()
+  _ = press(edit tale, keys)
+  expect faces(tale) == [face]
+}
+
+test "the same words somewhere else correct nothing" {
+  var tale = Journal.new()
+  _ = press(edit tale, each("\n", ". ") + "Mira d100\t<")
+  tale.write(:move(:story_start))
+  _ = press(edit tale, "Mira d100+d4\t")
+  expect faces(tale) == [20]
+}
+
+test "a correction comes before another roll, unless that has the same dice, place and words" {
+  (other, face) = each(("Bram", 20), ("Mira", 10))
+  var tale = Journal.new()
+  _ = press(edit tale, ". {other} d100+d4\t")
+  tale.write(:move(:story_start))
+  _ = press(edit tale, "Mira d100\t")
+  delete_all(edit tale)
+  _ = press(edit tale, "Mira d100+d4\t")
+  expect faces(tale) == [face]
+}
+
+test "a roll and its correction wait as one, for the dice of either" {
+  var tale = Journal.new()
+  _ = press(edit tale, "Mira d100\t<d100+d4\t<")
+  _ = press(edit tale, each("Bram d100\t Pell d100+d4\t", "Bram d100+d4\t Pell d100\t"))
+  expect faces(tale) == [10, 20]
+}
+
+test "Tab goes back to a correction, before a later expression can take its die" {
+  (keys, expected) = each(
+    ("Mira d100\t^+d4 and Bram d100\t\t", [10, 20]),
+    ("d100\t, d100\t<<<<d100+d4, d100+d6\t\t", [10, 20]),
+    ("Mira d100\t<<<<<<Pell d100+d4 Mira d100+d4\t\t", [20, 10]),
+  )
+  var tale = Journal.new()
+  _ = press(edit tale, keys)
+  expect faces(tale) == expected
+}
+
+test "repeated words don't put a sentence's corrections out of order" {
+  axe = "and the goblin by the door swings his rusty axe for"
+  (first, second) = each(
+    ("A d100\t/d20\t A d100+d6\t/d20\t", "A d100+d8/d20+d8 A d100+d6+d8/d20+d8"),
+    ("A d100+d6\t/d100\t A d100\t/d100\t", "A d100+d6+d8/d100+d8 A d100+d8/d100+d8"),
+    ("{axe} d100+d4 d100 {axe} d100+d4\t\t\t", "{axe} d100+d4 d100 {axe} d100+d4 d100+d4"),
+  )
+  var tale = Journal.new()
+  _ = press(edit tale, first)
+  before = faces(tale)
+  delete_all(edit tale)
+  _ = press(edit tale, second + "\t".repeat(4))
+  expect faces(tale).first_items(before.size) == before
+}
+
+test "other dice that a retyped sentence only mentions correct nothing" {
+  keys = each("2d6 each: d6\t, d6+d4\t", "2d6 each: d20\t, d6\t, d6\t")
+  var tale = Journal.new()
+  first = press(edit tale, keys)
+  delete_all(edit tale)
+  expect press(edit tale, keys) == first
 }
 
 // The first die of each roll in the story, in order.
@@ -468,4 +543,27 @@ test "whatever dice are added or taken away, none that has fallen is thrown agai
 
     tray.roll(edit tale, handful)
   }
+}
+
+data Retold { lead: Lead, handful: Handful, gains_a_die: Bool }
+type Sentence = List<Retold> where it.size <= 5
+
+test "a sentence can be retyped with more dice in any of its rolls, and then rolled" (
+  sentence: Sentence,
+) {
+  var tale = Journal.new()
+  for part in sentence {
+    _ = press(edit tale, "{part.lead.words}{written(part.handful)}\t")
+  }
+
+  (before, thrown) = (faces(tale), Random.below.calls.size)
+  while not tale.editor.story.text.is_empty() { tale.write(:delete(:left)) }
+  for part in sentence {
+    _ = press(edit tale, "{part.lead.words}{written(part.handful)}")
+    if part.gains_a_die { _ = press(edit tale, "+d8") }
+  }
+
+  _ = press(edit tale, "\t".repeat(sentence.size))
+  expect faces(tale) == before
+  expect Random.below.calls.size == thrown + sentence.count(part => part.gains_a_die)
 }

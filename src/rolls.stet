@@ -13,8 +13,8 @@ pub data Roll {
   outcome: Outcome,
   // The words before it when it was rolled, which say what a deleted roll was for.
   lead_in: Text,
-  // If this only reads an earlier throw another way, as with a corrected bonus, the roll that threw
-  // the dice.
+  // If this is a new reading of an earlier roll, with its bonus or its dice corrected, the roll
+  // that threw the first of those dice.
   same_dice_as: RollId? = none,
 }
 
@@ -48,13 +48,24 @@ pub fn Source.is_repeated_by(self, other: Source) -> Bool {
   self == other
 }
 
-// It's the same phrase from a table, or the same faces, however they're read.
+pub fn Source.shares_a_die(self, other: Source) -> Bool {
+  self is :dice(ours) and other is :dice(theirs) and ours.shares_a_kind(theirs)
+}
+
+// It's the same phrase from a table, or the dice that both have show the same faces.
 pub spec fn Outcome.fell_like(self, other: Outcome) -> Bool {
   if self is :throw(ours) and other is :throw(theirs) {
     ours.has_same_faces(theirs)
   } else {
     self == other
   }
+}
+
+pub fn Outcome.agrees_with(self, other: Outcome) -> Bool {
+  claim if result { @fell_like(other) }
+
+  if self is :throw(ours) and other is :throw(theirs) { return ours.agrees_with(theirs) }
+  self == other
 }
 
 pub fn Roll.source(self) -> Source {
@@ -72,17 +83,19 @@ pub fn Roll.result(self) -> Text {
   }
 }
 
-// How the result came about. It's empty if there's nothing to add to the result.
-pub fn Roll.working(self) -> Text {
+// How the result came about. It's empty if there's nothing to add to the result. `listed` is
+// the list that this roll is in.
+pub fn Roll.working(self, listed: [Roll]) -> Text {
   working = match @outcome {
     :throw(throw) => throw.working()
     :draw(draw) => draw.working()
   }
 
-  if @same_dice_as is some(first) {
+  first = @same_dice_as else return working
+  if listed[first].source().is_repeated_by(@source()) {
     "{working}, with the dice of roll {first + 1}"
   } else {
-    working
+    "{working}, correcting roll {first + 1}"
   }
 }
 

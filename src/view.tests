@@ -126,6 +126,17 @@ test "dice that are left off go to nobody else, and return in order" {
   expect players.story() == "Damage 14\nBram falls 4" and Random.below.calls.size == 5
 }
 
+test "the panel says which dice a correction keeps, and which it throws" {
+  (typed, shown) = each(
+    ("4d6+d8+d4", "Tab keeps 2d6 [5 2], d8 [7] from roll 1, and throws 2d6, d4."),
+    ("d6+2d6kh1", "Tab keeps d6 [5], d6 [2] from roll 1, and throws d6."),
+    ("d6", "Tab keeps d6 [5] from roll 1, and throws nothing."),
+  )
+  var players = Players.new()
+  load_dice([5, 2, 7])
+  expect players.press("Damage 2d6+d8\t{backspace}{typed}").contains(shown)
+}
+
 test "dice of another kind correct nothing" {
   var players = Players.new()
   load_dice([2, 7])
