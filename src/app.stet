@@ -72,7 +72,7 @@ pub fn App.press_roll_key(edit self) {
     :throw(rolled, _) => @roll(Request { source: :dice(rolled), from, to })
     :draw(name) => @roll(Request { source: :table(name), from, to })
     :bring_back(source, _) => @roll(Request { source, from, to })
-    :correct(correction) => @roll(Request { source: :dice(correction.dice), from, to })
+    :correct(correction, _) => @roll(Request { source: :dice(correction.dice), from, to })
     :complete(typed, [only]) => {
       rest: Text = only[typed.size..]
       @write(:move_to(to))

@@ -1,5 +1,5 @@
 // Exact odds. Every way that the dice can fall is counted in whole numbers, with no floats.
-import ./dice { Dice, Pool, Target }
+import ./dice { Dice, Face, Pool, Target }
 
 // `ways[i]` is how many ways there are to get a total of `low + i`.
 pub data Odds { low: Int, ways: List<i128> }
@@ -65,7 +65,7 @@ pub fn of(rolled: Dice) -> Odds {
     }
 
     if pool.kept < pool.count {
-      odds = odds.plus(of_kept_dice(pool))
+      odds = odds.plus(of_kept_dice(pool, []))
       continue
     }
 
@@ -82,6 +82,13 @@ pub fn of(rolled: Dice) -> Odds {
     }
   }
 
+  odds
+}
+
+// The odds when the first dice of each pool have already fallen, and show these faces.
+pub fn given(rolled: Dice, fallen: [List<Face>]) -> Odds {
+  var odds = Odds { low: rolled.bonus, ways: [1] }
+  for index, pool in rolled.pools { odds = odds.plus(of_kept_dice(pool, fallen[index])) }
   odds
 }
 
@@ -153,25 +160,44 @@ fn Odds.plus(self, other: Odds) -> Odds {
   Odds { low: @low + other.low, ways }
 }
 
-fn of_kept_dice(pool: Pool) -> Odds {
-  var ways = ways_keeping_highest(pool)
+fn of_kept_dice(pool: Pool, fallen: [Face]) -> Odds {
+  // Keeping the lowest dice mirrors the faces and the totals. Subtracting them mirrors the totals.
+  var ways = ways_keeping_highest(pool, fallen.map(face => if pool.keeps_lowest {
+    pool.sides + 1 - face
+  } else {
+    face
+  }))
 
-  // Keeping the lowest dice mirrors the totals, and so does subtracting them.
   if pool.keeps_lowest != pool.is_subtracted { ways.reverse() }
-  Odds { low: die_of(pool).low * pool.kept, ways }
+
+  // The dice that have fallen can rule out the totals at either end.
+  first = ways.find_where(count => count > 0) else panic("dice have a total")
+  last = ways.find_last_where(count => count > 0) else panic("dice have a total")
+  Odds { low: die_of(pool).low * pool.kept + first, ways: ways[first..last + 1] }
 }
 
 // Goes through the faces from the highest down, and chooses which of the remaining dice show each.
 // The dice that are chosen first are the ones that are kept. The result starts at the lowest total.
-fn ways_keeping_highest(pool: Pool) -> List<i128> {
+fn ways_keeping_highest(pool: Pool, fallen: [Int]) -> List<i128> {
   // `ways[placed][sum]` counts the ways to give `placed` dice faces whose kept ones add up to
   // `sum`.
   var ways = List.filled(pool.count + 1, List.filled(pool.kept * pool.sides + 1, i128(0)))
   ways[0][0] = 1
   for face in reverse 1..pool.sides + 1 {
+    // A die that has fallen leaves no choice, so every way moves on by that one die.
+    for _ in 0..fallen.count(each => each == face) {
+      for placed in reverse 0..pool.count {
+        gain = if placed < pool.kept { face } else { 0 }
+        for sum in 0..=min(placed, pool.kept) * pool.sides {
+          ways[placed + 1][sum + gain] += replace(edit ways[placed][sum], 0)
+        }
+      }
+    }
+
     // In this order, a row is read before any dice with this face are added to it.
-    for placed in reverse 0..pool.count {
-      remaining = pool.count - placed
+    available = pool.count - fallen.count(each => each < face)
+    for placed in reverse 0..available {
+      remaining = available - placed
       var choices: i128 = 1
       for showing in 1..=remaining {
         choices = choices * (remaining - showing + 1) / showing

@@ -23,8 +23,11 @@ fn every_fall(pools: [Pool]) -> List<List<List<Face>>> {
 
 fn check_against_every_fall(text: Str) {
   rolled = dice.parse(text)
-  totals = every_fall(rolled.pools).map(faces => Throw { dice: rolled, faces }.total())
-  odds = of(rolled)
+  check_against_falls(of(rolled), rolled, every_fall(rolled.pools))
+}
+
+fn check_against_falls(odds: Odds, rolled: Dice, falls: [List<List<Face>>]) {
+  totals = falls.map(faces => Throw { dice: rolled, faces }.total())
   expect totals.min() == odds.low and totals.max() == odds.high()
   for index, ways in odds.ways {
     expect ways == totals.count(total => total == odds.low + index)
@@ -67,6 +70,26 @@ data SmallPool { count: u8, sides: u8, kept: u8, keeps_lowest: Bool }
 fn SmallPool.text(self) -> Text {
   count = 1 + @count % 3
   "{count}d{2 + @sides % 4}{if @keeps_lowest { "kl" } else { "kh" }}{1 + @kept % count}"
+}
+
+test "once some dice have fallen, the odds are those of the throws that begin with them" (
+  first: SmallPool,
+  second: SmallPool,
+  is_subtracted: Bool,
+  choice: u16,
+  fallen_counts: [u8; 2],
+) {
+  rolled = dice.parse("{first.text()}{if is_subtracted { "-" } else { "+" }}{second.text()}+2")
+  falls = every_fall(rolled.pools)
+  seen = falls[choice % falls.size]
+  fallen = List.filled_by(2, index => copy seen[index].first_items(fallen_counts[index] % 4))
+  possible = falls.filter(faces => every i in 0..2 { faces[i][..fallen[i].size] == fallen[i] })
+  check_against_falls(given(rolled, fallen), rolled, possible)
+}
+
+test "in a large pool that keeps every die, those that have fallen count as a bonus" {
+  expect given(dice.parse("16d100"), [[100, 7]]) == of(dice.parse("14d100+107"))
+  expect given(dice.parse("42d6"), [[1]]) == of(dice.parse("41d6+1"))
 }
 
 // Reads the words back as numbers, and checks them against the true chance.
@@ -129,5 +152,5 @@ test "pools that are too large to list match the formula for their best or worst
 
 test "counting kept dice agrees with the proved count, when all of a large pool are kept" {
   rolled = dice.parse(each("50d4", "42d6", "25d20"))
-  expect of_kept_dice(rolled.pools[0]) == of(rolled)
+  expect of_kept_dice(rolled.pools[0], []) == of(rolled)
 }

@@ -12,7 +12,8 @@ import ./tables { Table }
 pub fn show(state: App, height: Size) {
   prospect = state.preview?.prospect else return panel("Odds", height, () => hints())
   match prospect {
-    :throw(rolled, counted) => dice_odds(rolled, counted, height)
+    :throw(rolled, counted) =>
+      panel(odds_title(rolled, counted), height, () => dice_odds(counted, rolled.target))
     :draw(name) => {
       table = state.table_file.tables.by_name.get(name) else panic("a previewed table exists")
       table_odds(name, table, state.journal.decks, height)
@@ -23,8 +24,14 @@ pub fn show(state: App, height: Size) {
       ui.text("Tab brings back {what} {id + 1}, which was deleted:")
       ui.text("{roll.source().text()} → {roll.result()}", style: styles.result)
     })
-    :correct(correction) => panel("{correction.dice.text()}: a correction", height, () => {
+    :correct(correction, counted) if counted.outcomes() == 1 => panel(
+      "{correction.dice.text()}: already rolled",
+      height,
+      () => ui.text(correction_words(correction)),
+    )
+    :correct(correction, counted) => panel(odds_title(correction.dice, counted), height, () => {
       ui.text(correction_words(correction))
+      dice_odds(counted, correction.dice.target)
     })
     :complete(_, names) => panel("Tables", height, () => {
       ui.text(names.map(name => "@{name}").join("  "), style: styles.accent)
@@ -72,12 +79,13 @@ fn correction_words(correction: Correction) -> Text {
   "Tab keeps {kept.join(", ")} from roll {correction.roll + 1}, and throws {further}."
 }
 
-fn dice_odds(rolled: Dice, counted: Odds, height: Size) {
-  title = "{rolled.text()}: {counted.low} to {counted.high()}, in {counted.outcomes()} ways"
-  panel(title, height, () => {
-    ui.canvas((edit frame) => draw_chart(edit frame, counted, rolled.target))
-    ui.text(summary(counted, rolled.target), style: Style { bold: true })
-  })
+fn odds_title(rolled: Dice, counted: Odds) -> Text {
+  "{rolled.text()}: {counted.low} to {counted.high()}, in {counted.outcomes()} ways"
+}
+
+fn dice_odds(counted: Odds, target: Target?) {
+  ui.canvas((edit frame) => draw_chart(edit frame, counted, target))
+  ui.text(summary(counted, target), style: Style { bold: true })
 }
 
 fn summary(counted: Odds, target: Target?) -> Text {

@@ -16,7 +16,7 @@ pub type Prospect =
   | draw(Text)
   // There are no odds to show for a result that's already known.
   | bring_back(Source, RollId)
-  | correct(Correction)
+  | correct(Correction, Odds)
   // What's been typed of a table's name, and the names that start with it.
   | complete(Text, List<Text>)
   | refuse(Text)
@@ -25,6 +25,9 @@ pub type Prospect =
 pub type Preview { pub readonly from: Size, pub readonly to: Size, pub readonly prospect: Prospect }
   // The odds are those of these dice, even if they were kept from an earlier key.
   claim if @prospect is :throw(rolled, counted) { counted == odds.of(rolled) }
+  claim if @prospect is :correct(correction, counted) {
+    counted == odds.given(correction.dice, correction.staying)
+  }
 
 // `last` is the previous preview, whose odds are used again if the dice haven't changed.
 pub fn at_cursor(tale: Journal, known: Tables, table_problem: Text?, last: Preview?) -> Preview? {
@@ -41,7 +44,7 @@ pub fn at_cursor(tale: Journal, known: Tables, table_problem: Text?, last: Previ
     return Preview {
       from: first.from,
       to: first.to,
-      prospect: waiting_prospect(tale, id, first.source),
+      prospect: waiting_prospect(tale, id, first.source, last),
     }
   }
 
@@ -53,14 +56,22 @@ pub fn at_cursor(tale: Journal, known: Tables, table_problem: Text?, last: Previ
   Preview { from, to, prospect }
 }
 
-fn waiting_prospect(tale: Journal, id: RollId, source: Source) -> Prospect {
+fn waiting_prospect(tale: Journal, id: RollId, source: Source, last: Preview?) -> Prospect {
   if source is :dice(rolled) and not tale.rolls[id].source().is_repeated_by(source) {
     earlier = tale.throws_of(id)
     staying = List.filled_by(rolled.pools.size, index => rolled.staying(index, earlier))
-    return :correct(Correction { roll: tale.origin(id), dice: rolled, staying })
+    return correction_prospect(Correction { roll: tale.origin(id), dice: rolled, staying }, last)
   }
 
   :bring_back(source, id)
+}
+
+fn correction_prospect(correction: Correction, last: Preview?) -> Prospect {
+  if last?.prospect is some(:correct(earlier, counted)) and earlier == correction {
+    return :correct(correction, copy counted)
+  }
+
+  :correct(correction, odds.given(correction.dice, correction.staying))
 }
 
 fn dice_prospect(rolled: Dice, last: Preview?) -> Prospect {

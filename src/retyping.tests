@@ -24,7 +24,7 @@ fn roll_at_cursor(edit tale: Journal) {
   match prospect {
     :throw(rolled, _) => roll(edit tale, Request { source: :dice(rolled), from, to })
     :bring_back(source, _) => roll(edit tale, Request { source, from, to })
-    :correct(correction) => roll(edit tale, Request { source: :dice(correction.dice), from, to })
+    :correct(correction, _) => roll(edit tale, Request { source: :dice(correction.dice), from, to })
     else => panic("these tests roll dice")
   }
 }

@@ -137,6 +137,19 @@ test "the panel says which dice a correction keeps, and which it throws" {
   expect players.press("Damage 2d6+d8\t{backspace}{typed}").contains(shown)
 }
 
+test "a correction's odds allow for the dice that stay" {
+  (typed, title, shown) = each(
+    ("d20+d4+3>=21", "18 to 21, in 4 ways", "21 or more: 1/4 = 25%"),
+    ("2d20kh1", "14 to 20, in 20 ways", "Likeliest is 14: 7/10 = 70%"),
+    ("2d20kl1>14", "1 to 14, in 20 ways", "More than 14: impossible"),
+    ("d20>=12", "already rolled", "throws nothing"),
+  )
+  var players = Players.new()
+  load_dice([14, 1])
+  screen = players.press("Mira attacks d20+d6\t{backspace}{typed}")
+  expect screen.contains("{typed}: {title}") and screen.contains(shown)
+}
+
 test "dice of another kind correct nothing" {
   var players = Players.new()
   load_dice([2, 7])
@@ -218,6 +231,7 @@ test "the screen can be any size" {
   var players = Players.new((each(0, 5, 30, 250), each(0, 4, 12, 70)))
   for keys in ["2d6", " 16d100kh15>900", "\t @loot", "\t{up}{home}"] { _ = players.press(keys) }
   expect players.state.journal.rolls.size == 2
+  for keys in ["\r\r\x1b[Dd20\t", "{undo}+d4", "\t"] { _ = players.press(keys) }
 }
 
 // Returns whether a row has these words, however they're spaced.
