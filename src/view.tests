@@ -10,9 +10,11 @@ const redo = "\x19"
 const rolls_key = "\x12"
 const tables_key = "\x14"
 const export_key = "\x05"
+const aside_key = "\x0b"
 const backspace = "\x7f"
 const up = "\x1b[A"
 const home = "\x1b[H"
+const end = "\x1b[F"
 
 type Players { state: App, session: ui.Session }
 
@@ -156,6 +158,56 @@ test "dice of another kind correct nothing" {
   expect players.press("Damage d6\t{backspace}d8\t").contains("Damage 7 ")
   expect players.list()[1] == "2. d8 → **7** — [7]"
   expect players.press("\rBram falls d6").contains("Tab brings back roll 1")
+}
+
+test "the next player can set a deleted die aside, and it waits for its own words" {
+  var players = Players.new()
+  load_dice([14, 5, 9])
+  offer = players.press("Mira attacks d20+3\t{backspace}\rBram sneaks d20+1>=12")
+  expect players.press(aside_key).contains("12 or more: 1/2 = 50%")
+  expect offer.contains("the dice of roll 1") and offer.contains("Ctrl-K")
+  expect players.story() == "Mira attacks \nBram sneaks d20+1>=12" and Random.below.calls.size == 1
+  expect players.press("\t").contains("Bram sneaks 6 (failure)")
+  note = "deleted and set aside, after “Mira attacks”"
+  expect players.list()[0] == "1. d20+3 → **17** — [14] + 3 — *{note}*"
+  expect players.press(rolls_key).contains(note)
+
+  var later = Players.new()
+  expect later.press("\rPell climbs d20\t").contains("Pell climbs 9 ")
+  expect later.press("{up}{up}{end}d20+3\t").contains("Mira attacks 17 ")
+  expect later.list()[0] == "1. d20+3 → **17** — [14] + 3"
+}
+
+test "a roll can't be set aside after its own words" {
+  words = each("Mira attacks ", "")
+  var players = Players.new()
+  load_dice([14])
+  expect not players.press("{words}d20\t{undo}").contains("Ctrl-K")
+  expect players.press(aside_key)
+    .contains("Roll 1 can't be set aside, because it came after these same words.")
+  _ = players.press("\t")
+  expect players.story() == "{words}14" and players.list() == ["1. d20 → **14** — [14]"]
+}
+
+test "a card that's set aside stays dealt" {
+  var players = Players.new()
+  io.save("tale/tables.txt", "# card (deck)\nsun\nmoon")
+  _ = players.pause()
+  load_dice([1, 1])
+  expect players.press("Mira draws @card\t{backspace}\rBram draws @card").contains("Ctrl-K")
+  expect players.press(aside_key).contains("1 of 2 left")
+  _ = players.press("\t{up}{end}@card\t")
+  expect players.story() == "Mira draws sun\nBram draws moon"
+}
+
+test "undo leaves a roll set aside, until it undoes the deletion" {
+  var players = Players.new()
+  load_dice([14])
+  _ = players.press("Mira attacks d20\t{backspace}\rBram sneaks d20{aside_key}{undo.repeat(4)}")
+  expect players.story() == "Mira attacks " and players.list()[0].contains("set aside")
+  _ = players.press(undo)
+  expect players.story() == "Mira attacks 14" and players.list() == ["1. d20 → **14** — [14]"]
+  expect players.press(redo.repeat(5)).contains("Tab brings back roll 1")
 }
 
 test "Tab finishes a table's name, and then rolls it" {
@@ -366,7 +418,7 @@ const some_keys: List<Text> = [
   "\x1b[D",
   "\x1b[C",
   "\x1b[B",
-  "\x1b[F",
+  end,
   up,
   home,
   rolls_key,
