@@ -449,3 +449,48 @@ test "the README's dice can all be rolled" {
   _ = players.press("{typed}\t")
   expect players.story() == players.state.journal.rolls[0].result()
 }
+
+type Hero = mira | bram | pell
+
+table Ask | typed: Str {
+  die     | "d100"
+  bonus   | "d100+1"
+  card    | "@name"
+}
+
+data Turn { hero: Hero, ask: Ask, is_deleted: Bool, is_at_top: Bool, reopens: Bool }
+type Turns = List<Turn> where it.size <= 16
+
+// The face or the card of the roll that's just in front of the cursor.
+fn Players.just_rolled(self) -> Text {
+  tale = @state.journal
+  [_, :roll(id), _] = tale.editor.story.pieces(tale.editor.cursor - 1, tale.editor.cursor)
+    else panic("nothing was rolled")
+  if tale.rolls[id].outcome is :throw(throw) { "{throw.faces}" } else { tale.rolls[id].result() }
+}
+
+test "players who refuse all that they can get their own deleted rolls, and nobody else's" (
+  turns: Turns,
+) {
+  var players = Players.new(), owed = Map<(Hero, Bool), Text>()
+  for turn in turns {
+    _ = players.press(if turn.is_at_top { "\x1b[1;5H\r{up}" } else { "\r" })
+    _ = players.press("{turn.hero.name} tries {turn.ask.typed}{aside_key.repeat(Hero.all.size)}")
+    thrown = Random.below.calls.size
+    _ = players.press("\t")
+
+    owner = (turn.hero, turn.ask == :card)
+    if owed.swap_remove(owner) is some(own) {
+      expect players.just_rolled() == own and Random.below.calls.size == thrown
+    } else {
+      expect Random.below.calls.size == thrown + 1
+    }
+
+    if turn.is_deleted {
+      owed[owner] = players.just_rolled()
+      _ = players.press(backspace)
+    }
+
+    if turn.reopens { players.reopen() }
+  }
+}
