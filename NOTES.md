@@ -1,27 +1,12 @@
 # Notes
 
 ## Open questions about the spec
-- **What counts as retyping a roll?** Taken strictly: a roll that's deleted or undone waits, with no
-  time limit, and the next roll of the same dice or table anywhere in the story brings it back. So if
-  Mira's d20 is deleted and Bram rolls one before hers is retyped, he gets her die and she gets a new
-  one. Keeping it for her would instead let anyone roll again by changing the words.
-- **Is the list enough to keep players honest?** They can roll a second d20 and then delete the first,
-  or ask for other dice, such as `2d20kh1`, or another table. The list shows both rolls. Stopping that
-  would mean forbidding them to delete a roll.
-- **Which roll is being retyped, if several were deleted together?** The place and the words decide,
-  then the order, and not the bonus, which may be a correction. That's a guess, so rolls can trade dice
-  if a sentence is reworded and also reordered, shortened, lengthened or moved, if one takes another's
-  words (even just "and"), or if a roll that was cut earlier waits at a reworded one's place. The
-  panel shows the guess before Tab is pressed. A key to choose another would settle it, but would let
-  players swap results at will.
-- **Is the story Markdown?** In the export, a paragraph that starts with `#`, `-`, `+`, `>` or `7.` is
-  left for a viewer to show as a heading, a list or a quotation, and it may renumber a list. Escaping
-  those would keep the text exact, but put backslashes in the file.
-- **Where does an evening end?** The program doesn't decide. A journal goes on until the players
-  start another folder, and the export has all of it.
+- **Which dice bring back a roll that was corrected and then deleted?** "Wait as one" is taken to mean
+  the dice of any of its lines. So after `d20` became `d20+d4` and was deleted, the next `d20` is offered
+  it too, and Ctrl-K refuses it. If only `d20+d4` were, rewording the first roll would throw it again.
 
 ## Rules that must always hold
-1. Undoing or retyping never gets me a different result, within the limits of the questions above.
+1. Undoing or retyping never gets me a different result, within the limits that README.md gives.
 2. A result that I've seen is still there when I reopen the journal, even after a crash.
 3. Every roll stays in the list as it fell, even if I delete it from the story, and the export has
    the whole list.
@@ -30,6 +15,7 @@
 6. The counters always agree with the marked phrases that are in the story now.
 7. If I retype a roll in its place after the same words, no die that has fallen is thrown again,
    whatever dice I add to it or take from it.
+8. A roll that's set aside never turns up after other words, and is always there for its own.
 
 ## Other rules
 - Tab rolls the last expression in the paragraph that starts before the cursor. But the same dice or
@@ -52,6 +38,8 @@
   it was deleted. The words count from the last roll or clause. Then it's the nearest, then one from
   the latest deletion that the words fit, and then the first in the story. Writing or moving the
   cursor ends a deletion. From other paragraphs, one that was written the same way beats a nearer one.
+- After its own words, a roll that's set aside comes before any that followed other words, even a
+  nearer one. It's set aside with all its lines. The panel names Ctrl-K only where the key would work.
 - A result is deleted whole, and can't be edited. The list keeps the eight words before it.
 - If a roll can't be saved, it isn't made. Writing goes on with a warning, and whatever is still
   unsaved at the end is printed.

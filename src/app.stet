@@ -7,7 +7,7 @@ import ./editor { Command }
 import ./export
 import ./expressions
 import ./folder { Folder }
-import ./journal { Journal, Request }
+import ./journal { CannotSetAside, Journal, Request }
 import ./preview { Preview }
 import ./table_file { TableFile }
 
@@ -63,23 +63,20 @@ pub fn App.change_tables(edit self, apply: fn(edit tui.Editor)) {
 }
 
 pub fn App.press_roll_key(edit self) {
-  Preview { from, to, prospect } = @preview else {
+  pending = @preview else {
     @notice = "Type dice such as 2d6, or @ and a table's name, and then press Tab."
     return
   }
 
-  match prospect {
-    :throw(rolled, _) => @roll(Request { source: :dice(rolled), from, to })
-    :draw(name) => @roll(Request { source: :table(name), from, to })
-    :bring_back(source, _) => @roll(Request { source, from, to })
-    :correct(correction, _) => @roll(Request { source: :dice(correction.dice), from, to })
+  if pending.request() is some(request) { return @roll(request) }
+  match pending.prospect {
     :complete(typed, [only]) => {
       rest: Text = only[typed.size..]
-      @write(:move_to(to))
+      @write(:move_to(pending.to))
       @write(:write(rest))
     }
     :complete(_, _) => @notice = "Type more of the table's name."
-    :refuse(_) => @notice = "Nothing was rolled."
+    else => @notice = "Nothing was rolled."
   }
 }
 
@@ -93,17 +90,43 @@ fn App.roll(edit self, request: Request) {
     return
   }
 
-  @folder.save_journal(draft) catch e {
+  @save_and_show(draft) catch e {
     @notice = "Nothing was rolled, because it can't be saved: {e.reason}"
     return
   }
 
-  @journal = draft
-  (@preview, @counters) = work_out(@journal, @table_file, @preview)
-  @has_unsaved_story = false
   made = @journal.rolls[id]
   @notice = "Roll {id + 1}: {made.source().text()} → {made.result()}"
   if made.outcome is :throw(_) { @notice.add("   {made.working(@journal.rolls)}") }
+}
+
+pub fn App.set_roll_aside(edit self) {
+  request = @preview?.request() else {
+    @notice = CannotSetAside.nothing_on_offer.message()
+    return
+  }
+
+  var draft = copy @journal
+  id = draft.pass_over(request) catch reason {
+    @notice = reason.message()
+    return
+  }
+
+  @save_and_show(draft) catch e {
+    @notice = "Nothing was set aside, because it can't be saved: {e.reason}"
+    return
+  }
+
+  @notice = "Roll {id + 1} is set aside, and waits for its own words."
+}
+
+fn App.save_and_show(edit self, take draft: Journal) {
+  proved require @journal.rolls.is_prefix_of(draft.rolls)
+
+  @folder.save_journal(draft)
+  @journal = draft
+  (@preview, @counters) = work_out(@journal, @table_file, @preview)
+  @has_unsaved_story = false
 }
 
 pub fn App.export(edit self) {

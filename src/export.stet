@@ -53,13 +53,16 @@ fn roll_line(tale: Journal, id: RollId, is_present: Bool) -> Text {
   claim result.starts_with(
     "{id + 1}. {escaped(listed.source().text())} → **{escaped(listed.result())}**"
   )
-  claim is_present or result.ends_with("*{escaped(listed.deletion_note())}*")
+  claim is_present or result.ends_with("*{escaped(listed.deletion_note(tale.is_set_aside(id)))}*")
 
   roll = tale.rolls[id]
   var line = "{id + 1}. {escaped(roll.source().text())} → **{escaped(roll.result())}**"
   working = roll.working(tale.rolls)
   if not working.is_empty() { line.add(" — {escaped(working)}") }
-  if not is_present { line.add(" — *{escaped(roll.deletion_note())}*") }
+  if not is_present {
+    line.add(" — *{escaped(roll.deletion_note(tale.is_set_aside(id)))}*")
+  }
+
   line
 }
 

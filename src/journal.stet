@@ -19,6 +19,8 @@ pub type Journal {
   pub readonly editor: Editor,
   pub readonly rolls: List<Roll>,
   pub readonly decks: Decks,
+  // The origins of the deleted rolls that wait only for their own words.
+  pub readonly set_aside: Set<RollId> = Set(),
 }
   // **Every roll stays.** Nothing changes a roll or takes it off the list.
   claim every method {
@@ -54,10 +56,23 @@ pub fn Journal.write(edit self, command: Command) uses nothing {
   claim @rolls == old @rolls and identical(@decks, old @decks)
 
   @editor.run(command)
+  end_setting_aside(edit @set_aside, @editor.story.places, @rolls)
+}
+
+// A roll is only set aside until it's back in the story.
+fn end_setting_aside(edit set_aside: Set<RollId>, places: [Place], listed: [Roll]) {
+  if set_aside.is_empty() { return }
+  for place in places {
+    if place.is_present {
+      _ = set_aside.swap_remove(listed[place.roll].same_dice_as else place.roll)
+    }
+  }
 }
 
 // The first reading of this roll.
 pub fn Journal.origin(self, id: RollId) -> RollId { @rolls[id].same_dice_as else id }
+
+pub fn Journal.is_set_aside(self, id: RollId) -> Bool { @set_aside.has(@origin(id)) }
 
 spec fn Journal.thrown_by(self, id: RollId) -> RollId { @rolls.get(id)?.same_dice_as else id }
 
@@ -124,7 +139,7 @@ fn Journal.offers(self, request: Request, waiting: [Waiting]) -> List<Offer> {
 
 fn Journal.offer(self, waiting: Waiting, source: Source, spot: Spot) -> Offer {
   Waiting { gap, readings } = waiting
-  has_own_words = readings.any(each => spot.follows_words(@rolls[each.roll].lead_in, each.words))
+  has_own_words = @has_words_of(readings, spot)
   Offer {
     gap,
     is_repeated: readings.any(each => @rolls[each.roll].source().is_repeated_by(source)),
@@ -133,7 +148,12 @@ fn Journal.offer(self, waiting: Waiting, source: Source, spot: Spot) -> Offer {
       and spot.is_at(gap)
       and readings.any(each => @rolls[each.roll].source().shares_a_die(source)),
     changes_dice: not @rolls[gap.roll].source().is_repeated_by(source),
+    is_set_aside: @is_set_aside(gap.roll),
   }
+}
+
+fn Journal.has_words_of(self, readings: [Place], spot: Spot) -> Bool {
+  readings.any(each => spot.follows_words(@rolls[each.roll].lead_in, each.words))
 }
 
 // The roll that this request would bring back or correct, as it last stood in the story.
@@ -177,6 +197,29 @@ pub fn Journal.waiting_roll(self, request: Request) -> RollId? {
   })
 
   retyping.choose(candidates)
+}
+
+// After its own words, a deleted roll can't be passed over.
+pub fn Journal.can_pass_over(self, id: RollId, request: Request) -> Bool {
+  readings = @editor.story.places.filter(place => @origin(place.roll) == @origin(id))
+  not @has_words_of(readings, @spot(request))
+}
+
+pub type CannotSetAside = nothing_on_offer | own_words(RollId)
+
+pub fn CannotSetAside.message(self) -> Text {
+  match self {
+    :nothing_on_offer => "No deleted roll is on offer, so there's nothing to set aside."
+    :own_words(id) => "Roll {id + 1} can't be set aside, because it came after these same words."
+  }
+}
+
+// Sets aside the roll that this request would bring back, and returns it.
+pub fn Journal.pass_over(edit self, request: Request) -> RollId uses nothing {
+  id = @waiting_roll(request) else fail CannotSetAside.nothing_on_offer
+  if not @can_pass_over(id, request) { fail CannotSetAside.own_words(id) }
+  @set_aside.add(@origin(id))
+  id
 }
 
 // The expressions that may have to be rolled before `last`, and the gaps that they were typed at.
@@ -312,6 +355,7 @@ pub fn Journal.roll(edit self, request: Request, known: Tables) -> RollId {
   }
 
   @editor.place_roll(request.from, request.to, id)
+  end_setting_aside(edit @set_aside, @editor.story.places, @rolls)
   id
 }
 
@@ -363,14 +407,14 @@ fn Journal.words_before(self, at: Size) -> Text {
 }
 
 // The cursor and the undo history aren't saved.
-data Saved { story: Story, rolls: List<Roll>, decks: Decks }
+data Saved { story: Story, rolls: List<Roll>, decks: Decks, set_aside: Set<RollId> = Set() }
 Saved is Json { is_saved = true }
 
 // The file is well formed, but its story and its rolls don't agree.
 pub data Inconsistent {}
 
 pub fn Journal.to_json(self) -> Text {
-  json.encode(Saved { story: @editor.story, rolls: @rolls, decks: @decks })
+  json.encode(Saved { story: @editor.story, rolls: @rolls, decks: @decks, set_aside: @set_aside })
 }
 
 pub fn Journal.from_json(source: [u8]) -> Journal uses nothing {
@@ -387,14 +431,22 @@ pub fn Journal.from_json(source: [u8]) -> Journal uses nothing {
     }
   }
 
-  Journal { editor: Editor.new(saved.story), rolls: saved.rolls, decks: saved.decks }
+  var set_aside = copy saved.set_aside
+  end_setting_aside(edit set_aside, saved.story.places, saved.rolls)
+  if set_aside != saved.set_aside or set_aside.any(id => id >= saved.rolls.size) {
+    fail Inconsistent {}
+  }
+
+  Journal { editor: Editor.new(saved.story), rolls: saved.rolls, decks: saved.decks, set_aside }
 }
 
-// **Reopening.** A journal that opens has the story, the rolls and the decks that were saved.
+// **Reopening.** A journal that opens has the story, the rolls and the decks that were saved, with
+// the same rolls set aside.
 pub proof fn reopens_as_saved(journal: Journal) {
   claim if (some(Journal.from_json(journal.to_json())) catch _ { none }) is some(reopened) {
     reopened.rolls == journal.rolls
       and reopened.editor.story == journal.editor.story
       and reopened.decks == journal.decks
+      and reopened.set_aside == journal.set_aside
   }
 }

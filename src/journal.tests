@@ -120,6 +120,8 @@ test "a file whose parts don't agree is refused" {
     (`"roll":0`, `"roll":1`),
     (`"at":1`, `"at":0`),
     (`"lead_in"`, `"same_dice_as":0,"lead_in"`),
+    (`"set_aside":[]`, `"set_aside":[0]`),
+    (`"set_aside":[]`, `"set_aside":[1]`),
   )
   expect Journal.from_json(journal.to_json().replace(sound, damaged)) fails Inconsistent {}
 }

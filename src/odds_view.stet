@@ -6,6 +6,7 @@ import ./decks { Decks }
 import ./dice { Dice, Target }
 import ./odds { Chance, Odds }
 import ./preview { Correction }
+import ./story { RollId }
 import ./styles
 import ./tables { Table }
 
@@ -22,12 +23,19 @@ pub fn show(state: App, height: Size) {
       roll = state.journal.rolls[id]
       what = if roll.source() == source { "roll" } else { "the dice of roll" }
       ui.text("Tab brings back {what} {id + 1}, which was deleted:")
-      ui.text("{roll.source().text()} → {roll.result()}", style: styles.result)
+      ui.column(
+        height: :fill,
+        () => ui.text("{roll.source().text()} → {roll.result()}", style: styles.result),
+      )
+      set_aside_hint(state, id)
     })
     :correct(correction, counted) if counted.outcomes() == 1 => panel(
       "{correction.dice.text()}: already rolled",
       height,
-      () => ui.text(correction_words(correction)),
+      () => {
+        ui.text(correction_words(correction))
+        set_aside_hint(state, correction.roll)
+      },
     )
     :correct(correction, counted) => panel(odds_title(correction.dice, counted), height, () => {
       ui.text(correction_words(correction))
@@ -62,6 +70,12 @@ fn labeled(label: Str, width: Size, text: Str) {
     [Run { text: "{label.pad_end(width)}  ", style: styles.accent }, Run { text }],
     wraps: false,
   )
+}
+
+fn set_aside_hint(state: App, id: RollId) {
+  if state.preview?.request() is some(request) and state.journal.can_pass_over(id, request) {
+    ui.text("If it isn't yours, Ctrl-K sets it aside.")
+  }
 }
 
 fn correction_words(correction: Correction) -> Text {

@@ -29,6 +29,19 @@ pub type Preview { pub readonly from: Size, pub readonly to: Size, pub readonly 
     counted == odds.given(correction.dice, correction.staying)
   }
 
+// What Tab would roll, if anything.
+pub fn Preview.request(self) -> Request? {
+  source: Source = match @prospect {
+    :throw(rolled, _) => :dice(rolled)
+    :draw(name) => :table(name)
+    :bring_back(wanted, _) => wanted
+    :correct(correction, _) => :dice(correction.dice)
+    :complete(_, _) | :refuse(_) => return none
+  }
+
+  Request { source, from: @from, to: @to }
+}
+
 // `last` is the previous preview, whose odds are used again if the dice haven't changed.
 pub fn at_cursor(tale: Journal, known: Tables, table_problem: Text?, last: Preview?) -> Preview? {
   Expression { from, to, meaning } =

@@ -73,6 +73,8 @@ fn full_entry(tale: Journal, id: RollId) {
   ui.column(padding: (3, 0), () => {
     working = roll.working(tale.rolls)
     if not working.is_empty() { ui.text(working, style: styles.muted) }
-    if not is_present { ui.text(roll.deletion_note(), style: Style { italic: true }) }
+    if not is_present {
+      ui.text(roll.deletion_note(tale.is_set_aside(id)), style: Style { italic: true })
+    }
   })
 }

@@ -17,10 +17,13 @@ pub data Offer {
   is_corrected: Bool,
   // Its dice aren't those that the roll last had.
   changes_dice: Bool,
+  is_set_aside: Bool,
 }
 
 // Returns whether the expression may bring the roll back or correct it.
-pub fn Offer.is_open(self) -> Bool { @is_repeated or @is_corrected }
+pub fn Offer.is_open(self) -> Bool {
+  @is_corrected or (@is_repeated and (@has_own_words or not @is_set_aside))
+}
 
 // The offers that come before the rest. A roll whose dice are being corrected gives way only to one
 // of the very same dice that also stood there after those words.
@@ -30,6 +33,8 @@ pub fn shortlist(take offers: List<Offer>) -> List<Offer> {
     return if same_dice.is_empty() { offers.filter(offer => offer.is_corrected) } else { same_dice }
   }
 
+  // One that's set aside is always there for its own words, even if someone else's roll is nearer.
+  if offers.any(offer => offer.is_set_aside) { return offers.filter(offer => offer.has_own_words) }
   offers
 }
 

@@ -1,7 +1,7 @@
 import ./dice
 import ./editor { Motion }
 import ./journal { Journal, Request }
-import ./preview { Preview }
+import ./preview
 import ./tables { Tables }
 
 // Types the keys, in which a tab rolls, < is Backspace and ^ is undo. The dice fall as 10, 20, 30…
@@ -20,13 +20,7 @@ fn press(edit tale: Journal, keys: Str) -> Text {
 
 fn roll_at_cursor(edit tale: Journal) {
   pending = preview.at_cursor(tale, Tables.empty(), none, none) else panic("nothing to roll")
-  Preview { from, to, prospect } = pending
-  match prospect {
-    :throw(rolled, _) => roll(edit tale, Request { source: :dice(rolled), from, to })
-    :bring_back(source, _) => roll(edit tale, Request { source, from, to })
-    :correct(correction, _) => roll(edit tale, Request { source: :dice(correction.dice), from, to })
-    else => panic("these tests roll dice")
-  }
+  roll(edit tale, pending.request() else panic("these tests roll dice"))
 }
 
 fn roll(edit tale: Journal, request: Request) {

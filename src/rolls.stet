@@ -100,6 +100,7 @@ pub fn Roll.working(self, listed: [Roll]) -> Text {
 }
 
 // What the list says about this roll while it isn't in the story.
-pub fn Roll.deletion_note(self) -> Text {
-  if @lead_in.is_empty() { "deleted" } else { "deleted, after “{@lead_in}”" }
+pub fn Roll.deletion_note(self, is_set_aside: Bool) -> Text {
+  marks = if is_set_aside { "deleted and set aside" } else { "deleted" }
+  if @lead_in.is_empty() { marks } else { "{marks}, after “{@lead_in}”" }
 }

@@ -38,6 +38,7 @@ fn toggle_page(edit state: App, page: Page) {
 
 fn story_page(edit state: App) {
   if ui.is_pressed(:tab) { state.press_roll_key() }
+  if ui.is_pressed(:char('k'), mods: :ctrl) { state.set_roll_aside() }
   ui.with_size((columns, rows) => {
     ui.row(height: :fill, () => {
       story_view.show(edit state)

@@ -210,6 +210,62 @@ test "undo leaves a roll set aside, until it undoes the deletion" {
   expect players.press(redo.repeat(5)).contains("Tab brings back roll 1")
 }
 
+test "Ctrl-K goes on to the next roll that waits, and then to the odds" {
+  var players = Players.new()
+  expect players.press("Mira d6\t Pell d6\t{backspace.repeat(13)}Bram d6").contains("back roll 1")
+  expect players.press(aside_key).contains("Tab brings back roll 2")
+  expect players.press(aside_key).contains("Each total: 1/6")
+}
+
+test "with no deleted roll on offer, Ctrl-K changes nothing" {
+  var players = Players.new()
+  _ = players.press("Mira d6\t{backspace}" + each("", "d8", "d1", "@name", "@na"))
+  before = players.state.journal.to_json()
+  expect players.press(aside_key).contains("there's nothing to set aside")
+  expect players.state.journal.to_json() == before
+}
+
+test "setting aside is saved at once, or doesn't happen" {
+  var players = Players.new()
+  _ = players.press("Mira d20\t{backspace}\rBram d20")
+  Fs.free_bytes = 0
+  screen = players.press(aside_key)
+  expect screen.contains("Nothing was set aside") and screen.contains("Tab brings back roll 1")
+
+  Fs.free_bytes = 1_000_000
+  _ = players.press(aside_key)
+  var later = Players.new()
+  expect later.press("").contains("Each total: 1/20 = 5%")
+}
+
+test "a roll is set aside with its corrections, and can still be corrected" {
+  var players = Players.new()
+  load_dice([14, 2, 5, 3, 6])
+  expect players.press("Mira d20\t{undo}+d4\t{backspace}\rBram d20").contains("Ctrl-K")
+  expect players.press("{aside_key}+d4\t").contains("Bram 8 ")
+  expect players.list().map(line => line.contains("set aside")) == [true, true, false]
+  expect players.press("{up}{end}d20+d4+d6{aside_key}").contains("can't be set aside")
+  expect players.press("\t").contains("Mira 22 ")
+  expect not players.list().any(line => line.contains("set aside"))
+}
+
+test "a roll that someone else took is still there for its first words" {
+  first_words = each("Mira ", "")
+  var players = Players.new()
+  load_dice([14])
+  _ = players.press("{first_words}d20\t{backspace}\rBram d20{each("", "+1")}\t{backspace}")
+  _ = players.press("\rPell d20{aside_key}\r{first_words}d20{aside_key}\t")
+  expect players.story().ends_with("\n{first_words}14") and Random.below.calls.size == 1
+}
+
+test "a long result leaves room to name Ctrl-K" {
+  var players = Players.new()
+  io.save("tale/tables.txt", "# saga\n{"and so on ".repeat(60)}")
+  _ = players.pause()
+  screen = players.press("Mira @saga\t{backspace}\rBram @saga")
+  expect screen.contains("@saga → and so on") and screen.contains("Ctrl-K")
+}
+
 test "Tab finishes a table's name, and then rolls it" {
   var players = Players.new()
   expect players.press("Outside is @wea\t").contains("Outside is @weather")
@@ -423,6 +479,8 @@ const some_keys: List<Text> = [
   home,
   rolls_key,
   tables_key,
+  aside_key,
+  " 2d6+d4\t",
 ]
 
 // The test reads the whole journal back after each roll, so thousands of keys would take minutes.
