@@ -29,20 +29,8 @@ pub type Journal {
   }
   // Each roll is in the story, or has a gap there to come back from.
   claim every id in 0..@rolls.size { story.has_place(@editor.story.places, id) }
-  // A new reading names the roll that threw its first dice.
-  claim every roll in @rolls {
-    if roll.same_dice_as is some(id) {
-      @rolls.get(id) is some(first) and first.same_dice_as is none
-    }
-  }
   // **A die falls once.** It shows the same face in every reading of its roll that has it.
-  claim every id, roll in @rolls {
-    every other_id, other in @rolls {
-      if (roll.same_dice_as else id) == (other.same_dice_as else other_id) {
-        roll.outcome.fell_like(other.outcome)
-      }
-    }
-  }
+  claim rolls.readings_agree(@rolls)
 
 // What's written in the story from `from` up to `to`, and is to be rolled.
 pub data Request { source: Source, from: Size, to: Size }
@@ -134,21 +122,27 @@ fn Journal.offers(self, request: Request, waiting: [Waiting]) -> List<Offer> {
   if waiting.is_empty() { return [] }
 
   spot = @spot(request)
-  waiting.map(each => @offer(each, request.source, spot)).filter(offer => offer.is_open())
+  waiting.filter_map(each => @offer(each, request.source, spot))
 }
 
-fn Journal.offer(self, waiting: Waiting, source: Source, spot: Spot) -> Offer {
+fn Journal.offer(self, waiting: Waiting, source: Source, spot: Spot) -> Offer? {
   Waiting { gap, readings } = waiting
+  is_repeated = readings.any(each => @rolls[each.roll].source().is_repeated_by(source))
+  shares_a_die = readings.any(each => @rolls[each.roll].source().shares_a_die(source))
+  if not is_repeated and not shares_a_die { return none }
+
   has_own_words = @has_words_of(readings, spot)
+  is_corrected = shares_a_die and has_own_words and spot.is_at(gap)
+  is_set_aside = @is_set_aside(gap.roll)
+  if not (is_repeated or is_corrected) or (is_set_aside and not has_own_words) { return none }
+
   Offer {
     gap,
-    is_repeated: readings.any(each => @rolls[each.roll].source().is_repeated_by(source)),
+    is_repeated,
     has_own_words,
-    is_corrected: has_own_words
-      and spot.is_at(gap)
-      and readings.any(each => @rolls[each.roll].source().shares_a_die(source)),
+    is_corrected,
     changes_dice: not @rolls[gap.roll].source().is_repeated_by(source),
-    is_set_aside: @is_set_aside(gap.roll),
+    is_set_aside,
   }
 }
 
@@ -420,16 +414,7 @@ pub fn Journal.to_json(self) -> Text {
 pub fn Journal.from_json(source: [u8]) -> Journal uses nothing {
   saved = json.decode_saved<Saved>(source)
   if not saved.story.is_sound(saved.rolls.size) { fail Inconsistent {} }
-  for roll in saved.rolls {
-    origin = roll.same_dice_as else continue
-    first = saved.rolls.get(origin) else fail Inconsistent {}
-    if first.same_dice_as is not none { fail Inconsistent {} }
-    for id, other in saved.rolls {
-      if (other.same_dice_as else id) == origin and not roll.outcome.agrees_with(other.outcome) {
-        fail Inconsistent {}
-      }
-    }
-  }
+  if not rolls.are_sound(saved.rolls) { fail Inconsistent {} }
 
   var set_aside = copy saved.set_aside
   end_setting_aside(edit set_aside, saved.story.places, saved.rolls)

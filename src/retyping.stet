@@ -6,7 +6,7 @@ import unicode
 import ./expressions
 import ./story { Place, RollId, Story, roll_mark }
 
-// How an expression compares with a waiting roll.
+// A waiting roll that an expression could bring back or correct.
 pub data Offer {
   gap: Place,
   // The expression has the same dice or table as one of the roll's readings.
@@ -18,11 +18,6 @@ pub data Offer {
   // Its dice aren't those that the roll last had.
   changes_dice: Bool,
   is_set_aside: Bool,
-}
-
-// Returns whether the expression may bring the roll back or correct it.
-pub fn Offer.is_open(self) -> Bool {
-  @is_corrected or (@is_repeated and (@has_own_words or not @is_set_aside))
 }
 
 // The offers that come before the rest. A roll whose dice are being corrected gives way only to one

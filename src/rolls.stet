@@ -61,11 +61,43 @@ pub spec fn Outcome.fell_like(self, other: Outcome) -> Bool {
   }
 }
 
-pub fn Outcome.agrees_with(self, other: Outcome) -> Bool {
+fn Outcome.agrees_with(self, other: Outcome) -> Bool {
   claim if result { @fell_like(other) }
 
   if self is :throw(ours) and other is :throw(theirs) { return ours.agrees_with(theirs) }
   self == other
+}
+
+// A new reading names the first one, and all the readings of a roll fell alike.
+pub spec fn readings_agree(listed: [Roll]) -> Bool {
+  every id, roll in listed {
+    listed.get(roll.same_dice_as else id) is some(first)
+      and first.same_dice_as is none
+      and every other_id, other in listed {
+        (roll.same_dice_as else id) != (other.same_dice_as else other_id)
+          or roll.outcome.fell_like(other.outcome)
+      }
+  }
+}
+
+pub fn are_sound(listed: [Roll]) -> Bool {
+  claim if result { readings_agree(listed) }
+
+  var by_origin = List.filled(listed.size, List<RollId>())
+  for id, roll in listed {
+    invariant by_origin.size == listed.size and readings_agree(listed[..id])
+    invariant every seen in 0..id { by_origin[listed[seen].same_dice_as else seen].has(seen) }
+
+    origin = roll.same_dice_as else id
+    if origin > id or listed[origin].same_dice_as is not none { return false }
+    if not by_origin[origin].all(other => roll.outcome.agrees_with(listed[other].outcome)) {
+      return false
+    }
+
+    by_origin[origin].push(id)
+  }
+
+  true
 }
 
 pub fn Roll.source(self) -> Source {
