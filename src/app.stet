@@ -33,10 +33,12 @@ pub type App {
     expressions.at_cursor(@journal.editor.story, @journal.editor.cursor)?.meaning == :dice(rolled)
   }
   // **No way back.** Nothing swaps the journal for one that lacks a roll, or that has an unsaved
-  // one.
+  // one. Nor is a roll set aside until that's saved.
   claim every method { (old @journal).rolls.is_prefix_of(@journal.rolls) }
   claim every method {
-    (@journal.rolls == (old @journal).rolls and @journal.decks == (old @journal).decks)
+    (@journal.rolls == (old @journal).rolls
+        and @journal.decks == (old @journal).decks
+        and (old @journal).set_aside.has_all(@journal.set_aside))
       or Folder.save_journal(current: @journal) returned _
   }
 

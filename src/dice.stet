@@ -212,11 +212,14 @@ pub fn Dice.is_same_handful(self, other: Dice) -> Bool {
 }
 
 pub fn Dice.shares_a_kind(self, other: Dice) -> Bool {
-  claim result == any sides: Sides {
-    number_with(@pools, sides) > 0 and number_with(other.pools, sides) > 0
-  }
+  @pools.any(ours => other.pools.any(theirs => ours.sides == theirs.sides))
+}
 
-  @pools.any(pool => count_with(other.pools, pool.sides) > 0)
+pub proof fn same_dice_share_a_kind(ours: Dice, theirs: Dice) {
+  require ours.has_same_dice(theirs), theirs.pools.size > 0
+  claim ours.shares_a_kind(theirs)
+
+  prove number_with(theirs.pools, theirs.pools[0].sides) > 0
 }
 
 fn count_with(pools: [Pool], sides: Sides) -> Int {
@@ -232,7 +235,13 @@ spec fn showing(pools: [Pool], faces: [List<Face>], sides: Int, end: Int) -> [Fa
   if pools[end - 1].sides == sides { earlier + faces[end - 1] } else { earlier }
 }
 
-spec fn Throw.shows(self, sides: Int) -> [Face] { showing(@dice.pools, @faces, sides, @faces.size) }
+spec fn Throw.shows(self, sides: Int) -> [Face] {
+  claim result.size == number_with(@dice.pools, sides) by {
+    one_face_each(self, sides, @faces.size)
+  }
+
+  showing(@dice.pools, @faces, sides, @faces.size)
+}
 
 spec fn start_alike(ours: [Face], theirs: [Face]) -> Bool {
   every i in 0..min(ours.size, theirs.size) { ours[i] == theirs[i] }
@@ -241,6 +250,12 @@ spec fn start_alike(ours: [Face], theirs: [Face]) -> Bool {
 // For each kind of die, both have the same faces in the same order, until one of them runs out.
 pub spec fn Throw.has_same_faces(self, other: Throw) -> Bool {
   every sides: Sides { start_alike(@shows(sides), other.shows(sides)) }
+}
+
+pub spec fn all_agree(throws: [Throw]) -> Bool {
+  every one in throws {
+    every other in throws { one.has_same_faces(other) }
+  }
 }
 
 pub fn Throw.agrees_with(self, other: Throw) -> Bool {
@@ -265,6 +280,21 @@ fn Throw.faces_with(self, sides: Sides) -> List<Face> {
 
 // The faces that one pool takes over from the earlier throws of its roll.
 pub fn Dice.staying(self, index: Size, earlier: [Throw]) -> List<Face> {
+  spec sides = @pools[index].sides
+  spec start = number_with(@pools[..index], sides)
+  claim result.size <= @pools[index].count
+  claim every throw in earlier {
+    result.size >= min(@pools[index].count, throw.shows(sides).size - start)
+  }
+
+  claim if all_agree(earlier) {
+    every throw in earlier {
+      every i in start..min(start + result.size, throw.shows(sides).size) {
+        result[i - start] == throw.shows(sides)[i]
+      }
+    }
+  }
+
   pool = @pools[index]
   fallen =
     earlier.map(throw => throw.faces_with(pool.sides)).max_by(faces => faces.size) else return []
@@ -274,17 +304,28 @@ pub fn Dice.staying(self, index: Size, earlier: [Throw]) -> List<Face> {
 
 // Leaves the dice of a roll's earlier throws as they lie, and throws any more that are needed.
 pub fn Dice.throw_keeping(self, earlier: [Throw]) -> Throw {
-  proved require every one in earlier {
-    every other in earlier { one.has_same_faces(other) }
-  }
-
+  proved require all_agree(earlier)
   claim result.dice == self and every throw in earlier { result.has_same_faces(throw) }
   claim if any throw in earlier { throw.dice.has_same_dice(self) } { Random.below never called }
 
   var faces = List<List<Face>>()
   for index, pool in @pools {
+    invariant faces.size == index
+    invariant every sides: Sides {
+      showing(@pools, faces, sides, index).size == number_with(@pools[..index], sides)
+        and every throw in earlier {
+          start_alike(showing(@pools, faces, sides, index), throw.shows(sides))
+        }
+    }
+
     var shown = @staying(index, earlier)
-    while shown.size < pool.count { shown.push(pool.throw_one()) }
+    spec kept = shown
+    while shown.size < pool.count {
+      invariant kept.is_prefix_of(shown) and shown.size <= pool.count
+
+      shown.push(pool.throw_one())
+    }
+
     faces.push(shown)
   }
 

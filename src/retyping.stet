@@ -9,6 +9,8 @@ import ./story { Place, RollId, Story, roll_mark }
 // A waiting roll that an expression could bring back or correct.
 pub data Offer {
   gap: Place,
+  // The gap's position among the story's places.
+  position: Size,
   // The expression has the same dice or table as one of the roll's readings.
   is_repeated: Bool,
   // It comes after the same words as one of them.
@@ -19,18 +21,23 @@ pub data Offer {
   changes_dice: Bool,
   is_set_aside: Bool,
 }
+  where (is_repeated or (is_corrected and changes_dice))
+    and (has_own_words or not (is_corrected or is_set_aside))
 
 // The offers that come before the rest. A roll whose dice are being corrected gives way only to one
-// of the very same dice that also stood there after those words.
-pub fn shortlist(take offers: List<Offer>) -> List<Offer> {
-  if offers.any(offer => offer.is_corrected and offer.changes_dice) {
-    same_dice = offers.filter(offer => offer.is_corrected and offer.is_repeated)
-    return if same_dice.is_empty() { offers.filter(offer => offer.is_corrected) } else { same_dice }
-  }
+// of the very same dice that also stood there after those words. One that's set aside is there for
+// its own words, even if someone else's roll is nearer.
+pub fn shortlist(offers: [Offer]) -> List<Offer> {
+  is_correcting = offers.any(offer => offer.is_corrected and offer.changes_dice)
+  has_same_dice = offers.any(offer => offer.is_corrected and offer.is_repeated)
+  has_set_aside = offers.any(offer => offer.is_set_aside)
+  offers.filter(offer => {
+    if is_correcting {
+      return offer.is_corrected and (offer.is_repeated or not has_same_dice)
+    }
 
-  // One that's set aside is always there for its own words, even if someone else's roll is nearer.
-  if offers.any(offer => offer.is_set_aside) { return offers.filter(offer => offer.has_own_words) }
-  offers
+    offer.has_own_words or not has_set_aside
+  })
 }
 
 // Where a deleted roll's gap is, as seen from the expression. Typing pushes a gap along, so one
@@ -46,15 +53,22 @@ pub data Candidate {
   missed_cues: Size,
   // When it was deleted, if the words fit anything that went with it. Otherwise it's 0.
   round: Size,
+  position: Size,
 }
 
 // A gap in another paragraph says little, so there the way that a roll was written comes first.
 fn Candidate.is_stray(self) -> Bool { @closeness == :elsewhere and not @is_written_alike }
 
-// The candidates are in the order of the story.
 pub fn choose(candidates: [Candidate]) -> RollId? {
   candidates.min_by(
-    each => (Int(each.closeness), each.missed_cues, each.is_stray(), each.distance, -each.round)
+    each => (
+      Int(each.closeness),
+      each.missed_cues,
+      each.is_stray(),
+      each.distance,
+      -each.round,
+      each.position,
+    )
   )?.roll
 }
 
@@ -63,7 +77,7 @@ pub type Spot {
   from: Size,
   to: Size,
   paragraph: (Size, Size),
-  words: Text,
+  pub readonly words: Text,
   // What `words` will be if the expression in front of this one is rolled.
   own_words: Text,
   // Words that this expression's own roll would have come after, with the surest first.
@@ -117,7 +131,9 @@ pub fn Spot.fit(self, when_rolled: Str, when_deleted: Str) -> Fit {
 
 // Returns whether the expression comes after the same words as a roll did, even if that's none.
 pub fn Spot.follows_words(self, when_rolled: Str, when_deleted: Str) -> Bool {
-  @has_words(when_rolled) or @fit(when_rolled, when_deleted) != :other_words
+  @has_words(when_deleted)
+    or @has_words(when_rolled)
+    or @fit(when_rolled, when_deleted) == :same_clause
 }
 
 // Which of several retyped expressions to roll first, given each one's best fit with a waiting

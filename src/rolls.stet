@@ -70,6 +70,7 @@ fn Outcome.agrees_with(self, other: Outcome) -> Bool {
 
 // A new reading names the first one, and all the readings of a roll fell alike.
 pub spec fn readings_agree(listed: [Roll]) -> Bool {
+  opaque
   every id, roll in listed {
     listed.get(roll.same_dice_as else id) is some(first)
       and first.same_dice_as is none
