@@ -15,6 +15,8 @@ import ./rolls { Outcome, Roll, Source }
 import ./story { Place, RollId, Story }
 import ./tables { Tables }
 
+part waiting
+
 pub type Journal {
   pub readonly editor: Editor,
   pub readonly rolls: List<Roll>,
@@ -87,533 +89,6 @@ pub fn Journal.origin(self, id: RollId) -> RollId { @rolls[id].same_dice_as else
 pub fn Journal.is_set_aside(self, id: RollId) -> Bool { @set_aside.has(@origin(id)) }
 
 spec fn Journal.thrown_by(self, id: RollId) -> RollId { @rolls.get(id)?.same_dice_as else id }
-
-// No reading of this roll is in the story.
-spec fn Journal.is_deleted(self, id: RollId) -> Bool {
-  opaque
-  id < @rolls.size and is_absent(@thrown_by(id), @editor.story.places, @rolls)
-}
-
-spec fn Journal.readings_of(self, id: RollId) -> [Place] {
-  @editor.story.places.filter(place => @thrown_by(place.roll) == @thrown_by(id))
-}
-
-// Rolling `source` would be a second try at this roll.
-spec fn Journal.is_repeated(self, id: RollId, source: Source) -> Bool {
-  opaque
-  any place in @readings_of(id) {
-    @rolls.get(place.roll) is some(roll) and roll.source().is_like(source)
-  }
-}
-
-spec fn Journal.shares_a_die(self, id: RollId, source: Source) -> Bool {
-  opaque
-  any place in @readings_of(id) {
-    @rolls.get(place.roll) is some(roll) and roll.source().shares_a_die(source)
-  }
-}
-
-spec fn Journal.has_own_words(self, id: RollId, spot: Spot) -> Bool {
-  opaque
-  any place in @readings_of(id) {
-    @rolls.get(place.roll) is some(roll) and spot.follows_words(roll.lead_in, place.words)
-  }
-}
-
-// The same dice or table at this spot may bring this roll back.
-spec fn Journal.is_waiting(self, id: RollId, source: Source, spot: Spot) -> Bool {
-  @is_deleted(id)
-    and @is_repeated(id, source)
-    and (not @set_aside.has(@thrown_by(id)) or @has_own_words(id, spot))
-}
-
-spec fn Journal.has_waiting(self, source: Source, spot: Spot) -> Bool {
-  any id in 0..@rolls.size { @is_waiting(id, source, spot) }
-}
-
-// This gap is where its roll's dice last stood.
-spec fn Journal.is_newest(self, gap: Place) -> Bool {
-  opaque
-  every place in @editor.story.places {
-    place.deletion <= gap.deletion or @thrown_by(place.roll) != @thrown_by(gap.roll)
-  }
-}
-
-spec fn Journal.waits_here(self, gap: Place, request: Request, spot: Spot) -> Bool {
-  @is_waiting(gap.roll, request.source, spot)
-    and @is_newest(gap)
-    and request.from <= gap.at <= request.to
-}
-
-// These dice are where this roll last stood, after its words, and share a kind of die with it.
-spec fn Journal.is_corrected(self, gap: Place, source: Source, spot: Spot) -> Bool {
-  @is_deleted(gap.roll)
-    and @is_newest(gap)
-    and spot.is_at(gap)
-    and @has_own_words(gap.roll, spot)
-    and @shares_a_die(gap.roll, source)
-}
-
-// They correct a roll that last had other dice.
-spec fn Journal.changes_dice(self, source: Source, spot: Spot) -> Bool {
-  any gap in @editor.story.places {
-    @is_corrected(gap, source, spot) and not @rolls[gap.roll].source().is_like(source)
-  }
-}
-
-// A roll of the very same dice stood there after those words.
-spec fn Journal.repeats_in_place(self, source: Source, spot: Spot) -> Bool {
-  any gap in @editor.story.places {
-    @is_corrected(gap, source, spot) and @is_repeated(gap.roll, source)
-  }
-}
-
-spec fn Journal.is_offered(self, gap: Place, source: Source, spot: Spot) -> Bool {
-  (@is_waiting(gap.roll, source, spot) and @is_newest(gap)) or @is_corrected(gap, source, spot)
-}
-
-spec fn Journal.asks_for_set_aside(self, source: Source, spot: Spot) -> Bool {
-  any gap in @editor.story.places {
-    @set_aside.has(@thrown_by(gap.roll)) and @is_offered(gap, source, spot)
-  }
-}
-
-// A deleted roll has a gap for each of its readings, and waits only at the newest. That has this
-// `position` among the story's places.
-data Waiting { gap: Place, position: Size, readings: List<Place> }
-
-spec fn Journal.describes(self, waiting: Waiting) -> Bool {
-  @editor.story.places.get(waiting.position) == waiting.gap
-    and @is_deleted(waiting.gap.roll)
-    and @is_newest(waiting.gap)
-    and waiting.readings == @readings_of(waiting.gap.roll)
-}
-
-fn Journal.all_waiting(self) -> List<Waiting> {
-  claim every place in @editor.story.places { place.roll < @rolls.size }
-  claim every each in result { @describes(each) }
-  claim every position, gap in @editor.story.places {
-    if @is_deleted(gap.roll) and @is_newest(gap) {
-      any each in result { each.position == position }
-    }
-  }
-
-  places = @editor.story.places
-  var by_origin = List.filled(@rolls.size, List<Place>())
-  for index, place in places {
-    invariant by_origin.size == @rolls.size
-    invariant every seen in places[..index] { seen.roll < @rolls.size }
-    invariant every id in 0..@rolls.size {
-      by_origin[id] == places[..index].filter(seen => @thrown_by(seen.roll) == id)
-    }
-
-    by_origin[@origin(place.roll)].push(place)
-  }
-
-  var waiting = List<Waiting>()
-  for position, gap in places {
-    invariant every each in waiting { @describes(each) }
-    invariant every index, seen in places[..position] {
-      if @is_deleted(seen.roll) and @is_newest(seen) {
-        any each in waiting { each.position == index }
-      }
-    }
-
-    readings = by_origin[@origin(gap.roll)]
-    if readings.all(other => not other.is_present and other.deletion <= gap.deletion) {
-      waiting.push(Waiting { gap, position, readings })
-    }
-  }
-
-  waiting
-}
-
-fn Journal.spot(self, request: Request) -> Spot {
-  Spot.new(@editor.story, request.from, request.to)
-}
-
-spec fn Journal.is_true_of(self, offer: Offer, source: Source, spot: Spot) -> Bool {
-  id = offer.gap.roll
-  @editor.story.places.get(offer.position) == offer.gap
-    and @is_deleted(id)
-    and @is_newest(offer.gap)
-    and (@is_waiting(id, source, spot) or offer.is_corrected)
-    and offer.is_repeated == @is_repeated(id, source)
-    and offer.has_own_words == @has_own_words(id, spot)
-    and offer.is_corrected == @is_corrected(offer.gap, source, spot)
-    and offer.changes_dice == not @rolls[id].source().is_like(source)
-    and offer.is_set_aside == @set_aside.has(@thrown_by(id))
-}
-
-// The waiting rolls that this request could bring back or correct.
-fn Journal.offers(self, request: Request, waiting: [Waiting]) -> List<Offer> {
-  proved require every each in waiting { @describes(each) }
-  claim every offer in result { @is_true_of(offer, request.source, @spot(request)) }
-  claim every each in waiting {
-    if @is_waiting(each.gap.roll, request.source, @spot(request))
-        or @is_corrected(each.gap, request.source, @spot(request)) {
-      any offer in result { offer.position == each.position }
-    }
-  }
-
-  if waiting.is_empty() { return [] }
-
-  spot = @spot(request)
-  waiting.filter_map(each => @offer(each, request.source, spot))
-}
-
-fn Journal.offer(self, waiting: Waiting, source: Source, spot: Spot) -> Offer? {
-  claim if @describes(waiting) {
-    (result is not none)
-      == (@is_waiting(waiting.gap.roll, source, spot) or @is_corrected(waiting.gap, source, spot))
-  }
-
-  claim if @describes(waiting) and result is some(made) {
-    made.position == waiting.position and @is_true_of(made, source, spot)
-  }
-
-  Waiting { gap, position, readings } = waiting
-  is_repeated = readings.any(each => @rolls[each.roll].source().is_repeated_by(source))
-  shares_a_die = readings.any(each => @rolls[each.roll].source().shares_a_die(source))
-  if not is_repeated and not shares_a_die { return none }
-
-  has_own_words = @has_words_of(readings, spot)
-  is_corrected = shares_a_die and has_own_words and spot.is_at(gap)
-  is_set_aside = @is_set_aside(gap.roll)
-  if not (is_repeated or is_corrected) or (is_set_aside and not has_own_words) { return none }
-
-  Offer {
-    gap,
-    position,
-    is_repeated,
-    has_own_words,
-    is_corrected,
-    changes_dice: not @rolls[gap.roll].source().is_repeated_by(source),
-    is_set_aside,
-  }
-}
-
-fn Journal.has_words_of(self, readings: [Place], spot: Spot) -> Bool {
-  readings.any(each => spot.follows_words(@rolls[each.roll].lead_in, each.words))
-}
-
-// The roll that this request would bring back or correct, as it last stood in the story.
-pub fn Journal.waiting_roll(self, request: Request) -> RollId? {
-  spec places = @editor.story.places
-  spec source = request.source
-  spec spot = @spot(request)
-  claim if result is some(id) {
-    @is_waiting(id, source, spot)
-      or any gap in places { gap.roll == id and @is_corrected(gap, source, spot) }
-  }
-
-  claim if @has_waiting(source, spot) and not @changes_dice(source, spot) {
-    result is some(id) and @is_waiting(id, source, spot)
-  }
-
-  // **A correction comes first,** unless a roll of the same dice also stood there after those
-  // words.
-  claim if @changes_dice(source, spot) {
-    any gap in places {
-      result == gap.roll
-        and @is_corrected(gap, source, spot)
-        and (@is_repeated(gap.roll, source) or not @repeats_in_place(source, spot))
-    }
-  }
-
-  // **Set aside.** Such a roll never turns up after other words, and no roll of other words takes
-  // its place after its own.
-  claim if result is some(id)
-      and (@set_aside.has(@thrown_by(id)) or @asks_for_set_aside(source, spot)) {
-    @has_own_words(id, spot)
-  }
-
-  // **The one that stood there.** Otherwise, a roll from somewhere else never takes its place.
-  claim if not @changes_dice(source, spot)
-      and not @asks_for_set_aside(source, spot)
-      and any gap in places { @waits_here(gap, request, spot) } {
-    any gap in places { @waits_here(gap, request, spot) and result == gap.roll }
-  }
-
-  // Of those that were last deleted there, the first comes back if it came after the same words,
-  // however the same dice are written.
-  claim every index, gap in places {
-    if @waits_here(gap, request, spot)
-        and gap.at == request.to
-        and gap.words == @editor.story.words_before(request.from)
-        and every position, other in places {
-          not @waits_here(other, request, spot)
-            or other.round < gap.round
-            or (other.round == gap.round and position >= index)
-        } {
-      result == gap.roll
-    }
-  }
-
-  offers = @all_offers(request)
-  first = retyping.shortlist(offers)
-  prove if not offers.is_empty() { not first.is_empty() }
-  prove every offer in first { @is_true_of(offer, source, spot) and places.has(offer.gap) }
-  prove if not @changes_dice(source, spot) {
-    every offer in first { offer.is_repeated }
-  }
-
-  prove if @asks_for_set_aside(source, spot) {
-    every offer in first { offer.has_own_words }
-  }
-
-  prove if not @changes_dice(source, spot) and not @asks_for_set_aside(source, spot) {
-    every offer in offers { first.has(offer) }
-  }
-
-  prove every gap in places {
-    if gap.words == spot.words { @has_own_words(gap.roll, spot) }
-  }
-
-  prove every index, gap in places {
-    if @waits_here(gap, request, spot) and gap.words == spot.words {
-      first.all(offer => offer.is_repeated)
-        and any offer in first { offer.position == index and offer.gap == gap }
-    }
-  } by {
-    same_dice_are_corrected(self, gap, source, spot)
-    prove if @changes_dice(source, spot) {
-      @is_corrected(gap, source, spot) and @repeats_in_place(source, spot)
-    }
-  }
-
-  prove every offer in first {
-    if offer.is_repeated and request.from <= offer.gap.at <= request.to {
-      @waits_here(places[offer.position], request, spot)
-    }
-  }
-
-  @choose(first, request)
-}
-
-proof fn same_dice_are_corrected(journal: Journal, gap: Place, source: Source, spot: Spot) {
-  require every place in journal.editor.story.places { place.roll < journal.rolls.size }
-  claim if journal.changes_dice(source, spot) and journal.is_repeated(gap.roll, source) {
-    journal.shares_a_die(gap.roll, source)
-  }
-
-  prove every roll in journal.rolls {
-    if source is :dice(wanted) and wanted.pools.size > 0 and roll.source().is_like(source) {
-      roll.source().shares_a_die(source)
-    }
-  } by {
-    if source is :dice(theirs) and roll.source() is :dice(ours) {
-      dice.same_dice_share_a_kind(ours, theirs)
-    }
-  }
-}
-
-proof fn each_roll_has_a_newest_gap(journal: Journal) {
-  claim every id in 0..journal.rolls.size {
-    any gap in journal.editor.story.places {
-      journal.is_newest(gap) and journal.thrown_by(gap.roll) == journal.thrown_by(id)
-    }
-  } by {
-    if journal.readings_of(id).max_by(place => place.deletion) is some(gap) {
-      prove journal.is_newest(gap)
-    }
-  }
-}
-
-proof fn readings_wait_as_one(journal: Journal, source: Source) {
-  claim every id in 0..journal.rolls.size {
-    every other in 0..journal.rolls.size {
-      every spot: Spot {
-        if journal.thrown_by(other) == journal.thrown_by(id)
-            and journal.is_waiting(id, source, spot) {
-          journal.is_waiting(other, source, spot)
-        }
-      }
-    }
-  } by {
-    prove journal.readings_of(other) == journal.readings_of(id)
-  }
-}
-
-fn Journal.all_offers(self, request: Request) -> List<Offer> {
-  spec places = @editor.story.places
-  spec source = request.source
-  spec spot = @spot(request)
-  claim every place in places { place.roll < @rolls.size }
-  claim every offer in result { @is_true_of(offer, source, spot) and places.has(offer.gap) }
-  claim every position, gap in places {
-    if @is_offered(gap, source, spot) {
-      any offer in result { offer.position == position and offer.gap == gap }
-    }
-  }
-
-  claim @changes_dice(source, spot)
-    == result.any(offer => offer.is_corrected and offer.changes_dice)
-  claim @repeats_in_place(source, spot)
-    == result.any(offer => offer.is_corrected and offer.is_repeated)
-  claim @asks_for_set_aside(source, spot) == result.any(offer => offer.is_set_aside)
-  claim if @has_waiting(source, spot) { not result.is_empty() }
-
-  waiting = @all_waiting()
-  proof each_roll_has_a_newest_gap(self)
-  proof readings_wait_as_one(self, source)
-  prove every id in 0..@rolls.size {
-    if @is_deleted(id) {
-      any each in waiting {
-        each.gap.roll < @rolls.size and @thrown_by(each.gap.roll) == @thrown_by(id)
-      }
-    }
-  }
-
-  @offers(request, waiting)
-}
-
-fn Journal.choose(self, offers: [Offer], request: Request) -> RollId? {
-  claim if offers.is_empty() {
-    result is none
-  } else {
-    any offer in offers { result == offer.gap.roll }
-  }
-
-  claim if any offer in offers { request.from <= offer.gap.at <= request.to } {
-    any offer in offers {
-      request.from <= offer.gap.at <= request.to and result == offer.gap.roll
-    }
-  }
-
-  claim every offer in offers {
-    if request.from <= offer.gap.at
-        and offer.gap.at == request.to
-        and offer.gap.words == @editor.story.words_before(request.from)
-        and every other in offers {
-          not request.from <= other.gap.at <= request.to
-            or other.gap == offer.gap
-            or other.gap.round < offer.gap.round
-            or (other.gap.round == offer.gap.round and other.position > offer.position)
-        } {
-      result == offer.gap.roll
-    }
-  }
-
-  if offers.size <= 1 { return offers.first()?.gap.roll }
-
-  spot = @spot(request)
-  fitting =
-    offers.filter(each => spot.fit(@rolls[each.gap.roll].lead_in, each.gap.words) != :other_words)
-  candidates = offers.map((Offer { gap, position, .. }) => Candidate {
-    roll: gap.roll,
-    closeness: spot.closeness(gap),
-    distance: (gap.at - request.to).abs(),
-    is_written_alike: @rolls[gap.roll].source() == request.source,
-    missed_cues: spot.missed_cues(@rolls[gap.roll].lead_in, gap.words),
-    round: if fitting.any(other => other.gap.round == gap.round) { gap.round } else { 0 },
-    position,
-  })
-
-  retyping.choose(candidates)
-}
-
-// After its own words, a deleted roll can't be passed over.
-pub fn Journal.can_pass_over(self, id: RollId, request: Request) -> Bool {
-  claim result == not @has_own_words(id, @spot(request))
-
-  readings = @editor.story.places.filter(place => @origin(place.roll) == @origin(id))
-  prove readings == @readings_of(id)
-  not @has_words_of(readings, @spot(request))
-}
-
-pub type CannotSetAside = nothing_on_offer | own_words(RollId)
-
-pub fn CannotSetAside.message(self) -> Text {
-  match self {
-    :nothing_on_offer => "No deleted roll is on offer, so there's nothing to set aside."
-    :own_words(id) => "Roll {id + 1} can't be set aside, because it came after these same words."
-  }
-}
-
-// Sets aside the roll that this request would bring back, and returns it.
-pub fn Journal.pass_over(edit self, request: Request) -> RollId uses nothing {
-  claim succeeds
-    == ((old self).waiting_roll(request) is some(offered)
-      and not (old self).has_own_words(offered, (old self).spot(request)))
-  claim if succeeds {
-    result == (old self).waiting_roll(request) and every other: RollId {
-      @set_aside.has(other) == ((old @set_aside).has(other) or other == @thrown_by(result))
-    }
-  }
-
-  claim identical(@editor, old @editor) and @rolls == old @rolls and identical(@decks, old @decks)
-  claim if fails { identical(self, old self) }
-
-  id = @waiting_roll(request) else fail CannotSetAside.nothing_on_offer
-  if not @can_pass_over(id, request) { fail CannotSetAside.own_words(id) }
-  @set_aside.add(@origin(id))
-  id
-}
-
-// The expressions that may have to be rolled before `last`, and the gaps that they were typed at.
-// Each corrects a roll's dice, or could take a roll from `last` or from a later rival.
-fn Journal.rivals(self, last: Request) -> (List<Request>, List<Place>) {
-  waiting = @all_waiting()
-  offers = @offers(last, waiting)
-  if offers.is_empty() { return ([], []) }
-
-  offered = Set.of(offers.map(offer => offer.gap.roll))
-  var retyped = List<Request>(), contested = Set<RollId>()
-  for typed in reverse expressions.before_cursor(@editor.story, last.to) {
-    request = Request {
-      source: typed.meaning.source() else continue,
-      from: typed.from,
-      to: typed.to,
-    }
-
-    there = waiting.filter(each => each.gap.is_retyped_by(typed.from, typed.to))
-    choices = @offers(request, there)
-    wanted = choices.map(offer => offer.gap.roll)
-    corrects = retyping.shortlist(choices).any(offer => offer.is_corrected and offer.changes_dice)
-    if corrects or wanted.any(id => offered.has(id) or contested.has(id)) {
-      retyped.push(request)
-      contested.extend(wanted)
-    }
-  }
-
-  (retyped.reversed(), waiting.map(each => each.gap).filter(gap => contested.has(gap.roll)))
-}
-
-// Other dice that were left in front of a result are only mentioned, if `last` alone has the exact
-// lead-in of the roll that's next.
-fn Journal.is_mention(self, earlier: Request, last: Request, next: RollId) -> Bool {
-  not earlier.source.is_repeated_by(last.source)
-    and @editor.story.text[earlier.to..last.to].has(story.roll_mark)
-    and @words_before(last.from) == @rolls[next].lead_in
-    and @words_before(earlier.from) != @rolls[next].lead_in
-}
-
-// What to roll when `last` is at the cursor. If several expressions have been typed where deleted
-// rolls stood, then starting from the last could give it the first one's result.
-pub fn Journal.first_to_roll(self, last: Request) -> Request {
-  if @editor.cursor < last.to { return last }
-
-  (retyped, waiting) = @rivals(last)
-  next = waiting.first() else return last
-
-  // Tab has already passed over what's in front of a result of this kind, whatever its words.
-  passed = @editor.story.places.last_where(place => {
-    place.is_present
-      and place.at < last.from
-      and @rolls[place.roll].source().is_repeated_by(last.source)
-  })?.at else 0
-
-  fits = retyped.map(request => {
-    if request.from < passed or @is_mention(request, last, next.roll) { return Fit.other_words }
-    spot = @spot(request)
-    if spot.fit(@rolls[next.roll].lead_in, next.words) == :same_words { return Fit.same_as_next }
-    waiting.map(gap => spot.fit(@rolls[gap.roll].lead_in, gap.words)).min_by(fit => Int(fit))
-      else panic("a roll is waiting")
-  })
-
-  retyped[retyping.first_to_roll(fits, waiting.size)]
-}
 
 // The roll that reads this one's dice as `source` asks, if the list has one.
 fn Journal.reading(self, id: RollId, source: Source) -> RollId? {
@@ -762,6 +237,44 @@ fn Journal.read_again(self, id: RollId, source: Source) -> Outcome {
     :dice(rolled) => :throw(rolled.throw_keeping(@throws_of(id)))
     :table(_) => @rolls[id].outcome
   }
+}
+
+// After its own words, a deleted roll can't be passed over.
+pub fn Journal.can_pass_over(self, id: RollId, request: Request) -> Bool {
+  claim result == not @has_own_words(id, @spot(request))
+
+  readings = @editor.story.places.filter(place => @origin(place.roll) == @origin(id))
+  prove readings == @readings_of(id)
+  not @has_words_of(readings, @spot(request))
+}
+
+pub type CannotSetAside = nothing_on_offer | own_words(RollId)
+
+pub fn CannotSetAside.message(self) -> Text {
+  match self {
+    :nothing_on_offer => "No deleted roll is on offer, so there's nothing to set aside."
+    :own_words(id) => "Roll {id + 1} can't be set aside, because it came after these same words."
+  }
+}
+
+// Sets aside the roll that this request would bring back, and returns it.
+pub fn Journal.pass_over(edit self, request: Request) -> RollId uses nothing {
+  claim succeeds
+    == ((old self).waiting_roll(request) is some(offered)
+      and not (old self).has_own_words(offered, (old self).spot(request)))
+  claim if succeeds {
+    result == (old self).waiting_roll(request) and every other: RollId {
+      @set_aside.has(other) == ((old @set_aside).has(other) or other == @thrown_by(result))
+    }
+  }
+
+  claim identical(@editor, old @editor) and @rolls == old @rolls and identical(@decks, old @decks)
+  claim if fails { identical(self, old self) }
+
+  id = @waiting_roll(request) else fail CannotSetAside.nothing_on_offer
+  if not @can_pass_over(id, request) { fail CannotSetAside.own_words(id) }
+  @set_aside.add(@origin(id))
+  id
 }
 
 // The story from `from` up to `to`, with each roll's result in its place.
