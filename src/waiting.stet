@@ -58,6 +58,19 @@ spec fn Journal.waits_here(self, gap: Place, request: Request, spot: Spot) -> Bo
     and request.from <= gap.at <= request.to
 }
 
+// Of the rolls that were last deleted at the request, this one is first, and waits at its end.
+spec fn Journal.was_last_deleted_here(self, index: Int, request: Request, spot: Spot) -> Bool {
+  opaque
+  gap = @editor.story.places.get(index) else return false
+  @waits_here(gap, request, spot)
+    and gap.at == request.to
+    and every position, other in @editor.story.places {
+      not @waits_here(other, request, spot)
+        or other.round < gap.round
+        or (other.round == gap.round and position >= index)
+    }
+}
+
 // These dice are where this roll last stood, after its words, and share a kind of die with it.
 spec fn Journal.is_corrected(self, gap: Place, source: Source, spot: Spot) -> Bool {
   @is_deleted(gap.roll)
@@ -284,14 +297,8 @@ pub fn Journal.waiting_roll(self, request: Request) -> RollId? {
   // Of those that were last deleted there, the first comes back if it came after the same words,
   // however the same dice are written.
   claim every index, gap in places {
-    if @waits_here(gap, request, spot)
-        and gap.at == request.to
-        and gap.words == @editor.story.words_before(request.from)
-        and every position, other in places {
-          not @waits_here(other, request, spot)
-            or other.round < gap.round
-            or (other.round == gap.round and position >= index)
-        } {
+    if @was_last_deleted_here(index, request, spot)
+        and gap.words == @editor.story.words_before(request.from) {
       result == gap.roll
     }
   }
@@ -334,7 +341,33 @@ pub fn Journal.waiting_roll(self, request: Request) -> RollId? {
     }
   }
 
+  prove every offer in first {
+    if @was_last_deleted_here(offer.position, request, spot)
+        and first.all(other => other.is_repeated) {
+      is_first_of_latest(offer, first, request)
+    }
+  }
+
+  prove every index, gap in places {
+    if @was_last_deleted_here(index, request, spot) and gap.words == spot.words {
+      any offer in first {
+        offer.gap == gap and is_first_of_latest(offer, first, request)
+      }
+    }
+  }
+
   @choose(first, request)
+}
+
+// It's the first of the rolls that were last deleted at the request, and waits at its end.
+spec fn is_first_of_latest(offer: Offer, offers: [Offer], request: Request) -> Bool {
+  opaque
+  request.from <= offer.gap.at and offer.gap.at == request.to and every other in offers {
+    not request.from <= other.gap.at <= request.to
+      or other.gap == offer.gap
+      or other.gap.round < offer.gap.round
+      or (other.gap.round == offer.gap.round and other.position > offer.position)
+  }
 }
 
 fn Journal.choose(self, offers: [Offer], request: Request) -> RollId? {
@@ -351,15 +384,8 @@ fn Journal.choose(self, offers: [Offer], request: Request) -> RollId? {
   }
 
   claim every offer in offers {
-    if request.from <= offer.gap.at
-        and offer.gap.at == request.to
-        and offer.gap.words == @editor.story.words_before(request.from)
-        and every other in offers {
-          not request.from <= other.gap.at <= request.to
-            or other.gap == offer.gap
-            or other.gap.round < offer.gap.round
-            or (other.gap.round == offer.gap.round and other.position > offer.position)
-        } {
+    if is_first_of_latest(offer, offers, request)
+        and offer.gap.words == @editor.story.words_before(request.from) {
       result == offer.gap.roll
     }
   }
