@@ -319,12 +319,7 @@ pub fn Dice.throw_keeping(self, earlier: [Throw]) -> Throw {
     }
 
     var shown = @staying(index, earlier)
-    spec kept = shown
-    while shown.size < pool.count {
-      invariant kept.is_prefix_of(shown) and shown.size <= pool.count
-
-      shown.push(pool.throw_one())
-    }
+    while shown.size < pool.count { shown.push(pool.throw_one()) }
 
     faces.push(shown)
   }

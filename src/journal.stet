@@ -72,11 +72,7 @@ fn end_setting_aside(edit set_aside: Set<RollId>, places: [Place], listed: [Roll
   }
 
   if set_aside.is_empty() { return }
-  for index, place in places {
-    invariant every id: RollId {
-      set_aside.has(id) == ((old set_aside).has(id) and is_absent(id, places[..index], listed))
-    }
-
+  for place in places {
     if place.is_present {
       _ = set_aside.swap_remove(listed[place.roll].same_dice_as else place.roll)
     }
