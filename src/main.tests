@@ -103,6 +103,18 @@ test "what was seen survives a kill or a power cut in the middle of the next rol
   })
 }
 
+test "a roll is still set aside after a kill or a power cut" with scenarios {
+  is_power_cut = each(false, true)
+  on_machine(() => {
+    program = open_journal()
+    press(program, "Mira attacks d20\t\x7f\rBram sneaks d20\x0b", "Roll 1 is set aside")
+    if is_power_cut { scenarios.power_loss() } else { program.signal(:kill) }
+    reopened = open_journal()
+    press(reopened, "\t", "Roll 2")
+    press(reopened, "\rMira attacks d20\t", "Roll 1")
+  })
+}
+
 test "words that can't be saved at the end are printed" with scenarios {
   on_machine(() => {
     program = open_journal()

@@ -561,3 +561,50 @@ test "a sentence can be retyped with more dice in any of its rolls, and then rol
   expect faces(tale) == before
   expect Random.below.calls.size == thrown + sentence.count(part => part.gains_a_die)
 }
+
+type Move =
+  | write(Hero?, Term)
+  | tab
+  | set_aside
+  | move(Motion)
+  | delete(Motion)
+  | undo
+  | redo
+  | reopen
+
+type Moves = List<Move> where it.size <= 60
+
+test "after any keys, a roll is in the story at most once, and Tab throws what the panel says" (
+  moves: Moves,
+) {
+  var tale = Journal.new()
+  for move in moves {
+    pending = preview.at_cursor(tale, Tables.empty(), none, none)
+    match move {
+      :write(hero, term) => tale.write(:write(" {hero?.name else ""} {written([term])}"))
+      :tab => if pending is some(shown) and shown.request() is some(request) {
+        thrown_before = Random.below.calls.size
+        _ = tale.roll(request, Tables.empty())
+        var ways: i128 = 1
+        for call in Random.below.calls[thrown_before..] { ways *= call.args.n }
+        expect ways == match shown.prospect {
+          :throw(_, counted) | :correct(_, counted) => counted.outcomes()
+          else => 1
+        }
+      }
+      :set_aside => if pending?.request() is some(request)
+          and tale.waiting_roll(request) is some(id)
+          and tale.can_pass_over(id, request) {
+        _ = tale.pass_over(request)
+      }
+      :move(motion) => tale.write(:move(motion))
+      :delete(motion) => tale.write(:delete(motion))
+      :undo => tale.write(:undo)
+      :redo => tale.write(:redo)
+      :reopen => tale = Journal.from_json(tale.to_json())
+    }
+
+    present = tale.editor.story.present_rolls()
+    expect Set.of(present.map(id => tale.origin(id))).size == present.size
+  }
+}

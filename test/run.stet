@@ -1,5 +1,5 @@
 // Plays a long evening in the built program, PROGRAM, on a terminal of its own: a story of a
-// megabyte, the slowest dice that are allowed, and a reopening.
+// megabyte, the slowest dice that are allowed, a reopening, Ctrl-K and the largest correction.
 import exec
 import io
 import net
@@ -59,4 +59,11 @@ fn main() {
   io.remove("tale/story.md")
   play([("\t", "(success)"), ("\x05", "story.md")])
   if io.read_text("tale/story.md") != exported { panic("reopening changed the evening") }
+
+  play([
+    ("\x7f\rBram tries 16d100", "Ctrl-K"),
+    ("\x0b", "Roll 1 is set aside"),
+    ("\rPell tries d100\t\x7f16d100kh15", "and throws 15d100"),
+    ("\t", "Roll 3"),
+  ])
 }
