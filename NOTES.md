@@ -22,7 +22,8 @@
   table go first if they were typed earlier in the paragraph where a deleted roll stood, unless the
   cursor is inside the last one. It starts with the one since the last such roll whose words best fit a
   deleted roll. If none fits, it goes back by one expression for each roll that waits there.
-  If a deleted roll is on offer for the last one, earlier corrections count among them.
+  If a deleted roll is on offer for the last one, earlier corrections count among them. But other
+  dice in front of a result are left, if only the last one follows just what the next roll did.
 - Numbers in front of the dice count if there are no spaces, as in `10-d6`, or if they're added for a
   target, as in `5 + d20 >= 15`. A dash with spaces there is punctuation, as in `Day 3 - d20>=15`.
   A number is only digits, so it ends at a comma or a point.
@@ -31,8 +32,8 @@
   back to an earlier way brings back that way's line. Deleted dice wait where they last stood, and all
   that's typed on from there counts as that place, even in a new paragraph.
 - An expression has a roll's words if its last clause is the end of them, in capitals or not, so
-  "attacks" fits "Mira attacks", and "Then Mira attacks" doesn't. The words and the kinds of die in any
-  of the roll's lines count.
+  "attacks" fits "Mira attacks", and "Then Mira attacks" doesn't. A long clause is compared by its
+  last eight words. The words and the kinds of die in any of the roll's lines count.
 - Of several deleted rolls, those that stood where the expression is come back first, and then those
   of its paragraph. Among them, it's one that came after the same words, when it was rolled or when
   it was deleted. The words count from the last roll or clause. Then it's the nearest, then one from
