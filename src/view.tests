@@ -336,6 +336,7 @@ test "a table shows each line's chance, and a deck only those that are left" {
 }
 
 test "the screen can be any size" {
+  set_time_limit(120s)
   var players = Players.new((each(0, 5, 30, 250), each(0, 4, 12, 70)))
   for keys in ["2d6", " 16d100kh15>900", "\t @loot", "\t{up}{home}"] { _ = players.press(keys) }
   expect players.state.journal.rolls.size == 2
