@@ -1,9 +1,11 @@
 # Notes
 
 ## Open questions about the spec
-- **Which dice bring back a roll that was corrected and then deleted?** "Wait as one" is taken to mean
-  the dice of any of its lines. So after `d20` became `d20+d4` and was deleted, the next `d20` is offered
-  it too, and Ctrl-K refuses it. If only `d20+d4` were, rewording the first roll would throw it again.
+- **What does another bonus do to a deleted roll, once its table's heading has other dice?** It's taken to
+  mean the heading's dice as they are now. So if `2d6` became `3d6`, `@reaction+1` corrects a deleted
+  `@reaction`, and if it became `d20`, that's a new roll, and the old one goes on waiting.
+- **Does a deleted roll still wait, once its table has become a dice table?** It's taken to, by rule 1. It
+  comes back as it fell, and a bonus or dice after the name stay in the story as text, as they did before.
 
 ## Rules that must always hold
 1. Undoing or retyping never gets me a different result, within the limits that README.md gives.
@@ -16,6 +18,10 @@
 7. If I retype a roll in its place after the same words, no die that has fallen is thrown again,
    whatever dice I add to it or take from it.
 8. A roll that's set aside never turns up after other words, and is always there for its own.
+9. A dice table always gives the one line that its total calls for, with exactly the chance that I was
+   shown.
+10. However often I correct a table roll, no fallen die is thrown again, and no line's contents are
+    rolled twice.
 
 ## Other rules
 - Tab rolls the last expression in the paragraph that starts before the cursor. But the same dice or
@@ -48,11 +54,21 @@
 - Only one copy of the program can open a folder. A damaged journal is refused and left as it is.
 - Each export replaces story.md.
 - While the tables have a mistake, none can be rolled. Dice still can, and deleted results come back.
+  A deleted roll on a dice table takes no new bonus or dice until its table is there again. If that has
+  become an ordinary table, the roll comes back only if it's written the same way.
 - A table's name is letters, digits and underscores, in capitals or not. In a table, `{@name}s` puts
   letters straight after a call. A weight is at most a million.
 - A table may call itself. A roll that needs over 500 lines is given up, and uses no cards. A line's
-  odds are those of picking it, even if it's then given up.
-- Dice in a table's braces have no spaces between their terms.
+  odds are those of picking it, even if it's then given up. A correction that's given up leaves its
+  roll as it was, and any dice that it added are neither shown nor kept.
+- Dice in a table's braces have no spaces between their terms. Those in a heading may.
+- A dice table's bonus is one number, which is added to any in the heading, and the sum is at most 9999
+  either way. What follows it, or the `)`, is ordinary text, and so is the `+1d4` of `@reaction+1d4`.
+- A `(` straight after a dice table's name starts its dice if a digit or a die comes next. With a space
+  in them, or no `)`, they're refused. A call that would be refused in the story is a mistake in a table.
+- `@reaction+0` is written the same way as `@reaction`, and `@reaction(2d6)` isn't.
+- The lines that a roll "has already had" are those that its own dice gave, and not those of its calls.
+- The tables page gives a line's chance on the heading's dice, so one that needs a bonus is "impossible".
 - A deck can't have weights or the same line twice. It knows its lines by their text and itself by its
   name, so a reworded line is a new card and a renamed deck is full. A deleted card stays dealt.
 - If tables.txt is edited outside while the tables page has unsaved changes, the page's version wins.
