@@ -47,6 +47,7 @@ pub table Problem   | message: Str {
   bad_keep          | "Keep at least one die, and no more than you roll."
   bad_number        | "A bonus or a target goes from -9999 to 9999."
   too_many_outcomes | "That's too many large dice to give exact odds for. Roll them in two goes."
+  has_target        | "A table's dice can't have a target."
 }
 
 // Returns whether these pools can fall with these faces up.
@@ -79,6 +80,12 @@ pub fn parse(text: Str) -> Dice {
   if pools.is_empty() or not reader.rest.is_empty() { fail Problem.malformed }
   check_size(pools)
   Dice { pools, bonus: Number.of(bonus) else fail Problem.bad_number, target }
+}
+
+pub fn parse_for_table(text: Str) -> Dice {
+  rolled = parse(text)
+  if rolled.target is not none { fail Problem.has_target }
+  rolled
 }
 
 fn check_size(pools: [Pool]) {
@@ -165,6 +172,17 @@ pub fn Dice.text(self) -> Text {
 
   if @target is some(target) { text.add("{target.comparison.symbol}{target.number}") }
   text
+}
+
+// The lowest total and the highest. Every total between them can come up.
+pub fn Dice.extremes(self) -> (Int, Int) {
+  var lowest: Int = @bonus, highest: Int = @bonus
+  for pool in @pools {
+    lowest += pool.kept * if pool.is_subtracted { -pool.sides } else { 1 }
+    highest += pool.kept * if pool.is_subtracted { -1 } else { pool.sides }
+  }
+
+  (lowest, highest)
 }
 
 pub spec fn Target.allows(self, total: Int) -> Bool {

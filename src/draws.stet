@@ -2,12 +2,14 @@
 import json { Json }
 import ./decks { Decks }
 import ./dice { Throw }
+import ./ranges
 import ./tables { Table, Tables }
 
 // A table may call itself, as in "roll twice", so a roll that doesn't end has to be given up.
 const max_picks = 500
 
-pub data Pick { table: Text, line: Text, was_shuffled: Bool = false }
+// On a dice table, `throw` is what chose the line.
+pub data Pick { table: Text, line: Text, was_shuffled: Bool = false, throw: Throw? = none }
 
 pub type Step = pick(Pick) | throw(Throw)
 
@@ -129,15 +131,20 @@ fn Drawing.roll_on(edit self, from: Tables, name: Text, start: ProofOnly<Decks>)
   @pick_count += 1
 
   table = from.by_name.get(name) else panic("every table that's called exists")
+  var thrown: Throw? = none
   (index, was_shuffled) = if table.is_deck {
     deal = @piles.deal(name, table.lines())
     (deal.index, deal.was_shuffled)
+  } else if table.dice is some(own) {
+    throw = own.throw()
+    thrown = throw
+    (ranges.line_for(table.ranges, throw.total()), false)
   } else {
     (entry_at(table, Random.below(table.total_weight())), false)
   }
 
   entry = table.entries[index]
-  @steps.push(:pick(Pick { table: name, line: entry.text, was_shuffled }))
+  @steps.push(:pick(Pick { table: name, line: entry.text, was_shuffled, throw: thrown }))
   for part in entry.parts {
     invariant deals(start, from, @steps, @piles)
     invariant goes_on_with(old @steps, @steps, name)
@@ -176,10 +183,17 @@ pub fn Draw.working(self) -> Text {
   @steps.map(step => step.text()).join("; ")
 }
 
+fn Pick.text(self) -> Text {
+  if @throw is some(throw) {
+    return "{@table} ({throw.dice.text()}: {throw.working()} = {throw.total()}): {@line}"
+  }
+
+  if @was_shuffled { "{@table} (reshuffled): {@line}" } else { "{@table}: {@line}" }
+}
+
 fn Step.text(self) -> Text {
   match self {
-    :pick(pick) if pick.was_shuffled => "{pick.table} (reshuffled): {pick.line}"
-    :pick(pick) => "{pick.table}: {pick.line}"
+    :pick(pick) => pick.text()
     :throw(throw) => "{throw.dice.text()}: {throw.working()}"
   }
 }

@@ -64,3 +64,12 @@ test "decks with the same cards each keep their own count, however they're calle
   expect inn.chunks(3).all(pass => Set.of(pass).size == pass.size)
   expect ship.chunks(2).all(pass => Set.of(pass).size == pass.size) and not ship.has('c')
 }
+
+test "a dice table that's called gives the line for its total, and records the throw" {
+  from = tables.parse("# meeting\nan ogre, @mood\n# mood (2d6+1)\n7- grim\n8+ glad for \{d4} days")
+  for answer in [0, 2, 3, 1] { Random.below.answer_next(answer) }
+  var piles = Decks.new()
+  meeting = draw(from, "meeting", edit piles)
+  expect meeting.text == "an ogre, glad for 2 days"
+  expect meeting.working().contains("; mood (2d6+1: [3 4] + 1 = 8): glad for \{d4} days; d4: [2]")
+}

@@ -24,6 +24,7 @@ fn every_fall(pools: [Pool]) -> List<List<List<Face>>> {
 fn check_against_every_fall(text: Str) {
   rolled = dice.parse(text)
   check_against_falls(of(rolled), rolled, every_fall(rolled.pools))
+  expect rolled.extremes() == (of(rolled).low, of(rolled).high())
 }
 
 fn check_against_falls(odds: Odds, rolled: Dice, falls: [List<List<Face>>]) {

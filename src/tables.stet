@@ -6,17 +6,29 @@
 //
 //     # stranger (deck)
 //     a tinker who complains about the @weather
+//
+//     # mood (2d6)
+//     2-6 grim
+//     7+ glad
 import unicode
 import ./dice { Dice }
+import ./ranges { Range }
 
 pub type Weight = Int where 1 <= it <= 1_000_000
 
 pub type Part = words(Text) | dice(Dice) | call(Text)
 
-// `text` is the line as it was written, without its weight.
+// `text` is the line as it was written, without its weight or its range.
 pub data Entry { text: Text, weight: Weight, parts: List<Part>, line: Size }
 
-pub data Table { is_deck: Bool, entries: List<Entry> = [], line: Size }
+// A dice table has `dice`, and a range for each entry.
+pub data Table {
+  is_deck: Bool,
+  dice: Dice? = none,
+  entries: List<Entry> = [],
+  ranges: List<Range> = [],
+  line: Size,
+}
 
 // Every table here has an entry, and every table that an entry calls is here.
 pub type Tables { pub readonly by_name: Map<Text, Table> }
@@ -53,7 +65,7 @@ pub fn parse(source: Str) -> Tables {
     } else {
       edit table = by_name.get(current)
         else fail Mistake { line, message: "Start a table first, as in # weather" }
-      table.entries.push(parse_entry(text, line))
+      table.add_line(text, line)
     }
   }
 
@@ -64,11 +76,37 @@ pub fn parse(source: Str) -> Tables {
 fn parse_heading(heading: Str, line: Size) -> (Text, Table) {
   (name, rest) = unicode.split_prefix_where(heading.trim(), is_name_char)
   is_deck = rest.trim().equals_no_case_ascii("(deck)")
-  if name.is_empty() or not (is_deck or rest.is_empty()) {
-    fail Mistake { line, message: "Name a table in one word, as in # weather or # npc_name (deck)" }
+  if name.is_empty() { fail Mistake { line, message: heading_help } }
+  if is_deck or rest.is_empty() { return (plain_name(name), Table { is_deck, line }) }
+
+  rolled = parse_heading_dice(rest.trim()) catch problem {
+    fail Mistake {
+      line,
+      message: if problem == :malformed { heading_help } else { problem.message },
+    }
   }
 
-  (plain_name(name), Table { is_deck, line })
+  (plain_name(name), Table { is_deck, dice: rolled, line })
+}
+
+const heading_help = "Name a table in one word, as in # weather, # npc_name (deck) or # mood (2d6)"
+const signs = ascii_set("+-<>=")
+
+// As in the story, there may be spaces around a sign, but not inside a term.
+fn parse_heading_dice(written: Str) -> Dice {
+  inside = written.strip_prefix("(")?.strip_suffix(")") else fail dice.Problem.malformed
+  if inside.split_in(signs).any(term => term.trim().has(' ')) { fail dice.Problem.malformed }
+  dice.parse_for_table(inside.replace(" ", ""))
+}
+
+fn Table.add_line(edit self, written: Str, line: Size) {
+  if @dice is none { return @entries.push(parse_entry(written, line)) }
+  (range, text) = ranges.parse_line(written) catch problem {
+    fail Mistake { line, message: problem.message }
+  }
+
+  @entries.push(Entry { text, weight: 1, parts: parse_parts(text, line), line })
+  @ranges.push(range)
 }
 
 fn parse_entry(written: Str, line: Size) -> Entry {
@@ -115,6 +153,13 @@ fn parse_braces(inside: Str, line: Size) -> Part {
 fn check_table(name: Str, table: Table, by_name: Map<Text, Table>) {
   if table.entries.is_empty() {
     fail Mistake { line: table.line, message: "The table {name} has no lines yet." }
+  }
+
+  if table.dice is some(rolled) {
+    (lowest, highest) = rolled.extremes()
+    if ranges.flaw_in(table.ranges, lowest, highest) is some(flaw) {
+      fail Mistake { line: table.entries[flaw.index].line, message: flaw.fault.message() }
+    }
   }
 
   var seen = Set<Text>()

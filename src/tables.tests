@@ -41,3 +41,31 @@ test "a deck can't hold the same line twice" {
     .starts_with("3: A deck repeats nothing")
   expect mistake_in("# a\nx\nx") == "none"
 }
+
+test "a heading takes any dice that the story does" {
+  (written, plain) =
+    each(("2d6", "2d6"), ("D%", "d100"), (" d8 - d4 ", "d8-d4"), ("1+3d6kh2", "3d6kh2+1"))
+  [table] = parse("# t ({written})\n4- low\n5+ 3* high").by_name.values() else panic("there's one")
+  expect table.dice == dice.parse(plain) and table.lines() == ["low", "3* high"]
+}
+
+test "other dice in a heading are a mistake" {
+  expect mistake_in("# t (2d6 >= 7)\n1+ a") == "1: A table's dice can't have a target."
+  expect mistake_in("# t (2d1)\n1+ a") == "1: A die has from 2 to 100 sides."
+  expect mistake_in("# t {each("(d6) (deck)", "(d6 6)", "(d6", "()", "(dekc)", "d6")}\n1+ a")
+    .starts_with("1: Name a table in one word")
+}
+
+test "a dice table has one line for each total, going upward" {
+  (lines, mistake) = each(
+    ("1-2 a\n4-6 b", "3: The total 3 is missing."),
+    ("1-3 a\n\n3-6 b", "4: The total 3 is doubled."),
+    ("1-5 a", "2: The total 6 is missing."),
+    ("1-3 a\nb", "3: A dice table's line has a total"),
+    ("6-1 a", "2: A range goes upward"),
+    ("4-6 a\n1-3 b", "3: A dice table's lines go upward."),
+    ("2* 1-6 a", "2: A dice table's line has a total"),
+    ("", "1: The table t has no lines yet."),
+  )
+  expect mistake_in("# t (d6)\n{lines}").starts_with(mistake)
+}
