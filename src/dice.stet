@@ -48,6 +48,7 @@ pub table Problem   | message: Str {
   bad_number        | "A bonus or a target goes from -9999 to 9999."
   too_many_outcomes | "That's too many large dice to give exact odds for. Roll them in two goes."
   has_target        | "A table's dice can't have a target."
+  bad_parentheses   | "A table's dice go in parentheses with no spaces, as in @reaction(3d6kh2+1)."
 }
 
 // Returns whether these pools can fall with these faces up.

@@ -2,6 +2,7 @@
 import json { Json }
 import ./decks { Decks }
 import ./dice { Throw }
+import ./modifiers { Modifier }
 import ./ranges
 import ./tables { Table, Tables }
 
@@ -111,7 +112,7 @@ pub fn draw(from: Tables, name: Text, edit piles: Decks) -> Draw {
   }
 
   var drawing = Drawing { piles }
-  drawing.roll_on(from, name, proof_only(piles))
+  drawing.roll_on(from, name, modifiers.plain, proof_only(piles))
   piles = drawing.piles
   Draw { table: name, text: drawing.text, steps: drawing.steps }
 }
@@ -122,7 +123,13 @@ spec fn goes_on_with(before: [Step], after: [Step], table: Text) -> Bool {
   before.is_prefix_of(after) and after.get(before.size) is some(:pick(pick)) and pick.table == table
 }
 
-fn Drawing.roll_on(edit self, from: Tables, name: Text, start: ProofOnly<Decks>) {
+fn Drawing.roll_on(
+  edit self,
+  from: Tables,
+  name: Text,
+  modifier: Modifier,
+  start: ProofOnly<Decks>,
+) {
   proved require deals(start, from, @steps, @piles)
   claim if succeeds { deals(start, from, @steps, @piles) }
   claim if succeeds { goes_on_with(old @steps, @steps, name) }
@@ -135,8 +142,9 @@ fn Drawing.roll_on(edit self, from: Tables, name: Text, start: ProofOnly<Decks>)
   (index, was_shuffled) = if table.is_deck {
     deal = @piles.deal(name, table.lines())
     (deal.index, deal.was_shuffled)
-  } else if table.dice is some(own) {
-    throw = own.throw()
+  } else if table.dice is some(heading) {
+    rolled = modifier.applied_to(heading) else panic("a call's bonus has been checked")
+    throw = rolled.throw()
     thrown = throw
     (ranges.line_for(table.ranges, throw.total()), false)
   } else {
@@ -151,7 +159,7 @@ fn Drawing.roll_on(edit self, from: Tables, name: Text, start: ProofOnly<Decks>)
 
     match part {
       :words(words) => @text.add(words)
-      :call(called) => @roll_on(from, called, start)
+      :call(called, how) => @roll_on(from, called, how, start)
       :dice(rolled) => {
         throw = rolled.throw()
         @text.add(throw.result())

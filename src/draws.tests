@@ -73,3 +73,15 @@ test "a dice table that's called gives the line for its total, and records the t
   expect meeting.text == "an ogre, glad for 2 days"
   expect meeting.working().contains("; mood (2d6+1: [3 4] + 1 = 8): glad for \{d4} days; d4: [2]")
 }
+
+test "a call gives a dice table a bonus or other dice, which after other tables are text" {
+  (line, phrase) = each(
+    ("@mood+10!", "glad!"),
+    ("@Mood-10", "grim"),
+    ("\{@mood(d2+3)}ly", "gladly"),
+    ("@pack+1 @pack(2d1)", "2 wolves+1 2 wolves(2d1)"),
+  )
+  from = tables.parse("# it\n{line}\n# mood (d6)\n1-3 grim\n4-6 glad\n# pack\n2 wolves")
+  var piles = Decks.new()
+  expect draw(from, "it", edit piles).text == phrase
+}

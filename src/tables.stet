@@ -12,11 +12,12 @@
 //     7+ glad
 import unicode
 import ./dice { Dice }
+import ./modifiers { Modifier }
 import ./ranges { Range }
 
 pub type Weight = Int where 1 <= it <= 1_000_000
 
-pub type Part = words(Text) | dice(Dice) | call(Text)
+pub type Part = words(Text) | dice(Dice) | call(Text, Modifier)
 
 // `text` is the line as it was written, without its weight or its range.
 pub data Entry { text: Text, weight: Weight, parts: List<Part>, line: Size }
@@ -50,8 +51,12 @@ pub fn is_name_char(char: Char) -> Bool {
 pub fn plain_name(name: Str) -> Text { unicode.nfc(unicode.lower(name)) }
 
 pub fn parse(source: Str) -> Tables {
+  lines = source.trim_prefix("\u{feff}").lines()
+
+  // What follows a call depends on the kind of its table, which may be further down.
+  dice_tables = Set.of(lines.filter_map(dice_table_started_by))
   var by_name = Map<Text, Table>(), current = ""
-  for index, untrimmed in source.trim_prefix("\u{feff}").lines() {
+  for index, untrimmed in lines {
     (line, text) = (index + 1, unicode.trim(untrimmed))
     if text.is_empty() or text.starts_with("//") { continue }
     if text.strip_prefix("#") is some(heading) {
@@ -65,12 +70,19 @@ pub fn parse(source: Str) -> Tables {
     } else {
       edit table = by_name.get(current)
         else fail Mistake { line, message: "Start a table first, as in # weather" }
-      table.add_line(text, line)
+      table.add_line(text, line, dice_tables)
     }
   }
 
   for name, table in by_name { check_table(name, table, by_name) }
   Tables { by_name }
+}
+
+// A heading that has a mistake is passed over here, and reported in its turn.
+fn dice_table_started_by(written: Str) -> Text? {
+  heading = try unicode.trim(written).strip_prefix("#")
+  (name, table) = parse_heading(heading, 0) catch Mistake(_) { return none }
+  if table.dice is none { none } else { name }
 }
 
 fn parse_heading(heading: Str, line: Size) -> (Text, Table) {
@@ -99,25 +111,28 @@ fn parse_heading_dice(written: Str) -> Dice {
   dice.parse_for_table(inside.replace(" ", ""))
 }
 
-fn Table.add_line(edit self, written: Str, line: Size) {
-  if @dice is none { return @entries.push(parse_entry(written, line)) }
+fn Table.add_line(edit self, written: Str, line: Size, dice_tables: Set<Text>) {
+  if @dice is none {
+    return @entries.push(parse_entry(written, line, dice_tables))
+  }
+
   (range, text) = ranges.parse_line(written) catch problem {
     fail Mistake { line, message: problem.message }
   }
 
-  @entries.push(Entry { text, weight: 1, parts: parse_parts(text, line), line })
+  @entries.push(Entry { text, weight: 1, parts: parse_parts(text, line, dice_tables), line })
   @ranges.push(range)
 }
 
-fn parse_entry(written: Str, line: Size) -> Entry {
+fn parse_entry(written: Str, line: Size, dice_tables: Set<Text>) -> Entry {
   (digits, rest) = unicode.split_prefix_where(written, char => char.is_digit())
   if digits.is_empty() or not rest.starts_with("* ") {
-    return Entry { text: written, weight: 1, parts: parse_parts(written, line), line }
+    return Entry { text: written, weight: 1, parts: parse_parts(written, line, dice_tables), line }
   }
 
   if digits.to_int() is some(number) and Weight.of(number) is some(weight) {
     text = rest[1..].trim()
-    return Entry { text, weight, parts: parse_parts(text, line), line }
+    return Entry { text, weight, parts: parse_parts(text, line, dice_tables), line }
   }
 
   fail Mistake { line, message: "A weight goes from 1 to a million." }
@@ -125,18 +140,18 @@ fn parse_entry(written: Str, line: Size) -> Entry {
 
 const part_starts = ascii_set("@\{")
 
-fn parse_parts(text: Str, line: Size) -> List<Part> {
+fn parse_parts(text: Str, line: Size, dice_tables: Set<Text>) -> List<Part> {
   var parts = List<Part>(), rest = text
   while rest.find_in(part_starts) is some(at) {
     parts.push(:words(rest[..at]))
     if rest[at] == '@' {
-      (name, after) = unicode.split_prefix_where(rest[at + 1..], is_name_char)
-      parts.push(if name.is_empty() { :words("@") } else { :call(plain_name(name)) })
-      rest = after
+      (part, size) = parse_call(rest[at..], line, dice_tables)
+      parts.push(part)
+      rest = rest[at + size..]
     } else {
       (inside, some(after)) = rest[at + 1..].cut('}')
         else fail Mistake { line, message: "A \{ has no } after it." }
-      parts.push(parse_braces(inside.trim(), line))
+      parts.push(parse_braces(inside.trim(), line, dice_tables))
       rest = after
     }
   }
@@ -145,8 +160,29 @@ fn parse_parts(text: Str, line: Size) -> List<Part> {
   parts
 }
 
-fn parse_braces(inside: Str, line: Size) -> Part {
-  if inside.strip_prefix("@") is some(name) { return :call(plain_name(name)) }
+// Reads the call at the start of the text, from its @, and returns its size too.
+fn parse_call(text: Str, line: Size, dice_tables: Set<Text>) -> (Part, Size) {
+  (written, after) = unicode.split_prefix_where(text[1..], is_name_char)
+  if written.is_empty() { return (:words("@"), 1) }
+
+  name = plain_name(written)
+  size = if dice_tables.has(name) { modifiers.size_in(after) } else { 0 }
+  modifier = modifiers.parse(after[..size]) catch problem {
+    fail Mistake { line, message: problem.message }
+  }
+
+  (:call(name, modifier), 1 + written.size + size)
+}
+
+fn parse_braces(inside: Str, line: Size, dice_tables: Set<Text>) -> Part {
+  if inside.strip_prefix("@") is some(name) {
+    (part, size) = parse_call(inside, line, dice_tables)
+    if part is :call(_, _) and size == inside.size { return part }
+
+    // No table has such a name, which `check_table` reports.
+    return :call(plain_name(name), modifiers.plain)
+  }
+
   :dice(dice.parse(inside) catch problem { fail Mistake { line, message: problem.message } })
 }
 
@@ -173,8 +209,11 @@ fn check_table(name: Str, table: Table, by_name: Map<Text, Table>) {
 
     seen.add(entry.text)
     for part in entry.parts {
-      if part is :call(called) and not by_name.has(called) {
-        fail Mistake { line: entry.line, message: "There's no table called {called}." }
+      :call(called, modifier) = part else continue
+      other = by_name.get(called)
+        else fail Mistake { line: entry.line, message: "There's no table called {called}." }
+      if other.dice is some(heading) and modifier.applied_to(heading) is none {
+        fail Mistake { line: entry.line, message: dice.Problem.bad_number.message }
       }
     }
   }

@@ -9,9 +9,9 @@ test "tables are read with their weights, dice and calls" {
   expect loot.entries[0].parts.filter(part => part != :words("")) == [
     :dice(dice.parse("2d6")),
     :words(" "),
-    :call("météo"),
+    :call("météo", modifiers.plain),
     :words("'s "),
-    :call("loot"),
+    :call("loot", modifiers.plain),
     :words("s "),
     :words("@"),
   ]
@@ -68,4 +68,14 @@ test "a dice table has one line for each total, going upward" {
     ("", "1: The table t has no lines yet."),
   )
   expect mistake_in("# t (d6)\n{lines}").starts_with(mistake)
+}
+
+test "a call that would be refused in the story is a mistake" {
+  (call, mistake) = each(
+    ("@t(2d6>=7)", "A table's dice can't have a target."),
+    ("\{@t(2d1)}", "A die has from 2 to 100 sides."),
+    ("@t+9999", "A bonus or a target goes from -9999 to 9999."),
+    ("\{@a+1}", "There's no table called a+1."),
+  )
+  expect mistake_in("# a\n{call}\n# t (d6+1)\n1+ x") == "2: {mistake}"
 }
