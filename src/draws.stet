@@ -4,7 +4,7 @@ import ./decks { Decks }
 import ./dice { Throw }
 import ./modifiers { Modifier }
 import ./ranges
-import ./tables { Table, Tables }
+import ./tables { Entry, Table, Tables }
 
 // A table may call itself, as in "roll twice", so a roll that doesn't end has to be given up.
 const max_picks = 500
@@ -117,6 +117,19 @@ pub fn draw(from: Tables, name: Text, edit piles: Decks) -> Draw {
   Draw { table: name, text: drawing.text, steps: drawing.steps }
 }
 
+// Rolls the calls and the dice in a line that has been picked from the table `name`.
+pub fn fill_in(from: Tables, name: Text, entry: Entry, edit piles: Decks) -> Draw {
+  claim if fails { identical(piles, old piles) }
+  claim if succeeds {
+    result.table == name and deals(old piles, from, result.steps, piles)
+  }
+
+  var drawing = Drawing { piles, pick_count: 1 }
+  drawing.roll_parts(from, entry, proof_only(piles))
+  piles = drawing.piles
+  Draw { table: name, text: drawing.text, steps: drawing.steps }
+}
+
 type Drawing { piles: Decks, text: Text = "", steps: List<Step> = [], pick_count: Int = 0 }
 
 spec fn goes_on_with(before: [Step], after: [Step], table: Text) -> Bool {
@@ -153,9 +166,17 @@ fn Drawing.roll_on(
 
   entry = table.entries[index]
   @steps.push(:pick(Pick { table: name, line: entry.text, was_shuffled, throw: thrown }))
+  @roll_parts(from, entry, start)
+}
+
+fn Drawing.roll_parts(edit self, from: Tables, entry: Entry, start: ProofOnly<Decks>) {
+  proved require deals(start, from, @steps, @piles)
+  claim if succeeds { deals(start, from, @steps, @piles) }
+  claim if succeeds { (old @steps).is_prefix_of(@steps) }
+
   for part in entry.parts {
     invariant deals(start, from, @steps, @piles)
-    invariant goes_on_with(old @steps, @steps, name)
+    invariant (old @steps).is_prefix_of(@steps)
 
     match part {
       :words(words) => @text.add(words)
@@ -187,7 +208,7 @@ fn entry_at(table: Table, ticket: Size) -> Size {
 
 // How the result came about, or nothing if it's just a line of the table.
 pub fn Draw.working(self) -> Text {
-  if @steps is [:pick(only)] and not only.was_shuffled { return "" }
+  if @steps is [:pick(only)] and not only.was_shuffled and only.throw is none { return "" }
   @steps.map(step => step.text()).join("; ")
 }
 

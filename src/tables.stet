@@ -222,3 +222,6 @@ fn check_table(name: Str, table: Table, by_name: Map<Text, Table>) {
 pub fn Table.lines(self) -> List<Text> { @entries.map(entry => copy entry.text) }
 
 pub fn Table.total_weight(self) -> Int { @entries.sum(entry => entry.weight) }
+
+// The dice in this table's heading, if it's a dice table.
+pub fn Tables.dice_of(self, name: Str) -> Dice? { copy (try @by_name.get(name)).dice }
