@@ -10,6 +10,7 @@ import ./dice { Throw }
 import ./draws
 import ./editor { Command, Editor }
 import ./expressions
+import ./lookups { Lookup }
 import ./retyping { Candidate, Fit, Offer, Spot }
 import ./rolls { Outcome, Roll, Source }
 import ./story { Place, RollId, Story }
@@ -88,47 +89,58 @@ spec fn Journal.thrown_by(self, id: RollId) -> RollId { @rolls.get(id)?.same_dic
 
 // The roll that reads this one's dice as `source` asks, if the list has one.
 fn Journal.reading(self, id: RollId, source: Source) -> RollId? {
-  claim id < @rolls.size and (result == id or @rolls[id].source() != source)
+  claim id < @rolls.size and (result == id or not @rolls[id].source().is_written_like(source))
   claim if result is some(found) {
-    found < @rolls.size and @rolls[found].source() == source and @thrown_by(found) == @thrown_by(id)
+    found < @rolls.size
+      and @rolls[found].source().is_written_like(source)
+      and @thrown_by(found) == @thrown_by(id)
   }
 
-  if @rolls[id].source() == source { return id }
+  if @rolls[id].source().is_written_like(source) { return id }
   for other, roll in @rolls {
-    if @origin(other) == @origin(id) and roll.source() == source { return other }
+    if @origin(other) == @origin(id) and roll.source().is_written_like(source) { return other }
   }
 
   none
 }
 
+// The line of the list that this request would bring back unchanged.
+pub fn Journal.as_it_fell(self, request: Request) -> RollId? {
+  @reading(try @waiting_roll(request), request.source)
+}
+
 // Puts a result in place of the request, and returns its roll. A table has to be in `known`, unless
-// a roll on it is waiting.
+// the roll that waits for it has been written this way before.
 pub fn Journal.roll(edit self, request: Request, known: Tables) -> RollId {
   spec spot = (old self).spot(request)
+
+  // A dice table that's written in a new way may land on a line that has yet to be rolled.
+  spec is_looked_up = request.source is :dice_table(_) and (old self).as_it_fell(request) is none
 
   // **No rerolls.** While a roll of the same thing is waiting, the result is an earlier one. Chance
   // isn't consulted, except for the dice that a correction adds, and no card is dealt.
   claim if (old self).has_waiting(request.source, spot)
-      and not (old self).changes_dice(request.source, spot) {
+      and not (old self).changes_dice(request.source, spot)
+      and not is_looked_up {
     Random.below never called
   }
 
   spec is_retyped =
     (old self).has_waiting(request.source, spot) or (old self).changes_dice(request.source, spot)
-  claim if is_retyped {
+  claim if is_retyped and not is_looked_up {
     succeeds
       and result < @rolls.size
-      and @rolls[result].source() == request.source
+      and @rolls[result].source().is_written_like(request.source)
       and identical(@decks, old @decks)
   }
 
   // **Correcting keeps the dice.** The result has the faces of the roll that it brings back, and is
   // that very roll if it's written the same way.
-  claim if (old self).waiting_roll(request) is some(waiting) {
+  claim if (old self).waiting_roll(request) is some(waiting) and (succeeds or not is_looked_up) {
     succeeds
       and @rolls[result].outcome.fell_like(@rolls[waiting].outcome)
       and @thrown_by(result) == @thrown_by(waiting)
-      and (result == waiting or @rolls[waiting].source() != request.source)
+      and (result == waiting or not @rolls[waiting].source().is_written_like(request.source))
   }
 
   claim if succeeds {
@@ -149,6 +161,7 @@ pub fn Journal.roll(edit self, request: Request, known: Tables) -> RollId {
       and @rolls[result].source() == request.source
       and match @rolls[result].outcome {
         :draw(drawn) => draws.deals(old @decks, known, drawn.steps, @decks)
+        :lookup(found) => draws.deals(old @decks, known, found.contents.steps, @decks)
         :throw(_) => identical(@decks, old @decks)
       }
   }
@@ -163,7 +176,9 @@ pub fn Journal.roll(edit self, request: Request, known: Tables) -> RollId {
       @rolls.push(Roll { outcome: consult_chance(request.source, known, edit @decks), lead_in })
     some(waiting) if @reading(waiting, request.source) is some(listed) => id = listed
     some(waiting) => {
-      outcome = @read_again(waiting, request.source)
+      var piles = @decks
+      outcome = @read_again(waiting, request.source, known, edit piles)
+      @decks = piles
       @rolls.push(Roll { outcome, lead_in, same_dice_as: @origin(waiting) })
     }
   }
@@ -179,6 +194,8 @@ fn consult_chance(source: Source, known: Tables, edit piles: Decks) -> Outcome {
     match result {
       :draw(drawn) =>
         source == :table(drawn.table) and draws.deals(old piles, known, drawn.steps, piles)
+      :lookup(found) => source == :dice_table(found.call())
+        and draws.deals(old piles, known, found.contents.steps, piles)
       :throw(throw) => source == :dice(throw.dice) and identical(piles, old piles)
     }
   }
@@ -186,6 +203,7 @@ fn consult_chance(source: Source, known: Tables, edit piles: Decks) -> Outcome {
   match source {
     :dice(rolled) => :throw(rolled.throw())
     :table(name) => :draw(draws.draw(known, name, edit piles))
+    :dice_table(call) => :lookup(call.roll(known, [], edit piles))
   }
 }
 
@@ -209,29 +227,52 @@ pub fn Journal.throws_of(self, id: RollId) -> List<Throw> {
   throws
 }
 
-fn Journal.read_again(self, id: RollId, source: Source) -> Outcome {
+// Each reading of this roll on a dice table.
+pub fn Journal.lookups_of(self, id: RollId) -> List<Lookup> {
+  var readings = List<Lookup>()
+  for other, roll in @rolls {
+    if @origin(other) == @origin(id) and roll.outcome is :lookup(found) { readings.push(found) }
+  }
+
+  readings
+}
+
+fn Journal.read_again(
+  self,
+  id: RollId,
+  source: Source,
+  known: Tables,
+  edit piles: Decks,
+) -> Outcome {
   proved require id < @rolls.size
   proved require any other, roll in @rolls {
     @thrown_by(other) == @thrown_by(id)
       and (roll.source().is_like(source) or roll.source().shares_a_die(source))
   }
 
-  claim every other, roll in @rolls {
-    if @thrown_by(other) == @thrown_by(id) {
-      result.fell_like(roll.outcome) and roll.outcome.fell_like(result)
+  claim if succeeds {
+    every other, roll in @rolls {
+      if @thrown_by(other) == @thrown_by(id) {
+        result.fell_like(roll.outcome) and roll.outcome.fell_like(result)
+      }
     }
   }
 
-  claim match result {
-    :throw(throw) => source == :dice(throw.dice)
-    :draw(drawn) => source == :table(drawn.table)
+  claim if succeeds {
+    match result {
+      :throw(throw) => source == :dice(throw.dice) and identical(piles, old piles)
+      :draw(drawn) => source == :table(drawn.table) and identical(piles, old piles)
+      :lookup(found) => source == :dice_table(found.call())
+    }
   }
 
-  claim if @is_repeated(id, source) { Random.below never called }
+  claim if fails { source is :dice_table(_) }
+  claim if @is_repeated(id, source) and source is not :dice_table(_) { Random.below never called }
 
   match source {
     :dice(rolled) => :throw(rolled.throw_keeping(@throws_of(id)))
     :table(_) => @rolls[id].outcome
+    :dice_table(call) => :lookup(call.roll(known, @lookups_of(id), edit piles))
   }
 }
 

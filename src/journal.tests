@@ -1,17 +1,23 @@
 import ./dice
 import ./editor { Motion }
+import ./modifiers
 
-const cards = "# card (deck)\na\nb\nc\nd"
+const cards =
+  "# card (deck)\na\nb\nc\nd\n# omen (d6)\n9- nothing\n10+ the @card\n# sign (d6)\n1+ a crow"
 
 fn Journal.text(self) -> Text { @spelled_out(0, @editor.story.text.size) }
 
 // Rolls the expression, which has just been typed.
 fn Journal.roll_typed(edit self, typed: Str) -> RollId {
-  source: Source = if typed == "@card" { :table("card") } else { :dice(dice.parse(typed)) }
-  @roll(
-    Request { source, from: @editor.cursor - typed.size, to: @editor.cursor },
-    tables.parse(cards),
-  )
+  known = tables.parse(cards)
+  source: Source = match typed.first_bytes(5) {
+    "@card" => :table("card")
+    "@omen" | "@sign" =>
+      :dice_table(lookups.Call.new(typed[1..5], modifiers.parse(typed[5..]), known))
+    else => :dice(dice.parse(typed))
+  }
+
+  @roll(Request { source, from: @editor.cursor - typed.size, to: @editor.cursor }, known)
 }
 
 fn Journal.type_and_roll(edit self, typed: Str) -> RollId {
@@ -20,7 +26,7 @@ fn Journal.type_and_roll(edit self, typed: Str) -> RollId {
 }
 
 test "rolling again after an undo brings back the same roll" {
-  typed = each("3d100", "@card")
+  typed = each("3d100", "@card", "@omen+10", "@omen(3d100)")
   var journal = Journal.new()
   _ = journal.type_and_roll(typed)
   rolled = journal.text()
@@ -159,6 +165,35 @@ test "so is one in which two corrections differ on a die that was added" {
   }
 
   expect Journal.from_json(journal.to_json().replace("[[3]]", "[[4]]")) fails Inconsistent {}
+}
+
+test "a roll on a dice table isn't offered to plain dice or another table, nor they to it" {
+  (first, second) = each(
+    ("@omen", "d6"),
+    ("d6", "@omen"),
+    ("@omen", "@sign"),
+    ("@omen+10", "@card"),
+    ("@omen", "@omen(d8)"),
+  )
+  var journal = Journal.new()
+  _ = journal.type_and_roll(first)
+  journal.write(:delete(:left))
+  expect journal.type_and_roll(second) == 1 and journal.rolls[1].same_dice_as is none
+}
+
+test "a file in which a table roll's readings differ on a die or a line's phrase is refused" {
+  var journal = Journal.new()
+  for answer in [2, 0] { Random.below.answer_next(answer) }
+  for typed in ["@omen+10", "@omen(d6+d4+10)"] {
+    _ = journal.type_and_roll(typed)
+    journal.write(:delete(:left))
+  }
+
+  saved = journal.to_json()
+  expect Journal.from_json(saved).rolls == journal.rolls and journal.rolls[1].same_dice_as == 0
+  (sound, damaged) = each(("[[3]]", "[[4]]"), (`"the a"`, `"the b"`), (`"omen"`, `"sign"`))
+  (front, some(back)) = saved.cut_text(sound) else panic("it's in the file")
+  expect Journal.from_json("{front}{damaged}{back}") fails Inconsistent {}
 }
 
 const earlier_journal: [u8] = embed "earlier_journal.json"

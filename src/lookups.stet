@@ -21,6 +21,39 @@ pub fn Call.new(table: Text, modifier: Modifier, known: Tables) -> Call {
 
 pub fn Call.text(self) -> Text { "@{@table}{@modifier.text()}" }
 
+// It's the same table, and it's written the same way or has the same dice. Dice that aren't known
+// could be any, so that a mistake in the tables doesn't hand a player somebody else's roll.
+pub spec fn Call.is_like(self, other: Call) -> Bool {
+  @table == other.table
+    and (@modifier == other.modifier
+      or if @dice is some(ours) and other.dice is some(theirs) {
+        ours.has_same_dice(theirs)
+      } else {
+        true
+      })
+}
+
+pub fn Call.is_repeated_by(self, other: Call) -> Bool {
+  claim result == @is_like(other)
+
+  if @table != other.table { return false }
+  if @modifier != other.modifier and @dice is some(ours) and other.dice is some(theirs) {
+    return ours.is_same_handful(theirs)
+  }
+
+  true
+}
+
+// One that's written the same way counts, even if the heading now has dice of another kind.
+pub fn Call.shares_a_die(self, other: Call) -> Bool {
+  if @table != other.table { return false }
+  if @modifier != other.modifier and @dice is some(ours) and other.dice is some(theirs) {
+    return ours.shares_a_kind(theirs)
+  }
+
+  true
+}
+
 pub fn Lookup.call(self) -> Call {
   Call { table: @contents.table, modifier: @modifier, dice: @throw.dice }
 }

@@ -64,6 +64,7 @@ pub fn at_cursor(tale: Journal, known: Tables, table_problem: Text?, last: Previ
   prospect = match source {
     :dice(rolled) => dice_prospect(rolled, last)
     :table(name) => table_prospect(name, known, table_problem)
+    :dice_table(call) => table_prospect(call.table, known, table_problem)
   }
 
   Preview { from, to, prospect }

@@ -2,12 +2,13 @@
 import json { Json }
 import ./dice { Dice, Throw }
 import ./draws { Draw }
+import ./lookups { Call, Lookup }
 import ./story { RollId }
 
 // What a player asks to roll.
-pub type Source = dice(Dice) | table(Text)
+pub type Source = dice(Dice) | table(Text) | dice_table(Call)
 
-pub type Outcome = throw(Throw) | draw(Draw)
+pub type Outcome = throw(Throw) | draw(Draw) | lookup(Lookup)
 
 pub data Roll {
   outcome: Outcome,
@@ -24,15 +25,29 @@ pub fn Source.text(self) -> Text {
   match self {
     :dice(rolled) => rolled.text()
     :table(name) => "@{name}"
+    :dice_table(call) => call.text()
   }
 }
 
-// It's the same table, or the same number of each kind of die.
+// Returns whether `other` would bring a roll of this back as it fell. That holds even if the table
+// has other dice by now, or had none then.
+pub fn Source.is_written_like(self, other: Source) -> Bool {
+  :dice_table(theirs) = other else return self == other
+  match self {
+    :dice(_) => false
+    :table(name) => name == theirs.table
+    :dice_table(ours) => ours.table == theirs.table and ours.modifier == theirs.modifier
+  }
+}
+
+// It's the same table, or the same number of each kind of die, or for a dice table both.
 pub spec fn Source.is_like(self, other: Source) -> Bool {
   if self is :dice(ours) and other is :dice(theirs) {
     ours.has_same_dice(theirs)
+  } else if self is :dice_table(ours) and other is :dice_table(theirs) {
+    ours.is_like(theirs)
   } else {
-    self == other
+    @is_written_like(other)
   }
 }
 
@@ -45,17 +60,28 @@ pub fn Source.is_repeated_by(self, other: Source) -> Bool {
     return ours.is_same_handful(theirs)
   }
 
-  self == other
+  if self is :dice_table(ours) and other is :dice_table(theirs) {
+    return ours.is_repeated_by(theirs)
+  }
+
+  @is_written_like(other)
 }
 
 pub fn Source.shares_a_die(self, other: Source) -> Bool {
-  self is :dice(ours) and other is :dice(theirs) and ours.shares_a_kind(theirs)
+  match self {
+    :dice(ours) => other is :dice(theirs) and ours.shares_a_kind(theirs)
+    // A roll from before its table had dice mustn't lose its place to a correction of another.
+    :table(name) => other is :dice_table(theirs) and name == theirs.table
+    :dice_table(ours) => other is :dice_table(theirs) and ours.shares_a_die(theirs)
+  }
 }
 
 // It's the same phrase from a table, or the dice that both have show the same faces.
 pub spec fn Outcome.fell_like(self, other: Outcome) -> Bool {
   if self is :throw(ours) and other is :throw(theirs) {
     ours.has_same_faces(theirs)
+  } else if self is :lookup(ours) and other is :lookup(theirs) {
+    ours.fell_like(theirs)
   } else {
     self == other
   }
@@ -65,6 +91,7 @@ fn Outcome.agrees_with(self, other: Outcome) -> Bool {
   claim if result { @fell_like(other) }
 
   if self is :throw(ours) and other is :throw(theirs) { return ours.agrees_with(theirs) }
+  if self is :lookup(ours) and other is :lookup(theirs) { return ours.agrees_with(theirs) }
   self == other
 }
 
@@ -105,6 +132,7 @@ pub fn Roll.source(self) -> Source {
   match @outcome {
     :throw(throw) => :dice(throw.dice)
     :draw(draw) => :table(draw.table)
+    :lookup(found) => :dice_table(found.call())
   }
 }
 
@@ -113,6 +141,7 @@ pub fn Roll.result(self) -> Text {
   match @outcome {
     :throw(throw) => throw.result()
     :draw(draw) => draw.text
+    :lookup(found) => found.contents.text
   }
 }
 
@@ -122,6 +151,7 @@ pub fn Roll.working(self, listed: [Roll]) -> Text {
   working = match @outcome {
     :throw(throw) => throw.working()
     :draw(draw) => draw.working()
+    :lookup(found) => found.working()
   }
 
   first = @same_dice_as else return working

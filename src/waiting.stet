@@ -399,7 +399,7 @@ fn Journal.choose(self, offers: [Offer], request: Request) -> RollId? {
     roll: gap.roll,
     closeness: spot.closeness(gap),
     distance: (gap.at - request.to).abs(),
-    is_written_alike: @rolls[gap.roll].source() == request.source,
+    is_written_alike: @rolls[gap.roll].source().is_written_like(request.source),
     missed_cues: spot.missed_cues(@rolls[gap.roll].lead_in, gap.words),
     round: if fitting.any(other => other.gap.round == gap.round) { gap.round } else { 0 },
     position,
