@@ -30,7 +30,11 @@ pub type App {
   // are for the dice at the cursor.
   claim @counters == @journal.counters()
   claim if @preview?.prospect is some(:throw(rolled, _)) {
-    expressions.at_cursor(@journal.editor.story, @journal.editor.cursor)?.meaning == :dice(rolled)
+    expressions.at_cursor(
+      @journal.editor.story,
+      @journal.editor.cursor,
+      @journal.dice_tables(@table_file.tables),
+    )?.meaning == :dice(rolled)
   }
   // **No way back.** Nothing swaps the journal for one that lacks a roll, or that has an unsaved
   // one. Nor is a roll set aside until that's saved.
@@ -99,7 +103,7 @@ fn App.roll(edit self, request: Request) {
 
   made = @journal.rolls[id]
   @notice = "Roll {id + 1}: {made.source().text()} → {made.result()}"
-  if made.outcome is :throw(_) { @notice.add("   {made.working(@journal.rolls)}") }
+  if made.outcome is :throw(_) | :lookup(_) { @notice.add("   {made.working(@journal.rolls)}") }
 }
 
 pub fn App.set_roll_aside(edit self) {

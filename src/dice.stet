@@ -423,3 +423,6 @@ pub fn Throw.working(self) -> Text {
 
   text.trim_start()
 }
+
+// The dice, their faces and the total, as in "2d6+1: [3 4] + 1 = 8".
+pub fn Throw.summed(self) -> Text { "{@dice.text()}: {@working()} = {@total()}" }

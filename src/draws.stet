@@ -213,9 +213,7 @@ pub fn Draw.working(self) -> Text {
 }
 
 fn Pick.text(self) -> Text {
-  if @throw is some(throw) {
-    return "{@table} ({throw.dice.text()}: {throw.working()} = {throw.total()}): {@line}"
-  }
+  if @throw is some(throw) { return "{@table} ({throw.summed()}): {@line}" }
 
   if @was_shuffled { "{@table} (reshuffled): {@line}" } else { "{@table}: {@line}" }
 }

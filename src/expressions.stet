@@ -1,17 +1,18 @@
 // Finds the dice or the table that's being typed in a sentence.
 import unicode
 import ./dice { Dice, Problem }
-import ./rolls { Source }
+import ./modifiers
 import ./story { Story }
 import ./tables
 
-// A table's name may be unfinished, or empty.
-pub type Meaning = dice(Dice) | bad_dice(Problem) | table(Text)
+// A table's name may be unfinished, or empty. A dice table's modifier is as it was typed.
+pub type Meaning = dice(Dice) | bad_dice(Problem) | table(Text) | dice_table(Text, modifier: Text)
 
 pub data Expression { from: Size, to: Size, meaning: Meaning }
 
-// The expressions in the cursor's paragraph that start before the cursor.
-pub fn before_cursor(written: Story, cursor: Size) -> List<Expression> {
+// The expressions in the cursor's paragraph that start before the cursor. Only the names in
+// `dice_tables` take a modifier.
+pub fn before_cursor(written: Story, cursor: Size, dice_tables: Set<Text>) -> List<Expression> {
   (start, end) = written.paragraph_around(cursor)
   var found = List<Expression>(), is_mid_word = false
   for (offset, char) in unicode.char_indices(written.text[start..cursor]) {
@@ -20,7 +21,13 @@ pub fn before_cursor(written: Story, cursor: Size) -> List<Expression> {
     if not is_taken and (char == '@' or not is_mid_word) {
       if expression_size(written.text[from..end]) is some(size) {
         to = from + size
-        found.push(Expression { from, to, meaning: meaning_of(written.text[from..to]) })
+        found.push(match meaning_of(written.text[from..to]) {
+          :table(name) if dice_tables.has(name) => {
+            last = to + modifiers.size_in(written.text[to..end])
+            Expression { from, to: last, meaning: :dice_table(name, written.text[to..last]) }
+          }
+          meaning => Expression { from, to, meaning }
+        })
       }
     }
 
@@ -30,16 +37,8 @@ pub fn before_cursor(written: Story, cursor: Size) -> List<Expression> {
   found
 }
 
-pub fn at_cursor(written: Story, cursor: Size) -> Expression? {
-  before_cursor(written, cursor).last()
-}
-
-pub fn Meaning.source(self) -> Source? {
-  match self {
-    :dice(rolled) => :dice(rolled)
-    :table(name) => :table(name)
-    :bad_dice(_) => none
-  }
+pub fn at_cursor(written: Story, cursor: Size, dice_tables: Set<Text>) -> Expression? {
+  before_cursor(written, cursor, dice_tables).last()
 }
 
 fn meaning_of(text: Str) -> Meaning {

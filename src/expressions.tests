@@ -4,7 +4,7 @@ import ./story { Snippet }
 fn find(typed: Str) -> Expression? {
   var written = Story.new()
   _ = written.splice(0, 0, Snippet { text: typed.replace("|", "") })
-  at_cursor(written, typed.find_or_end('|'))
+  at_cursor(written, typed.find_or_end('|'), Set.of([Text("mood")]))
 }
 
 fn found(typed: Str) -> Text {
@@ -39,6 +39,19 @@ test "a table is found by its name" {
   expect find("We meet @Stranger's dog")?.meaning == :table("stranger")
   expect find("@d6")?.meaning == :table("d6")
   expect find("@")?.meaning == :table("")
+}
+
+test "only a dice table's name takes a bonus or dice with it" {
+  for typed in ["@mood+2", "@Mood-1", "@mood(3d6kh2+1)", "@mood(2d6 + d4)", "@mood(2d6"] {
+    expect found("Osk is {typed}, we think") == typed
+  }
+
+  expect found("@pack+2") == "@pack" and found("@pack(2d6)") == "2d6"
+  expect found("@mood+1d4") == "1d4" and found("@mood (2d6)") == "2d6"
+}
+
+test "any text can follow a dice table" (after: Text) {
+  _ = found("@mood{each("", "+", "(", "(2")}|{after}")
 }
 
 test "any text can be searched" (before: Text, after: Text) { _ = found("{before}d6|{after}") }

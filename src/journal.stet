@@ -9,8 +9,9 @@ import ./decks { Decks }
 import ./dice { Throw }
 import ./draws
 import ./editor { Command, Editor }
-import ./expressions
-import ./lookups { Lookup }
+import ./expressions { Expression }
+import ./lookups { Call, Lookup }
+import ./modifiers
 import ./retyping { Candidate, Fit, Offer, Spot }
 import ./rolls { Outcome, Roll, Source }
 import ./story { Place, RollId, Story }
@@ -37,8 +38,9 @@ pub type Journal {
   // A roll that's in the story isn't set aside.
   claim every id in @set_aside { is_absent(id, @editor.story.places, @rolls) }
 
-// What's written in the story from `from` up to `to`, and is to be rolled.
-pub data Request { source: Source, from: Size, to: Size }
+// What's written in the story from `from` up to `to`, and is to be rolled. `dice_tables` has the
+// names that take a modifier, which show where an unrolled expression in front of it ends.
+pub data Request { source: Source, from: Size, to: Size, dice_tables: Set<Text> = Set() }
 
 pub fn Journal.new() -> Journal {
   Journal { editor: Editor.new(Story.new()), rolls: [], decks: Decks.new() }
@@ -88,7 +90,7 @@ pub fn Journal.is_set_aside(self, id: RollId) -> Bool { @set_aside.has(@origin(i
 spec fn Journal.thrown_by(self, id: RollId) -> RollId { @rolls.get(id)?.same_dice_as else id }
 
 // The roll that reads this one's dice as `source` asks, if the list has one.
-fn Journal.reading(self, id: RollId, source: Source) -> RollId? {
+pub fn Journal.reading(self, id: RollId, source: Source) -> RollId? {
   claim id < @rolls.size and (result == id or not @rolls[id].source().is_written_like(source))
   claim if result is some(found) {
     found < @rolls.size

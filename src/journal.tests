@@ -1,6 +1,5 @@
 import ./dice
 import ./editor { Motion }
-import ./modifiers
 
 const cards =
   "# card (deck)\na\nb\nc\nd\n# omen (d6)\n9- nothing\n10+ the @card\n# sign (d6)\n1+ a crow"
@@ -12,8 +11,7 @@ fn Journal.roll_typed(edit self, typed: Str) -> RollId {
   known = tables.parse(cards)
   source: Source = match typed.first_bytes(5) {
     "@card" => :table("card")
-    "@omen" | "@sign" =>
-      :dice_table(lookups.Call.new(typed[1..5], modifiers.parse(typed[5..]), known))
+    "@omen" | "@sign" => :dice_table(Call.new(typed[1..5], modifiers.parse(typed[5..]), known))
     else => :dice(dice.parse(typed))
   }
 

@@ -19,6 +19,10 @@ pub fn Call.new(table: Text, modifier: Modifier, known: Tables) -> Call {
   Call { table, modifier, dice: modifier.applied_to(heading) }
 }
 
+pub fn Call.known_dice(self) -> Dice {
+  @dice else panic("a call is only looked up if its dice are known")
+}
+
 pub fn Call.text(self) -> Text { "@{@table}{@modifier.text()}" }
 
 // It's the same table, and it's written the same way or has the same dice. Dice that aren't known
@@ -80,9 +84,8 @@ pub fn Call.roll(self, known: Tables, earlier: [Lookup], edit piles: Decks) -> L
     one.contents.table == @table and every other in earlier { one.fell_like(other) }
   }
 
-  rolled = @dice else panic("a call is only rolled once its dice are known")
   table = known.by_name.get(@table) else panic("a table that's rolled exists")
-  throw = rolled.throw_keeping(earlier.map(each => copy each.throw))
+  throw = @known_dice().throw_keeping(earlier.map(each => copy each.throw))
   entry = table.entries[ranges.line_for(table.ranges, throw.total())]
   contents = match earlier.first_where(each => each.line == entry.text) {
     some(had) => copy had.contents

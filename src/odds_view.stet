@@ -4,8 +4,10 @@ import extra/tui { Frame, Run, Style }
 import ./app { App }
 import ./decks { Decks }
 import ./dice { Dice, Target }
+import ./lookups { Call }
 import ./odds { Chance, Odds }
 import ./preview { Correction }
+import ./ranges
 import ./story { RollId }
 import ./styles
 import ./tables { Table }
@@ -15,18 +17,34 @@ pub fn show(state: App, height: Size) {
   match prospect {
     :throw(rolled, counted) =>
       panel(odds_title(rolled, counted), height, () => dice_odds(counted, rolled.target))
-    :draw(name) => {
-      table = state.table_file.tables.by_name.get(name) else panic("a previewed table exists")
-      table_odds(name, table, state.journal.decks, height)
+    :draw(name) => table_odds(name, table_called(state, name), state.journal.decks, height)
+    :look_up(call, counted) => panel(
+      call_title(call),
+      height,
+      () => dice_table_odds(table_called(state, call.table), counted),
+    )
+    :look_up_again(call, correction, counted) => {
+      title = if counted.outcomes() == 1 {
+        "{call.text()}: already rolled"
+      } else {
+        call_title(call)
+      }
+
+      panel(title, height, () => {
+        ui.text(correction_words(correction))
+        dice_table_odds(table_called(state, call.table), counted)
+        set_aside_hint(state, correction.roll)
+      })
     }
     :bring_back(source, id) => panel("{source.text()}: already rolled", height, () => {
       roll = state.journal.rolls[id]
-      what = if roll.source() == source { "roll" } else { "the dice of roll" }
+      what = if roll.source().is_written_like(source) { "roll" } else { "the dice of roll" }
       ui.text("Tab brings back {what} {id + 1}, which was deleted:")
       ui.column(
         height: :fill,
         () => ui.text("{roll.source().text()} → {roll.result()}", style: styles.result),
       )
+      if roll.outcome is :lookup(found) { ui.text("Its dice stay, {found.throw.summed()}") }
       set_aside_hint(state, id)
     })
     :correct(correction, counted) if counted.outcomes() == 1 => panel(
@@ -47,6 +65,14 @@ pub fn show(state: App, height: Size) {
     })
     :refuse(reason) => panel("Can't roll this", height, () => ui.text(reason))
   }
+}
+
+fn table_called(state: App, name: Str) -> read Table {
+  state.table_file.tables.by_name.get(name) else panic("a previewed table exists")
+}
+
+fn call_title(call: Call) -> Text {
+  if call.modifier is :dice(_) { call.text() } else { "{call.text()}: {call.known_dice().text()}" }
 }
 
 fn panel(title: Str, height: Size, children: fn()) {
@@ -216,13 +242,32 @@ fn table_odds(name: Str, table: Table, piles: Decks, height: Size) {
   }
 
   out_of = possible.sum(index => table.entries[index].weight)
-  panel(title, height, () => ui.with_size((_, rows) => {
+  panel(title, height, () => list_lines(possible, index => {
+    (Chance { ways: table.entries[index].weight, out_of }, copy table.entries[index].text)
+  }))
+}
+
+fn dice_table_odds(table: Table, counted: Odds) {
+  chances = ranges.chances(table.ranges, counted)
+  possible =
+    List<Size>.filled_by(chances.size, index => index).filter(index => chances[index].ways > 0)
+  width =
+    possible.map(index => table.ranges[index].text().size).max() else panic("a total has a line")
+  list_lines(possible, index => {
+    (chances[index], "{table.ranges[index].text().pad_end(width)} {table.entries[index].text}")
+  })
+}
+
+// Shows the chance and the words of the lines at these positions, as far as they fit.
+fn list_lines(possible: [Size], describe: fn(Size) -> (Chance, Text)) {
+  ui.with_size((_, rows) => {
     shown = possible.first_items(if possible.size > rows { max(rows - 1, 1) } else { rows })
-    chances = shown.map(index => Chance { ways: table.entries[index].weight, out_of }.text())
+      .map(index => describe(index))
+    chances = shown.map(line => line.0.text())
     width = chances.map(chance => chance.char_count()).max() else panic("a table has a line")
-    for row, index in shown { labeled(chances[row], width, table.entries[index].text) }
+    for row, line in shown { labeled(chances[row], width, line.1) }
     if shown.size < min(possible.size, rows) {
       ui.label("and {possible.size - shown.size} more", style: styles.muted)
     }
-  }))
+  })
 }

@@ -1,8 +1,9 @@
 // What the roll key would do where the cursor is. The screen shows this and the key acts on it, so
 // the two can't disagree.
 import ./dice { Dice, Face }
-import ./expressions { Expression }
+import ./expressions
 import ./journal { Journal, Request }
+import ./lookups { Call }
 import ./odds { Odds }
 import ./rolls { Source }
 import ./story { RollId }
@@ -17,12 +18,20 @@ pub type Prospect =
   // There are no odds to show for a result that's already known.
   | bring_back(Source, RollId)
   | correct(Correction, Odds)
+  // A dice table, with the odds of the total that will be looked up in it.
+  | look_up(Call, Odds)
+  | look_up_again(Call, Correction, Odds)
   // What's been typed of a table's name, and the names that start with it.
   | complete(Text, List<Text>)
   | refuse(Text)
 
 // The expression is the story's text from `from` up to `to`.
-pub type Preview { pub readonly from: Size, pub readonly to: Size, pub readonly prospect: Prospect }
+pub type Preview {
+  pub readonly from: Size,
+  pub readonly to: Size,
+  pub readonly prospect: Prospect,
+  dice_tables: Set<Text>,
+}
   // The odds are those of these dice, even if they were kept from an earlier key.
   claim if @prospect is :throw(rolled, counted) { counted == odds.of(rolled) }
   claim if @prospect is :correct(correction, counted) {
@@ -36,48 +45,75 @@ pub fn Preview.request(self) -> Request? {
     :draw(name) => :table(name)
     :bring_back(wanted, _) => wanted
     :correct(correction, _) => :dice(correction.dice)
+    :look_up(call, _) | :look_up_again(call, _, _) => :dice_table(call)
     :complete(_, _) | :refuse(_) => return none
   }
 
-  Request { source, from: @from, to: @to }
+  Request { source, from: @from, to: @to, dice_tables: @dice_tables }
 }
 
 // `last` is the previous preview, whose odds are used again if the dice haven't changed.
 pub fn at_cursor(tale: Journal, known: Tables, table_problem: Text?, last: Preview?) -> Preview? {
-  Expression { from, to, meaning } =
-    try expressions.at_cursor(tale.editor.story, tale.editor.cursor)
-  source: Source = match meaning {
-    :dice(rolled) => :dice(rolled)
-    :table(name) => :table(name)
-    :bad_dice(problem) => return Preview { from, to, prospect: :refuse(problem.message) }
+  dice_tables = tale.dice_tables(known)
+  typed = try expressions.at_cursor(tale.editor.story, tale.editor.cursor, dice_tables)
+  asked = tale.request_for(typed, known, dice_tables) catch problem {
+    return Preview {
+      from: typed.from,
+      to: typed.to,
+      dice_tables,
+      prospect: :refuse(problem.message),
+    }
   }
 
-  first = tale.first_to_roll(Request { source, from, to })
+  first = tale.first_to_roll(asked, known)
   if tale.waiting_roll(first) is some(id) {
     return Preview {
       from: first.from,
       to: first.to,
+      dice_tables,
       prospect: waiting_prospect(tale, id, first.source, last),
     }
   }
 
-  prospect = match source {
+  prospect: Prospect = match asked.source {
     :dice(rolled) => dice_prospect(rolled, last)
     :table(name) => table_prospect(name, known, table_problem)
-    :dice_table(call) => table_prospect(call.table, known, table_problem)
+    :dice_table(call) => lookup_prospect(call, last)
   }
 
-  Preview { from, to, prospect }
+  Preview { from: asked.from, to: asked.to, dice_tables, prospect }
 }
 
 fn waiting_prospect(tale: Journal, id: RollId, source: Source, last: Preview?) -> Prospect {
   if source is :dice(rolled) and not tale.rolls[id].source().is_repeated_by(source) {
-    earlier = tale.throws_of(id)
-    staying = List.filled_by(rolled.pools.size, index => rolled.staying(index, earlier))
-    return correction_prospect(Correction { roll: tale.origin(id), dice: rolled, staying }, last)
+    return correction_prospect(Correction.new(tale, id, rolled), last)
   }
 
-  :bring_back(source, id)
+  :dice_table(call) = source else return :bring_back(source, id)
+  if tale.reading(id, source) is some(listed) { return :bring_back(source, listed) }
+  corrected_lookup_prospect(call, Correction.new(tale, id, call.known_dice()), last)
+}
+
+fn Correction.new(tale: Journal, id: RollId, rolled: Dice) -> Correction {
+  earlier = tale.throws_of(id) + tale.lookups_of(id).map(found => copy found.throw)
+  staying = List.filled_by(rolled.pools.size, index => rolled.staying(index, earlier))
+  Correction { roll: tale.origin(id), dice: rolled, staying }
+}
+
+fn lookup_prospect(call: Call, last: Preview?) -> Prospect {
+  if last?.prospect is some(:look_up(earlier, counted)) and earlier == call {
+    return :look_up(call, copy counted)
+  }
+
+  :look_up(call, odds.of(call.known_dice()))
+}
+
+fn corrected_lookup_prospect(call: Call, correction: Correction, last: Preview?) -> Prospect {
+  if last?.prospect is some(:look_up_again(_, earlier, counted)) and earlier == correction {
+    return :look_up_again(call, correction, copy counted)
+  }
+
+  :look_up_again(call, correction, odds.given(correction.dice, correction.staying))
 }
 
 fn correction_prospect(correction: Correction, last: Preview?) -> Prospect {

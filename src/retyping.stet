@@ -84,7 +84,7 @@ pub type Spot {
   cues: List<Text>,
 }
 
-pub fn Spot.new(written: Story, from: Size, to: Size) -> Spot {
+pub fn Spot.new(written: Story, from: Size, to: Size, dice_tables: Set<Text>) -> Spot {
   claim result.from == from and result.to == to and result.words == written.words_before(from)
 
   words = written.words_before(from)
@@ -92,7 +92,7 @@ pub fn Spot.new(written: Story, from: Size, to: Size) -> Spot {
 
   // An unrolled expression in front of this one is part of its words if it's only mentioned.
   // Otherwise it stands for a roll, and the words count from there.
-  if expressions.at_cursor(written, from) is some(unrolled) and unrolled.to <= from {
+  if expressions.at_cursor(written, from, dice_tables) is some(unrolled) and unrolled.to <= from {
     since = written.text[unrolled.to..from]
     if not since.has(roll_mark) {
       cues = [words, last_clause(since)]

@@ -553,3 +553,118 @@ test "players who refuse all that they can get their own deleted rolls, and nobo
     if turn.reopens { players.reopen() }
   }
 }
+
+const dice_tables = """
+  # reaction (2d6)
+  2 attacks
+  3-5 hostile
+  6-8 wary
+  9-11 curious
+  12 friendly
+  # hoard (d%)
+  01–50. copper
+  51-99: silver
+  00\tgold
+  # move (2d6)
+  6- a miss
+  7-9 a cost
+  10+ a hit
+  # find (d4)
+  1-10 a purse [+\{2d6} coins]
+  11-20 the @card card
+  # card (deck)
+  sun
+  moon
+  # mood (d6)
+  1-3 grim
+  4-6 glad
+  # meeting
+  an ogre who is @reaction+10
+  # pack
+  2 wolves
+  3-5 rats
+  """
+
+fn Players.use_tables(edit self, source: Str) {
+  io.save("tale/tables.txt", source)
+  _ = @pause()
+}
+
+fn Players.with_dice_tables() -> Players {
+  var players = Players.new()
+  players.use_tables(dice_tables)
+  players
+}
+
+// The rows of the panel at the foot of the screen, with single spaces and a slash between them.
+fn panel_of(screen: Str) -> Text {
+  rows = screen.lines()[16..22].map(row => row.replace("│", "").words().list().join(" "))
+  rows.filter(row => not row.is_empty()).join(" / ")
+}
+
+test "a dice table shows the range and the chance of each line that can come up" {
+  (typed, shown) = each(
+    (
+      "@reaction",
+      "1/36 ≈ 2.8% 2 attacks / 1/4 = 25% 3-5 hostile / 4/9 ≈ 44.4% 6-8 wary / 1/4 = 25% 9-11 curious / 1/36 ≈ 2.8% 12 friendly",
+    ),
+    (
+      "@reaction+2",
+      "1/12 ≈ 8.3% 3-5 hostile / 1/3 ≈ 33.3% 6-8 wary / 5/12 ≈ 41.7% 9-11 curious / 1/6 ≈ 16.7% 12 friendly",
+    ),
+    (
+      "@reaction(3d6kh2)",
+      "1/216 ≈ 0.5% 2 attacks / 11/108 ≈ 10.2% 3-5 hostile / 10/27 ≈ 37% 6-8 wary / 97/216 ≈ 44.9% 9-11 curious / 2/27 ≈ 7.4% 12 friendly",
+    ),
+    ("@hoard", "1/2 = 50% 1-50 copper / 49/100 = 49% 51-99 silver / 1/100 = 1% 100 gold"),
+    ("@move+1", "5/18 ≈ 27.8% 6- a miss / 4/9 ≈ 44.4% 7-9 a cost / 5/18 ≈ 27.8% 10+ a hit"),
+  )
+  var players = Players.with_dice_tables()
+  expect panel_of(players.press(typed)) == shown
+}
+
+test "a dice table writes its line without the range, and lists the faces, bonus and total" {
+  var players = Players.with_dice_tables()
+  load_dice([3, 4, 6, 6])
+  _ = players.press("The ogre is @reaction+10\t\rThe troll @reaction-10\t")
+  expect players.story() == "The ogre is friendly\nThe troll attacks"
+  working = "reaction (2d6+10: [3 4] + 10 = 17): friendly"
+  expect players.list()[0] == "1. @reaction+10 → **friendly** — {working}"
+  expect players.press(rolls_key).contains(working)
+}
+
+test "the list has the faces of a dice table that another table called" {
+  var players = Players.with_dice_tables()
+  load_dice([1, 2, 5])
+  expect players.press("@meeting\t{rolls_key}").contains("[2 5]")
+  expect players.story() == "an ogre who is friendly"
+  expect players.list()[0].contains("[2 5] + 10 = 17")
+}
+
+test "a bonus after another table is ordinary text" {
+  var players = Players.with_dice_tables()
+  expect panel_of(players.press("@pack+1")) == "1/2 = 50% 2 wolves / 1/2 = 50% 3-5 rats"
+  load_dice([2])
+  _ = players.press("\t")
+  expect players.story() == "3-5 rats+1"
+}
+
+test "dice that a table can't have are refused, and Tab rolls nothing" {
+  (typed, reason) = each(
+    ("@reaction(2d6>=7)", "can't have a target"),
+    ("@reaction(2d1)", "from 2 to 100 sides"),
+    ("@reaction(2d6", "in parentheses with no spaces"),
+    ("@reaction+10000", "from -9999 to 9999"),
+  )
+  var players = Players.with_dice_tables()
+  expect players.press("{typed}\t").contains(reason)
+  expect players.story() == typed and Random.below.calls.is_empty()
+}
+
+test "while a dice table has a mistake, no table can be rolled" {
+  typed = each("@reaction+1", "@pack")
+  var players = Players.new()
+  players.use_tables("{dice_tables}\n# t (d6)\n1-5 a")
+  expect players.press("{typed}\t").contains("Line 30 of the tables: The total 6 is missing.")
+  expect players.story() == typed
+}

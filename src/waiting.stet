@@ -155,7 +155,7 @@ fn Journal.all_waiting(self) -> List<Waiting> {
 }
 
 fn Journal.spot(self, request: Request) -> Spot {
-  Spot.new(@editor.story, request.from, request.to)
+  Spot.new(@editor.story, request.from, request.to, request.dice_tables)
 }
 
 spec fn Journal.is_true_of(self, offer: Offer, source: Source, spot: Spot) -> Bool {
@@ -408,23 +408,49 @@ fn Journal.choose(self, offers: [Offer], request: Request) -> RollId? {
   retyping.choose(candidates)
 }
 
+// The names that take a modifier.
+pub fn Journal.dice_tables(self, known: Tables) -> Set<Text> {
+  var names = Set<Text>()
+  for name, table in known.by_name {
+    if table.dice is not none { names.add(name) }
+  }
+
+  names
+}
+
+// What an expression asks to roll. It fails with the reason if that isn't allowed.
+pub fn Journal.request_for(
+  self,
+  typed: Expression,
+  known: Tables,
+  dice_tables: Set<Text>,
+) -> Request {
+  source: Source = match typed.meaning {
+    :dice(rolled) => :dice(rolled)
+    :bad_dice(problem) => fail problem
+    :table(name) => :table(name)
+    :dice_table(name, written) => {
+      call = Call.new(name, modifiers.parse(written), known)
+      if call.dice is none { fail dice.Problem.bad_number }
+      :dice_table(call)
+    }
+  }
+
+  Request { source, from: typed.from, to: typed.to, dice_tables }
+}
+
 // The expressions that may have to be rolled before `last`, and the gaps that they were typed at.
 // Each corrects a roll's dice, or could take a roll from `last` or from a later rival.
-fn Journal.rivals(self, last: Request) -> (List<Request>, List<Place>) {
+fn Journal.rivals(self, last: Request, known: Tables) -> (List<Request>, List<Place>) {
   waiting = @all_waiting()
   offers = @offers(last, waiting)
   if offers.is_empty() { return ([], []) }
 
   offered = Set.of(offers.map(offer => offer.gap.roll))
   var retyped = List<Request>(), contested = Set<RollId>()
-  for typed in reverse expressions.before_cursor(@editor.story, last.to) {
-    request = Request {
-      source: typed.meaning.source() else continue,
-      from: typed.from,
-      to: typed.to,
-    }
-
-    there = waiting.filter(each => each.gap.is_retyped_by(typed.from, typed.to))
+  for typed in reverse expressions.before_cursor(@editor.story, last.to, last.dice_tables) {
+    request = @request_for(typed, known, last.dice_tables) catch dice.Problem(_) { continue }
+    there = waiting.filter(each => each.gap.is_retyped_by(request.from, request.to))
     choices = @offers(request, there)
     wanted = choices.map(offer => offer.gap.roll)
     corrects = retyping.shortlist(choices).any(offer => offer.is_corrected and offer.changes_dice)
@@ -448,10 +474,10 @@ fn Journal.is_mention(self, earlier: Request, last: Request, next: RollId) -> Bo
 
 // What to roll when `last` is at the cursor. If several expressions have been typed where deleted
 // rolls stood, then starting from the last could give it the first one's result.
-pub fn Journal.first_to_roll(self, last: Request) -> Request {
+pub fn Journal.first_to_roll(self, last: Request, known: Tables) -> Request {
   if @editor.cursor < last.to { return last }
 
-  (retyped, waiting) = @rivals(last)
+  (retyped, waiting) = @rivals(last, known)
   next = waiting.first() else return last
 
   // Tab has already passed over what's in front of a result of this kind, whatever its words.
