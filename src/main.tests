@@ -115,6 +115,21 @@ test "a roll is still set aside after a kill or a power cut" with scenarios {
   })
 }
 
+test "a table roll's die and its lines outlast a kill or a power cut" with scenarios {
+  is_power_cut = each(false, true)
+  on_machine(() => {
+    program = open_journal()
+    press(program, "\x14# find (d4)\r1-10 \{9d100} coins\r11+ @name\x14", "Story")
+    scenarios.wait(1s)
+    press(program, "Mira finds @find\t\x7f@find+10\t", "Roll 2")
+    seen = saved_results()
+    if is_power_cut { scenarios.power_loss() } else { program.signal(:kill) }
+    reopened = open_journal()
+    press(reopened, "\x7f@find+2\t\x7f@find+12\t @name", "7 of 8")
+    expect saved_results() == seen + seen
+  })
+}
+
 test "words that can't be saved at the end are printed" with scenarios {
   on_machine(() => {
     program = open_journal()

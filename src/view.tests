@@ -668,3 +668,82 @@ test "while a dice table has a mistake, no table can be rolled" {
   expect players.press("{typed}\t").contains("Line 30 of the tables: The total 6 is missing.")
   expect players.story() == typed
 }
+
+test "another bonus keeps the die, and a line that the roll has had keeps its phrase" {
+  var players = Players.with_dice_tables()
+  load_dice([3, 4, 5, 2])
+  _ = players.press("Mira finds @find\t")
+  expect panel_of(players.press("{backspace}@find+1"))
+    == "Tab keeps d4 [3] from roll 1, and throws nothing. / certain 1-10 a purse [+\{2d6} coins]"
+  expect players.press("\t").contains("Mira finds a purse [+9 coins]")
+  for bonus in [10, 12] {
+    _ = players.press("{backspace}@find+{bonus}\t")
+    expect players.story() == "Mira finds the moon card" and players.state.counters.is_empty()
+    expect players.state.journal.decks.remaining("card", ["sun", "moon"]) == [0]
+  }
+
+  // It isn't given time to save, as in a kill.
+  var later = Players.new()
+  expect has_words(later.press("{backspace}@find+2\t"), "│ coins 9 │")
+  expect later.story() == "Mira finds a purse [+9 coins]" and Random.below.calls.size == 4
+  expect later.press(" @card").contains("1 of 2 left")
+  list = later.list()
+  expect list.size == 5 and list.all(line => line.contains(": [3]"))
+  expect list[1..].all(line => line.contains("with the dice of roll 1"))
+}
+
+test "other dice correct a table roll, with odds that allow for those that stay" {
+  (first, second) = (each(1..7), each(2, 5))
+  var players = Players.with_dice_tables()
+  load_dice([first, second])
+  odds = if first <= 3 { "1/2 = 50% 1-3 grim / 1/2 = 50% 4-6 glad" } else { "certain 4-6 glad" }
+  expect panel_of(players.press("Osk is @mood\t{backspace}@mood(2d6kh1)"))
+    == "Tab keeps d6 [{first}] from roll 1, and throws d6. / {odds}"
+  _ = players.press("\t")
+  expect players.story() == if max(first, second) <= 3 { "Osk is grim" } else { "Osk is glad" }
+  expect players.list()[1].ends_with("correcting roll 1") and Random.below.calls.size == 2
+}
+
+test "after other words, other dice for a table are a new roll" {
+  var players = Players.with_dice_tables()
+  expect panel_of(players.press("Osk is @mood\t{backspace}\rPell is @mood(2d6kh1)"))
+    == "1/4 = 25% 1-3 grim / 3/4 = 75% 4-6 glad"
+}
+
+test "a deleted table roll waits for its own table, and can be set aside" {
+  var players = Players.with_dice_tables()
+  load_dice([3, 4, 1, 2, 6, 5])
+  expect players.press("The ogre is @reaction\t{backspace}\rDamage 2d6\t").contains("Damage 3 ")
+  expect panel_of(players.press("\rThe guard is @reaction+1"))
+    == [
+      "Tab keeps 2d6 [3 4] from roll 1, and throws nothing.",
+      "certain 6-8 wary",
+      "If it isn't yours, Ctrl-K sets it aside.",
+    ].join(" / ")
+  expect panel_of(players.press("{aside_key}\t{up}{up}{end}@reaction"))
+    == "Tab brings back roll 1, which was deleted: / @reaction → wary / Its dice stay, 2d6: [3 4] = 7"
+  _ = players.press("\t")
+  expect players.story() == "The ogre is wary\nDamage 3\nThe guard is friendly"
+  expect players.list().size == 3
+}
+
+test "going back to an earlier bonus shows and brings back that line of the list" {
+  var players = Players.with_dice_tables()
+  load_dice([3, 4])
+  screen = players.press("@reaction\t{undo}+10\t{backspace}@reaction+0")
+  expect screen.contains("Tab brings back roll 1") and screen.contains("@reaction → wary")
+  _ = players.press("\t")
+  expect players.story() == "wary" and players.list().size == 2
+}
+
+test "a sentence of table rolls can be retyped with corrections, and then rolled" {
+  var players = Players.with_dice_tables()
+  load_dice([1, 5, 2, 6])
+  _ = players.press("Osk @mood+1\t, Pell @mood\t, Bram @mood\t{backspace.repeat(21)}")
+  _ = players.press("Osk @mood+2, Pell @mood(d6-1), Bram @mood(2d6kh1)")
+
+  // From inside it, the last is rolled first, and its words count from the end of the one before.
+  if each(false, true) { _ = players.press("\x1b[D") }
+  _ = players.press("\t\t\t")
+  expect players.story() == "Osk grim, Pell glad, Bram glad" and Random.below.calls.size == 4
+}
