@@ -747,3 +747,62 @@ test "a sentence of table rolls can be retyped with corrections, and then rolled
   _ = players.press("\t\t\t")
   expect players.story() == "Osk grim, Pell glad, Bram glad" and Random.below.calls.size == 4
 }
+
+test "a table roll comes back as it fell, and another bonus looks in the table as it is now" {
+  var players = Players.with_dice_tables()
+  load_dice([3, 4])
+  _ = players.press("The ogre is @reaction+10\t{backspace}")
+  players.use_tables(dice_tables.replace("12 friendly", "12 smitten"))
+  _ = players.press("@reaction+10\t")
+  expect players.story() == "The ogre is friendly" and players.list().size == 1
+  _ = players.press("{backspace}@reaction+11\t")
+  expect players.story() == "The ogre is smitten" and players.list()[1].contains("[3 4] + 11 = 18")
+}
+
+test "written the same way, a table roll comes back whatever has become of its table" {
+  typed = each("@mood", "@mood+1", "@mood(d6-1)")
+  var players = Players.with_dice_tables()
+  load_dice([5])
+  _ = players.press("Osk is {typed}\t{backspace}")
+  players.use_tables(
+    each("", "a mistake", "# mood\nsour", "# mood (d8+9999)\n1+ sour", "# mood (2d6)\n1+ sour")
+  )
+  _ = players.press("{typed}\t")
+  expect players.story() == "Osk is glad" and Random.below.calls.size == 1
+  expect players.list().size == 1
+}
+
+test "another bonus needs the dice table, and takes its heading as it is now" {
+  (source, shown, story) = each(
+    ("", "There are no tables yet.", "@mood+1"),
+    ("a mistake", "Line 1 of the tables", "@mood+1"),
+    ("# moods (d6)\n1+ sour", "Tab finishes the name.", "@moods+1"),
+    ("# mood (d6+9999)\n1+ sour", "from -9999 to 9999", "@mood+1"),
+    ("# mood\nsour", "certain sour", "sour+1"),
+    ("# mood (2d6)\n1+ sour", "Tab keeps d6 [5] from roll 1, and throws d6.", "sour"),
+  )
+  var players = Players.with_dice_tables()
+  load_dice([5])
+  _ = players.press("Osk is @mood\t{backspace}")
+  players.use_tables(source)
+  expect panel_of(players.press("@mood+1")).contains(shown)
+  _ = players.press("\t")
+  expect players.story() == "Osk is {story}"
+}
+
+test "a mistake in the tables doesn't hand a new bonus somebody else's roll" {
+  var players = Players.with_dice_tables()
+  _ = players.press("Pell is @mood+1\t\rOsk is @mood\t{backspace}{up}{end}{backspace}\x1b[B")
+  players.use_tables("a mistake")
+  _ = players.press("@mood+1\t")
+  expect players.story() == "Pell is \nOsk is @mood+1"
+}
+
+test "giving a table dice is no second try at a roll from before" {
+  var players = Players.with_dice_tables()
+  load_dice([1, 6])
+  _ = players.press("We meet @pack+1\t")
+  players.use_tables("# pack (d6)\n1-3 wolves\n4-6 rats")
+  _ = players.press("\rThen @pack+1\t{backspace}{up}{end}{backspace.repeat(3)}@pack+1\t")
+  expect players.story() == "We meet 2 wolves+1\nThen " and Random.below.calls.size == 2
+}

@@ -408,11 +408,17 @@ fn Journal.choose(self, offers: [Offer], request: Request) -> RollId? {
   retyping.choose(candidates)
 }
 
-// The names that take a modifier.
+// The names that take a modifier. A deleted roll's does even if its table has since changed.
 pub fn Journal.dice_tables(self, known: Tables) -> Set<Text> {
   var names = Set<Text>()
   for name, table in known.by_name {
     if table.dice is not none { names.add(name) }
+  }
+
+  for place in @editor.story.places {
+    if not place.is_present and @rolls[place.roll].outcome is :lookup(found) {
+      names.add(found.contents.table)
+    }
   }
 
   names
@@ -425,18 +431,46 @@ pub fn Journal.request_for(
   known: Tables,
   dice_tables: Set<Text>,
 ) -> Request {
-  source: Source = match typed.meaning {
-    :dice(rolled) => :dice(rolled)
+  waiting = if typed.meaning is :dice_table(_, _) { @all_waiting() } else { List<Waiting>() }
+  @request_among(waiting, typed, known, dice_tables)
+}
+
+fn Journal.request_among(
+  self,
+  waiting: [Waiting],
+  typed: Expression,
+  known: Tables,
+  dice_tables: Set<Text>,
+) -> Request {
+  proved require every each in waiting { @describes(each) }
+
+  Expression { from, to, meaning } = typed
+  match meaning {
+    :dice(rolled) => Request { source: :dice(rolled), from, to, dice_tables }
     :bad_dice(problem) => fail problem
-    :table(name) => :table(name)
+    :table(name) => Request { source: :table(name), from, to, dice_tables }
     :dice_table(name, written) => {
-      call = Call.new(name, modifiers.parse(written), known)
+      has_dice = known.dice_of(name) is not none
+      name_alone = Request { source: :table(name), from, to: to - written.size, dice_tables }
+      modifier = modifiers.parse(written) catch problem {
+        if has_dice { fail problem }
+        return name_alone
+      }
+
+      call = Call.new(name, modifier, known)
+      whole = Request { source: :dice_table(call), from, to, dice_tables }
+
+      // A roll that comes back as it fell has the kind of table that it had then.
+      if @choose(retyping.shortlist(@offers(whole, waiting)), whole) is some(id)
+          and @reading(id, whole.source) is not none {
+        return if @rolls[id].outcome is :lookup(_) { whole } else { name_alone }
+      }
+
+      if not has_dice { return name_alone }
       if call.dice is none { fail dice.Problem.bad_number }
-      :dice_table(call)
+      whole
     }
   }
-
-  Request { source, from: typed.from, to: typed.to, dice_tables }
 }
 
 // The expressions that may have to be rolled before `last`, and the gaps that they were typed at.
@@ -449,7 +483,10 @@ fn Journal.rivals(self, last: Request, known: Tables) -> (List<Request>, List<Pl
   offered = Set.of(offers.map(offer => offer.gap.roll))
   var retyped = List<Request>(), contested = Set<RollId>()
   for typed in reverse expressions.before_cursor(@editor.story, last.to, last.dice_tables) {
-    request = @request_for(typed, known, last.dice_tables) catch dice.Problem(_) { continue }
+    request = @request_among(waiting, typed, known, last.dice_tables) catch dice.Problem(_) {
+      continue
+    }
+
     there = waiting.filter(each => each.gap.is_retyped_by(request.from, request.to))
     choices = @offers(request, there)
     wanted = choices.map(offer => offer.gap.roll)
