@@ -13,6 +13,7 @@
 import unicode
 import ./dice { Dice }
 import ./modifiers { Modifier }
+import ./odds { Chance }
 import ./ranges { Range }
 
 pub type Weight = Int where 1 <= it <= 1_000_000
@@ -225,3 +226,15 @@ pub fn Table.total_weight(self) -> Int { @entries.sum(entry => entry.weight) }
 
 // The dice in this table's heading, if it's a dice table.
 pub fn Tables.dice_of(self, name: Str) -> Dice? { copy (try @by_name.get(name)).dice }
+
+// The chance of the entry that's on this line of the source, unless it's in a deck.
+pub fn Tables.chance_on(self, line: Size) -> Chance? {
+  for _, table in @by_name {
+    index = table.entries.find_where(entry => entry.line == line) else continue
+    if table.is_deck { return none }
+    if table.dice is some(rolled) { return ranges.chances(table.ranges, odds.of(rolled))[index] }
+    return Chance { ways: table.entries[index].weight, out_of: table.total_weight() }
+  }
+
+  none
+}

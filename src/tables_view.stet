@@ -17,14 +17,20 @@ pub fn page(edit state: App) {
     })
   })
 
+  line = state.table_file.editor.before_cursor.count("\n") + 1
   if state.table_file.mistake is some(mistake) {
-    line = state.table_file.editor.before_cursor.count("\n") + 1
     ui.text(" {mistake.text()} (You're on line {line}.)", style: styles.problem)
   } else if state.table_file.problem() is some(problem) {
     ui.text(" {problem}", style: styles.problem)
   } else {
     names = state.table_file.tables.by_name.map((name, _) => "@{name}")
-    ui.label(" {names.join("  ")}", style: styles.accent)
+    ui.row(gap: 2, () => {
+      if state.table_file.tables.chance_on(line) is some(chance) {
+        ui.text(" This line: {chance.text()}")
+      }
+
+      ui.label(" {names.join("  ")}", style: styles.accent, width: :fill)
+    })
   }
 }
 

@@ -806,3 +806,29 @@ test "giving a table dice is no second try at a roll from before" {
   _ = players.press("\rThen @pack+1\t{backspace}{up}{end}{backspace.repeat(3)}@pack+1\t")
   expect players.story() == "We meet 2 wolves+1\nThen " and Random.below.calls.size == 2
 }
+
+test "the tables page shows the chance of the cursor's line, in any table but a deck" {
+  (rows_up, shown) = each(
+    (0, " This line: 1/2 = 50%   @reaction"),
+    (2, " @reaction"),
+    (8, " @reaction"),
+    (11, " This line: impossible"),
+    (19, " This line: 49/100 = 49%"),
+  )
+  var players = Players.with_dice_tables()
+  screen = players.press(tables_key + up.repeat(rows_up))
+  expect screen.lines()[22].starts_with(shown)
+}
+
+test "the longest chance is shown whole on the tables page" {
+  var players = Players.new()
+  players.use_tables("# t (16d100kh15)\n15 rare\n16+ common")
+  screen = players.press(tables_key)
+  expect screen.contains("{"9".repeat(32)}/1{"0".repeat(32)}") and screen.contains("99.9%")
+}
+
+test "a table with tabs can be pasted on the tables page" {
+  var players = Players.new()
+  screen = players.press("{tables_key}\x1b[200~# t (d%)\r01–99\tlead\r00\tgold\x1b[201~")
+  expect screen.contains("This line: 1/100 = 1%")
+}
