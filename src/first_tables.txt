@@ -8,6 +8,14 @@
 fog as thick as porridge
 a storm that howls for {d4+1} hours
 
+// With dice in its heading, a table gives the line for their total.
+# reaction (2d6)
+2 attacks
+3-5 hostile
+6-8 wary
+9-11 curious
+12 friendly
+
 # stranger (deck)
 @name, a tinker who never blinks
 @name, a knight travelling without her horse

@@ -8,7 +8,7 @@ test "a new folder has no journal, and tables that work" {
   _lock = folder.create_and_lock()
   expect folder.read_journal() is none
   expect tables.parse(folder.read_or_start_tables()).by_name.keys()
-    == ["weather", "stranger", "name", "loot"]
+    == ["weather", "reaction", "stranger", "name", "loot"]
 
   folder.save_tables("")
   expect folder.read_or_start_tables() == ""

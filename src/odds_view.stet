@@ -84,11 +84,12 @@ const examples: List<(Text, Text)> = [
   ("d20+3>=15", "Add a target to see the chance of meeting it."),
   ("4d6kh3", "Keep the highest dice with kh, or the lowest with kl."),
   ("@weather", "Roll on one of your tables. @ alone lists them."),
+  ("@reaction+1", "Add a bonus to a table that has dice in its heading."),
   ("[+5 coins]", "Add to a counter. Subtract with -, and set it with =."),
 ]
 
 fn hints() {
-  for (example, meaning) in examples { labeled(example, 10, meaning) }
+  for (example, meaning) in examples { labeled(example, 11, meaning) }
 }
 
 fn labeled(label: Str, width: Size, text: Str) {

@@ -832,3 +832,12 @@ test "a table with tabs can be pasted on the tables page" {
   screen = players.press("{tables_key}\x1b[200~# t (d%)\r01–99\tlead\r00\tgold\x1b[201~")
   expect screen.contains("This line: 1/100 = 1%")
 }
+
+test "the hints have a bonus on a dice table, which a new journal can roll" {
+  var players = Players.new()
+  hints = panel_of(players.press(""))
+  expect hints.contains("@reaction+1 ") and hints.ends_with("and set it with =.")
+  load_dice([6, 5])
+  _ = players.press("@reaction+1\t")
+  expect players.story() == "friendly"
+}
