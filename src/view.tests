@@ -343,6 +343,15 @@ test "the screen can be any size" {
   for keys in ["\r\r\x1b[Dd20\t", "{undo}+d4", "\t"] { _ = players.press(keys) }
 }
 
+test "a dice table can be shown on a screen of any size" {
+  var players = Players.new((each(0, 5, 30), each(0, 4, 12)))
+  for keys in ["@reaction", "\t{undo}", "+1", "\t{backspace}@reaction(3d6)", "\t", tables_key, up] {
+    _ = players.press(keys)
+  }
+
+  expect players.state.journal.rolls.size == 3
+}
+
 // Returns whether a row has these words, however they're spaced.
 fn has_words(screen: Str, words: Str) -> Bool {
   screen.lines().any(line => line.words().list().join(" ").contains(words))

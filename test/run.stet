@@ -1,5 +1,6 @@
 // Plays a long evening in the built program, PROGRAM, on a terminal of its own: a story of a
-// megabyte, the slowest dice that are allowed, a reopening, Ctrl-K and the largest correction.
+// megabyte, the slowest dice that are allowed, a reopening, Ctrl-K, the largest correction, and a
+// dice table with a line for every total of those dice.
 import exec
 import io
 import net
@@ -65,5 +66,14 @@ fn main() {
     ("\x0b", "Roll 1 is set aside"),
     ("\rPell tries d100\t\x7f16d100kh15", "and throws 15d100"),
     ("\t", "Roll 3"),
+  ])
+
+  rooms = List.filled_by(1500, index => "{index + 1} room {index + 1}")
+  io.save("tale/tables.txt", "# maze (16d100kh15)\n{rooms.join("\n")}")
+  play([
+    ("\x14", "This line: 317/2{"0".repeat(31)} < 0.1%"),
+    ("\x14\rWe enter @maze", "and 1481 more"),
+    ("\t\x7f@maze+9999", "certain  1500 room 1500"),
+    ("\t", "We enter room 1500"),
   ])
 }
