@@ -1,6 +1,9 @@
 // The tables as they're written, which the players can edit here or in an editor of their own.
 import extra/tui
+import ./dice { Dice }
 import ./folder { Folder }
+import ./odds { Chance, Odds }
+import ./ranges
 import ./tables { Mistake, Tables }
 
 pub type TableFile {
@@ -12,6 +15,8 @@ pub type TableFile {
   on_disk: Text,
   // A file that can't be read may hold newer work than the page does, so the page takes no edits.
   is_readable: Bool = true,
+  // The odds of the last dice table that the cursor was in, since large dice are slow to count.
+  last_odds: (Dice, Odds)? = none,
 }
 
 pub fn TableFile.new(source: Str) -> TableFile {
@@ -44,6 +49,26 @@ pub fn TableFile.change(edit self, apply: fn(edit tui.Editor)) {
   if not @is_readable { return }
   apply(edit @editor)
   (@tables, @mistake) = interpret(@editor.text())
+  if @tables.around(@cursor_line()) is some(table) and table.dice is some(rolled) {
+    @last_odds = (rolled, @odds_of(rolled))
+  }
+}
+
+fn TableFile.odds_of(self, rolled: Dice) -> Odds {
+  if @last_odds is some((earlier, counted)) and earlier == rolled { return counted }
+  odds.of(rolled)
+}
+
+pub fn TableFile.cursor_line(self) -> Size { @editor.before_cursor.count("\n") + 1 }
+
+// The chance of the entry that the cursor is on, unless it's in a deck.
+pub fn TableFile.chance_at_cursor(self) -> Chance? {
+  line = @cursor_line()
+  table = try @tables.around(line)
+  index = try table.entries.find_where(entry => entry.line == line)
+  if table.is_deck { return none }
+  if table.dice is some(rolled) { return ranges.chances(table.ranges, @odds_of(rolled))[index] }
+  Chance { ways: table.entries[index].weight, out_of: table.total_weight() }
 }
 
 pub fn TableFile.save(edit self, place: Folder) {

@@ -13,7 +13,6 @@
 import unicode
 import ./dice { Dice }
 import ./modifiers { Modifier }
-import ./odds { Chance }
 import ./ranges { Range }
 
 pub type Weight = Int where 1 <= it <= 1_000_000
@@ -81,6 +80,7 @@ pub fn parse(source: Str) -> Tables {
 
 // A heading that has a mistake is passed over here, and reported in its turn.
 fn dice_table_started_by(written: Str) -> Text? {
+  if not written.has('#') { return none }
   heading = try unicode.trim(written).strip_prefix("#")
   (name, table) = parse_heading(heading, 0) catch Mistake(_) { return none }
   if table.dice is none { none } else { name }
@@ -227,13 +227,12 @@ pub fn Table.total_weight(self) -> Int { @entries.sum(entry => entry.weight) }
 // The dice in this table's heading, if it's a dice table.
 pub fn Tables.dice_of(self, name: Str) -> Dice? { copy (try @by_name.get(name)).dice }
 
-// The chance of the entry that's on this line of the source, unless it's in a deck.
-pub fn Tables.chance_on(self, line: Size) -> Chance? {
+// The table whose entries are on or around this line of the source.
+pub fn Tables.around(self, line: Size) -> read Table? {
   for _, table in @by_name {
-    index = table.entries.find_where(entry => entry.line == line) else continue
-    if table.is_deck { return none }
-    if table.dice is some(rolled) { return ranges.chances(table.ranges, odds.of(rolled))[index] }
-    return Chance { ways: table.entries[index].weight, out_of: table.total_weight() }
+    if table.line < line and table.entries.last() is some(last) and line <= last.line {
+      return table
+    }
   }
 
   none

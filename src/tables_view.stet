@@ -17,15 +17,15 @@ pub fn page(edit state: App) {
     })
   })
 
-  line = state.table_file.editor.before_cursor.count("\n") + 1
   if state.table_file.mistake is some(mistake) {
+    line = state.table_file.cursor_line()
     ui.text(" {mistake.text()} (You're on line {line}.)", style: styles.problem)
   } else if state.table_file.problem() is some(problem) {
     ui.text(" {problem}", style: styles.problem)
   } else {
     names = state.table_file.tables.by_name.map((name, _) => "@{name}")
     ui.row(gap: 2, () => {
-      if state.table_file.tables.chance_on(line) is some(chance) {
+      if state.table_file.chance_at_cursor() is some(chance) {
         ui.text(" This line: {chance.text()}")
       }
 
