@@ -234,13 +234,6 @@ pub fn Dice.shares_a_kind(self, other: Dice) -> Bool {
   @pools.any(ours => other.pools.any(theirs => ours.sides == theirs.sides))
 }
 
-pub proof fn same_dice_share_a_kind(ours: Dice, theirs: Dice) {
-  require ours.has_same_dice(theirs), theirs.pools.size > 0
-  claim ours.shares_a_kind(theirs)
-
-  prove number_with(theirs.pools, theirs.pools[0].sides) > 0
-}
-
 fn count_with(pools: [Pool], sides: Sides) -> Int {
   claim result == number_with(pools, sides)
 

@@ -31,8 +31,13 @@ spec fn is_out_after(start: Decks, from: Tables, steps: [Step], deck: Text, card
   }
 }
 
+spec fn Pick.is_given_by(self, table: Table) -> Bool {
+  opaque
+  @throw is some(throw) and table.gives(throw.total(), @line)
+}
+
 // Each pick is a line of its own table. A deck is shuffled just when all of it is out, and
-// otherwise gives a card that isn't out.
+// otherwise gives a card that isn't out. A dice table gives the line for its throw.
 spec fn are_fair(start: Decks, from: Tables, steps: [Step]) -> Bool {
   step = steps.last() else return true
   earlier = steps[..steps.size - 1]
@@ -44,6 +49,7 @@ spec fn are_fair(start: Decks, from: Tables, steps: [Step]) -> Bool {
   }
 
   (any entry in table.entries { entry.text == pick.line })
+    and (table.dice is none or pick.is_given_by(table))
     and pick.was_shuffled == (table.is_deck and is_empty)
     and (not table.is_deck
       or is_empty
@@ -112,7 +118,8 @@ pub fn draw(from: Tables, name: Text, edit piles: Decks) -> Draw {
   }
 
   var drawing = Drawing { piles }
-  drawing.roll_on(from, name, modifiers.plain, proof_only(piles))
+  entry = drawing.pick_line(from, name, modifiers.plain, proof_only(piles))
+  drawing.roll_parts(from, entry, proof_only(piles))
   piles = drawing.piles
   Draw { table: name, text: drawing.text, steps: drawing.steps }
 }
@@ -136,13 +143,13 @@ spec fn goes_on_with(before: [Step], after: [Step], table: Text) -> Bool {
   before.is_prefix_of(after) and after.get(before.size) is some(:pick(pick)) and pick.table == table
 }
 
-fn Drawing.roll_on(
+fn Drawing.pick_line(
   edit self,
   from: Tables,
   name: Text,
   modifier: Modifier,
   start: ProofOnly<Decks>,
-) {
+) -> Entry {
   proved require deals(start, from, @steps, @piles)
   claim if succeeds { deals(start, from, @steps, @piles) }
   claim if succeeds { goes_on_with(old @steps, @steps, name) }
@@ -165,14 +172,19 @@ fn Drawing.roll_on(
   }
 
   entry = table.entries[index]
-  @steps.push(:pick(Pick { table: name, line: entry.text, was_shuffled, throw: thrown }))
-  @roll_parts(from, entry, start)
+  pick = Pick { table: name, line: entry.text, was_shuffled, throw: thrown }
+  prove table.dice is none or pick.is_given_by(table)
+  @steps.push(:pick(pick))
+  prove are_fair(start, from, @steps)
+  prove deals(start, from, @steps, @piles)
+  entry
 }
 
 fn Drawing.roll_parts(edit self, from: Tables, entry: Entry, start: ProofOnly<Decks>) {
   proved require deals(start, from, @steps, @piles)
   claim if succeeds { deals(start, from, @steps, @piles) }
   claim if succeeds { (old @steps).is_prefix_of(@steps) }
+  claim if entry.parts.all(part => part is :words(_)) { Random.below never called }
 
   for part in entry.parts {
     invariant deals(start, from, @steps, @piles)
@@ -180,7 +192,10 @@ fn Drawing.roll_parts(edit self, from: Tables, entry: Entry, start: ProofOnly<De
 
     match part {
       :words(words) => @text.add(words)
-      :call(called, how) => @roll_on(from, called, how, start)
+      :call(called, modifier) => {
+        picked = @pick_line(from, called, modifier, start)
+        @roll_parts(from, picked, start)
+      }
       :dice(rolled) => {
         throw = rolled.throw()
         @text.add(throw.result())

@@ -33,7 +33,8 @@ pub type Journal {
   }
   // Each roll is in the story, or has a gap there to come back from.
   claim every id in 0..@rolls.size { story.has_place(@editor.story.places, id) }
-  // **A die falls once.** It shows the same face in every reading of its roll that has it.
+  // **A die falls once.** It shows the same face in every reading of its roll that has it. On a
+  // dice table, a line has the same contents in every reading that lands on it.
   claim rolls.readings_agree(@rolls)
   // A roll that's in the story isn't set aside.
   claim every id in @set_aside { is_absent(id, @editor.story.places, @rolls) }
@@ -98,6 +99,12 @@ pub fn Journal.reading(self, id: RollId, source: Source) -> RollId? {
       and @thrown_by(found) == @thrown_by(id)
   }
 
+  claim if result is none {
+    every other, roll in @rolls {
+      @thrown_by(other) != @thrown_by(id) or not roll.source().is_written_like(source)
+    }
+  }
+
   if @rolls[id].source().is_written_like(source) { return id }
   for other, roll in @rolls {
     if @origin(other) == @origin(id) and roll.source().is_written_like(source) { return other }
@@ -107,7 +114,7 @@ pub fn Journal.reading(self, id: RollId, source: Source) -> RollId? {
 }
 
 // The line of the list that this request would bring back unchanged.
-pub fn Journal.as_it_fell(self, request: Request) -> RollId? {
+fn Journal.as_it_fell(self, request: Request) -> RollId? {
   @reading(try @waiting_roll(request), request.source)
 }
 
@@ -123,9 +130,11 @@ pub fn Journal.roll(edit self, request: Request, known: Tables) -> RollId {
   // isn't consulted, except for the dice that a correction adds, and no card is dealt.
   claim if (old self).has_waiting(request.source, spot)
       and not (old self).changes_dice(request.source, spot)
-      and not is_looked_up {
+      and request.source is not :dice_table(_) {
     Random.below never called
   }
+
+  claim if (old self).as_it_fell(request) is not none { Random.below never called }
 
   spec is_retyped =
     (old self).has_waiting(request.source, spot) or (old self).changes_dice(request.source, spot)
@@ -168,16 +177,37 @@ pub fn Journal.roll(edit self, request: Request, known: Tables) -> RollId {
       }
   }
 
+  // **The line for the total.** It deals cards only if it's new to its roll.
+  claim if succeeds and is_looked_up {
+    result == (old @rolls).size
+      and @rolls[result].source() == request.source
+      and @rolls[result].outcome is :lookup(found)
+      and found.is_given_by(known)
+      and if (old self).waiting_roll(request) is some(waiting)
+          and (old self).has_had(waiting, found.line) {
+            identical(@decks, old @decks)
+          } else {
+            draws.deals(old @decks, known, found.contents.steps, @decks)
+          }
+  }
+
   claim @is_still_aside(old @set_aside)
   claim if fails { identical(self, old self) }
 
   lead_in = @words_before(request.from)
   var id = @rolls.size
   match @waiting_roll(request) {
-    none =>
+    none => {
+      prove not is_retyped and @as_it_fell(request) is none
       @rolls.push(Roll { outcome: consult_chance(request.source, known, edit @decks), lead_in })
+    }
     some(waiting) if @reading(waiting, request.source) is some(listed) => id = listed
     some(waiting) => {
+      prove @as_it_fell(request) is none
+      prove if @has_waiting(request.source, spot) and not @changes_dice(request.source, spot) {
+        @is_repeated(waiting, request.source)
+      }
+
       var piles = @decks
       outcome = @read_again(waiting, request.source, known, edit piles)
       @decks = piles
@@ -191,12 +221,15 @@ pub fn Journal.roll(edit self, request: Request, known: Tables) -> RollId {
 }
 
 fn consult_chance(source: Source, known: Tables, edit piles: Decks) -> Outcome {
+  // With a claim of its own about chance, the proof of "no rerolls" needn't look inside.
+  claim before Random.below(_) { source is not :table(_) or not known.by_name.is_empty() }
   claim if fails { identical(piles, old piles) }
   claim if succeeds {
     match result {
       :draw(drawn) =>
         source == :table(drawn.table) and draws.deals(old piles, known, drawn.steps, piles)
       :lookup(found) => source == :dice_table(found.call())
+        and found.is_given_by(known)
         and draws.deals(old piles, known, found.contents.steps, piles)
       :throw(throw) => source == :dice(throw.dice) and identical(piles, old piles)
     }
@@ -231,12 +264,29 @@ pub fn Journal.throws_of(self, id: RollId) -> List<Throw> {
 
 // Each reading of this roll on a dice table.
 pub fn Journal.lookups_of(self, id: RollId) -> List<Lookup> {
+  claim every found in result {
+    any other, roll in @rolls {
+      @thrown_by(other) == @thrown_by(id) and roll.outcome == :lookup(found)
+    }
+  }
+
+  claim every other, roll in @rolls {
+    if @thrown_by(other) == @thrown_by(id) and roll.outcome is :lookup(found) { result.has(found) }
+  }
+
   var readings = List<Lookup>()
   for other, roll in @rolls {
     if @origin(other) == @origin(id) and roll.outcome is :lookup(found) { readings.push(found) }
   }
 
   readings
+}
+
+// A reading of this roll on a dice table has a line with this text.
+spec fn Journal.has_had(self, id: RollId, line: Text) -> Bool {
+  any other, roll in @rolls {
+    @thrown_by(other) == @thrown_by(id) and roll.outcome is :lookup(found) and found.line == line
+  }
 }
 
 fn Journal.read_again(
@@ -246,11 +296,8 @@ fn Journal.read_again(
   known: Tables,
   edit piles: Decks,
 ) -> Outcome {
-  proved require id < @rolls.size
-  proved require any other, roll in @rolls {
-    @thrown_by(other) == @thrown_by(id)
-      and (roll.source().is_like(source) or roll.source().shares_a_die(source))
-  }
+  proved require id < @rolls.size and not @rolls[id].source().is_written_like(source)
+  proved require @is_repeated(id, source) or @shares_a_die(id, source)
 
   claim if succeeds {
     every other, roll in @rolls {
@@ -265,11 +312,22 @@ fn Journal.read_again(
       :throw(throw) => source == :dice(throw.dice) and identical(piles, old piles)
       :draw(drawn) => source == :table(drawn.table) and identical(piles, old piles)
       :lookup(found) => source == :dice_table(found.call())
+        and found.is_given_by(known)
+        and if @has_had(id, found.line) {
+          identical(piles, old piles)
+        } else {
+          draws.deals(old piles, known, found.contents.steps, piles)
+        }
     }
   }
 
   claim if fails { source is :dice_table(_) }
   claim if @is_repeated(id, source) and source is not :dice_table(_) { Random.below never called }
+
+  prove any other, roll in @rolls {
+    @thrown_by(other) == @thrown_by(id)
+      and (roll.source().is_like(source) or roll.source().shares_a_die(source))
+  }
 
   match source {
     :dice(rolled) => :throw(rolled.throw_keeping(@throws_of(id)))

@@ -48,14 +48,11 @@ pub fn Call.is_repeated_by(self, other: Call) -> Bool {
   true
 }
 
-// One that's written the same way counts, even if the heading now has dice of another kind.
 pub fn Call.shares_a_die(self, other: Call) -> Bool {
-  if @table != other.table { return false }
-  if @modifier != other.modifier and @dice is some(ours) and other.dice is some(theirs) {
-    return ours.shares_a_kind(theirs)
-  }
-
-  true
+  @table == other.table
+    and @dice is some(ours)
+    and other.dice is some(theirs)
+    and ours.shares_a_kind(theirs)
 }
 
 pub fn Lookup.call(self) -> Call {
@@ -77,11 +74,47 @@ pub fn Lookup.agrees_with(self, other: Lookup) -> Bool {
     and (@line != other.line or @contents == other.contents)
 }
 
+// Its line is the one that its total calls for.
+pub spec fn Lookup.is_given_by(self, known: Tables) -> Bool {
+  known.by_name.get(@contents.table) is some(table) and table.gives(@throw.total(), @line)
+}
+
+pub spec fn Lookup.has_line_of(self, earlier: [Lookup]) -> Bool {
+  any one in earlier { one.line == @line }
+}
+
+spec fn Call.has_dice_of(self, earlier: [Lookup]) -> Bool {
+  @dice is some(rolled) and any one in earlier { one.throw.dice.has_same_dice(rolled) }
+}
+
 // Rolls on a dice table, which has to be in `known`. `earlier` has the readings of the roll that
 // this corrects, whose dice stay as they lie, and whose lines aren't rolled again.
 pub fn Call.roll(self, known: Tables, earlier: [Lookup], edit piles: Decks) -> Lookup {
   proved require every one in earlier {
     one.contents.table == @table and every other in earlier { one.fell_like(other) }
+  }
+
+  claim if fails { identical(piles, old piles) }
+  claim if succeeds { result.call() == self and result.is_given_by(known) }
+  claim if succeeds {
+    every one in earlier { result.fell_like(one) and one.fell_like(result) }
+  }
+
+  // **A line is rolled once.** If the roll has had it, chance is only consulted for further dice.
+  claim if succeeds {
+    if result.has_line_of(earlier) {
+      identical(piles, old piles)
+    } else {
+      draws.deals(old piles, known, result.contents.steps, piles)
+    }
+  }
+
+  claim before draws.fill_in(_, _, picked, _) {
+    every one in earlier { one.line != picked.text }
+  }
+
+  claim if succeeds and result.has_line_of(earlier) and @has_dice_of(earlier) {
+    Random.below never called
   }
 
   table = known.by_name.get(@table) else panic("a table that's rolled exists")

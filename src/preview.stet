@@ -37,6 +37,12 @@ pub type Preview {
   claim if @prospect is :correct(correction, counted) {
     counted == odds.given(correction.dice, correction.staying)
   }
+  claim if @prospect is :look_up(call, counted) {
+    call.dice is some(rolled) and counted == odds.of(rolled)
+  }
+  claim if @prospect is :look_up_again(call, correction, counted) {
+    call.dice == correction.dice and counted == odds.given(correction.dice, correction.staying)
+  }
 
 // What Tab would roll, if anything.
 pub fn Preview.request(self) -> Request? {

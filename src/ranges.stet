@@ -71,6 +71,8 @@ pub data Flaw { index: Size, fault: Fault }
 // What's wrong with these lines, for dice whose totals go from `lowest` to `highest`.
 pub fn flaw_in(lines: [Range], lowest: Int, highest: Int) -> Flaw? {
   require not lines.is_empty()
+  claim (result is none)
+    == (are_in_step(lines) and lines[0].low <= lowest and highest <= lines[lines.size - 1].high)
 
   if first_break(lines, lowest, highest) is none { return none }
 
@@ -105,17 +107,63 @@ fn first_break(lines: [Range], lowest: Int, highest: Int) -> Flaw? {
   Flaw { index: last, fault: :missing(max(lines[last].high + 1, lowest)) }
 }
 
-// The position of the line that a total calls for. Beyond either end, it's the line at that end.
+// The total is in this line's range, or else beyond the end of the table that this line is at.
+pub spec fn calls_for(lines: [Range], total: Int, index: Int) -> Bool {
+  line = lines.get(index) else return false
+  (line.low <= total or index == 0) and (total <= line.high or index == lines.size - 1)
+}
+
+proof fn lines_rise(lines: [Range]) {
+  claim if are_in_step(lines) {
+    every j in 0..lines.size {
+      every i in 0..j { lines[i].high < lines[j].low }
+    }
+  }
+
+  if lines.size > 1 { lines_rise(lines[..lines.size - 1]) }
+}
+
 pub fn line_for(lines: [Range], total: Int) -> Size {
   require not lines.is_empty()
 
+  // **One line.** The total calls for this line, and for no other.
+  claim result < lines.size
+  claim if are_in_step(lines) {
+    every index in 0..lines.size { calls_for(lines, total, index) == (index == result) }
+  }
+
+  proof lines_rise(lines)
   lines[..lines.size - 1].partition_point(line => line.high < total)
+}
+
+// The ways to make those of the first `end` totals that call for this line.
+spec fn ways_to_line(lines: [Range], counted: Odds, index: Int, end: Int) -> Int {
+  if not 0 < end <= counted.ways.size { return 0 }
+  ways_to_line(lines, counted, index, end - 1)
+    + if calls_for(lines, counted.low + end - 1, index) { counted.ways[end - 1] } else { 0 }
 }
 
 // The chance of each line, on dice that have these odds.
 pub fn chances(lines: [Range], counted: Odds) -> List<Chance> {
+  claim result.size == lines.size
+  claim if are_in_step(lines) {
+    every index, chance in result {
+      chance.ways == ways_to_line(lines, counted, index, counted.ways.size)
+        and chance.out_of == counted.ways.sum()
+    }
+  }
+
   var by_line = List.filled(lines.size, i128(0))
-  for index, ways in counted.ways { by_line[line_for(lines, counted.low + index)] += ways }
+  for offset, ways in counted.ways {
+    invariant by_line.size == lines.size
+    invariant if are_in_step(lines) {
+      every index in 0..lines.size {
+        by_line[index] == ways_to_line(lines, counted, index, offset)
+      }
+    }
+
+    by_line[line_for(lines, counted.low + offset)] += ways
+  }
 
   out_of = counted.outcomes()
   by_line.map(ways => Chance { ways, out_of })

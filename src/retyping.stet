@@ -15,7 +15,7 @@ pub data Offer {
   is_repeated: Bool,
   // It comes after the same words as one of them.
   has_own_words: Bool,
-  // It has those words, is where the roll last stood, and shares a kind of die with it.
+  // It has those words, and is where the roll last stood.
   is_corrected: Bool,
   // Its dice aren't those that the roll last had.
   changes_dice: Bool,

@@ -70,8 +70,7 @@ pub fn Source.is_repeated_by(self, other: Source) -> Bool {
 pub fn Source.shares_a_die(self, other: Source) -> Bool {
   match self {
     :dice(ours) => other is :dice(theirs) and ours.shares_a_kind(theirs)
-    // A roll from before its table had dice mustn't lose its place to a correction of another.
-    :table(name) => other is :dice_table(theirs) and name == theirs.table
+    :table(_) => false
     :dice_table(ours) => other is :dice_table(theirs) and ours.shares_a_die(theirs)
   }
 }

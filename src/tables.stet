@@ -33,6 +33,19 @@ pub data Table {
 
 // Every table here has an entry, and every table that an entry calls is here.
 pub type Tables { pub readonly by_name: Map<Text, Table> }
+  claim every _, table in @by_name { table.is_well_formed() and ranges.are_in_step(table.ranges) }
+
+// Only a dice table has ranges, and it isn't a deck.
+spec fn Table.is_well_formed(self) -> Bool {
+  if @dice is none { @ranges.is_empty() } else { not @is_deck and @ranges.size == @entries.size }
+}
+
+// On this dice table, the total calls for a line with this text.
+pub spec fn Table.gives(self, total: Int, text: Text) -> Bool {
+  any index, entry in @entries {
+    entry.text == text and ranges.calls_for(@ranges, total, index)
+  }
+}
 
 pub fn Tables.empty() -> Tables { Tables { by_name: Map() } }
 
@@ -57,6 +70,8 @@ pub fn parse(source: Str) -> Tables {
   dice_tables = Set.of(lines.filter_map(dice_table_started_by))
   var by_name = Map<Text, Table>(), current = ""
   for index, untrimmed in lines {
+    invariant every _, each in by_name { each.is_well_formed() }
+
     (line, text) = (index + 1, unicode.trim(untrimmed))
     if text.is_empty() or text.starts_with("//") { continue }
     if text.strip_prefix("#") is some(heading) {
@@ -188,6 +203,8 @@ fn parse_braces(inside: Str, line: Size, dice_tables: Set<Text>) -> Part {
 }
 
 fn check_table(name: Str, table: Table, by_name: Map<Text, Table>) {
+  claim if succeeds and table.is_well_formed() { ranges.are_in_step(table.ranges) }
+
   if table.entries.is_empty() {
     fail Mistake { line: table.line, message: "The table {name} has no lines yet." }
   }

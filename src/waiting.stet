@@ -71,13 +71,14 @@ spec fn Journal.was_last_deleted_here(self, index: Int, request: Request, spot: 
     }
 }
 
-// These dice are where this roll last stood, after its words, and share a kind of die with it.
+// These dice are where this roll last stood, after its words, and share a kind of die with it. A
+// table that's written the same way counts too, even if its heading has changed.
 spec fn Journal.is_corrected(self, gap: Place, source: Source, spot: Spot) -> Bool {
   @is_deleted(gap.roll)
     and @is_newest(gap)
     and spot.is_at(gap)
     and @has_own_words(gap.roll, spot)
-    and @shares_a_die(gap.roll, source)
+    and (@shares_a_die(gap.roll, source) or @is_repeated(gap.roll, source))
 }
 
 // They correct a roll that last had other dice.
@@ -237,7 +238,7 @@ fn Journal.offer(self, waiting: Waiting, source: Source, spot: Spot) -> Offer? {
   if not is_repeated and not shares_a_die { return none }
 
   has_own_words = @has_words_of(readings, spot)
-  is_corrected = shares_a_die and has_own_words and spot.is_at(gap)
+  is_corrected = has_own_words and spot.is_at(gap)
   is_set_aside = @is_set_aside(gap.roll)
   if not (is_repeated or is_corrected) or (is_set_aside and not has_own_words) { return none }
 
@@ -329,7 +330,6 @@ pub fn Journal.waiting_roll(self, request: Request) -> RollId? {
         and any offer in first { offer.position == index and offer.gap == gap }
     }
   } by {
-    same_dice_are_corrected(self, gap, source, spot)
     prove if @changes_dice(source, spot) {
       @is_corrected(gap, source, spot) and @repeats_in_place(source, spot)
     }
@@ -533,23 +533,6 @@ pub fn Journal.first_to_roll(self, last: Request, known: Tables) -> Request {
   })
 
   retyped[retyping.first_to_roll(fits, waiting.size)]
-}
-
-proof fn same_dice_are_corrected(journal: Journal, gap: Place, source: Source, spot: Spot) {
-  require every place in journal.editor.story.places { place.roll < journal.rolls.size }
-  claim if journal.changes_dice(source, spot) and journal.is_repeated(gap.roll, source) {
-    journal.shares_a_die(gap.roll, source)
-  }
-
-  prove every roll in journal.rolls {
-    if source is :dice(wanted) and wanted.pools.size > 0 and roll.source().is_like(source) {
-      roll.source().shares_a_die(source)
-    }
-  } by {
-    if source is :dice(theirs) and roll.source() is :dice(ours) {
-      dice.same_dice_share_a_kind(ours, theirs)
-    }
-  }
 }
 
 proof fn each_roll_has_a_newest_gap(journal: Journal) {
