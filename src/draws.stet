@@ -85,6 +85,7 @@ pub proof fn repeats_need_a_shuffle(
   if second < steps.size - 1 {
     repeats_need_a_shuffle(start, from, steps[..steps.size - 1], first, second)
   } else {
+    // With no shuffle, the card would still be out when it's picked again.
     stays_out(start, from, steps[..second], first)
   }
 }
@@ -188,7 +189,6 @@ fn Drawing.roll_parts(edit self, from: Tables, entry: Entry, start: ProofOnly<De
 
   for part in entry.parts {
     invariant deals(start, from, @steps, @piles)
-    invariant (old @steps).is_prefix_of(@steps)
 
     match part {
       :words(words) => @text.add(words)

@@ -113,16 +113,6 @@ pub spec fn calls_for(lines: [Range], total: Int, index: Int) -> Bool {
   (line.low <= total or index == 0) and (total <= line.high or index == lines.size - 1)
 }
 
-proof fn lines_rise(lines: [Range]) {
-  claim if are_in_step(lines) {
-    every j in 0..lines.size {
-      every i in 0..j { lines[i].high < lines[j].low }
-    }
-  }
-
-  if lines.size > 1 { lines_rise(lines[..lines.size - 1]) }
-}
-
 pub fn line_for(lines: [Range], total: Int) -> Size {
   require not lines.is_empty()
 
@@ -132,7 +122,6 @@ pub fn line_for(lines: [Range], total: Int) -> Size {
     every index in 0..lines.size { calls_for(lines, total, index) == (index == result) }
   }
 
-  proof lines_rise(lines)
   lines[..lines.size - 1].partition_point(line => line.high < total)
 }
 
@@ -155,7 +144,6 @@ pub fn chances(lines: [Range], counted: Odds) -> List<Chance> {
 
   var by_line = List.filled(lines.size, i128(0))
   for offset, ways in counted.ways {
-    invariant by_line.size == lines.size
     invariant if are_in_step(lines) {
       every index in 0..lines.size {
         by_line[index] == ways_to_line(lines, counted, index, offset)
