@@ -850,3 +850,53 @@ test "the hints have a bonus on a dice table, which a new journal can roll" {
   _ = players.press("@reaction+1\t")
   expect players.story() == "friendly"
 }
+
+const mood_tables: List<Text> = [
+  "# mood (d6)\n1-3 grim \{d4}\n4-6 glad",
+  "# mood (2d6+1)\n7- grim \{d4}\n8+ @mood-9",
+  "# mood (d8)\n1+ sour",
+  "# mood\nsour",
+  "a mistake",
+]
+
+const mood_keys: List<Text> = [
+  " Osk @mood",
+  " Pell @mood",
+  "@mood",
+  "+1",
+  "(2d6kh1)",
+  "\t",
+  "\t{backspace}",
+  "\t{undo}",
+  backspace,
+  "\x1b[D",
+  aside_key,
+]
+
+type MoodStep = press(u8) | retype(u8) | swap_tables(u8)
+type MoodSteps = List<MoodStep> where it.size <= 40
+
+test "however a table changes between keys, Tab does what the panel says" (steps: MoodSteps) {
+  var players = Players.new((30, 12))
+  players.use_tables(mood_tables[0])
+  for step in steps {
+    match step {
+      :press(choice) => _ = players.press(mood_keys[choice % mood_keys.size])
+      :retype(choice) => _ = players.press("\t{backspace}@mood+{choice % 3}")
+      :swap_tables(choice) => players.use_tables(mood_tables[choice % mood_tables.size])
+    }
+
+    shown = players.state.preview else continue
+    (known, thrown) = (players.state.table_file.tables, Random.below.calls.size)
+    var draft = copy players.state.journal
+    id = draft.roll(shown.request() else continue, known)
+    match shown.prospect {
+      :bring_back(:dice(_), _) => {}
+      :bring_back(_, listed) => expect id == listed and Random.below.calls.size == thrown
+      :look_up_again(_, correction, _) => expect draft.rolls[id].same_dice_as == correction.roll
+      :look_up(_, _) => expect draft.origin(id) == players.state.journal.rolls.size
+      :draw(name) => expect known.dice_of(name) is none
+      else => {}
+    }
+  }
+}
