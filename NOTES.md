@@ -55,7 +55,8 @@
 - Each export replaces story.md.
 - While the tables have a mistake, none can be rolled. Dice still can, and deleted results come back.
   A deleted roll on a dice table takes no new bonus or dice until its table is there again. If that has
-  become an ordinary table, the roll comes back only if it's written the same way.
+  become an ordinary table, the roll comes back only if it's written the same way. Meanwhile, Tab rolls
+  the table of `@name(2d6)` before the dice.
 - A table's name is letters, digits and underscores, in capitals or not. In a table, `{@name}s` puts
   letters straight after a call. A weight is at most a million.
 - A table may call itself. A roll that needs over 500 lines is given up, and uses no cards. A line's
