@@ -1,11 +1,12 @@
 # Notes
 
 ## Open questions about the spec
-- **What does another bonus do to a deleted roll, once its table's heading has other dice?** It's taken to
-  mean the heading's dice as they are now. So if `2d6` became `3d6`, `@reaction+1` corrects a deleted
-  `@reaction`, and if it became `d20`, that's a new roll, and the old one goes on waiting.
-- **Does a deleted roll still wait, once its table has become a dice table?** It's taken to, by rule 1. It
-  comes back as it fell, and a bonus or dice after the name stay in the story as text, as they did before.
+- **Should Ctrl-D roll afresh while a deleted roll waits?** The ticket gives each Ctrl-D a new roll and a new
+  line, but then Ctrl-Z and Ctrl-D would be a second try. So by rules 1, 7 and 10, it brings back or corrects
+  a deleted roll, as if the expression had been typed at the cursor. That includes one that came after other
+  words, unless it's set aside, and no panel warns of it first.
+- **What if that roll is from before its table had dice, and the last line has a bonus or dice?** Bringing it
+  back would break rule 11, and passing over it would break rule 1. So Ctrl-D rolls nothing, and names it.
 
 ## Rules that must always hold
 1. Undoing or retyping never gets me a different result, within the limits that README.md gives.
@@ -22,6 +23,8 @@
    shown.
 10. However often I correct a table roll, no fallen die is thrown again, and no line's contents are
     rolled twice.
+11. Whatever Ctrl-D puts in the story is a roll of what the last line of the list names.
+12. Ctrl-D never changes a word that I've written.
 
 ## Other rules
 - Tab rolls the last expression in the paragraph that starts before the cursor. But the same dice or
@@ -47,6 +50,9 @@
   cursor ends a deletion. From other paragraphs, one that was written the same way beats a nearer one.
 - After its own words, a roll that's set aside comes before any that followed other words, even a
   nearer one. It's set aside with all its lines. The panel names Ctrl-K only where the key would work.
+- Ctrl-D goes by the last line of the list even if that's deleted, or an earlier line has come back since.
+  Its result goes at the cursor even inside a word or unrolled dice. A plain `@name` is repeated even if
+  its table has gained or lost its dice. Where it can't roll a table, it brings back no deleted roll either.
 - A result is deleted whole, and can't be edited. The list keeps the eight words before it.
 - If a roll can't be saved, it isn't made. Writing goes on with a warning, and whatever is still
   unsaved at the end is printed.
@@ -57,6 +63,11 @@
   A deleted roll on a dice table takes no new bonus or dice until its table is there again. If that has
   become an ordinary table, the roll comes back only if it's written the same way. Meanwhile, Tab rolls
   the table of `@name(2d6)` before the dice.
+- Another bonus on a deleted roll means the heading's dice as they are now. So if `2d6` became `3d6`,
+  `@reaction+1` corrects a deleted `@reaction`, and if it became `d20`, that's a new roll, and the old one
+  goes on waiting.
+- A deleted roll still waits once its table has become a dice table. Tab brings it back as it fell, and a
+  bonus or dice after the name stay in the story as text.
 - A table's name is letters, digits and underscores, in capitals or not. In a table, `{@name}s` puts
   letters straight after a call. A weight is at most a million.
 - A table may call itself. A roll that needs over 500 lines is given up, and uses no cards. A line's
