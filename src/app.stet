@@ -86,6 +86,15 @@ pub fn App.press_roll_key(edit self) {
   }
 }
 
+pub fn App.roll_again(edit self) {
+  request = @journal.request_to_repeat(@table_file.tables, @table_file.problem()) catch reason {
+    @notice = reason.message()
+    return
+  }
+
+  @roll(request)
+}
+
 fn App.roll(edit self, request: Request) {
   // **Saved before it's seen.** Otherwise, killing the program would be a way to roll again.
   claim identical(@journal, old @journal) or Folder.save_journal(current: @journal) returned _

@@ -17,7 +17,7 @@ import ./rolls { Outcome, Roll, Source }
 import ./story { Place, RollId, Story }
 import ./tables { Tables }
 
-part waiting
+part repeating, waiting
 
 pub type Journal {
   pub readonly editor: Editor,

@@ -38,6 +38,7 @@ fn toggle_page(edit state: App, page: Page) {
 
 fn story_page(edit state: App) {
   if ui.is_pressed(:tab) { state.press_roll_key() }
+  if ui.is_pressed(:char('d'), mods: :ctrl) { state.roll_again() }
   if ui.is_pressed(:char('k'), mods: :ctrl) { state.set_roll_aside() }
   ui.with_size((columns, rows) => {
     ui.row(height: :fill, () => {
@@ -52,7 +53,7 @@ fn story_page(edit state: App) {
 }
 
 table key_help(page: Page) -> Str {
-  :story  => " Tab roll   ^Z undo   ^Y redo   ^T tables   ^R rolls   ^E export   ^Q quit"
+  :story  => " Tab roll  ^D again  ^Z undo  ^Y redo  ^T tables  ^R rolls  ^E export  ^Q quit"
   :tables => " Esc story   ^Z undo   ^Y redo   ^Q quit"
   :rolls  => " Esc story   ↑↓ scroll   Tab other list   ^E export   ^Q quit"
 }

@@ -11,8 +11,10 @@ const rolls_key = "\x12"
 const tables_key = "\x14"
 const export_key = "\x05"
 const aside_key = "\x0b"
+const again_key = "\x04"
 const backspace = "\x7f"
 const up = "\x1b[A"
+const left = "\x1b[D"
 const home = "\x1b[H"
 const end = "\x1b[F"
 
@@ -899,4 +901,152 @@ test "however a table changes between keys, Tab does what the panel says" (steps
       else => {}
     }
   }
+}
+
+fn bottom_line(screen: Str) -> Text { screen.lines()[23].trim() }
+
+test "Ctrl-D rolls the same dice, bonus and target, with a die of its own" {
+  var players = Players.new()
+  load_dice([17, 9, 10])
+  screen = players.press("One goblin d20+5>=15\t" + ", the next {again_key}".repeat(2))
+  expect bottom_line(screen) == "Roll 3: d20+5>=15 → 15 (success)   [10] + 5"
+  _ = players.press(".")
+  expect players.story() == "One goblin 22 (success), the next 14 (failure), the next 15 (success)."
+  expect players.list() == [
+    "1. d20+5>=15 → **22 (success)** — [17] + 5",
+    "2. d20+5>=15 → **14 (failure)** — [9] + 5",
+    "3. d20+5>=15 → **15 (success)** — [10] + 5",
+  ]
+}
+
+test "a repeated roll counts in a marked phrase" {
+  var players = Players.new()
+  load_dice([1, 2, 6, 4])
+  screen = players.press("Mira finds [+2d6\t coins] and [+{again_key} coins]")
+  expect has_words(screen, "│ coins 13 │") and players.list()[1] == "2. 2d6 → **10** — [6 4]"
+}
+
+test "Ctrl-D deals a deck's next card, and reshuffles it once it's empty" {
+  var players = Players.new()
+  players.use_tables("# card (deck)\nsun\nmoon\nstar")
+  _ = players.press("@card\t {again_key} {again_key}")
+  expect players.story().words().list().sorted() == ["moon", "star", "sun"]
+  _ = players.press(" {again_key}")
+  expect players.list().map(line => line.contains("reshuffled")) == [false, false, false, true]
+}
+
+test "after reopening, Ctrl-D rolls the same bonus on the table as it is now" {
+  var players = Players.new()
+  load_dice([3, 4, 1, 2])
+  _ = players.press("The ogre is @reaction+10\t")
+  players.use_tables(io.read_text("tale/tables.txt").replace("12 friendly", "12 smitten"))
+  players.reopen()
+  _ = players.press(" and the troll is {again_key}")
+  expect players.story() == "The ogre is friendly and the troll is smitten"
+  expect players.list()[1]
+    == "2. @reaction+10 → **smitten** — reaction (2d6+10: [1 2] + 10 = 13): smitten"
+}
+
+test "Ctrl-D leaves unrolled dice alone, and is undone and redone in one step" {
+  var players = Players.new()
+  load_dice([2, 7])
+  _ = players.press("Bram hits for d8\t and  then 3d6{left.repeat(9)}{again_key}")
+  expect players.story() == "Bram hits for 2 and 7 then 3d6"
+  _ = players.press(undo)
+  expect players.story() == "Bram hits for 2 and  then 3d6"
+  expect players.list()[1] == "2. d8 → **7** — [7] — *deleted, after “Bram hits for 2 and”*"
+  _ = players.press(redo)
+  expect players.story() == "Bram hits for 2 and 7 then 3d6" and players.list().size == 2
+}
+
+test "Ctrl-D doesn't roll the dice that Tab would" {
+  (keys, story) =
+    each(("", "2 then 3d67!"), (left, "2 then 3d7!6"), (left.repeat(3), "2 then 7!3d6"))
+  var players = Players.new()
+  load_dice([2, 7])
+  _ = players.press("d8\t then 3d6{keys}{again_key}!")
+  expect players.story() == story and players.list()[1] == "2. d8 → **7** — [7]"
+}
+
+test "repeating a correction is a roll of its own" {
+  var players = Players.new()
+  load_dice([11, 6])
+  _ = players.press("Pell climbs d20+3\t{backspace}d20+4\t\rOsk climbs {again_key}")
+  expect players.list()[2] == "3. d20+4 → **10** — [6] + 4"
+}
+
+test "Ctrl-D says so if the list is empty, or the table is gone" {
+  var players = Players.new()
+  expect bottom_line(players.press("Hello{again_key}")) == "There's no roll to repeat."
+  expect players.story() == "Hello" and players.state.journal.rolls.is_empty()
+  _ = players.press(" @weather\t")
+  story = players.story()
+  players.use_tables(io.read_text("tale/tables.txt").replace("# weather", "# sky"))
+  expect bottom_line(players.press(again_key)) == "There's no table called weather."
+  expect players.story() == story and players.list().size == 1
+}
+
+test "Ctrl-D rolls no table that has lost its dice, or while there's a mistake, but still rolls dice" {
+  var players = Players.new()
+  samples = io.read_text("tale/tables.txt")
+  load_dice([3, 4, 5, 2])
+  _ = players.press("@reaction+1\t")
+  players.use_tables(samples.replace("# reaction (2d6)", "# reaction"))
+  expect bottom_line(players.press(again_key))
+    == "Can't roll @reaction+1, because its table no longer has dice."
+  players.use_tables("{samples}# t (d6)\n1-5 a")
+  expect bottom_line(players.press(again_key)) == "Line 43 of the tables: The total 6 is missing."
+  expect players.story() == "wary" and players.list().size == 1
+  _ = players.press(" d6\t {again_key}")
+  expect players.story() == "wary 5 2" and players.list()[2] == "3. d6 → **2** — [2]"
+}
+
+test "Ctrl-D takes a table's heading as it is now" {
+  (typed, source, story, shown) = each(
+    ("@mood+1", "# mood (d8)\n1+ sour", "glad sour", "mood (d8+1: [2] + 1 = 3): sour"),
+    ("@mood(d6+1)", "# mood (d8)\n1+ sour", "glad sour", "mood (d6+1: [2] + 1 = 3): sour"),
+    ("@mood", "# mood\nsour\nsweet", "glad sweet", "Roll 2: @mood → sweet"),
+    ("@pack", "# pack (d8)\n1+ bats", "3-5 rats bats", "pack (d8: [2] = 2): bats"),
+    ("@mood(d6+1)", "# mood\nsour", "glad ", "its table no longer has dice."),
+    ("@mood+1", "# mood (d6+9999)\n1+ sour", "glad ", "from -9999 to 9999."),
+    ("@pack", "# pack\n@pack", "3-5 rats ", "the tables keep calling each other."),
+  )
+  var players = Players.with_dice_tables()
+  load_dice([if typed == "@pack" { 2 } else { 5 }])
+  _ = players.press("{typed}\t ")
+  players.use_tables(source)
+  if not story.ends_with(" ") { load_dice([2]) }
+  expect bottom_line(players.press(again_key)).ends_with(shown) and players.story() == story
+}
+
+test "undoing or deleting Ctrl-D's result is no way to a different one" {
+  typed = each("3d100", "@name", "@loot", "@reaction+1")
+  var players = Players.new()
+  _ = players.press("Mira gets {typed}\t, Bram gets {again_key}")
+  (story, list, thrown) = (players.story(), players.list(), Random.below.calls.size)
+  _ = players.press(each(undo, backspace))
+  if each(false, true) { players.reopen() }
+  _ = players.press(each(again_key, "{typed}\t"))
+  expect players.story() == story and players.list() == list and Random.below.calls.size == thrown
+}
+
+test "a repeated roll that can't be saved is never shown" {
+  var players = Players.new()
+  load_dice([4])
+  _ = players.press("d6\t ")
+  Fs.free_bytes = 0
+  expect players.press(again_key).contains("Nothing was rolled, because it can't be saved")
+  expect players.story() == "4 " and players.state.journal.rolls.size == 1
+}
+
+test "Ctrl-D does nothing on the other pages" {
+  var players = Players.new()
+  screen = players.press("d6\t{each(rolls_key, tables_key)}{up}")
+  expect players.press(again_key) == screen and players.state.journal.rolls.size == 1
+}
+
+test "the line of keys shows every key at 80 columns" {
+  var players = Players.new()
+  expect bottom_line(players.press(""))
+    == "Tab roll  ^D again  ^Z undo  ^Y redo  ^T tables  ^R rolls  ^E export  ^Q quit"
 }
