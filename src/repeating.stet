@@ -9,6 +9,7 @@ pub type CannotRepeat =
   | no_table(Text)
   | no_dice(Call)
   | bad_bonus(Call)
+  | older_roll_waits(RollId, table: Text)
 
 pub fn CannotRepeat.message(self) -> Text {
   match self {
@@ -17,6 +18,8 @@ pub fn CannotRepeat.message(self) -> Text {
     :no_table(name) => "There's no table called {name}."
     :no_dice(call) => "Can't roll {call.text()}, because its table no longer has dice."
     :bad_bonus(call) => "Can't roll {call.text()}. {dice.Problem.bad_number.message}"
+    :older_roll_waits(id, name) =>
+      "Roll {id + 1} was deleted, and has to come back first. Roll @{name} with Tab."
   }
 }
 
@@ -38,8 +41,17 @@ pub fn Journal.request_to_repeat(self, known: Tables, table_problem: Text?) -> R
 
   if table_problem is some(reason) { fail CannotRepeat.table_problem(reason) }
   table = known.by_name.get(call.table) else fail CannotRepeat.no_table(call.table)
-  if table.dice is none and call.modifier != modifiers.plain { fail CannotRepeat.no_dice(call) }
-  if table.dice is none { return Request { ..same, source: :table(call.table) } }
-  if call.dice is none { fail CannotRepeat.bad_bonus(call) }
-  Request { ..same, source: :dice_table(call) }
+  is_plain = call.modifier == modifiers.plain
+  if not is_plain and table.dice is none { fail CannotRepeat.no_dice(call) }
+  if not is_plain and call.dice is none { fail CannotRepeat.bad_bonus(call) }
+
+  // A roll that comes back as it fell has the kind of table that it had then. If that had no dice,
+  // Tab would leave the modifier in the story as text, but here there's none to leave.
+  whole = Request { ..same, source: :dice_table(call) }
+  if @as_it_fell(whole) is some(id) {
+    if is_plain or @rolls[id].outcome is :lookup(_) { return whole }
+    fail CannotRepeat.older_roll_waits(id, call.table)
+  }
+
+  if table.dice is none { Request { ..same, source: :table(call.table) } } else { whole }
 }

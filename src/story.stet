@@ -183,8 +183,10 @@ fn Place.carried(self, from: Size, to: Size, end: Size, deletion: Size) -> Place
 }
 
 // Returns whether any of the text from `from` up to `to` was written where this gap's roll stood.
+// If there's no such text, it's whether text that's typed at `from` would be.
 pub fn Place.is_retyped_by(self, from: Size, to: Size) -> Bool {
-  from < @at and @at - @retyped < to
+  start = @at - @retyped
+  from < @at and (start < to or start == from)
 }
 
 const punctuation =

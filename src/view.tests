@@ -1050,3 +1050,58 @@ test "the line of keys shows every key at 80 columns" {
   expect bottom_line(players.press(""))
     == "Tab roll  ^D again  ^Z undo  ^Y redo  ^T tables  ^R rolls  ^E export  ^Q quit"
 }
+
+test "Ctrl-D corrects a deleted roll in its place, even in front of what's been typed there" {
+  after = each("", " damage")
+  var players = Players.new()
+  load_dice([5, 1, 2, 6])
+  _ = players.press("Mira deals d6\t\rBram deals 2d6\t{up}{end}{backspace}{after}")
+  _ = players.press(left.repeat(after.size) + again_key)
+  expect players.story() == "Mira deals 11{after}\nBram deals 3"
+  expect players.list()[2] == "3. 2d6 → **11** — [5 6], correcting roll 1"
+}
+
+test "Ctrl-D gives a deleted die its own bonus, whatever words that die came after" {
+  var players = Players.new()
+  load_dice([14, 3])
+  _ = players.press("Mira d20\t\rBram d20+5\t{up}{end}{backspace}\x1b[1;5F\rPell {again_key}")
+  expect players.list()[2] == "3. d20+5 → **19** — [14] + 5, with the dice of roll 1"
+}
+
+test "Ctrl-D gets a roll that's set aside only after its own words" {
+  var players = Players.new()
+  load_dice([14, 3])
+  _ = players.press("Mira attacks d20\t{backspace}\rBram sneaks d20{aside_key}")
+  _ = players.press("{backspace.repeat(3)}{again_key}\rMira attacks {again_key}")
+  expect players.story() == "Mira attacks \nBram sneaks 3\nMira attacks 14"
+}
+
+test "Ctrl-D brings a table roll back as it fell, even if its table has changed its kind" {
+  (typed, story) = each(("@mood", "grim"), ("@pack", "2 wolves"))
+  var players = Players.with_dice_tables()
+  load_dice([1])
+  _ = players.press("{typed}\t{backspace}")
+  players.use_tables("# mood\nsour\n# pack (d8)\n1+ bats")
+  _ = players.press(again_key)
+  expect players.story() == story and players.list().size == 1
+}
+
+test "Ctrl-D brings back no roll on a table that it can't roll" {
+  var players = Players.with_dice_tables()
+  _ = players.press("@mood+1\t{backspace}")
+  players.use_tables(each("", "a mistake", "# mood\nsour"))
+  expect not players.press(again_key).contains("^D again") and players.story() == ""
+}
+
+test "Ctrl-D with a bonus neither takes nor passes over a roll from before its table had dice" {
+  var players = Players.with_dice_tables()
+  load_dice([1, 6, 2])
+  _ = players.press("We meet @pack\t")
+  players.use_tables("# pack (d6)\n1-3 bats\n4-6 rats")
+  screen = players.press("\rThen @pack+1\t{up}{end}{backspace}{again_key}")
+  expect players.story() == "We meet \nThen rats" and Random.below.calls.size == 2
+  expect bottom_line(screen)
+    == "Roll 1 was deleted, and has to come back first. Roll @pack with Tab."
+  _ = players.press("@pack\t and {again_key}")
+  expect players.story() == "We meet 2 wolves and bats\nThen rats"
+}
