@@ -130,6 +130,22 @@ test "a table roll's die and its lines outlast a kill or a power cut" with scena
   })
 }
 
+test "Ctrl-D works after a kill or a power cut, and its undone roll still waits" with scenarios {
+  is_power_cut = each(false, true)
+  on_machine(() => {
+    program = open_journal()
+    press(program, "Mira 9d100\t Bram \x04", "Roll 2")
+    seen = saved_results()
+    press(program, "\x1aagain", "Bram again")
+    scenarios.wait(1s)
+    if is_power_cut { scenarios.power_loss() } else { program.signal(:kill) }
+    reopened = open_journal()
+    press(reopened, " \x04", "Roll 2")
+    expect saved_results() == seen and words_on_screen(reopened).last() == seen[1]
+    press(reopened, " Pell \x04", "Roll 3: 9d100")
+  })
+}
+
 test "words that can't be saved at the end are printed" with scenarios {
   on_machine(() => {
     program = open_journal()

@@ -2,6 +2,7 @@
 import io
 import system { FakeDisk }
 import ./folder { Folder }
+import ./journal { Request }
 
 with Fs, Disk, FileInfo, FileControl = FakeDisk.new()
 
@@ -493,6 +494,7 @@ const some_keys: List<Text> = [
   tables_key,
   aside_key,
   " 2d6+d4\t",
+  again_key,
 ]
 
 // The test reads the whole journal back after each roll, so thousands of keys would take minutes.
@@ -1104,4 +1106,85 @@ test "Ctrl-D with a bonus neither takes nor passes over a roll from before its t
     == "Roll 1 was deleted, and has to come back first. Roll @pack with Tab."
   _ = players.press("@pack\t and {again_key}")
   expect players.story() == "We meet 2 wolves and bats\nThen rats"
+}
+
+const again_keys: List<Text> = [
+  " Osk d6\t",
+  " Pell 2d6+1>7\t",
+  " Osk @mood\t",
+  " Pell @mood+1\t",
+  " @mood(2d6kh1)\t",
+  " Osk ",
+  "d6",
+  "é",
+  "\r",
+  backspace,
+  "\x17",
+  undo,
+  redo,
+  left,
+  "\x1b[1;5D",
+  up,
+  end,
+  aside_key,
+]
+
+type AgainStep = press(u8) | again(is_deleted: Bool) | swap_tables(u8) | reopen
+type AgainSteps = List<AgainStep> where it.size <= 40
+
+// Presses Ctrl-D, and checks what it did against what the story and the list were.
+fn Players.check_again(edit self) {
+  before = copy @state.journal
+  (cursor, size) = (before.editor.cursor, before.editor.story.text.size)
+  (front, back) = (before.spelled_out(0, cursor), before.spelled_out(cursor, size))
+  _ = @press(again_key)
+  if not @state.notice.contains("→") {
+    expect not @state.notice.is_empty() and @state.journal.to_json() == before.to_json()
+    expect before.rolls.last()?.outcome is not some(:throw(_))
+    return
+  }
+
+  after = copy @state.journal
+  [_, :roll(id), _] = after.editor.story.pieces(cursor, cursor + 1) else panic("nothing was rolled")
+  expect after.rolls[id].source().text() == before.rolls.last()?.source().text()
+  expect @story() == front + after.rolls[id].result() + back and after.editor.cursor == cursor + 1
+
+  thrown = Random.below.calls.size
+  _ = @press(undo)
+  expect @story() == front + back
+  _ = @press(again_key)
+  expect @story() == front + after.rolls[id].result() + back
+  expect @state.journal.rolls == after.rolls and Random.below.calls.size == thrown
+}
+
+test "after any keys, Ctrl-D adds just the last line's roll, and gives it again after an undo" (
+  steps: AgainSteps,
+) {
+  var players = Players.new((30, 12))
+  players.use_tables(mood_tables[0])
+  for step in steps {
+    match step {
+      :press(choice) => _ = players.press(again_keys[choice % again_keys.size])
+      :again(is_deleted) => {
+        players.check_again()
+        if is_deleted { _ = players.press(backspace) }
+      }
+      :swap_tables(choice) => players.use_tables(mood_tables[choice % mood_tables.size])
+      :reopen => players.reopen()
+    }
+  }
+}
+
+test "wherever the cursor is, Ctrl-D finds the deleted roll that typing its dice would" {
+  var players = Players.new((30, 12))
+  _ = players.press("Mira {each("d6", "2d6", "d8")}\t\r2d6\t{up}{end}{backspace}")
+  _ = players.press(each("", " ", "x y", "\rMira "))
+  for cursor in 0..=players.state.journal.editor.story.text.size {
+    var tale = copy players.state.journal
+    tale.write(:move_to(cursor))
+    request = tale.request_to_repeat(players.state.table_file.tables, none)
+    found = tale.waiting_roll(request)
+    tale.write(:write("2d6"))
+    expect found == tale.waiting_roll(Request { ..request, to: cursor + 3 })
+  }
 }

@@ -1,6 +1,6 @@
 // Plays a long evening in the built program, PROGRAM, on a terminal of its own: a story of a
-// megabyte, the slowest dice that are allowed, a reopening, Ctrl-K, the largest correction, and a
-// dice table with a line for every total of those dice.
+// megabyte, the slowest dice that are allowed, a reopening, Ctrl-K, the largest correction, a
+// dice table with a line for every total of those dice, and Ctrl-D on both.
 import exec
 import io
 import net
@@ -66,6 +66,7 @@ fn main() {
     ("\x0b", "Roll 1 is set aside"),
     ("\rPell tries d100\t\x7f16d100kh15", "and throws 15d100"),
     ("\t", "Roll 3"),
+    (" and \x04", "Roll 4: 16d100kh15 → "),
   ])
 
   rooms = List.filled_by(1500, index => "{index + 1} room {index + 1}")
@@ -75,5 +76,6 @@ fn main() {
     ("\x14\rWe enter @maze", "and 1481 more"),
     ("\t\x7f@maze+9999", "certain  1500 room 1500"),
     ("\t", "We enter room 1500"),
+    (", then \x04", "Roll 7: @maze+9999 → room 1500"),
   ])
 }
