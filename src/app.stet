@@ -87,6 +87,16 @@ pub fn App.press_roll_key(edit self) {
 }
 
 pub fn App.roll_again(edit self) {
+  spec before = old @journal
+  spec at = before.editor.cursor
+
+  // **The same again.** What it puts at the cursor is a roll of what the last line names.
+  claim identical(@journal, before)
+    or (before.rolls.last() is some(last) and @journal.has_roll_of(last.source(), at))
+
+  // **No word changes.** The story gains one result, and the cursor is after it.
+  claim identical(@journal, before) or @journal.has_replaced(before, at, at)
+
   request = @journal.request_to_repeat(@table_file.tables, @table_file.problem()) catch reason {
     @notice = reason.message()
     return
@@ -98,6 +108,9 @@ pub fn App.roll_again(edit self) {
 fn App.roll(edit self, request: Request) {
   // **Saved before it's seen.** Otherwise, killing the program would be a way to roll again.
   claim identical(@journal, old @journal) or Folder.save_journal(current: @journal) returned _
+  claim identical(@journal, old @journal)
+    or (@journal.has_replaced(old @journal, request.from, request.to)
+      and @journal.has_roll_of((old @journal).source_given(request), request.from))
 
   var draft = copy @journal
   id = draft.roll(request, @table_file.tables) catch draws.Endless(_) {
@@ -137,6 +150,7 @@ pub fn App.set_roll_aside(edit self) {
 
 fn App.save_and_show(edit self, take draft: Journal) {
   proved require @journal.rolls.is_prefix_of(draft.rolls)
+  claim identical(@journal, if succeeds { old draft } else { old @journal })
 
   @folder.save_journal(draft)
   @journal = draft

@@ -80,6 +80,7 @@ pub fn Editor.place_roll(edit self, from: Size, to: Size, roll: RollId) {
   claim any place in @story.places { place.roll == roll and place.at == from and place.is_present }
   claim @story.text
     == (old @story).text[..from] + Snippet.of_roll(roll).text + (old @story).text[to..]
+  claim if old @cursor == to { @cursor == from + 1 }
 
   (@is_mid_word, @is_deleting) = (false, false)
   @round += 1

@@ -154,6 +154,7 @@ pub fn Journal.roll(edit self, request: Request, known: Tables) -> RollId {
       and (result == waiting or not @rolls[waiting].source().is_written_like(request.source))
   }
 
+  claim if succeeds { @has_roll_of((old self).source_given(request), request.from) }
   claim if succeeds {
     any place in @editor.story.places {
       place.roll == result and place.at == request.from and place.is_present
@@ -161,6 +162,7 @@ pub fn Journal.roll(edit self, request: Request, known: Tables) -> RollId {
   }
 
   // The words around it stay as they were.
+  claim if succeeds { @has_replaced(old self, request.from, request.to) }
   claim if succeeds {
     @editor.story.text[..request.from] == (old @editor).story.text[..request.from]
       and @editor.story.text[request.from + 1..] == (old @editor).story.text[request.to..]

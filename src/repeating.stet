@@ -23,8 +23,39 @@ pub fn CannotRepeat.message(self) -> Text {
   }
 }
 
+spec fn can_roll(source: Source, known: Tables, table_problem: Text?) -> Bool {
+  (name, modifier) = source.table_call() else return true
+  table_problem is none
+    and known.by_name.get(name) is some(table)
+    and (modifier == modifiers.plain
+      or (table.dice is some(heading) and modifier.applied_to(heading) is not none))
+}
+
+// What the list would name for this request's result.
+pub spec fn Journal.source_given(self, request: Request) -> Source {
+  if @as_it_fell(request) is some(id) { @rolls[id].source() } else { request.source }
+}
+
 // Asks for what the last line of the list names, at the cursor. A table is taken as it is now.
 pub fn Journal.request_to_repeat(self, known: Tables, table_problem: Text?) -> Request {
+  claim if succeeds {
+    result.from == @editor.cursor and result.to == @editor.cursor
+  }
+
+  claim if succeeds {
+    @rolls.last() is some(latest) and @source_given(result).names_the_same(latest.source())
+  }
+
+  claim if succeeds and result.source is :dice_table(asked) {
+    asked == Call.new(asked.table, asked.modifier, known)
+  }
+
+  // Dice are never refused. A table that takes the modifier is refused only for a roll that waits.
+  spec can_be_rolled =
+    @rolls.last() is some(latest) and can_roll(latest.source(), known, table_problem)
+  claim if succeeds { can_be_rolled }
+  claim if can_be_rolled { succeeds or fails CannotRepeat.older_roll_waits(_, _) }
+
   last = @rolls.last() else fail CannotRepeat.empty_list
   same = Request {
     source: last.source(),
@@ -54,4 +85,21 @@ pub fn Journal.request_to_repeat(self, known: Tables, table_problem: Text?) -> R
   }
 
   if table.dice is none { Request { ..same, source: :table(call.table) } } else { whole }
+}
+
+pub spec fn Journal.has_roll_of(self, source: Source, at: Int) -> Bool {
+  any place in @editor.story.places {
+    place.is_present
+      and place.at == at
+      and @rolls.get(place.roll) is some(roll)
+      and roll.source().names_the_same(source)
+  }
+}
+
+// One result stands for the text from `from` up to `to`. A cursor that was at `to` is after it.
+pub spec fn Journal.has_replaced(self, before: Journal, from: Size, to: Size) -> Bool {
+  text = before.editor.story.text
+  max(from, to) <= text.size
+    and @editor.story.text.bytes == text.bytes[..from] + [story.roll_mark] + text.bytes[to..]
+    and (before.editor.cursor != to or @editor.cursor == from + 1)
 }

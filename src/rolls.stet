@@ -3,6 +3,7 @@ import json { Json }
 import ./dice { Dice, Throw }
 import ./draws { Draw }
 import ./lookups { Call, Lookup }
+import ./modifiers { Modifier }
 import ./story { RollId }
 
 // What a player asks to roll.
@@ -38,6 +39,20 @@ pub fn Source.is_written_like(self, other: Source) -> Bool {
     :table(name) => name == theirs.table
     :dice_table(ours) => ours.table == theirs.table and ours.modifier == theirs.modifier
   }
+}
+
+// The table that's named, and the bonus or the dice after its name.
+pub spec fn Source.table_call(self) -> (Text, Modifier)? {
+  match self {
+    :dice(_) => none
+    :table(name) => (name, modifiers.plain)
+    :dice_table(call) => (call.table, call.modifier)
+  }
+}
+
+// It's the same dice, bonus and target, or the same table with the same bonus or dice.
+pub spec fn Source.names_the_same(self, other: Source) -> Bool {
+  if self is :dice(_) { self == other } else { @table_call() == other.table_call() }
 }
 
 // It's the same table, or the same number of each kind of die, or for a dice table both.
