@@ -74,3 +74,68 @@ hurt a player.
   why, and nothing is lost.
 - **Campaigns can't share tables.txt by a link.** If it leads out of the folder, the journal doesn't open, and
   says "access is denied".
+
+## 2027-01-08, of ada46e3 (a second look)
+
+The code is the same, so the four bugs above still stand. I played the built program where that review
+hadn't. These turned up nothing:
+- 3,000 random sentences of two to four rolls, deleted in four ways and retyped with corrected dice or
+  bonuses, some after reopening. Tab came after each expression or at the end, and each roll kept its place.
+- The chance of a target for 100 corrections with `kh`, `kl` and subtracted dice, against a count of every throw.
+- The evenness of 10,000 d20s and 70,000 picks by weight, and 240 deals from a deck that calls another.
+- Journals written by the builds of 0c0c635, 6ea8d4e and 4caef45, then corrected and dealt from in this one.
+- Control keys and pasting on the tables page, and a tables.txt with tabs, CRLF, a byte-order mark or control
+  characters. A journal inside another, one reached by a link, and tables.txt as a link within the folder.
+- Scrolling the list through a result that's taller than the screen, and the largest odds at 40 to 80 columns.
+- A story of 1.2 MB with 20,000 rolls, 2,000 deleted rolls, and 500 d100 tables. Typing among those tables
+  was the slowest, at 0.07 s a key.
+
+### Bugs, worst first
+Each starts with a new journal. The numbers are those that fell for me. In both, the player deletes something
+in the middle of the story, and retypes it from the other side of the space that's left.
+
+1. **A correction in the same place, after the same words, throws the fallen die again.**
+   - Input: roll `Mira attacks d20+3` (the die was 8), and type ` and misses.`. Go back to just after the
+     result, and press Backspace twice, which leaves "Mira attacks and misses.". Press Right, to the start of
+     "and". Type `d20+d4+3 `, and press Tab.
+   - Right: the d20 stays 8, and only the d4 is thrown. The dice are between the same two words as before, and
+     rule 7 says that no die that has fallen is thrown again. It does stay if you leave out Right, and type
+     the space first, which gives the very same text.
+   - Seen: the panel gives the odds of a fresh roll, and line 2 is "[6] + [3] + 3", which corrects nothing.
+     Roll 1 stays deleted.
+   - A dice table goes the same way (rule 10). In "The ogre is hostile today.", `@reaction` had fallen 2 and 2,
+     and `@reaction(3d6kh2)` threw 6, 3 and 5, for "curious". So does deleting only the result, and coming
+     back to the end of "attacks" with Ctrl-Right. So does typing the corrected sentence after the old one,
+     and deleting the old one before Tab.
+2. **A sentence that's retyped word for word in its place trades its dice.**
+   - Input: write `Ambush! Arrows hit for d100 and d100 and d100. We run.`, rolling each (99, 96, 58). Go back
+     to the end of the middle sentence, and press Backspace until "Ambush! We run." is left. Press Right, type
+     `Arrows hit for d100 and d100 and d100. `, and press Tab three times.
+   - Right: "99 and 96 and 58" (rule 1). README.md says that each roll goes back after its words, or else in
+     order, and that Tab goes back to the earlier ones first. Its limit is only for a sentence that's both
+     reworded and reordered. The order is kept if you leave out Right, and type the space first.
+   - Seen: "Arrows hit for 99 and 58 and 96".
+   - A line does the same if it's deleted with the Delete key, and retyped from the end of the line above.
+
+### For the owner to decide
+I tried each of these. None is plainly against README.md or NOTES.md, but they could hurt a player.
+
+- **One player's damage counts as another's, even once it's set aside.** Roll both dice of
+  `Mira hits d20 for d100` (10, 46), delete the 46, and set it aside from `The trap does d100`. In a new
+  paragraph, `Bram hits d20 for d100` gives "Bram hits 18 for 46", and Ctrl-K doesn't pass over it. NOTES.md
+  counts the words from the last roll, so both come after "for", but a player would read rule 8 as forbidding
+  this. It's the gap in rows of results above, in an everyday sentence. Rolled names go the same way: Ctrl-K
+  can't keep Tamsin's deleted die from Nkechi, if both sentences are `@name attacks d100`.
+- **A success or failure can be for just the end of a sum.** Roll `Mira attacks d20+14` (19), type `+d4>=15`
+  and press Tab: the story says "19+1 (failure)". `d20+STR+d4>=15` is rolled as `d4>=15`, and `2*d6+3>=10`
+  with a 6 gave "2*9 (failure)". Only the underline and the panel show what's left out.
+- **Damage below zero heals.** `[=10 hp] [-d4-2 hp]` with a 1 reads "[--1 hp]", and leaves 11.
+- **Two things in one phrase make one odd counter.** `[+5 coins, +2 torches]` adds 5 to a counter called
+  "coins, +2 torches", and nothing to the coins.
+- **A file that's removed while the journal is open isn't written again on quitting,** unless you've edited it
+  since. The screen still has it all, but Ctrl-Q says nothing, and the story is gone, or the tables are the
+  samples again.
+- **Some slips in a table aren't called mistakes.** `3*rain`, `3 * hail`, and `3*` before a tab are text with a
+  weight of 1. A line `#7` starts a new table, which takes the lines below it.
+- **Signs pasted from a rulebook end the expression.** `d20−2>=10`, `d20+5≥15` and `@reaction–1` are rolled as
+  `d20`, `d20+5` and `@reaction`, and the rest stays in the story as if it had counted.
