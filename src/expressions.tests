@@ -71,3 +71,45 @@ test "all that's added up for a target counts, however it's spaced" (front: Term
   sum = "{before}d20{after}{each(">=15", " < 15")}"
   expect found("Day 3 - {sum} to leap") == sum
 }
+
+type Sum = List<(Term, Bool)> where 1 <= it.size <= 4
+
+// Writes the terms with a minus before those that are subtracted, and `tail` on one of them.
+fn sum_text(terms: [(Term, Bool)], tail: Str = "", tailed: Size = 0) -> Text {
+  var text = ""
+  for index, (term, is_subtracted) in terms {
+    if is_subtracted { text.add("-") } else if index > 0 { text.add(term.plus()) }
+    text.add(term.text() + if index == tailed { tail } else { "" })
+  }
+
+  text
+}
+
+test "the dice that are read have the totals of the sum that was written" (terms: Sum) {
+  sum = "{sum_text(terms)}+d20>=10"
+  var lowest = 1, highest = 20
+  for (term, is_subtracted) in terms {
+    most = 2 + Int(term.number) % 99
+    least = if term.is_die { 1 } else { most }
+    lowest += if is_subtracted { -most } else { least }
+    highest += if is_subtracted { -least } else { most }
+  }
+
+  typed = each("", "Go!\n", "Mira lifts it with ", "She tries (", "[= ") + sum
+  expect found(typed) == sum
+  expect find(typed)?.meaning is some(:dice(rolled)) and rolled.extremes() == (lowest, highest)
+}
+
+test "no part of a sum is rolled if any of its numbers has a comma or a point" (
+  terms: Sum,
+  tailed: u8,
+) {
+  tail = each(",000", ".5", ",250,000.75")
+  sum = sum_text(terms, tail, tailed % 5)
+    + "+d20>=10"
+    + if tailed % 5 >= terms.size { tail } else { "" }
+  for cursor in 1..=sum.size {
+    typed = "We find {sum[..cursor]}|{sum[cursor..]}, or so."
+    expect found(typed) == sum and find(typed)?.meaning is some(:bad_dice(_))
+  }
+}
