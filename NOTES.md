@@ -35,7 +35,9 @@
   dice in front of a result are left, if only the last one follows just what the next roll did.
 - Numbers in front of the dice count if there are no spaces, as in `10-d6`, or if they're added for a
   target, as in `5 + d20 >= 15`. A dash with spaces there is punctuation, as in `Day 3 - d20>=15`.
-  A number is only digits, so it ends at a comma or a point.
+- A comma between digits is inside a number if just three digits follow, or if neither side is dice, so
+  `d6,2+d8` is two expressions and `1,5+d6` is refused. A point is, unless both sides are dice. A dice
+  table's bonus is refused in the same way. In tables.txt and after `@name(`, dice can't start with a minus.
 - "The same dice" means the same number of each kind, whatever the bonus, target, order or `kh`.
   Reading or correcting them in a new way adds a line to the list, which names the first roll. Going
   back to an earlier way brings back that way's line. Deleted dice wait where they last stood, and all

@@ -46,6 +46,7 @@ pub table Problem   | message: Str {
   bad_sides         | "A die has from 2 to 100 sides."
   bad_keep          | "Keep at least one die, and no more than you roll."
   bad_number        | "A bonus or a target goes from -9999 to 9999."
+  split_number      | "A sum takes whole numbers with no comma or point, such as 1000."
   too_many_outcomes | "That's too many large dice to give exact odds for. Roll them in two goes."
   has_target        | "A table's dice can't have a target."
   bad_parentheses   | "A table's dice go in parentheses with no spaces, as in @reaction(3d6kh2+1)."
@@ -61,6 +62,27 @@ pub fn can_show(pools: [Pool], faces: [List<Face>]) -> Bool {
 // Returns whether the text begins as dice do, whether or not the rest makes sense.
 pub fn starts_like_dice(text: Str) -> Bool {
   text.bytes[text.skip(0, digits)..] is ['d' | 'D', '0'..='9' | '%', ..]
+}
+
+// Where the digits at `from` end. A comma or a point among them, as in 1,000 or 1.5, is no end, so
+// that such a number is never read in part.
+pub fn number_end(text: Str, from: Size) -> Size {
+  var end = text.skip(from, digits)
+  while goes_on_with_number(text[end..], follows_dice: false) { end = text.skip(end + 1, digits) }
+  end
+}
+
+// Returns whether the text starts with a comma or a point that's inside a number. The comma of
+// "d6+1,2d8" is between two expressions.
+pub fn goes_on_with_number(text: Str, follows_dice: Bool) -> Bool {
+  if text.bytes is not [',' | '.', '0'..='9', ..] { return false }
+  starts_dice = starts_like_dice(text[1..])
+  if text[0] == '.' { return not (follows_dice and starts_dice) }
+  text.skip(1, digits) == ",000".size or not (follows_dice or starts_dice)
+}
+
+pub fn check_numbers_are_whole(text: Str) {
+  if text.has(',') or text.has('.') { fail Problem.split_number }
 }
 
 pub fn parse(text: Str) -> Dice {

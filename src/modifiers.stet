@@ -6,7 +6,6 @@ pub type Modifier = bonus(Number) | dice(Dice)
 // The name by itself.
 pub const plain = Modifier.bonus(0)
 
-const digits = ascii_set("0123456789")
 const dice_bytes = ascii_set_where(is_dice_byte)
 const spaced_dice_bytes = ascii_set_where(byte => is_dice_byte(byte) or byte == ' ')
 
@@ -18,7 +17,7 @@ fn is_dice_byte(byte: u8) -> Bool {
 // so that no part of it is rolled as plain dice.
 pub fn size_in(text: Str) -> Size {
   match text.bytes {
-    ['+' | '-', '0'..='9', ..] if not dice.starts_like_dice(text[1..]) => text.skip(1, digits)
+    ['+' | '-', '0'..='9', ..] if not dice.starts_like_dice(text[1..]) => dice.number_end(text, 1)
     ['(', first, ..] if first.is_digit() or dice.starts_like_dice(text[1..]) => {
       end = text.skip(1, spaced_dice_bytes)
       if text.get(end) == ')' { end + 1 } else { text.skip(1, dice_bytes) }
@@ -36,6 +35,7 @@ pub fn parse(written: Str) -> Modifier {
     return :dice(dice.parse_for_table(inside))
   }
 
+  dice.check_numbers_are_whole(written)
   number = written.to_int() else fail Problem.bad_number
   :bonus(Number.of(number) else fail Problem.bad_number)
 }
