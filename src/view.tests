@@ -95,8 +95,7 @@ fn Players.reopen(edit self) {
 
 // The lines of the exported list of rolls.
 fn Players.list(edit self) -> List<Text> {
-  _ = @press(export_key)
-  exported = io.read_text("tale/story.md")
+  exported = @exported()
   (_, some(list)) = exported.cut_text("## Rolls\n\n") else panic("the export has a list")
   list.lines().map(line => Text(line))
 }
@@ -1228,4 +1227,32 @@ test "a comma between dice, or a full stop, only ends an expression" {
   load_dice(if keys.has(',') { [2, 3, 4] } else { [2] })
   _ = players.press(keys)
   expect players.story() == story
+}
+
+fn Players.exported(edit self) -> Text {
+  _ = @press(export_key)
+  io.read_text("tale/story.md")
+}
+
+test "two dice results that touch read as if a space parted them" {
+  var players = Players.new()
+  load_dice([2, 4, 5, 5])
+  expect players.press("[+2d6\t{again_key} coins]").contains("[+6 10 coins]")
+  expect players.state.counters.is_empty()
+  expect players.exported().starts_with("[+**6** **10** coins] *(rolls 1, 2)*\n\n## Rolls")
+  screen = players.press(left.repeat(7) + backspace)
+  expect screen.contains("[+6 coins]") and has_words(screen, "│ coins 6 │")
+}
+
+test "the export has each result in bold, whatever it touches" {
+  var players = Players.new()
+  load_dice([16, 13, 6, 16, 1, 1])
+  _ = players.press(
+    "Goblins d20+5>=15\t{again_key}{again_key}\r攻击d20>=10\t然后\r@name\t{again_key}"
+  )
+  expect players.exported().lines().filter(line => not line.is_empty())[..3] == [
+    "Goblins **21 (success)** **18 (success)** **11 (failure)** *(rolls 1, 2, 3)*",
+    "攻击<strong>16 (success)</strong>然后 *(roll 4)*",
+    "**Odile**<strong>Bram</strong> *(rolls 5, 6)*",
+  ]
 }
