@@ -1,19 +1,31 @@
 import system { FakeDisk }
+import ./layout
 
 with Fs, Disk, FileInfo, FileControl = FakeDisk.new()
 
 // A plain story, with a cell for each letter and each result.
-data Model { cells: List<Text> = [], cursor: Size = 0 }
+data Model { cells: List<Cell> = [], cursor: Size = 0 }
+data Cell { text: Text, is_result: Bool = false }
+
+fn Model.text(self) -> Text {
+  var text = ""
+  for index, cell in @cells {
+    if cell.is_result and @cells.get(index - 1)?.is_result == true { text.add(" ") }
+    text.add(cell.text)
+  }
+
+  text
+}
 
 fn Model.insert(edit self, text: Str) {
   for char in text.chars {
-    @cells.insert(@cursor, "{char}")
+    @cells.insert(@cursor, Cell { text: "{char}" })
     @cursor += 1
   }
 }
 
 fn Model.counters(self) -> List<Counter> {
-  text = @cells.join("")
+  text = @text()
   var totals = Map<Text, i128>()
   for after_bracket in text.split('[').list()[1..] {
     (phrase, some(_)) = after_bracket.cut(']') else continue
@@ -44,6 +56,7 @@ type Direction = left | right
 // A phrase with no amount rolls a die for it.
 type Step =
   | phrase(Sign, amount: u8?, Name)
+  | again
   | new_line
   | move(Direction, count: u8)
   | delete(Direction, count: u8)
@@ -66,6 +79,11 @@ fn write(edit app: App, edit model: History, text: Str) {
   model.now.insert(text)
 }
 
+fn just_rolled(app: App) -> Cell {
+  (_, some(result)) = app.notice.cut_text("→ ") else panic("the notice has the result")
+  Cell { text: result.cut(' ').0, is_result: true }
+}
+
 fn take_step(edit app: App, edit model: History, step: Step) {
   match step {
     :phrase(sign, some(amount), name) =>
@@ -80,9 +98,15 @@ fn take_step(edit app: App, edit model: History, step: Step) {
       app.press_roll_key()
       model.begin_change()
       model.now.cells.remove_range(at, at + 2)
-      model.now.cells[at] = app.notice.words().get(4) else panic("the notice has the result")
+      model.now.cells[at] = just_rolled(app)
       model.now.cursor = end - 2
       app.write(:move_to(end - 2))
+    }
+    :again => if not app.journal.rolls.is_empty() {
+      app.roll_again()
+      model.begin_change()
+      model.now.cells.insert(model.now.cursor, just_rolled(app))
+      model.now.cursor += 1
     }
     :new_line => write(edit app, edit model, "\n")
     :move(direction, count) => {
@@ -119,10 +143,14 @@ test "after each edit, the story and its counters match a plain model's" (steps:
   var app = App.open(Folder { path: "tale" }), model = History {}
   for step in steps {
     take_step(edit app, edit model, step)
-    expect app.journal.spelled_out(0, app.journal.editor.story.text.size)
-      == model.now.cells.join("")
+    expect app.journal.spelled_out(0, app.journal.editor.story.text.size) == model.now.text()
     expect app.counters == model.now.counters()
   }
+
+  // On the screen, each paragraph ends in a blank for the cursor.
+  rows = layout.around_cursor(app.journal, 1000, steps.size).rows
+  expect rows.map(row => row.map(glyph => glyph.text).join("")).join("\n")
+    == model.now.text().replace("\n", " \n") + " "
 }
 
 table Symbol      | byte: u8 {

@@ -1,3 +1,4 @@
+import unicode
 import ./dice
 import ./journal { Request }
 import ./rolls { Source }
@@ -73,4 +74,86 @@ test "after any edits, the list has each roll's own line" (steps: Steps) {
     (entry, note) = line.cut_text(" — *deleted")
     expect entry == expected[id] and (note is none) == tale.editor.story.has_roll(id)
   }
+}
+
+// Whether a run of asterisks can open emphasis on `inner`, or close it, by section 6.2 of the
+// CommonMark spec. Version 0.31 took symbols such as € for punctuation, and earlier ones didn't.
+fn flanks(inner: Char, outer: Char, counts_symbols: Bool) -> Bool {
+  [is_inner_mark, is_outer_mark] = [inner, outer].map(char => {
+    unicode.category(char).label.starts_with("P")
+      or (unicode.is_punctuation_or_symbol(char) and (counts_symbols or Int(char) < 128))
+  }) else panic("there are two")
+
+  not inner.is_space() and (not is_inner_mark or outer.is_space() or is_outer_mark)
+}
+
+// What a CommonMark reader shows for a line, with «» around what's bold. Any asterisks but a pair
+// that opens or closes are left in.
+fn rendered(line: Str, counts_symbols: Bool) -> Text {
+  var shown = "", at = 0, is_bold = false
+  while line[at..].chars.first() is some(char) {
+    run_end = line.skip(at, "*")
+    (before, after) = (line[..at].chars.last() else ' ', line[run_end..].chars.first() else ' ')
+    (inner, outer) = if is_bold { (before, after) } else { (after, before) }
+    (text, size) = if run_end == at + 2 and flanks(inner, outer, counts_symbols) {
+      is_bold = not is_bold
+      (if is_bold { "«" } else { "»" }, 2)
+    } else if line[at..].starts_with("<strong>") {
+      ("«", 8)
+    } else if line[at..].starts_with("</strong>") {
+      ("»", 9)
+    } else if char == '\\' {
+      (line[at + 1..at + 2], 2)
+    } else {
+      end = max(run_end, at + char.utf8_size())
+      (line[at..end], end - at)
+    }
+
+    shown.add(text)
+    at += size
+  }
+
+  shown
+}
+
+const scraps: List<Text> = ["a", "7", "然", " ", "\u{a0}", "(", ")", "-", "*", "\\", "<", "。", "€"]
+
+type Part = words(u8) | die(is_negative: Bool, has_target: Bool) | line(u8, u8)
+type Parts = List<Part> where it.size <= 8
+
+test "a CommonMark reader shows the story, with each result in bold and no two dice as one" (
+  parts: Parts,
+  counts_symbols: Bool,
+) {
+  var tale = Journal.new(), expected = "", results = List<Text>()
+  for index, part in parts {
+    at = tale.editor.cursor
+    result: Text = match part {
+      :words(choice) => {
+        tale.write(:write(scraps[choice % scraps.size]))
+        expected.add(scraps[choice % scraps.size])
+        continue
+      }
+      :die(is_negative, has_target) => {
+        sum = "d6{if is_negative { "-9" } else { "" }}{if has_target { "<7" } else { "" }}"
+        write_and_roll(edit tale, "", :dice(dice.parse(sum)), [3])
+        if parts.get(index - 1) is some(:die(_, _)) { expected.add(" ") }
+        "{if is_negative { -5 } else { 4 }}{if has_target { " (success)" } else { "" }}"
+      }
+      :line(first, last) => {
+        line = "{scraps[first % scraps.size]}x{unicode.trim(scraps[last % scraps.size])}"
+        known = tables.parse("# t\n2* {line}")
+        _ = tale.roll(Request { source: :table("t"), from: at, to: at }, known)
+        line.trim()
+      }
+    }
+
+    expected.add("«{result}»")
+    results.push(result)
+  }
+
+  exported = markdown(tale)
+  lines = exported.lines().map(line => rendered(line, counts_symbols))
+  expect expected.is_blank() or lines[0].cut_text(" *(roll").0 == expected.trim()
+  for id, line in lines.last_items(results.size) { expect line.contains("→ «{results[id]}»") }
 }
