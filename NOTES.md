@@ -25,6 +25,7 @@
     rolled twice.
 11. Whatever Ctrl-D puts in the story is a roll of what the last line of the list names.
 12. Ctrl-D never changes a word that I've written.
+13. Two dice results never read or count as one number.
 
 ## Other rules
 - Tab rolls the last expression in the paragraph that starts before the cursor. But the same dice or
@@ -60,7 +61,8 @@
   unsaved at the end is printed.
 - Words are saved within half a second. The cursor and the undo history aren't saved.
 - Only one copy of the program can open a folder. A damaged journal is refused and left as it is.
-- Each export replaces story.md.
+- Each export replaces story.md. A result is between `**`, or `<strong>` tags where CommonMark wouldn't
+  make that bold.
 - While the tables have a mistake, none can be rolled. Dice still can, and deleted results come back.
   A deleted roll on a dice table takes no new bonus or dice until its table is there again. If that has
   become an ordinary table, the roll comes back only if it's written the same way. Meanwhile, Tab rolls

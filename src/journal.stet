@@ -14,7 +14,7 @@ import ./lookups { Call, Lookup }
 import ./modifiers
 import ./retyping { Candidate, Fit, Offer, Spot }
 import ./rolls { Outcome, Roll, Source }
-import ./story { Place, RollId, Story }
+import ./story { Piece, Place, RollId, Story }
 import ./tables { Tables }
 
 part repeating, waiting
@@ -379,7 +379,9 @@ pub fn Journal.pass_over(edit self, request: Request) -> RollId uses nothing {
 // The story from `from` up to `to`, with each roll's result in its place.
 pub fn Journal.spelled_out(self, from: Size, to: Size) -> Text {
   var text = ""
-  for piece in @editor.story.pieces(from, to) {
+  pieces = @editor.story.pieces(from, to)
+  for index, piece in pieces {
+    if @needs_space(pieces, index) { text.push(' ') }
     match piece {
       :words(words) => text.add(words)
       :roll(id) => text.add(@rolls[id].result())
@@ -387,6 +389,14 @@ pub fn Journal.spelled_out(self, from: Size, to: Size) -> Text {
   }
 
   text
+}
+
+// Returns whether this piece is a dice result that touches the one before. It's read with a space
+// in front, which isn't in the text, so that the two are never one number.
+pub fn Journal.needs_space(self, pieces: [Piece], index: Size) -> Bool {
+  pieces[..index + 1].last_items(3) is [:roll(first), :words(""), :roll(second)]
+    and @rolls[first].outcome is :throw(_)
+    and @rolls[second].outcome is :throw(_)
 }
 
 pub fn Journal.counters(self) -> List<Counter> {

@@ -44,7 +44,9 @@ pub fn around_cursor(tale: Journal, columns: Size, reach: Size) -> Layout {
 // A paragraph's glyphs, and then a blank one for the cursor at its end.
 fn glyphs(tale: Journal, start: Size, end: Size) -> List<Glyph> {
   var all = List<Glyph>(), at = start
-  for piece in tale.editor.story.pieces(start, end) {
+  pieces = tale.editor.story.pieces(start, end)
+  for position, piece in pieces {
+    if tale.needs_space(pieces, position) { all.push(Glyph { text: " ", at: none }) }
     match piece {
       :words(words) => for text in unicode.graphemes(words) {
         all.push(Glyph { text, at })
