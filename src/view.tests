@@ -1256,3 +1256,39 @@ test "the export has each result in bold, whatever it touches" {
     "**Odile**<strong>Bram</strong> *(rolls 5, 6)*",
   ]
 }
+
+test "Ctrl-D leaves a deleted roll for the earlier expression that Tab would give it to" {
+  var players = Players.new()
+  load_dice([53, 88])
+  screen = players.press("Mira attacks d100\t{undo} and Bram attacks {again_key}")
+  expect bottom_line(screen) == "Roll 2: d100 → 88   [88]"
+  _ = players.press("\t")
+  expect players.story() == "Mira attacks 53 and Bram attacks 88"
+}
+
+test "that roll is still there after another Ctrl-D, or more dice" {
+  var players = Players.new()
+  load_dice([53, 88, 7])
+  _ = players.press("Mira attacks d100\t{undo}, Bram {again_key}, Pell ")
+  if each(false, true) { players.reopen() }
+  _ = players.press(each("{again_key}\t", "d100\t\t"))
+  expect players.story() == "Mira attacks 53, Bram 88, Pell 7"
+}
+
+test "Ctrl-D leaves a die for an earlier correction" {
+  var players = Players.new()
+  load_dice([16, 3, 2])
+  _ = players.press("One goblin d20+5>=15\t{backspace}d20+d4+5>=15, the next {again_key}\t")
+  expect players.story() == "One goblin 23 (success), the next 8 (failure)"
+}
+
+test "the bottom line says which roll Ctrl-D brought back or corrected" {
+  (keys, shown) = each(
+    ("{backspace}\rBram sneaks ", "Ctrl-D brought back roll 1: d100 → 53 "),
+    ("\rd100+1\t{up}{end}{backspace}", "Ctrl-D corrected roll 1. Roll 3: d100+1 → 54 "),
+    ("\r2d100\t{up}{end}{backspace}", "Ctrl-D corrected roll 1. Roll 3: 2d100 → "),
+  )
+  var players = Players.new()
+  load_dice([53])
+  expect bottom_line(players.press("Mira attacks d100\t{keys}{again_key}")).starts_with(shown)
+}
