@@ -4,11 +4,13 @@ import ./journal { Journal, Request }
 import ./preview
 import ./tables { Tables }
 
-// Types the keys, in which a tab rolls, < is Backspace and ^ is undo. The dice fall as 10, 20, 30…
+// Types the keys, in which a tab rolls, * is Ctrl-D, < is Backspace and ^ is undo. The dice fall as
+// 10, 20, 30…
 fn press(edit tale: Journal, keys: Str) -> Text {
   for key in keys.chars {
     match key {
       '\t' => roll_at_cursor(edit tale)
+      '*' => roll(edit tale, tale.request_to_repeat(Tables.empty(), none))
       '<' => tale.write(:delete(:left))
       '^' => tale.write(:undo)
       else => tale.write(:write("{key}"))
@@ -607,4 +609,60 @@ test "after any keys, a roll is in the story at most once, and Tab throws what t
     present = tale.editor.story.present_rolls()
     expect Set.of(present.map(id => tale.origin(id))).size == present.size
   }
+}
+
+// Which of the first `count` rolls each result in the story has the dice of, or -1 for none.
+fn origins(tale: Journal, count: Size) -> List<Int> {
+  tale.editor.story.places
+    .filter(place => place.is_present)
+    .map(place => if tale.origin(place.roll) < count { tale.origin(place.roll) } else { -1 })
+}
+
+fn roll_the_rest(edit tale: Journal) {
+  while tale.editor.story.text[..tale.editor.cursor].contains("d100") { roll_at_cursor(edit tale) }
+}
+
+test "Ctrl-D leaves every deleted roll where typing its dice would" (
+  clauses: Clauses,
+  retyped_count: u8,
+  rewordings: [Lead?; 5],
+  changes_dice: [Bool; 5],
+  own_lead: Lead,
+) {
+  if clauses.is_empty() { return }
+  var typed = Journal.new()
+  write_sentence(edit typed, clauses.first_items(3))
+  count = typed.rolls.size
+  _ = press(edit typed, "<".repeat(typed.editor.story.text.size))
+  for index, clause in clauses.first_items(retyped_count % 4) {
+    dice_text = if clause.has_second_die != changes_dice[index] { "d100+d4" } else { "d100" }
+    _ = press(edit typed, "{(rewordings[index] else clause.lead).words}{dice_text}")
+  }
+
+  _ = press(edit typed, own_lead.words)
+  var repeated = copy typed
+  _ = press(edit repeated, "*")
+  roll_the_rest(edit repeated)
+  _ = press(edit typed, typed.rolls[count - 1].source().text())
+  roll_the_rest(edit typed)
+  expect origins(repeated, count) == origins(typed, count)
+}
+
+test "a retyped sentence keeps its dice in order, wherever Ctrl-D stands in for typing" (
+  clauses: Clauses,
+  more: Clauses,
+  repeats: [Bool; 10],
+) {
+  var tale = Journal.new()
+  for clause in clauses { _ = press(edit tale, "{clause.lead.words}d100\t") }
+  before = faces(tale)
+  _ = press(edit tale, "<".repeat(tale.editor.story.text.size))
+  for index, clause in clauses + more {
+    _ = press(edit tale, clause.lead.words)
+    _ = press(edit tale, if repeats[index] and not tale.rolls.is_empty() { "*" } else { "d100" })
+    if clause.pauses { roll_the_rest(edit tale) }
+  }
+
+  roll_the_rest(edit tale)
+  expect faces(tale).first_items(before.size) == before
 }
