@@ -1,12 +1,7 @@
 # Notes
 
 ## Open questions about the spec
-- **Should Ctrl-D roll afresh while a deleted roll waits?** The ticket gives each Ctrl-D a new roll and a new
-  line, but then Ctrl-Z and Ctrl-D would be a second try. So by rules 1, 7 and 10, it brings back or corrects
-  a deleted roll, as if the expression had been typed at the cursor. That includes one that came after other
-  words, unless it's set aside, and no panel warns of it first.
-- **What if that roll is from before its table had dice, and the last line has a bonus or dice?** Bringing it
-  back would break rule 11, and passing over it would break rule 1. So Ctrl-D rolls nothing, and names it.
+None.
 
 ## Rules that must always hold
 1. Undoing or retyping never gets me a different result, within the limits that README.md gives.
@@ -56,6 +51,10 @@
 - Ctrl-D goes by the last line of the list even if that's deleted, or an earlier line has come back since.
   Its result goes at the cursor even inside a word or unrolled dice. A plain `@name` is repeated even if
   its table has gained or lost its dice. Where it can't roll a table, it brings back no deleted roll either.
+  If the last line has a bonus or dice, and a roll waits from before its table had dice, Ctrl-D rolls nothing
+  and names that roll.
+- An expression that ends at the cursor is an earlier one for Ctrl-D, and keeps its deleted roll. A roll
+  that Ctrl-D leaves for an expression waits at that expression from then on.
 - A result is deleted whole, and can't be edited. The list keeps the eight words before it.
 - If a roll can't be saved, it isn't made. Writing goes on with a warning, and whatever is still
   unsaved at the end is printed.

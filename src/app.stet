@@ -9,6 +9,7 @@ import ./expressions
 import ./folder { Folder }
 import ./journal { CannotSetAside, Journal, Request }
 import ./preview { Preview }
+import ./story { RollId }
 import ./table_file { TableFile }
 
 pub type Page = story | rolls | tables
@@ -74,7 +75,11 @@ pub fn App.press_roll_key(edit self) {
     return
   }
 
-  if pending.request() is some(request) { return @roll(request) }
+  if pending.request() is some(request) {
+    if @roll(request) is some(id) { @notice = "Roll {report(@journal, id)}" }
+    return
+  }
+
   match pending.prospect {
     :complete(typed, [only]) => {
       rest: Text = only[typed.size..]
@@ -102,10 +107,26 @@ pub fn App.roll_again(edit self) {
     return
   }
 
-  @roll(request)
+  line_count = @journal.rolls.size
+  id = @roll(request) else return
+  @notice = if id < line_count {
+    "Ctrl-D brought back roll {report(@journal, id)}"
+  } else if @journal.rolls[id].same_dice_as is some(first) {
+    "Ctrl-D corrected roll {first + 1}. Roll {report(@journal, id)}"
+  } else {
+    "Roll {report(@journal, id)}"
+  }
 }
 
-fn App.roll(edit self, request: Request) {
+// A roll's number, its result and any dice.
+fn report(tale: Journal, id: RollId) -> Text {
+  made = tale.rolls[id]
+  text = "{id + 1}: {made.source().text()} → {made.result()}"
+  if made.outcome is :draw(_) { text } else { "{text}   {made.working(tale.rolls)}" }
+}
+
+// If nothing is rolled, the notice says why.
+fn App.roll(edit self, request: Request) -> RollId? {
   // **Saved before it's seen.** Otherwise, killing the program would be a way to roll again.
   claim identical(@journal, old @journal) or Folder.save_journal(current: @journal) returned _
   claim identical(@journal, old @journal)
@@ -115,17 +136,15 @@ fn App.roll(edit self, request: Request) {
   var draft = copy @journal
   id = draft.roll(request, @table_file.tables) catch draws.Endless(_) {
     @notice = "Nothing was rolled, because the tables keep calling each other."
-    return
+    return none
   }
 
   @save_and_show(draft) catch e {
     @notice = "Nothing was rolled, because it can't be saved: {e.reason}"
-    return
+    return none
   }
 
-  made = @journal.rolls[id]
-  @notice = "Roll {id + 1}: {made.source().text()} → {made.result()}"
-  if made.outcome is :throw(_) | :lookup(_) { @notice.add("   {made.working(@journal.rolls)}") }
+  id
 }
 
 pub fn App.set_roll_aside(edit self) {

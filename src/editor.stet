@@ -1,6 +1,6 @@
 // Writing in a story: the cursor, typing, deleting and undo.
 import unicode
-import ./story { RollId, Snippet, Story, agree, has_place, roll_mark }
+import ./story { Place, RollId, Snippet, Story, agree, has_place, roll_mark }
 
 pub type Motion = left | right | word_left | word_right | story_start | story_end
 
@@ -86,6 +86,14 @@ pub fn Editor.place_roll(edit self, from: Size, to: Size, roll: RollId) {
   @round += 1
   cursor = max(@cursor, to) - (to - from) + 1
   @change(Change { from, to, snippet: Snippet.of_roll(roll), cursor })
+}
+
+// Makes a deleted roll wait at `at`.
+pub fn Editor.move_gap(edit self, gap: Place, at: Size) {
+  claim @story.text == (old @story).text and @cursor == old @cursor
+
+  moved = Place { ..gap, at: 0, is_present: false, retyped: 0 }
+  _ = @story.splice(at, at, Snippet { places: [moved] })
 }
 
 fn Editor.write(edit self, typed: Str, continues_word: Bool) {

@@ -12,7 +12,7 @@ import ./editor { Command, Editor }
 import ./expressions { Expression }
 import ./lookups { Call, Lookup }
 import ./modifiers
-import ./retyping { Candidate, Fit, Offer, Spot }
+import ./retyping { Candidate, Fit, Offer, SpokenFor, Spot }
 import ./rolls { Outcome, Roll, Source }
 import ./story { Piece, Place, RollId, Story }
 import ./tables { Tables }
@@ -41,7 +41,13 @@ pub type Journal {
 
 // What's written in the story from `from` up to `to`, and is to be rolled. `dice_tables` has the
 // names that take a modifier, which show where an unrolled expression in front of it ends.
-pub data Request { source: Source, from: Size, to: Size, dice_tables: Set<Text> = Set() }
+pub data Request {
+  source: Source,
+  from: Size,
+  to: Size,
+  dice_tables: Set<Text> = Set(),
+  spoken_for: SpokenFor = Map(),
+}
 
 pub fn Journal.new() -> Journal {
   Journal { editor: Editor.new(Story.new()), rolls: [], decks: Decks.new() }
@@ -217,9 +223,26 @@ pub fn Journal.roll(edit self, request: Request, known: Tables) -> RollId {
     }
   }
 
+  send_to_expressions(edit @editor, request.spoken_for, @rolls)
   @editor.place_roll(request.from, request.to, id)
   end_setting_aside(edit @set_aside, @editor.story.places, @rolls)
   id
+}
+
+// Each roll that was left for an expression waits inside it, where later typing won't push it
+// along.
+fn send_to_expressions(edit writing: Editor, spoken_for: SpokenFor, listed: [Roll]) {
+  claim writing.story.text == (old writing).story.text and writing.cursor == (old writing).cursor
+  claim every place in (old writing).story.places {
+    story.has_place(writing.story.places, place.roll)
+  }
+
+  if spoken_for.is_empty() { return }
+  for gap in copy writing.story.places {
+    if spoken_for.get(listed[gap.roll].same_dice_as else gap.roll) is some(start) {
+      writing.move_gap(gap, start + 1)
+    }
+  }
 }
 
 fn consult_chance(source: Source, known: Tables, edit piles: Decks) -> Outcome {

@@ -140,7 +140,7 @@ test "Ctrl-D works after a kill or a power cut, and its undone roll still waits"
     scenarios.wait(1s)
     if is_power_cut { scenarios.power_loss() } else { program.signal(:kill) }
     reopened = open_journal()
-    press(reopened, " \x04", "Roll 2")
+    press(reopened, " \x04", "Ctrl-D brought back roll 2")
     expect saved_results() == seen and words_on_screen(reopened).last() == seen[1]
     press(reopened, " Pell \x04", "Roll 3: 9d100")
   })

@@ -1,6 +1,7 @@
 // Rolling the last line of the list again.
 //
-// It's an ordinary request that takes up no text, so it's no way around a roll that's waiting.
+// It's an ordinary request that takes up no text, so it's no way around a roll that's waiting. Nor
+// does it take one that Tab would give to an earlier expression.
 part of journal
 
 pub type CannotRepeat =
@@ -65,7 +66,7 @@ pub fn Journal.request_to_repeat(self, known: Tables, table_problem: Text?) -> R
   }
 
   call = match same.source {
-    :dice(_) => return same
+    :dice(_) => return @in_its_turn(same, known)
     :table(name) => Call.new(name, modifiers.plain, known)
     :dice_table(earlier) => Call.new(earlier.table, earlier.modifier, known)
   }
@@ -78,13 +79,13 @@ pub fn Journal.request_to_repeat(self, known: Tables, table_problem: Text?) -> R
 
   // A roll that comes back as it fell has the kind of table that it had then. If that had no dice,
   // Tab would leave the modifier in the story as text, but here there's none to leave.
-  whole = Request { ..same, source: :dice_table(call) }
+  whole = @in_its_turn(Request { ..same, source: :dice_table(call) }, known)
   if @as_it_fell(whole) is some(id) {
     if is_plain or @rolls[id].outcome is :lookup(_) { return whole }
     fail CannotRepeat.older_roll_waits(id, call.table)
   }
 
-  if table.dice is none { Request { ..same, source: :table(call.table) } } else { whole }
+  if table.dice is none { Request { ..whole, source: :table(call.table) } } else { whole }
 }
 
 pub spec fn Journal.has_roll_of(self, source: Source, at: Int) -> Bool {

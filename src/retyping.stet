@@ -72,6 +72,10 @@ pub fn choose(candidates: [Candidate]) -> RollId? {
   )?.roll
 }
 
+// The deleted rolls that go to earlier expressions: each one's origin, and where its expression
+// starts.
+pub type SpokenFor = Map<RollId, Size>
+
 // What's around an expression that's about to be rolled.
 pub type Spot {
   from: Size,
@@ -82,10 +86,18 @@ pub type Spot {
   own_words: Text,
   // Words that this expression's own roll would have come after, with the surest first.
   cues: List<Text>,
+  pub readonly spoken_for: SpokenFor,
 }
 
-pub fn Spot.new(written: Story, from: Size, to: Size, dice_tables: Set<Text>) -> Spot {
+pub fn Spot.new(
+  written: Story,
+  from: Size,
+  to: Size,
+  dice_tables: Set<Text>,
+  spoken_for: SpokenFor,
+) -> Spot {
   claim result.from == from and result.to == to and result.words == written.words_before(from)
+  claim result.spoken_for == spoken_for
 
   words = written.words_before(from)
   var cues: List<Text> = [last_clause(words)], own_words = words
@@ -95,13 +107,14 @@ pub fn Spot.new(written: Story, from: Size, to: Size, dice_tables: Set<Text>) ->
   if expressions.at_cursor(written, from, dice_tables) is some(unrolled) and unrolled.to <= from {
     since = written.text[unrolled.to..from]
     if not since.has(roll_mark) {
-      cues = [words, last_clause(since)]
       own_words = story.words_after_roll(since)
+      is_a_roll = spoken_for.any((_, start) => start == unrolled.from)
+      cues = if is_a_roll { [last_clause(own_words)] } else { [words, last_clause(own_words)] }
     }
   }
 
   cues = cues.filter(cue => not cue.is_empty()).map(cue => comparable(cue))
-  Spot { from, to, paragraph: written.paragraph_around(from), words, own_words, cues }
+  Spot { from, to, paragraph: written.paragraph_around(from), words, own_words, cues, spoken_for }
 }
 
 pub fn Spot.closeness(self, gap: Place) -> Closeness {

@@ -174,7 +174,7 @@ fn Place.carried(self, from: Size, to: Size, end: Size, deletion: Size) -> Place
   }
 
   at = end + max(@at - to, 0)
-  start = @at - @retyped
+  start = @start()
   Place {
     ..self,
     at,
@@ -185,8 +185,7 @@ fn Place.carried(self, from: Size, to: Size, end: Size, deletion: Size) -> Place
 // Returns whether any of the text from `from` up to `to` was written where this gap's roll stood.
 // If there's no such text, it's whether text that's typed at `from` would be.
 pub fn Place.is_retyped_by(self, from: Size, to: Size) -> Bool {
-  start = @at - @retyped
-  from < @at and (start < to or start == from)
+  if from == to { @start() <= from <= @at } else { from < @at and @start() < to }
 }
 
 const punctuation =
@@ -270,6 +269,9 @@ pub fn Story.is_sound(self, roll_count: Size) -> Bool {
     and @places.filter(place => place.is_present).map(place => place.at) == mark_offsets(@text)
     and every i in 1..@places.size { @places[i - 1].end() <= @places[i].at }
 }
+
+// Where the text starts that's been written in a deleted roll's place.
+pub fn Place.start(self) -> Int { @at - @retyped }
 
 fn Place.end(self) -> Int {
   if @is_present { @at + 1 } else { @at }

@@ -36,6 +36,7 @@ spec fn Journal.has_own_words(self, id: RollId, spot: Spot) -> Bool {
 // The same dice or table at this spot may bring this roll back.
 spec fn Journal.is_waiting(self, id: RollId, source: Source, spot: Spot) -> Bool {
   @is_deleted(id)
+    and not spot.spoken_for.has(@thrown_by(id))
     and @is_repeated(id, source)
     and (not @set_aside.has(@thrown_by(id)) or @has_own_words(id, spot))
 }
@@ -75,6 +76,7 @@ spec fn Journal.was_last_deleted_here(self, index: Int, request: Request, spot: 
 // table that's written the same way counts too, even if its heading has changed.
 spec fn Journal.is_corrected(self, gap: Place, source: Source, spot: Spot) -> Bool {
   @is_deleted(gap.roll)
+    and not spot.spoken_for.has(@thrown_by(gap.roll))
     and @is_newest(gap)
     and spot.is_at(gap)
     and @has_own_words(gap.roll, spot)
@@ -156,7 +158,7 @@ fn Journal.all_waiting(self) -> List<Waiting> {
 }
 
 fn Journal.spot(self, request: Request) -> Spot {
-  Spot.new(@editor.story, request.from, request.to, request.dice_tables)
+  Spot.new(@editor.story, request.from, request.to, request.dice_tables, request.spoken_for)
 }
 
 spec fn Journal.is_true_of(self, offer: Offer, source: Source, spot: Spot) -> Bool {
@@ -233,6 +235,8 @@ fn Journal.offer(self, waiting: Waiting, source: Source, spot: Spot) -> Offer? {
   }
 
   Waiting { gap, position, readings } = waiting
+  if spot.spoken_for.has(@origin(gap.roll)) { return none }
+
   is_repeated = readings.any(each => @rolls[each.roll].source().is_repeated_by(source))
   shares_a_die = readings.any(each => @rolls[each.roll].source().shares_a_die(source))
   if not is_repeated and not shares_a_die { return none }
@@ -481,12 +485,25 @@ fn Journal.rivals(self, last: Request, known: Tables) -> (List<Request>, List<Pl
   if offers.is_empty() { return ([], []) }
 
   offered = Set.of(offers.map(offer => offer.gap.roll))
-  var retyped = List<Request>(), contested = Set<RollId>()
-  for typed in reverse expressions.before_cursor(@editor.story, last.to, last.dice_tables) {
+  var requests = List<Request>()
+  for typed in expressions.before_cursor(@editor.story, last.from, last.dice_tables) {
     request = @request_among(waiting, typed, known, last.dice_tables) catch dice.Problem(_) {
       continue
     }
 
+    if request.to <= last.from { requests.push(request) }
+  }
+
+  requests.push(last)
+
+  // One that Ctrl-D has left a roll inside is already overdue.
+  for request in requests {
+    inside = waiting.filter(each => request.from < each.gap.at < request.to)
+    if @offers(request, inside) is [offer, ..] { return ([request], [offer.gap]) }
+  }
+
+  var retyped = List<Request>(), contested = Set<RollId>()
+  for request in reverse requests {
     there = waiting.filter(each => each.gap.is_retyped_by(request.from, request.to))
     choices = @offers(request, there)
     wanted = choices.map(offer => offer.gap.roll)
@@ -512,18 +529,21 @@ fn Journal.is_mention(self, earlier: Request, last: Request, next: RollId) -> Bo
 // What to roll when `last` is at the cursor. If several expressions have been typed where deleted
 // rolls stood, then starting from the last could give it the first one's result.
 pub fn Journal.first_to_roll(self, last: Request, known: Tables) -> Request {
-  if @editor.cursor < last.to { return last }
+  if @editor.cursor < last.to { last } else { @first_rival(last, @passed(last), known) }
+}
 
-  (retyped, waiting) = @rivals(last, known)
-  next = waiting.first() else return last
-
-  // Tab has already passed over what's in front of a result of this kind, whatever its words.
-  passed = @editor.story.places.last_where(place => {
+// Tab has already passed over what's in front of a result of this kind, whatever its words.
+fn Journal.passed(self, last: Request) -> Size {
+  @editor.story.places.last_where(place => {
     place.is_present
       and place.at < last.from
       and @rolls[place.roll].source().is_repeated_by(last.source)
   })?.at else 0
+}
 
+fn Journal.first_rival(self, last: Request, passed: Size, known: Tables) -> Request {
+  (retyped, waiting) = @rivals(last, known)
+  next = waiting.first() else return last
   fits = retyped.map(request => {
     if request.from < passed or @is_mention(request, last, next.roll) { return Fit.other_words }
     spot = @spot(request)
@@ -533,6 +553,54 @@ pub fn Journal.first_to_roll(self, last: Request, known: Tables) -> Request {
   })
 
   retyped[retyping.first_to_roll(fits, waiting.size)]
+}
+
+// This request, without the deleted rolls that Tab would first give to earlier expressions.
+fn Journal.in_its_turn(self, request: Request, known: Tables) -> Request uses nothing {
+  claim result.source == request.source and result.from == request.from and result.to == request.to
+
+  var passed = @passed(request)
+  var first = @first_rival(request, passed, known)
+  if first.from == request.from { return request }
+
+  // Tab is tried out on a draft, where each result takes less room than its expression did.
+  var draft = copy self, last = request, spoken_for = SpokenFor(), cuts = List<(Size, Size)>()
+  while first.from < last.from {
+    id = draft.waiting_roll(first) else panic("Tab only goes back for a deleted roll")
+    var start = first.from
+    for (at, size) in cuts.sorted() {
+      if at < start { start += size }
+    }
+
+    cut = draft.try_out(id, first)
+    spoken_for[@origin(id)] = start
+    cuts.push((start, cut))
+    last = Request { ..last, from: last.from - cut, to: last.to - cut }
+    if first.from < passed {
+      passed -= cut
+    } else if first.source.is_repeated_by(last.source) {
+      passed = first.from
+    }
+
+    first = draft.first_rival(last, passed, known)
+  }
+
+  Request { ..request, spoken_for }
+}
+
+// Puts a deleted roll in place of the request, and returns how much shorter the text is. It throws
+// no die, so a correction reads as "~" and the old result, which isn't any later roll's lead-in.
+fn Journal.try_out(edit self, id: RollId, request: Request) -> Size {
+  size = @editor.story.text.size
+  listed = @reading(id, request.source)
+  @editor.place_roll(request.from, request.to, listed else id)
+  if listed is none {
+    @editor.run(:move_to(request.from))
+    @editor.run(:write("~"))
+  }
+
+  end_setting_aside(edit @set_aside, @editor.story.places, @rolls)
+  size - @editor.story.text.size
 }
 
 proof fn each_roll_has_a_newest_gap(journal: Journal) {
