@@ -1292,3 +1292,62 @@ test "the bottom line says which roll Ctrl-D brought back or corrected" {
   load_dice([53])
   expect bottom_line(players.press("Mira attacks d100\t{keys}{again_key}")).starts_with(shown)
 }
+
+const story_start = "\x1b[1;5H"
+
+test "damage that's set aside follows only its own hit, corrected or not" {
+  var players = Players.new()
+  load_dice([8, 37, 50, 6, 6])
+  _ = players.press("Mira hits d20\t for d100\t{backspace}\rThe trap does d100{aside_key}\t")
+  _ = players.press(each("\rBram hits d20\t for d100\t", "\rBram hits d20 for d100\t\t"))
+  expect players.story().ends_with("Bram hits 6 for 6")
+  players.reopen()
+  _ = players.press("{story_start}{end}{left.repeat(5)}{backspace}d20+1{each("\t", "")}{end}d100")
+  expect players.press(aside_key).contains("Roll 2 can't be set aside")
+  _ = players.press("\t\t")
+  expect players.story().starts_with("Mira hits 9 for 37\n")
+}
+
+test "a roll that's set aside doesn't turn up in another row of results" {
+  var players = Players.new()
+  _ = players.press("Goblins attack d20\t, {again_key}, {again_key}{backspace}")
+  screen = players.press("\rPell hides d20{aside_key}\t\rWolves bite d20\t, {again_key}")
+  expect bottom_line(screen).starts_with("Roll 6:") and players.list()[2].contains("set aside")
+}
+
+test "a roll that followed one rolled name can be set aside after another" {
+  var players = Players.new()
+  _ = players.press(each("@name\t attacks d100\t", "@name attacks d100\t\t") + backspace)
+  screen = players.press("\r@name{each("\t", "")} attacks d100")
+  expect screen.contains("Tab brings back roll") and screen.contains("Ctrl-K")
+  expect players.press(aside_key).contains("is set aside")
+  _ = players.press("\t\t")
+  expect players.list().size == 4
+}
+
+test "so can one that other dice would correct there, and the panel says so" {
+  var players = Players.new()
+  screen = players.press("Mira hits d20\t for d6\t{backspace}\rBram hits d20\t for 2d6")
+  expect screen.contains("from roll 2, and throws d6") and screen.contains("Ctrl-K")
+  expect players.press(aside_key).contains("Likeliest is 7: 1/6")
+}
+
+test "a result in an earlier sentence doesn't keep a roll from its words" {
+  var players = Players.new()
+  players.use_tables("# omen\nA crow calls.")
+  _ = players.press("Mira attacks d100\t{backspace}\rThe trap does d100{aside_key}\t\r")
+  before = each("Bram d6\t.", "Bram d6!", "Bram d6\t now?", "@omen\t", "Bram d6\t\r")
+  expect players.press("{before} Mira attacks d100").contains("Tab brings back roll 1")
+}
+
+test "a roll can't be set aside in its own place, in whatever order its sentence was rolled" {
+  keys = each(
+    "Mira hits d20 for d100\t{undo}",
+    "Mira hits d20 for d100\t\t{undo}{undo}",
+    "Mira hits d20 for d100\t{backspace}\td100",
+    "Mira hits d20 for d100\t\t{backspace}\rTrap d100\t{backspace}{up}{end}d100",
+    "Mira hits d20\t. for d100\t{left.repeat(6)}{backspace}{end}{backspace}d100",
+  )
+  var players = Players.new()
+  expect players.press(keys + aside_key).contains("can't be set aside")
+}
