@@ -21,6 +21,7 @@ None.
 11. Whatever Ctrl-D puts in the story is a roll of what the last line of the list names.
 12. Ctrl-D never changes a word that I've written.
 13. Two dice results never read or count as one number.
+14. A roll that's set aside never follows someone else's result in a sentence.
 
 ## Other rules
 - Tab rolls the last expression in the paragraph that starts before the cursor. But the same dice or
@@ -48,6 +49,11 @@ None.
   cursor ends a deletion. From other paragraphs, one that was written the same way beats a nearer one.
 - After its own words, a roll that's set aside comes before any that followed other words, even a
   nearer one. It's set aside with all its lines. The panel names Ctrl-K only where the key would work.
+- A roll has followed the nearest result in its sentence when it was rolled, the nearest when it was deleted,
+  and any that was rolled in front of it. A table's result that ends in `.`, `!` or `?` ends the sentence.
+  A roll from an older journal has its words whatever they follow.
+- A roll that's set aside follows an unrolled expression only if Tab would give that the roll that it followed,
+  or if the same sentence had that expression unrolled when the roll was deleted.
 - Ctrl-D goes by the last line of the list even if that's deleted, or an earlier line has come back since.
   Its result goes at the cursor even inside a word or unrolled dice. A plain `@name` is repeated even if
   its table has gained or lost its dice. Where it can't roll a table, it brings back no deleted roll either.

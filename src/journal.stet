@@ -10,6 +10,7 @@ import ./dice { Throw }
 import ./draws
 import ./editor { Command, Editor }
 import ./expressions { Expression }
+import ./leaders { Leaders, StandIn }
 import ./lookups { Call, Lookup }
 import ./modifiers
 import ./retyping { Candidate, Fit, Offer, SpokenFor, Spot }
@@ -25,6 +26,7 @@ pub type Journal {
   pub readonly decks: Decks,
   // The origins of the deleted rolls that wait only for their own words.
   pub readonly set_aside: Set<RollId> = Set(),
+  leaders: Leaders = Map(),
 }
   // **Every roll stays.** Nothing changes a roll or takes it off the list.
   claim every method {
@@ -47,6 +49,8 @@ pub data Request {
   to: Size,
   dice_tables: Set<Text> = Set(),
   spoken_for: SpokenFor = Map(),
+  // What the nearest unrolled expression in front of it stands for.
+  stand_in: StandIn = :any_deleted,
 }
 
 pub fn Journal.new() -> Journal {
@@ -203,7 +207,8 @@ pub fn Journal.roll(edit self, request: Request, known: Tables) -> RollId {
   claim if fails { identical(self, old self) }
 
   lead_in = @words_before(request.from)
-  var id = @rolls.size
+  new_line = @rolls.size
+  var id = new_line
   match @waiting_roll(request) {
     none => {
       prove not is_retyped and @as_it_fell(request) is none
@@ -223,6 +228,7 @@ pub fn Journal.roll(edit self, request: Request, known: Tables) -> RollId {
     }
   }
 
+  leaders.note(edit @leaders, @editor.story, request.from, request.to, id, id == new_line)
   send_to_expressions(edit @editor, request.spoken_for, @rolls)
   @editor.place_roll(request.from, request.to, id)
   end_setting_aside(edit @set_aside, @editor.story.places, @rolls)
@@ -433,20 +439,36 @@ fn Journal.words_before(self, at: Size) -> Text {
 }
 
 // The cursor and the undo history aren't saved.
-data Saved { story: Story, rolls: List<Roll>, decks: Decks, set_aside: Set<RollId> = Set() }
+data Saved {
+  story: Story,
+  rolls: List<Roll>,
+  decks: Decks,
+  set_aside: Set<RollId> = Set(),
+  leaders: Leaders = Map(),
+}
+
 Saved is Json { is_saved = true }
 
 // The file is well formed, but its story and its rolls don't agree.
 pub data Inconsistent {}
 
 pub fn Journal.to_json(self) -> Text {
-  json.encode(Saved { story: @editor.story, rolls: @rolls, decks: @decks, set_aside: @set_aside })
+  json.encode(Saved {
+    story: @editor.story,
+    rolls: @rolls,
+    decks: @decks,
+    set_aside: @set_aside,
+    leaders: @leaders,
+  })
 }
 
 pub fn Journal.from_json(source: [u8]) -> Journal uses nothing {
   saved = json.decode_saved<Saved>(source)
   if not saved.story.is_sound(saved.rolls.size) { fail Inconsistent {} }
   if not rolls.are_sound(saved.rolls) { fail Inconsistent {} }
+  if not leaders.are_sound(saved.leaders, saved.story.places, saved.rolls.size) {
+    fail Inconsistent {}
+  }
 
   var set_aside = copy saved.set_aside
   end_setting_aside(edit set_aside, saved.story.places, saved.rolls)
@@ -454,7 +476,13 @@ pub fn Journal.from_json(source: [u8]) -> Journal uses nothing {
     fail Inconsistent {}
   }
 
-  Journal { editor: Editor.new(saved.story), rolls: saved.rolls, decks: saved.decks, set_aside }
+  Journal {
+    editor: Editor.new(saved.story),
+    rolls: saved.rolls,
+    decks: saved.decks,
+    set_aside,
+    leaders: saved.leaders,
+  }
 }
 
 // **Reopening.** A journal that opens has the story, the rolls and the decks that were saved, with
@@ -465,5 +493,6 @@ pub proof fn reopens_as_saved(journal: Journal) {
       and reopened.editor.story == journal.editor.story
       and reopened.decks == journal.decks
       and reopened.set_aside == journal.set_aside
+      and reopened.leaders == journal.leaders
   }
 }

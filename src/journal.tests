@@ -126,6 +126,8 @@ test "a file whose parts don't agree is refused" {
     (`"lead_in"`, `"same_dice_as":0,"lead_in"`),
     (`"set_aside":[]`, `"set_aside":[0]`),
     (`"set_aside":[]`, `"set_aside":[1]`),
+    (`"leaders":[[0,[]]]`, `"leaders":[[0,[1]]]`),
+    (`"round"`, `"leader":1,"round"`),
   )
   expect Journal.from_json(journal.to_json().replace(sound, damaged)) fails Inconsistent {}
 }
@@ -202,4 +204,10 @@ test "a journal that an earlier version saved opens, with its deleted roll and i
   _ = journal.roll(Request { source: :table("weather"), from: at, to: at }, Tables.empty())
   expect journal.text() == "Zoë: 8 (failure)\nCorvin pays [-2 coins] fog as thick as porridge"
   expect journal.decks.remaining("name", ["Corvin", "Odile"]) == [1]
+}
+
+test "a roll from before leaders were kept has its words, whatever they follow" {
+  journal = Journal.from_json(earlier_journal)
+  at = journal.editor.cursor
+  expect not journal.can_pass_over(4, Request { source: :table("weather"), from: at, to: at })
 }

@@ -58,6 +58,7 @@ pub fn show(state: App, height: Size) {
     :correct(correction, counted) => panel(odds_title(correction.dice, counted), height, () => {
       ui.text(correction_words(correction))
       dice_odds(counted, correction.dice.target)
+      set_aside_hint(state, correction.roll)
     })
     :complete(_, names) => panel("Tables", height, () => {
       ui.text(names.map(name => "@{name}").join("  "), style: styles.accent)

@@ -3,6 +3,7 @@
 import ./dice { Dice, Face }
 import ./expressions
 import ./journal { Journal, Request }
+import ./leaders { StandIn }
 import ./lookups { Call }
 import ./odds { Odds }
 import ./rolls { Source }
@@ -31,6 +32,7 @@ pub type Preview {
   pub readonly to: Size,
   pub readonly prospect: Prospect,
   dice_tables: Set<Text>,
+  stand_in: StandIn = :any_deleted,
 }
   // The odds are those of these dice, even if they were kept from an earlier key.
   claim if @prospect is :throw(rolled, counted) { counted == odds.of(rolled) }
@@ -55,7 +57,7 @@ pub fn Preview.request(self) -> Request? {
     :complete(_, _) | :refuse(_) => return none
   }
 
-  Request { source, from: @from, to: @to, dice_tables: @dice_tables }
+  Request { source, from: @from, to: @to, dice_tables: @dice_tables, stand_in: @stand_in }
 }
 
 // `last` is the previous preview, whose odds are used again if the dice haven't changed.
@@ -77,6 +79,7 @@ pub fn at_cursor(tale: Journal, known: Tables, table_problem: Text?, last: Previ
       from: first.from,
       to: first.to,
       dice_tables,
+      stand_in: first.stand_in,
       prospect: waiting_prospect(tale, id, first.source, last),
     }
   }
@@ -87,7 +90,7 @@ pub fn at_cursor(tale: Journal, known: Tables, table_problem: Text?, last: Previ
     :dice_table(call) => lookup_prospect(call, last)
   }
 
-  Preview { from: asked.from, to: asked.to, dice_tables, prospect }
+  Preview { from: asked.from, to: asked.to, dice_tables, stand_in: first.stand_in, prospect }
 }
 
 fn waiting_prospect(tale: Journal, id: RollId, source: Source, last: Preview?) -> Prospect {

@@ -4,6 +4,8 @@
 // point, so there it's the one that came after the same words, or else the next in order.
 import unicode
 import ./expressions
+import ./leaders { Front, StandIn }
+import ./rolls { Roll }
 import ./story { Place, RollId, Story, roll_mark }
 
 // A waiting roll that an expression could bring back or correct.
@@ -13,16 +15,14 @@ pub data Offer {
   position: Size,
   // The expression has the same dice or table as one of the roll's readings.
   is_repeated: Bool,
-  // It comes after the same words as one of them.
+  // It comes after the same words as one of them, and after no other result in its sentence.
   has_own_words: Bool,
-  // It has those words, and is where the roll last stood.
+  // It has those words, whatever result they follow, and is where the roll last stood.
   is_corrected: Bool,
   // Its dice aren't those that the roll last had.
   changes_dice: Bool,
   is_set_aside: Bool,
-}
-  where (is_repeated or (is_corrected and changes_dice))
-    and (has_own_words or not (is_corrected or is_set_aside))
+} where (is_repeated or (is_corrected and changes_dice)) and (has_own_words or not is_set_aside)
 
 // The offers that come before the rest. A roll whose dice are being corrected gives way only to one
 // of the very same dice that also stood there after those words. One that's set aside is there for
@@ -87,14 +87,17 @@ pub type Spot {
   // Words that this expression's own roll would have come after, with the surest first.
   cues: List<Text>,
   pub readonly spoken_for: SpokenFor,
+  pub readonly front: Front,
 }
 
 pub fn Spot.new(
   written: Story,
+  listed: [Roll],
   from: Size,
   to: Size,
   dice_tables: Set<Text>,
   spoken_for: SpokenFor,
+  stand_in: StandIn,
 ) -> Spot {
   claim result.from == from and result.to == to and result.words == written.words_before(from)
   claim result.spoken_for == spoken_for
@@ -104,7 +107,8 @@ pub fn Spot.new(
 
   // An unrolled expression in front of this one is part of its words if it's only mentioned.
   // Otherwise it stands for a roll, and the words count from there.
-  if expressions.at_cursor(written, from, dice_tables) is some(unrolled) and unrolled.to <= from {
+  nearest = expressions.at_cursor(written, from, dice_tables)
+  if nearest is some(unrolled) and unrolled.to <= from {
     since = written.text[unrolled.to..from]
     if not since.has(roll_mark) {
       own_words = story.words_after_roll(since)
@@ -114,7 +118,17 @@ pub fn Spot.new(
   }
 
   cues = cues.filter(cue => not cue.is_empty()).map(cue => comparable(cue))
-  Spot { from, to, paragraph: written.paragraph_around(from), words, own_words, cues, spoken_for }
+  front = Front.new(written, listed, from, nearest, stand_in)
+  Spot {
+    from,
+    to,
+    paragraph: written.paragraph_around(from),
+    words,
+    own_words,
+    cues,
+    spoken_for,
+    front,
+  }
 }
 
 pub fn Spot.closeness(self, gap: Place) -> Closeness {

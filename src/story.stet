@@ -23,6 +23,8 @@ pub data Place {
   deletion: Size = 0,
   // What was in front of the roll when the deleting began.
   words: Text = "",
+  // The nearest result in front of it then, in its sentence.
+  leader: RollId? = none,
   // Rolls that were deleted in one go share a round, and a later round has a higher number.
   round: Size = 0,
   // How many bytes in front of a gap have been written since its roll left the story.
@@ -207,12 +209,47 @@ pub fn Story.words_before(self, at: Size) -> Text {
   }
 }
 
+const sentence_ends = ascii_set(".!?\n")
+
+pub fn ends_sentence(text: Str) -> Bool {
+  text.bytes.last() is some(last) and sentence_ends.has(last)
+}
+
+fn ends_phrase(byte: u8) -> Bool { byte == roll_mark or sentence_ends.has(byte) }
+
+// Where the text in front of `at` starts, since the previous roll or sentence.
+pub fn Story.phrase_start(self, at: Size) -> Size {
+  if @text.bytes[..at].find_last_where(ends_phrase) is some(end) { end + 1 } else { 0 }
+}
+
+// The nearest result in front of `at` in its sentence.
+pub fn Story.result_before(self, at: Size) -> RollId? {
+  start = @phrase_start(at)
+  if @text.get(start - 1) != roll_mark { return none }
+  @places[@places.partition_point(place => place.at < start) - 1].roll
+}
+
+// The rolls that come after the expression from `from` up to `to`: the next result in its sentence,
+// and any that were deleted after it.
+pub fn Story.followers(self, from: Size, to: Size) -> List<RollId> {
+  end = to + (@text.bytes[to..].find_where(ends_phrase) else (@text.size - to))
+  @places
+    .filter(place => if place.is_present {
+      place.at == end
+    } else {
+      to <= place.start() <= end
+        and place.words.ends_with(@text[from..place.start()].words().list().join(" "))
+    })
+    .map(place => place.roll)
+}
+
 pub fn Story.prepare_to_delete(edit self, round: Size) {
   claim if agree(old @text, old @places) { agree(@text, @places) }
   claim @text == old @text and @follows(old self, 0, 0)
 
   @places = @places.map(place => {
-    if place.is_present { Place { ..place, words: @words_before(place.at), round } } else { place }
+    if not place.is_present { return place }
+    Place { ..place, words: @words_before(place.at), leader: @result_before(place.at), round }
   })
 }
 

@@ -26,10 +26,20 @@ spec fn Journal.shares_a_die(self, id: RollId, source: Source) -> Bool {
   }
 }
 
-spec fn Journal.has_own_words(self, id: RollId, spot: Spot) -> Bool {
+spec fn Journal.has_same_words(self, id: RollId, spot: Spot) -> Bool {
   opaque
   any place in @readings_of(id) {
     @rolls.get(place.roll) is some(roll) and spot.follows_words(roll.lead_in, place.words)
+  }
+}
+
+// It has the same words, and they follow no result but the one that they did.
+spec fn Journal.has_own_words(self, id: RollId, spot: Spot) -> Bool {
+  opaque
+  any place in @readings_of(id) {
+    @rolls.get(place.roll) is some(roll)
+      and spot.follows_words(roll.lead_in, place.words)
+      and spot.front.suits(place, @leaders, @rolls)
   }
 }
 
@@ -79,7 +89,8 @@ spec fn Journal.is_corrected(self, gap: Place, source: Source, spot: Spot) -> Bo
     and not spot.spoken_for.has(@thrown_by(gap.roll))
     and @is_newest(gap)
     and spot.is_at(gap)
-    and @has_own_words(gap.roll, spot)
+    and @has_same_words(gap.roll, spot)
+    and (not @set_aside.has(@thrown_by(gap.roll)) or @has_own_words(gap.roll, spot))
     and (@shares_a_die(gap.roll, source) or @is_repeated(gap.roll, source))
 }
 
@@ -158,7 +169,10 @@ fn Journal.all_waiting(self) -> List<Waiting> {
 }
 
 fn Journal.spot(self, request: Request) -> Spot {
-  Spot.new(@editor.story, request.from, request.to, request.dice_tables, request.spoken_for)
+  Spot.new(
+    @editor.story, @rolls, request.from, request.to, request.dice_tables, request.spoken_for,
+    request.stand_in,
+  )
 }
 
 spec fn Journal.is_true_of(self, offer: Offer, source: Source, spot: Spot) -> Bool {
@@ -241,8 +255,9 @@ fn Journal.offer(self, waiting: Waiting, source: Source, spot: Spot) -> Offer? {
   shares_a_die = readings.any(each => @rolls[each.roll].source().shares_a_die(source))
   if not is_repeated and not shares_a_die { return none }
 
-  has_own_words = @has_words_of(readings, spot)
-  is_corrected = has_own_words and spot.is_at(gap)
+  has_same_words = readings.any(each => spot.follows_words(@rolls[each.roll].lead_in, each.words))
+  has_own_words = has_same_words and @has_words_of(readings, spot)
+  is_corrected = has_same_words and spot.is_at(gap)
   is_set_aside = @is_set_aside(gap.roll)
   if not (is_repeated or is_corrected) or (is_set_aside and not has_own_words) { return none }
 
@@ -258,7 +273,10 @@ fn Journal.offer(self, waiting: Waiting, source: Source, spot: Spot) -> Offer? {
 }
 
 fn Journal.has_words_of(self, readings: [Place], spot: Spot) -> Bool {
-  readings.any(each => spot.follows_words(@rolls[each.roll].lead_in, each.words))
+  readings.any(each => {
+    spot.follows_words(@rolls[each.roll].lead_in, each.words)
+      and spot.front.suits(each, @leaders, @rolls)
+  })
 }
 
 // The roll that this request would bring back or correct, as it last stood in the story.
@@ -529,7 +547,34 @@ fn Journal.is_mention(self, earlier: Request, last: Request, next: RollId) -> Bo
 // What to roll when `last` is at the cursor. If several expressions have been typed where deleted
 // rolls stood, then starting from the last could give it the first one's result.
 pub fn Journal.first_to_roll(self, last: Request, known: Tables) -> Request {
-  if @editor.cursor < last.to { last } else { @first_rival(last, @passed(last), known) }
+  if @editor.cursor >= last.to {
+    first = @with_stand_in(@first_rival(last, @passed(last), known), known)
+    if first.from == last.from or @waiting_roll(first) is not none { return first }
+  }
+
+  @with_stand_in(last, known)
+}
+
+// Before a roll that's set aside can follow an unrolled expression, that has to be going to get the
+// roll's leader.
+fn Journal.with_stand_in(self, request: Request, known: Tables) -> Request {
+  claim result.source == request.source and result.from == request.from and result.to == request.to
+
+  if @set_aside.is_empty() { return request }
+  typed = @spot(request).front.unrolled else return request
+  if not @all_offers(request).any(offer => offer.is_set_aside) { return request }
+
+  Request { ..request, stand_in: @stand_in(typed, request, known) }
+}
+
+fn Journal.stand_in(self, typed: Expression, later: Request, known: Tables) -> StandIn {
+  for origin, start in later.spoken_for {
+    if start == typed.from { return :deleted(origin) }
+  }
+
+  request = @request_for(typed, known, later.dice_tables) catch dice.Problem(_) { return :new_roll }
+  id = @waiting_roll(@in_its_turn(request, known)) else return :new_roll
+  :deleted(@origin(id))
 }
 
 // Tab has already passed over what's in front of a result of this kind, whatever its words.
@@ -559,9 +604,13 @@ fn Journal.first_rival(self, last: Request, passed: Size, known: Tables) -> Requ
 fn Journal.in_its_turn(self, request: Request, known: Tables) -> Request uses nothing {
   claim result.source == request.source and result.from == request.from and result.to == request.to
 
+  @with_stand_in(Request { ..request, spoken_for: @spoken_for(request, known) }, known)
+}
+
+fn Journal.spoken_for(self, request: Request, known: Tables) -> SpokenFor {
   var passed = @passed(request)
   var first = @first_rival(request, passed, known)
-  if first.from == request.from { return request }
+  if first.from == request.from { return Map() }
 
   // Tab is tried out on a draft, where each result takes less room than its expression did.
   var draft = copy self, last = request, spoken_for = SpokenFor(), cuts = List<(Size, Size)>()
@@ -585,7 +634,7 @@ fn Journal.in_its_turn(self, request: Request, known: Tables) -> Request uses no
     first = draft.first_rival(last, passed, known)
   }
 
-  Request { ..request, spoken_for }
+  spoken_for
 }
 
 // Puts a deleted roll in place of the request, and returns how much shorter the text is. It throws
