@@ -287,6 +287,32 @@ test "other dice that a retyped sentence only mentions correct nothing" {
   expect press(edit tale, keys) == first
 }
 
+test "rolls with only spaces between their places each keep their own" {
+  var tale = Journal.new()
+  first = press(edit tale, "Stats: d100\t d100\t d100\t")
+  for at in each([8, 9, 10], [12, 10, 8]) {
+    tale.write(:move_to(at))
+    tale.write(:delete(:left))
+  }
+
+  for at in each([7, 9, 11], [9, 8, 7], [8, 10, 7]) {
+    tale.write(:move_to(at))
+    _ = press(edit tale, each("d100\t", "*"))
+  }
+
+  expect press(edit tale, "") == first
+}
+
+test "typing that starts beyond a word or a full stop isn't in a roll's place" {
+  var tale = Journal.new()
+  _ = press(edit tale, "Mira d100\t{each(".", " so")}\n")
+  tale.write(:move_to(6))
+  tale.write(:delete(:left))
+  tale.write(:move(:story_end))
+  _ = press(edit tale, "Mira d100+d4\t")
+  expect faces(tale) == [20]
+}
+
 // The first die of each roll in the story, in order.
 fn faces(tale: Journal) -> List<Int> {
   tale.editor.story.places.filter(place => place.is_present).map(place => {

@@ -16,6 +16,9 @@ const again_key = "\x04"
 const backspace = "\x7f"
 const up = "\x1b[A"
 const left = "\x1b[D"
+const right = "\x1b[C"
+const delete = "\x1b[3~"
+const story_start = "\x1b[1;5H"
 const home = "\x1b[H"
 const end = "\x1b[F"
 
@@ -1293,8 +1296,6 @@ test "the bottom line says which roll Ctrl-D brought back or corrected" {
   expect bottom_line(players.press("Mira attacks d100\t{keys}{again_key}")).starts_with(shown)
 }
 
-const story_start = "\x1b[1;5H"
-
 test "damage that's set aside follows only its own hit, corrected or not" {
   var players = Players.new()
   load_dice([8, 37, 50, 6, 6])
@@ -1350,4 +1351,35 @@ test "a roll can't be set aside in its own place, in whatever order its sentence
   )
   var players = Players.new()
   expect players.press(keys + aside_key).contains("can't be set aside")
+}
+
+test "a correction keeps its die from either side of a space" {
+  keys = each("{backspace}{backspace}{right}d20+d4+3 ", "{backspace}{left} d20+d4+3")
+  var players = Players.new()
+  load_dice([2, 4, 1])
+  _ = players.press("Mira attacks d20+3\t and misses.{left.repeat(12)}{keys}\t")
+  expect has_words(players.story(), "Mira attacks 9 and misses.")
+  expect players.list()[1] == "2. d20+d4+3 → **9** — [2] + [4] + 3, correcting roll 1"
+}
+
+test "so does a correction on a dice table" {
+  var players = Players.new()
+  load_dice([2, 3, 1])
+  _ = players.press("The ogre is @reaction\t today.{left.repeat(7)}{backspace}{backspace}{right}")
+  _ = players.press("@reaction(3d6kh2) \t")
+  expect players.list()[1].ends_with("[2 3 (1)] = 5): hostile, correcting roll 1")
+}
+
+test "a sentence that's retyped across a space or a line break keeps its dice in order" {
+  sentence = "Arrows hit for d100 and d100 and d100."
+  (blank, keys) = each(
+    (" ", "{left.repeat(8)}{backspace.repeat(30)}{right}{sentence} "),
+    ("\r", "{up}{home}{delete.repeat(30)}{left}\r{sentence}"),
+  )
+  var players = Players.new()
+  load_dice([99, 96, 58])
+  _ = players.press("Ambush!{blank}{sentence.replace("d100", "d100\t")}{blank}We run.")
+  first = players.story()
+  _ = players.press("{keys}\t\t\t")
+  expect players.story() == first and players.list().size == 3
 }
