@@ -737,3 +737,60 @@ test "a roll that's set aside follows the result that it followed before, and no
     if reopens { tale = Journal.from_json(tale.to_json()) }
   }
 }
+
+table Blank  | text: Str {
+  space      | " "
+  line_break | "\n"
+  empty_line | " \n\n"
+}
+
+fn delete_range(edit tale: Journal, from: Size, to: Size, is_forward: Bool) {
+  tale.write(:move_to(if is_forward { from } else { to }))
+  for _ in from..to {
+    tale.write(:delete(if is_forward { :right } else { :left }))
+  }
+}
+
+test "a sentence keeps its dice, wherever its retyping starts in the blanks around its place" (
+  clauses: Clauses,
+  neighbors: [Clauses; 2],
+  blanks: [Blank; 4],
+  gains_a_die: [Bool; 2],
+  start: u8,
+  is_forward: Bool,
+  reopens: Bool,
+) {
+  // The sentences on either side are deleted too, so their rolls wait among the same blanks.
+  var tale = Journal.new(), spans = List<(Size, Size)>()
+  _ = press(edit tale, "Ambush!")
+  for index, sentence in [neighbors[0], clauses, neighbors[1]] {
+    _ = press(edit tale, blanks[index].text)
+    from = tale.editor.cursor
+    _ = press(edit tale, "{Hero.all[index].name} d100\t")
+    write_sentence(edit tale, sentence.first_items(2))
+    _ = press(edit tale, ".")
+    spans.push((from, tale.editor.cursor))
+  }
+
+  _ = press(edit tale, "{blanks[3].text}We run.")
+  for (from, to) in [spans[2], spans[0]] { delete_range(edit tale, from, to, is_forward) }
+  (before, cut) = (faces(tale), spans[0].1 - spans[0].0)
+  delete_range(edit tale, spans[1].0 - cut, spans[1].1 - cut, is_forward)
+
+  tale.write(:move_to("Ambush!".size + start % (1 + blanks.sum(blank => blank.text.size))))
+  _ = press(edit tale, " {Hero.all[1].name} d100")
+  if reopens {
+    cursor = tale.editor.cursor
+    tale = Journal.from_json(tale.to_json())
+    tale.write(:move_to(cursor))
+  }
+
+  for index, clause in clauses.first_items(2) {
+    if clause.pauses { roll_the_rest(edit tale) }
+    _ = press(edit tale, "{clause.lead.words}d100{if clause.has_second_die { "+d4" } else { "" }}")
+    if gains_a_die[index] { _ = press(edit tale, "+d8") }
+  }
+
+  roll_the_rest(edit tale)
+  expect faces(tale) == before
+}
