@@ -22,6 +22,7 @@ None.
 12. Ctrl-D never changes a word that I've written.
 13. Two dice results never read or count as one number.
 14. A roll that's set aside never follows someone else's result in a sentence.
+15. Neither the side of a space that I retype from, nor using Ctrl-D in place of typing, gets me a second try.
 
 ## Other rules
 - Tab rolls the last expression in the paragraph that starts before the cursor. But the same dice or
@@ -39,6 +40,9 @@ None.
   Reading or correcting them in a new way adds a line to the list, which names the first roll. Going
   back to an earlier way brings back that way's line. Deleted dice wait where they last stood, and all
   that's typed on from there counts as that place, even in a new paragraph.
+- If rolls wait on several sides of some spaces or line breaks, an expression is taken for the side whose roll
+  had its words and followed the same result, then one that had its words, and then the nearest. In a row with
+  only spaces between its results, each place keeps its own roll.
 - An expression has a roll's words if its last clause is the end of them, in capitals or not, so
   "attacks" fits "Mira attacks", and "Then Mira attacks" doesn't. A long clause is compared by its
   last eight words. The words and the kinds of die in any of the roll's lines count.

@@ -1,6 +1,6 @@
 // Writing in a story: the cursor, typing, deleting and undo.
 import unicode
-import ./story { Place, RollId, Snippet, Story, agree, has_place, roll_mark }
+import ./story { Place, RollId, Snippet, Story, agree, blanks, has_place, roll_mark }
 
 pub type Motion = left | right | word_left | word_right | story_start | story_end
 
@@ -92,7 +92,7 @@ pub fn Editor.place_roll(edit self, from: Size, to: Size, roll: RollId) {
 pub fn Editor.move_gap(edit self, gap: Place, at: Size) {
   claim @story.text == (old @story).text and @cursor == old @cursor
 
-  moved = Place { ..gap, at: 0, is_present: false, retyped: 0 }
+  moved = Place { ..gap, at: 0, is_present: false, retyped: 0, reach: (0, 0) }
   _ = @story.splice(at, at, Snippet { places: [moved] })
 }
 
@@ -131,8 +131,6 @@ fn Editor.apply(edit self, change: Change) -> Change {
   cursor = replace(edit @cursor, change.cursor)
   Change { from: change.from, to: change.from + change.snippet.text.size, snippet: removed, cursor }
 }
-
-const blanks = ascii_set(" \n")
 
 fn Editor.destination(self, motion: Motion) -> Size {
   before = @story.text[..@cursor]

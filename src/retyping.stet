@@ -13,6 +13,7 @@ pub data Offer {
   gap: Place,
   // The gap's position among the story's places.
   position: Size,
+  closeness: Closeness,
   // The expression has the same dice or table as one of the roll's readings.
   is_repeated: Bool,
   // It comes after the same words as one of them, and after no other result in its sentence.
@@ -23,6 +24,11 @@ pub data Offer {
   changes_dice: Bool,
   is_set_aside: Bool,
 } where (is_repeated or (is_corrected and changes_dice)) and (has_own_words or not is_set_aside)
+
+// Returns whether no blanks part the places of these two rolls, as the expression sees them.
+pub fn Offer.is_on_the_side_of(self, other: Offer) -> Bool {
+  @gap.at == other.gap.at or (@closeness != :across_blanks and other.closeness != :across_blanks)
+}
 
 // The offers that come before the rest. A roll whose dice are being corrected gives way only to one
 // of the very same dice that also stood there after those words. One that's set aside is there for
@@ -41,8 +47,15 @@ pub fn shortlist(offers: [Offer]) -> List<Offer> {
 }
 
 // Where a deleted roll's gap is, as seen from the expression. Typing pushes a gap along, so one
-// that was here is further on if more was typed after the expression.
-pub type Closeness = here | pushed_along | same_paragraph | elsewhere
+// that was here is further on if more was typed after the expression. One is `across_blanks` if
+// only spaces and line breaks parted it from where the typing began.
+pub table Closeness | is_in_place: Bool {
+  here              | true
+  pushed_along      | true
+  across_blanks     | true
+  same_paragraph    | false
+  elsewhere         | false
+}
 
 pub data Candidate {
   roll: RollId,
@@ -80,6 +93,7 @@ pub type SpokenFor = Map<RollId, Size>
 pub type Spot {
   from: Size,
   to: Size,
+  with_blanks: (Size, Size),
   paragraph: (Size, Size),
   pub readonly words: Text,
   // What `words` will be if the expression in front of this one is rolled.
@@ -122,6 +136,7 @@ pub fn Spot.new(
   Spot {
     from,
     to,
+    with_blanks: written.with_blanks(from, to),
     paragraph: written.paragraph_around(from),
     words,
     own_words,
@@ -134,10 +149,11 @@ pub fn Spot.new(
 pub fn Spot.closeness(self, gap: Place) -> Closeness {
   if @from <= gap.at <= @to { return :here }
   if gap.is_retyped_by(@from, @to) { return :pushed_along }
+  if gap.touches(@with_blanks) { return :across_blanks }
   if @paragraph.0 <= gap.at <= @paragraph.1 { :same_paragraph } else { :elsewhere }
 }
 
-pub fn Spot.is_at(self, gap: Place) -> Bool { @closeness(gap) is :here | :pushed_along }
+pub fn Spot.is_at(self, gap: Place) -> Bool { @closeness(gap).is_in_place }
 
 fn Spot.has_words(self, words: Str) -> Bool { words == @words or words == @own_words }
 
@@ -148,8 +164,8 @@ pub fn Spot.missed_cues(self, when_rolled: Str, when_deleted: Str) -> Size {
 }
 
 // How the words in front of an expression compare with those that a roll came after, from best to
-// worst. The best is to have the words of the roll that's next in order.
-pub type Fit = same_as_next | same_words | same_clause | other_words
+// worst. The best is to have the words of the roll that's next in order, or else its last clause.
+pub type Fit = same_as_next | clause_of_next | same_words | same_clause | other_words
 
 pub fn Spot.fit(self, when_rolled: Str, when_deleted: Str) -> Fit {
   if @has_words(when_deleted) { return :same_words }

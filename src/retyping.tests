@@ -128,9 +128,9 @@ test "with the cursor inside an expression, Tab rolls that one" {
 
 test "in another paragraph, the roll that was written the same way comes back" {
   var tale = Journal.new()
-  _ = press(edit tale, "\nd100+3\t d100+4\t<<<")
+  _ = press(edit tale, ".\nd100+3\t d100+4\t<<<")
   tale.write(:move(:story_start))
-  expect press(edit tale, "d100+4\t d100+3\t") == "24 13\n"
+  expect press(edit tale, "d100+4\t d100+3\t") == "24 13.\n"
 }
 
 test "a die waits where it last stood, and not where it stood before it was corrected" {
@@ -301,6 +301,15 @@ test "rolls with only spaces between their places each keep their own" {
   }
 
   expect press(edit tale, "") == first
+}
+
+test "so do two lines that have the same words" {
+  (at, story) = each((0, "Orc 10\n"), (1, "\nOrc 20"))
+  var tale = Journal.new()
+  _ = press(edit tale, "Orc d100\t\nOrc d100\t<<<<<")
+  delete_range(edit tale, 0, 5, each(false, true))
+  tale.write(:move_to(at))
+  expect press(edit tale, "Orc d100\t") == story
 }
 
 test "typing that starts beyond a word or a full stop isn't in a roll's place" {
@@ -744,6 +753,11 @@ table Blank  | text: Str {
   empty_line | " \n\n"
 }
 
+// Of two deleted sentences that begin alike, it's rightly the nearer that comes back.
+fn one_sentence(clauses: [Clause]) -> Clauses {
+  clauses.filter(clause => clause.lead != :then_mira)
+}
+
 fn delete_range(edit tale: Journal, from: Size, to: Size, is_forward: Bool) {
   tale.write(:move_to(if is_forward { from } else { to }))
   for _ in from..to {
@@ -763,7 +777,7 @@ test "a sentence keeps its dice, wherever its retyping starts in the blanks arou
   // The sentences on either side are deleted too, so their rolls wait among the same blanks.
   var tale = Journal.new(), spans = List<(Size, Size)>()
   _ = press(edit tale, "Ambush!")
-  for index, sentence in [neighbors[0], clauses, neighbors[1]] {
+  for index, sentence in [one_sentence(neighbors[0]), clauses, one_sentence(neighbors[1])] {
     _ = press(edit tale, blanks[index].text)
     from = tale.editor.cursor
     _ = press(edit tale, "{Hero.all[index].name} d100\t")
@@ -772,7 +786,7 @@ test "a sentence keeps its dice, wherever its retyping starts in the blanks arou
     spans.push((from, tale.editor.cursor))
   }
 
-  _ = press(edit tale, "{blanks[3].text}We run.")
+  _ = press(edit tale, "{blanks[3].text}(We run.)")
   for (from, to) in [spans[2], spans[0]] { delete_range(edit tale, from, to, is_forward) }
   (before, cut) = (faces(tale), spans[0].1 - spans[0].0)
   delete_range(edit tale, spans[1].0 - cut, spans[1].1 - cut, is_forward)

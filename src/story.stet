@@ -29,6 +29,8 @@ pub data Place {
   round: Size = 0,
   // How many bytes in front of a gap have been written since its roll left the story.
   retyped: Size = 0,
+  // How far a gap's place reaches on each side of it, over typing that was begun across blanks.
+  reach: (Size, Size) = (0, 0),
 }
 
 // `places` is in the order of the text.
@@ -141,8 +143,11 @@ pub fn Story.splice(edit self, from: Size, to: Size, snippet: Snippet) -> Snippe
   others = @places.filter(place => not snippet.has_place(place.roll))
   split = others.partition_point(place => place.is_before(from, to))
   added = shifted(snippet.places, from)
-  carried =
-    others[split..].map(place => place.carried(from, to, from + snippet.text.size, deletion))
+  change = Change { from, to, end: from + snippet.text.size, touched: @with_blanks(from, to) }
+  kept = others[..split].map(place => place.reaching(place, change))
+  carried = others[split..].map(
+    place => place.carried(from, to, change.end, deletion).reaching(place, change)
+  )
   prove if are_distinct(@places) { are_distinct(others) }
   prove if are_in_order(@places) { are_in_order(others) }
   prove if are_in_order(@places) {
@@ -150,11 +155,11 @@ pub fn Story.splice(edit self, from: Size, to: Size, snippet: Snippet) -> Snippe
   }
 
   prove if are_distinct(@places) and are_distinct(snippet.places) {
-    are_distinct(others[..split] + added + carried)
+    are_distinct(kept + added + carried)
   }
 
   @text = "{@text[..from]}{snippet.text}{@text[to..]}"
-  @places = others[..split] + added + carried
+  @places = kept + added + carried
   removed
 }
 
@@ -182,6 +187,40 @@ fn Place.carried(self, from: Size, to: Size, end: Size, deletion: Size) -> Place
     at,
     retyped: if @is_present or to < start { @retyped } else { at - min(start, from) },
   }
+}
+
+// The text from `from` up to `to` is replaced by text that ends at `end`. `touched` is the old text
+// with the blanks around it.
+data Change { from: Size, to: Size, end: Size, touched: (Size, Size) }
+
+// This place, which `was` another before the change. A gap that the change touches reaches over it.
+fn Place.reaching(self, was: Place, change: Change) -> Place {
+  if was.is_present or not was.touches(change.touched) { return self }
+  (first, last) = was.extent()
+  Place {
+    ..self,
+    reach: (@at - min(first, change.from), change.end + max(last - change.to, 0) - @at),
+  }
+}
+
+// Where all the text that counts as this gap's place starts and ends.
+fn Place.extent(self) -> (Int, Int) { (min(@start(), @at - @reach.0), @at + @reach.1) }
+
+pub fn Place.touches(self, span: (Size, Size)) -> Bool {
+  span.0 <= @extent().1 and @extent().0 <= span.1
+}
+
+pub const blanks = ascii_set(" \n")
+
+// The text from `from` up to `to`, with the spaces and line breaks on either side of it.
+pub fn Story.with_blanks(self, from: Size, to: Size) -> (Size, Size) {
+  last_written = @text.bytes[..from].find_last_where(byte => not blanks.has(byte))
+  (if last_written is some(at) { at + 1 } else { 0 }, @text.skip(to, blanks))
+}
+
+// As `is_retyped_by`, but the typing may have begun across blanks.
+pub fn Story.is_typed_at(self, gap: Place, from: Size, to: Size) -> Bool {
+  gap.touches(if from == to { @with_blanks(from, to) } else { (from + 1, to - 1) })
 }
 
 // Returns whether any of the text from `from` up to `to` was written where this gap's roll stood.

@@ -1356,7 +1356,7 @@ test "a roll can't be set aside in its own place, in whatever order its sentence
 test "a correction keeps its die from either side of a space" {
   keys = each("{backspace}{backspace}{right}d20+d4+3 ", "{backspace}{left} d20+d4+3")
   var players = Players.new()
-  load_dice([2, 4, 1])
+  load_dice([2, 4])
   _ = players.press("Mira attacks d20+3\t and misses.{left.repeat(12)}{keys}\t")
   expect has_words(players.story(), "Mira attacks 9 and misses.")
   expect players.list()[1] == "2. d20+d4+3 → **9** — [2] + [4] + 3, correcting roll 1"

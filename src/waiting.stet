@@ -181,6 +181,7 @@ spec fn Journal.is_true_of(self, offer: Offer, source: Source, spot: Spot) -> Bo
     and @is_deleted(id)
     and @is_newest(offer.gap)
     and (@is_waiting(id, source, spot) or offer.is_corrected)
+    and offer.closeness == spot.closeness(offer.gap)
     and offer.is_repeated == @is_repeated(id, source)
     and offer.has_own_words == @has_own_words(id, spot)
     and offer.is_corrected == @is_corrected(offer.gap, source, spot)
@@ -264,6 +265,7 @@ fn Journal.offer(self, waiting: Waiting, source: Source, spot: Spot) -> Offer? {
   Offer {
     gap,
     position,
+    closeness: spot.closeness(gap),
     is_repeated,
     has_own_words,
     is_corrected,
@@ -277,6 +279,33 @@ fn Journal.has_words_of(self, readings: [Place], spot: Spot) -> Bool {
     spot.follows_words(@rolls[each.roll].lead_in, each.words)
       and spot.front.suits(each, @leaders, @rolls)
   })
+}
+
+// If rolls wait on several sides of some blanks, the expression is in the place of them all. It's
+// taken for the side whose roll the words fit best, or else for the nearest.
+fn Journal.on_one_side(self, offers: [Offer], request: Request) -> List<Offer> {
+  if offers.all(offer => offer.closeness != :across_blanks) { return copy offers }
+
+  is_correcting = offers.any(offer => offer.is_corrected and offer.changes_dice)
+  best = offers.filter(offer => offer.closeness.is_in_place).min_by(offer => {
+    is_own = offer.has_own_words or (not is_correcting and @is_next_in_row(offer.gap, request))
+    misfit = if is_own { 0 } else if offer.is_corrected { 1 } else { 2 }
+    (misfit, Int(offer.closeness), (offer.gap.at - request.to).abs())
+  }) else panic("a roll across blanks is in place")
+
+  offers.filter(offer => {
+    offer.is_on_the_side_of(best) or offer.is_set_aside or not offer.closeness.is_in_place
+  })
+}
+
+// Returns whether this roll stood just at the request, with only blanks after its leader's gap. It
+// then has no words of its own, and those in front of the request are the leader's.
+fn Journal.is_next_in_row(self, gap: Place, request: Request) -> Bool {
+  gap.words.is_empty()
+    and gap.start() == request.from
+    and @editor.story.places.first_where(place => place.roll == gap.leader) is some(leader)
+    and not leader.is_present
+    and @editor.story.with_blanks(request.from, request.to).0 <= leader.at < request.from
 }
 
 // The roll that this request would bring back or correct, as it last stood in the story.
@@ -327,7 +356,7 @@ pub fn Journal.waiting_roll(self, request: Request) -> RollId? {
   }
 
   offers = @all_offers(request)
-  first = retyping.shortlist(offers)
+  first = retyping.shortlist(@on_one_side(offers, request))
   prove if not offers.is_empty() { not first.is_empty() }
   prove every offer in first { @is_true_of(offer, source, spot) and places.has(offer.gap) }
   prove if not @changes_dice(source, spot) {
@@ -483,7 +512,8 @@ fn Journal.request_among(
       whole = Request { source: :dice_table(call), from, to, dice_tables }
 
       // A roll that comes back as it fell has the kind of table that it had then.
-      if @choose(retyping.shortlist(@offers(whole, waiting)), whole) is some(id)
+      offers = @on_one_side(@offers(whole, waiting), whole)
+      if @choose(retyping.shortlist(offers), whole) is some(id)
           and @reading(id, whole.source) is not none {
         return if @rolls[id].outcome is :lookup(_) { whole } else { name_alone }
       }
@@ -520,19 +550,22 @@ fn Journal.rivals(self, last: Request, known: Tables) -> (List<Request>, List<Pl
     if @offers(request, inside) is [offer, ..] { return ([request], [offer.gap]) }
   }
 
-  var retyped = List<Request>(), contested = Set<RollId>()
+  var retyped = List<Request>(), contested = Set<RollId>(), earliest = 0
   for request in reverse requests {
-    there = waiting.filter(each => each.gap.is_retyped_by(request.from, request.to))
-    choices = @offers(request, there)
+    there = waiting.filter(each => @editor.story.is_typed_at(each.gap, request.from, request.to))
+    choices = @on_one_side(@offers(request, there), request)
     wanted = choices.map(offer => offer.gap.roll)
     corrects = retyping.shortlist(choices).any(offer => offer.is_corrected and offer.changes_dice)
     if corrects or wanted.any(id => offered.has(id) or contested.has(id)) {
       retyped.push(request)
       contested.extend(wanted)
+      earliest = choices[0].gap.at
     }
   }
 
-  (retyped.reversed(), waiting.map(each => each.gap).filter(gap => contested.has(gap.roll)))
+  // The rolls are in order from the side of any blanks that the first expression is taken for.
+  gaps = waiting.map(each => each.gap).filter(gap => contested.has(gap.roll))
+  (retyped.reversed(), gaps.sorted_by(gap => gap.at < earliest))
 }
 
 // Other dice that were left in front of a result are only mentioned, if `last` alone has the exact
@@ -556,13 +589,14 @@ pub fn Journal.first_to_roll(self, last: Request, known: Tables) -> Request {
 }
 
 // Before a roll that's set aside can follow an unrolled expression, that has to be going to get the
-// roll's leader.
+// roll's leader. What it gets also decides between the sides of some blanks.
 fn Journal.with_stand_in(self, request: Request, known: Tables) -> Request {
   claim result.source == request.source and result.from == request.from and result.to == request.to
 
-  if @set_aside.is_empty() { return request }
   typed = @spot(request).front.unrolled else return request
-  if not @all_offers(request).any(offer => offer.is_set_aside) { return request }
+  offers = @all_offers(request)
+  has_sides = @on_one_side(offers, request).size < offers.size
+  if not has_sides and not offers.any(offer => offer.is_set_aside) { return request }
 
   Request { ..request, stand_in: @stand_in(typed, request, known) }
 }
@@ -592,7 +626,9 @@ fn Journal.first_rival(self, last: Request, passed: Size, known: Tables) -> Requ
   fits = retyped.map(request => {
     if request.from < passed or @is_mention(request, last, next.roll) { return Fit.other_words }
     spot = @spot(request)
-    if spot.fit(@rolls[next.roll].lead_in, next.words) == :same_words { return Fit.same_as_next }
+    with_next = spot.fit(@rolls[next.roll].lead_in, next.words)
+    if with_next == :same_words { return Fit.same_as_next }
+    if with_next == :same_clause { return Fit.clause_of_next }
     waiting.map(gap => spot.fit(@rolls[gap.roll].lead_in, gap.words)).min_by(fit => Int(fit))
       else panic("a roll is waiting")
   })
