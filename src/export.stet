@@ -75,6 +75,7 @@ fn roll_lines(tale: Journal) -> List<Text> {
   }
 
   present = tale.editor.story.present_rolls()
+  prove every id in 0..tale.rolls.size { present.has(id) == tale.editor.story.has_roll(id) }
   List.filled_by(tale.rolls.size, id => roll_line(tale, id, present.has(id)))
 }
 

@@ -23,7 +23,14 @@ pub data Offer {
   // Its dice aren't those that the roll last had.
   changes_dice: Bool,
   is_set_aside: Bool,
-} where (is_repeated or (is_corrected and changes_dice)) and (has_own_words or not is_set_aside)
+}
+  where (is_repeated or (is_corrected and changes_dice))
+    and (has_own_words or not is_set_aside)
+    and (if is_corrected {
+      closeness.is_in_place
+    } else {
+      not (has_own_words and closeness.is_in_place)
+    })
 
 // Returns whether no blanks part the places of these two rolls, as the expression sees them.
 pub fn Offer.is_on_the_side_of(self, other: Offer) -> Bool {
@@ -114,7 +121,7 @@ pub fn Spot.new(
   stand_in: StandIn,
 ) -> Spot {
   claim result.from == from and result.to == to and result.words == written.words_before(from)
-  claim result.spoken_for == spoken_for
+  claim identical(result.spoken_for, spoken_for)
 
   words = written.words_before(from)
   var cues: List<Text> = [last_clause(words)], own_words = words

@@ -118,6 +118,12 @@ spec fn Journal.asks_for_set_aside(self, source: Source, spot: Spot) -> Bool {
   }
 }
 
+spec fn Journal.reaches_across_blanks(self, source: Source, spot: Spot) -> Bool {
+  any gap in @editor.story.places {
+    spot.closeness(gap) == :across_blanks and @is_offered(gap, source, spot)
+  }
+}
+
 // A deleted roll has a gap for each of its readings, and waits only at the newest. That has this
 // `position` among the story's places.
 data Waiting { gap: Place, position: Size, readings: List<Place> }
@@ -184,6 +190,7 @@ spec fn Journal.is_true_of(self, offer: Offer, source: Source, spot: Spot) -> Bo
     and offer.closeness == spot.closeness(offer.gap)
     and offer.is_repeated == @is_repeated(id, source)
     and offer.has_own_words == @has_own_words(id, spot)
+    and (not offer.has_own_words or @has_same_words(id, spot))
     and offer.is_corrected == @is_corrected(offer.gap, source, spot)
     and offer.changes_dice == not @rolls[id].source().is_like(source)
     and offer.is_set_aside == @set_aside.has(@thrown_by(id))
@@ -223,6 +230,10 @@ fn Journal.all_offers(self, request: Request) -> List<Offer> {
   claim @repeats_in_place(source, spot)
     == result.any(offer => offer.is_corrected and offer.is_repeated)
   claim @asks_for_set_aside(source, spot) == result.any(offer => offer.is_set_aside)
+  claim if result.any(offer => offer.closeness == :across_blanks) {
+    @reaches_across_blanks(source, spot)
+  }
+
   claim if @has_waiting(source, spot) { not result.is_empty() }
 
   waiting = @all_waiting()
@@ -281,19 +292,73 @@ fn Journal.has_words_of(self, readings: [Place], spot: Spot) -> Bool {
   })
 }
 
+// The offers that come before the rest.
+fn Journal.shortlist(self, offers: [Offer], request: Request) -> List<Offer> {
+  spec corrects = offers.any(offer => offer.is_corrected and offer.changes_dice)
+  spec has_set_aside = offers.any(offer => offer.is_set_aside)
+  spec has_sides = offers.any(offer => offer.closeness == :across_blanks)
+  claim result.is_empty() == offers.is_empty()
+  claim every offer in result {
+    (any other in offers { identical(other, offer) })
+      and if corrects {
+        offer.is_corrected
+      } else {
+        offer.is_repeated and (offer.has_own_words or not has_set_aside)
+      }
+  }
+
+  claim if not has_sides and offers.any(offer => offer.is_corrected and offer.is_repeated) {
+    result.all(offer => offer.is_repeated)
+  }
+
+  claim if not has_set_aside and offers.any(offer => offer.closeness.is_in_place) {
+    result.any(offer => offer.closeness.is_in_place)
+  }
+
+  claim every offer in offers {
+    if offer.closeness == :here
+        and offer.is_repeated
+        and (offer.is_corrected or not corrects)
+        and (offer.has_own_words or not (has_sides or has_set_aside)) {
+      result.has(offer) and result.all(other => other.is_repeated)
+    }
+  }
+
+  retyping.shortlist(@on_one_side(offers, request))
+}
+
 // If rolls wait on several sides of some blanks, the expression is in the place of them all. It's
 // taken for the side whose roll the words fit best, or else for the nearest.
 fn Journal.on_one_side(self, offers: [Offer], request: Request) -> List<Offer> {
-  if offers.all(offer => offer.closeness != :across_blanks) { return copy offers }
+  spec corrects = offers.any(offer => offer.is_corrected and offer.changes_dice)
+  spec stays = offers.all(offer => offer.closeness != :across_blanks)
+    or offers.any(offer => offer.closeness == :here and offer.has_own_words)
+  claim every offer in result {
+    (any other in offers { identical(other, offer) }) and (offer.is_corrected or not corrects)
+  }
+
+  claim every offer in offers {
+    if (offer.is_corrected or not corrects)
+        and (offer.is_set_aside or (stays and offer.closeness != :across_blanks)) {
+      result.has(offer)
+    }
+  }
+
+  claim if offers.any(offer => offer.closeness.is_in_place) {
+    result.any(offer => offer.closeness.is_in_place)
+  }
 
   is_correcting = offers.any(offer => offer.is_corrected and offer.changes_dice)
-  best = offers.filter(offer => offer.closeness.is_in_place).min_by(offer => {
+  open = offers.filter(offer => offer.is_corrected or not is_correcting)
+  if open.all(offer => offer.closeness != :across_blanks) { return open }
+
+  best = open.filter(offer => offer.closeness.is_in_place).min_by(offer => {
     is_own = offer.has_own_words or (not is_correcting and @is_next_in_row(offer.gap, request))
     misfit = if is_own { 0 } else if offer.is_corrected { 1 } else { 2 }
     (misfit, Int(offer.closeness), (offer.gap.at - request.to).abs())
   }) else panic("a roll across blanks is in place")
 
-  offers.filter(offer => {
+  open.filter(offer => {
     offer.is_on_the_side_of(best) or offer.is_set_aside or not offer.closeness.is_in_place
   })
 }
@@ -313,6 +378,7 @@ pub fn Journal.waiting_roll(self, request: Request) -> RollId? {
   spec places = @editor.story.places
   spec source = request.source
   spec spot = @spot(request)
+  spec has_sides = @reaches_across_blanks(source, spot)
   claim if result is some(id) {
     @is_waiting(id, source, spot)
       or any gap in places { gap.roll == id and @is_corrected(gap, source, spot) }
@@ -328,79 +394,85 @@ pub fn Journal.waiting_roll(self, request: Request) -> RollId? {
     any gap in places {
       result == gap.roll
         and @is_corrected(gap, source, spot)
-        and (@is_repeated(gap.roll, source) or not @repeats_in_place(source, spot))
+        and (@is_repeated(gap.roll, source) or not @repeats_in_place(source, spot) or has_sides)
     }
   }
 
   // **Set aside.** Such a roll never turns up after other words, and no roll of other words takes
-  // its place after its own.
-  claim if result is some(id)
-      and (@set_aside.has(@thrown_by(id)) or @asks_for_set_aside(source, spot)) {
-    @has_own_words(id, spot)
+  // its place after its own. Only a correction's words may have followed another result.
+  claim if result is some(id) and @set_aside.has(@thrown_by(id)) { @has_own_words(id, spot) }
+  claim if result is some(id) and @asks_for_set_aside(source, spot) {
+    @has_same_words(id, spot) and (@has_own_words(id, spot) or @changes_dice(source, spot))
   }
 
-  // **The one that stood there.** Otherwise, a roll from somewhere else never takes its place.
+  // **The one that stood there.** Otherwise, a roll from somewhere else never takes its place,
+  // whichever side of some blanks it's retyped from.
+  claim if not @asks_for_set_aside(source, spot)
+      and any gap in places { @is_offered(gap, source, spot) and spot.is_at(gap) } {
+    any gap in places { result == gap.roll and spot.is_at(gap) }
+  }
+
+  // Nor does a roll from across blanks, if the words are the own words of one on this side.
   claim if not @changes_dice(source, spot)
       and not @asks_for_set_aside(source, spot)
-      and any gap in places { @waits_here(gap, request, spot) } {
+      and any gap in places {
+        @waits_here(gap, request, spot) and (not has_sides or @has_own_words(gap.roll, spot))
+      } {
     any gap in places { @waits_here(gap, request, spot) and result == gap.roll }
   }
 
   // Of those that were last deleted there, the first comes back if it came after the same words,
-  // however the same dice are written.
+  // however the same dice are written. Against a roll that's set aside or across blanks, those have
+  // to follow the same result too.
+  spec is_contested = has_sides or @asks_for_set_aside(source, spot)
   claim every index, gap in places {
     if @was_last_deleted_here(index, request, spot)
-        and gap.words == @editor.story.words_before(request.from) {
+        and gap.words == @editor.story.words_before(request.from)
+        and (@has_own_words(gap.roll, spot) or not is_contested) {
       result == gap.roll
     }
   }
 
   offers = @all_offers(request)
-  first = retyping.shortlist(@on_one_side(offers, request))
+  first = @shortlist(offers, request)
   prove if not offers.is_empty() { not first.is_empty() }
   prove every offer in first { @is_true_of(offer, source, spot) and places.has(offer.gap) }
   prove if not @changes_dice(source, spot) {
     every offer in first { offer.is_repeated }
   }
 
-  prove if @asks_for_set_aside(source, spot) {
+  prove if @changes_dice(source, spot) {
+    every offer in first { offer.is_corrected }
+  } else if @asks_for_set_aside(source, spot) {
     every offer in first { offer.has_own_words }
   }
 
-  prove if not @changes_dice(source, spot) and not @asks_for_set_aside(source, spot) {
-    every offer in offers { first.has(offer) }
-  }
-
-  prove every gap in places {
-    if gap.words == spot.words { @has_own_words(gap.roll, spot) }
-  }
-
   prove every index, gap in places {
-    if @waits_here(gap, request, spot) and gap.words == spot.words {
+    if @waits_here(gap, request, spot)
+        and (@is_corrected(gap, source, spot) or not @changes_dice(source, spot))
+        and (@has_own_words(gap.roll, spot) or not is_contested) {
       first.all(offer => offer.is_repeated)
         and any offer in first { offer.position == index and offer.gap == gap }
     }
   } by {
-    prove if @changes_dice(source, spot) {
-      @is_corrected(gap, source, spot) and @repeats_in_place(source, spot)
+    prove any offer in offers {
+      offer.position == index
+        and offer.gap == gap
+        and offer.closeness == :here
+        and offer.is_repeated
     }
   }
 
-  prove every offer in first {
-    if offer.is_repeated and request.from <= offer.gap.at <= request.to {
-      @waits_here(places[offer.position], request, spot)
-    }
+  prove every gap in places {
+    if gap.words == spot.words { @has_same_words(gap.roll, spot) }
   }
 
-  prove every offer in first {
-    if @was_last_deleted_here(offer.position, request, spot)
-        and first.all(other => other.is_repeated) {
-      is_first_of_latest(offer, first, request)
-    }
-  }
+  proof last_deleted_is_first(self, first, request, spot)
 
   prove every index, gap in places {
-    if @was_last_deleted_here(index, request, spot) and gap.words == spot.words {
+    if @was_last_deleted_here(index, request, spot)
+        and gap.words == spot.words
+        and (@has_own_words(gap.roll, spot) or not is_contested) {
       any offer in first {
         offer.gap == gap and is_first_of_latest(offer, first, request)
       }
@@ -422,6 +494,10 @@ spec fn is_first_of_latest(offer: Offer, offers: [Offer], request: Request) -> B
 }
 
 fn Journal.choose(self, offers: [Offer], request: Request) -> RollId? {
+  proved require every offer in offers {
+    (offer.closeness == :here) == (request.from <= offer.gap.at <= request.to)
+  }
+
   claim if offers.is_empty() {
     result is none
   } else {
@@ -432,6 +508,10 @@ fn Journal.choose(self, offers: [Offer], request: Request) -> RollId? {
     any offer in offers {
       request.from <= offer.gap.at <= request.to and result == offer.gap.roll
     }
+  }
+
+  claim if any offer in offers { offer.closeness.is_in_place } {
+    any offer in offers { offer.closeness.is_in_place and result == offer.gap.roll }
   }
 
   claim every offer in offers {
@@ -446,9 +526,9 @@ fn Journal.choose(self, offers: [Offer], request: Request) -> RollId? {
   spot = @spot(request)
   fitting =
     offers.filter(each => spot.fit(@rolls[each.gap.roll].lead_in, each.gap.words) != :other_words)
-  candidates = offers.map((Offer { gap, position, .. }) => Candidate {
+  candidates = offers.map((Offer { gap, position, closeness, .. }) => Candidate {
     roll: gap.roll,
-    closeness: spot.closeness(gap),
+    closeness,
     distance: (gap.at - request.to).abs(),
     is_written_alike: @rolls[gap.roll].source().is_written_like(request.source),
     missed_cues: spot.missed_cues(@rolls[gap.roll].lead_in, gap.words),
@@ -512,8 +592,7 @@ fn Journal.request_among(
       whole = Request { source: :dice_table(call), from, to, dice_tables }
 
       // A roll that comes back as it fell has the kind of table that it had then.
-      offers = @on_one_side(@offers(whole, waiting), whole)
-      if @choose(retyping.shortlist(offers), whole) is some(id)
+      if @choose(@shortlist(@offers(whole, waiting), whole), whole) is some(id)
           and @reading(id, whole.source) is not none {
         return if @rolls[id].outcome is :lookup(_) { whole } else { name_alone }
       }
@@ -686,6 +765,21 @@ fn Journal.try_out(edit self, id: RollId, request: Request) -> Size {
 
   end_setting_aside(edit @set_aside, @editor.story.places, @rolls)
   size - @editor.story.text.size
+}
+
+proof fn last_deleted_is_first(journal: Journal, offers: [Offer], request: Request, spot: Spot) {
+  require every offer in offers {
+    journal.editor.story.places.get(offer.position) == offer.gap
+      and journal.is_newest(offer.gap)
+      and (not offer.is_repeated or journal.is_waiting(offer.gap.roll, request.source, spot))
+  }
+
+  claim every offer in offers {
+    if journal.was_last_deleted_here(offer.position, request, spot)
+        and offers.all(other => other.is_repeated) {
+      is_first_of_latest(offer, offers, request)
+    }
+  }
 }
 
 proof fn each_roll_has_a_newest_gap(journal: Journal) {
