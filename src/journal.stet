@@ -402,7 +402,6 @@ pub fn Journal.pass_over(edit self, request: Request) -> RollId uses nothing {
   id = @waiting_roll(request) else fail CannotSetAside.nothing_on_offer
   if not @can_pass_over(id, request) { fail CannotSetAside.own_words(id) }
   prove @is_deleted(id)
-  prove is_absent(@origin(id), @editor.story.places, @rolls)
   @set_aside.add(@origin(id))
   id
 }
