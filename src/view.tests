@@ -1333,6 +1333,14 @@ test "so can one that other dice would correct there, and the panel says so" {
   expect players.press(aside_key).contains("Likeliest is 7: 1/6")
 }
 
+test "a roll that followed no result doesn't follow a table that's yet to be rolled" {
+  name = each("name", "名字")
+  var players = Players.new()
+  players.use_tables("# {name}\nBram")
+  _ = players.press("Mira attacks d100\t{backspace}\rThe trap does d100{aside_key}\t\r")
+  expect players.press("@{name} attacks d100").contains("Each total: 1/100")
+}
+
 test "a result in an earlier sentence doesn't keep a roll from its words" {
   var players = Players.new()
   players.use_tables("# omen\nA crow calls.")
