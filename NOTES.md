@@ -1,7 +1,9 @@
 # Notes
 
 ## Open questions about the spec
-None.
+- **Should a sentence that was typed before its roll was deleted count as that roll's place?** The rule for
+  spaces is about where typing starts, so it doesn't. If I type the corrected sentence after the old one and
+  then delete the old one, other dice are a new roll, unless only blanks part the dice themselves from the place.
 
 ## Rules that must always hold
 1. Undoing or retyping never gets me a different result, within the limits that README.md gives.
@@ -28,7 +30,7 @@ None.
 - Tab rolls the last expression in the paragraph that starts before the cursor. But the same dice or
   table go first if they were typed earlier in the paragraph where a deleted roll stood, unless the
   cursor is inside the last one. It starts with the one since the last such roll whose words best fit a
-  deleted roll. If none fits, it goes back by one expression for each roll that waits there.
+  deleted roll, the next in order above all. If none fits, it goes back by one expression for each roll that waits there.
   If a deleted roll is on offer for the last one, earlier corrections count among them. But other
   dice in front of a result are left, if only the last one follows just what the next roll did.
 - Numbers in front of the dice count if there are no spaces, as in `10-d6`, or if they're added for a

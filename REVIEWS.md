@@ -1,5 +1,7 @@
 # Reviews
 
+Each is of the commit that it names. Most of their bugs have since been fixed, and README.md has today's limits.
+
 ## 2027-01-08, of ccb7eb6 (Ctrl-D)
 
 I played the built program on a terminal. These turned up nothing:
