@@ -2,7 +2,7 @@
 import io
 import system { FakeDisk }
 import ./folder { Folder }
-import ./journal { Request }
+import ./journal { Journal, Request }
 
 with Fs, Disk, FileInfo, FileControl = FakeDisk.new()
 
@@ -1134,6 +1134,15 @@ const again_keys: List<Text> = [
 type AgainStep = press(u8) | again(is_deleted: Bool) | swap_tables(u8) | reopen
 type AgainSteps = List<AgainStep> where it.size <= 40
 
+// A space if two dice results touch at this point of the story.
+fn space_at(tale: Journal, at: Size) -> Text {
+  touching = tale.editor.story.places.count(place => {
+    place.is_present and at - 1 <= place.at <= at and tale.rolls[place.roll].outcome is :throw(_)
+  })
+
+  if touching == 2 { " " } else { "" }
+}
+
 // Presses Ctrl-D, and checks what it did against what the story and the list were.
 fn Players.check_again(edit self) {
   before = copy @state.journal
@@ -1149,13 +1158,15 @@ fn Players.check_again(edit self) {
   after = copy @state.journal
   [_, :roll(id), _] = after.editor.story.pieces(cursor, cursor + 1) else panic("nothing was rolled")
   expect after.rolls[id].source().text() == before.rolls.last()?.source().text()
-  expect @story() == front + after.rolls[id].result() + back and after.editor.cursor == cursor + 1
+  story =
+    front + space_at(after, cursor) + after.rolls[id].result() + space_at(after, cursor + 1) + back
+  expect @story() == story and after.editor.cursor == cursor + 1
 
   thrown = Random.below.calls.size
   _ = @press(undo)
-  expect @story() == front + back
+  expect @story() == front + space_at(before, cursor) + back
   _ = @press(again_key)
-  expect @story() == front + after.rolls[id].result() + back
+  expect @story() == story
   expect @state.journal.rolls == after.rolls and Random.below.calls.size == thrown
 }
 
