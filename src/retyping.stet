@@ -67,6 +67,8 @@ pub table Closeness | is_in_place: Bool {
 pub data Candidate {
   roll: RollId,
   closeness: Closeness,
+  // Ctrl-D has left another roll for the expression.
+  gives_way: Bool,
   distance: Size,
   is_written_alike: Bool,
   // How many of the expression's cues fail before one fits the words that this roll came after.
@@ -83,6 +85,7 @@ pub fn choose(candidates: [Candidate]) -> RollId? {
   candidates.min_by(
     each => (
       Int(each.closeness),
+      each.gives_way,
       each.missed_cues,
       each.is_stray(),
       each.distance,

@@ -1402,3 +1402,11 @@ test "a sentence that's retyped across a space or a line break keeps its dice in
   _ = players.press("{keys}\t\t\t")
   expect players.story() == first and players.list().size == 3
 }
+
+test "undoing a Ctrl-D that touched an expression doesn't give that the new die" {
+  words = each("", "Mira attacks ")
+  var players = Players.new()
+  load_dice([53, 88])
+  _ = players.press("{words}d100\t{undo}{again_key}{undo}\t")
+  expect players.story() == "{words}53"
+}

@@ -526,9 +526,11 @@ fn Journal.choose(self, offers: [Offer], request: Request) -> RollId? {
   spot = @spot(request)
   fitting =
     offers.filter(each => spot.fit(@rolls[each.gap.roll].lead_in, each.gap.words) != :other_words)
+  has_one_left = offers.any(offer => request.holds(offer.gap))
   candidates = offers.map((Offer { gap, position, closeness, .. }) => Candidate {
     roll: gap.roll,
     closeness,
+    gives_way: has_one_left and not request.holds(gap) and gap.words != spot.words,
     distance: (gap.at - request.to).abs(),
     is_written_alike: @rolls[gap.roll].source().is_written_like(request.source),
     missed_cues: spot.missed_cues(@rolls[gap.roll].lead_in, gap.words),
@@ -538,6 +540,9 @@ fn Journal.choose(self, offers: [Offer], request: Request) -> RollId? {
 
   retyping.choose(candidates)
 }
+
+// Ctrl-D has left this roll inside the expression.
+fn Request.holds(self, gap: Place) -> Bool { @from < gap.at < @to }
 
 // The names that take a modifier. A deleted roll's does even if its table has since changed.
 pub fn Journal.dice_tables(self, known: Tables) -> Set<Text> {
@@ -625,7 +630,7 @@ fn Journal.rivals(self, last: Request, known: Tables) -> (List<Request>, List<Pl
 
   // One that Ctrl-D has left a roll inside is already overdue.
   for request in requests {
-    inside = waiting.filter(each => request.from < each.gap.at < request.to)
+    inside = waiting.filter(each => request.holds(each.gap))
     if @offers(request, inside) is [offer, ..] { return ([request], [offer.gap]) }
   }
 
