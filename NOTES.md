@@ -1,10 +1,5 @@
 # Notes
 
-## Open questions about the spec
-- **Should a sentence that was typed before its roll was deleted count as that roll's place?** The rule for
-  spaces is about where typing starts, so it doesn't. If I type the corrected sentence after the old one and
-  then delete the old one, other dice are a new roll, unless only blanks part the dice themselves from the place.
-
 ## Rules that must always hold
 1. Undoing or retyping never gets me a different result, within the limits that README.md gives.
 2. A result that I've seen is still there when I reopen the journal, even after a crash.
