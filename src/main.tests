@@ -4,8 +4,7 @@ import server/scenarios {
   HostProcess, becomes_true, read_file, run_command, start_command, write_file,
 }
 import ./journal { Journal }
-
-const quit = "\x11"
+import ./keys { again_key, aside_key, backspace, interrupt_key, quit_key, tables_key, undo }
 
 fn on_machine(scene: fn()) { scenarios.run(main, autostart: false, scene) }
 
@@ -33,8 +32,8 @@ test "the last words are saved, however the program is told to stop" with scenar
     program = open_journal()
     press(program, "The end", "The end")
     match way {
-      "quit" => program.type_text(quit)
-      "Ctrl-C" => program.type_text("\x03")
+      "quit" => program.type_text(quit_key)
+      "Ctrl-C" => program.type_text(interrupt_key)
       "SIGTERM" => program.signal(:term)
       else => program.signal(:hup)
     }
@@ -107,7 +106,11 @@ test "a roll is still set aside after a kill or a power cut" with scenarios {
   is_power_cut = each(false, true)
   on_machine(() => {
     program = open_journal()
-    press(program, "Mira attacks d20\t\x7f\rBram sneaks d20\x0b", "Roll 1 is set aside")
+    press(
+      program,
+      "Mira attacks d20\t{backspace}\rBram sneaks d20{aside_key}",
+      "Roll 1 is set aside",
+    )
     if is_power_cut { scenarios.power_loss() } else { program.signal(:kill) }
     reopened = open_journal()
     press(reopened, "\t", "Roll 2")
@@ -119,13 +122,13 @@ test "a table roll's die and its lines outlast a kill or a power cut" with scena
   is_power_cut = each(false, true)
   on_machine(() => {
     program = open_journal()
-    press(program, "\x14# find (d4)\r1-10 \{9d100} coins\r11+ @name\x14", "Story")
+    press(program, "{tables_key}# find (d4)\r1-10 \{9d100} coins\r11+ @name{tables_key}", "Story")
     scenarios.wait(1s)
-    press(program, "Mira finds @find\t\x7f@find+10\t", "Roll 2")
+    press(program, "Mira finds @find\t{backspace}@find+10\t", "Roll 2")
     seen = saved_results()
     if is_power_cut { scenarios.power_loss() } else { program.signal(:kill) }
     reopened = open_journal()
-    press(reopened, "\x7f@find+2\t\x7f@find+12\t @name", "7 of 8")
+    press(reopened, "{backspace}@find+2\t{backspace}@find+12\t @name", "7 of 8")
     expect saved_results() == seen + seen
   })
 }
@@ -134,15 +137,15 @@ test "Ctrl-D works after a kill or a power cut, and its undone roll still waits"
   is_power_cut = each(false, true)
   on_machine(() => {
     program = open_journal()
-    press(program, "Mira 9d100\t Bram \x04", "Roll 2")
+    press(program, "Mira 9d100\t Bram {again_key}", "Roll 2")
     seen = saved_results()
-    press(program, "\x1aagain", "Bram again")
+    press(program, "{undo}again", "Bram again")
     scenarios.wait(1s)
     if is_power_cut { scenarios.power_loss() } else { program.signal(:kill) }
     reopened = open_journal()
-    press(reopened, " \x04", "Ctrl-D brought back roll 2")
+    press(reopened, " {again_key}", "Ctrl-D brought back roll 2")
     expect saved_results() == seen and words_on_screen(reopened).last() == seen[1]
-    press(reopened, " Pell \x04", "Roll 3: 9d100")
+    press(reopened, " Pell {again_key}", "Roll 3: 9d100")
   })
 }
 
@@ -151,7 +154,7 @@ test "words that can't be saved at the end are printed" with scenarios {
     program = open_journal()
     scenarios.set_disk_fault(:full)
     press(program, "Our last words", "Not saved")
-    program.type_text(quit)
+    program.type_text(quit_key)
     expect program.wait_for_exit(10s) == 1
     expect screen(program).contains("Our last words") and screen(program).contains("## Rolls")
   })

@@ -7,7 +7,7 @@ import ./story_view
 import ./styles
 import ./tables_view
 
-const save_interval = 500ms
+pub const save_interval = 500ms
 
 pub fn show(edit state: App) {
   if ui.every("save", save_interval) { state.sync_with_folder() }

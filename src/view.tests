@@ -1,54 +1,15 @@
-// A Session runs the view with no terminal.
 import io
 import system { FakeDisk }
 import ./folder { Folder }
 import ./journal { Journal, Request }
+import ./keys {
+  again_key, aside_key, backspace, delete, delete_word, down, end, escape, export_key, home,
+  interrupt_key, left, pasted, quit_key, redo, right, rolls_key, story_end, story_start, tables_key,
+  undo, up, word_left,
+}
+import ./players { Players, bottom_line, dice_tables, load_dice, mood_tables, panel_of, shows_row }
 
 with Fs, Disk, FileInfo, FileControl = FakeDisk.new()
-
-const undo = "\x1a"
-const redo = "\x19"
-const rolls_key = "\x12"
-const tables_key = "\x14"
-const export_key = "\x05"
-const aside_key = "\x0b"
-const again_key = "\x04"
-const backspace = "\x7f"
-const up = "\x1b[A"
-const left = "\x1b[D"
-const right = "\x1b[C"
-const delete = "\x1b[3~"
-const story_start = "\x1b[1;5H"
-const home = "\x1b[H"
-const end = "\x1b[F"
-
-type Players { state: App, session: ui.Session }
-
-fn Players.new(size: (Int, Int) = (80, 24)) -> Players {
-  io.make_folders("tale")
-  Players { state: App.open(Folder { path: "tale" }), session: ui.Session.new(size) }
-}
-
-// Returns the text on the screen after these keys.
-fn Players.press(edit self, keys: Str) -> Text {
-  @session.send_keys(keys)
-  @session.render((edit provider) => with ui.View = edit provider { show(edit @state) }).text()
-}
-
-fn Players.pause(edit self) -> Text {
-  _ = @press("")
-  @session.advance(save_interval)
-  @press("")
-}
-
-fn Players.story(self) -> Text {
-  @state.journal.spelled_out(0, @state.journal.editor.story.text.size)
-}
-
-// Makes the next dice show these faces, or the next tables these lines.
-fn load_dice(faces: [Int]) {
-  for face in faces { Random.below.answer_next(face - 1) }
-}
 
 test "Tab rolls dice into the sentence, and writing goes on from the cursor" {
   var players = Players.new()
@@ -88,19 +49,6 @@ test "a sentence of tables and dice that's retyped whole reads as it did" {
   expect screen.contains("Tab brings back roll 1")
   _ = players.press("\t".repeat(5))
   expect players.story() == first
-}
-
-// Quits, and opens the journal again.
-fn Players.reopen(edit self) {
-  _ = @pause()
-  self = Players.new()
-}
-
-// The lines of the exported list of rolls.
-fn Players.list(edit self) -> List<Text> {
-  exported = @exported()
-  (_, some(list)) = exported.cut_text("## Rolls\n\n") else panic("the export has a list")
-  list.lines().map(line => Text(line))
 }
 
 test "adding a forgotten die keeps the one that has fallen" {
@@ -196,8 +144,7 @@ test "a roll can't be set aside after its own words" {
 
 test "a card that's set aside stays dealt" {
   var players = Players.new()
-  io.save("tale/tables.txt", "# card (deck)\nsun\nmoon")
-  _ = players.pause()
+  players.use_tables("# card (deck)\nsun\nmoon")
   load_dice([1, 1])
   expect players.press("Mira draws @card\t{backspace}\rBram draws @card").contains("Ctrl-K")
   expect players.press(aside_key).contains("1 of 2 left")
@@ -265,8 +212,7 @@ test "a roll that someone else took is still there for its first words" {
 
 test "a long result leaves room to name Ctrl-K" {
   var players = Players.new()
-  io.save("tale/tables.txt", "# saga\n{"and so on ".repeat(60)}")
-  _ = players.pause()
+  players.use_tables("# saga\n{"and so on ".repeat(60)}")
   screen = players.press("Mira @saga\t{backspace}\rBram @saga")
   expect screen.contains("@saga → and so on") and screen.contains("Ctrl-K")
 }
@@ -345,7 +291,7 @@ test "the screen can be any size" {
   var players = Players.new((each(0, 5, 30, 250), each(0, 4, 12, 70)))
   for keys in ["2d6", " 16d100kh15>900", "\t @loot", "\t{up}{home}"] { _ = players.press(keys) }
   expect players.state.journal.rolls.size == 2
-  for keys in ["\r\r\x1b[Dd20\t", "{undo}+d4", "\t"] { _ = players.press(keys) }
+  for keys in ["\r\r{left}d20\t", "{undo}+d4", "\t"] { _ = players.press(keys) }
 }
 
 test "a dice table can be shown on a screen of any size" {
@@ -357,22 +303,17 @@ test "a dice table can be shown on a screen of any size" {
   expect players.state.journal.rolls.size == 3
 }
 
-// Returns whether a row has these words, however they're spaced.
-fn has_words(screen: Str, words: Str) -> Bool {
-  screen.lines().any(line => line.words().list().join(" ").contains(words))
-}
-
 test "counters follow the story through rolls, deleting, undoing and reopening" {
   var players = Players.new()
   load_dice([1, 4, 5])
-  expect has_words(players.press("[=10 coins] We find @loot\t"), "│ coins 19 │")
-  expect has_words(players.press(backspace), "│ coins 10 │")
-  expect has_words(players.press(undo), "│ coins 19 │")
-  expect has_words(players.press("{redo}@loot\t [-20 coins]"), "│ coins -1 │")
+  expect shows_row(players.press("[=10 coins] We find @loot\t"), "│ coins 19 │")
+  expect shows_row(players.press(backspace), "│ coins 10 │")
+  expect shows_row(players.press(undo), "│ coins 19 │")
+  expect shows_row(players.press("{redo}@loot\t [-20 coins]"), "│ coins -1 │")
   _ = players.pause()
 
   var later = Players.new()
-  expect has_words(later.press(""), "│ coins -1 │")
+  expect shows_row(later.press(""), "│ coins -1 │")
 }
 
 test "a deleted roll is still in the list, and in the export" {
@@ -380,10 +321,10 @@ test "a deleted roll is still in the list, and in the export" {
   load_dice([2])
   screen = players.press("Bram leaps: d20\t{backspace}{rolls_key}ignored")
   expect screen.contains("1. d20 → 2") and screen.contains("deleted, after “Bram leaps:”")
-  expect players.press("{export_key}").contains("story.md")
+  expect players.press(export_key).contains("story.md")
   expect io.read_text("tale/story.md")
     == "Bram leaps:\n\n## Rolls\n\n1. d20 → **2** — [2] — *deleted, after “Bram leaps:”*\n"
-  expect players.press("\x1b").contains("Story")
+  expect players.press(escape).contains("Story")
 
   Fs.free_bytes = 0
   expect players.press(export_key).contains("Can't write story.md")
@@ -422,20 +363,17 @@ test "tables that can't be read are neither rolled as they were nor saved over" 
   expect players.press("@weather\t").contains("until tables.txt can be read")
   expect players.story() == "@weather"
 
-  io.save("tale/tables.txt", "# weather\nbrume épaisse")
-  _ = players.pause()
+  players.use_tables("# weather\nbrume épaisse")
   _ = players.press("\t")
   expect players.story() == "brume épaisse"
 }
 
 test "an outside edit is kept after the page has saved a file with doubled carriage returns" {
   var players = Players.new()
-  io.save("tale/tables.txt", "# meal\r\r\neels\r\r\n")
-  _ = players.pause()
+  players.use_tables("# meal\r\r\neels\r\r\n")
   _ = players.press("{tables_key}pie")
   _ = players.pause()
-  io.save("tale/tables.txt", "# meal\nturnips")
-  _ = players.pause()
+  players.use_tables("# meal\nturnips")
   expect io.read_text("tale/tables.txt") == "# meal\nturnips"
 }
 
@@ -443,8 +381,7 @@ test "a result outlives its table" {
   var players = Players.new()
   load_dice([1])
   _ = players.press("@weather\t{undo}")
-  io.save("tale/tables.txt", each("", "# weather\nfrogs", "a mistake"))
-  _ = players.pause()
+  players.use_tables(each("", "# weather\nfrogs", "a mistake"))
   _ = players.press("\t")
   expect players.story() == "a thin drizzle"
 }
@@ -465,7 +402,7 @@ test "Ctrl-Z on the list of rolls is answered there, and isn't left to suspend t
 
 test "every page can be quit from" {
   var players = Players.new()
-  _ = players.press(each("", rolls_key, tables_key) + each("\x11", "\x03"))
+  _ = players.press(each("", rolls_key, tables_key) + each(quit_key, interrupt_key))
   expect players.session.has_quit()
 }
 
@@ -484,11 +421,11 @@ const some_keys: List<Text> = [
   undo,
   redo,
   backspace,
-  "\x17",
-  "\x1b[3~",
-  "\x1b[D",
-  "\x1b[C",
-  "\x1b[B",
+  delete_word,
+  delete,
+  left,
+  right,
+  down,
   end,
   up,
   home,
@@ -548,7 +485,7 @@ test "players who refuse all that they can get their own deleted rolls, and nobo
 ) {
   var players = Players.new(), owed = Map<(Hero, Bool), Text>()
   for turn in turns {
-    _ = players.press(if turn.is_at_top { "\x1b[1;5H\r{up}" } else { "\r" })
+    _ = players.press(if turn.is_at_top { "{story_start}\r{up}" } else { "\r" })
     _ = players.press("{turn.hero.name} tries {turn.ask.typed}{aside_key.repeat(Hero.all.size)}")
     thrown = Random.below.calls.size
     _ = players.press("\t")
@@ -567,54 +504,6 @@ test "players who refuse all that they can get their own deleted rolls, and nobo
 
     if turn.reopens { players.reopen() }
   }
-}
-
-const dice_tables = """
-  # reaction (2d6)
-  2 attacks
-  3-5 hostile
-  6-8 wary
-  9-11 curious
-  12 friendly
-  # hoard (d%)
-  01–50. copper
-  51-99: silver
-  00\tgold
-  # move (2d6)
-  6- a miss
-  7-9 a cost
-  10+ a hit
-  # find (d4)
-  1-10 a purse [+\{2d6} coins]
-  11-20 the @card card
-  # card (deck)
-  sun
-  moon
-  # mood (d6)
-  1-3 grim
-  4-6 glad
-  # meeting
-  an ogre who is @reaction+10
-  # pack
-  2 wolves
-  3-5 rats
-  """
-
-fn Players.use_tables(edit self, source: Str) {
-  io.save("tale/tables.txt", source)
-  _ = @pause()
-}
-
-fn Players.with_dice_tables() -> Players {
-  var players = Players.new()
-  players.use_tables(dice_tables)
-  players
-}
-
-// The rows of the panel at the foot of the screen, with single spaces and a slash between them.
-fn panel_of(screen: Str) -> Text {
-  rows = screen.lines()[16..22].map(row => row.replace("│", "").words().list().join(" "))
-  rows.filter(row => not row.is_empty()).join(" / ")
 }
 
 test "a dice table shows the range and the chance of each line that can come up" {
@@ -699,7 +588,7 @@ test "another bonus keeps the die, and a line that the roll has had keeps its ph
 
   // It isn't given time to save, as in a kill.
   var later = Players.new()
-  expect has_words(later.press("{backspace}@find+2\t"), "│ coins 9 │")
+  expect shows_row(later.press("{backspace}@find+2\t"), "│ coins 9 │")
   expect later.story() == "Mira finds a purse [+9 coins]" and Random.below.calls.size == 4
   expect later.press(" @card").contains("1 of 2 left")
   list = later.list()
@@ -758,7 +647,7 @@ test "a sentence of table rolls can be retyped with corrections, and then rolled
   _ = players.press("Osk @mood+2, Pell @mood(d6-1), Bram @mood(2d6kh1)")
 
   // From inside it, the last is rolled first, and its words count from the end of the one before.
-  if each(false, true) { _ = players.press("\x1b[D") }
+  if each(false, true) { _ = players.press(left) }
   _ = players.press("\t\t\t")
   expect players.story() == "Osk grim, Pell glad, Bram glad" and Random.below.calls.size == 4
 }
@@ -807,7 +696,7 @@ test "another bonus needs the dice table, and takes its heading as it is now" {
 
 test "a mistake in the tables doesn't hand a new bonus somebody else's roll" {
   var players = Players.with_dice_tables()
-  _ = players.press("Pell is @mood+1\t\rOsk is @mood\t{backspace}{up}{end}{backspace}\x1b[B")
+  _ = players.press("Pell is @mood+1\t\rOsk is @mood\t{backspace}{up}{end}{backspace}{down}")
   players.use_tables("a mistake")
   _ = players.press("@mood+1\t")
   expect players.story() == "Pell is \nOsk is @mood+1"
@@ -844,7 +733,7 @@ test "the longest chance is shown whole on the tables page" {
 
 test "a table with tabs can be pasted on the tables page" {
   var players = Players.new()
-  screen = players.press("{tables_key}\x1b[200~# t (d%)\r01–99\tlead\r00\tgold\x1b[201~")
+  screen = players.press(tables_key + pasted("# t (d%)\r01–99\tlead\r00\tgold"))
   expect screen.contains("This line: 1/100 = 1%")
 }
 
@@ -857,14 +746,6 @@ test "the hints have a bonus on a dice table, which a new journal can roll" {
   expect players.story() == "friendly"
 }
 
-const mood_tables: List<Text> = [
-  "# mood (d6)\n1-3 grim \{d4}\n4-6 glad",
-  "# mood (2d6+1)\n7- grim \{d4}\n8+ @mood-9",
-  "# mood (d8)\n1+ sour",
-  "# mood\nsour",
-  "a mistake",
-]
-
 const mood_keys: List<Text> = [
   " Osk @mood",
   " Pell @mood",
@@ -875,7 +756,7 @@ const mood_keys: List<Text> = [
   "\t{backspace}",
   "\t{undo}",
   backspace,
-  "\x1b[D",
+  left,
   aside_key,
 ]
 
@@ -907,8 +788,6 @@ test "however a table changes between keys, Tab does what the panel says" (steps
   }
 }
 
-fn bottom_line(screen: Str) -> Text { screen.lines()[23].trim() }
-
 test "Ctrl-D rolls the same dice, bonus and target, with a die of its own" {
   var players = Players.new()
   load_dice([17, 9, 10])
@@ -927,7 +806,7 @@ test "a repeated roll counts in a marked phrase" {
   var players = Players.new()
   load_dice([1, 2, 6, 4])
   screen = players.press("Mira finds [+2d6\t coins] and [+{again_key} coins]")
-  expect has_words(screen, "│ coins 13 │") and players.list()[1] == "2. 2d6 → **10** — [6 4]"
+  expect shows_row(screen, "│ coins 13 │") and players.list()[1] == "2. 2d6 → **10** — [6 4]"
 }
 
 test "Ctrl-D deals a deck's next card, and reshuffles it once it's empty" {
@@ -1068,7 +947,7 @@ test "Ctrl-D corrects a deleted roll in its place, even in front of what's been 
 test "Ctrl-D gives a deleted die its own bonus, whatever words that die came after" {
   var players = Players.new()
   load_dice([14, 3])
-  _ = players.press("Mira d20\t\rBram d20+5\t{up}{end}{backspace}\x1b[1;5F\rPell {again_key}")
+  _ = players.press("Mira d20\t\rBram d20+5\t{up}{end}{backspace}{story_end}\rPell {again_key}")
   expect players.list()[2] == "3. d20+5 → **19** — [14] + 5, with the dice of roll 1"
 }
 
@@ -1121,11 +1000,11 @@ const again_keys: List<Text> = [
   "é",
   "\r",
   backspace,
-  "\x17",
+  delete_word,
   undo,
   redo,
   left,
-  "\x1b[1;5D",
+  word_left,
   up,
   end,
   aside_key,
@@ -1225,7 +1104,7 @@ test "so is one in front of a die, but a spaced dash isn't" {
 test "a marked phrase keeps its own sign" {
   var players = Players.new()
   load_dice([3])
-  expect has_words(players.press("[=20 hp] [-d4+2 hp]\t"), "│ hp 15 │")
+  expect shows_row(players.press("[=20 hp] [-d4+2 hp]\t"), "│ hp 15 │")
 }
 
 test "a sum with a comma or a point in a number is refused whole" {
@@ -1243,11 +1122,6 @@ test "a comma between dice, or a full stop, only ends an expression" {
   expect players.story() == story
 }
 
-fn Players.exported(edit self) -> Text {
-  _ = @press(export_key)
-  io.read_text("tale/story.md")
-}
-
 test "two dice results that touch read as if a space parted them" {
   var players = Players.new()
   load_dice([2, 4, 5, 5])
@@ -1255,7 +1129,7 @@ test "two dice results that touch read as if a space parted them" {
   expect players.state.counters.is_empty()
   expect players.exported().starts_with("[+**6** **10** coins] *(rolls 1, 2)*\n\n## Rolls")
   screen = players.press(left.repeat(7) + backspace)
-  expect screen.contains("[+6 coins]") and has_words(screen, "│ coins 6 │")
+  expect screen.contains("[+6 coins]") and shows_row(screen, "│ coins 6 │")
 }
 
 test "the export has each result in bold, whatever it touches" {
@@ -1377,7 +1251,7 @@ test "a correction keeps its die from either side of a space" {
   var players = Players.new()
   load_dice([2, 4])
   _ = players.press("Mira attacks d20+3\t and misses.{left.repeat(12)}{keys}\t")
-  expect has_words(players.story(), "Mira attacks 9 and misses.")
+  expect shows_row(players.story(), "Mira attacks 9 and misses.")
   expect players.list()[1] == "2. d20+d4+3 → **9** — [2] + [4] + 3, correcting roll 1"
 }
 
