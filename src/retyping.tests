@@ -1,53 +1,18 @@
 import ./dice
-import ./editor { Motion }
 import ./journal { Journal, Request }
 import ./preview
 import ./tables { Tables }
-
-// Types the keys, in which a tab rolls, * is Ctrl-D, < is Backspace and ^ is undo. The dice fall as
-// 10, 20, 30…
-fn press(edit tale: Journal, keys: Str) -> Text {
-  for key in keys.chars {
-    match key {
-      '\t' => roll_at_cursor(edit tale)
-      '*' => roll(edit tale, tale.request_to_repeat(Tables.empty(), none))
-      '<' => tale.write(:delete(:left))
-      '^' => tale.write(:undo)
-      else => tale.write(:write("{key}"))
-    }
-  }
-
-  tale.spelled_out(0, tale.editor.story.text.size)
-}
-
-fn roll_at_cursor(edit tale: Journal) {
-  pending = preview.at_cursor(tale, Tables.empty(), none, none) else panic("nothing to roll")
-  roll(edit tale, pending.request() else panic("these tests roll dice"))
-}
-
-fn roll(edit tale: Journal, request: Request) {
-  if request.source.text().starts_with("d100") and tale.waiting_roll(request) is none {
-    Random.below.answer_next(10 * Random.below.calls.count(call => call.args.n == 100) + 9)
-  }
-
-  _ = tale.roll(request, Tables.empty())
-}
-
-// Deletes from either end.
-fn delete_all(edit tale: Journal) {
-  is_forward = each(false, true)
-  tale.write(:move(if is_forward { :story_start } else { :story_end }))
-  while not tale.editor.story.text.is_empty() {
-    tale.write(:delete(if is_forward { :right } else { :left }))
-  }
+import ./typing {
+  Bonus, Clause, Clauses, Direction, Edits, Hero, Kind, Lead, delete_all, delete_at_cursor,
+  delete_range, faces, make_edits, origins, press, reopen, roll, roll_the_rest, write_sentence,
 }
 
 // The story after typing `first`, deleting it all, and typing `second`.
 fn retyped(first: Str, second: Str) -> Text {
   var tale = Journal.new()
   _ = press(edit tale, first)
-  delete_all(edit tale)
-  if each(false, true) { tale = Journal.from_json(tale.to_json()) }
+  delete_all(edit tale, each(Direction.all))
+  if each(false, true) { reopen(edit tale) }
   press(edit tale, second)
 }
 
@@ -89,7 +54,7 @@ test "so does one that mixes two kinds of dice" {
   keys = "A d100+d4 A d100 A d100+d4 A d100\t\t\t\t"
   var tale = Journal.new()
   first = press(edit tale, keys)
-  delete_all(edit tale)
+  delete_all(edit tale, each(Direction.all))
   expect press(edit tale, keys) == first
 }
 
@@ -139,7 +104,7 @@ test "a die waits where it last stood, and not where it stood before it was corr
   tale.write(:move(:story_start))
   expect press(edit tale, "d100+1\t") == "11\n"
   _ = press(edit tale, "<")
-  if each(false, true) { tale = Journal.from_json(tale.to_json()) }
+  if each(false, true) { reopen(edit tale) }
   tale.write(:move(:story_end))
   expect press(edit tale, "d100\t") == "\n20"
 }
@@ -147,8 +112,7 @@ test "a die waits where it last stood, and not where it stood before it was corr
 test "undoing and redoing part of a deletion keeps its rolls in order" {
   var tale = Journal.new()
   _ = press(edit tale, "d100\t d100\t")
-  tale.write(:move(:story_start))
-  for _ in 0..3 { tale.write(:delete(:right)) }
+  delete_all(edit tale, :forward)
   tale.write(:undo)
   tale.write(:redo)
   expect press(edit tale, "d100\t d100\t") == "10 20"
@@ -174,7 +138,7 @@ test "a roll goes with the words that it had when it was deleted" {
   _ = press(edit tale, "<A")
   tale.write(:move_to(1))
   expect press(edit tale, "<B") == "B 10 A 20"
-  delete_all(edit tale)
+  delete_all(edit tale, each(Direction.all))
   expect press(edit tale, "B d100\t A d100\t") == "B 10 A 20"
 }
 
@@ -194,8 +158,8 @@ test "a roll that was cut earlier doesn't take the place of the one that's retyp
   _ = press(edit tale, "Mira d100\t. Mira d100\t")
   tale.write(:move_to(8))
   expect press(edit tale, "<".repeat(8)) == "Mira 20"
-  delete_all(edit tale)
-  if each(false, true) { tale = Journal.from_json(tale.to_json()) }
+  delete_all(edit tale, each(Direction.all))
+  if each(false, true) { reopen(edit tale) }
   expect press(edit tale, "Mira d100\t") == "Mira 20"
 }
 
@@ -204,7 +168,7 @@ test "a sentence that's deleted in two goes still comes back in order" {
   _ = press(edit tale, "d100\t and d100\t")
   tale.write(:move_to(1))
   _ = press(edit tale, "<")
-  delete_all(edit tale)
+  delete_all(edit tale, each(Direction.all))
   (keys, story) = each(("d100\t and d100\t", "10 and 20"), ("She d100\t he d100\t", "She 10 he 20"))
   expect press(edit tale, keys) == story
 }
@@ -241,7 +205,7 @@ test "a correction comes before another roll, unless that has the same dice, pla
   _ = press(edit tale, ". {other} d100+d4\t")
   tale.write(:move(:story_start))
   _ = press(edit tale, "Mira d100\t")
-  delete_all(edit tale)
+  delete_all(edit tale, each(Direction.all))
   _ = press(edit tale, "Mira d100+d4\t")
   expect faces(tale) == [face]
 }
@@ -274,7 +238,7 @@ test "repeated words don't put a sentence's corrections out of order" {
   var tale = Journal.new()
   _ = press(edit tale, first)
   before = faces(tale)
-  delete_all(edit tale)
+  delete_all(edit tale, each(Direction.all))
   _ = press(edit tale, second + "\t".repeat(4))
   expect faces(tale).first_items(before.size) == before
 }
@@ -283,7 +247,7 @@ test "other dice that a retyped sentence only mentions correct nothing" {
   keys = each("2d6 each: d6\t, d6+d4\t", "2d6 each: d20\t, d6\t, d6\t")
   var tale = Journal.new()
   first = press(edit tale, keys)
-  delete_all(edit tale)
+  delete_all(edit tale, each(Direction.all))
   expect press(edit tale, keys) == first
 }
 
@@ -307,7 +271,7 @@ test "so do two lines that have the same words" {
   (at, story) = each((0, "Orc 10\n"), (1, "\nOrc 20"))
   var tale = Journal.new()
   _ = press(edit tale, "Orc d100\t\nOrc d100\t<<<<<")
-  delete_range(edit tale, 0, 5, each(false, true))
+  delete_range(edit tale, 0, 5, each(Direction.all))
   tale.write(:move_to(at))
   expect press(edit tale, "Orc d100\t") == story
 }
@@ -322,31 +286,21 @@ test "typing that starts beyond a word or a full stop isn't in a roll's place" {
   expect faces(tale) == [20]
 }
 
-// The first die of each roll in the story, in order.
-fn faces(tale: Journal) -> List<Int> {
-  tale.editor.story.places.filter(place => place.is_present).map(place => {
-    :throw(throw) = tale.rolls[place.roll].outcome else panic("these tests roll dice")
-    Int(throw.faces[0][0])
-  })
-}
-
-type Bonus = Int where 0 <= it <= 2
-type Hero = mira | bram | pell | odile
 type Cast = List<(Hero, Bonus)> where it.size <= 6
-data Rewrite { cast: Cast, is_forward: Bool, undo_count: u8, reopens: Bool, rolls_last: Bool }
+data Rewrite { cast: Cast, direction: Direction, undo_count: u8, reopens: Bool, rolls_last: Bool }
 type Rewrites = List<Rewrite> where it.size <= 6
 
 test "each hero keeps their die, however the sentence is rewritten" (rewrites: Rewrites) {
   var tale = Journal.new()
   for hero in Hero.all { _ = press(edit tale, "{hero.name} d100\t, ") }
   for rewrite in rewrites {
-    motion: Motion = if rewrite.is_forward { :right } else { :left }
-    if rewrite.is_forward { tale.write(:move(:story_start)) }
     size = tale.editor.story.text.size
-    for _ in 0..size { tale.write(:delete(motion)) }
+    delete_all(edit tale, rewrite.direction)
     for _ in 0..min(rewrite.undo_count, size) { tale.write(:undo) }
-    for _ in 0..size { tale.write(:delete(motion)) }
-    if rewrite.reopens { tale = Journal.from_json(tale.to_json()) }
+
+    // The cursor isn't moved, so this is part of the same deletion.
+    delete_at_cursor(edit tale, size, rewrite.direction)
+    if rewrite.reopens { reopen(edit tale) }
 
     var cast = List<Hero>()
     for (hero, bonus) in rewrite.cast {
@@ -360,50 +314,21 @@ test "each hero keeps their die, however the sentence is rewritten" (rewrites: R
   }
 }
 
-table Lead  | words: Str {
-  nothing   | " "
-  comma     | ", "
-  slash     | "/"
-  mira      | " Mira "
-  then_mira | ". Then Mira "
-  long      | " and the goblin by the door swings his rusty axe for "
-}
-
-// Tab is pressed at the end of the sentence, and after each clause that pauses.
-data Clause { lead: Lead, bonus: Bonus, has_second_die: Bool, pauses: Bool }
-type Clauses = List<Clause> where it.size <= 5
-
-fn write_sentence(edit tale: Journal, clauses: [Clause], new_words: Str? = none) {
-  var unrolled = 0
-  for clause in clauses {
-    _ = press(edit tale, "{new_words else clause.lead.words}d100+{clause.bonus}")
-    if clause.has_second_die { _ = press(edit tale, "+d4") }
-    unrolled += 1
-    if clause.pauses { _ = press(edit tale, "\t".repeat(replace(edit unrolled, 0))) }
-  }
-
-  _ = press(edit tale, "\t".repeat(unrolled))
-}
-
 type Retelling = reworded | extended(Clauses)
 
 test "a retold sentence keeps its dice in order, whenever Tab is pressed" (
   clauses: Clauses,
   pauses: [Bool; 5],
   retelling: Retelling,
-  is_forward: Bool,
+  direction: Direction,
   reopens: Bool,
 ) {
   var tale = Journal.new()
   start = press(edit tale, "We settle it with a d100 each:").size
   write_sentence(edit tale, clauses)
   before = faces(tale)
-  if is_forward { tale.write(:move_to(start)) }
-  while tale.editor.story.text.size > start {
-    tale.write(:delete(if is_forward { :right } else { :left }))
-  }
-
-  if reopens { tale = Journal.from_json(tale.to_json()) }
+  delete_range(edit tale, start, tale.editor.story.text.size, direction)
+  if reopens { reopen(edit tale) }
   again = List.filled_by(clauses.size, i => Clause { ..clauses[i], pauses: pauses[i] })
   match retelling {
     :reworded => write_sentence(edit tale, again, " anew ")
@@ -421,7 +346,7 @@ test "the same keys write the same sentence again, whichever dice it only mentio
     clauses.map(clause => "{clause.lead.words}d100{if clause.pauses { "\t" } else { "" }}").join("")
   var tale = Journal.new()
   first = press(edit tale, keys)
-  delete_all(edit tale)
+  delete_all(edit tale, each(Direction.all))
   expect press(edit tale, keys) == first
 }
 
@@ -434,8 +359,9 @@ fn type_and_roll(edit tale: Journal, bonus: Bonus) -> Request {
   request
 }
 
-type Step = roll(Bonus) | name(Hero) | move(Motion) | delete(Motion) | undo | redo | reopen
+type Step = roll(Bonus) | name(Hero) | edits(Edits)
 type Steps = List<Step> where it.size <= 60
+fn expect_each_face_once(tale: Journal) { expect Set.of(faces(tale)).size == faces(tale).size }
 
 // `check` is called after each roll.
 fn played(steps: [Step], check: fn(Journal, Request)) -> Journal {
@@ -448,14 +374,10 @@ fn played(steps: [Step], check: fn(Journal, Request)) -> Journal {
         check(tale, request)
       }
       :name(hero) => tale.write(:write(" {hero.name} "))
-      :move(motion) => tale.write(:move(motion))
-      :delete(motion) => tale.write(:delete(motion))
-      :undo => tale.write(:undo)
-      :redo => tale.write(:redo)
-      :reopen => tale = Journal.from_json(tale.to_json())
+      :edits(edits) => make_edits(edit tale, edits, expect_each_face_once)
     }
 
-    expect Set.of(faces(tale)).size == faces(tale).size
+    expect_each_face_once(tale)
   }
 
   tale
@@ -472,7 +394,7 @@ test "after any edits, undoing a roll and rolling again changes nothing" (steps:
 
 test "after any edits, a stretch that's retyped has the dice that stood there" (
   steps: Steps,
-  is_forward: Bool,
+  direction: Direction,
   start: u8,
   size: u8,
   bonus: Bonus,
@@ -480,9 +402,7 @@ test "after any edits, a stretch that's retyped has the dice that stood there" (
   var tale = played(steps, (_, _) => {})
   tale.write(:move_to(start % (tale.editor.story.text.size + 1)))
   before = copy tale
-  for _ in 0..size {
-    tale.write(:delete(if is_forward { :right } else { :left }))
-  }
+  delete_at_cursor(edit tale, size, direction)
 
   deleted = before.editor.story.text.size - tale.editor.story.text.size
   for index, piece in before.editor.story.pieces(tale.editor.cursor, tale.editor.cursor + deleted) {
@@ -493,12 +413,6 @@ test "after any edits, a stretch that's retyped has the dice that stood there" (
   }
 
   expect faces(tale) == faces(before)
-}
-
-table Kind | sides: Int {
-  four     | 4
-  six      | 6
-  twenty   | 20
 }
 
 type Few = Int where 1 <= it <= 3
@@ -568,7 +482,7 @@ test "whatever dice are added or taken away, none that has fallen is thrown agai
     }
 
     if reopens {
-      tale = Journal.from_json(tale.to_json())
+      reopen(edit tale)
       tale.write(:move_to(place.at))
     }
 
@@ -588,7 +502,7 @@ test "a sentence can be retyped with more dice in any of its rolls, and then rol
   }
 
   (before, thrown) = (faces(tale), Random.below.calls.size)
-  while not tale.editor.story.text.is_empty() { tale.write(:delete(:left)) }
+  delete_all(edit tale, :backward)
   for part in sentence {
     _ = press(edit tale, "{part.lead.words}{written(part.handful)}")
     if part.gains_a_die { _ = press(edit tale, "+d8") }
@@ -599,17 +513,13 @@ test "a sentence can be retyped with more dice in any of its rolls, and then rol
   expect Random.below.calls.size == thrown + sentence.count(part => part.gains_a_die)
 }
 
-type Move =
-  | write(Hero?, Term)
-  | tab
-  | set_aside
-  | move(Motion)
-  | delete(Motion)
-  | undo
-  | redo
-  | reopen
-
+type Move = write(Hero?, Term) | tab | set_aside | edits(Edits)
 type Moves = List<Move> where it.size <= 60
+
+fn expect_each_roll_once(tale: Journal) {
+  present = tale.editor.story.present_rolls()
+  expect Set.of(present.map(id => tale.origin(id))).size == present.size
+}
 
 test "after any keys, a roll is in the story at most once, and Tab throws what the panel says" (
   moves: Moves,
@@ -634,27 +544,11 @@ test "after any keys, a roll is in the story at most once, and Tab throws what t
           and tale.can_pass_over(id, request) {
         _ = tale.pass_over(request)
       }
-      :move(motion) => tale.write(:move(motion))
-      :delete(motion) => tale.write(:delete(motion))
-      :undo => tale.write(:undo)
-      :redo => tale.write(:redo)
-      :reopen => tale = Journal.from_json(tale.to_json())
+      :edits(edits) => make_edits(edit tale, edits, expect_each_roll_once)
     }
 
-    present = tale.editor.story.present_rolls()
-    expect Set.of(present.map(id => tale.origin(id))).size == present.size
+    expect_each_roll_once(tale)
   }
-}
-
-// Which of the first `count` rolls each result in the story has the dice of, or -1 for none.
-fn origins(tale: Journal, count: Size) -> List<Int> {
-  tale.editor.story.places
-    .filter(place => place.is_present)
-    .map(place => if tale.origin(place.roll) < count { tale.origin(place.roll) } else { -1 })
-}
-
-fn roll_the_rest(edit tale: Journal) {
-  while tale.editor.story.text[..tale.editor.cursor].contains("d100") { roll_at_cursor(edit tale) }
 }
 
 test "Ctrl-D leaves every deleted roll where typing its dice would" (
@@ -671,7 +565,7 @@ test "Ctrl-D leaves every deleted roll where typing its dice would" (
   // With these bonuses, no correction happens to give the old total.
   write_sentence(edit typed, clauses.first_items(3).map(clause => Clause { ..clause, bonus: 0 }))
   count = typed.rolls.size
-  _ = press(edit typed, "<".repeat(typed.editor.story.text.size))
+  delete_all(edit typed, :backward)
   for index, clause in clauses.first_items(retyped_count % 4) {
     dice_text = if clause.has_second_die != changes_dice[index] { "d100+d4" } else { "d100" }
     _ = press(
@@ -697,7 +591,7 @@ test "a retyped sentence keeps its dice in order, wherever Ctrl-D stands in for 
   var tale = Journal.new()
   for clause in clauses { _ = press(edit tale, "{clause.lead.words}d100\t") }
   before = faces(tale)
-  _ = press(edit tale, "<".repeat(tale.editor.story.text.size))
+  delete_all(edit tale, :backward)
   for index, clause in clauses + more {
     _ = press(edit tale, clause.lead.words)
     _ = press(edit tale, if repeats[index] and not tale.rolls.is_empty() { "*" } else { "d100" })
@@ -743,7 +637,7 @@ test "a roll that's set aside follows the result that it followed before, and no
     }
 
     if loss == :both_set_aside { set_all_aside(edit tale, "d{kind.sides}") }
-    if reopens { tale = Journal.from_json(tale.to_json()) }
+    if reopens { reopen(edit tale) }
   }
 }
 
@@ -758,20 +652,13 @@ fn one_sentence(clauses: [Clause]) -> Clauses {
   clauses.filter(clause => clause.lead != :then_mira)
 }
 
-fn delete_range(edit tale: Journal, from: Size, to: Size, is_forward: Bool) {
-  tale.write(:move_to(if is_forward { from } else { to }))
-  for _ in from..to {
-    tale.write(:delete(if is_forward { :right } else { :left }))
-  }
-}
-
 test "a sentence keeps its dice, wherever its retyping starts in the blanks around its place" (
   clauses: Clauses,
   neighbors: [Clauses; 2],
   blanks: [Blank; 4],
   gains_a_die: [Bool; 2],
   start: u8,
-  is_forward: Bool,
+  direction: Direction,
   reopens: Bool,
 ) {
   // The sentences on either side are deleted too, so their rolls wait among the same blanks.
@@ -787,15 +674,15 @@ test "a sentence keeps its dice, wherever its retyping starts in the blanks arou
   }
 
   _ = press(edit tale, "{blanks[3].text}(We run.)")
-  for (from, to) in [spans[2], spans[0]] { delete_range(edit tale, from, to, is_forward) }
+  for (from, to) in [spans[2], spans[0]] { delete_range(edit tale, from, to, direction) }
   (before, cut) = (faces(tale), spans[0].1 - spans[0].0)
-  delete_range(edit tale, spans[1].0 - cut, spans[1].1 - cut, is_forward)
+  delete_range(edit tale, spans[1].0 - cut, spans[1].1 - cut, direction)
 
   tale.write(:move_to("Ambush!".size + start % (1 + blanks.sum(blank => blank.text.size))))
   _ = press(edit tale, " {Hero.all[1].name} d100")
   if reopens {
     cursor = tale.editor.cursor
-    tale = Journal.from_json(tale.to_json())
+    reopen(edit tale)
     tale.write(:move_to(cursor))
   }
 
