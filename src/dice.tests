@@ -19,7 +19,7 @@ test "the largest dice are allowed" {
   expect parse(text).text() == text
 }
 
-test "anything else is refused, with the reason" {
+test "dice that are malformed or too large are refused, with the reason" {
   expect parse(
     each("", "7", "d", "2d6+", "2d6>=", "2d6 ", "2d6é", "-d6", "d6>1>2")
   ) fails :malformed

@@ -26,7 +26,7 @@ test "the words around dice aren't taken with them" {
   expect found(each("Day 3 - d6", "a d6-sided coin", "d6+", "d6 >= ", "d6 3")) == "d6"
 }
 
-test "nor is a hyphen, a phrase's sign, or the punctuation of a list or a pause" {
+test "a hyphen, a phrase's sign, or the punctuation of a list or a pause isn't part of the dice" {
   expect found(each("half-2d6", "[-2d6 hp]", "- 2d6", "so --2d6", "Wait...2d6", "Room 1,2d6"))
     == "2d6"
   expect found("d6,2+d8") == "2+d8" and found("a .5+d8") == ".5+d8"

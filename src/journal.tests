@@ -156,7 +156,7 @@ test "a file in which a corrected roll has other faces is refused" {
   expect Journal.from_json("{front}[[6]]{back}") fails Inconsistent {}
 }
 
-test "so is one in which two corrections differ on a die that was added" {
+test "a file in which two corrections differ on a die that was added is refused" {
   var journal = Journal.new()
   for answer in [0, 2] { Random.below.answer_next(answer) }
   for typed in ["d6", "d6+d4", "d4"] {

@@ -61,7 +61,7 @@ test "a damaged journal is reported, and left as it is" with scenarios {
   })
 }
 
-test "it says so if there's no terminal" with scenarios {
+test "the program says so if there's no terminal" with scenarios {
   on_machine(() => {
     outcome = run_command("tale")
     expect outcome.exit_code == 1 and outcome.stderr.contains("can't use the terminal")

@@ -16,7 +16,7 @@ test "a bonus adds to the heading's dice, and other dice replace them" {
 expect size_in(each(" +2", "+ 2", "+", "-like", "+1d4", "+d4", "(s)", " (2d6)", "(")) == 0
 expect found_in("+9999").applied_to(dice.parse("d6+1")) is none
 
-test "what isn't allowed is refused, with the reason" {
+test "a bonus or dice that a table can't take are refused, with the reason" {
   expect found_in("(2d6>=7)") fails :has_target
   expect found_in("(2d1)") fails :bad_sides
   expect found_in("(7)") fails :malformed

@@ -41,7 +41,7 @@ test "the odds of every small pool match the totals of all its throws" {
   check_against_every_fall(each("", "3-", "d4+", "2d3kh1-") + pool)
 }
 
-test "so do the odds of dice that people roll" {
+test "the odds of dice that people roll match the totals of all their throws" {
   check_against_every_fall(each("4d6kh3", "2d20kl1+5", "3d20kh2", "2d100kh1", "d8+2d6-d4-1"))
 }
 
@@ -50,7 +50,7 @@ fn chance(text: Str) -> Text {
   of(rolled).chance_to_meet(rolled.target else panic("it has no target")).text()
 }
 
-test "well-known chances" {
+test "well-known dice have their well-known chances" {
   expect chance("2d6=7") == "1/6 ≈ 16.7%"
   expect chance("d20+3>=15") == "9/20 = 45%"
   expect chance("d8<2") == "1/8 = 12.5%"

@@ -19,7 +19,7 @@ test "each way of writing a range is read" {
   expect range.text() == plain and text == "2 wolves"
 }
 
-test "anything else is refused" {
+test "a line without a proper range is refused" {
   expect parse_line(
     each(
       "b",

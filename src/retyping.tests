@@ -50,7 +50,7 @@ test "a sentence that's retyped whole keeps its order where the words can't tell
   expect retyped(first, second) == story
 }
 
-test "so does one that mixes two kinds of dice" {
+test "a retyped sentence that mixes two kinds of dice keeps its order" {
   keys = "A d100+d4 A d100 A d100+d4 A d100\t\t\t\t"
   var tale = Journal.new()
   first = press(edit tale, keys)
@@ -70,13 +70,13 @@ test "dice that are only mentioned take no roll's place" {
   expect retyped(sentence, sentence) == "{mention} 10, 20"
 }
 
-test "nor do dice that are mentioned after the same long clause" {
+test "dice that are mentioned after the same long clause take no roll's place" {
   clause = "and the goblin by the door swings his rusty axe for"
   sentence = "{clause} d100 {clause} d100\t"
   expect retyped(sentence, sentence) == "{clause} d100 {clause} 10"
 }
 
-test "nor do dice that the new wording mentions, if no roll is left for them" {
+test "dice that the new wording mentions take no roll's place, if none is left for them" {
   expect retyped("Mira d100\t", "A d100 gives d100\t") == "A d100 gives 10"
 }
 
@@ -267,7 +267,7 @@ test "rolls with only spaces between their places each keep their own" {
   expect press(edit tale, "") == first
 }
 
-test "so do two lines that have the same words" {
+test "two lines that have the same words each keep their own roll" {
   (at, story) = each((0, "Orc 10\n"), (1, "\nOrc 20"))
   var tale = Journal.new()
   _ = press(edit tale, "Orc d100\t\nOrc d100\t<<<<<")

@@ -1091,7 +1091,7 @@ test "a minus in front of a sum is part of it" {
   expect players.story() == "Mira lifts it with {result}"
 }
 
-test "so is one in front of a die, but a spaced dash isn't" {
+test "a minus in front of a die is part of the sum, but a spaced dash isn't" {
   (typed, shown) = each(
     ("-d4+d20>=10", "17/40 = 42.5%"),
     ("(-d6+10)", "-d6+10: 4 to 9"),
@@ -1154,7 +1154,7 @@ test "Ctrl-D leaves a deleted roll for the earlier expression that Tab would giv
   expect players.story() == "Mira attacks 53 and Bram attacks 88"
 }
 
-test "that roll is still there after another Ctrl-D, or more dice" {
+test "a roll that Ctrl-D left for an expression is still there after another Ctrl-D, or more dice" {
   var players = Players.new()
   load_dice([53, 88, 7])
   _ = players.press("Mira attacks d100\t{undo}, Bram {again_key}, Pell ")
@@ -1211,7 +1211,7 @@ test "a roll that followed one rolled name can be set aside after another" {
   expect players.list().size == 4
 }
 
-test "so can one that other dice would correct there, and the panel says so" {
+test "a roll that other dice would correct after another result can be set aside there" {
   var players = Players.new()
   screen = players.press("Mira hits d20\t for d6\t{backspace}\rBram hits d20\t for 2d6")
   expect screen.contains("from roll 2, and throws d6") and screen.contains("Ctrl-K")
@@ -1255,7 +1255,7 @@ test "a correction keeps its die from either side of a space" {
   expect players.list()[1] == "2. d20+d4+3 → **9** — [2] + [4] + 3, correcting roll 1"
 }
 
-test "so does a correction on a dice table" {
+test "a correction on a dice table keeps its dice from the other side of a space" {
   var players = Players.new()
   load_dice([2, 3, 1])
   _ = players.press("The ogre is @reaction\t today.{left.repeat(7)}{backspace}{backspace}{right}")
