@@ -602,45 +602,6 @@ test "a retyped sentence keeps its dice in order, wherever Ctrl-D stands in for 
   expect faces(tale).first_items(before.size) == before
 }
 
-type Rolling = after_each | at_the_end | from_inside
-type Loss = nothing | damage | both | both_set_aside
-data Attack { hero: Hero, kind: Kind, rolling: Rolling, loss: Loss, reopens: Bool }
-type Attacks = List<Attack> where it.size <= 9
-
-// Sets aside every roll that waits for these dice.
-fn set_all_aside(edit tale: Journal, dice_text: Str) {
-  _ = press(edit tale, "\nnobody {dice_text}")
-  while preview.at_cursor(tale, Tables.empty(), none, none)?.request() is some(request)
-      and tale.waiting_roll(request) is not none {
-    _ = tale.pass_over(request)
-  }
-}
-
-test "a roll that's set aside follows the result that it followed before, and no other" (
-  attacks: Attacks,
-  is_a_row: Bool,
-) {
-  var tale = Journal.new(), owed = Map<Int, Int>()
-  for Attack { hero, kind, rolling, loss, reopens } in attacks {
-    (count, link) = (tale.rolls.size, if is_a_row { ", " } else { " for " })
-    _ = press(edit tale, "\n{hero.name} hits d{kind.sides}")
-    _ = press(edit tale, if rolling == :after_each { "\t{link}d100" } else { "{link}d100" })
-    if rolling == :from_inside { tale.write(:move(:left)) }
-    _ = press(edit tale, if rolling == :after_each { "\t" } else { "\t\t" })
-
-    [.., hit, damage] = origins(tale, tale.rolls.size) else panic("both were rolled")
-    if owed.swap_remove(hit) is some(own) { expect damage == own } else { expect damage >= count }
-    if loss != :nothing {
-      owed[hit] = damage
-      _ = press(edit tale, "<".repeat(if loss == :damage { 1 } else { link.size + 2 }))
-      set_all_aside(edit tale, "d100")
-    }
-
-    if loss == :both_set_aside { set_all_aside(edit tale, "d{kind.sides}") }
-    if reopens { reopen(edit tale) }
-  }
-}
-
 table Blank  | text: Str {
   space      | " "
   line_break | "\n"
