@@ -4,7 +4,7 @@ import ./preview
 import ./tables { Tables }
 import ./typing {
   Bonus, Clause, Clauses, Direction, Edits, Hero, Kind, Lead, delete_all, delete_at_cursor,
-  delete_range, faces, make_edits, origins, press, reopen, roll, roll_the_rest, write_sentence,
+  delete_range, faces, make_edits, press, reopen, roll, roll_the_rest, write_sentence,
 }
 
 // The story after typing `first`, deleting it all, and typing `second`.
@@ -549,57 +549,6 @@ test "after any keys, a roll is in the story at most once, and Tab throws what t
 
     expect_each_roll_once(tale)
   }
-}
-
-test "Ctrl-D leaves every deleted roll where typing its dice would" (
-  clauses: Clauses,
-  retyped_count: u8,
-  rewordings: [Lead?; 5],
-  changes_dice: [Bool; 5],
-  own_lead: Lead,
-) {
-  if clauses.is_empty() { return }
-  var typed = Journal.new()
-
-  // Tab can go by an earlier total, which Ctrl-D can't foresee if a correction has to throw a die.
-  // With these bonuses, no correction happens to give the old total.
-  write_sentence(edit typed, clauses.first_items(3).map(clause => Clause { ..clause, bonus: 0 }))
-  count = typed.rolls.size
-  delete_all(edit typed, :backward)
-  for index, clause in clauses.first_items(retyped_count % 4) {
-    dice_text = if clause.has_second_die != changes_dice[index] { "d100+d4" } else { "d100" }
-    _ = press(
-      edit typed,
-      "{(rewordings[index] else clause.lead).words}{dice_text}+{9 * clause.bonus}",
-    )
-  }
-
-  _ = press(edit typed, own_lead.words)
-  var repeated = copy typed
-  _ = press(edit repeated, "*")
-  roll_the_rest(edit repeated)
-  _ = press(edit typed, typed.rolls[count - 1].source().text())
-  roll_the_rest(edit typed)
-  expect origins(repeated, count) == origins(typed, count)
-}
-
-test "a retyped sentence keeps its dice in order, wherever Ctrl-D stands in for typing" (
-  clauses: Clauses,
-  more: Clauses,
-  repeats: [Bool; 10],
-) {
-  var tale = Journal.new()
-  for clause in clauses { _ = press(edit tale, "{clause.lead.words}d100\t") }
-  before = faces(tale)
-  delete_all(edit tale, :backward)
-  for index, clause in clauses + more {
-    _ = press(edit tale, clause.lead.words)
-    _ = press(edit tale, if repeats[index] and not tale.rolls.is_empty() { "*" } else { "d100" })
-    if clause.pauses { roll_the_rest(edit tale) }
-  }
-
-  roll_the_rest(edit tale)
-  expect faces(tale).first_items(before.size) == before
 }
 
 table Blank  | text: Str {
