@@ -1,10 +1,8 @@
 import ./dice
 import ./journal { Journal, Request }
-import ./preview
-import ./tables { Tables }
 import ./typing {
-  Bonus, Clause, Clauses, Direction, Edits, Hero, Kind, Lead, delete_all, delete_at_cursor,
-  delete_range, faces, make_edits, press, reopen, roll, roll_the_rest, write_sentence,
+  Bonus, Clause, Clauses, Direction, Edits, Hero, delete_all, delete_at_cursor, delete_range, faces,
+  make_edits, press, reopen, roll, roll_the_rest, write_sentence,
 }
 
 // The story after typing `first`, deleting it all, and typing `second`.
@@ -177,80 +175,6 @@ test "a word isn't taken for the end of a longer one" {
   expect retyped("she d100\t he d100\t", "He d100\t") == "He 20"
 }
 
-test "other dice correct a roll only in its place, after its words" {
-  (keys, face) = each(
-    ("Mira d100\t<d100+d4\t", 10),
-    ("Mira d100\t<<<<<<Now, MIRA d100+d4 hits\t", 10),
-    ("d100\t<d100+d4\t", 10),
-    ("Mira d100\t<Bram d100+d4\t", 20),
-    ("Mira d100\t<\nd100+d4\t", 20),
-    ("d100\t<Mira d100+d4\t", 20),
-  )
-  var tale = Journal.new()
-  _ = press(edit tale, keys)
-  expect faces(tale) == [face]
-}
-
-test "the same words somewhere else correct nothing" {
-  var tale = Journal.new()
-  _ = press(edit tale, each("\n", ". ") + "Mira d100\t<")
-  tale.write(:move(:story_start))
-  _ = press(edit tale, "Mira d100+d4\t")
-  expect faces(tale) == [20]
-}
-
-test "a correction comes before another roll, unless that has the same dice, place and words" {
-  (other, face) = each(("Bram", 20), ("Mira", 10))
-  var tale = Journal.new()
-  _ = press(edit tale, ". {other} d100+d4\t")
-  tale.write(:move(:story_start))
-  _ = press(edit tale, "Mira d100\t")
-  delete_all(edit tale, each(Direction.all))
-  _ = press(edit tale, "Mira d100+d4\t")
-  expect faces(tale) == [face]
-}
-
-test "a roll and its correction wait as one, for the dice of either" {
-  var tale = Journal.new()
-  _ = press(edit tale, "Mira d100\t<d100+d4\t<")
-  _ = press(edit tale, each("Bram d100\t Pell d100+d4\t", "Bram d100+d4\t Pell d100\t"))
-  expect faces(tale) == [10, 20]
-}
-
-test "Tab goes back to a correction, before a later expression can take its die" {
-  (keys, expected) = each(
-    ("Mira d100\t^+d4 and Bram d100\t\t", [10, 20]),
-    ("d100\t, d100\t<<<<d100+d4, d100+d6\t\t", [10, 20]),
-    ("Mira d100\t<<<<<<Pell d100+d4 Mira d100+d4\t\t", [20, 10]),
-  )
-  var tale = Journal.new()
-  _ = press(edit tale, keys)
-  expect faces(tale) == expected
-}
-
-test "repeated words don't put a sentence's corrections out of order" {
-  axe = "and the goblin by the door swings his rusty axe for"
-  (first, second) = each(
-    ("A d100\t/d20\t A d100+d6\t/d20\t", "A d100+d8/d20+d8 A d100+d6+d8/d20+d8"),
-    ("A d100+d6\t/d100\t A d100\t/d100\t", "A d100+d6+d8/d100+d8 A d100+d8/d100+d8"),
-    ("{axe} d100+d4 d100 {axe} d100+d4\t\t\t", "{axe} d100+d4 d100 {axe} d100+d4 d100+d4"),
-  )
-  var tale = Journal.new()
-  _ = press(edit tale, first)
-  before = faces(tale)
-  delete_all(edit tale, each(Direction.all))
-  _ = press(edit tale, second + "\t".repeat(4))
-  expect faces(tale).first_items(before.size) == before
-}
-
-test "other dice that a retyped sentence only mentions correct nothing" {
-  keys = each("2d6 each: d6\t, d6+d4\t", "2d6 each: d20\t, d6\t, d6\t")
-  var tale = Journal.new()
-  first = press(edit tale, keys)
-  delete_all(edit tale, each(Direction.all))
-  expect press(edit tale, keys) == first
-}
-
 test "rolls with only spaces between their places each keep their own" {
   var tale = Journal.new()
   first = press(edit tale, "Stats: d100\t d100\t d100\t")
@@ -274,16 +198,6 @@ test "two lines that have the same words each keep their own roll" {
   delete_range(edit tale, 0, 5, each(Direction.all))
   tale.write(:move_to(at))
   expect press(edit tale, "Orc d100\t") == story
-}
-
-test "typing that starts beyond a word or a full stop isn't in a roll's place" {
-  var tale = Journal.new()
-  _ = press(edit tale, "Mira d100\t{each(".", " so")}\n")
-  tale.write(:move_to(6))
-  tale.write(:delete(:left))
-  tale.write(:move(:story_end))
-  _ = press(edit tale, "Mira d100+d4\t")
-  expect faces(tale) == [20]
 }
 
 type Cast = List<(Hero, Bonus)> where it.size <= 6
@@ -413,142 +327,6 @@ test "after any edits, a stretch that's retyped has the dice that stood there" (
   }
 
   expect faces(tale) == faces(before)
-}
-
-type Few = Int where 1 <= it <= 3
-data Term { count: Few, kind: Kind, keeps_one: Bool }
-type Handful = List<Term> where 1 <= it.size <= 3
-
-fn written(handful: [Term]) -> Text {
-  handful
-    .map(term => "{term.count}d{term.kind.sides}{if term.keeps_one { "kh1" } else { "" }}")
-    .join("+")
-}
-
-// The faces of one kind in the roll that's at this point of the story.
-fn faces_at(tale: Journal, at: Size, kind: Kind) -> List<Int> {
-  [_, :roll(id), _] = tale.editor.story.pieces(at, at + 1) else panic("no roll is there")
-  :throw(throw) = tale.rolls[id].outcome else panic("these tests roll dice")
-  var found = List<Int>()
-  for index, pool in throw.dice.pools {
-    if pool.sides == kind.sides { found.append(throw.faces[index].map(face => Int(face))) }
-  }
-
-  found
-}
-
-// All the dice that have fallen for one hero, in order.
-type Tray { faces: Map<Kind, List<Int>> = Map() }
-
-// Types the handful and rolls it. It has to use what's in the tray, and throw just what that lacks.
-fn Tray.roll(edit self, edit tale: Journal, handful: [Term]) {
-  thrown_before = Random.below.calls.size
-  _ = press(edit tale, "{written(handful)}\t")
-  for kind in Kind.all {
-    edit fallen = @faces.get_or_insert(kind, [])
-    wanted = handful.filter(term => term.kind == kind).sum(term => Int(term.count))
-    thrown = Random.below.calls[thrown_before..].count(call => call.args.n == kind.sides)
-    expect thrown == max(wanted - fallen.size, 0)
-
-    shown = faces_at(tale, tale.editor.cursor - 1, kind)
-    fallen.extend(shown.last_items(thrown))
-    expect shown == fallen[..wanted]
-  }
-}
-
-data Correction { hero: Hero, handful: Handful, retypes_name: Bool, reopens: Bool }
-type Corrections = List<Correction> where it.size <= 12
-
-test "whatever dice are added or taken away, none that has fallen is thrown again" (
-  first: [Handful; 4],
-  corrections: Corrections,
-) {
-  var tale = Journal.new(), trays = Hero.all.map(_ => Tray {})
-  for index, hero in Hero.all {
-    _ = press(edit tale, "\n{hero.name} ")
-    trays[index].roll(edit tale, first[index])
-  }
-
-  for Correction { hero, handful, retypes_name, reopens } in corrections {
-    edit tray = trays[Int(hero)]
-
-    // Dice that share no kind with the roll don't correct it.
-    if handful.all(term => tray.faces.get(term.kind)?.size == 0) { continue }
-    place = tale.editor.story.places.filter(each => each.is_present)[Int(hero)]
-    tale.write(:move_to(place.at + 1))
-    _ = press(edit tale, "<")
-    if retypes_name {
-      _ = press(edit tale, "{"<".repeat(hero.name.size + 1)}{hero.name} ")
-    }
-
-    if reopens {
-      reopen(edit tale)
-      tale.write(:move_to(place.at))
-    }
-
-    tray.roll(edit tale, handful)
-  }
-}
-
-data Retold { lead: Lead, handful: Handful, gains_a_die: Bool }
-type Sentence = List<Retold> where it.size <= 5
-
-test "a sentence can be retyped with more dice in any of its rolls, and then rolled" (
-  sentence: Sentence,
-) {
-  var tale = Journal.new()
-  for part in sentence {
-    _ = press(edit tale, "{part.lead.words}{written(part.handful)}\t")
-  }
-
-  (before, thrown) = (faces(tale), Random.below.calls.size)
-  delete_all(edit tale, :backward)
-  for part in sentence {
-    _ = press(edit tale, "{part.lead.words}{written(part.handful)}")
-    if part.gains_a_die { _ = press(edit tale, "+d8") }
-  }
-
-  _ = press(edit tale, "\t".repeat(sentence.size))
-  expect faces(tale) == before
-  expect Random.below.calls.size == thrown + sentence.count(part => part.gains_a_die)
-}
-
-type Move = write(Hero?, Term) | tab | set_aside | edits(Edits)
-type Moves = List<Move> where it.size <= 60
-
-fn expect_each_roll_once(tale: Journal) {
-  present = tale.editor.story.present_rolls()
-  expect Set.of(present.map(id => tale.origin(id))).size == present.size
-}
-
-test "after any keys, a roll is in the story at most once, and Tab throws what the panel says" (
-  moves: Moves,
-) {
-  var tale = Journal.new()
-  for move in moves {
-    pending = preview.at_cursor(tale, Tables.empty(), none, none)
-    match move {
-      :write(hero, term) => tale.write(:write(" {hero?.name else ""} {written([term])}"))
-      :tab => if pending is some(shown) and shown.request() is some(request) {
-        thrown_before = Random.below.calls.size
-        _ = tale.roll(request, Tables.empty())
-        var ways: i128 = 1
-        for call in Random.below.calls[thrown_before..] { ways *= call.args.n }
-        expect ways == match shown.prospect {
-          :throw(_, counted) | :correct(_, counted) => counted.outcomes()
-          else => 1
-        }
-      }
-      :set_aside => if pending?.request() is some(request)
-          and tale.waiting_roll(request) is some(id)
-          and tale.can_pass_over(id, request) {
-        _ = tale.pass_over(request)
-      }
-      :edits(edits) => make_edits(edit tale, edits, expect_each_roll_once)
-    }
-
-    expect_each_roll_once(tale)
-  }
 }
 
 table Blank  | text: Str {

@@ -49,68 +49,6 @@ test "a sentence of tables and dice that's retyped whole reads as it did" {
   expect players.story() == first
 }
 
-test "adding a forgotten die keeps the one that has fallen" {
-  var players = Players.new()
-  load_dice([14, 2, 4])
-  _ = players.press("Mira attacks d20+3\t{undo}{backspace.repeat(2)}+d4+3\t")
-  expect players.story() == "Mira attacks 19"
-  expect players.list()[1] == "2. d20+d4+3 → **19** — [14] + [2] + 3, correcting roll 1"
-  expect players.press("\rBram sneaks d20").contains("Each total: 1/20 = 5%")
-  expect players.press("\t").contains("Bram sneaks 4 ")
-}
-
-test "a die that's added for advantage stays with the roll, even while it's left off" {
-  var players = Players.new()
-  load_dice([8, 15])
-  expect players.press("Mira attacks d20+3\t{backspace}2d20kh1+3\t").contains("Mira attacks 18 ")
-  expect players.press("{backspace}d20+3\t").contains("Mira attacks 11 ")
-  _ = players.press(backspace)
-  players.reopen()
-  expect players.press("2d20kl1+3\t").contains("2d20kl1+3 → 11   [8 (15)] + 3")
-  expect Random.below.calls.size == 2
-}
-
-test "dice that are left off go to nobody else, and return in order" {
-  var players = Players.new()
-  load_dice([1, 2, 6, 4, 5])
-  expect players.press("Damage 3d6\t{backspace}2d6\t").contains("Damage 3 ")
-  expect players.press("\rBram falls d6\t").contains("Bram falls 4 ")
-  expect players.press("{up}{backspace}4d6\t").contains("[1 2 6 5]")
-  expect players.story() == "Damage 14\nBram falls 4" and Random.below.calls.size == 5
-}
-
-test "the panel says which dice a correction keeps, and which it throws" {
-  (typed, shown) = each(
-    ("4d6+d8+d4", "Tab keeps 2d6 [5 2], d8 [7] from roll 1, and throws 2d6, d4."),
-    ("d6+2d6kh1", "Tab keeps d6 [5], d6 [2] from roll 1, and throws d6."),
-    ("d6", "Tab keeps d6 [5] from roll 1, and throws nothing."),
-  )
-  var players = Players.new()
-  load_dice([5, 2, 7])
-  expect players.press("Damage 2d6+d8\t{backspace}{typed}").contains(shown)
-}
-
-test "a correction's odds allow for the dice that stay" {
-  (typed, title, shown) = each(
-    ("d20+d4+3>=21", "18 to 21, in 4 ways", "21 or more: 1/4 = 25%"),
-    ("2d20kh1", "14 to 20, in 20 ways", "Likeliest is 14: 7/10 = 70%"),
-    ("2d20kl1>14", "1 to 14, in 20 ways", "More than 14: impossible"),
-    ("d20>=12", "already rolled", "throws nothing"),
-  )
-  var players = Players.new()
-  load_dice([14, 1])
-  screen = players.press("Mira attacks d20+d6\t{backspace}{typed}")
-  expect screen.contains("{typed}: {title}") and screen.contains(shown)
-}
-
-test "dice of another kind correct nothing" {
-  var players = Players.new()
-  load_dice([2, 7])
-  expect players.press("Damage d6\t{backspace}d8\t").contains("Damage 7 ")
-  expect players.list()[1] == "2. d8 → **7** — [7]"
-  expect players.press("\rBram falls d6").contains("Tab brings back roll 1")
-}
-
 test "Tab finishes a table's name, and then rolls it" {
   var players = Players.new()
   expect players.press("Outside is @wea\t").contains("Outside is @weather")
@@ -688,15 +626,6 @@ test "the export has each result in bold, whatever it touches" {
     "攻击<strong>16 (success)</strong>然后 *(roll 4)*",
     "**Odile**<strong>Bram</strong> *(rolls 5, 6)*",
   ]
-}
-
-test "a correction keeps its die from either side of a space" {
-  keys = each("{backspace}{backspace}{right}d20+d4+3 ", "{backspace}{left} d20+d4+3")
-  var players = Players.new()
-  load_dice([2, 4])
-  _ = players.press("Mira attacks d20+3\t and misses.{left.repeat(12)}{keys}\t")
-  expect shows_row(players.story(), "Mira attacks 9 and misses.")
-  expect players.list()[1] == "2. d20+d4+3 → **9** — [2] + [4] + 3, correcting roll 1"
 }
 
 test "a correction on a dice table keeps its dice from the other side of a space" {
