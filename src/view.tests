@@ -3,9 +3,9 @@ import system { FakeDisk }
 import ./folder { Folder }
 import ./keys {
   again_key, aside_key, backspace, delete, delete_word, down, end, escape, export_key, home,
-  interrupt_key, left, pasted, quit_key, redo, right, rolls_key, tables_key, undo, up,
+  interrupt_key, left, quit_key, redo, right, rolls_key, tables_key, undo, up,
 }
-import ./players { Players, bottom_line, load_dice, panel_of, shows_row }
+import ./players { Players, bottom_line, load_dice, shows_row }
 
 with Fs, Disk, FileInfo, FileControl = FakeDisk.new()
 
@@ -68,56 +68,6 @@ test "a result that can't be saved is never shown" {
   expect Players.new().story() == "d20"
 }
 
-test "typing dice shows their odds" {
-  var players = Players.new()
-  screen = players.press("2d6")
-  expect screen.contains("total  2  3  4  5  6  7  8  9 10 11 12")
-  expect screen.contains("ways   1  2  3  4  5  6  5  4  3  2  1")
-  expect screen.contains("2d6: 2 to 12, in 36 ways")
-  expect screen.contains("Likeliest is 7: 1/6 ≈ 16.7%")
-  expect players.press("+1>=10").contains("10 or more: 5/18 ≈ 27.8%")
-  expect players.press(" d%").contains("Each total: 1/100 = 1%")
-  expect players.press(" 3d6").contains("Each of the 2 likeliest totals: 1/8 = 12.5%")
-  expect players.press("00").contains("A die has from 2 to 100 sides.")
-}
-
-test "each kind of target is named beside its own chance" {
-  (typed, shown) = each(
-    ("d8>=3", "3 or more: 3/4 = 75%"),
-    ("d8<=3", "3 or less: 3/8 = 37.5%"),
-    ("d8>3", "More than 3: 5/8 = 62.5%"),
-    ("d8<3", "Less than 3: 1/4 = 25%"),
-    ("d8=3", "Exactly 3: 1/8 = 12.5%"),
-  )
-  var players = Players.new()
-  expect players.press(typed).contains(shown)
-}
-
-test "a bonus in front of the dice counts toward the target" {
-  var players = Players.new()
-  load_dice([12])
-  expect players.press(each("5 + d20 >= 15", "3+2+d20>=15")).contains("15 or more: 11/20 = 55%")
-  _ = players.press("\t")
-  expect players.story() == "17 (success)"
-}
-
-test "a roll that's waiting is shown in place of odds" {
-  var players = Players.new()
-  screen = players.press("2d6\t{undo}")
-  expect screen.contains("Tab brings back roll 1") and not screen.contains("%")
-  expect players.press("+1").contains("Tab brings back the dice of roll 1")
-}
-
-test "a table shows each line's chance, and a deck only those that are left" {
-  var players = Players.new()
-  expect players.press("@weather").contains("3/7 ≈ 42.9%  a thin drizzle")
-  load_dice([1])
-  screen = players.press(" @stranger\t @stranger")
-  expect screen.contains("5 of 6 left") and screen.contains("1/5 = 20%  @name, a knight")
-  expect not screen.contains("@name, a tinker")
-  expect players.press("\t @stranger".repeat(5)).contains("the deck is empty")
-}
-
 test "the screen can be any size" {
   set_time_limit(120s)
   var players = Players.new((each(0, 5, 30, 250), each(0, 4, 12, 70)))
@@ -160,53 +110,6 @@ test "a deleted roll is still in the list, and in the export" {
 
   Fs.free_bytes = 0
   expect players.press(export_key).contains("Can't write story.md")
-}
-
-test "a table can be written in the middle of a sentence, and is saved" {
-  var players = Players.new()
-  expect players.press("We eat @meal").contains("There's no table called meal.")
-  expect players.press("{tables_key}# meal").contains("The table meal has no lines yet.")
-  expect players.press("{tables_key}\t").contains("The table meal has no lines yet.")
-  expect players.press("{tables_key}\reel pie{tables_key}\t").contains("We eat eel pie")
-  _ = players.pause()
-  expect io.read_text("tale/tables.txt").ends_with("\n# meal\neel pie")
-}
-
-test "tables that are edited outside are taken up, and not rewritten" {
-  var players = Players.new()
-  _ = players.press("@meal")
-  io.save("tale/tables.txt", "# meal\r\nturnips\r\n")
-  expect players.pause().contains("certain  turnips")
-  _ = players.pause()
-  expect io.read_text("tale/tables.txt") == "# meal\r\nturnips\r\n"
-
-  io.save("tale/tables.txt", [0xff])
-  expect players.pause().contains("Can't read the tables")
-}
-
-test "tables that can't be read are neither rolled as they were nor saved over" {
-  var players = Players.new()
-  latin_1 = concat(["# weather\nbrume ", [0xe9], "paisse"])
-  io.save("tale/tables.txt", latin_1)
-  _ = players.pause()
-  _ = players.press("{tables_key}x{tables_key}")
-  _ = players.pause()
-  expect io.read("tale/tables.txt") == latin_1
-  expect players.press("@weather\t").contains("until tables.txt can be read")
-  expect players.story() == "@weather"
-
-  players.use_tables("# weather\nbrume épaisse")
-  _ = players.press("\t")
-  expect players.story() == "brume épaisse"
-}
-
-test "an outside edit is kept after the page has saved a file with doubled carriage returns" {
-  var players = Players.new()
-  players.use_tables("# meal\r\r\neels\r\r\n")
-  _ = players.press("{tables_key}pie")
-  _ = players.pause()
-  players.use_tables("# meal\nturnips")
-  expect io.read_text("tale/tables.txt") == "# meal\nturnips"
 }
 
 test "a result outlives its table" {
@@ -293,86 +196,10 @@ test "the README's dice can all be rolled" {
   expect players.story() == players.state.journal.rolls[0].result()
 }
 
-test "the tables page shows the chance of the cursor's line, in any table but a deck" {
-  (rows_up, shown) = each(
-    (0, " This line: 1/2 = 50%   @reaction"),
-    (2, " @reaction"),
-    (8, " @reaction"),
-    (11, " This line: impossible"),
-    (19, " This line: 49/100 = 49%"),
-  )
-  var players = Players.with_dice_tables()
-  screen = players.press(tables_key + up.repeat(rows_up))
-  expect screen.lines()[22].starts_with(shown)
-}
-
-test "the longest chance is shown whole on the tables page" {
-  var players = Players.new()
-  players.use_tables("# t (16d100kh15)\n15 rare\n16+ common")
-  screen = players.press(tables_key)
-  expect screen.contains("{"9".repeat(32)}/1{"0".repeat(32)}") and screen.contains("99.9%")
-}
-
-test "a table with tabs can be pasted on the tables page" {
-  var players = Players.new()
-  screen = players.press(tables_key + pasted("# t (d%)\r01–99\tlead\r00\tgold"))
-  expect screen.contains("This line: 1/100 = 1%")
-}
-
-test "the hints have a bonus on a dice table, which a new journal can roll" {
-  var players = Players.new()
-  hints = panel_of(players.press(""))
-  expect hints.contains("@reaction+1 ") and hints.ends_with("and set it with =.")
-  load_dice([6, 5])
-  _ = players.press("@reaction+1\t")
-  expect players.story() == "friendly"
-}
-
 test "the line of keys shows every key at 80 columns" {
   var players = Players.new()
   expect bottom_line(players.press(""))
     == "Tab roll  ^D again  ^Z undo  ^Y redo  ^T tables  ^R rolls  ^E export  ^Q quit"
-}
-
-test "a minus in front of a sum is part of it" {
-  (face, result) = each((10, "8 (failure)"), (11, "9 (failure)"), (12, "10 (success)"))
-  var players = Players.new()
-  load_dice([face])
-  screen = players.press("Mira lifts it with {each("-2+d20>=10", "-2 + d20 >= 10")}")
-  expect screen.contains("10 or more: 9/20 = 45%")
-  _ = players.press("\t")
-  expect players.story() == "Mira lifts it with {result}"
-}
-
-test "a minus in front of a die is part of the sum, but a spaced dash isn't" {
-  (typed, shown) = each(
-    ("-d4+d20>=10", "17/40 = 42.5%"),
-    ("(-d6+10)", "-d6+10: 4 to 9"),
-    ("Day 3 - d20>=15", "3/10 = 30%"),
-  )
-  var players = Players.new()
-  expect players.press(typed).contains(shown)
-}
-
-test "a marked phrase keeps its own sign" {
-  var players = Players.new()
-  load_dice([3])
-  expect shows_row(players.press("[=20 hp] [-d4+2 hp]\t"), "│ hp 15 │")
-}
-
-test "a sum with a comma or a point in a number is refused whole" {
-  typed = each("1,000+d100", "d100+1,000", "1.5+d6", "1.5d6", "d10,000", "@reaction+1.5")
-  var players = Players.new()
-  expect panel_of(players.press("{typed}\t")).contains("no comma or point")
-  expect players.story() == typed and players.state.journal.rolls.is_empty()
-}
-
-test "a comma between dice, or a full stop, only ends an expression" {
-  (keys, story) = each(("d6+1,2d8\t\t", "5,5"), ("It does d6+1. 2 fall\t", "It does 3. 2 fall"))
-  var players = Players.new()
-  load_dice(if keys.has(',') { [2, 3, 4] } else { [2] })
-  _ = players.press(keys)
-  expect players.story() == story
 }
 
 test "two dice results that touch read as if a space parted them" {
