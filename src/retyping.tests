@@ -1,9 +1,15 @@
+// Which deleted roll comes back when the same dice are typed again, and where Tab starts.
+import system { FakeDisk }
 import ./dice
 import ./journal { Journal, Request }
+import ./keys { backspace, delete, home, left, right, undo, up }
+import ./players { Players, load_dice }
 import ./typing {
   Bonus, Clause, Clauses, Direction, Edits, Hero, delete_all, delete_at_cursor, delete_range, faces,
   make_edits, press, reopen, roll, roll_the_rest, write_sentence,
 }
+
+with Fs, Disk, FileInfo, FileControl = FakeDisk.new()
 
 // The story after typing `first`, deleting it all, and typing `second`.
 fn retyped(first: Str, second: Str) -> Text {
@@ -12,6 +18,55 @@ fn retyped(first: Str, second: Str) -> Text {
   delete_all(edit tale, each(Direction.all))
   if each(false, true) { reopen(edit tale) }
   press(edit tale, second)
+}
+
+test "undoing, retyping and reopening all give the same result" {
+  var players = Players.new()
+  load_dice([1, 20])
+  expect players.press("Sneak: d20\t").contains("Roll 1: d20 → 1 ")
+  expect players.press(undo).contains("Sneak: d20")
+  expect players.press("\t").contains("Sneak: 1 ")
+  _ = players.press(backspace)
+  _ = players.pause()
+
+  var later = Players.new()
+  expect later.story() == "Sneak: "
+  expect later.press("1d20\t").contains("Sneak: 1 ")
+  expect later.press(" and d20\t").contains("Sneak: 1 and 20")
+}
+
+test "a result outlives its table" {
+  var players = Players.new()
+  load_dice([1])
+  _ = players.press("@weather\t{undo}")
+  players.use_tables(each("", "# weather\nfrogs", "a mistake"))
+  _ = players.press("\t")
+  expect players.story() == "a thin drizzle"
+}
+
+test "a roll that's undone comes back, though another was undone just in front of it" {
+  var tale = Journal.new()
+  _ = press(edit tale, "d100\t")
+  tale.write(:move(:story_start))
+  expect press(edit tale, "d100 \t") == "20 10"
+  expect press(edit tale, "^^^\t") == "10"
+}
+
+test "undoing and redoing part of a deletion keeps its rolls in order" {
+  var tale = Journal.new()
+  _ = press(edit tale, "d100\t d100\t")
+  delete_all(edit tale, :forward)
+  tale.write(:undo)
+  tale.write(:redo)
+  expect press(edit tale, "d100\t d100\t") == "10 20"
+}
+
+test "correcting one bonus in a retyped sentence leaves both dice with their owners" {
+  var players = Players.new()
+  load_dice([89, 54])
+  expect players.press("Mira d100+3\t Bram d100+4\t").contains("Mira 92 Bram 58")
+  expect players.press("{backspace.repeat(13)}Mira d100+4").contains("the dice of roll 1")
+  expect players.press("\t Bram d100+4\t").contains("Mira 93 Bram 58")
 }
 
 test "a bonus that's corrected to match another roll's doesn't take that roll's die" {
@@ -26,9 +81,71 @@ test "dice stay in their places when the words change too" {
   expect retyped("Mira rolls d100+3\t and Bram gets d100+4\t", second) == story
 }
 
+test "a roll that was cut earlier doesn't take the place of the one that's retyped" {
+  var tale = Journal.new()
+  _ = press(edit tale, "Mira d100\t. Mira d100\t")
+  tale.write(:move_to(8))
+  expect press(edit tale, "<".repeat(8)) == "Mira 20"
+  delete_all(edit tale, each(Direction.all))
+  if each(false, true) { reopen(edit tale) }
+  expect press(edit tale, "Mira d100\t") == "Mira 20"
+}
+
+test "a sentence that's deleted in two goes still comes back in order" {
+  var tale = Journal.new()
+  _ = press(edit tale, "d100\t and d100\t")
+  tale.write(:move_to(1))
+  _ = press(edit tale, "<")
+  delete_all(edit tale, each(Direction.all))
+  (keys, story) = each(("d100\t and d100\t", "10 and 20"), ("She d100\t he d100\t", "She 10 he 20"))
+  expect press(edit tale, keys) == story
+}
+
+test "a die waits where it last stood, and not where it stood before it was corrected" {
+  var tale = Journal.new()
+  _ = press(edit tale, "\nd100\t d100\t<<<")
+  tale.write(:move(:story_start))
+  expect press(edit tale, "d100+1\t") == "11\n"
+  _ = press(edit tale, "<")
+  if each(false, true) { reopen(edit tale) }
+  tale.write(:move(:story_end))
+  expect press(edit tale, "d100\t") == "\n20"
+}
+
+test "in another paragraph, the roll that was written the same way comes back" {
+  var tale = Journal.new()
+  _ = press(edit tale, ".\nd100+3\t d100+4\t<<<")
+  tale.write(:move(:story_start))
+  expect press(edit tale, "d100+4\t d100+3\t") == "24 13.\n"
+}
+
 test "a roll that's retyped with its words keeps its die, though it now comes first" {
   expect retyped("Go! Mira d100+3\t, the ox d100+4\t", "Go! The ox d100+4\t, Mira d100+3\t")
     == "Go! The ox 24, Mira 13"
+}
+
+test "a roll that's left out of the retyped sentence doesn't take the next one's place" {
+  expect retyped("Mira d100\t Pell d100\t Bram d100\t", "Mira d100\t Bram d100\t")
+    == "Mira 10 Bram 30"
+}
+
+test "a roll goes with the words that it had when it was deleted" {
+  var tale = Journal.new()
+  _ = press(edit tale, "A d100\t B d100\t")
+  tale.write(:move_to(5))
+  _ = press(edit tale, "<A")
+  tale.write(:move_to(1))
+  expect press(edit tale, "<B") == "B 10 A 20"
+  delete_all(edit tale, each(Direction.all))
+  expect press(edit tale, "B d100\t A d100\t") == "B 10 A 20"
+}
+
+test "a roll that came back after new words keeps them when it's undone" {
+  expect retyped("A d100\t<<<B d100\t B d100\t", "B d100\t^\t") == "B 10"
+}
+
+test "a word isn't taken for the end of a longer one" {
+  expect retyped("she d100\t he d100\t", "He d100\t") == "He 20"
 }
 
 test "a sentence can be retyped whole, and then rolled" {
@@ -38,6 +155,16 @@ test "a sentence can be retyped whole, and then rolled" {
     ("d100 or d100 or d100\t\t\t", "d100 or d100 or d100\t\t\t", "30 or 20 or 10"),
   )
   expect retyped(first, second) == story
+}
+
+test "a sentence of tables and dice that's retyped whole reads as it did" {
+  var players = Players.new()
+  _ = players.press("@name\t, d6\t, @name\t, d6\t, @name\t.")
+  first = players.story()
+  screen = players.press("{backspace.repeat(14)}@name, d6, @name, d6, @name.")
+  expect screen.contains("Tab brings back roll 1")
+  _ = players.press("\t".repeat(5))
+  expect players.story() == first
 }
 
 test "a sentence that's retyped whole keeps its order where the words can't tell" {
@@ -62,6 +189,17 @@ test "a roll that's undone keeps its die, though another is typed before Tab is 
   expect press(edit tale, keys) == "Mira 10 and Bram 20"
 }
 
+test "a roll that's added in front of a retyped one is the new one, if both are typed first" {
+  expect retyped("Mira d100\t", "Pell d100 mira d100\t\t") == "Pell 20 mira 10"
+}
+
+test "with the cursor inside an expression, Tab rolls that one" {
+  var tale = Journal.new()
+  _ = press(edit tale, "We use a d100\t^ so Mira d100")
+  tale.write(:move(:left))
+  expect press(edit tale, "\t") == "We use a d100 so Mira 10"
+}
+
 test "dice that are only mentioned take no roll's place" {
   mention = each("We roll d100 each:", "d100 each:")
   sentence = "{mention} d100\t, d100\t"
@@ -78,68 +216,6 @@ test "dice that the new wording mentions take no roll's place, if none is left f
   expect retyped("Mira d100\t", "A d100 gives d100\t") == "A d100 gives 10"
 }
 
-test "a roll that's added in front of a retyped one is the new one, if both are typed first" {
-  expect retyped("Mira d100\t", "Pell d100 mira d100\t\t") == "Pell 20 mira 10"
-}
-
-test "with the cursor inside an expression, Tab rolls that one" {
-  var tale = Journal.new()
-  _ = press(edit tale, "We use a d100\t^ so Mira d100")
-  tale.write(:move(:left))
-  expect press(edit tale, "\t") == "We use a d100 so Mira 10"
-}
-
-test "in another paragraph, the roll that was written the same way comes back" {
-  var tale = Journal.new()
-  _ = press(edit tale, ".\nd100+3\t d100+4\t<<<")
-  tale.write(:move(:story_start))
-  expect press(edit tale, "d100+4\t d100+3\t") == "24 13.\n"
-}
-
-test "a die waits where it last stood, and not where it stood before it was corrected" {
-  var tale = Journal.new()
-  _ = press(edit tale, "\nd100\t d100\t<<<")
-  tale.write(:move(:story_start))
-  expect press(edit tale, "d100+1\t") == "11\n"
-  _ = press(edit tale, "<")
-  if each(false, true) { reopen(edit tale) }
-  tale.write(:move(:story_end))
-  expect press(edit tale, "d100\t") == "\n20"
-}
-
-test "undoing and redoing part of a deletion keeps its rolls in order" {
-  var tale = Journal.new()
-  _ = press(edit tale, "d100\t d100\t")
-  delete_all(edit tale, :forward)
-  tale.write(:undo)
-  tale.write(:redo)
-  expect press(edit tale, "d100\t d100\t") == "10 20"
-}
-
-test "a roll that's undone comes back, though another was undone just in front of it" {
-  var tale = Journal.new()
-  _ = press(edit tale, "d100\t")
-  tale.write(:move(:story_start))
-  expect press(edit tale, "d100 \t") == "20 10"
-  expect press(edit tale, "^^^\t") == "10"
-}
-
-test "a roll that's left out of the retyped sentence doesn't take the next one's place" {
-  expect retyped("Mira d100\t Pell d100\t Bram d100\t", "Mira d100\t Bram d100\t")
-    == "Mira 10 Bram 30"
-}
-
-test "a roll goes with the words that it had when it was deleted" {
-  var tale = Journal.new()
-  _ = press(edit tale, "A d100\t B d100\t")
-  tale.write(:move_to(5))
-  _ = press(edit tale, "<A")
-  tale.write(:move_to(1))
-  expect press(edit tale, "<B") == "B 10 A 20"
-  delete_all(edit tale, each(Direction.all))
-  expect press(edit tale, "B d100\t A d100\t") == "B 10 A 20"
-}
-
 test "dice that are mentioned before another roll don't change the order" {
   var tale = Journal.new()
   _ = press(edit tale, "d100 d100\t d100\t B d100\t<<<<<")
@@ -147,32 +223,18 @@ test "dice that are mentioned before another roll don't change the order" {
   expect press(edit tale, "<<<<<d100\t d100\t") == "d100 10 30 20"
 }
 
-test "a roll that came back after new words keeps them when it's undone" {
-  expect retyped("A d100\t<<<B d100\t B d100\t", "B d100\t^\t") == "B 10"
-}
-
-test "a roll that was cut earlier doesn't take the place of the one that's retyped" {
-  var tale = Journal.new()
-  _ = press(edit tale, "Mira d100\t. Mira d100\t")
-  tale.write(:move_to(8))
-  expect press(edit tale, "<".repeat(8)) == "Mira 20"
-  delete_all(edit tale, each(Direction.all))
-  if each(false, true) { reopen(edit tale) }
-  expect press(edit tale, "Mira d100\t") == "Mira 20"
-}
-
-test "a sentence that's deleted in two goes still comes back in order" {
-  var tale = Journal.new()
-  _ = press(edit tale, "d100\t and d100\t")
-  tale.write(:move_to(1))
-  _ = press(edit tale, "<")
-  delete_all(edit tale, each(Direction.all))
-  (keys, story) = each(("d100\t and d100\t", "10 and 20"), ("She d100\t he d100\t", "She 10 he 20"))
-  expect press(edit tale, keys) == story
-}
-
-test "a word isn't taken for the end of a longer one" {
-  expect retyped("she d100\t he d100\t", "He d100\t") == "He 20"
+test "a sentence that's retyped across a space or a line break keeps its dice in order" {
+  sentence = "Arrows hit for d100 and d100 and d100."
+  (blank, keys) = each(
+    (" ", "{left.repeat(8)}{backspace.repeat(30)}{right}{sentence} "),
+    ("\r", "{up}{home}{delete.repeat(30)}{left}\r{sentence}"),
+  )
+  var players = Players.new()
+  load_dice([99, 96, 58])
+  _ = players.press("Ambush!{blank}{sentence.replace("d100", "d100\t")}{blank}We run.")
+  first = players.story()
+  _ = players.press("{keys}\t\t\t")
+  expect players.story() == first and players.list().size == 3
 }
 
 test "rolls with only spaces between their places each keep their own" {

@@ -1,3 +1,5 @@
+// The pages and their keys. The other views, and each way of getting a roll back, have their own
+// files.
 import io
 import system { FakeDisk }
 import ./folder { Folder }
@@ -16,44 +18,25 @@ test "Tab rolls dice into the sentence, and writing goes on from the cursor" {
   expect players.press("\rOuch{up}{home}Then ").contains("Then Mira hits for 10 damage.")
 }
 
-test "undoing, retyping and reopening all give the same result" {
-  var players = Players.new()
-  load_dice([1, 20])
-  expect players.press("Sneak: d20\t").contains("Roll 1: d20 → 1 ")
-  expect players.press(undo).contains("Sneak: d20")
-  expect players.press("\t").contains("Sneak: 1 ")
-  _ = players.press(backspace)
-  _ = players.pause()
-
-  var later = Players.new()
-  expect later.story() == "Sneak: "
-  expect later.press("1d20\t").contains("Sneak: 1 ")
-  expect later.press(" and d20\t").contains("Sneak: 1 and 20")
-}
-
-test "correcting one bonus in a retyped sentence leaves both dice with their owners" {
-  var players = Players.new()
-  load_dice([89, 54])
-  expect players.press("Mira d100+3\t Bram d100+4\t").contains("Mira 92 Bram 58")
-  expect players.press("{backspace.repeat(13)}Mira d100+4").contains("the dice of roll 1")
-  expect players.press("\t Bram d100+4\t").contains("Mira 93 Bram 58")
-}
-
-test "a sentence of tables and dice that's retyped whole reads as it did" {
-  var players = Players.new()
-  _ = players.press("@name\t, d6\t, @name\t, d6\t, @name\t.")
-  first = players.story()
-  screen = players.press("{backspace.repeat(14)}@name, d6, @name, d6, @name.")
-  expect screen.contains("Tab brings back roll 1")
-  _ = players.press("\t".repeat(5))
-  expect players.story() == first
-}
-
 test "Tab finishes a table's name, and then rolls it" {
   var players = Players.new()
   expect players.press("Outside is @wea\t").contains("Outside is @weather")
   load_dice([7, 2])
   expect players.press("\t").contains("Outside is a storm that howls for 3 hours")
+}
+
+test "the README's dice can all be rolled" {
+  var players = Players.new()
+  typed =
+    each("2d6+1", "d%", "d8 - d4", "4d6kh3", "2d20kl1", "d20+3>=15", "42d6", "25d20", "16d100")
+  _ = players.press("{typed}\t")
+  expect players.story() == players.state.journal.rolls[0].result()
+}
+
+test "tables that never finish roll nothing" {
+  var players = Players.new()
+  screen = players.press("{tables_key}# echo\r@echo{tables_key}@echo\t")
+  expect screen.contains("the tables keep calling each other") and players.story() == "@echo"
 }
 
 test "a result that can't be saved is never shown" {
@@ -66,6 +49,76 @@ test "a result that can't be saved is never shown" {
   Fs.free_bytes = 1_000_000
   expect not players.pause().contains("Not saved")
   expect Players.new().story() == "d20"
+}
+
+test "counters follow the story through rolls, deleting, undoing and reopening" {
+  var players = Players.new()
+  load_dice([1, 4, 5])
+  expect shows_row(players.press("[=10 coins] We find @loot\t"), "│ coins 19 │")
+  expect shows_row(players.press(backspace), "│ coins 10 │")
+  expect shows_row(players.press(undo), "│ coins 19 │")
+  expect shows_row(players.press("{redo}@loot\t [-20 coins]"), "│ coins -1 │")
+  _ = players.pause()
+
+  var later = Players.new()
+  expect shows_row(later.press(""), "│ coins -1 │")
+}
+
+test "two dice results that touch read as if a space parted them" {
+  var players = Players.new()
+  load_dice([2, 4, 5, 5])
+  expect players.press("[+2d6\t{again_key} coins]").contains("[+6 10 coins]")
+  expect players.state.counters.is_empty()
+  expect players.exported().starts_with("[+**6** **10** coins] *(rolls 1, 2)*\n\n## Rolls")
+  screen = players.press(left.repeat(7) + backspace)
+  expect screen.contains("[+6 coins]") and shows_row(screen, "│ coins 6 │")
+}
+
+test "a deleted roll is still in the list, and in the export" {
+  var players = Players.new()
+  load_dice([2])
+  screen = players.press("Bram leaps: d20\t{backspace}{rolls_key}ignored")
+  expect screen.contains("1. d20 → 2") and screen.contains("deleted, after “Bram leaps:”")
+  expect players.press(export_key).contains("story.md")
+  expect io.read_text("tale/story.md")
+    == "Bram leaps:\n\n## Rolls\n\n1. d20 → **2** — [2] — *deleted, after “Bram leaps:”*\n"
+  expect players.press(escape).contains("Story")
+
+  Fs.free_bytes = 0
+  expect players.press(export_key).contains("Can't write story.md")
+}
+
+test "the export has each result in bold, whatever it touches" {
+  var players = Players.new()
+  load_dice([16, 13, 6, 16, 1, 1])
+  _ = players.press(
+    "Goblins d20+5>=15\t{again_key}{again_key}\r攻击d20>=10\t然后\r@name\t{again_key}"
+  )
+  expect players.exported().lines().filter(line => not line.is_empty())[..3] == [
+    "Goblins **21 (success)** **18 (success)** **11 (failure)** *(rolls 1, 2, 3)*",
+    "攻击<strong>16 (success)</strong>然后 *(roll 4)*",
+    "**Odile**<strong>Bram</strong> *(rolls 5, 6)*",
+  ]
+}
+
+test "the line of keys shows every key at 80 columns" {
+  var players = Players.new()
+  expect bottom_line(players.press(""))
+    == "Tab roll  ^D again  ^Z undo  ^Y redo  ^T tables  ^R rolls  ^E export  ^Q quit"
+}
+
+test "Ctrl-Z on the list of rolls is answered there, and isn't left to suspend the program" {
+  var players = Players.new()
+  expect players.press("Hello{rolls_key}{undo}").contains("nothing to undo here")
+  expect players.story() == "Hello"
+  expect players.press("{tables_key}mango").contains("mango")
+  expect not players.press(undo).contains("mango")
+}
+
+test "every page can be quit from" {
+  var players = Players.new()
+  _ = players.press(each("", rolls_key, tables_key) + each(quit_key, interrupt_key))
+  expect players.session.has_quit()
 }
 
 test "the screen can be any size" {
@@ -83,62 +136,6 @@ test "a dice table can be shown on a screen of any size" {
   }
 
   expect players.state.journal.rolls.size == 3
-}
-
-test "counters follow the story through rolls, deleting, undoing and reopening" {
-  var players = Players.new()
-  load_dice([1, 4, 5])
-  expect shows_row(players.press("[=10 coins] We find @loot\t"), "│ coins 19 │")
-  expect shows_row(players.press(backspace), "│ coins 10 │")
-  expect shows_row(players.press(undo), "│ coins 19 │")
-  expect shows_row(players.press("{redo}@loot\t [-20 coins]"), "│ coins -1 │")
-  _ = players.pause()
-
-  var later = Players.new()
-  expect shows_row(later.press(""), "│ coins -1 │")
-}
-
-test "a deleted roll is still in the list, and in the export" {
-  var players = Players.new()
-  load_dice([2])
-  screen = players.press("Bram leaps: d20\t{backspace}{rolls_key}ignored")
-  expect screen.contains("1. d20 → 2") and screen.contains("deleted, after “Bram leaps:”")
-  expect players.press(export_key).contains("story.md")
-  expect io.read_text("tale/story.md")
-    == "Bram leaps:\n\n## Rolls\n\n1. d20 → **2** — [2] — *deleted, after “Bram leaps:”*\n"
-  expect players.press(escape).contains("Story")
-
-  Fs.free_bytes = 0
-  expect players.press(export_key).contains("Can't write story.md")
-}
-
-test "a result outlives its table" {
-  var players = Players.new()
-  load_dice([1])
-  _ = players.press("@weather\t{undo}")
-  players.use_tables(each("", "# weather\nfrogs", "a mistake"))
-  _ = players.press("\t")
-  expect players.story() == "a thin drizzle"
-}
-
-test "tables that never finish roll nothing" {
-  var players = Players.new()
-  screen = players.press("{tables_key}# echo\r@echo{tables_key}@echo\t")
-  expect screen.contains("the tables keep calling each other") and players.story() == "@echo"
-}
-
-test "Ctrl-Z on the list of rolls is answered there, and isn't left to suspend the program" {
-  var players = Players.new()
-  expect players.press("Hello{rolls_key}{undo}").contains("nothing to undo here")
-  expect players.story() == "Hello"
-  expect players.press("{tables_key}mango").contains("mango")
-  expect not players.press(undo).contains("mango")
-}
-
-test "every page can be quit from" {
-  var players = Players.new()
-  _ = players.press(each("", rolls_key, tables_key) + each(quit_key, interrupt_key))
-  expect players.session.has_quit()
 }
 
 const some_keys: List<Text> = [
@@ -186,55 +183,4 @@ test "whatever is pressed, no roll changes, and each is already in the folder" (
       expect Folder { path: "tale" }.read_journal()?.rolls == tale.rolls
     }
   }
-}
-
-test "the README's dice can all be rolled" {
-  var players = Players.new()
-  typed =
-    each("2d6+1", "d%", "d8 - d4", "4d6kh3", "2d20kl1", "d20+3>=15", "42d6", "25d20", "16d100")
-  _ = players.press("{typed}\t")
-  expect players.story() == players.state.journal.rolls[0].result()
-}
-
-test "the line of keys shows every key at 80 columns" {
-  var players = Players.new()
-  expect bottom_line(players.press(""))
-    == "Tab roll  ^D again  ^Z undo  ^Y redo  ^T tables  ^R rolls  ^E export  ^Q quit"
-}
-
-test "two dice results that touch read as if a space parted them" {
-  var players = Players.new()
-  load_dice([2, 4, 5, 5])
-  expect players.press("[+2d6\t{again_key} coins]").contains("[+6 10 coins]")
-  expect players.state.counters.is_empty()
-  expect players.exported().starts_with("[+**6** **10** coins] *(rolls 1, 2)*\n\n## Rolls")
-  screen = players.press(left.repeat(7) + backspace)
-  expect screen.contains("[+6 coins]") and shows_row(screen, "│ coins 6 │")
-}
-
-test "the export has each result in bold, whatever it touches" {
-  var players = Players.new()
-  load_dice([16, 13, 6, 16, 1, 1])
-  _ = players.press(
-    "Goblins d20+5>=15\t{again_key}{again_key}\r攻击d20>=10\t然后\r@name\t{again_key}"
-  )
-  expect players.exported().lines().filter(line => not line.is_empty())[..3] == [
-    "Goblins **21 (success)** **18 (success)** **11 (failure)** *(rolls 1, 2, 3)*",
-    "攻击<strong>16 (success)</strong>然后 *(roll 4)*",
-    "**Odile**<strong>Bram</strong> *(rolls 5, 6)*",
-  ]
-}
-
-test "a sentence that's retyped across a space or a line break keeps its dice in order" {
-  sentence = "Arrows hit for d100 and d100 and d100."
-  (blank, keys) = each(
-    (" ", "{left.repeat(8)}{backspace.repeat(30)}{right}{sentence} "),
-    ("\r", "{up}{home}{delete.repeat(30)}{left}\r{sentence}"),
-  )
-  var players = Players.new()
-  load_dice([99, 96, 58])
-  _ = players.press("Ambush!{blank}{sentence.replace("d100", "d100\t")}{blank}We run.")
-  first = players.story()
-  _ = players.press("{keys}\t\t\t")
-  expect players.story() == first and players.list().size == 3
 }
