@@ -124,6 +124,17 @@ test "a correction comes before another roll, unless that has the same dice, pla
   expect faces(tale) == [face]
 }
 
+test "the same dice after their own words come before a correction, with a roll across blanks too" {
+  var players = Players.new()
+  load_dice([10, 20, 2, 30, 3])
+  _ = players.press("Mira d100\t. Mira d100+d4\t Pell d100+d4\t")
+  _ = players.press(backspace.repeat(6) + left + backspace.repeat(14))
+  expect players.story() == " "
+  _ = players.press("Mira d100+d4\t")
+  expect players.story() == "Mira 22 "
+  expect players.list().map(line => line.contains("deleted")) == [true, false, true]
+}
+
 test "a roll and its correction wait as one, for the dice of either" {
   var tale = Journal.new()
   _ = press(edit tale, "Mira d100\t<d100+d4\t<")

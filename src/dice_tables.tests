@@ -185,6 +185,18 @@ test "another bonus needs the dice table, and takes its heading as it is now" {
   expect players.story() == "Osk is {story}"
 }
 
+test "a bonus on a heading with another kind of die is a new roll, and the old one goes on waiting" {
+  var players = Players.new()
+  players.use_tables("# mood (2d6)\n1+ grim")
+  _ = players.press("Osk is @mood\t{backspace}")
+  players.use_tables("# mood (d20)\n1+ glad")
+  _ = players.press("@mood+1\t")
+  expect players.story() == "Osk is glad" and players.state.journal.origin(1) == 1
+  expect players.list()[0].contains("deleted")
+  _ = players.press("\rPell is @mood\t")
+  expect players.story() == "Osk is glad\nPell is grim" and players.list().size == 2
+}
+
 test "a mistake in the tables doesn't hand a new bonus somebody else's roll" {
   var players = Players.with_dice_tables()
   _ = players.press("Pell is @mood+1\t\rOsk is @mood\t{backspace}{up}{end}{backspace}{down}")

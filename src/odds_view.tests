@@ -54,3 +54,14 @@ test "a table shows each line's chance, and a deck only those that are left" {
   expect not screen.contains("@name, a tinker")
   expect players.press("\t @stranger".repeat(5)).contains("the deck is empty")
 }
+
+test "a reworded line is a new card, and a renamed deck is full" {
+  var players = Players.new()
+  players.use_tables("# card (deck)\nsun\nmoon")
+  load_dice([1])
+  expect players.press("@card\t @card").contains("1 of 2 left")
+  players.use_tables("# card (deck)\nSun\nmoon")
+  expect players.press("").contains("2 of 2 left")
+  players.use_tables("# cards (deck)\nsun\nmoon")
+  expect players.press("s").contains("2 of 2 left")
+}

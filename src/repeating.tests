@@ -30,6 +30,14 @@ test "repeating a correction is a roll of its own" {
   expect players.list()[2] == "3. d20+4 → **10** — [6] + 4"
 }
 
+test "Ctrl-D goes by the last line of the list, even if an earlier one has come back since" {
+  var players = Players.new()
+  load_dice([14, 3, 5])
+  screen = players.press("Mira d20\t{backspace}\rDamage d6\t\rBram d20\t")
+  expect bottom_line(screen).starts_with("Roll 1: d20 → 14")
+  expect bottom_line(players.press(" and {again_key}")) == "Roll 3: d6 → 5   [5]"
+}
+
 test "a repeated roll counts in a marked phrase" {
   var players = Players.new()
   load_dice([1, 2, 6, 4])

@@ -52,3 +52,12 @@ test "a comma between dice, or a full stop, only ends an expression" {
   _ = players.press(keys)
   expect players.story() == story
 }
+
+test "a spaced number is added for a target, a comma can split a number, and a point can part dice" {
+  var players = Players.new()
+  expect players.press("5 + 2-3+d20>=10").contains("3/4 = 75%")
+  expect panel_of(players.press("\r1,5+d6\t")).contains("no comma or point")
+  expect players.state.journal.rolls.is_empty()
+  _ = players.press("\rd6.2d8\t\t")
+  expect players.state.journal.rolls.map(roll => roll.source().text()) == ["2d8", "d6"]
+}

@@ -39,6 +39,19 @@ test "tables that never finish roll nothing" {
   expect screen.contains("the tables keep calling each other") and players.story() == "@echo"
 }
 
+test "a roll can take 500 lines, and no more" {
+  calls = each(499, 500)
+  var players = Players.new()
+  players.use_tables("# one\nx\n# many\n{"@one ".repeat(calls)}")
+  screen = players.press("@many\t")
+  if calls == 499 {
+    expect players.story() == "x ".repeat(499).trim()
+  } else {
+    expect bottom_line(screen).starts_with("Nothing was rolled")
+    expect players.state.journal.rolls.is_empty()
+  }
+}
+
 test "a result that can't be saved is never shown" {
   var players = Players.new()
   Fs.free_bytes = 0
@@ -62,6 +75,17 @@ test "counters follow the story through rolls, deleting, undoing and reopening" 
 
   var later = Players.new()
   expect shows_row(later.press(""), "│ coins -1 │")
+}
+
+test "the counters are beside the story from 72 columns, and else only with the list" {
+  columns = each(71, 72)
+  var players = Players.new((columns, 24))
+  load_dice([3])
+  beside = players.press("[=10 hp] [-d4-5 hp]\t [+1 knife] [+2 knives]")
+  with_list = players.press(rolls_key)
+  for row in ["│ hp 12 │", "│ knife 1 │", "│ knives 2 │"] {
+    expect shows_row(beside, row) == (columns == 72) and shows_row(with_list, row)
+  }
 }
 
 test "two dice results that touch read as if a space parted them" {
