@@ -87,14 +87,11 @@ fn end_setting_aside(edit set_aside: Set<RollId>, places: [Place], listed: [Roll
 
   if set_aside.is_empty() { return }
   for place in places {
-    if place.is_present {
-      _ = set_aside.swap_remove(listed[place.roll].same_dice_as else place.roll)
-    }
+    if place.is_present { _ = set_aside.swap_remove(rolls.origin(listed, place.roll)) }
   }
 }
 
-// The first reading of this roll.
-pub fn Journal.origin(self, id: RollId) -> RollId { @rolls[id].same_dice_as else id }
+pub fn Journal.origin(self, id: RollId) -> RollId { rolls.origin(@rolls, id) }
 
 pub fn Journal.is_set_aside(self, id: RollId) -> Bool { @set_aside.has(@origin(id)) }
 
@@ -245,7 +242,7 @@ fn send_to_expressions(edit writing: Editor, spoken_for: SpokenFor, listed: [Rol
 
   if spoken_for.is_empty() { return }
   for gap in copy writing.story.places {
-    if spoken_for.get(listed[gap.roll].same_dice_as else gap.roll) is some(start) {
+    if spoken_for.get(rolls.origin(listed, gap.roll)) is some(start) {
       writing.move_gap(gap, start + 1)
     }
   }

@@ -2,7 +2,7 @@
 // little by themselves, so it's the leader that tells one player's damage from another's.
 import unicode
 import ./expressions { Expression }
-import ./rolls { Roll }
+import ./rolls { Roll, origin }
 import ./story { Place, RollId, Story }
 
 // For each line of the list, its leader when it was rolled, and any that were then put in front of
@@ -84,8 +84,6 @@ fn Front.stands_for(self, id: RollId) -> Bool {
     :deleted(known) => known == id
   }
 }
-
-fn origin(listed: [Roll], id: RollId) -> RollId { listed[id].same_dice_as else id }
 
 // Returns whether these name no roll beyond the list.
 pub fn are_sound(noted: Leaders, places: [Place], roll_count: Size) -> Bool {

@@ -22,6 +22,9 @@ pub data Roll {
 
 pub Roll is Json
 
+// The first reading of a roll, which stands for it and all its corrections.
+pub fn origin(listed: [Roll], id: RollId) -> RollId { listed[id].same_dice_as else id }
+
 pub fn Source.text(self) -> Text {
   match self {
     :dice(rolled) => rolled.text()
@@ -130,13 +133,13 @@ pub fn are_sound(listed: [Roll]) -> Bool {
     invariant by_origin.size == listed.size and readings_agree(listed[..id])
     invariant every seen in 0..id { by_origin[listed[seen].same_dice_as else seen].has(seen) }
 
-    origin = roll.same_dice_as else id
-    if origin > id or listed[origin].same_dice_as is not none { return false }
-    if not by_origin[origin].all(other => roll.outcome.agrees_with(listed[other].outcome)) {
+    first = origin(listed, id)
+    if first > id or listed[first].same_dice_as is not none { return false }
+    if not by_origin[first].all(other => roll.outcome.agrees_with(listed[other].outcome)) {
       return false
     }
 
-    by_origin[origin].push(id)
+    by_origin[first].push(id)
   }
 
   true
