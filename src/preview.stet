@@ -85,9 +85,9 @@ pub fn at_cursor(tale: Journal, known: Tables, table_problem: Text?, last: Previ
   }
 
   prospect: Prospect = match asked.source {
-    :dice(rolled) => dice_prospect(rolled, last)
+    :dice(rolled) => :throw(rolled, odds_for(:fresh(rolled), last))
     :table(name) => table_prospect(name, known, table_problem)
-    :dice_table(call) => lookup_prospect(call, last)
+    :dice_table(call) => :look_up(call, odds_for(:fresh(call.known_dice()), last))
   }
 
   Preview { from: asked.from, to: asked.to, dice_tables, stand_in: first.stand_in, prospect }
@@ -95,50 +95,20 @@ pub fn at_cursor(tale: Journal, known: Tables, table_problem: Text?, last: Previ
 
 fn waiting_prospect(tale: Journal, id: RollId, source: Source, last: Preview?) -> Prospect {
   if source is :dice(rolled) and not tale.rolls[id].source().is_repeated_by(source) {
-    return correction_prospect(Correction.new(tale, id, rolled), last)
+    correction = Correction.new(tale, id, rolled)
+    return :correct(correction, odds_for(:corrected(correction), last))
   }
 
   :dice_table(call) = source else return :bring_back(source, id)
   if tale.reading(id, source) is some(listed) { return :bring_back(source, listed) }
-  corrected_lookup_prospect(call, Correction.new(tale, id, call.known_dice()), last)
+  correction = Correction.new(tale, id, call.known_dice())
+  :look_up_again(call, correction, odds_for(:corrected(correction), last))
 }
 
 fn Correction.new(tale: Journal, id: RollId, rolled: Dice) -> Correction {
   earlier = tale.throws_of(id) + tale.lookups_of(id).map(found => copy found.throw)
   staying = List.filled_by(rolled.pools.size, index => rolled.staying(index, earlier))
   Correction { roll: tale.origin(id), dice: rolled, staying }
-}
-
-fn lookup_prospect(call: Call, last: Preview?) -> Prospect {
-  if last?.prospect is some(:look_up(earlier, counted)) and earlier == call {
-    return :look_up(call, copy counted)
-  }
-
-  :look_up(call, odds.of(call.known_dice()))
-}
-
-fn corrected_lookup_prospect(call: Call, correction: Correction, last: Preview?) -> Prospect {
-  if last?.prospect is some(:look_up_again(_, earlier, counted)) and earlier == correction {
-    return :look_up_again(call, correction, copy counted)
-  }
-
-  :look_up_again(call, correction, odds.given(correction.dice, correction.staying))
-}
-
-fn correction_prospect(correction: Correction, last: Preview?) -> Prospect {
-  if last?.prospect is some(:correct(earlier, counted)) and earlier == correction {
-    return :correct(correction, copy counted)
-  }
-
-  :correct(correction, odds.given(correction.dice, correction.staying))
-}
-
-fn dice_prospect(rolled: Dice, last: Preview?) -> Prospect {
-  if last?.prospect is some(:throw(earlier, counted)) and earlier == rolled {
-    return :throw(rolled, copy counted)
-  }
-
-  :throw(rolled, odds.of(rolled))
 }
 
 fn table_prospect(name: Text, known: Tables, table_problem: Text?) -> Prospect {
@@ -148,4 +118,35 @@ fn table_prospect(name: Text, known: Tables, table_problem: Text?) -> Prospect {
 
   names = known.by_name.keys().filter(other => other.starts_with(name))
   if names.is_empty() { :refuse("There's no table called {name}.") } else { :complete(name, names) }
+}
+
+// What a prospect's odds are counted from.
+type Basis = fresh(Dice) | corrected(Correction)
+
+fn Basis.count(self) -> Odds {
+  match self {
+    :fresh(rolled) => odds.of(rolled)
+    :corrected(correction) => odds.given(correction.dice, correction.staying)
+  }
+}
+
+fn Prospect.counted(self) -> (Basis, read Odds)? {
+  match self {
+    :throw(rolled, counted) => (:fresh(rolled), counted)
+    :look_up(call, counted) => (:fresh(call.known_dice()), counted)
+    :correct(correction, counted) | :look_up_again(_, correction, counted) =>
+      (:corrected(correction), counted)
+    :draw(_) | :bring_back(_, _) | :complete(_, _) | :refuse(_) => none
+  }
+}
+
+// Large dice are too slow to count at every key, so the last preview's odds are used if they fit.
+fn odds_for(basis: Basis, last: Preview?) -> Odds {
+  claim result == basis.count()
+
+  if last is some(shown) and shown.prospect.counted() is some((earlier, counted)) {
+    if earlier == basis { return counted }
+  }
+
+  basis.count()
 }
