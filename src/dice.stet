@@ -85,9 +85,11 @@ pub fn check_numbers_are_whole(text: Str) {
   if text.has(',') or text.has('.') { fail Problem.split_number }
 }
 
-pub fn parse(text: Str) -> Dice {
+// A sum in the story may start with a minus, and a table's dice may not.
+pub fn parse(text: Str, may_start_with_minus: Bool = false) -> Dice {
   lower = text.lower_ascii()
-  var reader = Reader { rest: lower }, pools = List<Pool>(), bonus = 0, is_subtracted = false
+  var reader = Reader { rest: lower }, pools = List<Pool>(), bonus = 0
+  var is_subtracted = may_start_with_minus and reader.accept("-")
   loop {
     if starts_like_dice(reader.rest) {
       pools.push(reader.pool(is_subtracted))

@@ -61,7 +61,7 @@ fn meaning_of(text: Str) -> Meaning {
 
 fn parse_sum(text: Str) -> Dice {
   dice.check_numbers_are_whole(text)
-  dice.parse(if text.starts_with("-") { "0{text}" } else { text })
+  dice.parse(text, may_start_with_minus: true)
 }
 
 const operators = ascii_set("+-<>=")
