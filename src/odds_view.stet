@@ -8,6 +8,7 @@ import ./lookups { Call }
 import ./odds { Chance, Odds }
 import ./preview { Correction }
 import ./ranges
+import ./rolls { Source }
 import ./story { RollId }
 import ./styles
 import ./tables { Table }
@@ -15,62 +16,98 @@ import ./tables { Table }
 pub fn show(state: App, height: Size) {
   prospect = state.preview?.prospect else return panel("Odds", height, () => hints())
   match prospect {
-    :throw(rolled, counted) =>
-      panel(odds_title(rolled, counted), height, () => dice_odds(counted, rolled.target))
-    :draw(name) => table_odds(name, table_called(state, name), state.journal.decks, height)
-    :look_up(call, counted) => panel(
-      call_title(call),
-      height,
-      () => dice_table_odds(table_called(state, call.table), counted),
-    )
-    :look_up_again(call, correction, counted) => {
-      title = if counted.outcomes() == 1 {
-        "{call.text()}: already rolled"
-      } else {
-        call_title(call)
-      }
-
-      panel(title, height, () => {
-        ui.text(correction_words(correction))
-        dice_table_odds(table_called(state, call.table), counted)
-        set_aside_hint(state, correction.roll)
-      })
-    }
-    :bring_back(source, id) => panel("{source.text()}: already rolled", height, () => {
-      roll = state.journal.rolls[id]
-      what = if roll.source().is_written_like(source) { "roll" } else { "the dice of roll" }
-      ui.text("Tab brings back {what} {id + 1}, which was deleted:")
-      ui.column(
-        height: :fill,
-        () => ui.text("{roll.source().text()} → {roll.result()}", style: styles.result),
-      )
-      if roll.outcome is :lookup(found) { ui.text("Its dice stay, {found.throw.summed()}") }
-      set_aside_hint(state, id)
-    })
-    :correct(correction, counted) if counted.outcomes() == 1 => panel(
-      "{correction.dice.text()}: already rolled",
-      height,
-      () => {
-        ui.text(correction_words(correction))
-        set_aside_hint(state, correction.roll)
-      },
-    )
-    :correct(correction, counted) => panel(odds_title(correction.dice, counted), height, () => {
-      ui.text(correction_words(correction))
-      dice_odds(counted, correction.dice.target)
-      set_aside_hint(state, correction.roll)
-    })
-    :complete(_, names) => panel("Tables", height, () => {
-      ui.text(names.map(name => "@{name}").join("  "), style: styles.accent)
-      if names.size == 1 { ui.text("Tab finishes the name.") }
-    })
+    :throw(rolled, counted) => dice_panel(rolled, counted, height)
+    :draw(name) => table_panel(name, table_called(state, name), state.journal.decks, height)
+    :look_up(call, counted) => lookup_panel(state, call, counted, height)
+    :bring_back(source, id) => deleted_roll_panel(state, source, id, height)
+    :correct(correction, counted) => correction_panel(state, correction, counted, height)
+    :look_up_again(call, correction, counted) =>
+      corrected_lookup_panel(state, call, correction, counted, height)
+    :complete(_, names) => names_panel(names, height)
     :refuse(reason) => panel("Can't roll this", height, () => ui.text(reason))
   }
+}
+
+fn dice_panel(rolled: Dice, counted: Odds, height: Size) {
+  panel(odds_title(rolled, counted), height, () => dice_odds(counted, rolled.target))
+}
+
+// Lists the lines that can come up, and only those.
+fn table_panel(name: Str, table: Table, piles: Decks, height: Size) {
+  var title = "@{name}", possible = List<Size>.filled_by(table.entries.size, index => index)
+  if table.is_deck {
+    remaining = piles.remaining(name, table.lines())
+    if remaining.is_empty() {
+      title.add(": the deck is empty, so this reshuffles it")
+    } else {
+      title.add(": {remaining.size} of {table.entries.size} left in the deck")
+      possible = remaining
+    }
+  }
+
+  out_of = possible.sum(index => table.entries[index].weight)
+  panel(title, height, () => list_lines(possible, index => {
+    (Chance { ways: table.entries[index].weight, out_of }, copy table.entries[index].text)
+  }))
+}
+
+fn lookup_panel(state: App, call: Call, counted: Odds, height: Size) {
+  panel(call_title(call), height, () => dice_table_odds(table_called(state, call.table), counted))
+}
+
+fn deleted_roll_panel(state: App, source: Source, id: RollId, height: Size) {
+  roll = state.journal.rolls[id]
+  what = if roll.source().is_written_like(source) { "roll" } else { "the dice of roll" }
+  panel(rolled_title(source.text()), height, () => {
+    ui.text("Tab brings back {what} {id + 1}, which was deleted:")
+    ui.column(
+      height: :fill,
+      () => ui.text("{roll.source().text()} → {roll.result()}", style: styles.result),
+    )
+    if roll.outcome is :lookup(found) { ui.text("Its dice stay, {found.throw.summed()}") }
+    set_aside_hint(state, id)
+  })
+}
+
+fn correction_panel(state: App, correction: Correction, counted: Odds, height: Size) {
+  rolled = correction.dice
+  is_rolled = correction.is_already_rolled()
+  title = if is_rolled { rolled_title(rolled.text()) } else { odds_title(rolled, counted) }
+  panel(title, height, () => {
+    ui.text(correction_words(correction))
+    if not is_rolled { dice_odds(counted, rolled.target) }
+    set_aside_hint(state, correction.roll)
+  })
+}
+
+// Even if no die is left to throw, this shows the line that the new total gets.
+fn corrected_lookup_panel(
+  state: App,
+  call: Call,
+  correction: Correction,
+  counted: Odds,
+  height: Size,
+) {
+  title = if correction.is_already_rolled() { rolled_title(call.text()) } else { call_title(call) }
+  panel(title, height, () => {
+    ui.text(correction_words(correction))
+    dice_table_odds(table_called(state, call.table), counted)
+    set_aside_hint(state, correction.roll)
+  })
+}
+
+fn names_panel(names: [Text], height: Size) {
+  panel("Tables", height, () => {
+    ui.text(names.map(name => "@{name}").join("  "), style: styles.accent)
+    if names.size == 1 { ui.text("Tab finishes the name.") }
+  })
 }
 
 fn table_called(state: App, name: Str) -> read Table {
   state.table_file.tables.by_name.get(name) else panic("a previewed table exists")
 }
+
+fn rolled_title(expression: Str) -> Text { "{expression}: already rolled" }
 
 fn call_title(call: Call) -> Text {
   if call.modifier is :dice(_) { call.text() } else { "{call.text()}: {call.known_dice().text()}" }
@@ -228,25 +265,6 @@ fn Bar.draw(self, edit frame: Frame, height: Size, most: i128) {
       @style,
     )
   }
-}
-
-// Lists the lines that can come up, and only those.
-fn table_odds(name: Str, table: Table, piles: Decks, height: Size) {
-  var title = "@{name}", possible = List<Size>.filled_by(table.entries.size, index => index)
-  if table.is_deck {
-    remaining = piles.remaining(name, table.lines())
-    if remaining.is_empty() {
-      title.add(": the deck is empty, so this reshuffles it")
-    } else {
-      title.add(": {remaining.size} of {table.entries.size} left in the deck")
-      possible = remaining
-    }
-  }
-
-  out_of = possible.sum(index => table.entries[index].weight)
-  panel(title, height, () => list_lines(possible, index => {
-    (Chance { ways: table.entries[index].weight, out_of }, copy table.entries[index].text)
-  }))
 }
 
 fn dice_table_odds(table: Table, counted: Odds) {

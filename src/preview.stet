@@ -13,6 +13,11 @@ import ./tables { Tables }
 // A deleted roll that gets other dice. `staying` has the faces that each of their pools takes over.
 pub data Correction { roll: RollId, dice: Dice, staying: List<List<Face>> }
 
+// Returns whether every die has fallen, so that there's none to throw.
+pub fn Correction.is_already_rolled(self) -> Bool {
+  every index, pool in @dice.pools { @staying[index].size == pool.count }
+}
+
 pub type Prospect =
   | throw(Dice, Odds)
   | draw(Text)
