@@ -154,7 +154,7 @@ pub fn App.set_roll_aside(edit self) {
   }
 
   var draft = copy @journal
-  id = draft.pass_over(request) catch reason {
+  id = draft.set_roll_aside(request) catch reason {
     @notice = reason.message()
     return
   }

@@ -302,8 +302,8 @@ test "after any keys, a roll is in the story at most once, and Tab throws what t
       }
       :set_aside => if pending?.request() is some(request)
           and tale.waiting_roll(request) is some(id)
-          and tale.can_pass_over(id, request) {
-        _ = tale.pass_over(request)
+          and tale.can_set_aside(id, request) {
+        _ = tale.set_roll_aside(request)
       }
       :edits(edits) => make_edits(edit tale, edits, expect_each_roll_once)
     }

@@ -203,7 +203,7 @@ pub fn Journal.roll(edit self, request: Request, known: Tables) -> RollId {
   claim @is_still_aside(old @set_aside)
   claim if fails { identical(self, old self) }
 
-  lead_in = @words_before(request.from)
+  lead_in = @lead_in_at(request.from)
   new_line = @rolls.size
   var id = new_line
   match @waiting_roll(request) {
@@ -364,8 +364,8 @@ fn Journal.read_again(
   }
 }
 
-// After its own words, a deleted roll can't be passed over.
-pub fn Journal.can_pass_over(self, id: RollId, request: Request) -> Bool {
+// After its own words, a deleted roll can't be set aside.
+pub fn Journal.can_set_aside(self, id: RollId, request: Request) -> Bool {
   claim result == not @has_own_words(id, @spot(request))
 
   readings = @editor.story.places.filter(place => @origin(place.roll) == @origin(id))
@@ -383,7 +383,7 @@ pub fn CannotSetAside.message(self) -> Text {
 }
 
 // Sets aside the roll that this request would bring back, and returns it.
-pub fn Journal.pass_over(edit self, request: Request) -> RollId uses nothing {
+pub fn Journal.set_roll_aside(edit self, request: Request) -> RollId uses nothing {
   claim succeeds
     == ((old self).waiting_roll(request) is some(offered)
       and not (old self).has_own_words(offered, (old self).spot(request)))
@@ -397,7 +397,7 @@ pub fn Journal.pass_over(edit self, request: Request) -> RollId uses nothing {
   claim if fails { identical(self, old self) }
 
   id = @waiting_roll(request) else fail CannotSetAside.nothing_on_offer
-  if not @can_pass_over(id, request) { fail CannotSetAside.own_words(id) }
+  if not @can_set_aside(id, request) { fail CannotSetAside.own_words(id) }
   prove @is_deleted(id)
   @set_aside.add(@origin(id))
   id
@@ -430,7 +430,8 @@ pub fn Journal.counters(self) -> List<Counter> {
   counters.tally(@spelled_out(0, @editor.story.text.size))
 }
 
-fn Journal.words_before(self, at: Size) -> Text {
+// What the list would keep as the words before a roll at `at`, with any results spelled out.
+fn Journal.lead_in_at(self, at: Size) -> Text {
   (start, _) = @editor.story.paragraph_around(at)
   before = @spelled_out(start, at)
   before.words().list().last_items(story.remembered_words).join(" ")

@@ -209,5 +209,5 @@ test "a journal that an earlier version saved opens, with its deleted roll and i
 test "a roll from before leaders were kept has its words, whatever they follow" {
   journal = Journal.from_json(earlier_journal)
   at = journal.editor.cursor
-  expect not journal.can_pass_over(4, Request { source: :table("weather"), from: at, to: at })
+  expect not journal.can_set_aside(4, Request { source: :table("weather"), from: at, to: at })
 }

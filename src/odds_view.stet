@@ -138,7 +138,7 @@ fn labeled(label: Str, width: Size, text: Str) {
 }
 
 fn set_aside_hint(state: App, id: RollId) {
-  if state.preview?.request() is some(request) and state.journal.can_pass_over(id, request) {
+  if state.preview?.request() is some(request) and state.journal.can_set_aside(id, request) {
     ui.text("If it isn't yours, Ctrl-K sets it aside.")
   }
 }

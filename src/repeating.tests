@@ -224,7 +224,7 @@ test "Ctrl-D brings back no roll on a table that it can't roll" {
   expect not players.press(again_key).contains("^D again") and players.story() == ""
 }
 
-test "Ctrl-D with a bonus neither takes nor passes over a roll from before its table had dice" {
+test "Ctrl-D with a bonus neither takes nor ignores a roll from before its table had dice" {
   var players = Players.with_dice_tables()
   load_dice([1, 6, 2])
   _ = players.press("We meet @pack\t")

@@ -107,7 +107,7 @@ pub type Spot {
   paragraph: (Size, Size),
   pub readonly words: Text,
   // What `words` will be if the expression in front of this one is rolled.
-  own_words: Text,
+  words_once_rolled: Text,
   // Words that this expression's own roll would have come after, with the surest first.
   cues: List<Text>,
   pub readonly spoken_for: SpokenFor,
@@ -123,11 +123,11 @@ pub fn Spot.new(
   spoken_for: SpokenFor,
   stand_in: StandIn,
 ) -> Spot {
-  claim result.from == from and result.to == to and result.words == written.words_before(from)
+  claim result.from == from and result.to == to and result.words == written.words_since_roll(from)
   claim identical(result.spoken_for, spoken_for)
 
-  words = written.words_before(from)
-  var cues: List<Text> = [last_clause(words)], own_words = words
+  words = written.words_since_roll(from)
+  var cues: List<Text> = [last_clause(words)], words_once_rolled = words
 
   // An unrolled expression in front of this one is part of its words if it's only mentioned.
   // Otherwise it stands for a roll, and the words count from there.
@@ -135,9 +135,10 @@ pub fn Spot.new(
   if nearest is some(unrolled) and unrolled.to <= from {
     since = written.text[unrolled.to..from]
     if not since.has(roll_mark) {
-      own_words = story.words_after_roll(since)
+      words_once_rolled = story.words_after_roll(since)
       is_a_roll = spoken_for.any((_, start) => start == unrolled.from)
-      cues = if is_a_roll { [last_clause(own_words)] } else { [words, last_clause(own_words)] }
+      clause = last_clause(words_once_rolled)
+      cues = if is_a_roll { [clause] } else { [words, clause] }
     }
   }
 
@@ -149,7 +150,7 @@ pub fn Spot.new(
     with_blanks: written.with_blanks(from, to),
     paragraph: written.paragraph_around(from),
     words,
-    own_words,
+    words_once_rolled,
     cues,
     spoken_for,
     front,
@@ -165,10 +166,12 @@ pub fn Spot.closeness(self, gap: Place) -> Closeness {
 
 pub fn Spot.is_at(self, gap: Place) -> Bool { @closeness(gap).is_in_place }
 
-fn Spot.has_words(self, words: Str) -> Bool { words == @words or words == @own_words }
+fn Spot.is_word_for_word(self, words: Str) -> Bool {
+  words == @words or words == @words_once_rolled
+}
 
 pub fn Spot.missed_cues(self, when_rolled: Str, when_deleted: Str) -> Size {
-  if @has_words(when_deleted) { return 0 }
+  if @is_word_for_word(when_deleted) { return 0 }
   (first, last) = (comparable(when_rolled), comparable(when_deleted))
   @cues.find_where(cue => first.ends_with(cue) or last.ends_with(cue)) else @cues.size
 }
@@ -178,14 +181,15 @@ pub fn Spot.missed_cues(self, when_rolled: Str, when_deleted: Str) -> Size {
 pub type Fit = same_as_next | clause_of_next | same_words | same_clause | other_words
 
 pub fn Spot.fit(self, when_rolled: Str, when_deleted: Str) -> Fit {
-  if @has_words(when_deleted) { return :same_words }
+  if @is_word_for_word(when_deleted) { return :same_words }
   if @missed_cues(when_rolled, when_deleted) < @cues.size { :same_clause } else { :other_words }
 }
 
-// Returns whether the expression comes after the same words as a roll did, even if that's none.
-pub fn Spot.follows_words(self, when_rolled: Str, when_deleted: Str) -> Bool {
-  @has_words(when_deleted)
-    or @has_words(when_rolled)
+// Returns whether the expression comes after the same words as a roll did, even if that's none, or
+// after a clause that those ended with.
+pub fn Spot.matches_words_or_clause(self, when_rolled: Str, when_deleted: Str) -> Bool {
+  @is_word_for_word(when_deleted)
+    or @is_word_for_word(when_rolled)
     or @fit(when_rolled, when_deleted) == :same_clause
 }
 

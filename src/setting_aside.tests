@@ -248,7 +248,7 @@ fn set_all_aside(edit tale: Journal, dice_text: Str) {
   _ = press(edit tale, "\nnobody {dice_text}")
   while preview.at_cursor(tale, Tables.empty(), none, none)?.request() is some(request)
       and tale.waiting_roll(request) is not none {
-    _ = tale.pass_over(request)
+    _ = tale.set_roll_aside(request)
   }
 }
 

@@ -238,7 +238,7 @@ pub fn words_after_roll(text: Str) -> Text {
 }
 
 // The words in front of `at`, since the previous roll in its paragraph.
-pub fn Story.words_before(self, at: Size) -> Text {
+pub fn Story.words_since_roll(self, at: Size) -> Text {
   start = @text.bytes[..at].find_last_where(byte => byte == '\n' or byte == roll_mark) else 0
   since = @text[start..at]
   if since.get(0) == roll_mark {
@@ -288,7 +288,7 @@ pub fn Story.prepare_to_delete(edit self, round: Size) {
 
   @places = @places.map(place => {
     if not place.is_present { return place }
-    Place { ..place, words: @words_before(place.at), leader: @result_before(place.at), round }
+    Place { ..place, words: @words_since_roll(place.at), leader: @result_before(place.at), round }
   })
 }
 

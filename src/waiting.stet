@@ -26,10 +26,10 @@ spec fn Journal.shares_a_die(self, id: RollId, source: Source) -> Bool {
   }
 }
 
-spec fn Journal.has_same_words(self, id: RollId, spot: Spot) -> Bool {
+spec fn Journal.has_words_ignoring_leader(self, id: RollId, spot: Spot) -> Bool {
   opaque
   any place in @readings_of(id) {
-    @rolls.get(place.roll) is some(roll) and spot.follows_words(roll.lead_in, place.words)
+    @rolls.get(place.roll) is some(roll) and spot.matches_words_or_clause(roll.lead_in, place.words)
   }
 }
 
@@ -38,7 +38,7 @@ spec fn Journal.has_own_words(self, id: RollId, spot: Spot) -> Bool {
   opaque
   any place in @readings_of(id) {
     @rolls.get(place.roll) is some(roll)
-      and spot.follows_words(roll.lead_in, place.words)
+      and spot.matches_words_or_clause(roll.lead_in, place.words)
       and spot.front.suits(place, @leaders, @rolls)
   }
 }
@@ -89,7 +89,7 @@ spec fn Journal.is_corrected(self, gap: Place, source: Source, spot: Spot) -> Bo
     and not spot.spoken_for.has(@thrown_by(gap.roll))
     and @is_newest(gap)
     and spot.is_at(gap)
-    and @has_same_words(gap.roll, spot)
+    and @has_words_ignoring_leader(gap.roll, spot)
     and (not @set_aside.has(@thrown_by(gap.roll)) or @has_own_words(gap.roll, spot))
     and (@shares_a_die(gap.roll, source) or @is_repeated(gap.roll, source))
 }
@@ -190,7 +190,7 @@ spec fn Journal.is_true_of(self, offer: Offer, source: Source, spot: Spot) -> Bo
     and offer.closeness == spot.closeness(offer.gap)
     and offer.is_repeated == @is_repeated(id, source)
     and offer.has_own_words == @has_own_words(id, spot)
-    and (not offer.has_own_words or @has_same_words(id, spot))
+    and (not offer.has_own_words or @has_words_ignoring_leader(id, spot))
     and offer.is_corrected == @is_corrected(offer.gap, source, spot)
     and offer.changes_dice == not @rolls[id].source().is_like(source)
     and offer.is_set_aside == @set_aside.has(@thrown_by(id))
@@ -267,7 +267,8 @@ fn Journal.offer(self, waiting: Waiting, source: Source, spot: Spot) -> Offer? {
   shares_a_die = readings.any(each => @rolls[each.roll].source().shares_a_die(source))
   if not is_repeated and not shares_a_die { return none }
 
-  has_same_words = readings.any(each => spot.follows_words(@rolls[each.roll].lead_in, each.words))
+  has_same_words =
+    readings.any(each => spot.matches_words_or_clause(@rolls[each.roll].lead_in, each.words))
   has_own_words = has_same_words and @has_words_of(readings, spot)
   is_corrected = has_same_words and spot.is_at(gap)
   is_set_aside = @is_set_aside(gap.roll)
@@ -287,7 +288,7 @@ fn Journal.offer(self, waiting: Waiting, source: Source, spot: Spot) -> Offer? {
 
 fn Journal.has_words_of(self, readings: [Place], spot: Spot) -> Bool {
   readings.any(each => {
-    spot.follows_words(@rolls[each.roll].lead_in, each.words)
+    spot.matches_words_or_clause(@rolls[each.roll].lead_in, each.words)
       and spot.front.suits(each, @leaders, @rolls)
   })
 }
@@ -402,7 +403,8 @@ pub fn Journal.waiting_roll(self, request: Request) -> RollId? {
   // its place after its own. Only a correction's words may have followed another result.
   claim if result is some(id) and @set_aside.has(@thrown_by(id)) { @has_own_words(id, spot) }
   claim if result is some(id) and @asks_for_set_aside(source, spot) {
-    @has_same_words(id, spot) and (@has_own_words(id, spot) or @changes_dice(source, spot))
+    @has_words_ignoring_leader(id, spot)
+      and (@has_own_words(id, spot) or @changes_dice(source, spot))
   }
 
   // **The one that stood there.** Otherwise, a roll from somewhere else never takes its place,
@@ -427,7 +429,7 @@ pub fn Journal.waiting_roll(self, request: Request) -> RollId? {
   spec is_contested = has_sides or @asks_for_set_aside(source, spot)
   claim every index, gap in places {
     if @was_last_deleted_here(index, request, spot)
-        and gap.words == @editor.story.words_before(request.from)
+        and gap.words == @editor.story.words_since_roll(request.from)
         and (@has_own_words(gap.roll, spot) or not is_contested) {
       result == gap.roll
     }
@@ -464,7 +466,7 @@ pub fn Journal.waiting_roll(self, request: Request) -> RollId? {
   }
 
   prove every gap in places {
-    if gap.words == spot.words { @has_same_words(gap.roll, spot) }
+    if gap.words == spot.words { @has_words_ignoring_leader(gap.roll, spot) }
   }
 
   proof last_deleted_is_first(self, first, request, spot)
@@ -516,7 +518,7 @@ fn Journal.choose(self, offers: [Offer], request: Request) -> RollId? {
 
   claim every offer in offers {
     if is_first_of_latest(offer, offers, request)
-        and offer.gap.words == @editor.story.words_before(request.from) {
+        and offer.gap.words == @editor.story.words_since_roll(request.from) {
       result == offer.gap.roll
     }
   }
@@ -657,15 +659,15 @@ fn Journal.rivals(self, last: Request, known: Tables) -> (List<Request>, List<Pl
 fn Journal.is_mention(self, earlier: Request, last: Request, next: RollId) -> Bool {
   not earlier.source.is_repeated_by(last.source)
     and @editor.story.text[earlier.to..last.to].has(story.roll_mark)
-    and @words_before(last.from) == @rolls[next].lead_in
-    and @words_before(earlier.from) != @rolls[next].lead_in
+    and @lead_in_at(last.from) == @rolls[next].lead_in
+    and @lead_in_at(earlier.from) != @rolls[next].lead_in
 }
 
 // What to roll when `last` is at the cursor. If several expressions have been typed where deleted
 // rolls stood, then starting from the last could give it the first one's result.
 pub fn Journal.first_to_roll(self, last: Request, known: Tables) -> Request {
   if @editor.cursor >= last.to {
-    first = @with_stand_in(@first_rival(last, @passed(last), known), known)
+    first = @with_stand_in(@first_rival(last, @settled_until(last), known), known)
     if first.from == last.from or @waiting_roll(first) is not none { return first }
   }
 
@@ -695,8 +697,9 @@ fn Journal.stand_in(self, typed: Expression, later: Request, known: Tables) -> S
   :deleted(@origin(id))
 }
 
-// Tab has already passed over what's in front of a result of this kind, whatever its words.
-fn Journal.passed(self, last: Request) -> Size {
+// Where the last result of this kind is. Tab has already left what's in front of it unrolled, so
+// that's only mentioned, whatever its words.
+fn Journal.settled_until(self, last: Request) -> Size {
   @editor.story.places.last_where(place => {
     place.is_present
       and place.at < last.from
@@ -704,11 +707,11 @@ fn Journal.passed(self, last: Request) -> Size {
   })?.at else 0
 }
 
-fn Journal.first_rival(self, last: Request, passed: Size, known: Tables) -> Request {
+fn Journal.first_rival(self, last: Request, settled: Size, known: Tables) -> Request {
   (retyped, waiting) = @rivals(last, known)
   next = waiting.first() else return last
   fits = retyped.map(request => {
-    if request.from < passed or @is_mention(request, last, next.roll) { return Fit.other_words }
+    if request.from < settled or @is_mention(request, last, next.roll) { return Fit.other_words }
     spot = @spot(request)
     with_next = spot.fit(@rolls[next.roll].lead_in, next.words)
     if with_next == :same_words { return Fit.same_as_next }
@@ -728,8 +731,8 @@ fn Journal.in_its_turn(self, request: Request, known: Tables) -> Request uses no
 }
 
 fn Journal.spoken_for(self, request: Request, known: Tables) -> SpokenFor {
-  var passed = @passed(request)
-  var first = @first_rival(request, passed, known)
+  var settled = @settled_until(request)
+  var first = @first_rival(request, settled, known)
   if first.from == request.from { return Map() }
 
   // Tab is tried out on a draft, where each result takes less room than its expression did.
@@ -745,13 +748,13 @@ fn Journal.spoken_for(self, request: Request, known: Tables) -> SpokenFor {
     spoken_for[@origin(id)] = start
     cuts.push((start, cut))
     last = Request { ..last, from: last.from - cut, to: last.to - cut }
-    if first.from < passed {
-      passed -= cut
+    if first.from < settled {
+      settled -= cut
     } else if first.source.is_repeated_by(last.source) {
-      passed = first.from
+      settled = first.from
     }
 
-    first = draft.first_rival(last, passed, known)
+    first = draft.first_rival(last, settled, known)
   }
 
   spoken_for
