@@ -13,7 +13,7 @@ import ./expressions { Expression }
 import ./leaders { Leaders, StandIn }
 import ./lookups { Call, Lookup }
 import ./modifiers
-import ./retyping { Candidate, Fit, Offer, SpokenFor, Spot }
+import ./retyping { Candidate, Fit, Offer, SpokenFor, Spot, Wording }
 import ./rolls { Outcome, Roll, Source }
 import ./story { Piece, Place, RollId, Story }
 import ./tables { Tables }
@@ -370,7 +370,7 @@ pub fn Journal.can_set_aside(self, id: RollId, request: Request) -> Bool {
 
   readings = @editor.story.places.filter(place => @origin(place.roll) == @origin(id))
   prove readings == @readings_of(id)
-  not @has_words_of(readings, @spot(request))
+  @wording(readings, @spot(request)) != :own
 }
 
 pub type CannotSetAside = nothing_on_offer | own_words(RollId)

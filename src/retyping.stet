@@ -8,29 +8,30 @@ import ./leaders { Front, StandIn }
 import ./rolls { Roll }
 import ./story { Place, RollId, Story, roll_mark }
 
+// How the words in front of an expression compare with a deleted roll's, from best to worst. The
+// same words are the roll's `own` unless they follow a result that the roll didn't.
+pub type Wording = own | after_another_result | different
+
 // A waiting roll that an expression could bring back or correct.
 pub data Offer {
   gap: Place,
   // The gap's position among the story's places.
   position: Size,
   closeness: Closeness,
+  wording: Wording,
   // The expression has the same dice or table as one of the roll's readings.
   is_repeated: Bool,
-  // It comes after the same words as one of them, and after no other result in its sentence.
-  has_own_words: Bool,
-  // It has those words, whatever result they follow, and is where the roll last stood.
-  is_corrected: Bool,
   // Its dice aren't those that the roll last had.
   changes_dice: Bool,
   is_set_aside: Bool,
 }
-  where (is_repeated or (is_corrected and changes_dice))
-    and (has_own_words or not is_set_aside)
-    and (if is_corrected {
-      closeness.is_in_place
-    } else {
-      not (has_own_words and closeness.is_in_place)
-    })
+  where (is_repeated or (changes_dice and closeness.is_in_place and wording != :different))
+    and (wording == :own or not is_set_aside)
+
+// The expression is where the roll last stood, and has its words, whatever result they follow.
+pub fn Offer.is_corrected(self) -> Bool { @closeness.is_in_place and @wording != :different }
+
+pub fn Offer.corrects_dice(self) -> Bool { @is_corrected() and @changes_dice }
 
 // Returns whether no blanks part the places of these two rolls, as the expression sees them.
 pub fn Offer.is_on_the_side_of(self, other: Offer) -> Bool {
@@ -41,15 +42,15 @@ pub fn Offer.is_on_the_side_of(self, other: Offer) -> Bool {
 // of the very same dice that also stood there after those words. One that's set aside is there for
 // its own words, even if someone else's roll is nearer.
 pub fn shortlist(offers: [Offer]) -> List<Offer> {
-  is_correcting = offers.any(offer => offer.is_corrected and offer.changes_dice)
-  has_same_dice = offers.any(offer => offer.is_corrected and offer.is_repeated)
+  is_correcting = offers.any(offer => offer.corrects_dice())
+  has_same_dice = offers.any(offer => offer.is_corrected() and offer.is_repeated)
   has_set_aside = offers.any(offer => offer.is_set_aside)
   offers.filter(offer => {
     if is_correcting {
-      return offer.is_corrected and (offer.is_repeated or not has_same_dice)
+      return offer.is_corrected() and (offer.is_repeated or not has_same_dice)
     }
 
-    offer.has_own_words or not has_set_aside
+    offer.wording == :own or not has_set_aside
   })
 }
 

@@ -26,6 +26,7 @@ spec fn Journal.shares_a_die(self, id: RollId, source: Source) -> Bool {
   }
 }
 
+// It has the words of one of the roll's readings, whatever result they follow.
 spec fn Journal.has_words_ignoring_leader(self, id: RollId, spot: Spot) -> Bool {
   opaque
   any place in @readings_of(id) {
@@ -186,12 +187,12 @@ spec fn Journal.is_true_of(self, offer: Offer, source: Source, spot: Spot) -> Bo
   @editor.story.places.get(offer.position) == offer.gap
     and @is_deleted(id)
     and @is_newest(offer.gap)
-    and (@is_waiting(id, source, spot) or offer.is_corrected)
+    and (@is_waiting(id, source, spot) or offer.is_corrected())
     and offer.closeness == spot.closeness(offer.gap)
     and offer.is_repeated == @is_repeated(id, source)
-    and offer.has_own_words == @has_own_words(id, spot)
-    and (not offer.has_own_words or @has_words_ignoring_leader(id, spot))
-    and offer.is_corrected == @is_corrected(offer.gap, source, spot)
+    and (offer.wording == :own) == @has_own_words(id, spot)
+    and (offer.wording != :different) == @has_words_ignoring_leader(id, spot)
+    and offer.is_corrected() == @is_corrected(offer.gap, source, spot)
     and offer.changes_dice == not @rolls[id].source().is_like(source)
     and offer.is_set_aside == @set_aside.has(@thrown_by(id))
 }
@@ -225,10 +226,9 @@ fn Journal.all_offers(self, request: Request) -> List<Offer> {
     }
   }
 
-  claim @changes_dice(source, spot)
-    == result.any(offer => offer.is_corrected and offer.changes_dice)
+  claim @changes_dice(source, spot) == result.any(offer => offer.corrects_dice())
   claim @repeats_in_place(source, spot)
-    == result.any(offer => offer.is_corrected and offer.is_repeated)
+    == result.any(offer => offer.is_corrected() and offer.is_repeated)
   claim @asks_for_set_aside(source, spot) == result.any(offer => offer.is_set_aside)
   claim if result.any(offer => offer.closeness == :across_blanks) {
     @reaches_across_blanks(source, spot)
@@ -267,48 +267,50 @@ fn Journal.offer(self, waiting: Waiting, source: Source, spot: Spot) -> Offer? {
   shares_a_die = readings.any(each => @rolls[each.roll].source().shares_a_die(source))
   if not is_repeated and not shares_a_die { return none }
 
-  has_same_words =
-    readings.any(each => spot.matches_words_or_clause(@rolls[each.roll].lead_in, each.words))
-  has_own_words = has_same_words and @has_words_of(readings, spot)
-  is_corrected = has_same_words and spot.is_at(gap)
+  (closeness, wording) = (spot.closeness(gap), @wording(readings, spot))
+  is_corrected = closeness.is_in_place and wording != :different
   is_set_aside = @is_set_aside(gap.roll)
-  if not (is_repeated or is_corrected) or (is_set_aside and not has_own_words) { return none }
+  if not (is_repeated or is_corrected) or (is_set_aside and wording != :own) { return none }
 
   Offer {
     gap,
     position,
-    closeness: spot.closeness(gap),
+    closeness,
+    wording,
     is_repeated,
-    has_own_words,
-    is_corrected,
     changes_dice: not @rolls[gap.roll].source().is_repeated_by(source),
     is_set_aside,
   }
 }
 
-fn Journal.has_words_of(self, readings: [Place], spot: Spot) -> Bool {
-  readings.any(each => {
-    spot.matches_words_or_clause(@rolls[each.roll].lead_in, each.words)
-      and spot.front.suits(each, @leaders, @rolls)
-  })
+fn Journal.wording(self, readings: [Place], spot: Spot) -> Wording {
+  var best = Wording.different
+  for each in readings {
+    if spot.matches_words_or_clause(@rolls[each.roll].lead_in, each.words) {
+      if spot.front.suits(each, @leaders, @rolls) { return :own }
+      best = :after_another_result
+    }
+  }
+
+  best
 }
 
 // The offers that come before the rest.
 fn Journal.shortlist(self, offers: [Offer], request: Request) -> List<Offer> {
-  spec corrects = offers.any(offer => offer.is_corrected and offer.changes_dice)
+  spec corrects = offers.any(offer => offer.corrects_dice())
   spec has_set_aside = offers.any(offer => offer.is_set_aside)
   spec has_sides = offers.any(offer => offer.closeness == :across_blanks)
   claim result.is_empty() == offers.is_empty()
   claim every offer in result {
     (any other in offers { identical(other, offer) })
       and if corrects {
-        offer.is_corrected
+        offer.is_corrected()
       } else {
-        offer.is_repeated and (offer.has_own_words or not has_set_aside)
+        offer.is_repeated and (offer.wording == :own or not has_set_aside)
       }
   }
 
-  claim if not has_sides and offers.any(offer => offer.is_corrected and offer.is_repeated) {
+  claim if not has_sides and offers.any(offer => offer.is_corrected() and offer.is_repeated) {
     result.all(offer => offer.is_repeated)
   }
 
@@ -319,8 +321,8 @@ fn Journal.shortlist(self, offers: [Offer], request: Request) -> List<Offer> {
   claim every offer in offers {
     if offer.closeness == :here
         and offer.is_repeated
-        and (offer.is_corrected or not corrects)
-        and (offer.has_own_words or not (has_sides or has_set_aside)) {
+        and (offer.is_corrected() or not corrects)
+        and (offer.wording == :own or not (has_sides or has_set_aside)) {
       result.has(offer) and result.all(other => other.is_repeated)
     }
   }
@@ -331,15 +333,15 @@ fn Journal.shortlist(self, offers: [Offer], request: Request) -> List<Offer> {
 // If rolls wait on several sides of some blanks, the expression is in the place of them all. It's
 // taken for the side whose roll the words fit best, or else for the nearest.
 fn Journal.on_one_side(self, offers: [Offer], request: Request) -> List<Offer> {
-  spec corrects = offers.any(offer => offer.is_corrected and offer.changes_dice)
+  spec corrects = offers.any(offer => offer.corrects_dice())
   spec stays = offers.all(offer => offer.closeness != :across_blanks)
-    or offers.any(offer => offer.closeness == :here and offer.has_own_words)
+    or offers.any(offer => offer.closeness == :here and offer.wording == :own)
   claim every offer in result {
-    (any other in offers { identical(other, offer) }) and (offer.is_corrected or not corrects)
+    (any other in offers { identical(other, offer) }) and (offer.is_corrected() or not corrects)
   }
 
   claim every offer in offers {
-    if (offer.is_corrected or not corrects)
+    if (offer.is_corrected() or not corrects)
         and (offer.is_set_aside or (stays and offer.closeness != :across_blanks)) {
       result.has(offer)
     }
@@ -349,14 +351,14 @@ fn Journal.on_one_side(self, offers: [Offer], request: Request) -> List<Offer> {
     result.any(offer => offer.closeness.is_in_place)
   }
 
-  is_correcting = offers.any(offer => offer.is_corrected and offer.changes_dice)
-  open = offers.filter(offer => offer.is_corrected or not is_correcting)
+  is_correcting = offers.any(offer => offer.corrects_dice())
+  open = offers.filter(offer => offer.is_corrected() or not is_correcting)
   if open.all(offer => offer.closeness != :across_blanks) { return open }
 
   best = open.filter(offer => offer.closeness.is_in_place).min_by(offer => {
-    is_own = offer.has_own_words or (not is_correcting and @is_next_in_row(offer.gap, request))
-    misfit = if is_own { 0 } else if offer.is_corrected { 1 } else { 2 }
-    (misfit, Int(offer.closeness), (offer.gap.at - request.to).abs())
+    is_next = not is_correcting and @is_next_in_row(offer.gap, request)
+    wording = if is_next { Wording.own } else { offer.wording }
+    (Int(wording), Int(offer.closeness), (offer.gap.at - request.to).abs())
   }) else panic("a roll across blanks is in place")
 
   open.filter(offer => {
@@ -444,9 +446,9 @@ pub fn Journal.waiting_roll(self, request: Request) -> RollId? {
   }
 
   prove if @changes_dice(source, spot) {
-    every offer in first { offer.is_corrected }
+    every offer in first { offer.is_corrected() }
   } else if @asks_for_set_aside(source, spot) {
-    every offer in first { offer.has_own_words }
+    every offer in first { offer.wording == :own }
   }
 
   prove every index, gap in places {
@@ -641,7 +643,7 @@ fn Journal.rivals(self, last: Request, known: Tables) -> (List<Request>, List<Pl
     there = waiting.filter(each => @editor.story.is_typed_at(each.gap, request.from, request.to))
     choices = @on_one_side(@offers(request, there), request)
     wanted = choices.map(offer => offer.gap.roll)
-    corrects = retyping.shortlist(choices).any(offer => offer.is_corrected and offer.changes_dice)
+    corrects = retyping.shortlist(choices).any(offer => offer.corrects_dice())
     if corrects or wanted.any(id => offered.has(id) or contested.has(id)) {
       retyped.push(request)
       contested.extend(wanted)
