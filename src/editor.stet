@@ -92,8 +92,7 @@ pub fn Editor.place_roll(edit self, from: Size, to: Size, roll: RollId) {
 pub fn Editor.move_gap(edit self, gap: Place, at: Size) {
   claim @story.text == (old @story).text and @cursor == old @cursor
 
-  moved = Place { ..gap, at: 0, is_present: false, retyped: 0, reach: (0, 0) }
-  _ = @story.splice(at, at, Snippet { places: [moved] })
+  _ = @story.splice(at, at, Snippet.of_gap(gap))
 }
 
 fn Editor.write(edit self, typed: Str, continues_word: Bool) {

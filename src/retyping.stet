@@ -6,7 +6,7 @@ import unicode
 import ./expressions
 import ./leaders { Front, StandIn }
 import ./rolls { Roll }
-import ./story { Place, RollId, Story, roll_mark }
+import ./story { Closeness, Place, RollId, Site, Span, Story, roll_mark }
 
 // How the words in front of an expression compare with a deleted roll's, from best to worst. The
 // same words are the roll's `own` unless they follow a result that the roll didn't.
@@ -54,17 +54,6 @@ pub fn shortlist(offers: [Offer]) -> List<Offer> {
   })
 }
 
-// Where a deleted roll's gap is, as seen from the expression. Typing pushes a gap along, so one
-// that was here is further on if more was typed after the expression. One is `across_blanks` if
-// only spaces and line breaks parted it from where the typing began.
-pub table Closeness | is_in_place: Bool {
-  here              | true
-  pushed_along      | true
-  across_blanks     | true
-  same_paragraph    | false
-  elsewhere         | false
-}
-
 pub data Candidate {
   roll: RollId,
   closeness: Closeness,
@@ -102,10 +91,7 @@ pub type SpokenFor = Map<RollId, Size>
 
 // What's around an expression that's about to be rolled.
 pub type Spot {
-  from: Size,
-  to: Size,
-  with_blanks: (Size, Size),
-  paragraph: (Size, Size),
+  pub readonly site: Site,
   pub readonly words: Text,
   // What `words` will be if the expression in front of this one is rolled.
   words_once_rolled: Text,
@@ -124,7 +110,7 @@ pub fn Spot.new(
   spoken_for: SpokenFor,
   stand_in: StandIn,
 ) -> Spot {
-  claim result.from == from and result.to == to and result.words == written.words_since_roll(from)
+  claim result.site.span == Span { from, to } and result.words == written.words_since_roll(from)
   claim identical(result.spoken_for, spoken_for)
 
   words = written.words_since_roll(from)
@@ -145,27 +131,8 @@ pub fn Spot.new(
 
   cues = cues.filter(cue => not cue.is_empty()).map(cue => comparable(cue))
   front = Front.new(written, listed, from, nearest, stand_in)
-  Spot {
-    from,
-    to,
-    with_blanks: written.with_blanks(from, to),
-    paragraph: written.paragraph_around(from),
-    words,
-    words_once_rolled,
-    cues,
-    spoken_for,
-    front,
-  }
+  Spot { site: written.site(from, to), words, words_once_rolled, cues, spoken_for, front }
 }
-
-pub fn Spot.closeness(self, gap: Place) -> Closeness {
-  if @from <= gap.at <= @to { return :here }
-  if gap.is_retyped_by(@from, @to) { return :pushed_along }
-  if gap.touches(@with_blanks) { return :across_blanks }
-  if @paragraph.0 <= gap.at <= @paragraph.1 { :same_paragraph } else { :elsewhere }
-}
-
-pub fn Spot.is_at(self, gap: Place) -> Bool { @closeness(gap).is_in_place }
 
 fn Spot.is_word_for_word(self, words: Str) -> Bool {
   words == @words or words == @words_once_rolled

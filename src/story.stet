@@ -5,6 +5,8 @@
 // a sentence can put each of its rolls back in the right place.
 import json { Json }
 
+part places
+
 // This is a control character, so it can't be typed or pasted.
 pub const roll_mark: u8 = 0x1a
 
@@ -13,25 +15,6 @@ pub const remembered_words = 8
 
 // A position in the journal's list of rolls.
 pub type RollId = Size
-
-// Where a roll's mark is in the text, or where its gap is if it isn't present.
-pub data Place {
-  roll: RollId,
-  at: Size,
-  is_present: Bool,
-  // Of two gaps, the newer has the higher number.
-  deletion: Size = 0,
-  // What was in front of the roll when the deleting began.
-  words: Text = "",
-  // The nearest result in front of it then, in its sentence.
-  leader: RollId? = none,
-  // Rolls that were deleted in one go share a round, and a later round has a higher number.
-  round: Size = 0,
-  // How many bytes in front of a gap have been written since its roll left the story.
-  retyped: Size = 0,
-  // How far a gap's place reaches on each side of it, over typing that was begun across blanks.
-  reach: (Size, Size) = (0, 0),
-}
 
 // `places` is in the order of the text.
 pub type Story { pub readonly text: Text = "", pub readonly places: List<Place> = [] }
@@ -42,6 +25,11 @@ pub data Snippet { text: Text = "", places: List<Place> = [] }
 
 pub fn Snippet.of_roll(roll: RollId) -> Snippet {
   Snippet { text: "{Char(roll_mark)}", places: [Place { roll, at: 0, is_present: true }] }
+}
+
+// Just this gap, with nothing typed in its place.
+pub fn Snippet.of_gap(gap: Place) -> Snippet {
+  Snippet { places: [Place { ..gap, at: 0, is_present: false, retyped: 0, reach: (0, 0) }] }
 }
 
 // Each mark in the text is the place of just one roll, and each roll that's present has a mark. No
@@ -144,10 +132,8 @@ pub fn Story.splice(edit self, from: Size, to: Size, snippet: Snippet) -> Snippe
   split = others.partition_point(place => place.is_before(from, to))
   added = shifted(snippet.places, from)
   change = Change { from, to, end: from + snippet.text.size, touched: @with_blanks(from, to) }
-  kept = others[..split].map(place => place.reaching(place, change))
-  carried = others[split..].map(
-    place => place.carried(from, to, change.end, deletion).reaching(place, change)
-  )
+  kept = others[..split].map(place => place.after(change, place.at))
+  carried = others[split..].map(place => place.carried(change, deletion))
   prove if are_distinct(@places) { are_distinct(others) }
   prove if are_in_order(@places) { are_in_order(others) }
   prove if are_in_order(@places) {
@@ -167,66 +153,6 @@ fn Snippet.has_place(self, roll: RollId) -> Bool { @places.any(place => place.ro
 
 fn shifted(places: [Place], distance: Int) -> List<Place> {
   places.map(place => Place { ..place, at: place.at + distance })
-}
-
-// A gap stays in front of text that's replaced, but what's typed at a gap pushes it along.
-fn Place.is_before(self, from: Size, to: Size) -> Bool {
-  @at < from or (@at == from and from < to and not @is_present)
-}
-
-// This place, once the text from `from` up to `to` has been replaced by text that ends at `end`.
-fn Place.carried(self, from: Size, to: Size, end: Size, deletion: Size) -> Place {
-  if @is_present and @at < to {
-    return Place { ..self, at: end, is_present: false, deletion, retyped: end - from }
-  }
-
-  at = end + max(@at - to, 0)
-  start = @start()
-  Place {
-    ..self,
-    at,
-    retyped: if @is_present or to < start { @retyped } else { at - min(start, from) },
-  }
-}
-
-// The text from `from` up to `to` is replaced by text that ends at `end`. `touched` is the old text
-// with the blanks around it.
-data Change { from: Size, to: Size, end: Size, touched: (Size, Size) }
-
-// This place, which `was` another before the change. A gap that the change touches reaches over it.
-fn Place.reaching(self, was: Place, change: Change) -> Place {
-  if was.is_present or not was.touches(change.touched) { return self }
-  (first, last) = was.extent()
-  Place {
-    ..self,
-    reach: (@at - min(first, change.from), change.end + max(last - change.to, 0) - @at),
-  }
-}
-
-// Where all the text that counts as this gap's place starts and ends.
-fn Place.extent(self) -> (Int, Int) { (min(@start(), @at - @reach.0), @at + @reach.1) }
-
-pub fn Place.touches(self, span: (Size, Size)) -> Bool {
-  span.0 <= @extent().1 and @extent().0 <= span.1
-}
-
-pub const blanks = ascii_set(" \n")
-
-// The text from `from` up to `to`, with the spaces and line breaks on either side of it.
-pub fn Story.with_blanks(self, from: Size, to: Size) -> (Size, Size) {
-  last_written = @text.bytes[..from].find_last_where(byte => not blanks.has(byte))
-  (if last_written is some(at) { at + 1 } else { 0 }, @text.skip(to, blanks))
-}
-
-// As `is_retyped_by`, but the typing may have begun across blanks.
-pub fn Story.is_typed_at(self, gap: Place, from: Size, to: Size) -> Bool {
-  gap.touches(if from == to { @with_blanks(from, to) } else { (from + 1, to - 1) })
-}
-
-// Returns whether any of the text from `from` up to `to` was written where this gap's roll stood.
-// If there's no such text, it's whether text that's typed at `from` would be.
-pub fn Place.is_retyped_by(self, from: Size, to: Size) -> Bool {
-  if from == to { @start() <= from <= @at } else { from < @at and @start() < to }
 }
 
 const punctuation =
@@ -276,8 +202,8 @@ pub fn Story.followers(self, from: Size, to: Size) -> List<RollId> {
     .filter(place => if place.is_present {
       place.at == end
     } else {
-      to <= place.start() <= end
-        and place.words.ends_with(@text[from..place.start()].words().list().join(" "))
+      start = place.extent().stood_at
+      to <= start <= end and place.words.ends_with(@text[from..start].words().list().join(" "))
     })
     .map(place => place.roll)
 }
@@ -344,11 +270,4 @@ pub fn Story.is_sound(self, roll_count: Size) -> Bool {
     and @places.all(place => place.at <= @text.size)
     and @places.filter(place => place.is_present).map(place => place.at) == mark_offsets(@text)
     and every i in 1..@places.size { @places[i - 1].end() <= @places[i].at }
-}
-
-// Where the text starts that's been written in a deleted roll's place.
-pub fn Place.start(self) -> Int { @at - @retyped }
-
-fn Place.end(self) -> Int {
-  if @is_present { @at + 1 } else { @at }
 }

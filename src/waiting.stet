@@ -89,7 +89,7 @@ spec fn Journal.is_corrected(self, gap: Place, source: Source, spot: Spot) -> Bo
   @is_deleted(gap.roll)
     and not spot.spoken_for.has(@thrown_by(gap.roll))
     and @is_newest(gap)
-    and spot.is_at(gap)
+    and spot.site.closeness(gap).is_in_place
     and @has_words_ignoring_leader(gap.roll, spot)
     and (not @set_aside.has(@thrown_by(gap.roll)) or @has_own_words(gap.roll, spot))
     and (@shares_a_die(gap.roll, source) or @is_repeated(gap.roll, source))
@@ -121,7 +121,7 @@ spec fn Journal.asks_for_set_aside(self, source: Source, spot: Spot) -> Bool {
 
 spec fn Journal.reaches_across_blanks(self, source: Source, spot: Spot) -> Bool {
   any gap in @editor.story.places {
-    spot.closeness(gap) == :across_blanks and @is_offered(gap, source, spot)
+    spot.site.closeness(gap) == :across_blanks and @is_offered(gap, source, spot)
   }
 }
 
@@ -188,7 +188,7 @@ spec fn Journal.is_true_of(self, offer: Offer, source: Source, spot: Spot) -> Bo
     and @is_deleted(id)
     and @is_newest(offer.gap)
     and (@is_waiting(id, source, spot) or offer.is_corrected())
-    and offer.closeness == spot.closeness(offer.gap)
+    and offer.closeness == spot.site.closeness(offer.gap)
     and offer.is_repeated == @is_repeated(id, source)
     and (offer.wording == :own) == @has_own_words(id, spot)
     and (offer.wording != :different) == @has_words_ignoring_leader(id, spot)
@@ -267,7 +267,7 @@ fn Journal.offer(self, waiting: Waiting, source: Source, spot: Spot) -> Offer? {
   shares_a_die = readings.any(each => @rolls[each.roll].source().shares_a_die(source))
   if not is_repeated and not shares_a_die { return none }
 
-  (closeness, wording) = (spot.closeness(gap), @wording(readings, spot))
+  (closeness, wording) = (spot.site.closeness(gap), @wording(readings, spot))
   is_corrected = closeness.is_in_place and wording != :different
   is_set_aside = @is_set_aside(gap.roll)
   if not (is_repeated or is_corrected) or (is_set_aside and wording != :own) { return none }
@@ -370,10 +370,10 @@ fn Journal.on_one_side(self, offers: [Offer], request: Request) -> List<Offer> {
 // then has no words of its own, and those in front of the request are the leader's.
 fn Journal.is_next_in_row(self, gap: Place, request: Request) -> Bool {
   gap.words.is_empty()
-    and gap.start() == request.from
+    and gap.extent().stood_at == request.from
     and @editor.story.places.first_where(place => place.roll == gap.leader) is some(leader)
     and not leader.is_present
-    and @editor.story.with_blanks(request.from, request.to).0 <= leader.at < request.from
+    and @editor.story.with_blanks(request.from, request.to).from <= leader.at < request.from
 }
 
 // The roll that this request would bring back or correct, as it last stood in the story.
@@ -411,9 +411,10 @@ pub fn Journal.waiting_roll(self, request: Request) -> RollId? {
 
   // **The one that stood there.** Otherwise, a roll from somewhere else never takes its place,
   // whichever side of some blanks it's retyped from.
-  claim if not @asks_for_set_aside(source, spot)
-      and any gap in places { @is_offered(gap, source, spot) and spot.is_at(gap) } {
-    any gap in places { result == gap.roll and spot.is_at(gap) }
+  claim if not @asks_for_set_aside(source, spot) and any gap in places {
+    @is_offered(gap, source, spot) and spot.site.closeness(gap).is_in_place
+  } {
+    any gap in places { result == gap.roll and spot.site.closeness(gap).is_in_place }
   }
 
   // Nor does a roll from across blanks, if the words are the own words of one on this side.
@@ -640,7 +641,7 @@ fn Journal.rivals(self, last: Request, known: Tables) -> (List<Request>, List<Pl
 
   var retyped = List<Request>(), contested = Set<RollId>(), earliest = 0
   for request in reverse requests {
-    there = waiting.filter(each => @editor.story.is_typed_at(each.gap, request.from, request.to))
+    there = waiting.filter(each => @editor.story.was_typed_for(each.gap, request.from, request.to))
     choices = @on_one_side(@offers(request, there), request)
     wanted = choices.map(offer => offer.gap.roll)
     corrects = retyping.shortlist(choices).any(offer => offer.corrects_dice())
