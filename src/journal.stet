@@ -18,7 +18,7 @@ import ./rolls { Outcome, Roll, Source }
 import ./story { Piece, Place, RollId, Story }
 import ./tables { Tables }
 
-part repeating, waiting
+part repeating, requests, setting_aside, waiting
 
 pub type Journal {
   pub readonly editor: Editor,
@@ -41,18 +41,6 @@ pub type Journal {
   // A roll that's in the story isn't set aside.
   claim every id in @set_aside { is_absent(id, @editor.story.places, @rolls) }
 
-// What's written in the story from `from` up to `to`, and is to be rolled. `dice_tables` has the
-// names that take a modifier, which show where an unrolled expression in front of it ends.
-pub data Request {
-  source: Source,
-  from: Size,
-  to: Size,
-  dice_tables: Set<Text> = Set(),
-  spoken_for: SpokenFor = Map(),
-  // What the nearest unrolled expression in front of it stands for.
-  stand_in: StandIn = :any_deleted,
-}
-
 pub fn Journal.new() -> Journal {
   Journal { editor: Editor.new(Story.new()), rolls: [], decks: Decks.new() }
 }
@@ -66,34 +54,13 @@ pub fn Journal.write(edit self, command: Command) uses nothing {
   end_setting_aside(edit @set_aside, @editor.story.places, @rolls)
 }
 
-// The rolls that are set aside are just those of `before` that aren't back in the story.
-spec fn Journal.is_still_aside(self, before: Set<RollId>) -> Bool {
-  every id: RollId {
-    @set_aside.has(id) == (before.has(id) and is_absent(id, @editor.story.places, @rolls))
-  }
-}
-
 spec fn is_absent(origin: RollId, places: [Place], listed: [Roll]) -> Bool {
   every place in places {
     not place.is_present or (listed.get(place.roll)?.same_dice_as else place.roll) != origin
   }
 }
 
-// A roll is only set aside until it's back in the story.
-fn end_setting_aside(edit set_aside: Set<RollId>, places: [Place], listed: [Roll]) {
-  claim every id: RollId {
-    set_aside.has(id) == ((old set_aside).has(id) and is_absent(id, places, listed))
-  }
-
-  if set_aside.is_empty() { return }
-  for place in places {
-    if place.is_present { _ = set_aside.swap_remove(rolls.origin(listed, place.roll)) }
-  }
-}
-
 pub fn Journal.origin(self, id: RollId) -> RollId { rolls.origin(@rolls, id) }
-
-pub fn Journal.is_set_aside(self, id: RollId) -> Bool { @set_aside.has(@origin(id)) }
 
 spec fn Journal.thrown_by(self, id: RollId) -> RollId { @rolls.get(id)?.same_dice_as else id }
 
@@ -362,45 +329,6 @@ fn Journal.read_again(
     :table(_) => @rolls[id].outcome
     :dice_table(call) => :lookup(call.roll(known, @lookups_of(id), edit piles))
   }
-}
-
-// After its own words, a deleted roll can't be set aside.
-pub fn Journal.can_set_aside(self, id: RollId, request: Request) -> Bool {
-  claim result == not @has_own_words(id, @spot(request))
-
-  readings = @editor.story.places.filter(place => @origin(place.roll) == @origin(id))
-  prove readings == @readings_of(id)
-  @wording(readings, @spot(request)) != :own
-}
-
-pub type CannotSetAside = nothing_on_offer | own_words(RollId)
-
-pub fn CannotSetAside.message(self) -> Text {
-  match self {
-    :nothing_on_offer => "No deleted roll is on offer, so there's nothing to set aside."
-    :own_words(id) => "Roll {id + 1} can't be set aside, because it came after these same words."
-  }
-}
-
-// Sets aside the roll that this request would bring back, and returns it.
-pub fn Journal.set_roll_aside(edit self, request: Request) -> RollId uses nothing {
-  claim succeeds
-    == ((old self).waiting_roll(request) is some(offered)
-      and not (old self).has_own_words(offered, (old self).spot(request)))
-  claim if succeeds {
-    result == (old self).waiting_roll(request) and every other: RollId {
-      @set_aside.has(other) == ((old @set_aside).has(other) or other == @thrown_by(result))
-    }
-  }
-
-  claim identical(@editor, old @editor) and @rolls == old @rolls and identical(@decks, old @decks)
-  claim if fails { identical(self, old self) }
-
-  id = @waiting_roll(request) else fail CannotSetAside.nothing_on_offer
-  if not @can_set_aside(id, request) { fail CannotSetAside.own_words(id) }
-  prove @is_deleted(id)
-  @set_aside.add(@origin(id))
-  id
 }
 
 // The story from `from` up to `to`, with each roll's result in its place.

@@ -175,13 +175,6 @@ fn Journal.all_waiting(self) -> List<Waiting> {
   waiting
 }
 
-fn Journal.spot(self, request: Request) -> Spot {
-  Spot.new(
-    @editor.story, @rolls, request.from, request.to, request.dice_tables, request.spoken_for,
-    request.stand_in,
-  )
-}
-
 spec fn Journal.is_true_of(self, offer: Offer, source: Source, spot: Spot) -> Bool {
   id = offer.gap.roll
   @editor.story.places.get(offer.position) == offer.gap
@@ -549,71 +542,6 @@ fn Journal.choose(self, offers: [Offer], request: Request) -> RollId? {
 // Ctrl-D has left this roll inside the expression.
 fn Request.holds(self, gap: Place) -> Bool { @from < gap.at < @to }
 
-// The names that take a modifier. A deleted roll's does even if its table has since changed.
-pub fn Journal.dice_tables(self, known: Tables) -> Set<Text> {
-  var names = Set<Text>()
-  for name, table in known.by_name {
-    if table.dice is not none { names.add(name) }
-  }
-
-  for place in @editor.story.places {
-    if not place.is_present and @rolls[place.roll].outcome is :lookup(found) {
-      names.add(found.contents.table)
-    }
-  }
-
-  names
-}
-
-// What an expression asks to roll. It fails with the reason if that isn't allowed.
-pub fn Journal.request_for(
-  self,
-  typed: Expression,
-  known: Tables,
-  dice_tables: Set<Text>,
-) -> Request {
-  waiting = if typed.meaning is :dice_table(_, _) { @all_waiting() } else { List<Waiting>() }
-  @request_among(waiting, typed, known, dice_tables)
-}
-
-fn Journal.request_among(
-  self,
-  waiting: [Waiting],
-  typed: Expression,
-  known: Tables,
-  dice_tables: Set<Text>,
-) -> Request {
-  proved require every each in waiting { @describes(each) }
-
-  Expression { from, to, meaning } = typed
-  match meaning {
-    :dice(rolled) => Request { source: :dice(rolled), from, to, dice_tables }
-    :bad_dice(problem) => fail problem
-    :table(name) => Request { source: :table(name), from, to, dice_tables }
-    :dice_table(name, written) => {
-      has_dice = known.dice_of(name) is not none
-      name_alone = Request { source: :table(name), from, to: to - written.size, dice_tables }
-      modifier = modifiers.parse(written) catch problem {
-        if has_dice { fail problem }
-        return name_alone
-      }
-
-      call = Call.new(name, modifier, known)
-      whole = Request { source: :dice_table(call), from, to, dice_tables }
-
-      // A roll that comes back as it fell has the kind of table that it had then.
-      if @choose(@shortlist(@offers(whole, waiting), whole), whole) is some(id)
-          and @reading(id, whole.source) is not none {
-        return if @rolls[id].outcome is :lookup(_) { whole } else { name_alone }
-      }
-
-      if not has_dice { return name_alone }
-      if call.dice is none { fail dice.Problem.bad_number }
-      whole
-    }
-  }
-}
-
 // The expressions that may have to be rolled before `last`, and the gaps that they were typed at.
 // Each corrects a roll's dice, or could take a roll from `last` or from a later rival.
 fn Journal.rivals(self, last: Request, known: Tables) -> (List<Request>, List<Place>) {
@@ -675,29 +603,6 @@ pub fn Journal.first_to_roll(self, last: Request, known: Tables) -> Request {
   }
 
   @with_stand_in(last, known)
-}
-
-// Before a roll that's set aside can follow an unrolled expression, that has to be going to get the
-// roll's leader. What it gets also decides between the sides of some blanks.
-fn Journal.with_stand_in(self, request: Request, known: Tables) -> Request {
-  claim result.source == request.source and result.from == request.from and result.to == request.to
-
-  typed = @spot(request).front.unrolled else return request
-  offers = @all_offers(request)
-  has_sides = @on_one_side(offers, request).size < offers.size
-  if not has_sides and not offers.any(offer => offer.is_set_aside) { return request }
-
-  Request { ..request, stand_in: @stand_in(typed, request, known) }
-}
-
-fn Journal.stand_in(self, typed: Expression, later: Request, known: Tables) -> StandIn {
-  for origin, start in later.spoken_for {
-    if start == typed.from { return :deleted(origin) }
-  }
-
-  request = @request_for(typed, known, later.dice_tables) catch dice.Problem(_) { return :new_roll }
-  id = @waiting_roll(@in_its_turn(request, known)) else return :new_roll
-  :deleted(@origin(id))
 }
 
 // Where the last result of this kind is. Tab has already left what's in front of it unrolled, so
