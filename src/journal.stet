@@ -13,12 +13,12 @@ import ./expressions { Expression }
 import ./leaders { Leaders, StandIn }
 import ./lookups { Call, Lookup }
 import ./modifiers
-import ./retyping { Candidate, Fit, Offer, SpokenFor, Spot, Wording }
+import ./retyping { Candidate, Fit, Offer, Reserved, Spot, Wording }
 import ./rolls { Outcome, Roll, Source }
 import ./story { Piece, Place, RollId, Story }
 import ./tables { Tables }
 
-part repeating, requests, setting_aside, waiting
+part repeating, requests, reserving, setting_aside, waiting
 
 pub type Journal {
   pub readonly editor: Editor,
@@ -193,26 +193,10 @@ pub fn Journal.roll(edit self, request: Request, known: Tables) -> RollId {
   }
 
   leaders.note(edit @leaders, @editor.story, request.from, request.to, id, id == new_line)
-  send_to_expressions(edit @editor, request.spoken_for, @rolls)
+  record_reservations(edit @editor, request.reserved, @rolls)
   @editor.place_roll(request.from, request.to, id)
   end_setting_aside(edit @set_aside, @editor.story.places, @rolls)
   id
-}
-
-// Each roll that was left for an expression waits inside it, where later typing won't push it
-// along.
-fn send_to_expressions(edit writing: Editor, spoken_for: SpokenFor, listed: [Roll]) {
-  claim writing.story.text == (old writing).story.text and writing.cursor == (old writing).cursor
-  claim every place in (old writing).story.places {
-    story.has_place(writing.story.places, place.roll)
-  }
-
-  if spoken_for.is_empty() { return }
-  for gap in copy writing.story.places {
-    if spoken_for.get(rolls.origin(listed, gap.roll)) is some(start) {
-      writing.move_gap(gap, start + 1)
-    }
-  }
 }
 
 fn consult_chance(source: Source, known: Tables, edit piles: Decks) -> Outcome {

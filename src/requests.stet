@@ -9,14 +9,15 @@ pub data Request {
   from: Size,
   to: Size,
   dice_tables: Set<Text> = Set(),
-  spoken_for: SpokenFor = Map(),
+  // The deleted rolls that Ctrl-D leaves for earlier expressions.
+  reserved: Reserved = Map(),
   // What the nearest unrolled expression in front of it stands for.
   stand_in: StandIn = :any_deleted,
 }
 
 fn Journal.spot(self, request: Request) -> Spot {
   Spot.new(
-    @editor.story, @rolls, request.from, request.to, request.dice_tables, request.spoken_for,
+    @editor.story, @rolls, request.from, request.to, request.dice_tables, request.reserved,
     request.stand_in,
   )
 }
@@ -101,7 +102,7 @@ fn Journal.with_stand_in(self, request: Request, known: Tables) -> Request {
 }
 
 fn Journal.stand_in(self, typed: Expression, later: Request, known: Tables) -> StandIn {
-  for origin, start in later.spoken_for {
+  for origin, start in later.reserved {
     if start == typed.from { return :deleted(origin) }
   }
 

@@ -87,7 +87,7 @@ pub fn choose(candidates: [Candidate]) -> RollId? {
 
 // The deleted rolls that go to earlier expressions: each one's origin, and where its expression
 // starts.
-pub type SpokenFor = Map<RollId, Size>
+pub type Reserved = Map<RollId, Size>
 
 // What's around an expression that's about to be rolled.
 pub type Spot {
@@ -97,7 +97,7 @@ pub type Spot {
   words_once_rolled: Text,
   // Words that this expression's own roll would have come after, with the surest first.
   cues: List<Text>,
-  pub readonly spoken_for: SpokenFor,
+  pub readonly reserved: Reserved,
   pub readonly front: Front,
 }
 
@@ -107,11 +107,11 @@ pub fn Spot.new(
   from: Size,
   to: Size,
   dice_tables: Set<Text>,
-  spoken_for: SpokenFor,
+  reserved: Reserved,
   stand_in: StandIn,
 ) -> Spot {
   claim result.site.span == Span { from, to } and result.words == written.words_since_roll(from)
-  claim identical(result.spoken_for, spoken_for)
+  claim identical(result.reserved, reserved)
 
   words = written.words_since_roll(from)
   var cues: List<Text> = [last_clause(words)], words_once_rolled = words
@@ -123,7 +123,7 @@ pub fn Spot.new(
     since = written.text[unrolled.to..from]
     if not since.has(roll_mark) {
       words_once_rolled = story.words_after_roll(since)
-      is_a_roll = spoken_for.any((_, start) => start == unrolled.from)
+      is_a_roll = reserved.any((_, start) => start == unrolled.from)
       clause = last_clause(words_once_rolled)
       cues = if is_a_roll { [clause] } else { [words, clause] }
     }
@@ -131,7 +131,7 @@ pub fn Spot.new(
 
   cues = cues.filter(cue => not cue.is_empty()).map(cue => comparable(cue))
   front = Front.new(written, listed, from, nearest, stand_in)
-  Spot { site: written.site(from, to), words, words_once_rolled, cues, spoken_for, front }
+  Spot { site: written.site(from, to), words, words_once_rolled, cues, reserved, front }
 }
 
 fn Spot.is_word_for_word(self, words: Str) -> Bool {

@@ -47,7 +47,7 @@ spec fn Journal.has_own_words(self, id: RollId, spot: Spot) -> Bool {
 // The same dice or table at this spot may bring this roll back.
 spec fn Journal.is_waiting(self, id: RollId, source: Source, spot: Spot) -> Bool {
   @is_deleted(id)
-    and not spot.spoken_for.has(@thrown_by(id))
+    and not spot.reserved.has(@thrown_by(id))
     and @is_repeated(id, source)
     and (not @set_aside.has(@thrown_by(id)) or @has_own_words(id, spot))
 }
@@ -87,7 +87,7 @@ spec fn Journal.was_last_deleted_here(self, index: Int, request: Request, spot: 
 // table that's written the same way counts too, even if its heading has changed.
 spec fn Journal.is_corrected(self, gap: Place, source: Source, spot: Spot) -> Bool {
   @is_deleted(gap.roll)
-    and not spot.spoken_for.has(@thrown_by(gap.roll))
+    and not spot.reserved.has(@thrown_by(gap.roll))
     and @is_newest(gap)
     and spot.site.closeness(gap).is_in_place
     and @has_words_ignoring_leader(gap.roll, spot)
@@ -254,7 +254,7 @@ fn Journal.offer(self, waiting: Waiting, source: Source, spot: Spot) -> Offer? {
   }
 
   Waiting { gap, position, readings } = waiting
-  if spot.spoken_for.has(@origin(gap.roll)) { return none }
+  if spot.reserved.has(@origin(gap.roll)) { return none }
 
   is_repeated = readings.any(each => @rolls[each.roll].source().is_repeated_by(source))
   shares_a_die = readings.any(each => @rolls[each.roll].source().shares_a_die(source))
@@ -524,11 +524,11 @@ fn Journal.choose(self, offers: [Offer], request: Request) -> RollId? {
   spot = @spot(request)
   fitting =
     offers.filter(each => spot.fit(@rolls[each.gap.roll].lead_in, each.gap.words) != :other_words)
-  has_one_left = offers.any(offer => request.holds(offer.gap))
+  has_one_left = offers.any(offer => request.has_reservation(offer.gap))
   candidates = offers.map((Offer { gap, position, closeness, .. }) => Candidate {
     roll: gap.roll,
     closeness,
-    gives_way: has_one_left and not request.holds(gap) and gap.words != spot.words,
+    gives_way: has_one_left and not request.has_reservation(gap) and gap.words != spot.words,
     distance: (gap.at - request.to).abs(),
     is_written_alike: @rolls[gap.roll].source().is_written_like(request.source),
     missed_cues: spot.missed_cues(@rolls[gap.roll].lead_in, gap.words),
@@ -538,9 +538,6 @@ fn Journal.choose(self, offers: [Offer], request: Request) -> RollId? {
 
   retyping.choose(candidates)
 }
-
-// Ctrl-D has left this roll inside the expression.
-fn Request.holds(self, gap: Place) -> Bool { @from < gap.at < @to }
 
 // The expressions that may have to be rolled before `last`, and the gaps that they were typed at.
 // Each corrects a roll's dice, or could take a roll from `last` or from a later rival.
@@ -563,7 +560,7 @@ fn Journal.rivals(self, last: Request, known: Tables) -> (List<Request>, List<Pl
 
   // One that Ctrl-D has left a roll inside is already overdue.
   for request in requests {
-    inside = waiting.filter(each => request.holds(each.gap))
+    inside = waiting.filter(each => request.has_reservation(each.gap))
     if @offers(request, inside) is [offer, ..] { return ([request], [offer.gap]) }
   }
 
@@ -629,58 +626,6 @@ fn Journal.first_rival(self, last: Request, settled: Size, known: Tables) -> Req
   })
 
   retyped[retyping.first_to_roll(fits, waiting.size)]
-}
-
-// This request, without the deleted rolls that Tab would first give to earlier expressions.
-fn Journal.in_its_turn(self, request: Request, known: Tables) -> Request uses nothing {
-  claim result.source == request.source and result.from == request.from and result.to == request.to
-
-  @with_stand_in(Request { ..request, spoken_for: @spoken_for(request, known) }, known)
-}
-
-fn Journal.spoken_for(self, request: Request, known: Tables) -> SpokenFor {
-  var settled = @settled_until(request)
-  var first = @first_rival(request, settled, known)
-  if first.from == request.from { return Map() }
-
-  // Tab is tried out on a draft, where each result takes less room than its expression did.
-  var draft = copy self, last = request, spoken_for = SpokenFor(), cuts = List<(Size, Size)>()
-  while first.from < last.from {
-    id = draft.waiting_roll(first) else panic("Tab only goes back for a deleted roll")
-    var start = first.from
-    for (at, size) in cuts.sorted() {
-      if at < start { start += size }
-    }
-
-    cut = draft.try_out(id, first)
-    spoken_for[@origin(id)] = start
-    cuts.push((start, cut))
-    last = Request { ..last, from: last.from - cut, to: last.to - cut }
-    if first.from < settled {
-      settled -= cut
-    } else if first.source.is_repeated_by(last.source) {
-      settled = first.from
-    }
-
-    first = draft.first_rival(last, settled, known)
-  }
-
-  spoken_for
-}
-
-// Puts a deleted roll in place of the request, and returns how much shorter the text is. It throws
-// no die, so a correction reads as "~" and the old result, which isn't any later roll's lead-in.
-fn Journal.try_out(edit self, id: RollId, request: Request) -> Size {
-  size = @editor.story.text.size
-  listed = @reading(id, request.source)
-  @editor.place_roll(request.from, request.to, listed else id)
-  if listed is none {
-    @editor.run(:move_to(request.from))
-    @editor.run(:write("~"))
-  }
-
-  end_setting_aside(edit @set_aside, @editor.story.places, @rolls)
-  size - @editor.story.text.size
 }
 
 proof fn last_deleted_is_first(journal: Journal, offers: [Offer], request: Request, spot: Spot) {
