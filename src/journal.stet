@@ -18,7 +18,7 @@ import ./rolls { Outcome, Roll, Source }
 import ./story { Piece, Place, RollId, Story }
 import ./tables { Tables }
 
-part repeating, requests, reserving, setting_aside, waiting
+part repeating, requests, reserving, setting_aside, tab_order, waiting
 
 pub type Journal {
   pub readonly editor: Editor,

@@ -144,9 +144,8 @@ pub fn Spot.missed_cues(self, when_rolled: Str, when_deleted: Str) -> Size {
   @cues.find_where(cue => first.ends_with(cue) or last.ends_with(cue)) else @cues.size
 }
 
-// How the words in front of an expression compare with those that a roll came after, from best to
-// worst. The best is to have the words of the roll that's next in order, or else its last clause.
-pub type Fit = same_as_next | clause_of_next | same_words | same_clause | other_words
+// How much of the words in front of an expression a roll came after, from best to worst.
+pub type Fit = same_words | same_clause | other_words
 
 pub fn Spot.fit(self, when_rolled: Str, when_deleted: Str) -> Fit {
   if @is_word_for_word(when_deleted) { return :same_words }
@@ -159,14 +158,6 @@ pub fn Spot.matches_words_or_clause(self, when_rolled: Str, when_deleted: Str) -
   @is_word_for_word(when_deleted)
     or @is_word_for_word(when_rolled)
     or @fit(when_rolled, when_deleted) == :same_clause
-}
-
-// Which of several retyped expressions to roll first, given each one's best fit with a waiting
-// roll. Where the words are all new, any spare expressions at the front are taken to be only
-// mentioned.
-pub fn first_to_roll(fits: [Fit], waiting_count: Size) -> Size {
-  best = fits.find_min_by(fit => Int(fit)) else panic("something was retyped")
-  if fits[best] == :other_words { max(fits.size - waiting_count, 0) } else { best }
 }
 
 // The space keeps a cue from matching the end of a longer word.

@@ -539,95 +539,6 @@ fn Journal.choose(self, offers: [Offer], request: Request) -> RollId? {
   retyping.choose(candidates)
 }
 
-// The expressions that may have to be rolled before `last`, and the gaps that they were typed at.
-// Each corrects a roll's dice, or could take a roll from `last` or from a later rival.
-fn Journal.rivals(self, last: Request, known: Tables) -> (List<Request>, List<Place>) {
-  waiting = @all_waiting()
-  offers = @offers(last, waiting)
-  if offers.is_empty() { return ([], []) }
-
-  offered = Set.of(offers.map(offer => offer.gap.roll))
-  var requests = List<Request>()
-  for typed in expressions.before_cursor(@editor.story, last.from, last.dice_tables) {
-    request = @request_among(waiting, typed, known, last.dice_tables) catch dice.Problem(_) {
-      continue
-    }
-
-    if request.to <= last.from { requests.push(request) }
-  }
-
-  requests.push(last)
-
-  // One that Ctrl-D has left a roll inside is already overdue.
-  for request in requests {
-    inside = waiting.filter(each => request.has_reservation(each.gap))
-    if @offers(request, inside) is [offer, ..] { return ([request], [offer.gap]) }
-  }
-
-  var retyped = List<Request>(), contested = Set<RollId>(), earliest = 0
-  for request in reverse requests {
-    there = waiting.filter(each => @editor.story.was_typed_for(each.gap, request.from, request.to))
-    choices = @on_one_side(@offers(request, there), request)
-    wanted = choices.map(offer => offer.gap.roll)
-    corrects = retyping.shortlist(choices).any(offer => offer.corrects_dice())
-    if corrects or wanted.any(id => offered.has(id) or contested.has(id)) {
-      retyped.push(request)
-      contested.extend(wanted)
-      earliest = choices[0].gap.at
-    }
-  }
-
-  // The rolls are in order from the side of any blanks that the first expression is taken for.
-  gaps = waiting.map(each => each.gap).filter(gap => contested.has(gap.roll))
-  (retyped.reversed(), gaps.sorted_by(gap => gap.at < earliest))
-}
-
-// Other dice that were left in front of a result are only mentioned, if `last` alone has the exact
-// lead-in of the roll that's next.
-fn Journal.is_mention(self, earlier: Request, last: Request, next: RollId) -> Bool {
-  not earlier.source.is_repeated_by(last.source)
-    and @editor.story.text[earlier.to..last.to].has(story.roll_mark)
-    and @lead_in_at(last.from) == @rolls[next].lead_in
-    and @lead_in_at(earlier.from) != @rolls[next].lead_in
-}
-
-// What to roll when `last` is at the cursor. If several expressions have been typed where deleted
-// rolls stood, then starting from the last could give it the first one's result.
-pub fn Journal.first_to_roll(self, last: Request, known: Tables) -> Request {
-  if @editor.cursor >= last.to {
-    first = @with_stand_in(@first_rival(last, @settled_until(last), known), known)
-    if first.from == last.from or @waiting_roll(first) is not none { return first }
-  }
-
-  @with_stand_in(last, known)
-}
-
-// Where the last result of this kind is. Tab has already left what's in front of it unrolled, so
-// that's only mentioned, whatever its words.
-fn Journal.settled_until(self, last: Request) -> Size {
-  @editor.story.places.last_where(place => {
-    place.is_present
-      and place.at < last.from
-      and @rolls[place.roll].source().is_repeated_by(last.source)
-  })?.at else 0
-}
-
-fn Journal.first_rival(self, last: Request, settled: Size, known: Tables) -> Request {
-  (retyped, waiting) = @rivals(last, known)
-  next = waiting.first() else return last
-  fits = retyped.map(request => {
-    if request.from < settled or @is_mention(request, last, next.roll) { return Fit.other_words }
-    spot = @spot(request)
-    with_next = spot.fit(@rolls[next.roll].lead_in, next.words)
-    if with_next == :same_words { return Fit.same_as_next }
-    if with_next == :same_clause { return Fit.clause_of_next }
-    waiting.map(gap => spot.fit(@rolls[gap.roll].lead_in, gap.words)).min_by(fit => Int(fit))
-      else panic("a roll is waiting")
-  })
-
-  retyped[retyping.first_to_roll(fits, waiting.size)]
-}
-
 proof fn last_deleted_is_first(journal: Journal, offers: [Offer], request: Request, spot: Spot) {
   require every offer in offers {
     journal.editor.story.places.get(offer.position) == offer.gap
