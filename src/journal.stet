@@ -13,12 +13,12 @@ import ./expressions { Expression }
 import ./leaders { Leaders, StandIn }
 import ./lookups { Call, Lookup }
 import ./modifiers
-import ./retyping { Candidate, Fit, Offer, Reserved, Spot, Wording }
+import ./retyping { Fit, Reserved, Spot }
 import ./rolls { Outcome, Roll, Source }
-import ./story { Piece, Place, RollId, Story }
+import ./story { Closeness, Piece, Place, RollId, Story }
 import ./tables { Tables }
 
-part repeating, requests, reserving, setting_aside, tab_order, waiting
+part choosing, repeating, requests, reserving, setting_aside, tab_order, waiting
 
 pub type Journal {
   pub readonly editor: Editor,

@@ -95,8 +95,8 @@ fn Journal.with_stand_in(self, request: Request, known: Tables) -> Request {
 
   typed = @spot(request).front.unrolled else return request
   offers = @all_offers(request)
-  has_sides = @on_one_side(offers, request).size < offers.size
-  if not has_sides and not offers.any(offer => offer.is_set_aside) { return request }
+  is_narrowed = @contenders(offers, request).size < offers.size
+  if not is_narrowed and not offers.any(offer => offer.is_set_aside) { return request }
 
   Request { ..request, stand_in: @stand_in(typed, request, known) }
 }

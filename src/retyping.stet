@@ -6,84 +6,7 @@ import unicode
 import ./expressions
 import ./leaders { Front, StandIn }
 import ./rolls { Roll }
-import ./story { Closeness, Place, RollId, Site, Span, Story, roll_mark }
-
-// How the words in front of an expression compare with a deleted roll's, from best to worst. The
-// same words are the roll's `own` unless they follow a result that the roll didn't.
-pub type Wording = own | after_another_result | different
-
-// A waiting roll that an expression could bring back or correct.
-pub data Offer {
-  gap: Place,
-  // The gap's position among the story's places.
-  position: Size,
-  closeness: Closeness,
-  wording: Wording,
-  // The expression has the same dice or table as one of the roll's readings.
-  is_repeated: Bool,
-  // Its dice aren't those that the roll last had.
-  changes_dice: Bool,
-  is_set_aside: Bool,
-}
-  where (is_repeated or (changes_dice and closeness.is_in_place and wording != :different))
-    and (wording == :own or not is_set_aside)
-
-// The expression is where the roll last stood, and has its words, whatever result they follow.
-pub fn Offer.is_corrected(self) -> Bool { @closeness.is_in_place and @wording != :different }
-
-pub fn Offer.corrects_dice(self) -> Bool { @is_corrected() and @changes_dice }
-
-// Returns whether no blanks part the places of these two rolls, as the expression sees them.
-pub fn Offer.is_on_the_side_of(self, other: Offer) -> Bool {
-  @gap.at == other.gap.at or (@closeness != :across_blanks and other.closeness != :across_blanks)
-}
-
-// The offers that come before the rest. A roll whose dice are being corrected gives way only to one
-// of the very same dice that also stood there after those words. One that's set aside is there for
-// its own words, even if someone else's roll is nearer.
-pub fn shortlist(offers: [Offer]) -> List<Offer> {
-  is_correcting = offers.any(offer => offer.corrects_dice())
-  has_same_dice = offers.any(offer => offer.is_corrected() and offer.is_repeated)
-  has_set_aside = offers.any(offer => offer.is_set_aside)
-  offers.filter(offer => {
-    if is_correcting {
-      return offer.is_corrected() and (offer.is_repeated or not has_same_dice)
-    }
-
-    offer.wording == :own or not has_set_aside
-  })
-}
-
-pub data Candidate {
-  roll: RollId,
-  closeness: Closeness,
-  // Ctrl-D has left another roll for the expression.
-  gives_way: Bool,
-  distance: Size,
-  is_written_alike: Bool,
-  // How many of the expression's cues fail before one fits the words that this roll came after.
-  missed_cues: Size,
-  // When it was deleted, if the words fit anything that went with it. Otherwise it's 0.
-  round: Size,
-  position: Size,
-}
-
-// A gap in another paragraph says little, so there the way that a roll was written comes first.
-fn Candidate.is_stray(self) -> Bool { @closeness == :elsewhere and not @is_written_alike }
-
-pub fn choose(candidates: [Candidate]) -> RollId? {
-  candidates.min_by(
-    each => (
-      Int(each.closeness),
-      each.gives_way,
-      each.missed_cues,
-      each.is_stray(),
-      each.distance,
-      -each.round,
-      each.position,
-    )
-  )?.roll
-}
+import ./story { RollId, Site, Span, Story, roll_mark }
 
 // The deleted rolls that go to earlier expressions: each one's origin, and where its expression
 // starts.

@@ -73,9 +73,9 @@ fn Journal.contest(self, requests: [Request], offered: Set<RollId>, waiting: [Wa
   var rivals = List<Request>(), contested = Set<RollId>(), earliest = 0
   for request in reverse requests {
     there = waiting.filter(each => @editor.story.was_typed_for(each.gap, request.from, request.to))
-    choices = @on_one_side(@offers(request, there), request)
+    choices = @contenders(@offers(request, there), request)
     wanted = choices.map(offer => offer.gap.roll)
-    corrects = retyping.shortlist(choices).any(offer => offer.corrects_dice())
+    corrects = finalists(choices).any(offer => offer.corrects_dice())
     if corrects or wanted.any(id => offered.has(id) or contested.has(id)) {
       rivals.push(request)
       contested.extend(wanted)
