@@ -13,8 +13,8 @@ import ./expressions { Expression }
 import ./leaders { Leaders, StandIn }
 import ./lookups { Call, Lookup }
 import ./modifiers
-import ./retyping { Fit, Reserved, Spot }
 import ./rolls { Outcome, Roll, Source }
+import ./spots { Fit, Reserved, Spot }
 import ./story { Closeness, Piece, Place, RollId, Story }
 import ./tables { Tables }
 

@@ -1,7 +1,4 @@
-// Which of several deleted rolls is being retyped.
-//
-// It's the one that stood where the expression is. The rolls of a deleted sentence all wait at one
-// point, so there it's the one that came after the same words, or else the next in order.
+// The words in front of an expression, and how they compare with those that a roll came after.
 import unicode
 import ./expressions
 import ./leaders { Front, StandIn }
