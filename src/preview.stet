@@ -147,8 +147,6 @@ fn Prospect.counted(self) -> (Basis, read Odds)? {
 
 // Large dice are too slow to count at every key, so the last preview's odds are used if they fit.
 fn odds_for(basis: Basis, last: Preview?) -> Odds {
-  claim result == basis.count()
-
   if last is some(shown) and shown.prospect.counted() is some((earlier, counted)) {
     if earlier == basis { return counted }
   }

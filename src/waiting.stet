@@ -283,16 +283,18 @@ fn Journal.offer(self, waiting: Waiting, source: Source, spot: Spot) -> Offer? {
   }
 }
 
+// The best fit with any of a roll's readings.
 fn Journal.wording(self, readings: [Place], spot: Spot) -> Wording {
-  var best = Wording.different
-  for each in readings {
-    if spot.matches_words_or_clause(@rolls[each.roll].lead_in, each.words) {
-      if spot.front.suits(each, @leaders, @rolls) { return :own }
-      best = :after_another_result
-    }
-  }
+  has_words =
+    readings.any(each => spot.matches_words_or_clause(@rolls[each.roll].lead_in, each.words))
+  if not has_words { return :different }
 
-  best
+  has_leader_too = readings.any(each => {
+    spot.matches_words_or_clause(@rolls[each.roll].lead_in, each.words)
+      and spot.front.suits(each, @leaders, @rolls)
+  })
+
+  if has_leader_too { :own } else { :after_another_result }
 }
 
 proof fn each_roll_has_a_newest_gap(journal: Journal) {
