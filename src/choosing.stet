@@ -21,13 +21,21 @@ pub fn Journal.waiting_roll(self, request: Request) -> RollId? {
   }
 
   // **A correction comes first,** unless a roll of the same dice also stood there after those
-  // words.
+  // words. If that's on another side of some blanks, the correction may still be the better fit.
   claim if @changes_dice(source, spot) {
     any gap in places {
       result == gap.roll
         and @is_corrected(gap, source, spot)
         and (@is_repeated(gap.roll, source) or not @repeats_in_place(source, spot) or has_sides)
     }
+  }
+
+  // **The same dice first.** If they wait at the expression itself, after their own words, then a
+  // roll of those dice that waits there comes back, whatever is on offer across blanks.
+  claim if any gap in places {
+    @waits_here(gap, request, spot) and @has_own_words(gap.roll, spot)
+  } {
+    any gap in places { result == gap.roll and @waits_here(gap, request, spot) }
   }
 
   // **Set aside.** Such a roll never turns up after other words, and no roll of other words takes
@@ -70,7 +78,12 @@ pub fn Journal.waiting_roll(self, request: Request) -> RollId? {
   offers = @all_offers(request)
   first = @shortlist(offers, request)
   prove if not offers.is_empty() { not first.is_empty() }
-  prove every offer in first { @is_true_of(offer, source, spot) and places.has(offer.gap) }
+  prove every offer in first { @is_true_of(offer, source, spot) and places.has(offer.gap) } by {
+    if offers.find_where(other => identical(other, offer)) is some(index) {
+      prove @is_true_of(offers[index], source, spot)
+    }
+  }
+
   prove if not @changes_dice(source, spot) {
     every offer in first { offer.is_repeated }
   }

@@ -31,8 +31,8 @@ fn Journal.first_rival(self, last: Request, settled: Size, known: Tables) -> Req
   if offered.is_empty() { return last }
 
   requests = @requests_up_to(last, waiting, known)
-  if requests.first_where(request => @is_overdue(request, waiting)) is some(overdue) {
-    return overdue
+  for request in requests {
+    if @is_overdue(request, waiting) { return request }
   }
 
   @best_start(@contest(requests, offered, waiting), last, settled) else last
