@@ -69,7 +69,7 @@ pub fn Preview.request(self) -> Request? {
 pub fn at_cursor(tale: Journal, known: Tables, table_problem: Text?, last: Preview?) -> Preview? {
   dice_tables = tale.dice_tables(known)
   typed = try expressions.at_cursor(tale.editor.story, tale.editor.cursor, dice_tables)
-  asked = tale.request_for(typed, known, dice_tables) catch problem {
+  asked = tale.first_to_roll(tale.request_for(typed, known, dice_tables), known) catch problem {
     return Preview {
       from: typed.from,
       to: typed.to,
@@ -78,24 +78,20 @@ pub fn at_cursor(tale: Journal, known: Tables, table_problem: Text?, last: Previ
     }
   }
 
-  first = tale.first_to_roll(asked, known)
-  if tale.waiting_roll(first) is some(id) {
-    return Preview {
-      from: first.from,
-      to: first.to,
-      dice_tables,
-      stand_in: first.stand_in,
-      prospect: waiting_prospect(tale, id, first.source, last),
-    }
+  prospect = match tale.waiting_roll(asked) {
+    some(id) => waiting_prospect(tale, id, asked.source, last)
+    none => new_prospect(asked.source, known, table_problem, last)
   }
 
-  prospect: Prospect = match asked.source {
+  Preview { from: asked.from, to: asked.to, dice_tables, stand_in: asked.stand_in, prospect }
+}
+
+fn new_prospect(source: Source, known: Tables, table_problem: Text?, last: Preview?) -> Prospect {
+  match source {
     :dice(rolled) => :throw(rolled, odds_for(:fresh(rolled), last))
     :table(name) => table_prospect(name, known, table_problem)
     :dice_table(call) => :look_up(call, odds_for(:fresh(call.known_dice()), last))
   }
-
-  Preview { from: asked.from, to: asked.to, dice_tables, stand_in: first.stand_in, prospect }
 }
 
 fn waiting_prospect(tale: Journal, id: RollId, source: Source, last: Preview?) -> Prospect {

@@ -110,3 +110,15 @@ fn Journal.stand_in(self, typed: Expression, later: Request, known: Tables) -> S
   id = @waiting_roll(@in_its_turn(request, known)) else return :new_roll
   :deleted(@origin(id))
 }
+
+// A table's name may have been read to suit a deleted roll that the stand-in has since ruled out.
+// It's then read again, by the table as it is now.
+fn Journal.reread(self, request: Request, known: Tables) -> Request {
+  claim if succeeds and result.source is :dice(_) { result.source == request.source }
+
+  if request.stand_in == :any_deleted or request.source is :dice(_) { return request }
+  typed = expressions.at_cursor(@editor.story, request.from + 1, request.dice_tables)
+    else panic("a request is for an expression")
+  if typed.meaning is not :dice_table(_, _) or @as_it_fell(request) is not none { return request }
+  Request { ..@request_among([], typed, known, request.dice_tables), stand_in: request.stand_in }
+}

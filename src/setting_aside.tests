@@ -1,10 +1,10 @@
 // Ctrl-K, and where a roll that's set aside comes back.
 import system { FakeDisk }
-import ./journal { Journal }
-import ./keys { again_key, aside_key, backspace, end, left, redo, rolls_key, story_start, undo, up }
+import ./keys {
+  again_key, aside_key, backspace, delete_word, end, left, redo, rolls_key, story_start, undo, up,
+}
 import ./players { Players, bottom_line, load_dice, panel_of }
 import ./preview
-import ./tables { Tables }
 import ./typing { Hero, Kind, origins, press, reopen }
 
 with Fs, Disk, FileInfo, FileControl = FakeDisk.new()
@@ -185,6 +185,32 @@ test "a roll that followed no result doesn't follow a table that's yet to be rol
   players.use_tables("# {name}\nBram")
   _ = players.press("Mira attacks d100\t{backspace}\rThe trap does d100{aside_key}\t\r")
   expect players.press("@{name} attacks d100").contains("Each total: 1/100")
+}
+
+test "a table that has changed is taken as it is now, where its set-aside roll doesn't come back" {
+  (typed, was, now, shown, story) = each(
+    ("@mood+1", "(d6)\n1+ grim", "\nsour", "certain sour", "sour+1"),
+    ("@mood(d6)", "(d6)\n1+ grim", "\nsour", "certain sour", "sour(d6)"),
+    ("@mood+1", "(d6)\n1+ grim", "(d6+9999)\n1+ sour", "from -9999 to 9999", "@mood+1"),
+    ("@mood+1", "\ngrim", "(d6)\n1 sour\n2+ glad", "certain 2+ glad", "glad"),
+  )
+  var players = Players.new()
+  players.use_tables("# mood {was}")
+  _ = players.press("Mira d20\t is {typed}\t{delete_word.repeat(6)}\rPell {typed}{aside_key}")
+  players.use_tables("# mood {now}")
+  expect panel_of(players.press("\rBram d8 is {typed}")).contains(shown)
+  _ = players.press("\t")
+  expect players.story().ends_with("Bram d8 is {story}") and players.list()[1].contains("set aside")
+}
+
+test "where a set-aside roll doesn't come back, its lost table doesn't correct another roll" {
+  (after, shown) = each(("", "certain sour"), (" and @mood+1", "Tab brings back roll 3"))
+  var players = Players.new()
+  players.use_tables("# mood (d6)\n1+ grim")
+  _ = players.press("Mira d20\t is @mood\t and @mood+1\t{delete_word.repeat(6)}")
+  _ = players.press("\rPell @mood{aside_key}")
+  players.use_tables("# mood\nsour")
+  expect panel_of(players.press("\rBram d8 is @mood{after}")).contains(shown)
 }
 
 test "a result in an earlier sentence doesn't keep a roll from its words" {

@@ -4,14 +4,24 @@
 // could give it the first one's result. So Tab looks among that one's *rivals* for the best start.
 part of journal
 
-// What to roll when `last` is at the cursor. With the cursor inside it, that is always `last`.
+// What to roll when `last` is at the cursor. With the cursor inside it, that's always `last`. It
+// fails with the reason if that turns out not to be allowed.
 pub fn Journal.first_to_roll(self, last: Request, known: Tables) -> Request {
-  if @editor.cursor >= last.to {
-    first = @with_stand_in(@first_rival(last, @settled_until(last), known), known)
-    if first.from == last.from or @waiting_roll(first) is not none { return first }
+  // Tab never goes back to throw new dice.
+  claim if succeeds and result.source is :dice(_) and @waiting_roll(result) is none {
+    result.source == last.source
   }
 
-  @with_stand_in(last, known)
+  if @editor.cursor >= last.to and @earlier_to_roll(last, known) is some(first) { return first }
+  @reread(@with_stand_in(last, known), known)
+}
+
+// The expression that Tab goes back to, if there's a deleted roll for it.
+fn Journal.earlier_to_roll(self, last: Request, known: Tables) -> Request? {
+  rival = @first_rival(last, @settled_until(last), known)
+  if rival.from == last.from { return none }
+  first = @reread(@with_stand_in(rival, known), known) catch dice.Problem(_) { return none }
+  if @waiting_roll(first) is none { none } else { first }
 }
 
 // Where the last result of this kind is. Tab has already left what's in front of it unrolled, so
