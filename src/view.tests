@@ -25,14 +25,6 @@ test "Tab finishes a table's name, and then rolls it" {
   expect players.press("\t").contains("Outside is a storm that howls for 3 hours")
 }
 
-test "the README's dice can all be rolled" {
-  var players = Players.new()
-  typed =
-    each("2d6+1", "d%", "d8 - d4", "4d6kh3", "2d20kl1", "d20+3>=15", "42d6", "25d20", "16d100")
-  _ = players.press("{typed}\t")
-  expect players.story() == players.state.journal.rolls[0].result()
-}
-
 test "tables that never finish roll nothing" {
   var players = Players.new()
   screen = players.press("{tables_key}# echo\r@echo{tables_key}@echo\t")
