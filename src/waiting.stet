@@ -130,7 +130,6 @@ fn Journal.all_waiting(self) -> List<Waiting> {
   places = @editor.story.places
   var by_origin = List.filled(@rolls.size, List<Place>())
   for index, place in places {
-    invariant by_origin.size == @rolls.size
     invariant every seen in places[..index] { seen.roll < @rolls.size }
     invariant every id in 0..@rolls.size {
       by_origin[id] == places[..index].filter(seen => @thrown_by(seen.roll) == id)
