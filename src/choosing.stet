@@ -196,8 +196,7 @@ fn Journal.contenders(self, offers: [Offer], request: Request) -> List<Offer> {
 }
 
 // If rolls wait on several sides of some blanks, the expression is in the place of them all. It's
-// taken for the side whose roll the words fit best, or else for the nearest. This returns that
-// roll.
+// taken for the side of this offer, which is the one that the words fit best, or else the nearest.
 fn Journal.best_side(self, offers: [Offer], request: Request, is_correcting: Bool) -> Offer {
   offers.filter(offer => offer.closeness.is_in_place).min_by(offer => {
     is_next = not is_correcting and @is_next_in_row(offer.gap, request)

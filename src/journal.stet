@@ -2,7 +2,8 @@
 //
 // A roll that has left the story is *waiting*. Asking for the same dice or table brings it back,
 // and other dice in its place, after its words, correct it. A roll and its corrections are
-// *readings* of one set of dice, and wait as one. Chance is only consulted for what hasn't fallen.
+// *readings* of one set of dice, and wait as one. The first reading is their *origin*. Chance is
+// only consulted for what hasn't fallen.
 import json { Json }
 import ./counters { Counter }
 import ./decks { Decks }

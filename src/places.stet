@@ -78,7 +78,7 @@ pub table Closeness | is_in_place: Bool {
   elsewhere         | false
 }
 
-// This is what decides whether an expression is in a deleted roll's place.
+// To ask whether an expression is in a deleted roll's place, use this and `is_in_place`.
 pub fn Site.closeness(self, gap: Place) -> Closeness {
   if @span.has(gap.at) { return :here }
 
@@ -96,8 +96,9 @@ pub fn Site.closeness(self, gap: Place) -> Closeness {
 }
 
 // Returns whether some of the text from `from` up to `to` was typed in this gap's place, or if
-// there's no such text, whether it would be. That's stricter than being in the place, as text that
-// already stood next to the roll is too. Only Tab's going back to an earlier expression asks it.
+// there's no such text, whether it would be. It's stricter than `closeness`, which also counts text
+// that only stands next to the place. Tab uses it so as not to go back to dice that were there all
+// along.
 pub fn Story.was_typed_for(self, gap: Place, from: Size, to: Size) -> Bool {
   whole = gap.extent().whole
   if from == to { whole.touches(@with_blanks(from, to)) } else { whole.overlaps(Span { from, to }) }
